@@ -10,29 +10,59 @@ pub module
 
 part stripes, routing
 
+import tasks
 import ./rows { Pattern }
 
 pub type Field = rows.Field
 pub type Part = rows.Part
 pub type Row = rows.Row
 
-pub type EmptySpace {}
+pub type EmptySpace { id: tasks.Notify }
 
-pub EmptySpace is Space { with Space = new_stripes() }
+pub EmptySpace is Space { with Space = new_stripes(@id) }
 
 // Returns an empty space. Provide it as `Space`, around the call that starts the threads.
-pub fn new() -> EmptySpace { EmptySpace {} }
+pub fn new() -> EmptySpace uses tasks { EmptySpace { id: tasks.Notify.new() } }
 
 // Adds a row. It never waits.
-pub fn post(fields: [Field]) uses Space {
-  row = Row(fields)
-  Space.store(stripe_of(row.lead()), row)
-}
+pub fn post(fields: [Field]) uses Space { offer(Row(fields)) }
 
 // Returns a copy of a row that matches, or none if no such row is available.
-pub fn try_read(pattern: [Part]) -> Row? uses Space, Random.below { get(Pattern(pattern), :read) }
+pub fn try_read(pattern: [Part]) -> Row? uses Space, Random.below, tasks {
+  (try get(Pattern(pattern), :read)).row
+}
 
 // Takes a row that matches for good, or returns none if no such row is available.
-pub fn try_remove(pattern: [Part]) -> Row? uses Space, Random.below {
-  get(Pattern(pattern), :remove)
+pub fn try_remove(pattern: [Part]) -> Row? uses Space, Random.below, tasks {
+  (try get(Pattern(pattern), :remove)).row
 }
+
+// Takes a row that matches provisionally, or returns none if no such row is available.
+pub fn try_hold(pattern: [Part]) -> Hold? uses Space, Random.below, tasks {
+  Hold.of(try get(Pattern(pattern), :hold))
+}
+
+// A provisional take. Nobody else can read or take the row while this exists. Unless it's
+// confirmed, the row is put back when this is dropped, or when a panic or a limit stops its owner.
+// End it under the `with` that it came from: under another space's, that panics.
+pub type Hold { pub readonly row: Row, guard: Guard }
+
+// Makes the take permanent.
+pub fn Hold.confirm(take self) uses Space {
+  Hold { guard, .. } = take self
+  if Space.close(guard.ticket.stripe, guard.ticket) is none { panic(wrong_space) }
+  guard.cancel_cleanup()
+}
+
+// Puts the row back, as if it had just been posted. Dropping the Hold does the same.
+pub fn Hold.abandon(take self) uses Space { _ = take self }
+
+fn Hold.of(take found: Found) -> Hold {
+  Hold {
+    guard: Guard { ticket: found.ticket else panic("a held row has a ticket") },
+    row: found.row,
+  }
+}
+
+// Gives a request up if its owner doesn't finish it.
+unique type Guard { ticket: Ticket } cleanup give_up(ticket)

@@ -1,4 +1,6 @@
 import cores
+import sim
+import ./plain
 
 with Space = new()
 
@@ -78,4 +80,65 @@ test "an inner space is separate from the one around it" {
   }
 
   expect try_remove(any_job) == job(1) and try_remove(any_job) is none
+}
+
+test "a held row is hidden, and is gone once it's confirmed" {
+  pattern = each(any_job, any_pair)
+  post_job(7)
+  held = try try_hold(pattern)
+  expect held.row == job(7)
+  expect try_read(pattern) is none and try_remove(pattern) is none and try_hold(pattern) is none
+  held.confirm()
+  expect try_read(pattern) is none
+}
+
+test "an abandoned take puts back exactly the same row, once" (fields: List<Field>) {
+  pattern = fields.map(field => plain.wildcard_for(field))
+  post(fields)
+  (try try_hold(pattern)).abandon()
+  expect try_remove(pattern) == Row(fields)
+  expect try_remove(pattern) is none
+}
+
+test "a dropped hold puts its row at the back of the line" {
+  post_job(1)
+  post_job(2)
+  expect try_hold(any_job) is not none
+  expect try_remove(any_job) == job(2) and try_remove(any_job) == job(1)
+}
+
+test "a worker that panics puts its row back" {
+  sim.allow_panics(1)
+  post_job(7)
+  expect tasks.isolated(() => {
+    held = try_hold(any_job) else return
+    if held.row.int(1) == 7 { panic("the job is bad") }
+    held.confirm()
+  }) fails tasks.StopReport(_)
+
+  expect try_remove(any_job) == job(7) and try_remove(any_job) is none
+}
+
+test "giving a request up again doesn't touch the next one in its slot" {
+  post_job(7)
+  ticket = try (try get(Pattern(any_job), :hold)).ticket
+  give_up(ticket)
+  held = try try_hold(any_job)
+  expect held.guard.ticket.slot == ticket.slot
+  give_up(ticket)
+  expect try_read(any_job) is none
+  held.confirm()
+}
+
+test "ending a hold under another space panics" {
+  sim.allow_panics(2)
+  confirms = each(true, false)
+  post_job(7)
+  ticket = try (try get(Pattern(any_job), :hold)).ticket
+  with Space = new() {
+    expect tasks.isolated(() => {
+      held = Hold.of(Found { row: job(7), ticket })
+      if confirms { held.confirm() } else { held.abandon() }
+    }) fails tasks.StopReport(_)
+  }
 }
