@@ -1,0 +1,71 @@
+// An index of waiting patterns.
+//
+// Sleepers that have the same pattern stand in one line. So a row is looked up once for each mask
+// that its shape's sleepers use, and is compared only with the front of each line that it finds,
+// however many are asleep.
+
+import ./lines { Lines }
+import ./rows { Mask, Pattern, Row, Shape }
+import ./slots { Slots }
+
+// A lower `turn` has waited longer. `request` is the slot of the stripe's request.
+internal data Sleeper { pattern: Pattern, turn: Int, request: Size }
+
+internal type Sleepers {
+  slots: Slots<Sleeper> = Slots(),
+  lines: Lines = Lines(),
+  count_by_mask: Map<Shape, Map<Mask, Int>> = Map(),
+  count_by_class: [Int; 64] = [0; 64],
+}
+
+// Sorts the shapes into 64 classes, so that one word can stand for a set of them.
+internal fn class_of(shape: Shape) -> Int { Int(shape >> 58) }
+
+internal fn Sleepers.new() -> Sleepers { Sleepers {} }
+
+// Adds a sleeper, whose turn has to be later than all the others', and returns its slot.
+internal fn Sleepers.add(edit self, take sleeper: Sleeper) -> Size {
+  (shape, key) = (sleeper.pattern.shape(), sleeper.pattern.key)
+  @count_by_class[class_of(shape)] += 1
+  @count_by_mask.get_or_insert(shape, Map()).increment(sleeper.pattern.mask)
+  slot = @slots.add(sleeper)
+  @lines.join(slot, key)
+  slot
+}
+
+internal fn Sleepers.remove(edit self, slot: Size) -> Sleeper {
+  sleeper = @slots.remove(slot)
+  (shape, mask) = (sleeper.pattern.shape(), sleeper.pattern.mask)
+  @lines.leave(slot)
+  @count_by_class[class_of(shape)] -= 1
+  edit counts = @count_by_mask[shape]
+  counts[mask] -= 1
+  if counts[mask] == 0 { counts.swap_remove(mask) }
+  if counts.is_empty() { @count_by_mask.swap_remove(shape) }
+  sleeper
+}
+
+internal fn Sleepers.at(self, slot: Size) -> read Sleeper { @slots.at(slot) }
+
+// Whether anyone is waiting for this shape, or for another of its class.
+internal fn Sleepers.has_class_of(self, shape: Shape) -> Bool {
+  @count_by_class[class_of(shape)] > 0
+}
+
+// Returns the slot of the longest-waiting sleeper whose pattern matches.
+internal fn Sleepers.first_for(self, row: Row) -> Size? {
+  @first_where(row, pattern => pattern.matches(row))
+}
+
+// The test is a parameter so that the package's tests can count the sleepers that are examined.
+fn Sleepers.first_where(self, row: Row, matches: fn(Pattern) -> Bool) -> Size? {
+  if not @has_class_of(row.shape) { return none }
+  var best: Size? = none
+  for mask, _ in try @count_by_mask.get(row.shape) {
+    found = @lines.find(row.key(mask), slot => matches(@at(slot).pattern)) else continue
+    if best is some(rival) and @at(rival).turn < @at(found).turn { continue }
+    best = found
+  }
+
+  best
+}
