@@ -9,6 +9,9 @@ internal fn Slots.size(self) -> Int { @values.size - @vacant.size }
 // Every slot that has been used is less than this.
 internal fn Slots.capacity(self) -> Size { @values.size }
 
+// Returns the slot that `add` will use next.
+internal fn Slots.next_slot(self) -> Size { @vacant.last() else @values.size }
+
 internal fn Slots.add(edit self, take value: T) -> Size {
   if @vacant.pop() is some(slot) {
     @values[slot] = value

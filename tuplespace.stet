@@ -3,7 +3,7 @@
 //
 //     with tuplespace.Space = tuplespace.new() {
 //       tuplespace.post([:text("job"), :int(7)])
-//       job = tuplespace.try_remove([:text("job"), :any_int])
+//       job = tuplespace.remove([:text("job"), :any_int], 5s)
 //     }
 
 pub module
@@ -11,7 +11,7 @@ pub module
 part stripes, routing
 
 import tasks
-import ./rows { Pattern }
+import ./rows { Pattern, Shape }
 
 pub type Field = rows.Field
 pub type Part = rows.Part
@@ -24,8 +24,31 @@ pub EmptySpace is Space { with Space = new_stripes(@id) }
 // Returns an empty space. Provide it as `Space`, around the call that starts the threads.
 pub fn new() -> EmptySpace uses tasks { EmptySpace { id: tasks.Notify.new() } }
 
-// Adds a row. It never waits.
+// Adds a row, and never waits. Each sleeping reader whose pattern matches gets a copy, and the row
+// goes straight to the longest-waiting taker whose pattern matches, if there is one.
 pub fn post(fields: [Field]) uses Space { offer(Row(fields)) }
+
+// Why a wait ended without a row. It has then taken nothing.
+// - `timed_out`: its own timeout ran out.
+// - `canceled`: the task was canceled, or passed a deadline that was set around the call.
+pub type NoRow = timed_out | canceled
+
+// Waits for a row that matches, and returns a copy of it. The timeout may be `forever`.
+pub fn read(pattern: [Part], timeout: Duration) -> Row fails NoRow uses Space, Random.below, tasks {
+  wait_for(Pattern(pattern), :read, timeout).row
+}
+
+// Waits for a row that matches, and takes it for good.
+pub fn remove(pattern: [Part], timeout: Duration) -> Row fails NoRow
+    uses Space, Random.below, tasks {
+  wait_for(Pattern(pattern), :remove, timeout).row
+}
+
+// Waits for a row that matches, and takes it provisionally.
+pub fn hold(pattern: [Part], timeout: Duration) -> Hold fails NoRow
+    uses Space, Random.below, tasks {
+  Hold.of(wait_for(Pattern(pattern), :hold, timeout))
+}
 
 // Returns a copy of a row that matches, or none if no such row is available.
 pub fn try_read(pattern: [Part]) -> Row? uses Space, Random.below, tasks {
@@ -62,6 +85,23 @@ fn Hold.of(take found: Found) -> Hold {
     guard: Guard { ticket: found.ticket else panic("a held row has a ticket") },
     row: found.row,
   }
+}
+
+fn wait_for(pattern: Pattern, mode: Mode, timeout: Duration) -> Found {
+  if not tasks.may_wait() { fail NoRow.canceled }
+  ticket = match take get_or_enlist(pattern, mode) {
+    :found(found) => return found
+    :asleep(ticket) => ticket
+  }
+
+  guard = Guard { ticket }
+
+  // How the wait ended isn't used, since a row can still arrive before the next step locks the
+  // stripe. That step alone decides, so a row is never delivered to a call that then fails.
+  _ = ticket.key.wait_until(timeout, () => Space.is_served(ticket.stripe, ticket))
+  found = Space.collect(ticket.stripe, ticket, mode)
+  guard.cancel_cleanup()
+  found else fail if tasks.is_canceled() { NoRow.canceled } else { NoRow.timed_out }
 }
 
 // Gives a request up if its owner doesn't finish it.

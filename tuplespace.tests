@@ -142,3 +142,144 @@ test "ending a hold under another space panics" {
     }) fails tasks.StopReport(_)
   }
 }
+
+// Makes a waiting call, and confirms it if it's a hold.
+fn wait_as(mode: Mode, pattern: [Part], timeout: Duration) -> Row {
+  match mode {
+    :read => read(pattern, timeout)
+    :remove => remove(pattern, timeout)
+    :hold => {
+      held = hold(pattern, timeout)
+      row = copy held.row
+      held.confirm()
+      row
+    }
+  }
+}
+
+fn row_or_none(mode: Mode, pattern: [Part], timeout: Duration) -> Row? {
+  wait_as(mode, pattern, timeout) catch :timed_out { none }
+}
+
+fn pause(time: Duration) { _ = tasks.sleep(time) }
+
+test "a wait returns a row that's already there, even with no time to wait" {
+  mode = each(Mode.all)
+  post_job(7)
+  expect wait_as(mode, each(any_job, any_pair), 0s) == job(7)
+  expect (try_read(any_job) is not none) == (mode is :read)
+}
+
+test "a wait times out on time, and doesn't take a later row" {
+  sim.set_max_delay(0ms)
+  timeout = each(0s, 3s)
+  start = Clock.monotonic()
+  expect wait_as(each(Mode.all), each(any_job, any_pair), timeout) fails :timed_out
+  expect Clock.monotonic() - start == timeout
+  post_job(7)
+  expect try_remove(any_job) == job(7)
+}
+
+test "a post goes straight to a sleeping taker, and a newcomer can't get in first" {
+  (mode, pattern) = (each(Mode.remove, Mode.hold), each(any_job, any_pair))
+  (_, taken) = tasks.all(
+    () => {
+      pause(1s)
+      post_job(7)
+      expect try_read(any_job) is none and try_remove(any_job) is none
+    },
+    () => wait_as(mode, pattern, forever),
+  )
+
+  expect taken == job(7)
+}
+
+test "takers are served in the order that they came, whatever their patterns" {
+  patterns: List<[Part]> = [any_job, any_pair, [:text("job"), :int(7)], [:any_text, :int(7)]]
+  order = [each(0..4), each(0..4), each(0..4)]
+  ends = tasks.map_index(4, n => {
+    pause(1s * n)
+    if n < 3 {
+      _ = remove(patterns[order[n]], forever)
+    } else {
+      for _ in 0..3 {
+        post_job(7)
+        pause(1s)
+      }
+    }
+
+    Clock.monotonic()
+  })
+
+  expect ends.is_sorted()
+}
+
+test "every sleeping reader sees a row that a taker gets" {
+  modes = [Mode.read, :remove, :read, :read, :remove]
+  (_, seen) = tasks.all(
+    () => {
+      pause(10s)
+      post_job(7)
+    },
+    () => tasks.map_index(modes.size, n => {
+      pause(1s * n)
+      row_or_none(modes[n], if n % 2 == 0 { any_job } else { any_pair }, 1m)
+    }),
+  )
+
+  expect seen == [some(job(7)), some(job(7)), some(job(7)), some(job(7)), none]
+}
+
+test "an abandoned row goes to whoever has fallen asleep meanwhile" {
+  (mode, pattern) = (each(Mode.all), each(any_job, any_pair))
+  post_job(7)
+  (_, row) = tasks.all(
+    () => {
+      held = hold(any_job, 0s)
+      pause(2s)
+      held.abandon()
+    },
+    () => {
+      pause(1s)
+      wait_as(mode, pattern, forever)
+    },
+  )
+
+  expect row == job(7)
+}
+
+test "a canceled wait takes nothing" {
+  (mode, pattern) = (each(Mode.all), each(any_job, any_pair))
+  tasks.limit_waits(1s, () => {
+    expect wait_as(mode, pattern, forever) fails :canceled
+    post_job(7)
+    expect wait_as(mode, pattern, forever) fails :canceled
+  })
+
+  expect try_remove(any_job) == job(7)
+}
+
+test "a sleeper that's stopped takes nothing, even if a row had been handed to it" {
+  sim.allow_panics(1)
+  (mode, pattern, was_served) = (each(Mode.all), each(any_job, any_pair), each(true, false))
+  expect tasks.isolated(
+    () => tasks.all(
+      () => {
+        pause(1s)
+        if was_served { post_job(7) }
+        if try_read([]) is none { panic("the sleeper's work is stopped") }
+      },
+      () => wait_as(mode, pattern, forever),
+    )
+  ) fails tasks.StopReport(_)
+
+  if not was_served { post_job(7) }
+  expect try_remove(any_job) == job(7) and try_remove(any_job) is none
+}
+
+test "posts stop locking the wide stripe once no wide pattern is waiting" {
+  expect remove(any_pair, 1s) fails :timed_out
+  expect Space.post(home_of(job(1)), job(1)) is not none
+  post_job(1)
+  expect Space.post(home_of(job(2)), job(2)) is none
+}
