@@ -1,0 +1,192 @@
+// Compares the space with two plain lists, on generated timetables of calls.
+//
+// Each call is made by its own task, one second after the last. The times below are chosen so that
+// no two events that affect each other fall in the same millisecond.
+
+import random
+import sim
+import tasks
+import tuplespace { Row, Space }
+import ../plain { Value, Want }
+
+const step_ms = 1000
+const hold_ms = 1501
+
+table Patience | ms: Int {
+  brief        | 250
+  medium       | 3250
+  long         | 60_250
+}
+
+type Action = read | remove | confirm | abandon
+
+// An abandoning taker keeps its row for `hold_ms`, and so does a confirming one.
+data Ask { action: Action, wants: [Want; 2], patience: Patience? }
+type Step = post(Value, Value) | ask(Ask)
+type Steps = List<Step> where it.size <= 24
+
+data Answer { row: Row?, at_ms: Int }
+
+// Each row ends with the number of the step that posted it, which tells equal rows apart.
+fn fields_for(a: Value, b: Value, number: Int) -> List<tuplespace.Field> {
+  plain.fields_of([a, b]) + [:int(number)]
+}
+
+fn Ask.pattern(self) -> List<tuplespace.Part> { plain.parts_of(@wants) + [:any_int] }
+
+fn run(step: Step, number: Int) -> Answer? {
+  start = Clock.monotonic()
+  _ = tasks.sleep(1ms * step_ms * number)
+  match step {
+    :post(a, b) => tuplespace.post(fields_for(a, b, number))
+    :ask(ask) => return run_ask(ask, start) catch :timed_out { answer(none, start) }
+  }
+
+  none
+}
+
+fn answer(take row: Row?, start: MonotonicTime) -> Answer {
+  Answer { row, at_ms: (Clock.monotonic() - start).ms() }
+}
+
+fn run_ask(ask: Ask, start: MonotonicTime) -> Answer {
+  pattern = ask.pattern()
+  timeout = ask.patience.map(patience => 1ms * patience.ms)
+  if ask.action is :read {
+    limit = timeout else return answer(tuplespace.try_read(pattern), start)
+    return answer(tuplespace.read(pattern, limit), start)
+  }
+
+  if ask.action is :remove {
+    limit = timeout else return answer(tuplespace.try_remove(pattern), start)
+    return answer(tuplespace.remove(pattern, limit), start)
+  }
+
+  held = if timeout is some(limit) {
+    tuplespace.hold(pattern, limit)
+  } else {
+    tuplespace.try_hold(pattern) else return answer(none, start)
+  }
+
+  got = answer(copy held.row, start)
+  _ = tasks.sleep(1ms * hold_ms)
+  if ask.action is :confirm { held.confirm() } else { held.abandon() }
+  got
+}
+
+type Event = offer(List<tuplespace.Field>) | ask(Int, Ask) | time_out(Int)
+
+// The answers are the real space's, which the model checks as it comes to each.
+type Model {
+  answers: List<Answer?>,
+  agenda: List<(Int, Event)> = [],
+  available: List<List<tuplespace.Field>> = [],
+  asleep: List<(Int, Ask)> = [],
+  now: Int = 0,
+}
+
+fn Model.expect_answer(self, number: Int, fields: List<tuplespace.Field>?) {
+  got = @answers[number] else panic("each ask has an answer")
+  expect got.at_ms == @now and got.row.map(row => row.fields()) == fields
+}
+
+fn Model.give(edit self, number: Int, ask: Ask, fields: List<tuplespace.Field>) {
+  from fields
+
+  @expect_answer(number, fields)
+  if ask.action is :abandon { @agenda.push((@now + hold_ms, :offer(fields))) }
+}
+
+fn Model.offer(edit self, fields: List<tuplespace.Field>) {
+  from fields
+
+  var is_taken = false
+  for (number, ask) in replace(edit @asleep, []) {
+    if plain.matches(ask.pattern(), fields) and (ask.action is :read or not is_taken) {
+      @give(number, ask, fields)
+      if ask.action is not :read { is_taken = true }
+    } else {
+      @asleep.push((number, ask))
+    }
+  }
+
+  if not is_taken { @available.push(fields) }
+}
+
+fn Model.ask(edit self, number: Int, ask: Ask) {
+  if not @available.any(fields => plain.matches(ask.pattern(), fields)) {
+    patience = ask.patience else return @expect_answer(number, none)
+    @asleep.push((number, ask))
+    @agenda.push((@now + patience.ms, :time_out(number)))
+    return
+  }
+
+  // The space may choose the leading field, and then has to give the oldest match that has it.
+  chosen = @answers[number]?.row else panic("a matching row was available")
+  at = @available.find_where(fields => {
+    plain.matches(ask.pattern(), fields) and fields[0] == chosen.field(0)
+  }) else panic("the row wasn't available")
+
+  @give(number, ask, copy @available[at])
+  if ask.action is not :read { _ = @available.remove(at) }
+}
+
+fn Model.play(edit self) {
+  while @agenda.find_min_by(entry => entry.0) is some(next) {
+    (time, event) = @agenda.remove(next)
+    @now = time
+    match event {
+      :offer(fields) => @offer(fields)
+      :ask(number, ask) => @ask(number, ask)
+      :time_out(number) => if @asleep.find_where(entry => entry.0 == number) is some(at) {
+        _ = @asleep.remove(at)
+        @expect_answer(number, none)
+      }
+    }
+  }
+}
+
+fn check(steps: [Step]) {
+  sim.set_max_delay(0ms)
+  var model = Model { answers: tasks.map_index(steps.size, n => run(steps[n], n)) }
+  for number, step in steps {
+    event: Event = match step {
+      :post(a, b) => :offer(fields_for(a, b, number))
+      :ask(ask) => :ask(number, ask)
+    }
+
+    model.agenda.push((number * step_ms, event))
+  }
+
+  model.play()
+
+  // What's left is exactly what the model has left.
+  for fields in model.available {
+    expect tuplespace.try_remove(fields.map(field => plain.exact_part(field))) is not none
+  }
+
+  for a in Value.all {
+    for b in Value.all {
+      expect tuplespace.try_read(plain.parts_of([:like(a), :like(b)]) + [:any_int]) is none
+    }
+  }
+}
+
+with Space = tuplespace.new()
+
+test "calls end when and how a plain model says" (steps: Steps) { check(steps) }
+
+// Mixed shapes seldom meet, so these timetables are long and keep to one.
+test "crowded calls end when and how a plain model says" (seed: u64) {
+  var rng = random.new(seed)
+  values = [Value.one, :two]
+  wants = [Want.exactly(:one), :exactly(:two), :like(:one)]
+  check(List.filled_by(40, _ => {
+    if rng.below(3) == 0 { return Step.post(values[rng.below(2)], values[rng.below(2)]) }
+    Step.ask(Ask {
+      action: Action.all[rng.below(4)],
+      wants: [wants[rng.below(3)], wants[rng.below(3)]],
+      patience: Patience.all.get(rng.below(4)),
+    })
+  }))
+}
