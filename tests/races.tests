@@ -1,0 +1,144 @@
+// Callers on several cores at once. The simulation switches cores at each step under a lock, and a
+// test fails if a caller is left asleep forever.
+
+import concurrency_check { Call, Timing }
+import cores
+import random
+import sim
+import tasks
+import tuplespace { Part, Space }
+
+with Space = tuplespace.new()
+
+// Rows are `(queue, number)`, and a pattern names the queue or leaves it wild.
+fn pattern_for(queue: Int?) -> [Part; 2] {
+  [if queue is some(n) { Part.int(n) } else { Part.any_int }, :any_int]
+}
+
+test "a post that races a caller's falling asleep always wakes it" {
+  pattern = pattern_for(each(some(1), none))
+  is_reader = each(true, false)
+  simulate(only: [], () => cores.each(2, core => {
+    if core == 0 { return tuplespace.post([:int(1), :int(7)]) }
+    row = if is_reader {
+      tuplespace.read(pattern, forever)
+    } else {
+      tuplespace.remove(pattern, forever)
+    }
+
+    expect row.int(1) == 7
+  }))
+}
+
+test "a row that races a timeout or a cancel is either returned or left" {
+  pattern = pattern_for(each(some(1), none))
+  (timeout, deadline) = each((5ms, 1h), (1h, 5ms))
+  taken = simulate(only: [], () => cores.map([0, 1], core => {
+    if core == 0 {
+      _ = tasks.sleep(1ms * Sim.below(10))
+      tuplespace.post([:int(1), :int(7)])
+      return false
+    }
+
+    _ = tasks.limit_waits(deadline, () => tuplespace.remove(pattern, timeout)) catch _ {
+      return false
+    }
+
+    true
+  }))
+
+  expect taken[1] == (tuplespace.try_remove(pattern) is none)
+}
+
+test "workers that abandon and confirm take each row exactly once" {
+  queues: List<Int?> = [some(1), none, some(1), none]
+  taken = simulate(only: [], () => cores.map([0, 1, 2, 3], core => {
+    tuplespace.post([:int(1), :int(core)])
+    pattern = pattern_for(queues[core])
+    tuplespace.hold(pattern, forever).abandon()
+    held = tuplespace.hold(pattern, forever)
+    number = held.row.int(1)
+    held.confirm()
+    number
+  }))
+
+  expect taken.sorted() == [0, 1, 2, 3] and tuplespace.try_read(pattern_for(none)) is none
+}
+
+test "a worker that's canceled at any point loses no row" {
+  pattern = pattern_for(each(some(1), none))
+  confirmed = simulate(only: [], () => cores.map([0, 1, 2], core => {
+    if core == 0 {
+      for number in 0..2 {
+        _ = tasks.sleep(1ms * Sim.below(5))
+        tuplespace.post([:int(1), :int(number)])
+      }
+
+      return List<Int>()
+    }
+
+    tasks.limit_waits(1ms * Sim.below(12), () => {
+      var numbers = List<Int>()
+      loop {
+        held = tuplespace.hold(pattern, forever) catch :canceled { return numbers }
+        if tasks.sleep(2ms) is not :woke { return numbers }
+        numbers.push(held.row.int(1))
+        held.confirm()
+      }
+    })
+  }))
+
+  var numbers = confirmed.flatten()
+  while tuplespace.try_remove(pattern) is some(row) { numbers.push(row.int(1)) }
+  expect numbers.sorted() == [0, 1]
+}
+
+type Pair = (Int, Int)
+type Request = post(Pair) | read(Int?) | remove(Int?) | try_remove(Int?)
+data Reply { row: Pair? }
+
+fn make(request: Request) -> Reply {
+  row: tuplespace.Row? = match request {
+    :post((queue, number)) => {
+      tuplespace.post([:int(queue), :int(number)])
+      none
+    }
+    :read(queue) => tuplespace.read(pattern_for(queue), 5ms) catch _ { none }
+    :remove(queue) => tuplespace.remove(pattern_for(queue), 5ms) catch _ { none }
+    :try_remove(queue) => tuplespace.try_remove(pattern_for(queue))
+  }
+
+  Reply { row: row.map(found => (found.int(0), found.int(1))) }
+}
+
+fn fits(edit rows: Set<Pair>, call: Call<Request, Reply>) -> Bool {
+  queue = match call.request {
+    :post(row) => return rows.add(row)
+    :read(wanted) | :remove(wanted) | :try_remove(wanted) => wanted
+  }
+
+  matching = rows.filter(row => queue is none or queue == row.0)
+  found = call.result?.row else return matching.is_empty()
+  if call.request is not :read(_) { rows.swap_remove(found) }
+  matching.has(found)
+}
+
+test "calls on three cores have the results of some one order of them" (seed: u64) {
+  var rng = random.new(seed)
+  plans = List.filled_by(3, core => List.filled_by(5, n => {
+    queue = [0, 1].get(rng.below(3))
+    match rng.below(5) {
+      0 => Request.read(queue)
+      1 => Request.remove(queue)
+      2 => Request.try_remove(queue)
+      else => Request.post((rng.below(2), 10 * core + n))
+    }
+  }))
+
+  calls = concurrency_check.merge(simulate(only: [], () => cores.map(plans, plan => {
+    plan.map(request => concurrency_check.call(request, Timing { gaps: [0s, 2ms] }, make))
+  })))
+
+  expect calls.all(call => call.result is not none)
+  expect concurrency_check.find_violation(Set<Pair>(), calls, fits) is none
+}
