@@ -283,3 +283,16 @@ test "posts stop locking the wide stripe once no wide pattern is waiting" {
   post_job(1)
   expect Space.post(home_of(job(2)), job(2)) is none
 }
+
+test "a wide pattern is still watched for after another shape's has gone" {
+  (_, taken) = tasks.all(
+    () => {
+      expect remove([:any_int], 1s) fails :timed_out
+      for n in 0..500 { post([:int(n)]) }
+      post_job(7)
+    },
+    () => remove(any_pair, 1m),
+  )
+
+  expect taken == job(7)
+}
