@@ -1,0 +1,102 @@
+// Runs the space on real threads, which the simulated tests can't.
+
+import cores
+import tasks
+import tuplespace { Part, Space }
+
+const thread_count = 8
+const jobs_per_thread = 20_000
+const queue_count = 4
+
+data Failed { what: Text }
+
+// Each thread posts its jobs and takes as many, with every kind of pattern and of take. A narrow
+// pattern's queue may run dry, so it has a timeout. A wide one always has a row coming, since each
+// thread posts before it takes, so a lost row or a lost wake shows as its timeout.
+fn work(thread: Int) -> List<Int> {
+  var taken = List<Int>()
+  for n in 0..jobs_per_thread {
+    tuplespace.post([:int(Random.below(queue_count)), :int(thread * jobs_per_thread + n)])
+    narrow: [Part; 2] = [:int(Random.below(queue_count)), :any_int]
+    number = take_job(narrow, 20us) catch :timed_out { take_job([:any_int, :any_int], 30s) }
+    taken.push(number)
+  }
+
+  taken
+}
+
+fn take_job(pattern: [Part], timeout: Duration) -> Int {
+  loop {
+    if Random.below(2) == 0 { return tuplespace.remove(pattern, timeout).int(1) }
+    held = tuplespace.hold(pattern, timeout)
+    number = held.row.int(1)
+    if Random.below(2) == 0 {
+      held.confirm()
+      return number
+    }
+
+    held.abandon()
+  }
+}
+
+fn check_each_job_is_taken_once() {
+  cores.each(thread_count, thread => {
+    for number in work(thread) { tuplespace.post([:text("done"), :int(number)]) }
+  })
+
+  for number in 0..thread_count * jobs_per_thread {
+    if tuplespace.try_remove([:text("done"), :int(number)]) is none {
+      fail Failed { what: "job {number} was never taken" }
+    }
+  }
+
+  if tuplespace.try_read([:text("done"), :any_int]) is some(row) {
+    fail Failed { what: "a job was taken twice: {row}" }
+  }
+
+  if tuplespace.try_read([:any_int, :any_int]) is some(row) {
+    fail Failed { what: "a job was both taken and left: {row}" }
+  }
+}
+
+// Only one thread can run at a time, so each pass has to wake a sleeper on another thread.
+fn check_no_wake_is_lost() {
+  tuplespace.post([:text("baton"), :int(0)])
+  cores.each(thread_count, thread => {
+    for lap in 0..2000 {
+      turn = lap * thread_count + thread
+      lead: Part = if lap % 2 == 0 { :text("baton") } else { :any_text }
+      _ = tuplespace.remove([lead, :int(turn)], 30s)
+      tuplespace.post([:text("baton"), :int(turn + 1)])
+    }
+  })
+}
+
+// The worker is over its limit from the moment that it gets its copy of the row.
+fn check_a_memory_limit_loses_no_row() {
+  text = "x".repeat(8 << 20)
+  pattern: [Part; 2] = [:text("large"), :any_text]
+  for delay in [0s, 20ms] {
+    _ = tasks.all(
+      () => {
+        if delay > 0s { _ = tasks.sleep(delay) }
+        tuplespace.post([:text("large"), :text(text)])
+      },
+      () => tasks.isolated(limits: tasks.Limits { memory: 1 << 20 }, () => {
+        held = tuplespace.hold(pattern, 30s)
+        _ = tasks.sleep(1ms)
+        held.abandon()
+      }) catch tasks.StopReport(_) {},
+    )
+
+    if tuplespace.remove(pattern, 1s).text(1) != text { fail Failed { what: "the row changed" } }
+  }
+}
+
+fn main() {
+  with Space = tuplespace.new() {
+    check_each_job_is_taken_once()
+    check_no_wake_is_lost()
+    check_a_memory_limit_loses_no_row()
+  }
+}
