@@ -12,4 +12,4 @@
 3. A row goes to the longest-waiting taker whose pattern matches it.
 4. Nobody stays asleep while a matching row is available.
 5. An abandoned provisional take puts back exactly the same row, once.
-6. A caller only gets a row that matches its pattern, and is only told that there's none if none was available.
+6. A caller only gets a row that matches its pattern, and is only told that there's none if, at some moment during the call, none was available. A read whose pattern begins with a wildcard may overlook a row whose post or put-back hasn't returned yet.

@@ -1,9 +1,16 @@
-// Which stripes a call has to lock, and the steps that span several of them.
+// Which stripe a call goes to, and the calls that span several.
 //
 // A row's home is the stripe that its shape and leading field hash to. A pattern with a leading
-// value has the same home as its matches, and sleeps there. A *wide* pattern begins with a
-// wildcard, so its matches may be in any stripe. It sleeps in one more stripe, which is no row's
-// home, and which a post locks only if its own stripe has been told to watch the row's shape.
+// value has the same home as its matches and sleeps there, so each of its calls is one step under
+// one lock. A *wide* pattern begins with a wildcard, so its matches may be in any stripe.
+//
+// Only a trusted package may hold two locks at once, so wide patterns work one lock at a time:
+// - A wide sleeper lies down in the wide stripe, which is no row's home, and gets a turn there. It
+//   then visits each home, which says whether it has a match, and starts to watch the shape.
+// - A home's *era* is the latest wide turn that has visited it. A sleeper at home notes the era in
+//   which it came, so the wide sleepers that have waited longer are those with turns up to that.
+// - A home doesn't place a watched row until the wide stripe has said that none of those takes it.
+//   A wide sleeper with a later turn is either behind the home's own taker, or has yet to visit.
 
 part of tuplespace
 
@@ -21,72 +28,101 @@ fn stripe_of(lead: u64) -> Int { Int(lead >> (64 - stripe_bits)) }
 
 fn home_of(row: Row) -> Int { stripe_of(row.lead()) }
 
-fn offer(take row: Row) {
-  home = home_of(row)
-  var watched_row = Space.post(home, row)
-  if watched_row is none { return }
-  atomic Space[home, wide_stripe] {
-    if watched_row.take() is some(same_row) { offer_to_all(home, same_row) }
-  }
-}
-
-// The caller has to hold the locks of the row's home and of the wide stripe.
-fn offer_to_all(home: Int, take row: Row) {
-  shape = row.shape
-  Space.show_readers(home, row)
-  Space.show_readers(wide_stripe, row)
-  near = Space.first_taker(home, row)
-  wide = Space.first_taker(wide_stripe, row)
-  if has_waited_longer(wide, near) {
-    Space.deliver(wide_stripe, row, wide)
-  } else {
-    Space.deliver(home, row, near)
-  }
-
-  if not Space.has_class_of(wide_stripe, shape) { Space.unwatch(home, shape) }
-}
-
-fn has_waited_longer(taker: Taker?, rival: Taker?) -> Bool {
-  first = taker else return false
-  second = rival else return true
-  first.turn < second.turn
-}
+// Gives a request up if its owner doesn't finish it. A limit can stop a task before any step of the
+// space, but not just after one. So a guard is built or canceled right after the step that calls
+// for that, with no other step between.
+unique type Guard { ticket: Ticket } cleanup give_up(ticket)
 
 // Ends a request, and puts back the row if it has taken one. It's safe to repeat.
 fn give_up(ticket: Ticket) {
-  match Space.cancel(ticket.stripe, ticket) {
+  match take Space.cancel(ticket.stripe, ticket) {
     :done => {}
     :wrong_space => panic(wrong_space)
-    :put_back(home) => atomic Space[ticket.stripe, home, wide_stripe] {
-      if take Space.close(ticket.stripe, ticket) is some(row) { offer_to_all(home, row) }
+    :parked(parked) => relay(parked)
+  }
+}
+
+fn offer(take row: Row) {
+  if take Space.post(home_of(row), row) is some(parked) { relay(parked) }
+}
+
+// The readers in the stripe that a row didn't go to, who were asleep when it was delivered. They're
+// shown the row only afterward, so that nobody reads a row that can't be taken yet.
+data Audience { stripe: Int, last_turn: Int }
+
+unique type Unannounced { ticket: Ticket, audience: Audience }
+  cleanup announce_after_stop(ticket, audience)
+
+// Delivers a row that a wide pattern may be waiting for. The row stays parked meanwhile, so that a
+// cleanup can finish the job if this task is stopped.
+fn relay(take parked: Parked) {
+  guard = Guard { ticket: parked.ticket }
+  audience = deliver(parked.row)
+  guard.cancel_cleanup()
+  unannounced = Unannounced { ticket: parked.ticket, audience }
+  announce(parked, audience)
+  unannounced.cancel_cleanup()
+}
+
+// This goes around again only if the home's era or its first taker has changed meanwhile.
+fn deliver(row: Row) -> Audience {
+  home = home_of(row)
+  var declined_up_to = 0
+  loop {
+    match Space.place(home, row, declined_up_to) {
+      :placed(era) => return Audience { stripe: wide_stripe, last_turn: era }
+      :ask_wide(up_to, last_turn) => {
+        if Space.offer_wide(wide_stripe, row, up_to) { return Audience { stripe: home, last_turn } }
+        declined_up_to = up_to
+      }
     }
   }
 }
 
+fn announce(parked: Parked, audience: Audience) {
+  is_wanted = Space.announce(audience.stripe, parked.row, audience.last_turn)
+  if audience.stripe == wide_stripe and not is_wanted {
+    Space.unwatch(home_of(parked.row), parked.row.shape, era: audience.last_turn)
+  }
+
+  _ = Space.close(parked.ticket.stripe, parked.ticket)
+}
+
+fn announce_after_stop(ticket: Ticket, audience: Audience) {
+  row = Space.held_row(ticket.stripe, ticket) else return
+  announce(Parked { row, ticket }, audience)
+}
+
+// Gets a row without waiting.
 fn get(pattern: Pattern, mode: Mode) -> Found? {
   if pattern.lead() is some(lead) { return Space.get(stripe_of(lead), pattern, mode) }
 
-  // The first pass holds one lock at a time. It can miss every match while rows come and go, so
-  // only the second can tell that there's none.
-  search(pattern, mode) else atomic Space { search(pattern, mode) }
+  // A search alone could miss every match while rows come and go. Lying down catches those.
+  match take get_or_enlist_wide(pattern, mode) {
+    :found(found) => found
+    :asleep(guard) => collect(guard, mode)
+  }
 }
 
-type Attempt = found(Found) | asleep(Ticket)
+type Attempt = found(Found) | asleep(Guard)
 
-// Looking for a row and lying down are one step, so that no post can come between them.
 fn get_or_enlist(pattern: Pattern, mode: Mode) -> Attempt {
-  if pattern.lead() is some(lead) {
-    home = stripe_of(lead)
-    return atomic Space[home] {
-      if take Space.get(home, pattern, mode) is some(found) { return :found(found) }
-      :asleep(Space.enlist(home, pattern, mode, Space.next_turn(home)))
-    }
+  lead = pattern.lead() else return get_or_enlist_wide(pattern, mode)
+  match take Space.get_or_enlist(stripe_of(lead), pattern, mode) {
+    :found(found) => :found(found)
+    :asleep(ticket) => :asleep(Guard { ticket })
   }
+}
 
-  if take search(pattern, mode) is some(found) { return :found(found) }
-  atomic Space {
+fn get_or_enlist_wide(pattern: Pattern, mode: Mode) -> Attempt {
+  loop {
     if take search(pattern, mode) is some(found) { return :found(found) }
-    :asleep(enlist_wide(pattern, mode))
+    (ticket, turn) = Space.enlist(wide_stripe, pattern, mode)
+    guard = Guard { ticket }
+    if visit_homes(pattern, turn) is :no_match { return :asleep(guard) }
+
+    // It has to get up before it takes that match, or a post could give it a second row.
+    if take collect(guard, mode) is some(found) { return :found(found) }
   }
 }
 
@@ -100,11 +136,17 @@ fn search(pattern: Pattern, mode: Mode) -> Found? {
   none
 }
 
-// Each stripe counts its own turns. A wide sleeper takes one that's past them all, and moves them
-// all past its own, so its turn can be compared with anyone's. The caller has to hold every lock.
-fn enlist_wide(pattern: Pattern, mode: Mode) -> Ticket {
-  var turn = 0
-  for stripe in 0..stripe_count { turn = max(turn, Space.next_turn(stripe)) }
-  for stripe in 0..stripe_count { Space.watch(stripe, pattern.shape(), turn) }
-  Space.enlist(wide_stripe, pattern, mode, turn)
+fn visit_homes(pattern: Pattern, turn: Int) -> Space.watch {
+  for home in 0..stripe_count {
+    if Space.watch(home, pattern, turn) is :has_match { return :has_match }
+  }
+
+  :no_match
+}
+
+// Ends a wait, and returns its row if one has come.
+fn collect(take guard: Guard, mode: Mode) -> Found? {
+  found = Space.collect(guard.ticket.stripe, guard.ticket, mode)
+  guard.cancel_cleanup()
+  found
 }

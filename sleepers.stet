@@ -8,8 +8,9 @@ import ./lines { Lines }
 import ./rows { Mask, Pattern, Row, Shape }
 import ./slots { Slots }
 
-// A lower `turn` has waited longer. `request` is the slot of the stripe's request.
-internal data Sleeper { pattern: Pattern, turn: Int, request: Size }
+// A lower `turn` has waited longer. The `era` and the slot of the `request` are kept for the
+// stripe.
+internal data Sleeper { pattern: Pattern, turn: Int, era: Int, request: Size }
 
 internal type Sleepers {
   slots: Slots<Sleeper> = Slots(),

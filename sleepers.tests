@@ -2,7 +2,7 @@ import ./plain { Value, Want }
 import ./rows { Part }
 
 fn Sleepers.enlist(edit self, parts: [Part], turn: Int) -> Size {
-  @add(Sleeper { pattern: Pattern(parts), turn, request: 0 })
+  @add(Sleeper { pattern: Pattern(parts), turn, era: 0, request: 0 })
 }
 
 type Step = sleep(Want, Want) | leave(u8) | serve(Value, Value)

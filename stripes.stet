@@ -8,19 +8,31 @@ import ./slots { Slots }
 
 // The space that this package's functions work on. Provide it with `new()`.
 pub port Space {
-  // Delivers or stores a row, but hands it back if a wide pattern may be waiting for it.
-  internal post(stripe: Int, take row: Row) -> Row?
+  // Places a row, or parks it if a wide pattern may be waiting for it.
+  internal post(stripe: Int, take row: Row) -> Parked?
 
-  // The steps of a post, for one that involves two stripes.
-  internal show_readers(stripe: Int, row: Row)
-  internal first_taker(stripe: Int, row: Row) -> Taker?
-  internal deliver(stripe: Int, take row: Row, taker: Taker?)
+  // Places a copy of a parked row in its home, unless wide takers with turns `up_to` a later one
+  // than `declined_up_to` have to be asked first.
+  internal place(
+    home: Int,
+    row: Row,
+    declined_up_to: Int,
+  ) -> placed(era: Int) | ask_wide(up_to: Int, last_turn: Int)
+
+  // Places a copy of a parked row in the wide stripe, if a taker with a turn up to this one wants
+  // it.
+  internal offer_wide(stripe: Int, row: Row, up_to: Int) -> Bool
+
+  // Shows a row to readers, and returns whether anyone here still waits for its class of shapes.
+  internal announce(stripe: Int, row: Row, last_turn: Int) -> Bool
 
   internal get(stripe: Int, pattern: Pattern, mode: Mode) -> Found?
 
-  // Returns a turn that's later than that of every sleeper who could get one of this stripe's rows.
-  internal next_turn(stripe: Int) -> Int
-  internal enlist(stripe: Int, pattern: Pattern, mode: Mode, turn: Int) -> Ticket
+  // Looking for a row and lying down are one step, so that no post can come between them.
+  internal get_or_enlist(home: Int, pattern: Pattern, mode: Mode) -> found(Found) | asleep(Ticket)
+
+  // Adds a sleeper, and returns its ticket and its turn.
+  internal enlist(stripe: Int, pattern: Pattern, mode: Mode) -> (Ticket, Int)
   internal is_served(stripe: Int, ticket: Ticket) -> Bool
 
   // Ends a wait, and returns its row if one has come. A hold's request then stays open.
@@ -28,14 +40,16 @@ pub port Space {
 
   // Ends a request, and returns its row.
   internal close(stripe: Int, ticket: Ticket) -> Row?
+  internal held_row(stripe: Int, ticket: Ticket) -> Row?
 
-  // Begins to give a request up, and says what's left to do.
-  internal cancel(stripe: Int, ticket: Ticket) -> done | wrong_space | put_back(home: Int)
+  // Ends a request, and posts its row again if it has taken one.
+  internal cancel(stripe: Int, ticket: Ticket) -> done | wrong_space | parked(Parked)
 
-  // Tells a stripe that a wide pattern has begun to wait, and what its turn is.
-  internal watch(stripe: Int, shape: Shape, turn: Int)
-  internal unwatch(stripe: Int, shape: Shape)
-  internal has_class_of(stripe: Int, shape: Shape) -> Bool
+  // A wide sleeper's visit.
+  internal watch(home: Int, pattern: Pattern, turn: Int) -> has_match | no_match
+
+  // Stops watching a shape, unless a wide sleeper has visited since that era.
+  internal unwatch(home: Int, shape: Shape, era: Int)
 }
 
 // What a caller wants done with the row that it finds.
@@ -54,7 +68,8 @@ type State = reading(Size) | taking(Size) | shown(Row) | held(Row)
 
 internal data Ticket { space: tasks.Notify, stripe: Int, slot: Size, key: tasks.Notify }
 
-internal data Taker { slot: Size, turn: Int }
+// A row that's on its way, and the request that holds it meanwhile.
+internal data Parked { row: Row, ticket: Ticket }
 
 locked type Stripe {
   space: tasks.Notify,
@@ -62,7 +77,10 @@ locked type Stripe {
   requests: Slots<Request> = Slots.new(),
   readers: Sleepers = Sleepers.new(),
   takers: Sleepers = Sleepers.new(),
-  next_turn: Int = 0,
+
+  // Turns count from 1.
+  last_turn: Int = 0,
+  era: Int = 0,
 
   // Has a bit for each class of shapes that a wide pattern is waiting for. A bit may outlast the
   // wait, until the next post finds that out.
@@ -73,30 +91,34 @@ locked type Stripe {
 }
 
 Stripe is Space {
-  fn post(edit self, stripe: Int, take row: Row) -> Row? {
-    if (@watched & class_bit(row.shape)) != 0 { return row }
-    @show_readers(stripe, row)
-    taker = @first_taker(stripe, row)
-    @deliver(stripe, row, taker)
+  fn post(edit self, stripe: Int, take row: Row) -> Parked? {
+    if stripe == wide_stripe or @is_watching(row.shape) {
+      return Parked { ticket: @open(stripe, :held(row)), row }
+    }
+
+    taker = @takers.first_for(row)
+    @hand_over(row, taker)
     none
   }
 
-  fn show_readers(edit self, _stripe: Int, row: Row) {
-    while @readers.first_for(row) is some(slot) {
-      @serve(@readers.remove(slot).request, :shown(row))
-    }
+  fn place(edit self, _home: Int, row: Row, declined_up_to: Int) -> Space.place {
+    taker = @takers.first_for(row)
+    up_to = if taker is some(slot) { @takers.at(slot).era } else { @era }
+    if up_to > declined_up_to { return :ask_wide(up_to, @last_turn) }
+    @hand_over(row, taker)
+    :placed(@era)
   }
 
-  fn first_taker(self, _stripe: Int, row: Row) -> Taker? {
-    slot = try @takers.first_for(row)
-    Taker { slot, turn: @takers.at(slot).turn }
+  fn offer_wide(edit self, _stripe: Int, row: Row, up_to: Int) -> Bool {
+    taker = @takers.first_for(row) else return false
+    if @takers.at(taker).turn > up_to { return false }
+    @hand_over(row, taker)
+    true
   }
 
-  fn deliver(edit self, _stripe: Int, take row: Row, taker: Taker?) {
-    match taker {
-      some(Taker { slot, .. }) => @serve(@takers.remove(slot).request, :held(row))
-      none => @shelves.add(row)
-    }
+  fn announce(edit self, _stripe: Int, row: Row, last_turn: Int) -> Bool {
+    @show_readers(row, last_turn)
+    @readers.has_class_of(row.shape) or @takers.has_class_of(row.shape)
   }
 
   fn get(edit self, stripe: Int, pattern: Pattern, mode: Mode) -> Found? {
@@ -111,17 +133,20 @@ Stripe is Space {
     }
   }
 
-  fn next_turn(self, _stripe: Int) -> Int { @next_turn }
+  fn get_or_enlist(edit self, home: Int, pattern: Pattern, mode: Mode) -> Space.get_or_enlist {
+    if take @get(home, pattern, mode) is some(found) { return :found(found) }
+    :asleep(@enlist(home, pattern, mode).0)
+  }
 
-  fn enlist(edit self, stripe: Int, pattern: Pattern, mode: Mode, turn: Int) -> Ticket {
-    @next_turn = turn + 1
-    sleeper = Sleeper { pattern, turn, request: @requests.next_slot() }
+  fn enlist(edit self, stripe: Int, pattern: Pattern, mode: Mode) -> (Ticket, Int) {
+    @last_turn += 1
+    sleeper = Sleeper { pattern, turn: @last_turn, era: @era, request: @requests.next_slot() }
     state: State = match mode {
       :read => :reading(@readers.add(sleeper))
       :remove | :hold => :taking(@takers.add(sleeper))
     }
 
-    @open(stripe, state)
+    (@open(stripe, state), @last_turn)
   }
 
   fn is_served(self, _stripe: Int, ticket: Ticket) -> Bool {
@@ -147,29 +172,46 @@ Stripe is Space {
     none
   }
 
+  fn held_row(self, _stripe: Int, ticket: Ticket) -> Row? {
+    if @is_open(ticket) and @requests.at(ticket.slot).state is :held(row) { row } else { none }
+  }
+
   fn cancel(edit self, stripe: Int, ticket: Ticket) -> Space.cancel {
     if ticket.space != @space { return :wrong_space }
-    if @is_open(ticket) and @requests.at(ticket.slot).state is :held(row) {
-      return :put_back(home_of(row))
-    }
-
-    _ = @close(stripe, ticket)
-    :done
+    is_held = @is_open(ticket) and @requests.at(ticket.slot).state is :held(_)
+    row = @close(stripe, ticket) else return :done
+    if is_held and take @post(stripe, row) is some(parked) { :parked(parked) } else { :done }
   }
 
-  fn watch(edit self, _stripe: Int, shape: Shape, turn: Int) {
-    @watched |= class_bit(shape)
-    @next_turn = turn + 1
+  fn watch(edit self, _home: Int, pattern: Pattern, turn: Int) -> Space.watch {
+    @watched |= class_bit(pattern.shape())
+    @era = max(@era, turn)
+    if @shelves.find(pattern) is none { :no_match } else { :has_match }
   }
 
-  fn unwatch(edit self, _stripe: Int, shape: Shape) { @watched &= ~class_bit(shape) }
-
-  fn has_class_of(self, _stripe: Int, shape: Shape) -> Bool {
-    @readers.has_class_of(shape) or @takers.has_class_of(shape)
+  fn unwatch(edit self, _home: Int, shape: Shape, era: Int) {
+    if @era == era { @watched &= ~class_bit(shape) }
   }
 }
 
 fn class_bit(shape: Shape) -> u64 { u64(1) << sleepers.class_of(shape) }
+
+fn Stripe.is_watching(self, shape: Shape) -> Bool { (@watched & class_bit(shape)) != 0 }
+
+// Shows a row to this stripe's readers, and gives it to the taker, or shelves it if there's none.
+fn Stripe.hand_over(edit self, take row: Row, taker: Size?) {
+  @show_readers(row, @last_turn)
+  match taker {
+    some(slot) => @serve(@takers.remove(slot).request, :held(row))
+    none => @shelves.add(row)
+  }
+}
+
+fn Stripe.show_readers(edit self, row: Row, last_turn: Int) {
+  while @readers.first_for(row) is some(slot) and @readers.at(slot).turn <= last_turn {
+    @serve(@readers.remove(slot).request, :shown(row))
+  }
+}
 
 fn Stripe.open(edit self, stripe: Int, take state: State) -> Ticket {
   key = tasks.Notify.new()

@@ -26,7 +26,7 @@ pub fn new() -> EmptySpace uses tasks { EmptySpace { id: tasks.Notify.new() } }
 
 // Adds a row, and never waits. Each sleeping reader whose pattern matches gets a copy, and the row
 // goes straight to the longest-waiting taker whose pattern matches, if there is one.
-pub fn post(fields: [Field]) uses Space { offer(Row(fields)) }
+pub fn post(fields: [Field]) uses Space, tasks { offer(Row(fields)) }
 
 // Why a wait ended without a row. It has then taken nothing.
 // - `timed_out`: its own timeout ran out.
@@ -78,7 +78,7 @@ pub fn Hold.confirm(take self) uses Space {
 }
 
 // Puts the row back, as if it had just been posted. Dropping the Hold does the same.
-pub fn Hold.abandon(take self) uses Space { _ = take self }
+pub fn Hold.abandon(take self) uses Space, tasks { _ = take self }
 
 fn Hold.of(take found: Found) -> Hold {
   Hold {
@@ -89,20 +89,14 @@ fn Hold.of(take found: Found) -> Hold {
 
 fn wait_for(pattern: Pattern, mode: Mode, timeout: Duration) -> Found {
   if not tasks.may_wait() { fail NoRow.canceled }
-  ticket = match take get_or_enlist(pattern, mode) {
+  guard = match take get_or_enlist(pattern, mode) {
     :found(found) => return found
-    :asleep(ticket) => ticket
+    :asleep(guard) => guard
   }
 
-  guard = Guard { ticket }
-
-  // How the wait ended isn't used, since a row can still arrive before the next step locks the
-  // stripe. That step alone decides, so a row is never delivered to a call that then fails.
+  // How the wait ended isn't used, since a row can still arrive before `collect` locks the stripe.
+  // That step alone decides, so a row is never delivered to a call that then fails.
+  ticket = guard.ticket
   _ = ticket.key.wait_until(timeout, () => Space.is_served(ticket.stripe, ticket))
-  found = Space.collect(ticket.stripe, ticket, mode)
-  guard.cancel_cleanup()
-  found else fail if tasks.is_canceled() { NoRow.canceled } else { NoRow.timed_out }
+  collect(guard, mode) else fail if tasks.is_canceled() { NoRow.canceled } else { NoRow.timed_out }
 }
-
-// Gives a request up if its owner doesn't finish it.
-unique type Guard { ticket: Ticket } cleanup give_up(ticket)

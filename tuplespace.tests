@@ -279,8 +279,7 @@ test "a sleeper that's stopped takes nothing, even if a row had been handed to i
 
 test "posts stop locking the wide stripe once no wide pattern is waiting" {
   expect remove(any_pair, 1s) fails :timed_out
-  expect Space.post(home_of(job(1)), job(1)) is not none
-  post_job(1)
+  relay(try Space.post(home_of(job(1)), job(1)))
   expect Space.post(home_of(job(2)), job(2)) is none
 }
 
@@ -295,4 +294,64 @@ test "a wide pattern is still watched for after another shape's has gone" {
   )
 
   expect taken == job(7)
+}
+
+// The tests below make a parked row's steps by hand, to put other events exactly between them.
+
+// Lies down as `remove` or `read` does, without sleeping.
+fn lie_down(pattern: [Part], mode: Mode) -> Guard {
+  :asleep(guard) = take get_or_enlist(Pattern(pattern), mode) else panic("a row was there")
+  guard
+}
+
+fn park(number: Int) -> Parked {
+  expect try_read(any_pair) is none  // The stripes now watch this shape.
+  Space.post(home_of(job(number)), job(number)) else panic("the shape is watched")
+}
+
+test "a wide taker that came after the home was asked doesn't overtake one that came before it" {
+  parked = park(7)
+  :ask_wide(up_to, _) = Space.place(home_of(job(7)), parked.row, 0) else panic("it's watched")
+  (first, second) = (lie_down(any_job, :remove), lie_down(any_pair, :remove))
+  expect not Space.offer_wide(wide_stripe, parked.row, up_to)
+  relay(parked)
+  expect collect(first, :remove)?.row == job(7) and collect(second, :remove) is none
+}
+
+test "a row isn't shelved if a wide taker has come since the wide stripe declined it" {
+  parked = park(7)
+  :ask_wide(up_to, _) = Space.place(home_of(job(7)), parked.row, 0) else panic("it's watched")
+  taker = lie_down(any_pair, :remove)
+  expect Space.place(home_of(job(7)), parked.row, up_to) is :ask_wide(_, _)
+  relay(parked)
+  expect collect(taker, :remove)?.row == job(7)
+}
+
+test "a home goes on watching for a wide taker that came while it was being told to stop" {
+  parked = park(1)
+  audience = deliver(parked.row)
+  expect not Space.announce(wide_stripe, parked.row, audience.last_turn)
+  taker = lie_down([:any_text, :int(2)], :remove)
+  Space.unwatch(home_of(job(1)), job(1).shape, audience.last_turn)
+  post_job(2)
+  expect collect(taker, :remove)?.row == job(2)
+}
+
+test "a poster that's stopped before it delivers still posts its row, once" {
+  parked = park(7)
+  give_up(parked.ticket)
+  give_up(parked.ticket)
+  expect try_remove(any_job) == job(7) and try_remove(any_job) is none
+}
+
+test "a poster that's stopped after it delivers still wakes the readers who were asleep" {
+  early = lie_down(any_pair, :read)
+  parked = park(7)
+  audience = deliver(parked.row)
+  expect try_remove(any_job) == job(7)
+  late = lie_down(any_pair, :read)
+  announce_after_stop(parked.ticket, audience)
+  announce_after_stop(parked.ticket, audience)
+  expect collect(early, :read)?.row == job(7) and collect(late, :read) is none
+  expect try_read(any_job) is none and Space.held_row(parked.ticket.stripe, parked.ticket) is none
 }

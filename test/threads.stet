@@ -93,10 +93,35 @@ fn check_a_memory_limit_loses_no_row() {
   }
 }
 
+// Workers take and abandon the same few rows until a limit on CPU time stops them, at any step.
+// They never sleep, or most of the stops would come there.
+fn check_stopped_workers_lose_no_row() {
+  row_count = 2
+  for number in 0..row_count { tuplespace.post([:float(0.5), :int(number)]) }
+  cores.each(4, _ => {
+    for _ in 0..40 {
+      tasks.isolated(limits: tasks.Limits { cpu: :total(20ms) }, () => {
+        loop {
+          lead: Part = if Random.below(2) == 0 { :float(0.5) } else { :any_float }
+          _ = tuplespace.try_read([:any_float, :int(-1)])  // This keeps the shape watched.
+          _ = tuplespace.try_hold([lead, :any_int])
+        }
+      }) catch tasks.StopReport(_) {}
+    }
+  })
+
+  var left = List<Int>()
+  while tuplespace.try_remove([:any_float, :any_int]) is some(row) { left.push(row.int(1)) }
+  if left.sorted() != List.filled_by(row_count, n => n) {
+    fail Failed { what: "stopped workers left the rows {left}" }
+  }
+}
+
 fn main() {
   with Space = tuplespace.new() {
     check_each_job_is_taken_once()
     check_no_wake_is_lost()
     check_a_memory_limit_loses_no_row()
+    check_stopped_workers_lose_no_row()
   }
 }

@@ -142,3 +142,35 @@ test "calls on three cores have the results of some one order of them" (seed: u6
   expect calls.all(call => call.result is not none)
   expect concurrency_check.find_violation(Set<Pair>(), calls, fits) is none
 }
+
+test "a row that a sleeper has read can be taken at once" {
+  simulate(only: [], () => cores.each(2, core => {
+    if core == 0 {
+      _ = tasks.sleep(1ms * Sim.below(3))
+      return tuplespace.post([:int(1), :int(7)])
+    }
+
+    _ = tuplespace.read(pattern_for(none), forever)
+    expect tuplespace.try_remove(pattern_for(1)) is not none
+  }))
+}
+
+// The post begins first, and may be held up while both takers lie down.
+test "a post that's under way still goes to the taker who came first" {
+  queues: [Int?; 2] = each([some(1), none], [none, some(1)])
+  expect tuplespace.try_read(pattern_for(none)) is none  // The stripes now watch this shape.
+  taken = simulate(only: [], () => cores.map([0, 1], core => {
+    if core == 0 {
+      tuplespace.post([:int(1), :int(7)])
+      return List<Bool>()
+    }
+
+    tasks.map_index(2, n => {
+      if n == 1 { _ = tasks.sleep(1s) }
+      _ = tuplespace.remove(pattern_for(queues[n]), 1m) catch :timed_out { return false }
+      true
+    })
+  }))
+
+  expect taken[1] == [true, false]
+}
