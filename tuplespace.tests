@@ -355,3 +355,12 @@ test "a poster that's stopped after it delivers still wakes the readers who were
   expect collect(early, :read)?.row == job(7) and collect(late, :read) is none
   expect try_read(any_job) is none and Space.held_row(parked.ticket.stripe, parked.ticket) is none
 }
+
+test "a slow wide sleeper's visit doesn't make a home forget a later one's" {
+  (ticket, turn) = Space.enlist(wide_stripe, Pattern([:any_int]), :remove)
+  later = lie_down(any_pair, :remove)
+  expect visit_homes(Pattern([:any_int]), turn) is :no_match
+  post_job(7)
+  expect collect(later, :remove)?.row == job(7)
+  give_up(ticket)
+}

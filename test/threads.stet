@@ -117,11 +117,31 @@ fn check_stopped_workers_lose_no_row() {
   }
 }
 
+// A poster that's stopped may or may not have posted its last row, but never posts it twice.
+fn check_stopped_posters_repeat_no_row() {
+  cores.each(4, thread => {
+    own: [Part; 2] = [:int(thread), :any_float]
+    for _ in 0..40 {
+      tasks.isolated(limits: tasks.Limits { cpu: :total(20ms) }, () => {
+        loop {
+          _ = tuplespace.try_read([:any_int, :float(-1.0)])  // This keeps the shape watched.
+          tuplespace.post([:int(thread), :float(1.0)])
+          _ = tuplespace.try_remove(own)
+        }
+      }) catch tasks.StopReport(_) {}
+
+      _ = tuplespace.try_remove(own)
+      if tuplespace.try_read(own) is some(row) { fail Failed { what: "{row} was posted twice" } }
+    }
+  })
+}
+
 fn main() {
   with Space = tuplespace.new() {
     check_each_job_is_taken_once()
     check_no_wake_is_lost()
     check_a_memory_limit_loses_no_row()
     check_stopped_workers_lose_no_row()
+    check_stopped_posters_repeat_no_row()
   }
 }
