@@ -86,6 +86,19 @@ fn time_many_sleepers() {
   )
 }
 
+fn time_watched_posts() {
+  tasks.cancel_when(
+    () => time(
+      "post, remove, beside a wide sleeper of that shape",
+      rounds,
+      () => post_and_remove(0),
+    ),
+    () => {
+      _ = tuplespace.read([:any_int, :text("alarm"), :any_int], forever) catch _ { return }
+    },
+  )
+}
+
 fn time_threads() {
   time("post, remove, 4 threads with a leading field each", 4 * rounds, () => {
     cores.each(4, thread => post_and_remove(thread))
@@ -109,6 +122,7 @@ fn main() {
     time_one_thread()
     time_many_rows()
     time_many_sleepers()
+    time_watched_posts()
     time_threads()
   }
 }
