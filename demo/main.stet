@@ -1,10 +1,10 @@
-// Counts the primes below a million on three workers, which know only the space. Each worker gives
+// Counts the primes below 100,000 on three workers, which know only the space. Each worker gives
 // up on its first job, and the job goes back for whoever is free.
 
 import cores
 import tuplespace { Space }
 
-const limit = 1_000_000
+const limit = 100_000
 const jobs = 20
 const workers = 3
 

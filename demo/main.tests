@@ -1,4 +1,4 @@
 test "the workers count every prime once" {
   expect main() succeeds
-  expect Console.print.calls.map(call => call.args.t) == ["There are 78498 primes below 1000000."]
+  expect Console.print.calls.map(call => call.args.t) == ["There are 9592 primes below 100000."]
 }
