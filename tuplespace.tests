@@ -259,6 +259,16 @@ test "a canceled wait takes nothing" {
   expect try_remove(any_job) == job(7)
 }
 
+test "a canceled task can still make the calls that don't wait" {
+  tasks.limit_waits(0s, () => {
+    expect tasks.is_canceled()
+    post_job(7)
+    (try_hold(any_pair) else panic("it was just posted")).abandon()
+    (try_hold(any_job) else panic("it was just put back")).confirm()
+    expect try_remove(any_pair) is none
+  })
+}
+
 test "a sleeper that's stopped takes nothing, even if a row had been handed to it" {
   sim.allow_panics(1)
   (mode, pattern, was_served) = (each(Mode.all), each(any_job, any_pair), each(true, false))
