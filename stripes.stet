@@ -11,8 +11,8 @@ pub port Space {
   // Places a row, or parks it if a wide pattern may be waiting for it.
   internal post(stripe: Int, take row: Row) -> Parked?
 
-  // Places a copy of a parked row in its home, unless wide takers with turns `up_to` a later one
-  // than `declined_up_to` have to be asked first.
+  // Places a copy of a parked row in its home. But if wide sleepers that haven't declined it yet
+  // would come first, it says up to which turn the wide stripe has to be asked.
   internal place(
     home: Int,
     row: Row,
