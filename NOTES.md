@@ -13,3 +13,13 @@
 4. Nobody stays asleep while a matching row is available.
 5. An abandoned provisional take puts back exactly the same row, once.
 6. A caller only gets a row that matches its pattern, and is only told that there's none if, at some moment during the call, none was available. A read whose pattern begins with a wildcard may overlook a row whose post or put-back hasn't returned yet.
+
+## Other rules that a user would notice
+- Floats match by value, so 0.0 matches -0.0, except that NaN matches NaN. A row keeps the sign of its zero.
+- A row may be empty, and may have any number of fields. Only the first 64 are indexed, and all of them are matched.
+- A row that's posted twice is there twice.
+- A wide pattern picks among leading fields at random, so rows with different ones come in no set order, and none is passed over forever.
+- A task that's already canceled gets `:canceled` from a wait, even if a row is there. The `try_` calls, `post`, `confirm` and `abandon` still work.
+- A row that's handed to a sleeper just as it times out or is canceled is returned, and the wait succeeds.
+- A deadline that was set around a wait ends it with `:canceled`. Only the wait's own timeout gives `:timed_out`.
+- Each `with` has a space of its own, which hides an outer one. Ending a Hold under another space than its own panics.
