@@ -104,7 +104,7 @@ fn check_stopped_workers_lose_no_row() {
         loop {
           lead: Part = if Random.below(2) == 0 { :float(0.5) } else { :any_float }
           _ = tuplespace.try_read([:any_float, :int(-1)])  // This keeps the shape watched.
-          _ = tuplespace.try_hold([lead, :any_int])
+          if take tuplespace.try_hold([lead, :any_int]) is some(held) { held.abandon() }
         }
       }) catch tasks.StopReport(_) {}
     }
