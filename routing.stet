@@ -36,14 +36,28 @@ unique type Guard { ticket: Ticket } cleanup give_up(ticket)
 // Ends a request, and puts back the row if it has taken one. It's safe to repeat.
 fn give_up(ticket: Ticket) {
   match take Space.cancel(ticket.stripe, ticket) {
-    :done => {}
+    :ended(posted) => finish(posted)
     :wrong_space => panic(wrong_space)
-    :parked(parked) => relay(parked)
   }
 }
 
-fn offer(take row: Row) {
-  if take Space.post(home_of(row), row) is some(parked) { relay(parked) }
+fn offer(take row: Row) { finish(Space.post(home_of(row), row)) }
+
+// A wake can take a system call, so it's made outside the lock. As a cleanup, it's still made if
+// the poster is stopped.
+unique type Wake { key: tasks.Notify } cleanup wake(key)
+
+fn wake(key: tasks.Notify) { key.wake_all() }
+
+fn finish(take posted: Posted) {
+  match take posted {
+    :done => {}
+    :wake(key) => {
+      pending = Wake { key }
+      _ = take pending
+    }
+    :parked(parked) => relay(parked)
+  }
 }
 
 // The readers in the stripe that a row didn't go to, who were asleep when it was delivered. They're

@@ -9,7 +9,7 @@ import ./slots { Slots }
 // The space that this package's functions work on. Provide it with `new()`.
 pub port Space {
   // Places a row, or parks it if a wide pattern may be waiting for it.
-  internal post(stripe: Int, take row: Row) -> Parked?
+  internal post(stripe: Int, take row: Row) -> Posted
 
   // Places a copy of a parked row in its home. But if wide sleepers that haven't declined it yet
   // would come first, it says up to which turn the wide stripe has to be asked.
@@ -33,7 +33,9 @@ pub port Space {
 
   // Adds a sleeper, and returns its ticket and its turn.
   internal enlist(stripe: Int, pattern: Pattern, mode: Mode) -> (Ticket, Int)
-  internal is_served(stripe: Int, ticket: Ticket) -> Bool
+
+  // Ends a wait only if its row has come.
+  internal collect_if_served(stripe: Int, ticket: Ticket, mode: Mode) -> Found?
 
   // Ends a wait, and returns its row if one has come. A hold's request then stays open.
   internal collect(stripe: Int, ticket: Ticket, mode: Mode) -> Found?
@@ -43,7 +45,7 @@ pub port Space {
   internal held_row(stripe: Int, ticket: Ticket) -> Row?
 
   // Ends a request, and posts its row again if it has taken one.
-  internal cancel(stripe: Int, ticket: Ticket) -> done | wrong_space | parked(Parked)
+  internal cancel(stripe: Int, ticket: Ticket) -> ended(Posted) | wrong_space
 
   // A wide sleeper's visit.
   internal watch(home: Int, pattern: Pattern, turn: Int) -> has_match | no_match
@@ -71,6 +73,9 @@ internal data Ticket { space: tasks.Notify, stripe: Int, slot: Size, key: tasks.
 // A row that's on its way, and the request that holds it meanwhile.
 internal data Parked { row: Row, ticket: Ticket }
 
+// What a post leaves for its caller to do, once the lock is free.
+internal type Posted = done | wake(tasks.Notify) | parked(Parked)
+
 locked type Stripe {
   space: tasks.Notify,
   shelves: Shelves = Shelves.new(),
@@ -91,28 +96,27 @@ locked type Stripe {
 }
 
 Stripe is Space {
-  fn post(edit self, stripe: Int, take row: Row) -> Parked? {
+  fn post(edit self, stripe: Int, take row: Row) -> Posted {
     if stripe == wide_stripe or @is_watching(row.shape) {
-      return Parked { ticket: @open(stripe, :held(row)), row }
+      return :parked(Parked { ticket: @open(stripe, :held(row)), row })
     }
 
     taker = @takers.first_for(row)
-    @hand_over(row, taker)
-    none
+    if @hand_over(row, taker) is some(key) { :wake(key) } else { :done }
   }
 
   fn place(edit self, _home: Int, row: Row, declined_up_to: Int) -> Space.place {
     taker = @takers.first_for(row)
     up_to = if taker is some(slot) { @takers.at(slot).era } else { @era }
     if up_to > declined_up_to { return :ask_wide(up_to, @last_turn) }
-    @hand_over(row, taker)
+    if @hand_over(row, taker) is some(key) { key.wake_all() }
     :placed(@era)
   }
 
   fn offer_wide(edit self, _stripe: Int, row: Row, up_to: Int) -> Bool {
     taker = @takers.first_for(row) else return false
     if @takers.at(taker).turn > up_to { return false }
-    @hand_over(row, taker)
+    if @hand_over(row, taker) is some(key) { key.wake_all() }
     true
   }
 
@@ -149,8 +153,9 @@ Stripe is Space {
     (@open(stripe, state), @last_turn)
   }
 
-  fn is_served(self, _stripe: Int, ticket: Ticket) -> Bool {
-    @requests.at(ticket.slot).state is :shown(_) | :held(_)
+  fn collect_if_served(edit self, stripe: Int, ticket: Ticket, mode: Mode) -> Found? {
+    if @requests.at(ticket.slot).state is not :shown(_) | :held(_) { return none }
+    @collect(stripe, ticket, mode)
   }
 
   fn collect(edit self, stripe: Int, ticket: Ticket, mode: Mode) -> Found? {
@@ -179,8 +184,8 @@ Stripe is Space {
   fn cancel(edit self, stripe: Int, ticket: Ticket) -> Space.cancel {
     if ticket.space != @space { return :wrong_space }
     is_held = @is_open(ticket) and @requests.at(ticket.slot).state is :held(_)
-    row = @close(stripe, ticket) else return :done
-    if is_held and take @post(stripe, row) is some(parked) { :parked(parked) } else { :done }
+    row = @close(stripe, ticket) else return :ended(:done)
+    :ended(if is_held { @post(stripe, row) } else { :done })
   }
 
   fn watch(edit self, _home: Int, pattern: Pattern, turn: Int) -> Space.watch {
@@ -199,17 +204,17 @@ fn class_bit(shape: Shape) -> u64 { u64(1) << sleepers.class_of(shape) }
 fn Stripe.is_watching(self, shape: Shape) -> Bool { (@watched & class_bit(shape)) != 0 }
 
 // Shows a row to this stripe's readers, and gives it to the taker, or shelves it if there's none.
-fn Stripe.hand_over(edit self, take row: Row, taker: Size?) {
+// Returns the key that wakes the taker.
+fn Stripe.hand_over(edit self, take row: Row, taker: Size?) -> tasks.Notify? {
   @show_readers(row, @last_turn)
-  match taker {
-    some(slot) => @serve(@takers.remove(slot).request, :held(row))
-    none => @shelves.add(row)
-  }
+  if taker is some(slot) { return @serve(@takers.remove(slot).request, :held(row)) }
+  @shelves.add(row)
+  none
 }
 
 fn Stripe.show_readers(edit self, row: Row, last_turn: Int) {
   while @readers.first_for(row) is some(slot) and @readers.at(slot).turn <= last_turn {
-    @serve(@readers.remove(slot).request, :shown(row))
+    @serve(@readers.remove(slot).request, :shown(row)).wake_all()
   }
 }
 
@@ -222,9 +227,8 @@ fn Stripe.is_open(self, ticket: Ticket) -> Bool {
   @requests.get(ticket.slot) is some(request) and request.key == ticket.key
 }
 
-// The wake is made under the lock, since the poster could be stopped as soon as it lets go.
-fn Stripe.serve(edit self, slot: Size, take state: State) {
+fn Stripe.serve(edit self, slot: Size, take state: State) -> tasks.Notify {
   edit request = @requests.at(slot)
   request.state = state
-  request.key.wake_all()
+  request.key
 }

@@ -94,9 +94,21 @@ fn wait_for(pattern: Pattern, mode: Mode, timeout: Duration) -> Found {
     :asleep(guard) => guard
   }
 
-  // How the wait ended isn't used, since a row can still arrive before `collect` locks the stripe.
-  // That step alone decides, so a row is never delivered to a call that then fails.
   ticket = guard.ticket
-  _ = ticket.key.wait_until(timeout, () => Space.is_served(ticket.stripe, ticket))
+  var found: Found? = none, is_first = true
+  _ = ticket.key.wait_until(timeout, () => {
+    // Lying down was the first test, and no wake since then can have been missed.
+    if replace(edit is_first, false) { return false }
+    found = Space.collect_if_served(ticket.stripe, ticket, mode)
+    found is not none
+  })
+
+  if take found is some(served) {
+    guard.cancel_cleanup()
+    return served
+  }
+
+  // A row can still arrive before `collect` locks the stripe. That step alone decides, so a row is
+  // never delivered to a call that then fails.
   collect(guard, mode) else fail if tasks.is_canceled() { NoRow.canceled } else { NoRow.timed_out }
 }

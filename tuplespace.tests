@@ -289,8 +289,9 @@ test "a sleeper that's stopped takes nothing, even if a row had been handed to i
 
 test "posts stop locking the wide stripe once no wide pattern is waiting" {
   expect remove(any_pair, 1s) fails :timed_out
-  relay(try Space.post(home_of(job(1)), job(1)))
-  expect Space.post(home_of(job(2)), job(2)) is none
+  :parked(parked) = Space.post(home_of(job(1)), job(1)) else panic("the shape is watched")
+  relay(parked)
+  expect Space.post(home_of(job(2)), job(2)) is :done
 }
 
 test "a wide pattern is still watched for after another shape's has gone" {
@@ -316,7 +317,8 @@ fn lie_down(pattern: [Part], mode: Mode) -> Guard {
 
 fn park(number: Int) -> Parked {
   expect try_read(any_pair) is none  // The stripes now watch this shape.
-  Space.post(home_of(job(number)), job(number)) else panic("the shape is watched")
+  :parked(parked) = Space.post(home_of(job(number)), job(number)) else panic("it's watched")
+  parked
 }
 
 test "a wide taker that came after the home was asked doesn't overtake one that came before it" {

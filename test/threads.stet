@@ -136,6 +136,34 @@ fn check_stopped_posters_repeat_no_row() {
   })
 }
 
+// A poster wakes its taker after it has let go of the lock, and may be stopped in between. A wake
+// that was lost would leave the taker asleep until its timeout, and the poster with no answer.
+fn check_stopped_posters_lose_no_wake() {
+  cores.each(2, thread => {
+    if thread == 0 {
+      while tuplespace.remove([:text("ping"), :any_int], 1m).int(1) != 0 {}
+      return
+    }
+
+    for _ in 0..100 {
+      tasks.isolated(limits: tasks.Limits { cpu: :total(5ms) }, () => {
+        loop {
+          tuplespace.post([:text("ping"), :int(1)])
+          while tuplespace.try_read([:text("ping"), :any_int]) is not none {}
+        }
+      }) catch tasks.StopReport(_) {}
+
+      tuplespace.post([:text("ping"), :int(2)])
+      deadline = Clock.monotonic() + 20s
+      while tuplespace.try_read([:text("ping"), :any_int]) is not none {
+        if Clock.monotonic() > deadline { fail Failed { what: "a taker was left asleep" } }
+      }
+    }
+
+    tuplespace.post([:text("ping"), :int(0)])
+  })
+}
+
 fn main() {
   with Space = tuplespace.new() {
     check_each_job_is_taken_once()
@@ -143,5 +171,6 @@ fn main() {
     check_a_memory_limit_loses_no_row()
     check_stopped_workers_lose_no_row()
     check_stopped_posters_repeat_no_row()
+    check_stopped_posters_lose_no_wake()
   }
 }
