@@ -26,7 +26,7 @@ fn new_stripes(space: tasks.Notify) -> List<Stripe> {
 
 fn stripe_of(lead: u64) -> Int { Int(lead >> (64 - stripe_bits)) }
 
-fn home_of(row: Row) -> Int { stripe_of(row.lead()) }
+fn home_of(row: Row) -> Int { stripe_of(row.lead(row.shape())) }
 
 // Gives a request up if its owner doesn't finish it. A limit can stop a task before any step of the
 // space, but not just after one. So a guard is built or canceled right after the step that calls
@@ -96,7 +96,7 @@ fn deliver(row: Row) -> Audience {
 fn announce(parked: Parked, audience: Audience) {
   is_wanted = Space.announce(audience.stripe, parked.row, audience.last_turn)
   if audience.stripe == wide_stripe and not is_wanted {
-    Space.unwatch(home_of(parked.row), parked.row.shape, era: audience.last_turn)
+    Space.unwatch(home_of(parked.row), parked.row.shape(), era: audience.last_turn)
   }
 
   _ = Space.close(parked.ticket.stripe, parked.ticket)

@@ -5,7 +5,8 @@
 // of a line unless two hashes collide.
 
 import ./lines { Lines }
-import ./rows { Mask, Pattern, Row, Shape }
+import ./packed { Mask, Shape }
+import ./rows { Pattern, Row }
 import ./slots { Slots }
 
 // An empty shelf is kept for the next row only while it's this small and the shelves are this few.
@@ -21,7 +22,12 @@ internal data Place { shelf: Size, slot: Size }
 
 internal type Shelves { by_shape: Map<Shape, Shelf> = Map() }
 
-type Shelf { rows: Slots<Shelved> = Slots(), indexes: List<Index> = [], posts: Int = 0 }
+type Shelf {
+  shape: Shape,
+  rows: Slots<Shelved> = Slots(),
+  indexes: List<Index> = [],
+  posts: Int = 0,
+}
 
 // A row's `order` is the number of posts that its shelf had before it.
 type Shelved { row: Row, order: Int }
@@ -31,12 +37,13 @@ type Index { mask: Mask, lines: Lines, posts_at_last_use: Int }
 internal fn Shelves.new() -> Shelves { Shelves {} }
 
 internal fn Shelves.add(edit self, take row: Row) {
-  @by_shape.get_or_insert_by(row.shape, () => Shelf {}).add(row)
+  shape = row.shape()
+  @by_shape.get_or_insert_by(shape, () => Shelf { shape }).add(row)
 }
 
 // Finds the oldest row that matches. It edits the shelves only to keep up their indexes.
 internal fn Shelves.find(edit self, pattern: Pattern) -> Place? {
-  shelf = try @by_shape.position(pattern.shape())
+  shelf = try @by_shape.position(pattern.shape)
   Place { shelf, slot: try @by_shape.value_at(shelf).find(pattern) }
 }
 
@@ -50,7 +57,7 @@ internal fn Shelves.remove(edit self, place: Place) -> Row {
   for edit index in shelf.indexes { index.lines.leave(place.slot) }
   Shelved { row, .. } = shelf.rows.remove(place.slot)
   if shelf.rows.size() == 0 and (is_crowded or shelf.rows.capacity() > max_idle_capacity) {
-    @by_shape.swap_remove(row.shape)
+    @by_shape.swap_remove(row.shape())
   }
 
   row
@@ -65,7 +72,7 @@ fn Shelf.add(edit self, take row: Row) {
     if index.posts_at_last_use < stale_before {
       _ = @indexes.swap_remove(at)
     } else {
-      index.lines.join(slot, @rows.at(slot).row.key(index.mask))
+      index.lines.join(slot, @rows.at(slot).row.key(@shape, index.mask))
     }
   }
 }
@@ -74,7 +81,7 @@ fn Shelf.find(edit self, pattern: Pattern) -> Size? {
   if @rows.size() == 0 { return none }
   at = @indexes.find_where(index => index.mask == pattern.mask) else @add_index(pattern.mask)
   @indexes[at].posts_at_last_use = @posts
-  @indexes[at].lines.find(pattern.key, slot => pattern.matches(@rows.at(slot).row))
+  @indexes[at].lines.find(pattern.key(), slot => pattern.matches(@rows.at(slot).row.packed()))
 }
 
 // Indexes the rows by a new mask, and returns the index's position.
@@ -86,7 +93,7 @@ fn Shelf.add_index(edit self, mask: Mask) -> Size {
 
   slots.sort_by_int(slot => @rows.at(slot).order)
   var lines = Lines()
-  for slot in slots { lines.join(slot, @rows.at(slot).row.key(mask)) }
+  for slot in slots { lines.join(slot, @rows.at(slot).row.key(@shape, mask)) }
   @indexes.push(Index { mask, lines, posts_at_last_use: @posts })
   @indexes.size - 1
 }

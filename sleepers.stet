@@ -4,8 +4,10 @@
 // that its shape's sleepers use, and is compared only with the front of each line that it finds,
 // however many are asleep.
 
+import splitmix
 import ./lines { Lines }
-import ./rows { Mask, Pattern, Row, Shape }
+import ./packed { Mask, Shape }
+import ./rows { Pattern, Row }
 import ./slots { Slots }
 
 // A lower `turn` has waited longer. The `era` and the slot of the `request` are kept for the
@@ -20,13 +22,13 @@ internal type Sleepers {
 }
 
 // Sorts the shapes into 64 classes, so that one word can stand for a set of them.
-internal fn class_of(shape: Shape) -> Int { Int(shape >> 58) }
+internal fn class_of(shape: Shape) -> Int { Int(splitmix.mix(shape) >> 58) }
 
 internal fn Sleepers.new() -> Sleepers { Sleepers {} }
 
 // Adds a sleeper, whose turn has to be later than all the others', and returns its slot.
 internal fn Sleepers.add(edit self, take sleeper: Sleeper) -> Size {
-  (shape, key) = (sleeper.pattern.shape(), sleeper.pattern.key)
+  (shape, key) = (sleeper.pattern.shape, sleeper.pattern.key())
   @count_by_class[class_of(shape)] += 1
   @count_by_mask.get_or_insert(shape, Map()).increment(sleeper.pattern.mask)
   slot = @slots.add(sleeper)
@@ -36,7 +38,7 @@ internal fn Sleepers.add(edit self, take sleeper: Sleeper) -> Size {
 
 internal fn Sleepers.remove(edit self, slot: Size) -> Sleeper {
   sleeper = @slots.remove(slot)
-  (shape, mask) = (sleeper.pattern.shape(), sleeper.pattern.mask)
+  (shape, mask) = (sleeper.pattern.shape, sleeper.pattern.mask)
   @lines.leave(slot)
   @count_by_class[class_of(shape)] -= 1
   edit counts = @count_by_mask[shape]
@@ -55,15 +57,16 @@ internal fn Sleepers.has_class_of(self, shape: Shape) -> Bool {
 
 // Returns the slot of the longest-waiting sleeper whose pattern matches.
 internal fn Sleepers.first_for(self, row: Row) -> Size? {
-  @first_where(row, pattern => pattern.matches(row))
+  shape = row.shape()
+  @first_where(row, shape, pattern => pattern.shape == shape and pattern.matches(row.packed()))
 }
 
 // The test is a parameter so that the package's tests can count the sleepers that are examined.
-fn Sleepers.first_where(self, row: Row, matches: fn(Pattern) -> Bool) -> Size? {
-  if not @has_class_of(row.shape) { return none }
+fn Sleepers.first_where(self, row: Row, shape: Shape, matches: fn(Pattern) -> Bool) -> Size? {
+  if not @has_class_of(shape) { return none }
   var best: Size? = none
-  for mask, _ in try @count_by_mask.get(row.shape) {
-    found = @lines.find(row.key(mask), slot => matches(@at(slot).pattern)) else continue
+  for mask, _ in try @count_by_mask.get(shape) {
+    found = @lines.find(row.key(shape, mask), slot => matches(@at(slot).pattern)) else continue
     if best is some(rival) and @at(rival).turn < @at(found).turn { continue }
     best = found
   }

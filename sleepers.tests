@@ -40,9 +40,9 @@ test "a row is compared with one sleeper for each mask, out of thousands" {
   }
 
   row = Row([:text("reply"), :int(900), :int(800)])
-  slot = try sleepers.first_where(row, pattern => {
+  slot = try sleepers.first_where(row, row.shape(), pattern => {
     examined += 1
-    pattern.matches(row)
+    pattern.matches(row.packed())
   })
 
   expect examined == 2 and sleepers.at(slot).turn == 3 * 800 + 1

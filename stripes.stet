@@ -97,7 +97,7 @@ locked type Stripe {
 
 Stripe is Space {
   fn post(edit self, stripe: Int, take row: Row) -> Posted {
-    if stripe == wide_stripe or @is_watching(row.shape) {
+    if stripe == wide_stripe or @is_watching(row.shape()) {
       return :parked(Parked { ticket: @open(stripe, :held(row)), row })
     }
 
@@ -122,7 +122,7 @@ Stripe is Space {
 
   fn announce(edit self, _stripe: Int, row: Row, last_turn: Int) -> Bool {
     @show_readers(row, last_turn)
-    @readers.has_class_of(row.shape) or @takers.has_class_of(row.shape)
+    @readers.has_class_of(row.shape()) or @takers.has_class_of(row.shape())
   }
 
   fn get(edit self, stripe: Int, pattern: Pattern, mode: Mode) -> Found? {
@@ -189,7 +189,7 @@ Stripe is Space {
   }
 
   fn watch(edit self, _home: Int, pattern: Pattern, turn: Int) -> Space.watch {
-    @watched |= class_bit(pattern.shape())
+    @watched |= class_bit(pattern.shape)
     @era = max(@era, turn)
     if @shelves.find(pattern) is none { :no_match } else { :has_match }
   }

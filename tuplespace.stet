@@ -11,7 +11,8 @@ pub module
 part stripes, routing
 
 import tasks
-import ./rows { Pattern, Shape }
+import ./packed { Shape }
+import ./rows { Pattern }
 
 pub type Field = rows.Field
 pub type Part = rows.Part

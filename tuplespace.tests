@@ -344,7 +344,7 @@ test "a home goes on watching for a wide taker that came while it was being told
   audience = deliver(parked.row)
   expect not Space.announce(wide_stripe, parked.row, audience.last_turn)
   taker = lie_down([:any_text, :int(2)], :remove)
-  Space.unwatch(home_of(job(1)), job(1).shape, audience.last_turn)
+  Space.unwatch(home_of(job(1)), job(1).shape(), audience.last_turn)
   post_job(2)
   expect collect(taker, :remove)?.row == job(2)
 }

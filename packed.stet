@@ -1,0 +1,148 @@
+// The bytes of a row or a pattern, and the hashes that the indexes go by.
+//
+// A table of entries comes first, and then each field's data. An entry has an offset and two low
+// bits. The first has the offset at which the data begins, and flags. Each of the others has the
+// offset at which a field ends, and its kind. An entry is one byte in a *short* row, and eight in
+// a long one. Values that match have the same data, so fields are compared without decoding them.
+
+import arrays
+import splitmix
+import xxh
+
+// Stands for the number of fields and their kinds. Past `max_exact_size` fields it's only a hash.
+internal type Shape = u64
+
+// Has a bit for each position at which a pattern has a value. Positions past the 64th have no bit,
+// so they're matched but not indexed.
+internal type Mask = u64
+
+// Data is read and written a word at a time, so a buffer goes on for this long after its last row.
+internal const slack = 8
+internal const max_short_length = 56
+
+const max_exact_size = 31
+const long_flag: u64 = 0b01
+
+// Marks the entry of a wildcard that has no bit in the mask. Only a long pattern has one.
+const wildcard_flag: u64 = 1 << 63
+
+// Both zeros have the same data so that they match, and the kind keeps the sign.
+internal const negative_zero_kind: u64 = 0
+internal const int_kind: u64 = 1
+internal const float_kind: u64 = 2
+internal const text_kind: u64 = 3
+
+// The bytes begin with one row, and may go on past its end.
+internal data Packed { bytes: [u8] }
+
+internal inline fn Packed.is_long(self) -> Bool { (u64(@bytes[0]) & long_flag) != 0 }
+
+inline fn Packed.entry(self, at: Int) -> u64 {
+  if @is_long() { @bytes.load_le64(8 * at) } else { u64(@bytes[at]) }
+}
+
+inline fn Packed.offset(self, at: Int) -> Size { Size((@entry(at) & ~wildcard_flag) >> 2) }
+
+// The number of fields.
+internal inline fn Packed.size(self) -> Size {
+  if @is_long() { @offset(0) / 8 - 1 } else { @offset(0) - 1 }
+}
+
+// The number of bytes.
+internal inline fn Packed.length(self) -> Size { @offset(@size()) }
+
+internal inline fn Packed.is_negative_zero(self, at: Int) -> Bool {
+  (@entry(at + 1) & 0b11) == negative_zero_kind
+}
+
+internal inline fn Packed.kind(self, at: Int) -> u64 {
+  if @is_negative_zero(at) { float_kind } else { @entry(at + 1) & 0b11 }
+}
+
+internal inline fn Packed.data(self, at: Int) -> [u8] { @bytes[@offset(at)..@offset(at + 1)] }
+
+inline fn Packed.data_length(self, at: Int) -> Int { @offset(at + 1) - @offset(at) }
+
+// Returns the data of a field that has at most eight bytes.
+internal inline fn Packed.word(self, at: Int) -> u64 {
+  @bytes.load_le64(@offset(at)) & low_bytes[@data_length(at)]
+}
+
+const low_bytes: [u64; 9] = arrays.map([0, 1, 2, 3, 4, 5, 6, 7, 8], n => {
+  if n == 8 { u64.max_value() } else { (u64(1) << (8 * n)) - 1 }
+})
+
+internal fn Packed.shape(self) -> Shape {
+  var shape: Shape = 0
+  for at in 0..@size() {
+    shape = if at < max_exact_size {
+      (shape <<% 2) | @kind(at)
+    } else {
+      splitmix.mix(shape +% @kind(at)) | (1 << 63)
+    }
+  }
+
+  shape
+}
+
+// Hashes the shape and the fields in the mask. A row has the key of every pattern that it matches,
+// under that pattern's mask. Other rows may have it too, so a key never decides a match.
+internal inline fn Packed.key(self, shape: Shape, mask: Mask) -> u64 {
+  var hash = (shape ^ mask.rotate_left(32)) *% splitmix.increment, rest = mask
+  while rest != 0 and rest.trailing_zeros() < @size() {
+    at = rest.trailing_zeros()
+    word = if @data_length(at) <= 8 { @word(at) } else { xxh.xxh64(@data(at)) }
+    hash = splitmix.mix(hash +% word)
+    rest &= rest - 1
+  }
+
+  hash
+}
+
+// Whether this pattern, whose mask is given, matches a row that has the same Shape.
+internal fn Packed.matches(self, mask: Mask, row: Packed) -> Bool {
+  if @size() > max_exact_size and not @matches_beyond_mask(row) { return false }
+  var rest = mask
+  while rest != 0 {
+    if not @has_same_data(row, rest.trailing_zeros()) { return false }
+    rest &= rest - 1
+  }
+
+  true
+}
+
+// Tests what a hashed shape and a mask leave out.
+fn Packed.matches_beyond_mask(self, row: Packed) -> Bool {
+  if row.size() != @size() { return false }
+  for at in 0..@size() {
+    if row.kind(at) != @kind(at) { return false }
+    if at >= 64 and (@entry(at + 1) & wildcard_flag) == 0 and not @has_same_data(row, at) {
+      return false
+    }
+  }
+
+  true
+}
+
+inline fn Packed.has_same_data(self, other: Packed, at: Int) -> Bool {
+  if @data_length(at) != other.data_length(at) { return false }
+  if @data_length(at) <= 8 { @word(at) == other.word(at) } else { @data(at) == other.data(at) }
+}
+
+// Writes the first entry, into zeros, and returns where the data begins. The width is an entry's.
+internal inline fn begin(edit bytes: [u8], width: Int, size: Size) -> Size {
+  start = (size + 1) * width
+  write_entry(edit bytes, width, 0, start, if width == 1 { 0 } else { long_flag })
+  start
+}
+
+internal inline fn write_entry(edit bytes: [u8], width: Int, at: Int, offset: Size, low: u64) {
+  entry = (u64(offset) << 2) | low
+  if width == 1 { bytes[at] = u8(entry) } else { bytes.store_le64(8 * at, entry) }
+}
+
+internal fn mark_wildcard(edit bytes: [u8], at: Int) {
+  require at >= 64
+
+  bytes.store_le64(8 * (at + 1), bytes.load_le64(8 * (at + 1)) | wildcard_flag)
+}
