@@ -6,7 +6,8 @@
 //
 // Only a trusted package may hold two locks at once, so wide patterns work one lock at a time:
 // - A wide sleeper lies down in the wide stripe, which is no row's home, and gets a turn there. It
-//   then visits each home, which says whether it has a match, and starts to watch the shape.
+//   then visits each home, which says whether it has a match, and takes a list of what the wide
+//   sleepers are waiting for. A row that may match one of those is *watched*.
 // - A home's *era* is the latest wide turn that has visited it. A sleeper at home notes the era in
 //   which it came, so the wide sleepers that have waited longer are those with turns up to that.
 // - A home doesn't place a watched row until the wide stripe has said that none of those takes it.
@@ -21,7 +22,9 @@ const wide_stripe = stripe_count
 const wrong_space = "a Hold was ended under a space that it didn't come from"
 
 fn new_stripes(space: tasks.Notify) -> List<Stripe> {
-  List.filled_by(stripe_count + 1, _ => Stripe { space })
+  List.filled_by(stripe_count + 1, stripe => {
+    Stripe { space, watchers: if stripe == wide_stripe { Watchers.new() } else { none } }
+  })
 }
 
 fn stripe_of(lead: u64) -> Int { Int(lead >> (64 - stripe_bits)) }
@@ -94,11 +97,8 @@ fn deliver(row: Row) -> Audience {
 }
 
 fn announce(parked: Parked, audience: Audience) {
-  is_wanted = Space.announce(audience.stripe, parked.row, audience.last_turn)
-  if audience.stripe == wide_stripe and not is_wanted {
-    Space.unwatch(home_of(parked.row), parked.row.shape(), era: audience.last_turn)
-  }
-
+  watchlist = Space.announce(audience.stripe, parked.row, audience.last_turn)
+  if audience.stripe == wide_stripe { Space.update_watchlist(home_of(parked.row), watchlist) }
   _ = Space.close(parked.ticket.stripe, parked.ticket)
 }
 
@@ -131,9 +131,9 @@ fn get_or_enlist(pattern: Pattern, mode: Mode) -> Attempt {
 fn get_or_enlist_wide(pattern: Pattern, mode: Mode) -> Attempt {
   loop {
     if take search(pattern, mode) is some(found) { return :found(found) }
-    (ticket, turn) = Space.enlist(wide_stripe, pattern, mode)
+    (ticket, visit) = Space.enlist_wide(wide_stripe, pattern, mode)
     guard = Guard { ticket }
-    if visit_homes(pattern, turn) is :no_match { return :asleep(guard) }
+    if visit_homes(pattern, visit) is :no_match { return :asleep(guard) }
 
     // It has to get up before it takes that match, or a post could give it a second row.
     if take collect(guard, mode) is some(found) { return :found(found) }
@@ -150,9 +150,9 @@ fn search(pattern: Pattern, mode: Mode) -> Found? {
   none
 }
 
-fn visit_homes(pattern: Pattern, turn: Int) -> Space.watch {
+fn visit_homes(pattern: Pattern, visit: Visit) -> Space.watch {
   for home in 0..stripe_count {
-    if Space.watch(home, pattern, turn) is :has_match { return :has_match }
+    if Space.watch(home, pattern, visit) is :has_match { return :has_match }
   }
 
   :no_match

@@ -22,7 +22,7 @@ internal type Sleepers {
 }
 
 // Sorts the shapes into 64 classes, so that one word can stand for a set of them.
-internal fn class_of(shape: Shape) -> Int { Int(splitmix.mix(shape) >> 58) }
+fn class_of(shape: Shape) -> Int { Int(splitmix.mix(shape) >> 58) }
 
 internal fn Sleepers.new() -> Sleepers { Sleepers {} }
 
@@ -51,9 +51,7 @@ internal fn Sleepers.remove(edit self, slot: Size) -> Sleeper {
 internal fn Sleepers.at(self, slot: Size) -> read Sleeper { @slots.at(slot) }
 
 // Whether anyone is waiting for this shape, or for another of its class.
-internal fn Sleepers.has_class_of(self, shape: Shape) -> Bool {
-  @count_by_class[class_of(shape)] > 0
-}
+fn Sleepers.has_class_of(self, shape: Shape) -> Bool { @count_by_class[class_of(shape)] > 0 }
 
 // Returns the slot of the longest-waiting sleeper whose pattern matches.
 internal fn Sleepers.first_for(self, row: Row) -> Size? {

@@ -5,6 +5,7 @@ part of tuplespace
 import ./shelves { Shelves }
 import ./sleepers { Sleeper, Sleepers }
 import ./slots { Slots }
+import ./watchers { Watchers, Watchlist }
 
 // The space that this package's functions work on. Provide it with `new()`.
 pub port Space {
@@ -23,16 +24,15 @@ pub port Space {
   // it.
   internal offer_wide(stripe: Int, row: Row, up_to: Int) -> Bool
 
-  // Shows a row to readers, and returns whether anyone here still waits for its class of shapes.
-  internal announce(stripe: Int, row: Row, last_turn: Int) -> Bool
+  // Shows a row to readers, and returns what the wide sleepers here are still waiting for.
+  internal announce(stripe: Int, row: Row, last_turn: Int) -> Watchlist
 
   internal get(stripe: Int, pattern: Pattern, mode: Mode) -> Found?
 
   // Looking for a row and lying down are one step, so that no post can come between them.
   internal get_or_enlist(home: Int, pattern: Pattern, mode: Mode) -> found(Found) | asleep(Ticket)
 
-  // Adds a sleeper, and returns its ticket and its turn.
-  internal enlist(stripe: Int, pattern: Pattern, mode: Mode) -> (Ticket, Int)
+  internal enlist_wide(stripe: Int, pattern: Pattern, mode: Mode) -> (Ticket, Visit)
 
   // Ends a wait only if its row has come.
   internal collect_if_served(stripe: Int, ticket: Ticket, mode: Mode) -> Found?
@@ -48,10 +48,9 @@ pub port Space {
   internal cancel(stripe: Int, ticket: Ticket) -> ended(Posted) | wrong_space
 
   // A wide sleeper's visit.
-  internal watch(home: Int, pattern: Pattern, turn: Int) -> has_match | no_match
+  internal watch(home: Int, pattern: Pattern, visit: Visit) -> has_match | no_match
 
-  // Stops watching a shape, unless a wide sleeper has visited since that era.
-  internal unwatch(home: Int, shape: Shape, era: Int)
+  internal update_watchlist(home: Int, watchlist: Watchlist)
 }
 
 // What a caller wants done with the row that it finds.
@@ -73,6 +72,9 @@ internal data Ticket { space: tasks.Notify, stripe: Int, slot: Size, key: tasks.
 // A row that's on its way, and the request that holds it meanwhile.
 internal data Parked { row: Row, ticket: Ticket }
 
+// What a wide sleeper tells each home.
+internal data Visit { turn: Int, watchlist: Watchlist }
+
 // What a post leaves for its caller to do, once the lock is free.
 internal type Posted = done | wake(tasks.Notify) | parked(Parked)
 
@@ -87,9 +89,10 @@ locked type Stripe {
   last_turn: Int = 0,
   era: Int = 0,
 
-  // Has a bit for each class of shapes that a wide pattern is waiting for. A bit may outlast the
-  // wait, until the next post finds that out.
-  watched: u64 = 0,
+  // Only the wide stripe has watchers. A home has a list of them, which may outlast their waits,
+  // until the next post that one of them would have wanted finds that out.
+  watchers: Watchers? = none,
+  watchlist: Watchlist = Watchlist.new(),
 
   // Stripes lie side by side, and two that shared a cache line would slow each other's cores.
   padding: [u8; 128] = [0; 128],
@@ -97,7 +100,7 @@ locked type Stripe {
 
 Stripe is Space {
   fn post(edit self, stripe: Int, take row: Row) -> Posted {
-    if stripe == wide_stripe or @is_watching(row.shape()) {
+    if stripe == wide_stripe or @watchlist.may_want(row.shape(), row.packed()) {
       return :parked(Parked { ticket: @open(stripe, :held(row)), row })
     }
 
@@ -120,9 +123,9 @@ Stripe is Space {
     true
   }
 
-  fn announce(edit self, _stripe: Int, row: Row, last_turn: Int) -> Bool {
+  fn announce(edit self, _stripe: Int, row: Row, last_turn: Int) -> Watchlist {
     @show_readers(row, last_turn)
-    @readers.has_class_of(row.shape()) or @takers.has_class_of(row.shape())
+    @list_watchers()
   }
 
   fn get(edit self, stripe: Int, pattern: Pattern, mode: Mode) -> Found? {
@@ -139,18 +142,12 @@ Stripe is Space {
 
   fn get_or_enlist(edit self, home: Int, pattern: Pattern, mode: Mode) -> Space.get_or_enlist {
     if take @get(home, pattern, mode) is some(found) { return :found(found) }
-    :asleep(@enlist(home, pattern, mode).0)
+    :asleep(@enlist(home, pattern, mode))
   }
 
-  fn enlist(edit self, stripe: Int, pattern: Pattern, mode: Mode) -> (Ticket, Int) {
-    @last_turn += 1
-    sleeper = Sleeper { pattern, turn: @last_turn, era: @era, request: @requests.next_slot() }
-    state: State = match mode {
-      :read => :reading(@readers.add(sleeper))
-      :remove | :hold => :taking(@takers.add(sleeper))
-    }
-
-    (@open(stripe, state), @last_turn)
+  fn enlist_wide(edit self, stripe: Int, pattern: Pattern, mode: Mode) -> (Ticket, Visit) {
+    ticket = @enlist(stripe, pattern, mode)
+    (ticket, Visit { turn: @last_turn, watchlist: @list_watchers() })
   }
 
   fn collect_if_served(edit self, stripe: Int, ticket: Ticket, mode: Mode) -> Found? {
@@ -170,8 +167,8 @@ Stripe is Space {
     if not @is_open(ticket) { return none }
     match take @requests.remove(ticket.slot).state {
       :shown(row) | :held(row) => return row
-      :reading(slot) => _ = @readers.remove(slot)
-      :taking(slot) => _ = @takers.remove(slot)
+      :reading(slot) => _ = @dismiss(@readers.remove(slot))
+      :taking(slot) => _ = @dismiss(@takers.remove(slot))
     }
 
     none
@@ -188,33 +185,47 @@ Stripe is Space {
     :ended(if is_held { @post(stripe, row) } else { :done })
   }
 
-  fn watch(edit self, _home: Int, pattern: Pattern, turn: Int) -> Space.watch {
-    @watched |= class_bit(pattern.shape)
-    @era = max(@era, turn)
+  fn watch(edit self, _home: Int, pattern: Pattern, visit: Visit) -> Space.watch {
+    @watchlist.update(visit.watchlist)
+    @era = max(@era, visit.turn)
     if @shelves.find(pattern) is none { :no_match } else { :has_match }
   }
 
-  fn unwatch(edit self, _home: Int, shape: Shape, era: Int) {
-    if @era == era { @watched &= ~class_bit(shape) }
-  }
+  fn update_watchlist(edit self, _home: Int, watchlist: Watchlist) { @watchlist.update(watchlist) }
 }
 
-fn class_bit(shape: Shape) -> u64 { u64(1) << sleepers.class_of(shape) }
+fn Stripe.list_watchers(self) -> Watchlist { @watchers?.list() else Watchlist.new() }
 
-fn Stripe.is_watching(self, shape: Shape) -> Bool { (@watched & class_bit(shape)) != 0 }
+fn Stripe.enlist(edit self, stripe: Int, pattern: Pattern, mode: Mode) -> Ticket {
+  if edit @watchers is some(watching) { watching.add(pattern) }
+  @last_turn += 1
+  sleeper = Sleeper { pattern, turn: @last_turn, era: @era, request: @requests.next_slot() }
+  state: State = match mode {
+    :read => :reading(@readers.add(sleeper))
+    :remove | :hold => :taking(@takers.add(sleeper))
+  }
+
+  @open(stripe, state)
+}
+
+// Stops watching for a sleeper that has left its line, and returns the slot of its request.
+fn Stripe.dismiss(edit self, sleeper: Sleeper) -> Size {
+  if edit @watchers is some(watching) { watching.remove(sleeper.pattern) }
+  sleeper.request
+}
 
 // Shows a row to this stripe's readers, and gives it to the taker, or shelves it if there's none.
 // Returns the key that wakes the taker.
 fn Stripe.hand_over(edit self, take row: Row, taker: Size?) -> tasks.Notify? {
   @show_readers(row, @last_turn)
-  if taker is some(slot) { return @serve(@takers.remove(slot).request, :held(row)) }
+  if taker is some(slot) { return @serve(@dismiss(@takers.remove(slot)), :held(row)) }
   @shelves.add(row)
   none
 }
 
 fn Stripe.show_readers(edit self, row: Row, last_turn: Int) {
   while @readers.first_for(row) is some(slot) and @readers.at(slot).turn <= last_turn {
-    @serve(@readers.remove(slot).request, :shown(row)).wake_all()
+    @serve(@dismiss(@readers.remove(slot)), :shown(row)).wake_all()
   }
 }
 

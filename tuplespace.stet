@@ -11,7 +11,6 @@ pub module
 part stripes, routing
 
 import tasks
-import ./packed { Shape }
 import ./rows { Pattern }
 
 pub type Field = rows.Field

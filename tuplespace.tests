@@ -315,6 +315,13 @@ fn lie_down(pattern: [Part], mode: Mode) -> Guard {
   guard
 }
 
+test "a post that a wide sleeper can't want doesn't lock the wide stripe" {
+  taker = lie_down([:any_text, :int(2)], :remove)
+  expect Space.post(home_of(job(1)), job(1)) is :done
+  post_job(2)
+  expect collect(taker, :remove)?.row == job(2)
+}
+
 fn park(number: Int) -> Parked {
   expect try_read(any_pair) is none  // The stripes now watch this shape.
   :parked(parked) = Space.post(home_of(job(number)), job(number)) else panic("it's watched")
@@ -342,9 +349,10 @@ test "a row isn't shelved if a wide taker has come since the wide stripe decline
 test "a home goes on watching for a wide taker that came while it was being told to stop" {
   parked = park(1)
   audience = deliver(parked.row)
-  expect not Space.announce(wide_stripe, parked.row, audience.last_turn)
+  watchlist = Space.announce(wide_stripe, parked.row, audience.last_turn)
+  expect not watchlist.may_want(job(2).shape(), job(2).packed())
   taker = lie_down([:any_text, :int(2)], :remove)
-  Space.unwatch(home_of(job(1)), job(1).shape(), audience.last_turn)
+  Space.update_watchlist(home_of(job(1)), watchlist)
   post_job(2)
   expect collect(taker, :remove)?.row == job(2)
 }
@@ -369,9 +377,9 @@ test "a poster that's stopped after it delivers still wakes the readers who were
 }
 
 test "a slow wide sleeper's visit doesn't make a home forget a later one's" {
-  (ticket, turn) = Space.enlist(wide_stripe, Pattern([:any_int]), :remove)
+  (ticket, visit) = Space.enlist_wide(wide_stripe, Pattern([:any_int]), :remove)
   later = lie_down(any_pair, :remove)
-  expect visit_homes(Pattern([:any_int]), turn) is :no_match
+  expect visit_homes(Pattern([:any_int]), visit) is :no_match
   post_job(7)
   expect collect(later, :remove)?.row == job(7)
   give_up(ticket)

@@ -103,7 +103,7 @@ fn check_stopped_workers_lose_no_row() {
       tasks.isolated(limits: tasks.Limits { cpu: :total(20ms) }, () => {
         loop {
           lead: Part = if Random.below(2) == 0 { :float(0.5) } else { :any_float }
-          _ = tuplespace.try_read([:any_float, :int(-1)])  // This keeps the shape watched.
+          _ = tuplespace.try_read([:any_float, :int(-1)])  // This visits every home.
           if take tuplespace.try_hold([lead, :any_int]) is some(held) { held.abandon() }
         }
       }) catch tasks.StopReport(_) {}
@@ -124,8 +124,8 @@ fn check_stopped_posters_repeat_no_row() {
     for _ in 0..40 {
       tasks.isolated(limits: tasks.Limits { cpu: :total(20ms) }, () => {
         loop {
-          _ = tuplespace.try_read([:any_int, :float(-1.0)])  // This keeps the shape watched.
-          tuplespace.post([:int(thread), :float(1.0)])
+          _ = tuplespace.try_read([:any_int, :float(F64(thread))])  // This keeps the row watched.
+          tuplespace.post([:int(thread), :float(F64(thread))])
           _ = tuplespace.try_remove(own)
         }
       }) catch tasks.StopReport(_) {}
@@ -164,12 +164,26 @@ fn check_stopped_posters_lose_no_wake() {
   })
 }
 
+// Runs a check beside so many wide sleepers that each `(float, int)` row has to be relayed.
+fn while_watched(check: fn() fails Failed) fails Failed {
+  tasks.cancel_when(
+    () => {
+      _ = tasks.sleep(10ms)
+      check()
+    },
+    () => tasks.each_index(20, n => {
+      _ = tuplespace.read([:any_float, :int(-2 - n)], forever) catch _ { return }
+    }),
+  )
+}
+
 fn main() {
   with Space = tuplespace.new() {
     check_each_job_is_taken_once()
     check_no_wake_is_lost()
     check_a_memory_limit_loses_no_row()
     check_stopped_workers_lose_no_row()
+    while_watched(check_stopped_workers_lose_no_row)
     check_stopped_posters_repeat_no_row()
     check_stopped_posters_lose_no_wake()
   }
