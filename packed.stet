@@ -21,7 +21,8 @@ internal const slack = 8
 internal const max_short_length = 56
 
 const max_exact_size = 31
-const long_flag: u64 = 0b01
+const long_flag: u8 = 0b01
+const removed_flag: u8 = 0b10
 
 // Marks the entry of a wildcard that has no bit in the mask. Only a long pattern has one.
 const wildcard_flag: u64 = 1 << 63
@@ -35,7 +36,11 @@ internal const text_kind: u64 = 3
 // The bytes begin with one row, and may go on past its end.
 internal data Packed { bytes: [u8] }
 
-internal inline fn Packed.is_long(self) -> Bool { (u64(@bytes[0]) & long_flag) != 0 }
+internal inline fn Packed.is_long(self) -> Bool { (@bytes[0] & long_flag) != 0 }
+
+internal inline fn Packed.is_removed(self) -> Bool { (@bytes[0] & removed_flag) != 0 }
+
+internal fn mark_removed(edit bytes: [u8]) { bytes[0] |= removed_flag }
 
 inline fn Packed.entry(self, at: Int) -> u64 {
   if @is_long() { @bytes.load_le64(8 * at) } else { u64(@bytes[at]) }

@@ -32,6 +32,19 @@ internal fn Row.new(fields: [Field]) -> Row {
   pack(fields.size, at => fields[at])
 }
 
+internal fn Row.unpack(row: Packed) -> Row {
+  length = row.length()
+  if row.is_long() {
+    var bytes = List.filled(length + slack, u8(0))
+    bytes[..length].copy_from(row.bytes[..length])
+    return Row { size: row.size(), storage: :long(bytes) }
+  }
+
+  var bytes = [u8(0); max_short_length + slack]
+  bytes[..length].copy_from(row.bytes[..length])
+  Row { size: row.size(), storage: :short(bytes) }
+}
+
 inline fn pack(size: Size, field_at: fn(Int) -> Field) -> Row {
   var data_length = 0
   for at in 0..size {

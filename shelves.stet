@@ -1,99 +1,196 @@
 // The available rows of one stripe, on a shelf for each shape.
 //
-// A shelf has an index for each mask that's in use, which the first lookup with that mask builds.
-// An index lines up the rows that agree on the mask's fields, so a lookup's match is at the front
-// of a line unless two hashes collide.
+// A shelf is a log of packed rows, oldest first, so a post only appends. A lookup first tries the
+// rows at the front, which is all that a queue needs. If that doesn't settle it, the lookup brings
+// the index for its mask up to date. Removed rows stay in the log until they outweigh the rest.
 
-import ./lines { Lines }
-import ./packed { Mask, Shape }
+import hint
+import ./index { Index }
+import ./packed { Mask, Packed, Shape, slack }
 import ./rows { Pattern, Row }
-import ./slots { Slots }
 
-// An empty shelf is kept for the next row only while it's this small and the shelves are this few.
-const max_idle_capacity = 1024
+// An empty shelf is kept for the next row only while the shelves are this few.
 const max_idle_shelves = 64
 
-// An index is dropped once keeping it up since its last use has cost more than building it again
-// would. This many posts are allowed on top of that, so that a small shelf keeps its indexes.
-const unused_index_grace = 1024
+// A lookup passes over this many rows, in the log or in a line, before it turns to the index.
+const max_passed = 8
 
-// Says where a row is, until the shelves next change.
-internal data Place { shelf: Size, slot: Size }
+// A shelf may waste this many bytes on top of its rows' own, so that a small one is seldom tidied.
+const grace = 16 << 10
+
+// What a lookup that changes nothing can tell. It's unsure if an index needs work first.
+internal type Sighting = at(Size) | nowhere | unsure
 
 internal type Shelves { by_shape: Map<Shape, Shelf> = Map() }
 
-type Shelf {
-  shape: Shape,
-  rows: Slots<Shelved> = Slots(),
-  indexes: List<Index> = [],
-  posts: Int = 0,
-}
-
-// A row's `order` is the number of posts that its shelf had before it.
-type Shelved { row: Row, order: Int }
-
-type Index { mask: Mask, lines: Lines, posts_at_last_use: Int }
-
 internal fn Shelves.new() -> Shelves { Shelves {} }
 
-internal fn Shelves.add(edit self, take row: Row) {
-  shape = row.shape()
-  @by_shape.get_or_insert_by(shape, () => Shelf { shape }).add(row)
+internal fn Shelves.add(edit self, shape: Shape, row: Packed) {
+  @by_shape.get_or_insert_by(shape, () => Shelf()).add(row)
 }
 
-// Finds the oldest row that matches. It edits the shelves only to keep up their indexes.
-internal fn Shelves.find(edit self, pattern: Pattern) -> Place? {
-  shelf = try @by_shape.position(pattern.shape)
-  Place { shelf, slot: try @by_shape.value_at(shelf).find(pattern) }
-}
+internal fn Shelves.get(self, shape: Shape) -> edit Shelf? { @by_shape.get(shape) }
 
-internal fn Shelves.at(self, place: Place) -> read Row {
-  @by_shape.value_at(place.shelf).rows.at(place.slot).row
-}
-
-internal fn Shelves.remove(edit self, place: Place) -> Row {
+// Removes the oldest row that matches.
+internal fn Shelves.remove(edit self, pattern: Pattern) -> Row? {
   is_crowded = @by_shape.size > max_idle_shelves
-  edit shelf = @by_shape.value_at(place.shelf)
-  for edit index in shelf.indexes { index.lines.leave(place.slot) }
-  Shelved { row, .. } = shelf.rows.remove(place.slot)
-  if shelf.rows.size() == 0 and (is_crowded or shelf.rows.capacity() > max_idle_capacity) {
-    @by_shape.swap_remove(row.shape())
-  }
-
+  edit shelf = try @by_shape.get(pattern.shape)
+  row = try shelf.remove(pattern)
+  if is_crowded and shelf.is_empty() { @by_shape.swap_remove(pattern.shape) }
   row
 }
 
-fn Shelf.add(edit self, take row: Row) {
-  slot = @rows.add(Shelved { row, order: @posts })
-  @posts += 1
-  stale_before = @posts - 2 * @rows.size() - unused_index_grace
-  for at in reverse 0..@indexes.size {
-    edit index = @indexes[at]
-    if index.posts_at_last_use < stale_before {
-      _ = @indexes.swap_remove(at)
-    } else {
-      index.lines.join(slot, @rows.at(slot).row.key(@shape, index.mask))
+// A row's position is its offset in the log. Those before `head` are gone, and later ones that are
+// gone are marked, and counted in `hole_bytes`. The log ends with `slack` bytes that aren't a row.
+internal type Shelf {
+  log: List<u8>,
+  head: Size = 0,
+  hole_bytes: Size = 0,
+  count: Size = 0,
+  longest_log: Size = 0,
+  indexes: List<RowIndex> = [],
+}
+
+// It has the rows before `covered`, by their keys under the mask.
+type RowIndex { mask: Mask, index: Index, covered: Size }
+
+internal fn Shelf.new() -> Shelf { Shelf { log: List.filled(slack, u8(0)) } }
+
+internal fn Shelf.is_empty(self) -> Bool { @count == 0 }
+
+fn Shelf.end(self) -> Size { @log.size - slack }
+
+inline fn row_in(log: [u8], position: Size) -> Packed { Packed { bytes: log[position..] } }
+
+inline fn is_gone(log: [u8], head: Size, position: Size) -> Bool {
+  position < head or row_in(log, position).is_removed()
+}
+
+internal fn Shelf.row_at(self, position: Size) -> Row { Row.unpack(row_in(@log, position)) }
+
+internal fn Shelf.add(edit self, row: Packed) {
+  @log.truncate(@end())
+  @log.extend(row.bytes[..row.length() + slack])
+  @count += 1
+}
+
+// Looks for the oldest row that matches.
+internal fn Shelf.look(self, pattern: Pattern) -> Sighting {
+  var position = @head
+  if @indexes.first_where(entry => entry.mask == pattern.mask) is some(entry)
+      and entry.covered > @head {
+    var passed = 0
+    found = entry.index.find(pattern.key(), at => {
+      passed += 1
+      passed > max_passed or @has_match_at(at, pattern)
+    })
+
+    if found is some(at) {
+      return if passed > max_passed { :unsure } else { :at(at) }
     }
+
+    position = entry.covered
+  }
+
+  for _ in 0..max_passed {
+    if position == @end() { return :nowhere }
+    if @has_match_at(position, pattern) { return :at(position) }
+    position += row_in(@log, position).length()
+  }
+
+  :unsure
+}
+
+inline fn Shelf.has_match_at(self, position: Size, pattern: Pattern) -> Bool {
+  not is_gone(@log, @head, position) and pattern.matches(row_in(@log, position))
+}
+
+// Finds the oldest row that matches. It edits the shelf only to keep up its indexes.
+internal fn Shelf.find(edit self, pattern: Pattern) -> Size? {
+  match @look(pattern) {
+    :at(position) => position
+    :nowhere => none
+    :unsure => @find_by_index(pattern)
   }
 }
 
-fn Shelf.find(edit self, pattern: Pattern) -> Size? {
-  if @rows.size() == 0 { return none }
-  at = @indexes.find_where(index => index.mask == pattern.mask) else @add_index(pattern.mask)
-  @indexes[at].posts_at_last_use = @posts
-  @indexes[at].lines.find(pattern.key(), slot => pattern.matches(@rows.at(slot).row.packed()))
-}
-
-// Indexes the rows by a new mask, and returns the index's position.
-fn Shelf.add_index(edit self, mask: Mask) -> Size {
-  var slots = List<Size>()
-  for slot in 0..@rows.capacity() {
-    if @rows.get(slot) is not none { slots.push(slot) }
+fn Shelf.find_by_index(edit self, pattern: Pattern) -> Size? {
+  at = @indexes.find_where(entry => entry.mask == pattern.mask) else {
+    @indexes.push(RowIndex { mask: pattern.mask, index: Index(@count), covered: @head })
+    @indexes.size - 1
   }
 
-  slots.sort_by_int(slot => @rows.at(slot).order)
-  var lines = Lines()
-  for slot in slots { lines.join(slot, @rows.at(slot).row.key(@shape, mask)) }
-  @indexes.push(Index { mask, lines, posts_at_last_use: @posts })
-  @indexes.size - 1
+  edit entry = @indexes[at]
+  var position = max(entry.covered, @head)
+  while position < @log.size - slack {
+    if not entry.index.has_room() {
+      entry.index = Index(@count)
+      position = @head
+    }
+
+    row = row_in(@log, position)
+    if not row.is_removed() {
+      entry.index.add(row.key(pattern.shape, pattern.mask), position)
+    }
+
+    position += row.length()
+  }
+
+  entry.covered = position
+  @trim(pattern)
+  @indexes[at].index.find(pattern.key(), found => @has_match_at(found, pattern))
+}
+
+fn Shelf.trim(edit self, pattern: Pattern) {
+  edit entry = @indexes.first_where(other => other.mask == pattern.mask) else return
+  entry.index.trim(pattern.key(), position => is_gone(@log, @head, position))
+}
+
+// Removes the oldest row that matches.
+internal fn Shelf.remove(edit self, pattern: Pattern) -> Row? {
+  position = try @find(pattern)
+  row = @row_at(position)
+  length = row_in(@log, position).length()
+  @count -= 1
+  if position == @head {
+    @head += length
+    while @hole_bytes > 0 and row_in(@log, @head).is_removed() {
+      hole = row_in(@log, @head).length()
+      @hole_bytes -= hole
+      @head += hole
+    }
+  } else {
+    packed.mark_removed(edit @log[position..])
+    @hole_bytes += length
+    @trim(pattern)
+  }
+
+  if 2 * (@head + @hole_bytes) > @end() + grace { @compact() }
+  row
+}
+
+// Moves the rows to the start of the log, which leaves the indexes useless.
+fn Shelf.compact(edit self) {
+  hint.no_inline()
+  @indexes.clear()
+  var from = @head, to = 0
+  while @hole_bytes > 0 {
+    (length, is_removed) = (row_in(@log, from).length(), row_in(@log, from).is_removed())
+    if is_removed {
+      @hole_bytes -= length
+    } else {
+      @log.copy_items(from, to, length)
+      to += length
+    }
+
+    from += length
+  }
+
+  @longest_log = max(@longest_log, @log.size)
+  @log.remove_range(to, from)
+  @head = 0
+  if @longest_log > 4 * (@log.size + grace) {
+    @log.shrink_to_fit()
+    @longest_log = 0
+  }
 }

@@ -1,7 +1,10 @@
+import random
 import ./plain { Value, Want }
 import ./rows { Part }
 
-fn Shelves.pop(edit self, parts: [Part]) -> Row? { @remove(try @find(Pattern(parts))) }
+fn Shelves.pop(edit self, parts: [Part]) -> Row? { @remove(Pattern(parts)) }
+
+fn Shelves.push(edit self, row: Row) { @add(row.shape(), row.packed()) }
 
 // Each row ends with its own number, which tells equal rows apart.
 type Step = add(Value, Value) | remove(Want, Want)
@@ -12,7 +15,7 @@ test "the oldest match is found, as in a plain list" (steps: List<Step>) {
     match step {
       :add(a, b) => {
         row = Row(plain.fields_of([a, b]) + [:int(number)])
-        shelves.add(row)
+        shelves.push(row)
         model.push(row)
       }
       :remove(a, b) => {
@@ -24,49 +27,89 @@ test "the oldest match is found, as in a plain list" (steps: List<Step>) {
   }
 }
 
+// These runs are long enough to outgrow indexes and to compact the log, with short and long rows.
+test "a busy shelf gives a plain list's answers" (seed: u64) {
+  var rng = random.new(seed), shelf = Shelf(), model = List<(Int, Int, Text)>()
+  spread = [2, 20, 200][rng.below(3)]
+  for step in 0..600 {
+    (a, b) = (rng.below(spread), rng.below(3))
+    if rng.below(100) < [70, 25][step / 150 % 2] {
+      text = "{step}".pad_end([0, 2000][rng.below(2)])
+      shelf.add(Row([:int(a), :int(b), :text(text)]).packed())
+      model.push((a, b, text))
+      continue
+    }
+
+    (gives_a, gives_b) = (rng.below(2) == 0, rng.below(2) == 0)
+    pattern = Pattern([
+      if gives_a { :int(a) } else { :any_int },
+      if gives_b { :int(b) } else { :any_int },
+      :any_text,
+    ])
+
+    at = model.find_where(row => (row.0 == a or not gives_a) and (row.1 == b or not gives_b))
+    oldest = at.map(found => model.remove(found))
+    expected = oldest.map(row => Row([:int(row.0), :int(row.1), :text(row.2)]))
+    match shelf.look(pattern) {
+      :at(position) => expect shelf.row_at(position) == expected
+      :nowhere => expect expected is none
+      :unsure => {}
+    }
+
+    expect shelf.remove(pattern) == expected and shelf.count == model.size
+  }
+}
+
 test "an index that's built late has the rows in the order of their posts" {
   var shelves = Shelves()
-  for n in 0..3 { shelves.add(Row([:int(n)])) }
-  _ = shelves.pop([:int(0)])
-  shelves.add(Row([:int(3)]))  // This gets the first slot.
-  for n in 1..=3 { expect shelves.pop([:any_int]) == Row([:int(n)]) }
-  expect shelves.pop([:any_int]) is none
+  for n in 0..40 { shelves.push(Row([:int(n / 20), :int(n)])) }
+  for n in 20..40 {
+    expect shelves.pop([:int(1), :any_int]) == Row([:int(1), :int(n)])
+  }
+
+  expect shelves.pop([:int(1), :any_int]) is none and shelves.by_shape.value_at(0).indexes.size == 1
 }
 
 test "a row that shares a line with the match is passed over" {
   var shelves = Shelves()
-  for last in [1, 2] {
-    shelves.add(Row(List.filled(64, rows.Field.int(0)) + [:int(last)]))
+  count = each(2, 3 * max_passed)
+  for last in 1..=count {
+    shelves.push(Row(List.filled(64, rows.Field.int(0)) + [:int(last)]))
   }
 
-  expect shelves.pop(List.filled(64, Part.any_int) + [:int(2)])?.int(64) == 2
-  expect shelves.pop(List.filled(64, Part.any_int) + [:int(2)]) is none
+  expect shelves.pop(List.filled(64, Part.any_int) + [:int(count)])?.int(64) == count
+  expect shelves.pop(List.filled(64, Part.any_int) + [:int(count)]) is none
+}
+
+test "a queue needs no index" {
+  var shelves = Shelves()
+  for n in 0..100 { shelves.push(Row([:int(n)])) }
+  for n in 0..100 { expect shelves.pop([:any_int]) == Row([:int(n)]) }
+  expect shelves.by_shape.value_at(0).indexes.is_empty()
 }
 
 test "an index that's no longer used is dropped, and can be built again" {
-  var shelves = Shelves()
-  shelves.add(Row([:int(-1)]))
-  _ = shelves.find(Pattern([:any_int]))
-  for n in 0..2 * unused_index_grace {
-    shelves.add(Row([:int(n)]))
-    expect shelves.pop([:int(n)]) is not none
-  }
-
-  expect shelves.by_shape.value_at(0).indexes.map(index => index.mask) == [1]
-  expect shelves.pop([:any_int]) == Row([:int(-1)])
+  var shelf = Shelf()
+  for n in 0..20 { shelf.add(Row([:int(n), :text("")]).packed()) }
+  last = Pattern([:int(19), :any_text])
+  expect shelf.find(last) is not none and shelf.look(last) is :at(_)
+  text = "x".repeat(grace)
+  for _ in 0..2 { shelf.add(Row([:int(-1), :text(text)]).packed()) }
+  while shelf.remove(Pattern([:any_int, :text(text)])) is not none {}
+  expect shelf.look(last) is :unsure and shelf.remove(last)?.int(0) == 19
 }
 
-test "a large shelf is freed when it empties" {
-  var shelves = Shelves()
-  for n in 0..=max_idle_capacity { shelves.add(Row([:int(n)])) }
-  while shelves.pop([:any_int]) is not none {}
-  expect shelves.by_shape.is_empty()
+test "a large shelf's log is freed as it empties" {
+  var shelf = Shelf()
+  for n in 0..100 { shelf.add(Row([:int(n), :text("x".repeat(grace))]).packed()) }
+  while shelf.remove(Pattern([:any_int, :any_text])) is not none {}
+  expect shelf.end() == 0 and shelf.longest_log <= 5 * grace
 }
 
 test "empty shelves don't pile up" {
   var shelves = Shelves()
   for size in 0..2 * max_idle_shelves {
-    shelves.add(Row(List.filled(size, rows.Field.int(0))))
+    shelves.push(Row(List.filled(size, rows.Field.int(0))))
     expect shelves.pop(List.filled(size, Part.any_int)) is not none
   }
 

@@ -129,15 +129,13 @@ Stripe is Space {
   }
 
   fn get(edit self, stripe: Int, pattern: Pattern, mode: Mode) -> Found? {
-    place = try @shelves.find(pattern)
-    match mode {
-      :read => Found { row: @shelves.at(place) }
-      :remove => Found { row: @shelves.remove(place) }
-      :hold => {
-        row = @shelves.remove(place)
-        Found { ticket: @open(stripe, :held(row)), row }
-      }
+    if mode is :read {
+      edit shelf = try @shelves.get(pattern.shape)
+      return Found { row: shelf.row_at(try shelf.find(pattern)) }
     }
+
+    row = try @shelves.remove(pattern)
+    if mode is :hold { Found { ticket: @open(stripe, :held(row)), row } } else { Found { row } }
   }
 
   fn get_or_enlist(edit self, home: Int, pattern: Pattern, mode: Mode) -> Space.get_or_enlist {
@@ -188,7 +186,8 @@ Stripe is Space {
   fn watch(edit self, _home: Int, pattern: Pattern, visit: Visit) -> Space.watch {
     @watchlist.update(visit.watchlist)
     @era = max(@era, visit.turn)
-    if @shelves.find(pattern) is none { :no_match } else { :has_match }
+    edit shelf = @shelves.get(pattern.shape) else return :no_match
+    if shelf.find(pattern) is none { :no_match } else { :has_match }
   }
 
   fn update_watchlist(edit self, _home: Int, watchlist: Watchlist) { @watchlist.update(watchlist) }
@@ -219,7 +218,7 @@ fn Stripe.dismiss(edit self, sleeper: Sleeper) -> Size {
 fn Stripe.hand_over(edit self, take row: Row, taker: Size?) -> tasks.Notify? {
   @show_readers(row, @last_turn)
   if taker is some(slot) { return @serve(@dismiss(@takers.remove(slot)), :held(row)) }
-  @shelves.add(row)
+  @shelves.add(row.shape(), row.packed())
   none
 }
 
