@@ -109,7 +109,7 @@ fn announce_after_stop(ticket: Ticket, audience: Audience) {
 
 // Gets a row without waiting.
 fn get(pattern: Pattern, mode: Mode) -> Found? {
-  if pattern.lead() is some(lead) { return Space.get(stripe_of(lead), pattern, mode) }
+  if pattern.lead() is some(lead) { return get_from(stripe_of(lead), pattern, mode) }
 
   // A search alone could miss every match while rows come and go. Lying down catches those.
   match take get_or_enlist_wide(pattern, mode) {
@@ -118,11 +118,25 @@ fn get(pattern: Pattern, mode: Mode) -> Found? {
   }
 }
 
+fn get_from(stripe: Int, pattern: Pattern, mode: Mode) -> Found? {
+  if mode is :read {
+    match take Space.peek(stripe, pattern) {
+      :row(row) => return Found { row }
+      :nowhere => return none
+      :unsure => {}
+    }
+  }
+
+  Space.get(stripe, pattern, mode)
+}
+
 type Attempt = found(Found) | asleep(Guard)
 
 fn get_or_enlist(pattern: Pattern, mode: Mode) -> Attempt {
   lead = pattern.lead() else return get_or_enlist_wide(pattern, mode)
-  match take Space.get_or_enlist(stripe_of(lead), pattern, mode) {
+  home = stripe_of(lead)
+  if mode is :read and take Space.peek(home, pattern) is :row(row) { return :found(Found { row }) }
+  match take Space.get_or_enlist(home, pattern, mode) {
     :found(found) => :found(found)
     :asleep(ticket) => :asleep(Guard { ticket })
   }
@@ -144,7 +158,7 @@ fn search(pattern: Pattern, mode: Mode) -> Found? {
   // A random start keeps a busy stripe from starving the others.
   start = Random.below(stripe_count)
   for step in 0..stripe_count {
-    if take Space.get((start + step) % stripe_count, pattern, mode) is some(found) { return found }
+    if take get_from((start + step) % stripe_count, pattern, mode) is some(found) { return found }
   }
 
   none

@@ -27,6 +27,9 @@ pub port Space {
   // Shows a row to readers, and returns what the wide sleepers here are still waiting for.
   internal announce(stripe: Int, row: Row, last_turn: Int) -> Watchlist
 
+  // Reads a row without keeping other readers out. If it's unsure, `get` has to be called.
+  internal peek(stripe: Int, pattern: Pattern) -> row(Row) | nowhere | unsure
+
   internal get(stripe: Int, pattern: Pattern, mode: Mode) -> Found?
 
   // Looking for a row and lying down are one step, so that no post can come between them.
@@ -126,6 +129,15 @@ Stripe is Space {
   fn announce(edit self, _stripe: Int, row: Row, last_turn: Int) -> Watchlist {
     @show_readers(row, last_turn)
     @list_watchers()
+  }
+
+  fn peek(self, _stripe: Int, pattern: Pattern) -> Space.peek {
+    shelf = @shelves.get(pattern.shape) else return :nowhere
+    match shelf.look(pattern) {
+      :at(position) => :row(shelf.row_at(position))
+      :nowhere => :nowhere
+      :unsure => :unsure
+    }
   }
 
   fn get(edit self, stripe: Int, pattern: Pattern, mode: Mode) -> Found? {

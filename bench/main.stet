@@ -48,7 +48,7 @@ fn time_many_rows() {
   })
 
   time("build an index of those, for each row", rounds, () => {
-    _ = tuplespace.read([:text("user"), :int(0), :any_text], 0s)
+    _ = tuplespace.read([:text("user"), :int(rounds - 1), :any_text], 0s)
   })
 
   // A step that's coprime to the count visits every row, out of order.
@@ -57,6 +57,12 @@ fn time_many_rows() {
       _ = tuplespace.read([:text("user"), :int(n * 7919 % rounds), :any_text], 0s)
     }
   })
+
+  time("read one of a million, 4 threads", 4 * rounds, () => cores.each(4, thread => {
+    for n in 0..rounds {
+      _ = tuplespace.read([:text("user"), :int((4 * n + thread) * 7919 % rounds), :any_text], 0s)
+    }
+  }))
 
   time("remove one of up to a million", rounds, () => {
     for n in 0..rounds {

@@ -174,3 +174,19 @@ test "a post that's under way still goes to the taker who came first" {
 
   expect taken[1] == [true, false]
 }
+
+// Readers share a stripe's lock, except to bring its index up to date.
+test "readers of a table find each row while it's being replaced" {
+  for number in 0..20 { tuplespace.post([:int(1), :int(number)]) }
+  simulate(only: [], () => cores.each(3, core => {
+    for number in reverse 17..20 {
+      pattern: [Part; 2] = [:int(1), :int(number)]
+      if core == 0 {
+        tuplespace.post(tuplespace.remove(pattern, forever).fields())
+      } else {
+        expect tuplespace.read(pattern, forever).int(1) == number
+        expect tuplespace.try_read([:int(1), :int(number - 5)])?.int(1) == number - 5
+      }
+    }
+  }))
+}
