@@ -23,7 +23,9 @@ internal fn Index.new(count: Size) -> Index {
   Index { entries: List.filled(count * 5 / 3 + 32, u64(0)) }
 }
 
-internal fn Index.has_room(self) -> Bool { 8 * @used < 7 * @entries.size }
+internal fn Index.has_room_for(self, count: Size) -> Bool {
+  8 * (@used + count) <= 7 * @entries.size
+}
 
 // Returns where the key's entry is, or else the vacant one that it would get.
 inline fn Index.slot_for(self, key: u64) -> Size {
@@ -43,7 +45,7 @@ fn value_of(entry: u64) -> Size { Size(entry >> value_shift) }
 
 // Puts a position at the back of the key's line.
 internal fn Index.add(edit self, key: u64, position: Size) {
-  require @has_room()
+  require @has_room_for(1)
 
   slot = @slot_for(key)
   entry = @entries[slot]

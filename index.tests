@@ -38,7 +38,7 @@ test "lines keep their order, and lose only what's gone from their fronts" (step
 test "an index has room for the positions that it was made for, and always keeps a vacant slot" {
   count = each(0, 1, 1000)
   var index = Index(count), added = 0
-  while index.has_room() {
+  while index.has_room_for(1) {
     index.add(u64(added) << 2, added)
     added += 1
   }

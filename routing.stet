@@ -44,7 +44,10 @@ fn give_up(ticket: Ticket) {
   }
 }
 
-fn offer(take row: Row) { finish(Space.post(home_of(row), row)) }
+fn offer(take row: Row) {
+  shape = row.shape()
+  finish(Space.post(stripe_of(row.lead(shape)), shape, row))
+}
 
 // A wake can take a system call, so it's made outside the lock. As a cleanup, it's still made if
 // the poster is stopped.
@@ -114,7 +117,7 @@ fn get(pattern: Pattern, mode: Mode) -> Found? {
   // A search alone could miss every match while rows come and go. Lying down catches those.
   match take get_or_enlist_wide(pattern, mode) {
     :found(found) => found
-    :asleep(guard) => collect(guard, mode)
+    :asleep(guard) => collect(guard)
   }
 }
 
@@ -150,7 +153,7 @@ fn get_or_enlist_wide(pattern: Pattern, mode: Mode) -> Attempt {
     if visit_homes(pattern, visit) is :no_match { return :asleep(guard) }
 
     // It has to get up before it takes that match, or a post could give it a second row.
-    if take collect(guard, mode) is some(found) { return :found(found) }
+    if take collect(guard) is some(found) { return :found(found) }
   }
 }
 
@@ -173,8 +176,8 @@ fn visit_homes(pattern: Pattern, visit: Visit) -> Space.watch {
 }
 
 // Ends a wait, and returns its row if one has come.
-fn collect(take guard: Guard, mode: Mode) -> Found? {
-  found = Space.collect(guard.ticket.stripe, guard.ticket, mode)
+fn collect(take guard: Guard) -> Found? {
+  found = Space.collect(guard.ticket.stripe, guard.ticket)
   guard.cancel_cleanup()
   found
 }

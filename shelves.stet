@@ -1,4 +1,4 @@
-// The available rows of one stripe, on a shelf for each shape.
+// The available rows that one stripe has of one shape.
 //
 // A shelf is a log of packed rows, oldest first, so a post only appends. A lookup first tries the
 // rows at the front, which is all that a queue needs. If that doesn't settle it, the lookup brings
@@ -6,11 +6,8 @@
 
 import hint
 import ./index { Index }
-import ./packed { Mask, Packed, Shape, slack }
+import ./packed { Mask, Packed, slack }
 import ./rows { Pattern, Row }
-
-// An empty shelf is kept for the next row only while the shelves are this few.
-const max_idle_shelves = 64
 
 // A lookup passes over this many rows, in the log or in a line, before it turns to the index.
 const max_passed = 8
@@ -20,25 +17,6 @@ const grace = 16 << 10
 
 // What a lookup that changes nothing can tell. It's unsure if an index needs work first.
 internal type Sighting = at(Size) | nowhere | unsure
-
-internal type Shelves { by_shape: Map<Shape, Shelf> = Map() }
-
-internal fn Shelves.new() -> Shelves { Shelves {} }
-
-internal fn Shelves.add(edit self, shape: Shape, row: Packed) {
-  @by_shape.get_or_insert_by(shape, () => Shelf()).add(row)
-}
-
-internal fn Shelves.get(self, shape: Shape) -> edit Shelf? { @by_shape.get(shape) }
-
-// Removes the oldest row that matches.
-internal fn Shelves.remove(edit self, pattern: Pattern) -> Row? {
-  is_crowded = @by_shape.size > max_idle_shelves
-  edit shelf = try @by_shape.get(pattern.shape)
-  row = try shelf.remove(pattern)
-  if is_crowded and shelf.is_empty() { @by_shape.swap_remove(pattern.shape) }
-  row
-}
 
 // A row's position is its offset in the log. Those before `head` are gone, and later ones that are
 // gone are marked, and counted in `hole_bytes`. The log ends with `slack` bytes that aren't a row.
@@ -123,7 +101,7 @@ fn Shelf.find_by_index(edit self, pattern: Pattern) -> Size? {
   edit entry = @indexes[at]
   var position = max(entry.covered, @head)
   while position < @log.size - slack {
-    if not entry.index.has_room() {
+    if not entry.index.has_room_for(1) {
       entry.index = Index(@count)
       position = @head
     }

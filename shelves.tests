@@ -2,26 +2,27 @@ import random
 import ./plain { Value, Want }
 import ./rows { Part }
 
-fn Shelves.pop(edit self, parts: [Part]) -> Row? { @remove(Pattern(parts)) }
+fn Shelf.pop(edit self, parts: [Part]) -> Row? { @remove(Pattern(parts)) }
 
-fn Shelves.push(edit self, row: Row) { @add(row.shape(), row.packed()) }
+fn Shelf.push(edit self, row: Row) { @add(row.packed()) }
 
 // Each row ends with its own number, which tells equal rows apart.
 type Step = add(Value, Value) | remove(Want, Want)
 
 test "the oldest match is found, as in a plain list" (steps: List<Step>) {
-  var shelves = Shelves(), model = List<Row>()
+  var shelves = Map<packed.Shape, Shelf>(), model = List<Row>()
   for number, step in steps {
     match step {
       :add(a, b) => {
         row = Row(plain.fields_of([a, b]) + [:int(number)])
-        shelves.push(row)
+        shelves.get_or_insert(row.shape(), Shelf()).push(row)
         model.push(row)
       }
       :remove(a, b) => {
         parts = plain.parts_of([a, b]) + [:any_int]
         at = model.find_where(row => plain.matches(parts, row.fields()))
-        expect shelves.pop(parts) == at.map(found => model.remove(found))
+        edit shelf = shelves.get_or_insert(Pattern(parts).shape, Shelf())
+        expect shelf.pop(parts) == at.map(found => model.remove(found))
       }
     }
   }
@@ -61,31 +62,31 @@ test "a busy shelf gives a plain list's answers" (seed: u64) {
 }
 
 test "an index that's built late has the rows in the order of their posts" {
-  var shelves = Shelves()
-  for n in 0..40 { shelves.push(Row([:int(n / 20), :int(n)])) }
+  var shelf = Shelf()
+  for n in 0..40 { shelf.push(Row([:int(n / 20), :int(n)])) }
   for n in 20..40 {
-    expect shelves.pop([:int(1), :any_int]) == Row([:int(1), :int(n)])
+    expect shelf.pop([:int(1), :any_int]) == Row([:int(1), :int(n)])
   }
 
-  expect shelves.pop([:int(1), :any_int]) is none and shelves.by_shape.value_at(0).indexes.size == 1
+  expect shelf.pop([:int(1), :any_int]) is none and shelf.indexes.size == 1
 }
 
 test "a row that shares a line with the match is passed over" {
-  var shelves = Shelves()
+  var shelf = Shelf()
   count = each(2, 3 * max_passed)
   for last in 1..=count {
-    shelves.push(Row(List.filled(64, rows.Field.int(0)) + [:int(last)]))
+    shelf.push(Row(List.filled(64, rows.Field.int(0)) + [:int(last)]))
   }
 
-  expect shelves.pop(List.filled(64, Part.any_int) + [:int(count)])?.int(64) == count
-  expect shelves.pop(List.filled(64, Part.any_int) + [:int(count)]) is none
+  expect shelf.pop(List.filled(64, Part.any_int) + [:int(count)])?.int(64) == count
+  expect shelf.pop(List.filled(64, Part.any_int) + [:int(count)]) is none
 }
 
 test "a queue needs no index" {
-  var shelves = Shelves()
-  for n in 0..100 { shelves.push(Row([:int(n)])) }
-  for n in 0..100 { expect shelves.pop([:any_int]) == Row([:int(n)]) }
-  expect shelves.by_shape.value_at(0).indexes.is_empty()
+  var shelf = Shelf()
+  for n in 0..100 { shelf.push(Row([:int(n)])) }
+  for n in 0..100 { expect shelf.pop([:any_int]) == Row([:int(n)]) }
+  expect shelf.indexes.is_empty()
 }
 
 test "an index that's no longer used is dropped, and can be built again" {
@@ -104,14 +105,4 @@ test "a large shelf's log is freed as it empties" {
   for n in 0..100 { shelf.add(Row([:int(n), :text("x".repeat(grace))]).packed()) }
   while shelf.remove(Pattern([:any_int, :any_text])) is not none {}
   expect shelf.end() == 0 and shelf.longest_log <= 5 * grace
-}
-
-test "empty shelves don't pile up" {
-  var shelves = Shelves()
-  for size in 0..2 * max_idle_shelves {
-    shelves.push(Row(List.filled(size, rows.Field.int(0))))
-    expect shelves.pop(List.filled(size, Part.any_int)) is not none
-  }
-
-  expect shelves.by_shape.size == max_idle_shelves
 }

@@ -1,34 +1,64 @@
-import ./plain { Value, Want }
-import ./rows { Part }
+import random
+import ./plain
+import ./rows { Field, Part }
 
-fn Sleepers.enlist(edit self, parts: [Part], turn: Int) -> Size {
-  @add(Sleeper { pattern: Pattern(parts), turn, era: 0, request: 0 })
+data Waiting { parts: List<Part>, place: Place, key: tasks.Notify }
+
+fn Sleepers.enlist(edit self, parts: [Part], turn: Int) -> Waiting {
+  from parts
+
+  key = tasks.Notify.new()
+  place = @add(Sleeper { key, turn, era: 0, state: :waiting(Pattern(parts)) })
+  Waiting { parts: copy parts, place, key }
 }
 
-type Step = sleep(Want, Want) | leave(u8) | serve(Value, Value)
-data Waiting { wants: [Want; 2], slot: Size }
+fn Sleepers.leave(edit self, waiting: Waiting) -> Row? {
+  row = @remove(@locate(waiting.place, waiting.key) else panic("it hasn't left"))
+  expect @locate(waiting.place, waiting.key) is none
+  row
+}
 
-test "the longest-waiting match is found, as in a plain list" (steps: List<Step>) {
-  var sleepers = Sleepers(), model = List<Waiting>()
-  for turn, step in steps {
-    match step {
-      :sleep(a, b) => {
-        model.push(Waiting { wants: [a, b], slot: sleepers.enlist(plain.parts_of([a, b]), turn) })
+fn Sleepers.first_turn_for(edit self, fields: [Field]) -> Int? {
+  row = Row(fields)
+  @at(try @first_for(row.shape(), row.packed())).turn
+}
+
+// The runs are long enough to outgrow the index, and to close the gaps behind those who stay.
+test "the longest-waiting match is served, as in a plain list" (seed: u64) {
+  var rng = random.new(seed), sleepers = Sleepers()
+  var model = List<Waiting>(), served = List<(Waiting, Row)>()
+  spread = [2, 10, 100][rng.below(3)]
+  for turn in 0..500 {
+    fields: [Field; 2] = [:int(rng.below(spread)), :int(rng.below(spread))]
+    match rng.below([12, 7][turn / 125 % 2]) {
+      0 | 1 => if model.size > 1 {
+        expect sleepers.leave(model.remove(1 + rng.below(model.size - 1))) is none
       }
-      :leave(n) => if not model.is_empty() {
-        _ = sleepers.remove(model.remove(Int(n) % model.size).slot)
+      2 | 3 => if not served.is_empty() {
+        (waiting, row) = served.remove(rng.below(served.size))
+        expect sleepers.leave(waiting) == row
       }
-      :serve(a, b) => {
-        fields = plain.fields_of([a, b])
-        at = model.find_where(waiting => plain.matches(plain.parts_of(waiting.wants), fields))
-        expect sleepers.first_for(Row(fields)) == at.map(found => model[found].slot)
-        if at is some(found) { _ = sleepers.remove(model.remove(found).slot) }
+      4 | 5 => {
+        at = model.find_where(waiting => plain.matches(waiting.parts, fields))
+        expect sleepers.first_turn_for(fields) == at.map(found => model[found].place.turn)
+        waiting = model.remove(at else continue)
+        position = try sleepers.locate(waiting.place, waiting.key)
+        expect sleepers.serve(position, Row(fields)) == waiting.key
+        served.push((waiting, Row(fields)))
+      }
+      else => {
+        parts = List.filled_by(2, _ => {
+          if rng.below(6) == 0 { Part.any_int } else { Part.int(rng.below(spread)) }
+        })
+
+        model.push(sleepers.enlist(parts, turn))
       }
     }
   }
 
-  for waiting in model { _ = sleepers.remove(waiting.slot) }
-  expect sleepers.count_by_mask.is_empty() and sleepers.count_by_class.sum() == 0
+  for waiting in model { expect sleepers.leave(waiting) is none }
+  for (waiting, row) in served { expect sleepers.leave(waiting) == row }
+  expect sleepers.is_empty() and sleepers.waiting_count == 0
 }
 
 test "a row is compared with one sleeper for each mask, out of thousands" {
@@ -39,21 +69,38 @@ test "a row is compared with one sleeper for each mask, out of thousands" {
     _ = sleepers.enlist([:text("other"), :any_int, :any_int], 3 * n + 2)
   }
 
+  // The first row tries the front of the queue before it has the index built.
   row = Row([:text("reply"), :int(900), :int(800)])
-  slot = try sleepers.first_where(row, row.shape(), pattern => {
-    examined += 1
-    pattern.matches(row.packed())
-  })
+  for expected in [max_passed + 2, 2] {
+    examined = 0
+    position = try sleepers.first_where(row.shape(), row.packed(), pattern => {
+      examined += 1
+      pattern.matches(row.packed())
+    })
 
-  expect examined == 2 and sleepers.at(slot).turn == 3 * 800 + 1
+    expect examined == expected and sleepers.at(position).turn == 3 * 800 + 1
+  }
 }
 
 test "a sleeper that shares a line with the match is passed over" {
   var sleepers = Sleepers()
-  for last in [1, 2] {
+  count = each(2, 3 * max_passed)
+  for last in 1..=count {
     _ = sleepers.enlist(List.filled(64, Part.any_int) + [:int(last)], last)
   }
 
-  row = Row(List.filled(64, rows.Field.int(0)) + [:int(2)])
-  expect sleepers.at(try sleepers.first_for(row)).turn == 2
+  expect sleepers.first_turn_for(List.filled(64, Field.int(0)) + [:int(count)]) == count
+}
+
+test "those who leave don't pile up behind one who stays" {
+  var sleepers = Sleepers()
+  stays = sleepers.enlist([:int(0)], 0)
+  var last = sleepers.enlist([:int(1)], 1)
+  for turn in 2..10 * grace {
+    next = sleepers.enlist([:int(turn)], turn)
+    expect sleepers.leave(replace(edit last, next)) is none
+    expect sleepers.first_turn_for([:int(turn)]) == turn and sleepers.queue.size < 2 * grace
+  }
+
+  expect sleepers.leave(stays) is none
 }

@@ -2,15 +2,17 @@
 
 part of tuplespace
 
-import ./shelves { Shelves }
-import ./sleepers { Sleeper, Sleepers }
-import ./slots { Slots }
+import ./shelves { Shelf }
+import ./sleepers { Place, Sleeper, Sleepers }
 import ./watchers { Watchers, Watchlist }
+
+// An empty bay is kept for the next row only while a stripe's bays are this few.
+const max_idle_bays = 64
 
 // The space that this package's functions work on. Provide it with `new()`.
 pub port Space {
   // Places a row, or parks it if a wide pattern may be waiting for it.
-  internal post(stripe: Int, take row: Row) -> Posted
+  internal post(stripe: Int, shape: Shape, take row: Row) -> Posted
 
   // Places a copy of a parked row in its home. But if wide sleepers that haven't declined it yet
   // would come first, it says up to which turn the wide stripe has to be asked.
@@ -38,13 +40,13 @@ pub port Space {
   internal enlist_wide(stripe: Int, pattern: Pattern, mode: Mode) -> (Ticket, Visit)
 
   // Ends a wait only if its row has come.
-  internal collect_if_served(stripe: Int, ticket: Ticket, mode: Mode) -> Found?
+  internal collect_if_served(stripe: Int, ticket: Ticket) -> Found?
 
-  // Ends a wait, and returns its row if one has come. A hold's request then stays open.
-  internal collect(stripe: Int, ticket: Ticket, mode: Mode) -> Found?
+  // Ends a wait, and returns its row if one has come. A hold's row then stays held.
+  internal collect(stripe: Int, ticket: Ticket) -> Found?
 
-  // Ends a request, and returns its row.
-  internal close(stripe: Int, ticket: Ticket) -> Row?
+  // Forgets a held row, and returns whether it was there.
+  internal close(stripe: Int, ticket: Ticket) -> Bool
   internal held_row(stripe: Int, ticket: Ticket) -> Row?
 
   // Ends a request, and posts its row again if it has taken one.
@@ -62,15 +64,12 @@ internal type Mode = read | remove | hold
 // There's a ticket if the row is now held.
 internal data Found { row: Row, ticket: Ticket? = none }
 
-// A call that isn't finished. Its caller sleeps on the key. No two requests have the same key, so
-// an old ticket can't reach a later request in the same slot.
-type Request { key: tasks.Notify, state: State }
+// Stands for a request, which is a call that isn't finished: a sleeper, or a held row. No two have
+// the same key, so an old ticket can't reach a later request.
+internal data Ticket { space: tasks.Notify, stripe: Int, key: tasks.Notify, bed: Bed? = none }
 
-// A sleeping request has its slot among the readers or the takers. A reader is then shown a copy.
-// A taker holds the row itself, even for `remove`, in case it's stopped before it wakes.
-type State = reading(Size) | taking(Size) | shown(Row) | held(Row)
-
-internal data Ticket { space: tasks.Notify, stripe: Int, slot: Size, key: tasks.Notify }
+// Where a sleeper lay down.
+internal data Bed { shape: Shape, mode: Mode, place: Place }
 
 // A row that's on its way, and the request that holds it meanwhile.
 internal data Parked { row: Row, ticket: Ticket }
@@ -81,12 +80,17 @@ internal data Visit { turn: Int, watchlist: Watchlist }
 // What a post leaves for its caller to do, once the lock is free.
 internal type Posted = done | wake(tasks.Notify) | parked(Parked)
 
+// All that a stripe has of one shape.
+type Bay {
+  shelf: Shelf = Shelf.new(),
+  takers: Sleepers = Sleepers.new(),
+  readers: Sleepers = Sleepers.new(),
+}
+
 locked type Stripe {
   space: tasks.Notify,
-  shelves: Shelves = Shelves.new(),
-  requests: Slots<Request> = Slots.new(),
-  readers: Sleepers = Sleepers.new(),
-  takers: Sleepers = Sleepers.new(),
+  bays: Map<Shape, Bay> = Map(),
+  held: Map<tasks.Notify, Row> = Map(),
 
   // Turns count from 1.
   last_turn: Int = 0,
@@ -102,52 +106,66 @@ locked type Stripe {
 }
 
 Stripe is Space {
-  fn post(edit self, stripe: Int, take row: Row) -> Posted {
-    if stripe == wide_stripe or @watchlist.may_want(row.shape(), row.packed()) {
-      return :parked(Parked { ticket: @open(stripe, :held(row)), row })
+  fn post(edit self, stripe: Int, shape: Shape, take row: Row) -> Posted {
+    if stripe == wide_stripe or @watchlist.may_want(shape, row.packed()) {
+      return :parked(Parked { ticket: @hold(stripe, row), row })
     }
 
-    taker = @takers.first_for(row)
-    if @hand_over(row, taker) is some(key) { :wake(key) } else { :done }
+    edit bay = @bays.get_or_insert_by(shape, () => Bay {})
+    taker = bay.takers.first_for(shape, row.packed())
+    if bay.hand_over(shape, row, taker, edit @watchers) is some(key) { :wake(key) } else { :done }
   }
 
   fn place(edit self, _home: Int, row: Row, declined_up_to: Int) -> Space.place {
-    taker = @takers.first_for(row)
-    up_to = if taker is some(slot) { @takers.at(slot).era } else { @era }
-    if up_to > declined_up_to { return :ask_wide(up_to, @last_turn) }
-    if @hand_over(row, taker) is some(key) { key.wake_all() }
+    shape = row.shape()
+    edit bay = @bays.get_or_insert_by(shape, () => Bay {})
+    taker = bay.takers.first_for(shape, row.packed())
+    up_to = if taker is some(position) { bay.takers.at(position).era } else { @era }
+    if up_to > declined_up_to {
+      @drop_if_idle(shape)
+      return :ask_wide(up_to, @last_turn)
+    }
+
+    if bay.hand_over(shape, row, taker, edit @watchers) is some(key) { key.wake_all() }
     :placed(@era)
   }
 
   fn offer_wide(edit self, _stripe: Int, row: Row, up_to: Int) -> Bool {
-    taker = @takers.first_for(row) else return false
-    if @takers.at(taker).turn > up_to { return false }
-    if @hand_over(row, taker) is some(key) { key.wake_all() }
+    shape = row.shape()
+    edit bay = @bays.get(shape) else return false
+    taker = bay.takers.first_for(shape, row.packed()) else return false
+    if bay.takers.at(taker).turn > up_to { return false }
+    if bay.hand_over(shape, row, taker, edit @watchers) is some(key) { key.wake_all() }
     true
   }
 
   fn announce(edit self, _stripe: Int, row: Row, last_turn: Int) -> Watchlist {
-    @show_readers(row, last_turn)
+    shape = row.shape()
+    if edit @bays.get(shape) is some(bay) {
+      bay.show_readers(shape, row, last_turn, edit @watchers)
+    }
+
     @list_watchers()
   }
 
   fn peek(self, _stripe: Int, pattern: Pattern) -> Space.peek {
-    shelf = @shelves.get(pattern.shape) else return :nowhere
-    match shelf.look(pattern) {
-      :at(position) => :row(shelf.row_at(position))
+    bay = @bays.get(pattern.shape) else return :nowhere
+    match bay.shelf.look(pattern) {
+      :at(position) => :row(bay.shelf.row_at(position))
       :nowhere => :nowhere
       :unsure => :unsure
     }
   }
 
   fn get(edit self, stripe: Int, pattern: Pattern, mode: Mode) -> Found? {
+    edit bay = try @bays.get(pattern.shape)
     if mode is :read {
-      edit shelf = try @shelves.get(pattern.shape)
-      return Found { row: shelf.row_at(try shelf.find(pattern)) }
+      return Found { row: bay.shelf.row_at(try bay.shelf.find(pattern)) }
     }
 
-    row = try @shelves.remove(pattern)
-    if mode is :hold { Found { ticket: @open(stripe, :held(row)), row } } else { Found { row } }
+    row = try bay.shelf.remove(pattern)
+    @drop_if_idle(pattern.shape)
+    if mode is :hold { Found { ticket: @hold(stripe, row), row } } else { Found { row } }
   }
 
   fn get_or_enlist(edit self, home: Int, pattern: Pattern, mode: Mode) -> Space.get_or_enlist {
@@ -160,46 +178,33 @@ Stripe is Space {
     (ticket, Visit { turn: @last_turn, watchlist: @list_watchers() })
   }
 
-  fn collect_if_served(edit self, stripe: Int, ticket: Ticket, mode: Mode) -> Found? {
-    if @requests.at(ticket.slot).state is not :shown(_) | :held(_) { return none }
-    @collect(stripe, ticket, mode)
+  fn collect_if_served(edit self, _stripe: Int, ticket: Ticket) -> Found? {
+    @found(ticket, try @get_up(ticket, only_if_served: true))
   }
 
-  fn collect(edit self, stripe: Int, ticket: Ticket, mode: Mode) -> Found? {
-    if mode is :hold and @requests.at(ticket.slot).state is :held(row) {
-      return Found { row, ticket }
-    }
-
-    Found { row: try @close(stripe, ticket) }
+  fn collect(edit self, _stripe: Int, ticket: Ticket) -> Found? {
+    @found(ticket, try @get_up(ticket, only_if_served: false))
   }
 
-  fn close(edit self, _stripe: Int, ticket: Ticket) -> Row? {
-    if not @is_open(ticket) { return none }
-    match take @requests.remove(ticket.slot).state {
-      :shown(row) | :held(row) => return row
-      :reading(slot) => _ = @dismiss(@readers.remove(slot))
-      :taking(slot) => _ = @dismiss(@takers.remove(slot))
-    }
-
-    none
+  fn close(edit self, _stripe: Int, ticket: Ticket) -> Bool {
+    @held.swap_remove(ticket.key) is not none
   }
 
-  fn held_row(self, _stripe: Int, ticket: Ticket) -> Row? {
-    if @is_open(ticket) and @requests.at(ticket.slot).state is :held(row) { row } else { none }
-  }
+  fn held_row(self, _stripe: Int, ticket: Ticket) -> Row? { @held.get(ticket.key) }
 
   fn cancel(edit self, stripe: Int, ticket: Ticket) -> Space.cancel {
     if ticket.space != @space { return :wrong_space }
-    is_held = @is_open(ticket) and @requests.at(ticket.slot).state is :held(_)
-    row = @close(stripe, ticket) else return :ended(:done)
-    :ended(if is_held { @post(stripe, row) } else { :done })
+    served = @get_up(ticket, only_if_served: false)
+    if ticket.bed?.mode is some(:read) { return :ended(:done) }
+    row = served else @held.swap_remove(ticket.key) else return :ended(:done)
+    :ended(@post(stripe, row.shape(), row))
   }
 
   fn watch(edit self, _home: Int, pattern: Pattern, visit: Visit) -> Space.watch {
     @watchlist.update(visit.watchlist)
     @era = max(@era, visit.turn)
-    edit shelf = @shelves.get(pattern.shape) else return :no_match
-    if shelf.find(pattern) is none { :no_match } else { :has_match }
+    edit bay = @bays.get(pattern.shape) else return :no_match
+    if bay.shelf.find(pattern) is none { :no_match } else { :has_match }
   }
 
   fn update_watchlist(edit self, _home: Int, watchlist: Watchlist) { @watchlist.update(watchlist) }
@@ -207,50 +212,86 @@ Stripe is Space {
 
 fn Stripe.list_watchers(self) -> Watchlist { @watchers?.list() else Watchlist.new() }
 
+fn Stripe.hold(edit self, stripe: Int, take row: Row) -> Ticket {
+  key = tasks.Notify.new()
+  @held[key] = row
+  Ticket { space: @space, stripe, key }
+}
+
 fn Stripe.enlist(edit self, stripe: Int, pattern: Pattern, mode: Mode) -> Ticket {
   if edit @watchers is some(watching) { watching.add(pattern) }
   @last_turn += 1
-  sleeper = Sleeper { pattern, turn: @last_turn, era: @era, request: @requests.next_slot() }
-  state: State = match mode {
-    :read => :reading(@readers.add(sleeper))
-    :remove | :hold => :taking(@takers.add(sleeper))
+  key = tasks.Notify.new()
+  edit bay = @bays.get_or_insert_by(pattern.shape, () => Bay {})
+  place = bay.line(mode).add(Sleeper { key, turn: @last_turn, era: @era, state: :waiting(pattern) })
+  Ticket { space: @space, stripe, key, bed: Bed { shape: pattern.shape, mode, place } }
+}
+
+// Takes a sleeper out of its line, and returns its row if it has been served.
+fn Stripe.get_up(edit self, ticket: Ticket, only_if_served: Bool) -> Row? {
+  bed = try ticket.bed
+  edit bay = try @bays.get(bed.shape)
+  edit line = bay.line(bed.mode)
+  position = try line.locate(bed.place, ticket.key)
+  if only_if_served and line.at(position).state is :waiting(_) { return none }
+  stop_watching(edit @watchers, line.at(position))
+  row = line.remove(position)
+  @drop_if_idle(bed.shape)
+  row
+}
+
+// A hold keeps its sleeper's key, so that the same ticket puts the row back.
+fn Stripe.found(edit self, ticket: Ticket, take row: Row) -> Found {
+  if ticket.bed?.mode is not some(:hold) { return Found { row } }
+  @held[ticket.key] = row
+  Found { row, ticket }
+}
+
+inline fn Stripe.drop_if_idle(edit self, shape: Shape) {
+  if @bays.size > max_idle_bays and @bays[shape].is_empty() { @bays.swap_remove(shape) }
+}
+
+fn Bay.is_empty(self) -> Bool {
+  @shelf.is_empty() and @takers.is_empty() and @readers.is_empty()
+}
+
+fn Bay.line(self, mode: Mode) -> edit Sleepers {
+  if mode is :read { @readers } else { @takers }
+}
+
+// Shows a row to the readers, and gives it to the taker, or shelves it if there's none. Returns the
+// key that wakes the taker.
+inline fn Bay.hand_over(
+  edit self,
+  shape: Shape,
+  take row: Row,
+  taker: Size?,
+  edit watching: Watchers?,
+) -> tasks.Notify? {
+  @show_readers(shape, row, Int.max_value(), edit watching)
+  if taker is some(position) {
+    stop_watching(edit watching, @takers.at(position))
+    return @takers.serve(position, row)
   }
 
-  @open(stripe, state)
-}
-
-// Stops watching for a sleeper that has left its line, and returns the slot of its request.
-fn Stripe.dismiss(edit self, sleeper: Sleeper) -> Size {
-  if edit @watchers is some(watching) { watching.remove(sleeper.pattern) }
-  sleeper.request
-}
-
-// Shows a row to this stripe's readers, and gives it to the taker, or shelves it if there's none.
-// Returns the key that wakes the taker.
-fn Stripe.hand_over(edit self, take row: Row, taker: Size?) -> tasks.Notify? {
-  @show_readers(row, @last_turn)
-  if taker is some(slot) { return @serve(@dismiss(@takers.remove(slot)), :held(row)) }
-  @shelves.add(row.shape(), row.packed())
+  @shelf.add(row.packed())
   none
 }
 
-fn Stripe.show_readers(edit self, row: Row, last_turn: Int) {
-  while @readers.first_for(row) is some(slot) and @readers.at(slot).turn <= last_turn {
-    @serve(@dismiss(@readers.remove(slot)), :shown(row)).wake_all()
+inline fn Bay.show_readers(
+  edit self,
+  shape: Shape,
+  row: Row,
+  last_turn: Int,
+  edit watching: Watchers?,
+) {
+  while @readers.first_for(shape, row.packed()) is some(position)
+      and @readers.at(position).turn <= last_turn {
+    stop_watching(edit watching, @readers.at(position))
+    @readers.serve(position, row).wake_all()
   }
 }
 
-fn Stripe.open(edit self, stripe: Int, take state: State) -> Ticket {
-  key = tasks.Notify.new()
-  Ticket { space: @space, stripe, slot: @requests.add(Request { key, state }), key }
-}
-
-fn Stripe.is_open(self, ticket: Ticket) -> Bool {
-  @requests.get(ticket.slot) is some(request) and request.key == ticket.key
-}
-
-fn Stripe.serve(edit self, slot: Size, take state: State) -> tasks.Notify {
-  edit request = @requests.at(slot)
-  request.state = state
-  request.key
+inline fn stop_watching(edit watching: Watchers?, sleeper: Sleeper) {
+  if edit watching is some(wide) and sleeper.state is :waiting(pattern) { wide.remove(pattern) }
 }

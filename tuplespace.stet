@@ -11,6 +11,7 @@ pub module
 part stripes, routing
 
 import tasks
+import ./packed { Shape }
 import ./rows { Pattern }
 
 pub type Field = rows.Field
@@ -73,7 +74,7 @@ pub type Hold { pub readonly row: Row, guard: Guard }
 // Makes the take permanent.
 pub fn Hold.confirm(take self) uses Space {
   Hold { guard, .. } = take self
-  if Space.close(guard.ticket.stripe, guard.ticket) is none { panic(wrong_space) }
+  if not Space.close(guard.ticket.stripe, guard.ticket) { panic(wrong_space) }
   guard.cancel_cleanup()
 }
 
@@ -99,7 +100,7 @@ fn wait_for(pattern: Pattern, mode: Mode, timeout: Duration) -> Found {
   _ = ticket.key.wait_until(timeout, () => {
     // Lying down was the first test, and no wake since then can have been missed.
     if replace(edit is_first, false) { return false }
-    found = Space.collect_if_served(ticket.stripe, ticket, mode)
+    found = Space.collect_if_served(ticket.stripe, ticket)
     found is not none
   })
 
@@ -110,5 +111,5 @@ fn wait_for(pattern: Pattern, mode: Mode, timeout: Duration) -> Found {
 
   // A row can still arrive before `collect` locks the stripe. That step alone decides, so a row is
   // never delivered to a call that then fails.
-  collect(guard, mode) else fail if tasks.is_canceled() { NoRow.canceled } else { NoRow.timed_out }
+  collect(guard) else fail if tasks.is_canceled() { NoRow.canceled } else { NoRow.timed_out }
 }

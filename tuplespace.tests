@@ -119,12 +119,11 @@ test "a worker that panics puts its row back" {
   expect try_remove(any_job) == job(7) and try_remove(any_job) is none
 }
 
-test "giving a request up again doesn't touch the next one in its slot" {
+test "giving a request up again doesn't touch the next one" {
   post_job(7)
   ticket = try (try get(Pattern(any_job), :hold)).ticket
   give_up(ticket)
   held = try try_hold(any_job)
-  expect held.guard.ticket.slot == ticket.slot
   give_up(ticket)
   expect try_read(any_job) is none
   held.confirm()
@@ -287,11 +286,15 @@ test "a sleeper that's stopped takes nothing, even if a row had been handed to i
   expect try_remove(any_job) == job(7) and try_remove(any_job) is none
 }
 
+fn begin_post(number: Int) -> Posted {
+  Space.post(home_of(job(number)), job(number).shape(), job(number))
+}
+
 test "posts stop locking the wide stripe once no wide pattern is waiting" {
   expect remove(any_pair, 1s) fails :timed_out
-  :parked(parked) = Space.post(home_of(job(1)), job(1)) else panic("the shape is watched")
+  :parked(parked) = begin_post(1) else panic("the shape is watched")
   relay(parked)
-  expect Space.post(home_of(job(2)), job(2)) is :done
+  expect begin_post(2) is :done
 }
 
 test "a wide pattern is still watched for after another shape's has gone" {
@@ -317,14 +320,14 @@ fn lie_down(pattern: [Part], mode: Mode) -> Guard {
 
 test "a post that a wide sleeper can't want doesn't lock the wide stripe" {
   taker = lie_down([:any_text, :int(2)], :remove)
-  expect Space.post(home_of(job(1)), job(1)) is :done
+  expect begin_post(1) is :done
   post_job(2)
-  expect collect(taker, :remove)?.row == job(2)
+  expect collect(taker)?.row == job(2)
 }
 
 fn park(number: Int) -> Parked {
   expect try_read(any_pair) is none  // The stripes now watch this shape.
-  :parked(parked) = Space.post(home_of(job(number)), job(number)) else panic("it's watched")
+  :parked(parked) = begin_post(number) else panic("it's watched")
   parked
 }
 
@@ -334,7 +337,7 @@ test "a wide taker that came after the home was asked doesn't overtake one that 
   (first, second) = (lie_down(any_job, :remove), lie_down(any_pair, :remove))
   expect not Space.offer_wide(wide_stripe, parked.row, up_to)
   relay(parked)
-  expect collect(first, :remove)?.row == job(7) and collect(second, :remove) is none
+  expect collect(first)?.row == job(7) and collect(second) is none
 }
 
 test "a row isn't shelved if a wide taker has come since the wide stripe declined it" {
@@ -343,7 +346,7 @@ test "a row isn't shelved if a wide taker has come since the wide stripe decline
   taker = lie_down(any_pair, :remove)
   expect Space.place(home_of(job(7)), parked.row, up_to) is :ask_wide(_, _)
   relay(parked)
-  expect collect(taker, :remove)?.row == job(7)
+  expect collect(taker)?.row == job(7)
 }
 
 test "a home goes on watching for a wide taker that came while it was being told to stop" {
@@ -354,7 +357,7 @@ test "a home goes on watching for a wide taker that came while it was being told
   taker = lie_down([:any_text, :int(2)], :remove)
   Space.update_watchlist(home_of(job(1)), watchlist)
   post_job(2)
-  expect collect(taker, :remove)?.row == job(2)
+  expect collect(taker)?.row == job(2)
 }
 
 test "a poster that's stopped before it delivers still posts its row, once" {
@@ -372,7 +375,7 @@ test "a poster that's stopped after it delivers still wakes the readers who were
   late = lie_down(any_pair, :read)
   announce_after_stop(parked.ticket, audience)
   announce_after_stop(parked.ticket, audience)
-  expect collect(early, :read)?.row == job(7) and collect(late, :read) is none
+  expect collect(early)?.row == job(7) and collect(late) is none
   expect try_read(any_job) is none and Space.held_row(parked.ticket.stripe, parked.ticket) is none
 }
 
@@ -381,6 +384,18 @@ test "a slow wide sleeper's visit doesn't make a home forget a later one's" {
   later = lie_down(any_pair, :remove)
   expect visit_homes(Pattern([:any_int]), visit) is :no_match
   post_job(7)
-  expect collect(later, :remove)?.row == job(7)
+  expect collect(later)?.row == job(7)
   give_up(ticket)
+}
+
+test "empty bays don't pile up" {
+  var stripe = Stripe { space: tasks.Notify.new() }
+  for size in 0..2 * max_idle_bays {
+    row = Row(List.filled(size, Field.int(0)))
+    pattern = Pattern(List.filled(size, Part.any_int))
+    expect stripe.post(0, row.shape(), row) is :done and stripe.get(0, pattern, :remove)?.row == row
+    expect stripe.collect(0, stripe.enlist(0, pattern, :read)) is none
+  }
+
+  expect stripe.bays.size == max_idle_bays
 }
