@@ -19,10 +19,13 @@ const stripe_bits = 5
 const stripe_count = 1 << stripe_bits
 const wide_stripe = stripe_count
 
+// No step edits this stripe, so any number of threads can ask it which space this is.
+const quiet_stripe = stripe_count + 1
+
 const wrong_space = "a Hold was ended under a space that it didn't come from"
 
 fn new_stripes(space: tasks.Notify) -> List<Stripe> {
-  List.filled_by(stripe_count + 1, stripe => {
+  List.filled_by(stripe_count + 2, stripe => {
     Stripe { space, watchers: if stripe == wide_stripe { Watchers.new() } else { none } }
   })
 }
@@ -42,6 +45,22 @@ fn give_up(ticket: Ticket) {
     :ended(posted) => finish(posted)
     :wrong_space => panic(wrong_space)
   }
+}
+
+// Puts a lent row back unless it's confirmed.
+unique type Borrower { loan: Loan, row: Row } cleanup put_back(loan, row)
+
+// Each way through this ends with a step, so a limit can't stop it once it has finished its job.
+fn put_back(loan: Loan, row: Row) {
+  home = home_of(row)
+  match take Space.put_back(home, loan, row) {
+    :done => return
+    :wrong_space => panic(wrong_space)
+    :parked(parked) => relay(parked)
+    :repeated => {}
+  }
+
+  Space.forget(home, loan)
 }
 
 fn offer(take row: Row) {

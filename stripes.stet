@@ -52,6 +52,17 @@ pub port Space {
   // Ends a request, and posts its row again if it has taken one.
   internal cancel(stripe: Int, ticket: Ticket) -> ended(Posted) | wrong_space
 
+  // Posts a lent row again. If that parks it, the loan is remembered until `forget`, so that the
+  // row isn't posted twice by a cleanup that's stopped and starts again.
+  internal put_back(
+    home: Int,
+    loan: Loan,
+    row: Row,
+  ) -> done | wrong_space | parked(Parked) | repeated
+
+  internal forget(home: Int, loan: Loan)
+  internal is_lender(stripe: Int, loan: Loan) -> Bool
+
   // A wide sleeper's visit.
   internal watch(home: Int, pattern: Pattern, visit: Visit) -> has_match | no_match
 
@@ -61,8 +72,14 @@ pub port Space {
 // What a caller wants done with the row that it finds.
 internal type Mode = read | remove | hold
 
-// There's a ticket if the row is now held.
-internal data Found { row: Row, ticket: Ticket? = none }
+internal data Found { row: Row, custody: Custody = :free }
+
+// How a row that's taken provisionally can be put back. A short one is *lent*: the space keeps
+// nothing, so confirming needs no step. A long one is held in its stripe, since copying it for a
+// cleanup could itself exceed a limit on memory.
+internal type Custody = free | lent(Loan) | held(Ticket)
+
+internal data Loan { space: tasks.Notify, key: tasks.Notify }
 
 // Stands for a request, which is a call that isn't finished: a sleeper, or a held row. No two have
 // the same key, so an old ticket can't reach a later request.
@@ -91,6 +108,7 @@ locked type Stripe {
   space: tasks.Notify,
   bays: Map<Shape, Bay> = Map(),
   held: Map<tasks.Notify, Row> = Map(),
+  returned_loans: Set<tasks.Notify> = Set(),
 
   // Turns count from 1.
   last_turn: Int = 0,
@@ -165,7 +183,8 @@ Stripe is Space {
 
     row = try bay.shelf.remove(pattern)
     @drop_if_idle(pattern.shape)
-    if mode is :hold { Found { ticket: @hold(stripe, row), row } } else { Found { row } }
+    if mode is not :hold { return Found { row } }
+    @take_provisionally(Ticket { space: @space, stripe, key: tasks.Notify.new() }, row)
   }
 
   fn get_or_enlist(edit self, home: Int, pattern: Pattern, mode: Mode) -> Space.get_or_enlist {
@@ -199,6 +218,26 @@ Stripe is Space {
     row = served else @held.swap_remove(ticket.key) else return :ended(:done)
     :ended(@post(stripe, row.shape(), row))
   }
+
+  fn put_back(edit self, home: Int, loan: Loan, row: Row) -> Space.put_back {
+    if loan.space != @space { return :wrong_space }
+    if @returned_loans.has(loan.key) { return :repeated }
+    match take @post(home, row.shape(), row) {
+      :done => {}
+      // The step has to be the cleanup's last act, so this wake is made under the lock.
+      :wake(key) => key.wake_all()
+      :parked(parked) => {
+        @returned_loans.add(loan.key)
+        return :parked(parked)
+      }
+    }
+
+    :done
+  }
+
+  fn forget(edit self, _home: Int, loan: Loan) { @returned_loans.swap_remove(loan.key) }
+
+  fn is_lender(self, _stripe: Int, loan: Loan) -> Bool { loan.space == @space }
 
   fn watch(edit self, _home: Int, pattern: Pattern, visit: Visit) -> Space.watch {
     @watchlist.update(visit.watchlist)
@@ -242,9 +281,16 @@ fn Stripe.get_up(edit self, ticket: Ticket, only_if_served: Bool) -> Row? {
 
 // A hold keeps its sleeper's key, so that the same ticket puts the row back.
 fn Stripe.found(edit self, ticket: Ticket, take row: Row) -> Found {
-  if ticket.bed?.mode is not some(:hold) { return Found { row } }
+  if ticket.bed?.mode is some(:hold) { @take_provisionally(ticket, row) } else { Found { row } }
+}
+
+inline fn Stripe.take_provisionally(edit self, ticket: Ticket, take row: Row) -> Found {
+  if not row.packed().is_long() {
+    return Found { row, custody: :lent(Loan { space: @space, key: ticket.key }) }
+  }
+
   @held[ticket.key] = row
-  Found { row, ticket }
+  Found { row, custody: :held(ticket) }
 }
 
 inline fn Stripe.drop_if_idle(edit self, shape: Shape) {

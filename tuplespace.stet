@@ -69,23 +69,36 @@ pub fn try_hold(pattern: [Part]) -> Hold? uses Space, Random.below, tasks {
 // A provisional take. Nobody else can read or take the row while this exists. Unless it's
 // confirmed, the row is put back when this is dropped, or when a panic or a limit stops its owner.
 // End it under the `with` that it came from: under another space's, that panics.
-pub type Hold { pub readonly row: Row, guard: Guard }
+pub type Hold { pub readonly row: Row, keeper: Keeper }
+
+type Keeper = lent(Borrower) | held(Guard)
 
 // Makes the take permanent.
 pub fn Hold.confirm(take self) uses Space {
-  Hold { guard, .. } = take self
-  if not Space.close(guard.ticket.stripe, guard.ticket) { panic(wrong_space) }
-  guard.cancel_cleanup()
+  Hold { keeper, .. } = take self
+  match take keeper {
+    :lent(borrower) => {
+      if not Space.is_lender(quiet_stripe, borrower.loan) { panic(wrong_space) }
+      borrower.cancel_cleanup()
+    }
+    :held(guard) => {
+      if not Space.close(guard.ticket.stripe, guard.ticket) { panic(wrong_space) }
+      guard.cancel_cleanup()
+    }
+  }
 }
 
 // Puts the row back, as if it had just been posted. Dropping the Hold does the same.
 pub fn Hold.abandon(take self) uses Space, tasks { _ = take self }
 
 fn Hold.of(take found: Found) -> Hold {
-  Hold {
-    guard: Guard { ticket: found.ticket else panic("a held row has a ticket") },
-    row: found.row,
+  keeper: Keeper = match found.custody {
+    :lent(loan) => :lent(Borrower { loan, row: found.row })
+    :held(ticket) => :held(Guard { ticket })
+    :free => panic("the row was taken provisionally")
   }
+
+  Hold { keeper, row: found.row }
 }
 
 fn wait_for(pattern: Pattern, mode: Mode, timeout: Duration) -> Found {

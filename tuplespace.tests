@@ -119,24 +119,58 @@ test "a worker that panics puts its row back" {
   expect try_remove(any_job) == job(7) and try_remove(any_job) is none
 }
 
-test "giving a request up again doesn't touch the next one" {
-  post_job(7)
-  ticket = try (try get(Pattern(any_job), :hold)).ticket
-  give_up(ticket)
-  held = try try_hold(any_job)
-  give_up(ticket)
-  expect try_read(any_job) is none
+const any_note: [Part] = [:text("note"), :any_text]
+
+// A hold on the first is a loan, and the second is long enough to be held in its stripe.
+const notes: List<Text> = ["short", "long".repeat(20)]
+
+test "a long row is held, confirmed and put back as a short one is, even by a sleeper" {
+  (note, pattern) = (each(notes[0], notes[1]), each(any_note, [:any_text, :any_text]))
+  row = Row([:text("note"), :text(note)])
+  _ = tasks.all(
+    () => {
+      pause(1s)
+      post(row.fields())
+    },
+    () => hold(pattern, forever).abandon(),
+  )
+
+  held = try try_hold(pattern)
+  expect held.row == row and try_read(pattern) is none
   held.confirm()
+  expect try_read(pattern) is none
+}
+
+test "giving a request up again doesn't touch the next one" {
+  post([:text("note"), :text(notes[1])])
+  :held(ticket) = (try get(Pattern(any_note), :hold)).custody else panic("the row is long")
+  give_up(ticket)
+  held = try try_hold(any_note)
+  give_up(ticket)
+  expect try_read(any_note) is none
+  held.confirm()
+}
+
+test "a lent row that's stopped on its way back is put back once" {
+  post_job(7)
+  :lent(loan) = (try get(Pattern(any_job), :hold)).custody else panic("the row is short")
+  expect try_read(any_pair) is none  // The row is now watched.
+  :parked(parked) = Space.put_back(home_of(job(7)), loan, job(7)) else panic("it's watched")
+
+  // These are the cleanups that a stop in the relay would run.
+  give_up(parked.ticket)
+  put_back(loan, job(7))
+  expect try_remove(any_job) == job(7) and try_remove(any_job) is none
 }
 
 test "ending a hold under another space panics" {
   sim.allow_panics(2)
   confirms = each(true, false)
-  post_job(7)
-  ticket = try (try get(Pattern(any_job), :hold)).ticket
+  post([:text("note"), :text(each(notes[0], notes[1]))])
+  found = try get(Pattern(any_note), :hold)
   with Space = new() {
     expect tasks.isolated(() => {
-      held = Hold.of(Found { row: job(7), ticket })
+      held = Hold.of(found)
       if confirms { held.confirm() } else { held.abandon() }
     }) fails tasks.StopReport(_)
   }

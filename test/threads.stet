@@ -94,24 +94,30 @@ fn check_a_memory_limit_loses_no_row() {
 }
 
 // Workers take and abandon the same few rows until a limit on CPU time stops them, at any step.
-// They never sleep, or most of the stops would come there.
+// They never sleep, or most of the stops would come there. One row is short, and one is long.
 fn check_stopped_workers_lose_no_row() {
   row_count = 2
-  for number in 0..row_count { tuplespace.post([:float(0.5), :int(number)]) }
+  for number in 0..row_count {
+    tuplespace.post([:float(0.5), :int(number), :text("x".repeat(100 * number))])
+  }
+
   cores.each(4, _ => {
     for _ in 0..40 {
       tasks.isolated(limits: tasks.Limits { cpu: :total(20ms) }, () => {
         loop {
           lead: Part = if Random.below(2) == 0 { :float(0.5) } else { :any_float }
-          _ = tuplespace.try_read([:any_float, :int(-1)])  // This visits every home.
-          if take tuplespace.try_hold([lead, :any_int]) is some(held) { held.abandon() }
+          _ = tuplespace.try_read([:any_float, :int(-1), :any_text])  // This visits every home.
+          if take tuplespace.try_hold([lead, :any_int, :any_text]) is some(held) { held.abandon() }
         }
       }) catch tasks.StopReport(_) {}
     }
   })
 
   var left = List<Int>()
-  while tuplespace.try_remove([:any_float, :any_int]) is some(row) { left.push(row.int(1)) }
+  while tuplespace.try_remove([:any_float, :any_int, :any_text]) is some(row) {
+    left.push(row.int(1))
+  }
+
   if left.sorted() != List.filled_by(row_count, n => n) {
     fail Failed { what: "stopped workers left the rows {left}" }
   }
@@ -164,7 +170,7 @@ fn check_stopped_posters_lose_no_wake() {
   })
 }
 
-// Runs a check beside so many wide sleepers that each `(float, int)` row has to be relayed.
+// Runs a check beside so many wide sleepers that each of its rows has to be relayed.
 fn while_watched(check: fn() fails Failed) fails Failed {
   tasks.cancel_when(
     () => {
@@ -172,7 +178,7 @@ fn while_watched(check: fn() fails Failed) fails Failed {
       check()
     },
     () => tasks.each_index(20, n => {
-      _ = tuplespace.read([:any_float, :int(-2 - n)], forever) catch _ { return }
+      _ = tuplespace.read([:any_float, :int(-2 - n), :any_text], forever) catch _ { return }
     }),
   )
 }
