@@ -77,16 +77,10 @@ const low_bytes: [u64; 9] = arrays.map([0, 1, 2, 3, 4, 5, 6, 7, 8], n => {
   if n == 8 { u64.max_value() } else { (u64(1) << (8 * n)) - 1 }
 })
 
-internal fn Packed.shape(self) -> Shape {
+internal inline fn shape_of(size: Size, kind_at: fn(Int) -> u64) -> Shape {
   var shape: Shape = 0
-  for at in 0..@size() {
-    shape = if at < max_exact_size {
-      (shape <<% 2) | @kind(at)
-    } else {
-      splitmix.mix(shape +% @kind(at)) | (1 << 63)
-    }
-  }
-
+  for at in 0..min(size, max_exact_size) { shape = (shape <<% 2) | kind_at(at) }
+  for at in max_exact_size..size { shape = splitmix.mix(shape +% kind_at(at)) | (1 << 63) }
   shape
 }
 

@@ -32,7 +32,7 @@ fn new_stripes(space: tasks.Notify) -> List<Stripe> {
 
 fn stripe_of(lead: u64) -> Int { Int(lead >> (64 - stripe_bits)) }
 
-fn home_of(row: Row) -> Int { stripe_of(row.lead(row.shape())) }
+fn home_of(row: Row) -> Int { stripe_of(row.lead()) }
 
 // Gives a request up if its owner doesn't finish it. A limit can stop a task before any step of the
 // space, but not just after one. So a guard is built or canceled right after the step that calls
@@ -61,11 +61,6 @@ fn put_back(loan: Loan, row: Row) {
   }
 
   Space.forget(home, loan)
-}
-
-fn offer(take row: Row) {
-  shape = row.shape()
-  finish(Space.post(stripe_of(row.lead(shape)), shape, row))
 }
 
 // A wake can take a system call, so it's made outside the lock. As a cleanup, it's still made if
@@ -130,8 +125,11 @@ fn announce_after_stop(ticket: Ticket, audience: Audience) {
 }
 
 // Gets a row without waiting.
-fn get(pattern: Pattern, mode: Mode) -> Found? {
-  if pattern.lead() is some(lead) { return get_from(stripe_of(lead), pattern, mode) }
+fn get(parts: [Part], mode: Mode) -> Found? {
+  pattern = Pattern(parts)
+  if rows.lead_for(pattern.shape, parts) is some(lead) {
+    return get_from(stripe_of(lead), pattern, mode)
+  }
 
   // A search alone could miss every match while rows come and go. Lying down catches those.
   match take get_or_enlist_wide(pattern, mode) {
@@ -154,8 +152,9 @@ fn get_from(stripe: Int, pattern: Pattern, mode: Mode) -> Found? {
 
 type Attempt = found(Found) | asleep(Guard)
 
-fn get_or_enlist(pattern: Pattern, mode: Mode) -> Attempt {
-  lead = pattern.lead() else return get_or_enlist_wide(pattern, mode)
+inline fn get_or_enlist(parts: [Part], mode: Mode) -> Attempt {
+  pattern = Pattern(parts)
+  lead = rows.lead_for(pattern.shape, parts) else return get_or_enlist_wide(pattern, mode)
   home = stripe_of(lead)
   if mode is :read and take Space.peek(home, pattern) is :row(row) { return :found(Found { row }) }
   match take Space.get_or_enlist(home, pattern, mode) {

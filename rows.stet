@@ -1,5 +1,7 @@
 // Rows and patterns as values. A short one needs no allocation.
 
+import splitmix
+import xxh
 import ./packed { Mask, Packed, Shape, float_kind, int_kind, max_short_length, slack, text_kind }
 
 pub type Field = int(Int) | float(F64) | text(Str)
@@ -143,12 +145,44 @@ pub fn Row.text(self, at: Int) -> Str {
   @packed().data(at).utf8() else panic("a text field is written from a Str")
 }
 
-internal fn Row.shape(self) -> Shape { @packed().shape() }
+internal fn Row.shape(self) -> Shape { packed.shape_of(@size, at => @packed().kind(at)) }
 
 internal fn Row.key(self, shape: Shape, mask: Mask) -> u64 { @packed().key(shape, mask) }
 
-// Hashes the shape and the leading field, if there is one.
-internal fn Row.lead(self, shape: Shape) -> u64 { @packed().key(shape, 1) }
+internal fn Row.lead(self) -> u64 {
+  lead_of(@shape(), if @size == 0 { :int(0) } else { @field(0) })
+}
+
+// Returns a row's `shape` and `lead` from its fields. Reading them from bytes that have only just
+// been written would stall the processor.
+internal inline fn shape_and_lead(fields: [Field]) -> (Shape, u64) {
+  shape = packed.shape_of(fields.size, at => kind_of(fields[at]))
+  (shape, lead_of(shape, if fields.is_empty() { :int(0) } else { fields[0] }))
+}
+
+inline table kind_of(field: Field) -> u64 {
+  :int(_)   => int_kind
+  :float(_) => float_kind
+  :text(_)  => text_kind
+}
+
+// Hashes a shape and a leading field. The high bits are the best mixed.
+inline fn lead_of(shape: Shape, field: Field) -> u64 {
+  word = match field {
+    :int(n) => u64.wrap(n)
+    :float(x) => if x == 0.0 { 0 } else { x.bits() }
+    :text(text) => hash_text(text.bytes)
+  }
+
+  splitmix.mix((shape *% splitmix.increment) +% word)
+}
+
+inline fn hash_text(bytes: [u8]) -> u64 {
+  if bytes.size > 8 { return xxh.xxh64(bytes) }
+  var word: u64 = 0
+  for byte in bytes { word = (word <<% 8) | byte }
+  word
+}
 
 // In the cells, a wildcard is a blank value of its kind.
 internal type Pattern { cells: Row, internal readonly shape: Shape, internal readonly mask: Mask }
@@ -156,14 +190,14 @@ internal type Pattern { cells: Row, internal readonly shape: Shape, internal rea
 internal fn Pattern.new(parts: [Part]) -> Pattern {
   var cells = pack(parts.size, at => cell_for(parts[at])), mask: Mask = 0
   for at, part in parts {
-    if part is :int(_) | :float(_) | :text(_) {
+    if not is_wildcard(part) {
       if at < 64 { mask |= u64(1) << at }
     } else if at >= 64 and edit cells.storage is :long(bytes) {
       packed.mark_wildcard(edit bytes, at)
     }
   }
 
-  Pattern { shape: cells.shape(), cells, mask }
+  Pattern { shape: packed.shape_of(parts.size, at => kind_of(cell_for(parts[at]))), cells, mask }
 }
 
 inline table cell_for(part: Part) -> Field {
@@ -177,10 +211,13 @@ inline table cell_for(part: Part) -> Field {
 
 internal fn Pattern.key(self) -> u64 { @cells.key(@shape, @mask) }
 
-// Returns the `lead` of the rows that match, or none if the pattern begins with a wildcard.
-internal fn Pattern.lead(self) -> u64? {
-  if @cells.size > 0 and (@mask & 1) == 0 { none } else { @cells.lead(@shape) }
+// Returns the `lead` of the rows that match some parts, or none if they begin with a wildcard.
+internal inline fn lead_for(shape: Shape, parts: [Part]) -> u64? {
+  if parts.is_empty() { return lead_of(shape, :int(0)) }
+  if is_wildcard(parts[0]) { none } else { lead_of(shape, cell_for(parts[0])) }
 }
+
+inline fn is_wildcard(part: Part) -> Bool { part is :any_int | :any_float | :any_text }
 
 // The row has to have the pattern's Shape.
 internal fn Pattern.matches(self, row: Packed) -> Bool { @cells.packed().matches(@mask, row) }

@@ -16,10 +16,12 @@ fn Pattern.fits(self, row: Row) -> Bool { @shape == row.shape() and @matches(row
 fn check_match(parts: [Part], fields: [Field]) {
   pattern = Pattern(parts)
   row = Row(fields)
+  expect shape_and_lead(fields) == (row.shape(), row.lead())
   expect pattern.fits(row) == plain.matches(parts, fields)
   if pattern.fits(row) {
     expect pattern.key() == row.key(row.shape(), pattern.mask)
-    expect pattern.lead() is none or pattern.lead() == row.lead(row.shape())
+    lead = lead_for(pattern.shape, parts)
+    expect lead is none or lead == row.lead()
   }
 }
 

@@ -27,7 +27,10 @@ pub fn new() -> EmptySpace uses tasks { EmptySpace { id: tasks.Notify.new() } }
 
 // Adds a row, and never waits. Each sleeping reader whose pattern matches gets a copy, and the row
 // goes straight to the longest-waiting taker whose pattern matches, if there is one.
-pub fn post(fields: [Field]) uses Space, tasks { offer(Row(fields)) }
+pub fn post(fields: [Field]) uses Space, tasks {
+  (shape, lead) = rows.shape_and_lead(fields)
+  finish(Space.post(stripe_of(lead), shape, Row(fields)))
+}
 
 // Why a wait ended without a row. It has then taken nothing.
 // - `timed_out`: its own timeout ran out.
@@ -36,34 +39,34 @@ pub type NoRow = timed_out | canceled
 
 // Waits for a row that matches, and returns a copy of it. The timeout may be `forever`.
 pub fn read(pattern: [Part], timeout: Duration) -> Row fails NoRow uses Space, Random.below, tasks {
-  wait_for(Pattern(pattern), :read, timeout).row
+  wait_for(pattern, :read, timeout).row
 }
 
 // Waits for a row that matches, and takes it for good.
 pub fn remove(pattern: [Part], timeout: Duration) -> Row fails NoRow
     uses Space, Random.below, tasks {
-  wait_for(Pattern(pattern), :remove, timeout).row
+  wait_for(pattern, :remove, timeout).row
 }
 
 // Waits for a row that matches, and takes it provisionally.
 pub fn hold(pattern: [Part], timeout: Duration) -> Hold fails NoRow
     uses Space, Random.below, tasks {
-  Hold.of(wait_for(Pattern(pattern), :hold, timeout))
+  Hold.of(wait_for(pattern, :hold, timeout))
 }
 
 // Returns a copy of a row that matches, or none if no such row is available.
 pub fn try_read(pattern: [Part]) -> Row? uses Space, Random.below, tasks {
-  (try get(Pattern(pattern), :read)).row
+  (try get(pattern, :read)).row
 }
 
 // Takes a row that matches for good, or returns none if no such row is available.
 pub fn try_remove(pattern: [Part]) -> Row? uses Space, Random.below, tasks {
-  (try get(Pattern(pattern), :remove)).row
+  (try get(pattern, :remove)).row
 }
 
 // Takes a row that matches provisionally, or returns none if no such row is available.
 pub fn try_hold(pattern: [Part]) -> Hold? uses Space, Random.below, tasks {
-  Hold.of(try get(Pattern(pattern), :hold))
+  Hold.of(try get(pattern, :hold))
 }
 
 // A provisional take. Nobody else can read or take the row while this exists. Unless it's
@@ -101,7 +104,7 @@ fn Hold.of(take found: Found) -> Hold {
   Hold { keeper, row: found.row }
 }
 
-fn wait_for(pattern: Pattern, mode: Mode, timeout: Duration) -> Found {
+fn wait_for(pattern: [Part], mode: Mode, timeout: Duration) -> Found {
   if not tasks.may_wait() { fail NoRow.canceled }
   guard = match take get_or_enlist(pattern, mode) {
     :found(found) => return found

@@ -143,7 +143,7 @@ test "a long row is held, confirmed and put back as a short one is, even by a sl
 
 test "giving a request up again doesn't touch the next one" {
   post([:text("note"), :text(notes[1])])
-  :held(ticket) = (try get(Pattern(any_note), :hold)).custody else panic("the row is long")
+  :held(ticket) = (try get(any_note, :hold)).custody else panic("the row is long")
   give_up(ticket)
   held = try try_hold(any_note)
   give_up(ticket)
@@ -153,7 +153,7 @@ test "giving a request up again doesn't touch the next one" {
 
 test "a lent row that's stopped on its way back is put back once" {
   post_job(7)
-  :lent(loan) = (try get(Pattern(any_job), :hold)).custody else panic("the row is short")
+  :lent(loan) = (try get(any_job, :hold)).custody else panic("the row is short")
   expect try_read(any_pair) is none  // The row is now watched.
   :parked(parked) = Space.put_back(home_of(job(7)), loan, job(7)) else panic("it's watched")
 
@@ -167,7 +167,7 @@ test "ending a hold under another space panics" {
   sim.allow_panics(2)
   confirms = each(true, false)
   post([:text("note"), :text(each(notes[0], notes[1]))])
-  found = try get(Pattern(any_note), :hold)
+  found = try get(any_note, :hold)
   with Space = new() {
     expect tasks.isolated(() => {
       held = Hold.of(found)
@@ -348,7 +348,7 @@ test "a wide pattern is still watched for after another shape's has gone" {
 
 // Lies down as `remove` or `read` does, without sleeping.
 fn lie_down(pattern: [Part], mode: Mode) -> Guard {
-  :asleep(guard) = take get_or_enlist(Pattern(pattern), mode) else panic("a row was there")
+  :asleep(guard) = take get_or_enlist(pattern, mode) else panic("a row was there")
   guard
 }
 
