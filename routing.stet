@@ -152,14 +152,21 @@ fn get_from(stripe: Int, pattern: Pattern, mode: Mode) -> Found? {
 
 type Attempt = found(Found) | asleep(Guard)
 
-inline fn get_or_enlist(parts: [Part], mode: Mode) -> Attempt {
+inline fn get_or_enlist(parts: [Part], mode: Mode, may_pause: Bool = false) -> Attempt {
   pattern = Pattern(parts)
   lead = rows.lead_for(pattern.shape, parts) else return get_or_enlist_wide(pattern, mode)
   home = stripe_of(lead)
   if mode is :read and take Space.peek(home, pattern) is :row(row) { return :found(Found { row }) }
-  match take Space.get_or_enlist(home, pattern, mode) {
-    :found(found) => :found(found)
-    :asleep(ticket) => :asleep(Guard { ticket })
+  var pace: Pace = if may_pause and mode is not :read { :arriving } else { :unpaced }
+  loop {
+    match take Space.get_or_enlist(home, pattern, mode, pace) {
+      :found(found) => return :found(found)
+      :asleep(ticket) => return :asleep(Guard { ticket })
+      :pause(pause) => {
+        pause.make()
+        pace = :after(pause)
+      }
+    }
   }
 }
 

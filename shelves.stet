@@ -24,7 +24,7 @@ internal type Shelf {
   log: List<u8>,
   head: Size = 0,
   hole_bytes: Size = 0,
-  count: Size = 0,
+  internal readonly count: Size = 0,
   longest_log: Size = 0,
   indexes: List<RowIndex> = [],
 }

@@ -2,6 +2,7 @@
 
 part of tuplespace
 
+import ./pacing { Pacer, Pause }
 import ./shelves { Shelf }
 import ./sleepers { Place, Sleeper, Sleepers }
 import ./watchers { Watchers, Watchlist }
@@ -34,8 +35,14 @@ pub port Space {
 
   internal get(stripe: Int, pattern: Pattern, mode: Mode) -> Found?
 
-  // Looking for a row and lying down are one step, so that no post can come between them.
-  internal get_or_enlist(home: Int, pattern: Pattern, mode: Mode) -> found(Found) | asleep(Ticket)
+  // Looking for a row and lying down are one step, so that no post can come between them. A
+  // caller that's told to pause has done neither.
+  internal get_or_enlist(
+    home: Int,
+    pattern: Pattern,
+    mode: Mode,
+    pace: Pace,
+  ) -> found(Found) | asleep(Ticket) | pause(Pause)
 
   internal enlist_wide(stripe: Int, pattern: Pattern, mode: Mode) -> (Ticket, Visit)
 
@@ -72,6 +79,9 @@ pub port Space {
 // What a caller wants done with the row that it finds.
 internal type Mode = read | remove | hold
 
+// Whether a caller may be told to pause, or has just paused.
+internal type Pace = unpaced | arriving | after(Pause)
+
 internal data Found { row: Row, custody: Custody = :free }
 
 // How a row that's taken provisionally can be put back. A short one is *lent*: the space keeps
@@ -100,6 +110,7 @@ internal type Posted = done | wake(tasks.Notify) | parked(Parked)
 // All that a stripe has of one shape.
 type Bay {
   shelf: Shelf = Shelf.new(),
+  pacer: Pacer = Pacer.new(),
   takers: Sleepers = Sleepers.new(),
   readers: Sleepers = Sleepers.new(),
 }
@@ -187,7 +198,17 @@ Stripe is Space {
     @take_provisionally(Ticket { space: @space, stripe, key: tasks.Notify.new() }, row)
   }
 
-  fn get_or_enlist(edit self, home: Int, pattern: Pattern, mode: Mode) -> Space.get_or_enlist {
+  fn get_or_enlist(
+    edit self,
+    home: Int,
+    pattern: Pattern,
+    mode: Mode,
+    pace: Pace,
+  ) -> Space.get_or_enlist {
+    if edit @bays.get(pattern.shape) is some(bay) and bay.admit(pace) is some(pause) {
+      return :pause(pause)
+    }
+
     if take @get(home, pattern, mode) is some(found) { return :found(found) }
     :asleep(@enlist(home, pattern, mode))
   }
@@ -305,6 +326,16 @@ fn Bay.line(self, mode: Mode) -> edit Sleepers {
   if mode is :read { @readers } else { @takers }
 }
 
+inline fn Bay.admit(edit self, pace: Pace) -> Pause? {
+  match pace {
+    :unpaced => {}
+    :arriving => return @pacer.admit(tasks.current_unit(), backlog: @shelf.count)
+    :after(pause) => @pacer.resume(tasks.current_unit(), pause)
+  }
+
+  none
+}
+
 // Shows a row to the readers, and gives it to the taker, or shelves it if there's none. Returns the
 // key that wakes the taker.
 inline fn Bay.hand_over(
@@ -314,6 +345,7 @@ inline fn Bay.hand_over(
   taker: Size?,
   edit watching: Watchers?,
 ) -> tasks.Notify? {
+  @pacer.count_post()
   @show_readers(shape, row, Int.max_value(), edit watching)
   if taker is some(position) {
     stop_watching(edit watching, @takers.at(position))

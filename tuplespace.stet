@@ -104,9 +104,12 @@ fn Hold.of(take found: Found) -> Hold {
   Hold { keeper, row: found.row }
 }
 
+// A pause doesn't count toward the timeout, so a wait that's shorter than this makes none.
+const min_paced_timeout = 1ms
+
 fn wait_for(pattern: [Part], mode: Mode, timeout: Duration) -> Found {
   if not tasks.may_wait() { fail NoRow.canceled }
-  guard = match take get_or_enlist(pattern, mode) {
+  guard = match take get_or_enlist(pattern, mode, may_pause: timeout >= min_paced_timeout) {
     :found(found) => return found
     :asleep(guard) => guard
   }

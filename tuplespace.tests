@@ -433,3 +433,15 @@ test "empty bays don't pile up" {
 
   expect stripe.bays.size == max_idle_bays
 }
+
+// Each isolated call counts as another taker, so the queue keeps changing hands.
+test "takers that are told to pause still get their rows in order, or time out" {
+  has_rows = each(true, false)
+  for n in 0..600 {
+    if has_rows { post_job(n) }
+    row = tasks.isolated(() => row_or_none(:remove, any_job, 1s))
+    expect row == if has_rows { some(job(n)) } else { none }
+  }
+
+  expect Space.get_or_enlist.calls.any(call => call.args.pace is :after(_))
+}

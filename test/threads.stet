@@ -170,6 +170,37 @@ fn check_stopped_posters_lose_no_wake() {
   })
 }
 
+// Workers drain one queue as fast as they can, which is when takers are told to pause. The poster
+// gets far ahead, so the shelf grows large and is compacted.
+fn check_a_busy_queue_keeps_its_order() {
+  count = 1_000_000
+  cores.each(4, thread => {
+    if thread == 0 {
+      for number in 0..count + 3 { tuplespace.post([:text("busy"), :int(number)]) }
+      return
+    }
+
+    var last = -1
+    loop {
+      number = tuplespace.remove([:text("busy"), :any_int], 1m).int(1)
+      if number <= last { fail Failed { what: "row {number} came after row {last}" } }
+      if number >= count { return }
+      tuplespace.post([:text("seen"), :int(number)])
+      last = number
+    }
+  })
+
+  for number in reverse 0..count {
+    if tuplespace.try_remove([:text("seen"), :int(number)]) is none {
+      fail Failed { what: "row {number} was never taken" }
+    }
+  }
+
+  if tuplespace.try_read([:text("seen"), :any_int]) is some(row) {
+    fail Failed { what: "a row was taken twice: {row}" }
+  }
+}
+
 // Runs a check beside so many wide sleepers that each of its rows has to be relayed.
 fn while_watched(check: fn() fails Failed) fails Failed {
   tasks.cancel_when(
@@ -186,6 +217,7 @@ fn while_watched(check: fn() fails Failed) fails Failed {
 fn main() {
   with Space = tuplespace.new() {
     check_each_job_is_taken_once()
+    check_a_busy_queue_keeps_its_order()
     check_no_wake_is_lost()
     check_a_memory_limit_loses_no_row()
     check_stopped_workers_lose_no_row()
