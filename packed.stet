@@ -5,7 +5,6 @@
 // offset at which a field ends, and its kind. An entry is one byte in a *short* row, and eight in
 // a long one. Values that match have the same data, so fields are compared without decoding them.
 
-import arrays
 import splitmix
 import xxh
 
@@ -73,9 +72,13 @@ internal inline fn Packed.word(self, at: Int) -> u64 {
   @bytes.load_le64(@offset(at)) & low_bytes[@data_length(at)]
 }
 
-const low_bytes: [u64; 9] = arrays.map([0, 1, 2, 3, 4, 5, 6, 7, 8], n => {
-  if n == 8 { u64.max_value() } else { (u64(1) << (8 * n)) - 1 }
-})
+const low_bytes: [u64; 9] = low_byte_masks()
+
+fn low_byte_masks() -> [u64; 9] {
+  var masks = [u64(0); 9]
+  for n in 1..=8 { masks[n] = u64.max_value() >> (64 - 8 * n) }
+  masks
+}
 
 internal inline fn shape_of(size: Size, kind_at: fn(Int) -> u64) -> Shape {
   var shape: Shape = 0

@@ -4,7 +4,6 @@
 // rows at the front, which is all that a queue needs. If that doesn't settle it, the lookup brings
 // the index for its mask up to date. Removed rows stay in the log until they outweigh the rest.
 
-import hint
 import ./index { Index }
 import ./packed { Mask, Packed, slack }
 import ./rows { Pattern, Row }
@@ -149,7 +148,6 @@ internal fn Shelf.remove(edit self, pattern: Pattern) -> Row? {
 
 // Moves the rows to the start of the log, which leaves the indexes useless.
 fn Shelf.compact(edit self) {
-  hint.no_inline()
   @indexes.clear()
   var from = @head, to = 0
   while @hole_bytes > 0 {

@@ -5,7 +5,6 @@
 // pattern stand in one line. So a row is looked up once for each mask that they use, and is
 // compared only with the front of each line that it finds, however many are asleep.
 
-import hint
 import tasks
 import ./index { Index }
 import ./packed { Mask, Packed, Shape }
@@ -104,7 +103,6 @@ internal fn Sleepers.remove(edit self, position: Size) -> Row? {
 
 // Closes the gaps behind a sleeper who has stayed for long.
 fn Sleepers.compact(edit self) {
-  hint.no_inline()
   @queue.retain(sleeper => sleeper.state is not :gone)
   @gone_count = 0
   @first_waiting = @front
@@ -164,7 +162,6 @@ fn Sleepers.first_indexed(
 // An index is built again once most of what it has been given has left, which also drops the masks
 // that nobody uses any longer.
 fn Sleepers.update_index(edit self) {
-  hint.no_inline()
   span = @end() - @first_waiting
   var start = max(@covered, @first_waiting)
   is_reusable = @patterns is some(existing)
