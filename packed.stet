@@ -83,8 +83,8 @@ fn low_byte_masks() -> [u64; 9] {
 internal inline fn shape_of(size: Size, kind_at: fn(Int) -> u64) -> Shape {
   var shape: Shape = 0
   for at in 0..min(size, max_exact_size) { shape = (shape <<% 2) | kind_at(at) }
-  for at in max_exact_size..size { shape = splitmix.mix(shape +% kind_at(at)) | (1 << 63) }
-  shape
+  for at in max_exact_size..size { shape = (shape +% kind_at(at)) *% splitmix.increment }
+  if size > max_exact_size { shape | (1 << 63) } else { shape }
 }
 
 // Hashes the shape and the fields in the mask. A row has the key of every pattern that it matches,

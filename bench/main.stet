@@ -42,6 +42,46 @@ fn time_one_thread() {
   })
 }
 
+fn time_unusual_rows() {
+  for size in [100, 4000, 1_000_000] {
+    (text, count) = ("x".repeat(size), min(rounds, 1_000_000_000 / size))
+    time("post, remove, with a text of {size.with_commas()} bytes", count, () => {
+      for n in 0..count + 20 {
+        if n < count { tuplespace.post([:text("note"), :int(n), :text(text)]) }
+        if n >= 20 {
+          _ = tuplespace.remove([:text("note"), :any_int, :any_text], 0s)
+        }
+      }
+    })
+  }
+
+  fields = List.filled_by(100, n => tuplespace.Field.int(n))
+  pattern = List.filled_by(100, n => tuplespace.Part.int(n))
+  time("post, remove, with 100 fields", wakes, () => {
+    for _ in 0..wakes {
+      tuplespace.post(fields)
+      _ = tuplespace.remove(pattern, 0s)
+    }
+  })
+
+  for n in 0..1000 { tuplespace.post([:text("stuck"), :int(-1 - n)]) }
+  time("post, remove, behind 1,000 rows that stay", rounds, () => {
+    for n in 0..rounds {
+      tuplespace.post([:text("stuck"), :int(n)])
+      _ = tuplespace.remove([:text("stuck"), :int(n)], 0s)
+    }
+  })
+
+  time("make a space, post, remove", wakes, () => {
+    for n in 0..wakes {
+      with Space = tuplespace.new() {
+        tuplespace.post([:int(n)])
+        _ = tuplespace.remove([:int(n)], 0s)
+      }
+    }
+  })
+}
+
 fn time_many_rows() {
   time("post, up to a million rows", rounds, () => {
     for n in 0..rounds { tuplespace.post([:text("user"), :int(n), :text("name")]) }
@@ -126,6 +166,7 @@ fn time_threads() {
 fn main() {
   with Space = tuplespace.new() {
     time_one_thread()
+    time_unusual_rows()
     time_many_rows()
     time_many_sleepers()
     time_watched_posts()
