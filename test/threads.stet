@@ -94,18 +94,24 @@ fn check_a_memory_limit_loses_no_row() {
 }
 
 // Workers take and abandon the same few rows until a limit on CPU time stops them, at any step.
-// They never sleep, or most of the stops would come there. One row is short, and one is long.
-fn check_stopped_workers_lose_no_row() {
+// If they sleep, most of the stops come there, so it's tried both ways. One row is short, and one
+// is long.
+fn check_stopped_workers_lose_no_row(sleeps: Bool) {
   row_count = 2
   for number in 0..row_count {
     tuplespace.post([:float(0.5), :int(number), :text("x".repeat(100 * number))])
   }
 
   cores.each(4, _ => {
-    for _ in 0..40 {
+    for _ in 0..(if sleeps { 15 } else { 40 }) {
       tasks.isolated(limits: tasks.Limits { cpu: :total(20ms) }, () => {
         loop {
           lead: Part = if Random.below(2) == 0 { :float(0.5) } else { :any_float }
+          if sleeps {
+            tuplespace.hold([lead, :int(Random.below(row_count)), :any_text], 20s).abandon()
+            continue
+          }
+
           _ = tuplespace.try_read([:any_float, :int(-1), :any_text])  // This visits every home.
           if take tuplespace.try_hold([lead, :any_int, :any_text]) is some(held) { held.abandon() }
         }
@@ -202,7 +208,7 @@ fn check_a_busy_queue_keeps_its_order() {
 }
 
 // Runs a check beside so many wide sleepers that each of its rows has to be relayed.
-fn while_watched(check: fn() fails Failed) fails Failed {
+fn while_watched<E>(check: fn() fails E) fails E {
   tasks.cancel_when(
     () => {
       _ = tasks.sleep(10ms)
@@ -220,8 +226,11 @@ fn main() {
     check_a_busy_queue_keeps_its_order()
     check_no_wake_is_lost()
     check_a_memory_limit_loses_no_row()
-    check_stopped_workers_lose_no_row()
-    while_watched(check_stopped_workers_lose_no_row)
+    for sleeps in [false, true] {
+      check_stopped_workers_lose_no_row(sleeps)
+      while_watched(() => check_stopped_workers_lose_no_row(sleeps))
+    }
+
     check_stopped_posters_repeat_no_row()
     check_stopped_posters_lose_no_wake()
   }
