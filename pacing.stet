@@ -2,8 +2,8 @@
 //
 // Moving a queue's memory to another core takes many times as long as a step. So while a queue is
 // very busy, a taker that finds that another was there last spins for some microseconds first. Each
-// pause has to pay for itself: the others must make more steps during it than they could have made
-// together with the one who paused. If they do, pauses get longer, and otherwise they soon stop.
+// pause has to pay for itself: the others must make steps during it about as fast as a queue that's
+// fought over can go. If they do, pauses get longer, and otherwise they soon stop.
 
 import tasks
 
@@ -12,7 +12,7 @@ const shortest_pause = 4096
 const max_level = 3
 
 // A pause has paid if there was a step for each of this many spins.
-const spins_per_step = 512
+const spins_per_step = 1024
 
 // A taker who finds no more rows than this is keeping up with the posts.
 const short_backlog = 8
