@@ -166,15 +166,16 @@ inline table kind_of(field: Field) -> u64 {
   :text(_)  => text_kind
 }
 
-// Hashes a shape and a leading field. The high bits are the best mixed.
+// Hashes a shape and a leading field into the high bits. Callers often number their queues, and the
+// last product spreads a run of integers evenly, where a better hash would let some collide.
 inline fn lead_of(shape: Shape, field: Field) -> u64 {
   word = match field {
     :int(n) => u64.wrap(n)
-    :float(x) => if x == 0.0 { 0 } else { x.bits() }
+    :float(x) => if x == 0.0 { 0 } else { splitmix.mix(x.bits()) }
     :text(text) => hash_text(text.bytes)
   }
 
-  splitmix.mix((shape *% splitmix.increment) +% word)
+  (splitmix.mix(shape) +% word) *% splitmix.increment
 }
 
 inline fn hash_text(bytes: [u8]) -> u64 {

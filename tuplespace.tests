@@ -445,3 +445,9 @@ test "takers that are told to pause still get their rows in order, or time out" 
 
   expect Space.get_or_enlist.calls.any(call => call.args.pace is :after(_))
 }
+
+test "queues with numbers in a row have different homes" {
+  first = each(0, 1, -8, 1_000_000)
+  homes = List.filled_by(16, n => home_of(Row([:int(first + n), :text("job")])))
+  expect Set.of(homes).size == 16
+}
