@@ -163,6 +163,19 @@ test "a lent row that's stopped on its way back is put back once" {
   expect try_remove(any_job) == job(7) and try_remove(any_job) is none
 }
 
+test "a returned loan is forgotten once its row is back" {
+  var stripes = new_stripes(tasks.Notify.new())
+  with Space = edit stripes {
+    post_job(7)
+    held = try try_hold(any_job)
+    expect try_read(any_pair) is none  // The row is now watched.
+    held.abandon()
+    expect Space.put_back returned :parked(_) and try_remove(any_job) == job(7)
+  }
+
+  expect stripes.all(stripe => stripe.returned_loans.is_empty() and stripe.held.is_empty())
+}
+
 test "ending a hold under another space panics" {
   sim.allow_panics(2)
   confirms = each(true, false)
@@ -434,6 +447,39 @@ test "empty bays don't pile up" {
   expect stripe.bays.size == max_idle_bays
 }
 
+// Returns a stripe with so many shapes that it drops any other bay as soon as that's empty.
+fn crowded_stripe() -> Stripe {
+  var stripe = Stripe { space: tasks.Notify.new() }
+  for size in 0..max_idle_bays {
+    row = Row(List.filled(size, Field.int(0)))
+    expect stripe.post(0, row.shape(), row) is :done
+  }
+
+  stripe
+}
+
+test "a crowded stripe keeps a bay that has only a row" {
+  var stripe = crowded_stripe()
+  for n in 0..2 { expect stripe.post(0, job(n).shape(), job(n)) is :done }
+  for n in 0..2 {
+    expect stripe.get(0, Pattern(any_job), :remove)?.row == job(n)
+  }
+
+  expect stripe.bays.size == max_idle_bays
+}
+
+test "a crowded stripe keeps a bay that has only a sleeper, even one that has been served" {
+  var stripe = crowded_stripe()
+  (mode, is_served_first) = (each(Mode.all), each(true, false))
+  stays = stripe.enlist(0, Pattern(any_job), mode)
+  leaves = stripe.enlist(0, Pattern([:text("job"), :int(8)]), each(Mode.all))
+  if is_served_first { _ = stripe.post(0, job(7).shape(), job(7)) }
+  if mode is :read { _ = stripe.get(0, Pattern(any_job), :remove) }
+  expect stripe.collect(0, leaves) is none
+  if not is_served_first { _ = stripe.post(0, job(7).shape(), job(7)) }
+  expect stripe.collect(0, stays)?.row == job(7)
+}
+
 // Each isolated call counts as another taker, so the queue keeps changing hands.
 test "takers that are told to pause still get their rows in order, or time out" {
   has_rows = each(true, false)
@@ -444,6 +490,17 @@ test "takers that are told to pause still get their rows in order, or time out" 
   }
 
   expect Space.get_or_enlist.calls.any(call => call.args.pace is :after(_))
+}
+
+test "only a taker with a timeout of 1 ms or more is told to pause" {
+  (mode, timeout) = (each(Mode.all), each(0s, 999us, 1ms))
+  for _ in 0..300 {
+    post_job(7)
+    expect tasks.isolated(() => row_or_none(mode, any_job, timeout)) == job(7)
+  }
+
+  has_paused = Space.get_or_enlist.calls.any(call => call.args.pace is :after(_))
+  expect has_paused == (mode is not :read and timeout == 1ms)
 }
 
 test "queues with numbers in a row have different homes" {
