@@ -6,7 +6,7 @@
 import random
 import sim
 import tasks
-import tuplespace { Row, Space }
+import tuplespace { Field, Part, Row, Space }
 import ../plain { Value, Want }
 
 const step_ms = 1000
@@ -16,29 +16,22 @@ table Patience | ms: Int {
   brief        | 250
   medium       | 3250
   long         | 60_250
+  lasting      | 600_250
 }
 
 type Action = read | remove | confirm | abandon
 
 // An abandoning taker keeps its row for `hold_ms`, and so does a confirming one.
-data Ask { action: Action, wants: [Want; 2], patience: Patience? }
-type Step = post(Value, Value) | ask(Ask)
-type Steps = List<Step> where it.size <= 24
+data Ask { action: Action, pattern: List<Part>, patience: Patience? }
+type Step = post(List<Field>) | ask(Ask)
 
 data Answer { row: Row?, at_ms: Int }
-
-// Each row ends with the number of the step that posted it, which tells equal rows apart.
-fn fields_for(a: Value, b: Value, number: Int) -> List<tuplespace.Field> {
-  plain.fields_of([a, b]) + [:int(number)]
-}
-
-fn Ask.pattern(self) -> List<tuplespace.Part> { plain.parts_of(@wants) + [:any_int] }
 
 fn run(step: Step, number: Int) -> Answer? {
   start = Clock.monotonic()
   _ = tasks.sleep(1ms * step_ms * number)
   match step {
-    :post(a, b) => tuplespace.post(fields_for(a, b, number))
+    :post(fields) => tuplespace.post(fields)
     :ask(ask) => return run_ask(ask, start) catch :timed_out { answer(none, start) }
   }
 
@@ -50,7 +43,7 @@ fn answer(take row: Row?, start: MonotonicTime) -> Answer {
 }
 
 fn run_ask(ask: Ask, start: MonotonicTime) -> Answer {
-  pattern = ask.pattern()
+  pattern = ask.pattern
   timeout = ask.patience.map(patience => 1ms * patience.ms)
   if ask.action is :read {
     limit = timeout else return answer(tuplespace.try_read(pattern), start)
@@ -74,35 +67,35 @@ fn run_ask(ask: Ask, start: MonotonicTime) -> Answer {
   got
 }
 
-type Event = offer(List<tuplespace.Field>) | ask(Int, Ask) | time_out(Int)
+type Event = offer(List<Field>) | ask(Int, Ask) | time_out(Int)
 
 // The answers are the real space's, which the model checks as it comes to each.
 type Model {
   answers: List<Answer?>,
   agenda: List<(Int, Event)> = [],
-  available: List<List<tuplespace.Field>> = [],
+  available: List<List<Field>> = [],
   asleep: List<(Int, Ask)> = [],
   now: Int = 0,
 }
 
-fn Model.expect_answer(self, number: Int, fields: List<tuplespace.Field>?) {
+fn Model.expect_answer(self, number: Int, fields: List<Field>?) {
   got = @answers[number] else panic("each ask has an answer")
   expect got.at_ms == @now and got.row.map(row => row.fields()) == fields
 }
 
-fn Model.give(edit self, number: Int, ask: Ask, fields: List<tuplespace.Field>) {
+fn Model.give(edit self, number: Int, ask: Ask, fields: List<Field>) {
   from fields
 
   @expect_answer(number, fields)
   if ask.action is :abandon { @agenda.push((@now + hold_ms, :offer(fields))) }
 }
 
-fn Model.offer(edit self, fields: List<tuplespace.Field>) {
+fn Model.offer(edit self, fields: List<Field>) {
   from fields
 
   var is_taken = false
   for (number, ask) in replace(edit @asleep, []) {
-    if plain.matches(ask.pattern(), fields) and (ask.action is :read or not is_taken) {
+    if plain.matches(ask.pattern, fields) and (ask.action is :read or not is_taken) {
       @give(number, ask, fields)
       if ask.action is not :read { is_taken = true }
     } else {
@@ -114,7 +107,9 @@ fn Model.offer(edit self, fields: List<tuplespace.Field>) {
 }
 
 fn Model.ask(edit self, number: Int, ask: Ask) {
-  if not @available.any(fields => plain.matches(ask.pattern(), fields)) {
+  from ask
+
+  if not @available.any(fields => plain.matches(ask.pattern, fields)) {
     patience = ask.patience else return @expect_answer(number, none)
     @asleep.push((number, ask))
     @agenda.push((@now + patience.ms, :time_out(number)))
@@ -124,7 +119,7 @@ fn Model.ask(edit self, number: Int, ask: Ask) {
   // The space may choose the leading field, and then has to give the oldest match that has it.
   chosen = @answers[number]?.row else panic("a matching row was available")
   at = @available.find_where(fields => {
-    plain.matches(ask.pattern(), fields) and fields[0] == chosen.field(0)
+    plain.matches(ask.pattern, fields) and fields[0] == chosen.field(0)
   }) else panic("the row wasn't available")
 
   @give(number, ask, copy @available[at])
@@ -151,7 +146,7 @@ fn check(steps: [Step]) {
   var model = Model { answers: tasks.map_index(steps.size, n => run(steps[n], n)) }
   for number, step in steps {
     event: Event = match step {
-      :post(a, b) => :offer(fields_for(a, b, number))
+      :post(fields) => :offer(fields)
       :ask(ask) => :ask(number, ask)
     }
 
@@ -165,28 +160,102 @@ fn check(steps: [Step]) {
     expect tuplespace.try_remove(fields.map(field => plain.exact_part(field))) is not none
   }
 
-  for a in Value.all {
-    for b in Value.all {
-      expect tuplespace.try_read(plain.parts_of([:like(a), :like(b)]) + [:any_int]) is none
-    }
+  for step in steps {
+    :post(fields) = step else continue
+    expect tuplespace.try_read(fields.map(field => plain.wildcard_for(field))) is none
   }
 }
 
 with Space = tuplespace.new()
 
-test "calls end when and how a plain model says" (steps: Steps) { check(steps) }
+type SmallStep = post(Value, Value) | ask(Action, [Want; 2], Patience?)
+type SmallSteps = List<SmallStep> where it.size <= 24
+
+// Each row ends with the number of the step that posted it, which tells equal rows apart.
+fn check_small(steps: [SmallStep]) {
+  check(List.filled_by(steps.size, number => match steps[number] {
+    :post(a, b) => Step.post(plain.fields_of([a, b]) + [:int(number)])
+    :ask(action, wants, patience) => {
+      Step.ask(Ask { action, pattern: plain.parts_of(wants) + [:any_int], patience })
+    }
+  }))
+}
+
+test "calls end when and how a plain model says" (steps: SmallSteps) { check_small(steps) }
 
 // Mixed shapes seldom meet, so these timetables are long and keep to one.
 test "crowded calls end when and how a plain model says" (seed: u64) {
   var rng = random.new(seed)
   values = [Value.one, :two]
   wants = [Want.exactly(:one), :exactly(:two), :like(:one)]
-  check(List.filled_by(40, _ => {
-    if rng.below(3) == 0 { return Step.post(values[rng.below(2)], values[rng.below(2)]) }
+  check_small(List.filled_by(40, _ => {
+    if rng.below(3) == 0 {
+      return SmallStep.post(values[rng.below(2)], values[rng.below(2)])
+    }
+
+    SmallStep.ask(
+      Action.all[rng.below(4)],
+      [wants[rng.below(3)], wants[rng.below(3)]],
+      Patience.all.get(rng.below(5)),
+    )
+  }))
+}
+
+// Returns eight fields, whose kinds are different for each number below 256.
+fn shape_marker(number: Int) -> List<Field> {
+  List.filled_by(8, bit => if ((number >> bit) & 1) == 0 { Field.int(0) } else { Field.text("") })
+}
+
+// Leaves every stripe with so many shapes that it drops the bays of others as they empty.
+fn crowd_stripes() {
+  for number in 0..64 {
+    for lead in 0..64 {
+      fields = [Field.int(lead)] + shape_marker(number)
+      tuplespace.post(fields)
+      _ = tuplespace.try_remove(fields.map(field => plain.exact_part(field)))
+    }
+
+    _ = tuplespace.try_read([Part.any_int] + shape_marker(number).map(plain.exact_part))
+  }
+}
+
+// A few of the long ones are enough to have a shelf compacted.
+const texts: List<Text> = ["", "x".repeat(3000)]
+
+// Spells of mostly posts and of mostly asks take turns, so that shelves and lines of sleepers each
+// grow long, are indexed, and are compacted behind those who stay.
+fn long_timetable(edit rng: random.Rng, shape_count: Int) -> List<Step> {
+  (lead_count, key_count) = ([1, 2][rng.below(2)], [4, 40][rng.below(2)])
+  List.filled_by(800, number => {
+    (lead, key) = (rng.below(lead_count), rng.below(key_count))
+    marker = if shape_count == 1 { List<Field>() } else { shape_marker(rng.below(shape_count)) }
+    if rng.below(10) < [1, 8, 3, 6][number / 200] {
+      fields: List<Field> = [:int(lead), :int(key), :int(number), :text(texts[rng.below(2)])]
+      return Step.post(fields + marker)
+    }
+
+    pattern: List<Part> = [
+      if rng.below(4) == 0 { :any_int } else { :int(lead) },
+      if rng.below(8) == 0 { :any_int } else { :int(key) },
+      :any_int,
+      if rng.below(4) == 0 { :text(texts[rng.below(2)]) } else { :any_text },
+    ]
+
     Step.ask(Ask {
       action: Action.all[rng.below(4)],
-      wants: [wants[rng.below(3)], wants[rng.below(3)]],
-      patience: Patience.all.get(rng.below(4)),
+      pattern: pattern + marker.map(field => plain.wildcard_for(field)),
+      patience: Patience.all.get(rng.below(5)),
     })
-  }))
+  })
+}
+
+test "hundreds of calls on one shape end when and how a plain model says" (seed: u64) {
+  var rng = random.new(seed)
+  check(long_timetable(edit rng, shape_count: 1))
+}
+
+test "so do calls on many shapes, in stripes that drop their empty bays" (seed: u64) {
+  var rng = random.new(seed)
+  crowd_stripes()
+  check(long_timetable(edit rng, shape_count: [10, 100][rng.below(2)]))
 }
