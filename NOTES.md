@@ -18,8 +18,8 @@
 - Floats match by value, so 0.0 matches -0.0, except that NaN matches NaN. A row keeps the sign of its zero.
 - A row may be empty, and may have any number of fields. Only the first 64 are indexed, and all of them are matched.
 - A row that's posted twice is there twice.
-- A taker's wait begins when it's let into its stripe. If several threads take from one queue, `remove` and `hold` may first spin, which holds up their thread's other tasks: for a few microseconds now and then, and for some tens of them while several hundred thousand rows a second are flowing. One whose timeout is under 1 ms never does.
-- A wide pattern picks among leading fields at random, so rows with different ones come in no set order, and none is passed over forever.
+- A taker's wait begins when it's let into its stripe. A wide one's begins again if it finds, as it lies down, that it may have missed a row. If several threads take from one queue, `remove` and `hold` may first spin, which holds up their thread's other tasks: for a few microseconds now and then, and for some tens of them while several hundred thousand rows a second are flowing. One whose timeout is under 1 ms never does.
+- A wide pattern picks among leading fields at random, so rows with different ones come in no set order, and none is passed over forever. Rows with the same one come oldest first, apart from one that a read overlooks under rule 6.
 - A task that's already canceled gets `:canceled` from a wait, even if a row is there. The `try_` calls, `post`, `confirm` and `abandon` still work.
 - A row that's handed to a sleeper just as it times out or is canceled is returned, and the wait succeeds.
 - A deadline that was set around a wait ends it with `:canceled`. Only the wait's own timeout gives `:timed_out`.

@@ -12,6 +12,8 @@
 //   which it came, so the wide sleepers that have waited longer are those with turns up to that.
 // - A home doesn't place a watched row until the wide stripe has said that none of those takes it.
 //   A wide sleeper with a later turn is either behind the home's own taker, or has yet to visit.
+// - A sleeper that's still visiting may have an older match on the row's shelf. So if there are
+//   rows there, it's made to start again, and isn't given this one out of order.
 
 part of tuplespace
 
@@ -98,16 +100,17 @@ fn relay(take parked: Parked) {
   unannounced.cancel_cleanup()
 }
 
-// This goes around again only if the home's era or its first taker has changed meanwhile.
+// This goes around again only if the home's era, its first taker or its shelf has changed
+// meanwhile.
 fn deliver(row: Row) -> Audience {
   home = home_of(row)
-  var declined_up_to = 0
+  var declined = Offer {}
   loop {
-    match Space.place(home, row, declined_up_to) {
+    match Space.place(home, row, declined) {
       :placed(era) => return Audience { stripe: wide_stripe, last_turn: era }
-      :ask_wide(up_to, last_turn) => {
-        if Space.offer_wide(wide_stripe, row, up_to) { return Audience { stripe: home, last_turn } }
-        declined_up_to = up_to
+      :ask_wide(offer, last_turn) => {
+        if Space.offer_wide(wide_stripe, row, offer) { return Audience { stripe: home, last_turn } }
+        declined = offer
       }
     }
   }
@@ -175,9 +178,11 @@ fn get_or_enlist_wide(pattern: Pattern, mode: Mode) -> Attempt {
     if take search(pattern, mode) is some(found) { return :found(found) }
     (ticket, visit) = Space.enlist_wide(wide_stripe, pattern, mode)
     guard = Guard { ticket }
-    if visit_homes(pattern, visit) is :no_match { return :asleep(guard) }
+    if visit_homes(pattern, visit) is :no_match and Space.end_visits(wide_stripe, ticket) {
+      return :asleep(guard)
+    }
 
-    // It has to get up before it takes that match, or a post could give it a second row.
+    // It has to get up before it takes a match, or a post could give it a second row.
     if take collect(guard) is some(found) { return :found(found) }
   }
 }

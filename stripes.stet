@@ -16,16 +16,15 @@ pub port Space {
   internal post(stripe: Int, shape: Shape, take row: Row) -> Posted
 
   // Places a copy of a parked row in its home. But if wide sleepers that haven't declined it yet
-  // would come first, it says up to which turn the wide stripe has to be asked.
+  // would come first, it says what the wide stripe has to be offered.
   internal place(
     home: Int,
     row: Row,
-    declined_up_to: Int,
-  ) -> placed(era: Int) | ask_wide(up_to: Int, last_turn: Int)
+    declined: Offer,
+  ) -> placed(era: Int) | ask_wide(offer: Offer, last_turn: Int)
 
-  // Places a copy of a parked row in the wide stripe, if a taker with a turn up to this one wants
-  // it.
-  internal offer_wide(stripe: Int, row: Row, up_to: Int) -> Bool
+  // Places a copy of a parked row in the wide stripe, if a taker that the offer covers wants it.
+  internal offer_wide(stripe: Int, row: Row, offer: Offer) -> Bool
 
   // Shows a row to readers, and returns what the wide sleepers here are still waiting for.
   internal announce(stripe: Int, row: Row, last_turn: Int) -> Watchlist
@@ -45,6 +44,9 @@ pub port Space {
   ) -> found(Found) | asleep(Ticket) | pause(Pause)
 
   internal enlist_wide(stripe: Int, pattern: Pattern, mode: Mode) -> (Ticket, Visit)
+
+  // Notes that a wide sleeper has visited every home. It's false if that has to start again.
+  internal end_visits(stripe: Int, ticket: Ticket) -> Bool
 
   // Ends a wait only if its row has come.
   internal collect_if_served(stripe: Int, ticket: Ticket) -> Found?
@@ -101,6 +103,10 @@ internal data Bed { shape: Shape, mode: Mode, place: Place }
 // A row that's on its way, and the request that holds it meanwhile.
 internal data Parked { row: Row, ticket: Ticket }
 
+// The wide takers with turns `up_to` this one come first for a row. If older rows are on its shelf,
+// `shelf_era` is its home's era, and otherwise it's 0.
+internal data Offer { up_to: Int = 0, shelf_era: Int = 0 }
+
 // What a wide sleeper tells each home.
 internal data Visit { turn: Int, watchlist: Watchlist }
 
@@ -130,6 +136,9 @@ locked type Stripe {
   watchers: Watchers? = none,
   watchlist: Watchlist = Watchlist.new(),
 
+  // The wide sleepers that are still visiting the homes. A thread has one at most.
+  visitors: List<Ticket> = [],
+
   // Stripes lie side by side, and two that shared a cache line would slow each other's cores.
   padding: [u8; 128] = [0; 128],
 }
@@ -145,25 +154,30 @@ Stripe is Space {
     if bay.hand_over(shape, row, taker, edit @watchers) is some(key) { :wake(key) } else { :done }
   }
 
-  fn place(edit self, _home: Int, row: Row, declined_up_to: Int) -> Space.place {
+  fn place(edit self, _home: Int, row: Row, declined: Offer) -> Space.place {
     shape = row.shape()
     edit bay = @bays.get_or_insert_by(shape, () => Bay {})
     taker = bay.takers.first_for(shape, row.packed())
-    up_to = if taker is some(position) { bay.takers.at(position).era } else { @era }
-    if up_to > declined_up_to {
+    offer = Offer {
+      up_to: if taker is some(position) { bay.takers.at(position).era } else { @era },
+      shelf_era: if bay.shelf.is_empty() { 0 } else { @era },
+    }
+
+    if offer.up_to > declined.up_to or offer.shelf_era > declined.shelf_era {
       @drop_if_idle(shape)
-      return :ask_wide(up_to, @last_turn)
+      return :ask_wide(offer, @last_turn)
     }
 
     if bay.hand_over(shape, row, taker, edit @watchers) is some(key) { key.wake_all() }
     :placed(@era)
   }
 
-  fn offer_wide(edit self, _stripe: Int, row: Row, up_to: Int) -> Bool {
+  fn offer_wide(edit self, _stripe: Int, row: Row, offer: Offer) -> Bool {
     shape = row.shape()
+    if offer.shelf_era > 0 { @dismiss_visitors(shape, row) }
     edit bay = @bays.get(shape) else return false
     taker = bay.takers.first_for(shape, row.packed()) else return false
-    if bay.takers.at(taker).turn > up_to { return false }
+    if bay.takers.at(taker).turn > offer.up_to { return false }
     if bay.hand_over(shape, row, taker, edit @watchers) is some(key) { key.wake_all() }
     true
   }
@@ -215,8 +229,11 @@ Stripe is Space {
 
   fn enlist_wide(edit self, stripe: Int, pattern: Pattern, mode: Mode) -> (Ticket, Visit) {
     ticket = @enlist(stripe, pattern, mode)
+    @visitors.push(ticket)
     (ticket, Visit { turn: @last_turn, watchlist: @list_watchers() })
   }
+
+  fn end_visits(edit self, _stripe: Int, ticket: Ticket) -> Bool { @forget_visitor(ticket) }
 
   fn collect_if_served(edit self, _stripe: Int, ticket: Ticket) -> Found? {
     @found(ticket, try @get_up(ticket, only_if_served: true))
@@ -290,6 +307,7 @@ fn Stripe.enlist(edit self, stripe: Int, pattern: Pattern, mode: Mode) -> Ticket
 // Takes a sleeper out of its line, and returns its row if it has been served.
 fn Stripe.get_up(edit self, ticket: Ticket, only_if_served: Bool) -> Row? {
   bed = try ticket.bed
+  _ = @forget_visitor(ticket)
   edit bay = try @bays.get(bed.shape)
   edit line = bay.line(bed.mode)
   position = try line.locate(bed.place, ticket.key)
@@ -298,6 +316,28 @@ fn Stripe.get_up(edit self, ticket: Ticket, only_if_served: Bool) -> Row? {
   row = line.remove(position)
   @drop_if_idle(bed.shape)
   row
+}
+
+// Returns whether the sleeper was a visitor.
+inline fn Stripe.forget_visitor(edit self, ticket: Ticket) -> Bool {
+  at = @visitors.find_where(visitor => visitor.key == ticket.key) else return false
+  _ = @visitors.swap_remove(at)
+  true
+}
+
+// Has the visitors that match a row start again, since an older match may be on its shelf.
+fn Stripe.dismiss_visitors(edit self, shape: Shape, row: Row) {
+  for visitor in @visitors.filter(ticket => @is_waiting_for(ticket, shape, row)) {
+    _ = @get_up(visitor, only_if_served: false)
+  }
+}
+
+fn Stripe.is_waiting_for(self, ticket: Ticket, shape: Shape, row: Row) -> Bool {
+  bed = ticket.bed else return false
+  if bed.shape != shape { return false }
+  line = (@bays.get(shape) else return false).line(bed.mode)
+  position = line.locate(bed.place, ticket.key) else return false
+  line.at(position).state is :waiting(pattern) and pattern.matches(row.packed())
 }
 
 // A hold keeps its sleeper's key, so that the same ticket puts the row back.

@@ -373,25 +373,27 @@ test "a post that a wide sleeper can't want doesn't lock the wide stripe" {
 }
 
 fn park(number: Int) -> Parked {
-  expect try_read(any_pair) is none  // The stripes now watch this shape.
+  expect try_read([:any_text, :int(number)]) is none  // The stripes now watch for this row.
   :parked(parked) = begin_post(number) else panic("it's watched")
   parked
 }
 
 test "a wide taker that came after the home was asked doesn't overtake one that came before it" {
   parked = park(7)
-  :ask_wide(up_to, _) = Space.place(home_of(job(7)), parked.row, 0) else panic("it's watched")
+  :ask_wide(offer, _) =
+    Space.place(home_of(job(7)), parked.row, Offer {}) else panic("it's watched")
   (first, second) = (lie_down(any_job, :remove), lie_down(any_pair, :remove))
-  expect not Space.offer_wide(wide_stripe, parked.row, up_to)
+  expect not Space.offer_wide(wide_stripe, parked.row, offer)
   relay(parked)
   expect collect(first)?.row == job(7) and collect(second) is none
 }
 
 test "a row isn't shelved if a wide taker has come since the wide stripe declined it" {
   parked = park(7)
-  :ask_wide(up_to, _) = Space.place(home_of(job(7)), parked.row, 0) else panic("it's watched")
+  :ask_wide(offer, _) =
+    Space.place(home_of(job(7)), parked.row, Offer {}) else panic("it's watched")
   taker = lie_down(any_pair, :remove)
-  expect Space.place(home_of(job(7)), parked.row, up_to) is :ask_wide(_, _)
+  expect Space.place(home_of(job(7)), parked.row, offer) is :ask_wide(_, _)
   relay(parked)
   expect collect(taker)?.row == job(7)
 }
@@ -433,6 +435,41 @@ test "a slow wide sleeper's visit doesn't make a home forget a later one's" {
   post_job(7)
   expect collect(later)?.row == job(7)
   give_up(ticket)
+}
+
+test "a wide sleeper that's still visiting isn't given a row ahead of an older one" {
+  post_job(1)
+  (ticket, visit) = Space.enlist_wide(wide_stripe, Pattern(any_pair), each(Mode.all))
+  if each(true, false) {
+    expect visit_homes(Pattern(any_pair), visit) is :has_match
+  } else {
+    expect try_read([:any_float]) is none  // A later visitor gets to the home first.
+  }
+
+  post_job(2)
+  expect not Space.end_visits(wide_stripe, ticket) and Space.collect(wide_stripe, ticket) is none
+  expect try_remove(any_job) == job(1) and try_remove(any_job) == job(2)
+}
+
+test "nor is a wide reader shown it, when it goes to a taker who came earlier" {
+  post_job(1)
+  taker = lie_down([:text("job"), :int(2)], :remove)
+  (ticket, visit) = Space.enlist_wide(wide_stripe, Pattern(any_pair), :read)
+  expect visit_homes(Pattern(any_pair), visit) is :has_match
+  post_job(2)
+  expect Space.collect(wide_stripe, ticket) is none and collect(taker)?.row == job(2)
+}
+
+test "a visitor keeps its turn if the row doesn't match it, or has no older one on its shelf" {
+  has_older = each(true, false)
+  if has_older { post_job(1) }
+  pattern = Pattern([:any_text, :int(3)])
+  (ticket, visit) = Space.enlist_wide(wide_stripe, pattern, :remove)
+  expect visit_homes(pattern, visit) is :no_match
+  if has_older { relay(park(2)) } else { post_job(3) }
+  expect Space.end_visits(wide_stripe, ticket)
+  if has_older { post_job(3) }
+  expect Space.collect(wide_stripe, ticket)?.row == job(3)
 }
 
 test "empty bays don't pile up" {

@@ -1,5 +1,5 @@
 // Has callers on three cores make generated calls, and looks for one order of them that a plain
-// list of rows explains. That's rules 1, 2, 4, 5 and 6 of NOTES.md.
+// list of rows explains. That's rules 1, 2, 4, 5 and 6 of NOTES.md, and the order of a queue.
 
 import concurrency_check { Next }
 import cores
@@ -143,6 +143,13 @@ fn History.make(edit self, request: Request) {
 // The available rows, oldest first, each with the offer that has yet to return, if there's one.
 type Shelf = List<(Item, Int?)>
 
+// Whether a call can't pass over these rows. Rule 6 has one exception: a wide read may overlook a
+// row whose offer hasn't returned.
+fn must_notice(rows: Shelf, wanted: Wanted, is_read: Bool) -> Bool {
+  may_overlook = is_read and wanted.queue is none
+  rows.any(((item, pending)) => wanted.fits(item) and not (may_overlook and pending is not none))
+}
+
 // Applies an effect, and returns false if the rules don't allow it now.
 fn apply(edit shelf: Shelf, event: Event) -> Bool {
   match event.effect {
@@ -153,16 +160,14 @@ fn apply(edit shelf: Shelf, event: Event) -> Bool {
       }
     }
     :saw(wanted, item) | :took(wanted, item) => {
-      at = shelf.find_where(entry => wanted.fits(entry.0) and entry.0 == item) else return false
-      if event.effect is :took(_, _) { _ = shelf.remove(at) }
+      is_read = event.effect is :saw(_, _)
+      at = shelf.find_where(entry => entry.0 == item) else return false
+      older = shelf[..at].filter(entry => entry.0.queue == item.queue)
+      if not wanted.fits(item) or must_notice(older, wanted, is_read) { return false }
+      if not is_read { _ = shelf.remove(at) }
     }
-    :took_none(wanted) => return not shelf.any(entry => wanted.fits(entry.0))
-    :saw_none(wanted) => {
-      // Rule 6's one exception: a wide read may overlook a row whose offer hasn't returned.
-      return shelf.all(
-        entry => not wanted.fits(entry.0) or (wanted.queue is none and entry.1 is not none)
-      )
-    }
+    :saw_none(wanted) => return not must_notice(shelf, wanted, is_read: true)
+    :took_none(wanted) => return not must_notice(shelf, wanted, is_read: false)
   }
 
   true
@@ -230,6 +235,22 @@ with Space = tuplespace.new(), Ticks = Counter {}
 test "posts, reads, takes and holds on three cores have the results of one order" (seed: u64) {
   var rng = random.new(seed)
   check(List.filled_by(3, core => List.filled_by(6, n => any_request(edit rng, 10 * core + n))))
+}
+
+// Here all the rows go to one home, while two callers keep visiting it.
+test "wide calls that race a poster get its rows in order" (seed: u64) {
+  var rng = random.new(seed)
+  posts = List.filled_by(8, number => {
+    Request.post(Item { queue: 0, number, is_long: rng.below(2) == 0 })
+  })
+
+  check(
+    [posts] + List.filled_by(2, _ => List.filled_by(4, _ => Request.ask(Ask {
+      action: Action.all[rng.below(4)],
+      wanted: Wanted { queue: none, is_long: [true, false].get(rng.below(3)) },
+      timeout: [5ms].get(rng.below(2)),
+    })))
+  )
 }
 
 // The judge itself has to refuse what the rules forbid. Each effect here has its two ticks.
