@@ -1,6 +1,7 @@
 import cores
 import sim
 import ./plain
+import ./stops { Countdown, Fuse, Stopping }
 
 with Space = new()
 
@@ -470,6 +471,107 @@ test "a visitor keeps its turn if the row doesn't match it, or has no older one 
   expect Space.end_visits(wide_stripe, ticket)
   if has_older { post_job(3) }
   expect Space.collect(wide_stripe, ticket)?.row == job(3)
+}
+
+// The tests below stop a caller before each of its steps in turn.
+
+const wide_note: [Part] = [:any_text, :any_text]
+
+fn note(text: Str) -> Row { Row([:text("note"), :text(text)]) }
+
+// No caller makes this many steps, so each test's last runs aren't stopped at all.
+const max_steps = 20
+
+// A visit to any other stripe does nothing that these tests could see.
+fn countdown() -> Countdown { Countdown([home_of(note("")), wide_stripe]) }
+
+fn finishes(steps: Int, work: concurrent fn()) -> Bool {
+  has_finished = stops.finishes(steps, work)
+  expect has_finished or steps < max_steps - 1
+  has_finished
+}
+
+fn expect_no_row_or_request(stripes: [Stripe]) {
+  for stripe in stripes {
+    expect stripe.held.is_empty() and stripe.returned_loans.is_empty()
+    expect stripe.visitors.is_empty() and every _, bay in stripe.bays { bay.is_empty() }
+  }
+}
+
+// Has a reader of each kind and perhaps a taker fall asleep while some work runs, and then takes
+// what's left. Returns whether the row came, which it has to do once at most, and for all of them.
+fn is_delivered(row: Row, taker: [Part]?, work: concurrent fn()) -> Bool {
+  (_, got) = tasks.all(work, () => tasks.map_index(3, n => {
+    pause(1s)
+    if n < 2 { return row_or_none(:read, [any_note, wide_note][n], 1m) }
+    row_or_none(:remove, try taker, 1m)
+  }))
+
+  taken = got[2] else try_remove(any_note)
+  expect got[0] == taken and got[1] == taken and try_read(any_note) is none
+  expect (taken is none or taken == row) and (taker is none or got[2] == taken)
+  taken is not none
+}
+
+test "a poster that's stopped at any step has posted to everyone or to nobody" {
+  (row, steps) = (note(each(notes[0], notes[1])), each(0..max_steps))
+  taker = each(some(any_note), some(wide_note), none)
+  var stripes = new_stripes(tasks.Notify.new())
+  with Space = edit stripes, Fuse = countdown(), Space = Stopping {} {
+    has_posted = is_delivered(row, taker, () => {
+      pause(2s)
+      _ = finishes(steps, () => post(row.fields()))
+    })
+
+    expect has_posted == (steps > 0)
+  }
+
+  expect_no_row_or_request(stripes)
+}
+
+test "a holder that's stopped at any step of taking or abandoning puts its row back once" {
+  (row, steps) = (note(each(notes[0], notes[1])), each(0..max_steps))
+  (pattern, taker) = (each(any_note, wide_note), each(some(any_note), some(wide_note), none))
+  var stripes = new_stripes(tasks.Notify.new())
+  with Space = edit stripes, Fuse = countdown(), Space = Stopping {} {
+    expect is_delivered(row, taker, () => {
+      _ = tasks.all(
+        () => finishes(steps, () => {
+          held = hold(pattern, forever) catch _ { panic("the row is coming") }
+          pause(2s)
+          held.abandon()
+        }),
+        () => {
+          pause(1500ms)
+          post(row.fields())
+        },
+      )
+    })
+  }
+
+  expect_no_row_or_request(stripes)
+}
+
+test "a taker that's stopped at any step has taken its row only if its call returned" {
+  (row, steps) = (note(each(notes[0], notes[1])), each(0..max_steps))
+  (mode, pattern, delay) = (each(Mode.all), each(any_note, wide_note), each(0s, 2s))
+  var stripes = new_stripes(tasks.Notify.new())
+  with Space = edit stripes, Fuse = countdown(), Space = Stopping {} {
+    (has_returned, _) = tasks.all(
+      () => finishes(steps, () => {
+        pause(1s)
+        expect row_or_none(mode, pattern, 1m) == row
+      }),
+      () => {
+        pause(delay)
+        post(row.fields())
+      },
+    )
+
+    expect try_remove(any_note) == if has_returned and mode is not :read { none } else { some(row) }
+  }
+
+  expect_no_row_or_request(stripes)
 }
 
 test "empty bays don't pile up" {

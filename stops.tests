@@ -1,0 +1,143 @@
+// Lets a test have a limit stop a caller just before any one of its steps.
+
+import sim
+import tasks
+import ./packed { Shape }
+import ./rows { Pattern, Row }
+import ./tuplespace { Found, Loan, Mode, Offer, Pace, Posted, Space, Ticket, Visit }
+import ./watchers { Watchlist }
+
+const memory_limit = 1 << 20
+
+pub port Fuse {
+  // Has the calling unit of work stopped once it has made this many steps and tries another.
+  light(steps: Int)
+
+  // Counts a step, and returns true for the one before which its caller has to be stopped.
+  burns_out(stripe: Int) -> Bool
+}
+
+// Only steps in these stripes count.
+pub locked type Countdown { stripes: [Int; 2], unit: tasks.UnitId? = none, steps_left: Int = 0 }
+
+pub fn Countdown.new(stripes: [Int; 2]) -> Countdown { Countdown { stripes } }
+
+pub Countdown is Fuse {
+  fn light(edit self, steps: Int) { (@unit, @steps_left) = (tasks.current_unit(), steps) }
+
+  fn burns_out(edit self, stripe: Int) -> Bool {
+    if @unit != tasks.current_unit() or not @stripes.has(stripe) { return false }
+    @steps_left -= 1
+    @steps_left == -1
+  }
+}
+
+// It goes over a real limit, since a panic wouldn't have a cleanup that's under way start again.
+fn step(stripe: Int) {
+  if Fuse.burns_out(stripe) { expect List.filled(8 * memory_limit, u8(1)).is_empty() }
+}
+
+// A limit stops a caller only at a wait or at a step that edits.
+pub data Stopping {}
+
+pub Stopping is Space {
+  forward peek, held_row, is_lender
+
+  fn post(self, stripe: Int, shape: Shape, take row: Row) -> Posted {
+    step(stripe)
+    Space.post(stripe, shape, row)
+  }
+
+  fn place(self, home: Int, row: Row, declined: Offer) -> Space.place {
+    step(home)
+    Space.place(home, row, declined)
+  }
+
+  fn offer_wide(self, stripe: Int, row: Row, offer: Offer) -> Bool {
+    step(stripe)
+    Space.offer_wide(stripe, row, offer)
+  }
+
+  fn announce(self, stripe: Int, row: Row, last_turn: Int) -> Watchlist {
+    step(stripe)
+    Space.announce(stripe, row, last_turn)
+  }
+
+  fn get(self, stripe: Int, pattern: Pattern, mode: Mode) -> Found? {
+    step(stripe)
+    Space.get(stripe, pattern, mode)
+  }
+
+  fn get_or_enlist(
+    self,
+    home: Int,
+    pattern: Pattern,
+    mode: Mode,
+    pace: Pace,
+  ) -> Space.get_or_enlist {
+    step(home)
+    Space.get_or_enlist(home, pattern, mode, pace)
+  }
+
+  fn enlist_wide(self, stripe: Int, pattern: Pattern, mode: Mode) -> (Ticket, Visit) {
+    step(stripe)
+    Space.enlist_wide(stripe, pattern, mode)
+  }
+
+  fn end_visits(self, stripe: Int, ticket: Ticket) -> Bool {
+    step(stripe)
+    Space.end_visits(stripe, ticket)
+  }
+
+  fn collect_if_served(self, stripe: Int, ticket: Ticket) -> Found? {
+    step(stripe)
+    Space.collect_if_served(stripe, ticket)
+  }
+
+  fn collect(self, stripe: Int, ticket: Ticket) -> Found? {
+    step(stripe)
+    Space.collect(stripe, ticket)
+  }
+
+  fn close(self, stripe: Int, ticket: Ticket) -> Bool {
+    step(stripe)
+    Space.close(stripe, ticket)
+  }
+
+  fn cancel(self, stripe: Int, ticket: Ticket) -> Space.cancel {
+    step(stripe)
+    Space.cancel(stripe, ticket)
+  }
+
+  fn put_back(self, home: Int, loan: Loan, row: Row) -> Space.put_back {
+    step(home)
+    Space.put_back(home, loan, row)
+  }
+
+  fn forget(self, home: Int, loan: Loan) {
+    step(home)
+    Space.forget(home, loan)
+  }
+
+  fn watch(self, home: Int, pattern: Pattern, visit: Visit) -> Space.watch {
+    step(home)
+    Space.watch(home, pattern, visit)
+  }
+
+  fn update_watchlist(self, home: Int, watchlist: Watchlist) {
+    step(home)
+    Space.update_watchlist(home, watchlist)
+  }
+}
+
+// Runs some work under `Stopping`, and returns whether it ended within this many steps.
+pub fn finishes(steps: Int, work: concurrent fn()) -> Bool {
+  sim.allow_panics(1)
+  tasks.isolated(limits: tasks.Limits { memory: memory_limit }, () => {
+    Fuse.light(steps)
+    work()
+    true
+  }) catch tasks.StopReport(_) {
+    false
+  }
+}
