@@ -3,16 +3,6 @@ type LineKey = u64 where it < 3
 
 fn key_for(line: LineKey) -> u64 { ~u64(0xffff) | (line << 2) }
 
-fn Index.line(self, key: u64) -> List<Size> {
-  var seen = List<Size>()
-  _ = @find(key, position => {
-    seen.push(position)
-    false
-  })
-
-  seen
-}
-
 type Step = add(LineKey) | remove(u8) | trim(LineKey)
 
 test "lines keep their order, and lose only what's gone from their fronts" (steps: List<Step>) {
@@ -25,13 +15,16 @@ test "lines keep their order, and lose only what's gone from their fronts" (step
       }
       :remove(n) => _ = gone.add(Int(n) % (position + 1))
       :trim(line) => {
-        index.trim(key_for(line), at => gone.has(at))
+        slot = index.slot_for(key_for(line))
+        while index.first(slot) is some(at) and gone.has(at) { index.drop_first(slot) }
         edit kept = model[Int(line)]
         kept.remove_range(0, kept.find_where(at => not gone.has(at)) else kept.size)
       }
     }
 
-    for line, positions in model { expect index.line(key_for(u64(line))) == positions }
+    for line, positions in model {
+      expect index.walk(index.slot_for(key_for(u64(line)))).list() == positions
+    }
   }
 }
 

@@ -57,13 +57,10 @@ internal fn Shelf.look(self, pattern: Pattern) -> Sighting {
   if @indexes.first_where(entry => entry.mask == pattern.mask) is some(entry)
       and entry.covered > @head {
     var passed = 0
-    found = entry.index.find(pattern.key(), at => {
+    for at in entry.index.walk(entry.index.slot_for(pattern.key())) {
+      if passed == max_passed { return :unsure }
+      if @has_match_at(at, pattern) { return :at(at) }
       passed += 1
-      passed > max_passed or @has_match_at(at, pattern)
-    })
-
-    if found is some(at) {
-      return if passed > max_passed { :unsure } else { :at(at) }
     }
 
     position = entry.covered
@@ -115,12 +112,16 @@ fn Shelf.find_by_index(edit self, pattern: Pattern) -> Size? {
 
   entry.covered = position
   @trim(pattern)
-  @indexes[at].index.find(pattern.key(), found => @has_match_at(found, pattern))
+  index = @indexes[at].index
+  index.walk(index.slot_for(pattern.key())).first_where(found => @has_match_at(found, pattern))
 }
 
 fn Shelf.trim(edit self, pattern: Pattern) {
   edit entry = @indexes.first_where(other => other.mask == pattern.mask) else return
-  entry.index.trim(pattern.key(), position => is_gone(@log, @head, position))
+  slot = entry.index.slot_for(pattern.key())
+  while entry.index.first(slot) is some(position) and is_gone(@log, @head, position) {
+    entry.index.drop_first(slot)
+  }
 }
 
 // Removes the oldest row that matches.

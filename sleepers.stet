@@ -147,9 +147,13 @@ fn Sleepers.first_indexed(
   edit patterns = try @patterns
   var best: Size? = none
   for mask in patterns.masks {
-    key = row.key(shape, mask)
-    patterns.index.trim(key, at => @queue.get(at - @front)?.state is not some(:waiting(_)))
-    found = patterns.index.find(key, at => {
+    slot = patterns.index.slot_for(row.key(shape, mask))
+    while patterns.index.first(slot) is some(at)
+        and @queue.get(at - @front)?.state is not some(:waiting(_)) {
+      patterns.index.drop_first(slot)
+    }
+
+    found = patterns.index.walk(slot).first_where(at => {
       @queue.get(at - @front)?.state is some(:waiting(pattern)) and matches(pattern)
     }) else continue
 
