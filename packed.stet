@@ -5,6 +5,8 @@
 // offset at which a field ends, and its kind. An entry is one byte in a *short* row, and eight in
 // a long one. Values that match have the same data, so fields are compared without decoding them.
 
+part layout
+
 import splitmix
 import xxh
 
@@ -39,21 +41,53 @@ internal inline fn Packed.is_long(self) -> Bool { (@bytes[0] & long_flag) != 0 }
 
 internal inline fn Packed.is_removed(self) -> Bool { (@bytes[0] & removed_flag) != 0 }
 
-internal fn mark_removed(edit bytes: [u8]) { bytes[0] |= removed_flag }
+internal spec fn is_marked(bytes: [u8]) -> Bool {
+  bytes.size > 0 and (bytes[0] & removed_flag) != 0
+}
+
+internal fn mark_removed(edit bytes: [u8]) {
+  proved require is_row(bytes)
+  claim is_same_row(old bytes, bytes) and is_marked(bytes)
+  claim every at in 1..bytes.size { bytes[at] == (old bytes)[at] }
+
+  spec before = bytes
+  bytes[0] |= removed_flag
+  proof loaded_word_has_bytes(before, 0)
+  proof loaded_word_has_bytes(bytes, 0)
+  prove bytes.load_le64(0) == before.load_le64(0) | u64(removed_flag) by {
+    same_bytes_are_same_word(bytes.load_le64(0), before.load_le64(0) | u64(removed_flag))
+  }
+
+  proof same_after_first_byte(before, bytes)
+}
 
 inline fn Packed.entry(self, at: Int) -> u64 {
+  claim result == entry_in(@bytes, width_in(@bytes), at)
+
   if @is_long() { @bytes.load_le64(8 * at) } else { u64(@bytes[at]) }
 }
 
-inline fn Packed.offset(self, at: Int) -> Size { Size((@entry(at) & ~wildcard_flag) >> 2) }
+inline fn Packed.offset(self, at: Int) -> Size {
+  claim result == offset_in(@bytes, at)
+
+  Size((@entry(at) & ~wildcard_flag) >> 2)
+}
 
 // The number of fields.
 internal inline fn Packed.size(self) -> Size {
+  claim result == size_in(@bytes)
+
   if @is_long() { @offset(0) / 8 - 1 } else { @offset(0) - 1 }
 }
 
 // The number of bytes.
-internal inline fn Packed.length(self) -> Size { @offset(@size()) }
+internal inline fn Packed.length(self) -> Size {
+  proved require is_row(@bytes)
+  claim result == length_in(@bytes)
+  claim never panics
+
+  @offset(@size())
+}
 
 internal inline fn Packed.is_negative_zero(self, at: Int) -> Bool {
   (@entry(at + 1) & 0b11) == negative_zero_kind
@@ -69,6 +103,9 @@ inline fn Packed.data_length(self, at: Int) -> Int { @offset(at + 1) - @offset(a
 
 // Returns the data of a field that has at most eight bytes.
 internal inline fn Packed.word(self, at: Int) -> u64 {
+  claim result == word_of(@bytes[offset_in(@bytes, at)..offset_in(@bytes, at + 1)])
+
+  proof masked_load(@bytes, @offset(at), @data_length(at))
   @bytes.load_le64(@offset(at)) & low_bytes[@data_length(at)]
 }
 
@@ -81,18 +118,38 @@ fn low_byte_masks() -> [u64; 9] {
 }
 
 internal inline fn shape_of(size: Size, kind_at: fn(Int) -> u64) -> Shape {
+  spec kinds = range_list(0, size).map(at => kind_at(at))
+  claim result == shape_for(kinds)
+
   var shape: Shape = 0
-  for at in 0..min(size, max_exact_size) { shape = (shape <<% 2) | kind_at(at) }
-  for at in max_exact_size..size { shape = (shape +% kind_at(at)) *% splitmix.increment }
+  for at in 0..min(size, max_exact_size) {
+    invariant shape == folded(kinds[..at])
+
+    shape = (shape <<% 2) | kind_at(at)
+  }
+
+  for at in max_exact_size..size {
+    invariant shape == folded(kinds[..min(at, size)])
+
+    shape = (shape +% kind_at(at)) *% splitmix.increment
+  }
+
   if size > max_exact_size { shape | (1 << 63) } else { shape }
 }
 
 // Hashes the shape and the fields in the mask. A row has the key of every pattern that it matches,
 // under that pattern's mask. Other rows may have it too, so a key never decides a match.
 internal inline fn Packed.key(self, shape: Shape, mask: Mask) -> u64 {
+  proved require is_row(@bytes)
+  claim result == key_for(cells_in(@bytes), shape, mask)
+  claim never panics
+
   var hash = (shape ^ mask.rotate_left(32)) *% splitmix.increment, rest = mask
   while rest != 0 and rest.trailing_zeros() < @size() {
+    invariant hashed_on(cells_in(@bytes), hash, rest) == key_for(cells_in(@bytes), shape, mask)
+
     at = rest.trailing_zeros()
+    proof cell_is_in(@bytes, at)
     word = if @data_length(at) <= 8 { @word(at) } else { xxh.xxh64(@data(at)) }
     hash = splitmix.mix(hash +% word)
     rest &= rest - 1
@@ -103,9 +160,31 @@ internal inline fn Packed.key(self, shape: Shape, mask: Mask) -> u64 {
 
 // Whether this pattern, whose mask is given, matches a row that has the same Shape.
 internal fn Packed.matches(self, mask: Mask, row: Packed) -> Bool {
+  spec wanted = cells_in(@bytes)
+  spec cells = cells_in(row.bytes)
+  proved require is_row(@bytes) and is_row(row.bytes) and fits_within(mask, wanted.size)
+  proved require shape_for(kinds_of(wanted)) == shape_for(kinds_of(cells))
+  claim result == is_match(wanted, mask, cells)
+  claim never panics
+
   if @size() > max_exact_size and not @matches_beyond_mask(row) { return false }
+  prove kinds_of(wanted) == kinds_of(cells) by {
+    if wanted.size <= max_exact_size { short_shape_is_exact(kinds_of(wanted), kinds_of(cells)) }
+  }
+
+  prove wanted.size == cells.size
+      and every at in 0..cells.size { wanted[at].kind() == cells[at].kind() } by {
+    prove every at in 0..cells.size { kinds_of(wanted)[at] == kinds_of(cells)[at] }
+  }
+
   var rest = mask
   while rest != 0 {
+    invariant every at in 0..64 { not has_bit(rest, at) or has_bit(mask, at) }
+    invariant every at in 0..cells.size {
+      not has_bit(mask, at) or has_bit(rest, at) or wanted[at].data == cells[at].data
+    }
+
+    proof lowest_bit(rest)
     if not @has_same_data(row, rest.trailing_zeros()) { return false }
     rest &= rest - 1
   }
@@ -115,8 +194,22 @@ internal fn Packed.matches(self, mask: Mask, row: Packed) -> Bool {
 
 // Tests what a hashed shape and a mask leave out.
 fn Packed.matches_beyond_mask(self, row: Packed) -> Bool {
+  spec wanted = cells_in(@bytes)
+  spec cells = cells_in(row.bytes)
+  proved require is_row(@bytes) and is_row(row.bytes)
+  claim result == is_match(wanted, 0, cells)
+  claim never panics
+
+  proof zero_has_no_bits()
   if row.size() != @size() { return false }
   for at in 0..@size() {
+    invariant every done in 0..at {
+      wanted[done].kind() == cells[done].kind()
+        and (not has_value(wanted, 0, done) or wanted[done].data == cells[done].data)
+    }
+
+    proof cell_is_in(@bytes, at)
+    proof cell_is_in(row.bytes, at)
     if row.kind(at) != @kind(at) { return false }
     if at >= 64 and (@entry(at + 1) & wildcard_flag) == 0 and not @has_same_data(row, at) {
       return false
@@ -127,6 +220,15 @@ fn Packed.matches_beyond_mask(self, row: Packed) -> Bool {
 }
 
 inline fn Packed.has_same_data(self, other: Packed, at: Int) -> Bool {
+  proved require is_row(@bytes)
+    and is_row(other.bytes)
+    and 0 <= at < min(size_in(@bytes), size_in(other.bytes))
+  claim result == (cells_in(@bytes)[at].data == cells_in(other.bytes)[at].data)
+  claim never panics
+
+  proof cell_is_in(@bytes, at)
+  proof cell_is_in(other.bytes, at)
+  proof same_word_is_same_data(cells_in(@bytes)[at].data, cells_in(other.bytes)[at].data)
   if @data_length(at) != other.data_length(at) { return false }
   if @data_length(at) <= 8 { @word(at) == other.word(at) } else { @data(at) == other.data(at) }
 }
