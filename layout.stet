@@ -325,3 +325,66 @@ proof fn masked_load(bytes: [u8], at: Int, length: Int) {
     same_bytes_are_same_word(word & low_bytes[length], word_of(bytes[at..at + length]))
   }
 }
+
+// Whether one buffer is another with an entry written into it.
+internal spec fn has_new_entry(
+  before: [u8],
+  after: [u8],
+  width: Int,
+  at: Int,
+  offset: Int,
+  low: u64,
+) -> Bool {
+  entry = entry_in(after, width, at)
+  (start, end) = if width == 8 { (8 * at, 8 * at + 8) } else { (at, at + 1) }
+  before.size == after.size
+    and 0 <= start
+    and end <= after.size
+    and offset_part(entry) == offset
+    and low_part(entry) == low
+    and not has_wildcard_flag(entry)
+    and every other in 0..after.size { start <= other < end or after[other] == before[other] }
+}
+
+proof fn first_entry_has_flags(bytes: [u8], width: Int) {
+  require (width == 1 or width == 8) and width <= bytes.size
+  claim u64(bytes[0] & 0b11) == low_part(entry_in(bytes, width, 0))
+
+  if width == 8 { loaded_word_has_bytes(bytes, 0) }
+}
+
+proof fn flag_changes_one_cell(before: [u8], after: [u8], at: Int) {
+  spec cells = cells_in(before)
+
+  require is_row(before) and 64 <= at < size_in(before) and before.size == after.size
+  require entry_in(after, 8, at + 1) == entry_in(before, 8, at + 1) | wildcard_flag
+  require every other in 0..after.size {
+    8 * (at + 1) <= other < 8 * (at + 2) or after[other] == before[other]
+  }
+
+  claim is_row(after)
+    and cells_in(after) == cells.with_item_at(at, Cell { ..cells[at], is_wildcard: true })
+
+  prove width_in(before) == 8 and width_in(after) == 8
+  (was, now) = (entry_in(before, 8, at + 1), entry_in(after, 8, at + 1))
+  prove offset_part(now) == offset_part(was)
+    and low_part(now) == low_part(was)
+    and has_wildcard_flag(now)
+  prove every other in 0..=size_in(before) {
+    other == at + 1 or entry_in(after, 8, other) == entry_in(before, 8, other)
+  } by {
+    loads_same(after, 8 * other, before, 8 * other)
+  }
+
+  prove every other in 0..=size_in(before) { offset_in(after, other) == offset_in(before, other) }
+  prove is_row(after)
+  prove every other in 0..size_in(before) {
+    cells_in(after)[other]
+      == Cell { ..cells[other], is_wildcard: other == at or cells[other].is_wildcard }
+  } by {
+    cell_is_in(before, other)
+    cell_is_in(after, other)
+    (start, end) = (offset_in(before, other), offset_in(before, other + 1))
+    prove after[start..end] == before[start..end]
+  }
+}

@@ -235,18 +235,34 @@ inline fn Packed.has_same_data(self, other: Packed, at: Int) -> Bool {
 
 // Writes the first entry, into zeros, and returns where the data begins. The width is an entry's.
 internal inline fn begin(edit bytes: [u8], width: Int, size: Size) -> Size {
+  proved require width == 1 or width == 8
+  claim result == if width == 8 { 8 * (size + 1) } else { size + 1 }
+  claim width_in(bytes) == width and not is_marked(bytes) and offset_in(bytes, 0) == result
+  claim every at in width..bytes.size { bytes[at] == (old bytes)[at] }
+
   start = (size + 1) * width
   write_entry(edit bytes, width, 0, start, if width == 1 { 0 } else { long_flag })
+  proof first_entry_has_flags(bytes, width)
   start
 }
 
 internal inline fn write_entry(edit bytes: [u8], width: Int, at: Int, offset: Size, low: u64) {
+  proved require (width == 1 or width == 8) and low <= 3
+  claim has_new_entry(old bytes, bytes, width, at, offset, low)
+
   entry = (u64(offset) << 2) | low
+  prove offset_part(entry) == offset and low_part(entry) == low and not has_wildcard_flag(entry)
   if width == 1 { bytes[at] = u8(entry) } else { bytes.store_le64(8 * at, entry) }
 }
 
 internal fn mark_wildcard(edit bytes: [u8], at: Int) {
+  spec cells = cells_in(old bytes)
   require at >= 64
+  proved require is_row(bytes) and at < size_in(bytes)
+  claim is_row(bytes)
+    and cells_in(bytes) == cells.with_item_at(at, Cell { ..cells[at], is_wildcard: true })
 
+  spec before = bytes
   bytes.store_le64(8 * (at + 1), bytes.load_le64(8 * (at + 1)) | wildcard_flag)
+  proof flag_changes_one_cell(before, bytes, at)
 }

@@ -1,8 +1,12 @@
 // Rows and patterns as values. A short one needs no allocation.
 
+part encoding
+
 import splitmix
 import xxh
-import ./packed { Mask, Packed, Shape, float_kind, int_kind, max_short_length, slack, text_kind }
+import ./packed {
+  Cell, Mask, Packed, Shape, float_kind, int_kind, max_short_length, slack, text_kind,
+}
 
 pub type Field = int(Int) | float(F64) | text(Str)
 
@@ -13,6 +17,20 @@ pub type Part = int(Int) | float(F64) | text(Str) | any_int | any_float | any_te
 type Storage = short([u8; max_short_length + slack]) | long(List<u8>)
 
 pub type Row { pub readonly size: Size, storage: Storage }
+
+// A cleanup can't hold a value whose type has a claim, so functions ask for this instead.
+internal spec fn Row.is_valid(self) -> Bool {
+  packed.is_row(@packed().bytes)
+    and not packed.is_marked(@packed().bytes)
+    and @size == packed.size_in(@packed().bytes)
+}
+
+// What the row holds. Two rows with the same cells are the same row.
+internal spec fn Row.cells(self) -> [Cell] { packed.cells_in(@packed().bytes) }
+
+spec fn Row.has_field(self, at: Int, field: Field) -> Bool {
+  @is_valid() and 0 <= at < @size and @cells()[at] == cell_of(field)
+}
 
 Row is Equal
 
@@ -29,27 +47,39 @@ fn describe(field: Field) -> Text {
 }
 
 internal fn Row.new(fields: [Field]) -> Row {
-  tested claim identical(result.fields(), copy fields)
+  claim result.is_valid() and result.cells() == fields.map(field => cell_of(field))
 
   pack(fields.size, at => fields[at])
 }
 
 internal fn Row.unpack(row: Packed) -> Row {
+  proved require packed.is_row(row.bytes) and not packed.is_marked(row.bytes)
+  claim result.is_valid() and result.cells() == packed.cells_in(row.bytes)
+  claim never panics
+
   length = row.length()
   if row.is_long() {
     var bytes = List.filled(length + slack, u8(0))
     bytes[..length].copy_from(row.bytes[..length])
+    proof packed.copy_is_same_row(row.bytes, bytes)
     return Row { size: row.size(), storage: :long(bytes) }
   }
 
   var bytes = [u8(0); max_short_length + slack]
   bytes[..length].copy_from(row.bytes[..length])
+  proof packed.copy_is_same_row(row.bytes, bytes)
   Row { size: row.size(), storage: :short(bytes) }
 }
 
 inline fn pack(size: Size, field_at: fn(Int) -> Field) -> Row {
+  spec cells = range_list(0, size).map(at => cell_of(field_at(at)))
+  claim result.is_valid() and result.cells() == cells
+  claim size <= max_short_length or result.storage is :long(_)
+
   var data_length = 0
   for at in 0..size {
+    invariant data_length == cells[..at].sum(cell => cell.data.size)
+
     data_length += match field_at(at) {
       :int(n) => length_of(zigzag(n))
       :float(_) => 8
@@ -60,41 +90,59 @@ inline fn pack(size: Size, field_at: fn(Int) -> Field) -> Row {
   if size + 1 + data_length <= max_short_length {
     var bytes = [u8(0); max_short_length + slack]
     write(edit bytes, 1, size, field_at)
+    proof all_are_written(bytes, 1, cells)
     return Row { size, storage: :short(bytes) }
   }
 
   var bytes = List.filled(8 * (size + 1) + data_length + slack, u8(0))
   write(edit bytes, 8, size, field_at)
+  proof all_are_written(bytes, 8, cells)
   Row { size, storage: :long(bytes) }
 }
 
 inline fn write(edit bytes: [u8], width: Int, size: Size, field_at: fn(Int) -> Field) {
+  spec cells = range_list(0, size).map(at => cell_of(field_at(at)))
+  proved require (width == 1 or width == 8) and every byte in bytes { byte == 0 }
+  proved require end_of(cells, width, size) <= bytes.size
+  claim has_written(bytes, width, cells, size)
+
   var end = packed.begin(edit bytes, width, size)
   for at in 0..size {
-    var kind = float_kind
-    match field_at(at) {
-      :int(n) => {
-        kind = int_kind
-        bytes.store_le64(end, zigzag(n))
-        end += length_of(zigzag(n))
-      }
-      :float(x) => {
-        if x.bits() == 1 << 63 {
-          kind = packed.negative_zero_kind
-        } else {
-          bytes.store_le64(end, x.bits())
-        }
+    invariant has_written(bytes, width, cells, at) and end == end_of(cells, width, at)
 
-        end += 8
-      }
-      :text(text) => {
-        kind = text_kind
-        bytes[end..end + text.size].copy_from(text.bytes)
-        end += text.size
-      }
+    spec before = bytes
+    (length, low) = write_data(edit bytes, end, field_at(at))
+    spec middle = bytes
+    end += length
+    packed.write_entry(edit bytes, width, at + 1, end, low)
+    proof one_more_is_written(before, middle, bytes, width, cells, at)
+  }
+}
+
+// Writes a field's data over zeros, and returns its length and the low bits of its entry.
+inline fn write_data(edit bytes: [u8], start: Size, field: Field) -> (Size, u64) {
+  proved require start + cell_of(field).data.size <= bytes.size
+  proved require every at in start..bytes.size { bytes[at] == 0 }
+  claim result.0 == cell_of(field).data.size and result.1 == cell_of(field).low
+  claim has_gained(old bytes, bytes, start, cell_of(field).data)
+
+  match field {
+    :int(n) => {
+      bytes.store_le64(start, zigzag(n))
+      proof loaded_word_has_bytes(bytes, start)
+      proof high_bytes_are_zero(zigzag(n))
+      (length_of(zigzag(n)), int_kind)
     }
-
-    packed.write_entry(edit bytes, width, at + 1, end, kind)
+    :float(x) => {
+      if x.bits() == 1 << 63 { return (8, packed.negative_zero_kind) }
+      bytes.store_le64(start, x.bits())
+      proof loaded_word_has_bytes(bytes, start)
+      (8, float_kind)
+    }
+    :text(text) => {
+      bytes[start..start + text.size].copy_from(text.bytes)
+      (text.size, text_kind)
+    }
   }
 }
 
@@ -115,6 +163,16 @@ internal inline fn Row.packed(self) -> Packed {
 // Returns the field at a position, counting from 0.
 pub fn Row.field(self, at: Int) -> Field {
   require 0 <= at < @size
+  claim every field: Field {
+    if @has_field(at, field) { identical(result, field) }
+  }
+
+  prove every field: Field {
+    if @has_field(at, field) { decodes_to(packed.cell_in(@packed().bytes, at), field) }
+  } by {
+    cell_decodes(field)
+    packed.cell_is_in(@packed().bytes, at)
+  }
 
   match @packed().kind(at) {
     packed.int_kind => :int(@int(at))
@@ -145,9 +203,23 @@ pub fn Row.text(self, at: Int) -> Str {
   @packed().data(at).utf8() else panic("a text field is written from a Str")
 }
 
-internal fn Row.shape(self) -> Shape { packed.shape_of(@size, at => @packed().kind(at)) }
+internal spec fn Row.has_shape(self, shape: Shape) -> Bool {
+  @is_valid() and shape == packed.shape_for(packed.kinds_of(@cells()))
+}
 
-internal fn Row.key(self, shape: Shape, mask: Mask) -> u64 { @packed().key(shape, mask) }
+internal fn Row.shape(self) -> Shape {
+  claim if @is_valid() { @has_shape(result) }
+
+  prove if @is_valid() {
+    range_list(0, @size).map(at => @packed().kind(at)) == packed.kinds_of(@cells())
+  } by {
+    prove every at in 0..@size { @packed().kind(at) == @cells()[at].kind() } by {
+      packed.cell_is_in(@packed().bytes, at)
+    }
+  }
+
+  packed.shape_of(@size, at => @packed().kind(at))
+}
 
 internal fn Row.lead(self) -> u64 {
   lead_of(@shape(), if @size == 0 { :int(0) } else { @field(0) })
@@ -156,6 +228,10 @@ internal fn Row.lead(self) -> u64 {
 // Returns a row's `shape` and `lead` from its fields. Reading them from bytes that have only just
 // been written would stall the processor.
 internal inline fn shape_and_lead(fields: [Field]) -> (Shape, u64) {
+  claim result.0 == packed.shape_for(packed.kinds_of(fields.map(field => cell_of(field))))
+
+  prove packed.kinds_of(fields.map(field => cell_of(field)))
+    == range_list(0, fields.size).map(at => kind_of(fields[at]))
   shape = packed.shape_of(fields.size, at => kind_of(fields[at]))
   (shape, lead_of(shape, if fields.is_empty() { :int(0) } else { fields[0] }))
 }
@@ -187,10 +263,34 @@ inline fn hash_text(bytes: [u8]) -> u64 {
 
 // In the cells, a wildcard is a blank value of its kind.
 internal type Pattern { cells: Row, internal readonly shape: Shape, internal readonly mask: Mask }
+  claim packed.is_row(@cells.packed().bytes) and packed.fits_within(@mask, @cells.cells().size)
+  claim @shape == packed.shape_for(packed.kinds_of(@cells.cells()))
+
+// Whether a row with these cells matches.
+internal spec fn Pattern.accepts(self, row: [Cell]) -> Bool {
+  opaque
+
+  packed.is_match(@cells.cells(), @mask, row)
+}
+
+internal spec fn Pattern.key_value(self) -> u64 {
+  opaque
+
+  packed.key_for(@cells.cells(), @shape, @mask)
+}
 
 internal fn Pattern.new(parts: [Part]) -> Pattern {
+  claim stands_for(result.cells.cells(), result.mask, parts, parts.size)
+
   var cells = pack(parts.size, at => cell_for(parts[at])), mask: Mask = 0
+  proof zero_has_no_bits()
   for at, part in parts {
+    invariant packed.is_row(cells.packed().bytes)
+      and (parts.size <= max_short_length or cells.storage is :long(_))
+    invariant stands_for(cells.cells(), mask, parts, at) and packed.fits_within(mask, at)
+    invariant every later in at..parts.size { not cells.cells()[later].is_wildcard }
+
+    proof if at < 64 { set_bit_if(mask, at, true) }
     if not is_wildcard(part) {
       if at < 64 { mask |= u64(1) << at }
     } else if at >= 64 and edit cells.storage is :long(bytes) {
@@ -198,6 +298,8 @@ internal fn Pattern.new(parts: [Part]) -> Pattern {
     }
   }
 
+  prove packed.kinds_of(cells.cells())
+    == range_list(0, parts.size).map(at => kind_of(cell_for(parts[at])))
   Pattern { shape: packed.shape_of(parts.size, at => kind_of(cell_for(parts[at]))), cells, mask }
 }
 
@@ -210,7 +312,12 @@ inline table cell_for(part: Part) -> Field {
   :any_text   => :text("")
 }
 
-internal fn Pattern.key(self) -> u64 { @cells.key(@shape, @mask) }
+internal fn Pattern.key(self) -> u64 {
+  claim result == @key_value()
+  claim never panics
+
+  @cells.packed().key(@shape, @mask)
+}
 
 // Returns the `lead` of the rows that match some parts, or none if they begin with a wildcard.
 internal inline fn lead_for(shape: Shape, parts: [Part]) -> u64? {
@@ -220,5 +327,23 @@ internal inline fn lead_for(shape: Shape, parts: [Part]) -> u64? {
 
 inline fn is_wildcard(part: Part) -> Bool { part is :any_int | :any_float | :any_text }
 
-// The row has to have the pattern's Shape.
-internal fn Pattern.matches(self, row: Packed) -> Bool { @cells.packed().matches(@mask, row) }
+internal fn Pattern.matches(self, row: Packed) -> Bool {
+  proved require packed.is_row(row.bytes)
+    and @shape == packed.shape_for(packed.kinds_of(packed.cells_in(row.bytes)))
+  claim result == @accepts(packed.cells_in(row.bytes))
+  claim never panics
+
+  @cells.packed().matches(@mask, row)
+}
+
+// So an index or a list of watchers that goes by keys misses no match.
+internal proof fn match_has_key(pattern: Pattern, row: [Cell]) {
+  claim if pattern.accepts(row) {
+    pattern.shape == packed.shape_for(packed.kinds_of(row))
+      and pattern.key_value() == packed.key_for(row, pattern.shape, pattern.mask)
+  }
+
+  if pattern.accepts(row) {
+    packed.match_has_same_shape_and_key(pattern.cells.cells(), pattern.mask, row)
+  }
+}

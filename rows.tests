@@ -19,7 +19,7 @@ fn check_match(parts: [Part], fields: [Field]) {
   expect shape_and_lead(fields) == (row.shape(), row.lead())
   expect pattern.fits(row) == plain.matches(parts, fields)
   if pattern.fits(row) {
-    expect pattern.key() == row.key(row.shape(), pattern.mask)
+    expect pattern.key() == row.packed().key(row.shape(), pattern.mask)
     lead = lead_for(pattern.shape, parts)
     expect lead is none or lead == row.lead()
   }
@@ -64,7 +64,7 @@ test "values that look alike match only if they're equal and of one kind" {
 
 test "texts with the same hash don't match" {
   (pattern, row) = (Pattern([:text("abc")]), Row([:text("abc\u{0}")]))
-  expect pattern.key() == row.key(row.shape(), pattern.mask) and not pattern.fits(row)
+  expect pattern.key() == row.packed().key(row.shape(), pattern.mask) and not pattern.fits(row)
 }
 
 test "integers of every length come back whole, and match only themselves" {
