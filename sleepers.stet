@@ -16,6 +16,9 @@ const max_passed = 8
 // This many places may be wasted on top of those in use, so that a short line is seldom tidied.
 const grace = 32
 
+// Positions start again from 0 once this many have left, since an index has only 48 bits for them.
+const max_front = 1 << 40
+
 // A sleeper keeps its place until it has woken and left, so its row waits there for it.
 internal type State = waiting(Pattern) | served(Row) | gone
 
@@ -97,7 +100,7 @@ internal fn Sleepers.remove(edit self, position: Size) -> Row? {
   }
 
   @first_waiting = max(@first_waiting, @front)
-  if 2 * @gone_count > @queue.size + grace { @compact() }
+  if 2 * @gone_count > @queue.size + grace or @front > max_front { @compact() }
   if take state is :served(row) { row } else { none }
 }
 
@@ -105,8 +108,9 @@ internal fn Sleepers.remove(edit self, position: Size) -> Row? {
 fn Sleepers.compact(edit self) {
   @queue.retain(sleeper => sleeper.state is not :gone)
   @gone_count = 0
-  @first_waiting = @front
-  @covered = @front
+  @front = 0
+  @first_waiting = 0
+  @covered = 0
   @patterns = none
 }
 

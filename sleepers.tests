@@ -104,3 +104,14 @@ test "those who leave don't pile up behind one who stays" {
 
   expect sleepers.leave(stays) is none
 }
+
+test "a line that has had more sleepers than an index can number still works" {
+  start = index.position_limit - 4 * max_passed
+  var sleepers = Sleepers { front: start, first_waiting: start }
+  var waiting = List.filled_by(2 * max_passed, turn => sleepers.enlist([:int(turn)], turn))
+  for turn in 2 * max_passed..8 * max_passed {
+    waiting.push(sleepers.enlist([:int(turn)], turn))
+    expect sleepers.first_turn_for([:int(turn)]) == turn
+    expect sleepers.leave(waiting.remove(0)) is none
+  }
+}
