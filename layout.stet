@@ -179,6 +179,14 @@ internal spec fn shape_for(kinds: [u64]) -> Shape {
   if kinds.size > max_exact_size { folded(kinds) | (1 << 63) } else { folded(kinds) }
 }
 
+internal spec fn Packed.cells(self) -> [Cell] { cells_in(@bytes) }
+
+internal spec fn Packed.shape_value(self) -> Shape { shape_for(kinds_of(@cells())) }
+
+internal spec fn Packed.has_shape(self, shape: Shape) -> Bool {
+  is_row(@bytes) and @shape_value() == shape
+}
+
 spec fn are_kinds(kinds: [u64]) -> Bool {
   every kind in kinds { 1 <= kind <= 3 }
 }

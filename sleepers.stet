@@ -5,9 +5,11 @@
 // pattern stand in one line. So a row is looked up once for each mask that they use, and is
 // compared only with the front of each line that it finds, however many are asleep.
 
+part lines
+
 import tasks
-import ./index { Index }
-import ./packed { Mask, Packed, Shape }
+import ./index { Index, is_rising, position_limit }
+import ./packed { Cell, Mask, Packed, Shape }
 import ./rows { Pattern, Row }
 
 // A row passes over this many sleepers before it turns to the index.
@@ -40,21 +42,50 @@ internal type Sleepers {
   covered: Size = 0,
   patterns: Box<PatternIndex>? = none,
 }
+  claim are_in_turn(@all())
+  claim @waiting_count == @all().count(sleeper => sleeper.state is :waiting(_))
+  claim @gone_count == @all().count(sleeper => sleeper.state is :gone)
+  claim @front <= @first_waiting <= @front + @queue.size and @covered <= @front + @queue.size
+  claim every at in 0..@first_waiting - @front { @all()[at].state is not :waiting(_) }
+  claim @front + @queue.size <= position_limit
+  claim if @patterns is some(patterns) {
+    patterns.covers(@all(), @front, @covered) and patterns.added <= @covered
+  } else {
+    @covered <= @front
+  }
 
 // It has the waiting sleepers before `covered`, by their patterns' keys.
 type PatternIndex { index: Index, masks: Set<Mask> = Set(), added: Size = 0 }
 
-internal fn Sleepers.new() -> Sleepers { Sleepers {} }
+internal fn Sleepers.new() -> Sleepers {
+  claim result.all().size == 0
 
-internal fn Sleepers.is_empty(self) -> Bool { @queue.is_empty() }
+  Sleepers {}
+}
 
-internal fn Sleepers.at(self, position: Size) -> read Sleeper { @queue[position - @front] }
+internal fn Sleepers.is_empty(self) -> Bool {
+  claim result == (@all().size == 0)
+
+  @queue.is_empty()
+}
+
+internal fn Sleepers.at(self, position: Size) -> read Sleeper {
+  proved require @has_position(position)
+
+  @queue[position - @front]
+}
 
 fn Sleepers.end(self) -> Size { @front + @queue.size }
 
-// Adds a waiting sleeper, whose turn has to be later than all the others'.
+// Puts a sleeper at the back.
 internal fn Sleepers.add(edit self, take sleeper: Sleeper) -> Place {
+  proved require sleeper.state is :waiting(_)
+    and every other in @all() { other.turn < sleeper.turn }
+  claim identical(@all(), (old self).all() + [sleeper]) and result.turn == sleeper.turn
+  claim never panics
+
   place = Place { position: @end(), turn: sleeper.turn }
+  if place.position == position_limit { out_of_memory() }
   if @waiting_count == 0 { @first_waiting = place.position }
   @waiting_count += 1
   @queue.push_back(sleeper)
@@ -63,6 +94,22 @@ internal fn Sleepers.add(edit self, take sleeper: Sleeper) -> Place {
 
 // Returns the position of the sleeper who has this key, unless it has left.
 internal fn Sleepers.locate(self, place: Place, key: tasks.Notify) -> Size? {
+  claim if result is some(position) {
+    @has_position(position)
+      and @sleeper(position).key == key
+      and @sleeper(position).state is not :gone
+  }
+
+  // It's found wherever it has moved to, as long as no other has its key.
+  claim every at, sleeper in @all() {
+    if sleeper.key == key and sleeper.turn == place.turn and sleeper.state is not :gone {
+      result == @front + at
+        or any other in 0..@all().size { other != at and @all()[other].key == key }
+    }
+  }
+
+  claim never panics
+
   var at = place.position - @front
   if @queue.get(at)?.key != key { at = @count_before(place.turn) }
   sleeper = try @queue.get(at)
@@ -70,8 +117,16 @@ internal fn Sleepers.locate(self, place: Place, key: tasks.Notify) -> Size? {
 }
 
 fn Sleepers.count_before(self, turn: Int) -> Size {
+  claim result <= @queue.size
+    and every at, sleeper in @all() { (sleeper.turn < turn) == (at < result) }
+  claim never panics
+
   var low = 0, high = @queue.size
   while low < high {
+    invariant 0 <= low <= high <= @queue.size
+    invariant every at in 0..low { @all()[at].turn < turn }
+    invariant every at in high..@queue.size { @all()[at].turn >= turn }
+
     middle = low + (high - low) / 2
     if @queue[middle].turn < turn { low = middle + 1 } else { high = middle }
   }
@@ -81,6 +136,15 @@ fn Sleepers.count_before(self, turn: Int) -> Size {
 
 // Gives a row to a waiting sleeper, and returns the key that wakes it.
 internal fn Sleepers.serve(edit self, position: Size, take row: Row) -> tasks.Notify {
+  spec was = (old self).sleeper(position)
+  proved require @has_position(position) and @sleeper(position).state is :waiting(_)
+  claim identical(
+    @all(),
+    (old self).all().with_item_at(position - @front, Sleeper { ..was, state: :served(row) }),
+  )
+  claim @front == old @front and result == was.key
+  claim never panics
+
   @waiting_count -= 1
   if position == @first_waiting { @first_waiting += 1 }
   edit sleeper = @queue[position - @front]
@@ -90,10 +154,26 @@ internal fn Sleepers.serve(edit self, position: Size, take row: Row) -> tasks.No
 
 // Removes a sleeper, and returns its row if it has been served. The others' positions may change.
 internal fn Sleepers.remove(edit self, position: Size) -> Row? {
+  spec was = (old self).sleeper(position)
+  spec marked =
+    (old self).all().with_item_at(position - old @front, Sleeper { ..was, state: :gone })
+  proved require @has_position(position) and @sleeper(position).state is not :gone
+  claim identical(without_gaps(@all()), without_gaps(marked))
+  claim if was.state is :served(row) { identical(result, some(row)) } else { result is none }
+  claim never panics
+
   state = replace(edit @queue[position - @front].state, :gone)
   if state is :waiting(_) { @waiting_count -= 1 }
   @gone_count += 1
+  spec start = @front
+  prove identical(@all(), marked)
   while @gone_count > 0 and @queue[0].state is :gone {
+    invariant start <= @front <= start + marked.size and identical(@all(), marked[@front - start..])
+    invariant every at in 0..@front - start { marked[at].state is :gone }
+    invariant @waiting_count == @all().count(sleeper => sleeper.state is :waiting(_))
+    invariant @gone_count == @all().count(sleeper => sleeper.state is :gone)
+    invariant identical(without_gaps(@all()), without_gaps(marked))
+
     @queue.pop_front()
     @front += 1
     @gone_count -= 1
@@ -106,6 +186,9 @@ internal fn Sleepers.remove(edit self, position: Size) -> Row? {
 
 // Closes the gaps behind a sleeper who has stayed for long.
 fn Sleepers.compact(edit self) {
+  claim identical(without_gaps(@all()), without_gaps((old self).all()))
+  claim never panics
+
   @queue.retain(sleeper => sleeper.state is not :gone)
   @gone_count = 0
   @front = 0
@@ -116,60 +199,161 @@ fn Sleepers.compact(edit self) {
 
 // Returns the position of the longest-waiting sleeper whose pattern matches a row of their shape.
 internal inline fn Sleepers.first_for(edit self, shape: Shape, row: Packed) -> Size? {
+  proved require @is_for(shape) and row.has_shape(shape)
+  claim @has_same_sleepers(old self) and @is_first_for(row.cells(), result)
+  claim never panics
+
   if @waiting_count == 0 { return none }
-  @first_where(shape, row, pattern => pattern.matches(row))
+  @first_of_some(shape, row, () => {})
 }
 
-// The test is a parameter so that the package's tests can count the sleepers that are examined.
-fn Sleepers.first_where(
-  edit self,
-  shape: Shape,
-  row: Packed,
-  matches: fn(Pattern) -> Bool,
-) -> Size? {
-  while @at(@first_waiting).state is not :waiting(_) { @first_waiting += 1 }
-  if @covered > @first_waiting and @first_indexed(shape, row, matches) is some(found) {
+// It calls `examines` for each pattern that it tries, so that the package's tests can count them.
+fn Sleepers.first_of_some(edit self, shape: Shape, row: Packed, examines: fn()) -> Size? {
+  proved require @is_for(shape) and row.has_shape(shape) and @waiting_count > 0
+  claim @has_same_sleepers(old self) and @is_first_for(row.cells(), result)
+  claim never panics
+
+  while @at(@first_waiting).state is not :waiting(_) {
+    invariant identical(self, Sleepers { ..old self, first_waiting: @first_waiting })
+    invariant @has_position(@first_waiting)
+
+    @first_waiting += 1
+  }
+
+  if @covered > @first_waiting and @first_indexed(shape, row, examines) is some(found) {
     return found
   }
 
   start = max(@covered, @first_waiting)
   for position in start..start + max_passed {
+    invariant position <= @end()
+      and every at in 0..position - @front { not @all()[at].wants(row.cells()) }
+
     if position == @end() { return none }
-    if @at(position).state is :waiting(pattern) and matches(pattern) { return position }
+    if @at(position).is_match(row, examines) { return position }
   }
 
   @update_index()
-  @first_indexed(shape, row, matches)
+  @first_indexed(shape, row, examines)
 }
 
-fn Sleepers.first_indexed(
-  edit self,
-  shape: Shape,
-  row: Packed,
-  matches: fn(Pattern) -> Bool,
-) -> Size? {
+inline fn Sleeper.is_match(self, row: Packed, examines: fn()) -> Bool {
+  :waiting(pattern) = @state else return false
+  examines()
+  pattern.matches(row)
+}
+
+// Looks only among those who are `covered`.
+fn Sleepers.first_indexed(edit self, shape: Shape, row: Packed, examines: fn()) -> Size? {
+  proved require @is_for(shape) and row.has_shape(shape)
+  claim @has_same_sleepers(old self)
+    and @covered == old @covered
+    and @first_waiting == old @first_waiting
+  claim result is none or @is_first_for(row.cells(), result)
+  claim result is not none
+    or every at, sleeper in @all() { @front + at >= @covered or not sleeper.wants(row.cells()) }
+  claim never panics
+
   edit patterns = try @patterns
   var best: Size? = none
+  spec masks = patterns.masks
   for mask in patterns.masks {
-    slot = patterns.index.slot_for(row.key(shape, mask))
-    while patterns.index.first(slot) is some(at)
-        and @queue.get(at - @front)?.state is not some(:waiting(_)) {
-      patterns.index.drop_first(slot)
+    invariant identical(patterns.masks, masks)
+    invariant patterns.covers(@queue.items(), @front, @covered)
+    invariant if best is some(position) {
+      @front <= position < @covered and @queue.items()[position - @front].wants(row.cells())
     }
 
-    found = patterns.index.walk(slot).first_where(at => {
-      @queue.get(at - @front)?.state is some(:waiting(pattern)) and matches(pattern)
-    }) else continue
+    invariant every at, sleeper in @queue.items() {
+      if @front + at < @covered
+          and sleeper.state is :waiting(pattern)
+          and pattern.accepts(row.cells())
+          and not _rest.has(pattern.mask) {
+        best is some(position) and position <= @front + at
+      }
+    }
 
+    prove every sleeper in @queue.items() {
+      if sleeper.state is :waiting(pattern)
+          and pattern.accepts(row.cells())
+          and pattern.mask == mask {
+        pattern.key_value() == packed.key_for(row.cells(), shape, mask)
+      }
+    } by {
+      if sleeper.state is :waiting(pattern) { rows.match_has_key(pattern, row.cells()) }
+    }
+
+    found = first_with_key(edit patterns.index, @queue, @front, row.key(shape, mask), row, examines)
+      else continue
     best = min(best else found, found)
   }
 
   best
 }
 
+// Drops those who have left from the front of a key's line, and looks for a match in the rest.
+inline fn first_with_key(
+  edit index: Index,
+  queue: Deque<Sleeper>,
+  front: Size,
+  key: u64,
+  row: Packed,
+  examines: fn(),
+) -> Size? {
+  spec line = queue.items()
+  proved require packed.is_row(row.bytes)
+    and every sleeper in line { sleeper.is_for(row.shape_value()) }
+  claim keeps_the_waiting(old index, index, line, front)
+  claim if result is some(position) {
+    index.was_given(position)
+      and 0 <= position - front < line.size
+      and line[position - front].wants(row.cells())
+  }
+
+  claim every at, sleeper in line {
+    if sleeper.wants(row.cells()) and (old index).has(key, front + at) {
+      result is some(position) and position <= front + at
+    }
+  }
+
+  claim never panics
+
+  slot = index.slot_for(key)
+  while index.first(slot) is some(position)
+      and queue.get(position - front)?.state is not some(:waiting(_)) {
+    invariant slot < index.slot_count() and keeps_the_waiting(old index, index, line, front)
+    invariant every at, sleeper in line {
+      if sleeper.wants(row.cells()) and (old index).has(key, front + at) {
+        any member in index.line(slot) { member == front + at }
+      }
+    }
+
+    index.drop_first(slot)
+  }
+
+  for position in index.walk(slot) {
+    invariant is_rising(_rest.remaining())
+      and every member in _rest.remaining() { index.was_given(member) }
+    invariant every at, sleeper in line {
+      if sleeper.wants(row.cells()) and (old index).has(key, front + at) {
+        any member in _rest.remaining() { member == front + at }
+      }
+    }
+
+    if queue.get(position - front) is some(sleeper) and sleeper.is_match(row, examines) {
+      return position
+    }
+  }
+
+  none
+}
+
 // An index is built again once most of what it has been given has left, which also drops the masks
 // that nobody uses any longer.
 fn Sleepers.update_index(edit self) {
+  claim @has_same_sleepers(old self) and @covered == @front + @queue.size
+  claim never panics
+
   span = @end() - @first_waiting
   var start = max(@covered, @first_waiting)
   is_reusable = @patterns is some(existing)
@@ -181,13 +365,17 @@ fn Sleepers.update_index(edit self) {
     start = @first_waiting
   }
 
+  end = @front + @queue.size
   edit patterns = @patterns else panic("an index was just made")
-  for position in start..@front + @queue.size {
+  for position in start..end {
+    invariant patterns.covers(@queue.items(), @front, position) and patterns.added <= position
+    invariant patterns.index.room() >= end - position
+
     :waiting(pattern) = @queue[position - @front].state else continue
     patterns.index.add(pattern.key(), position)
     patterns.masks.add(pattern.mask)
     patterns.added += 1
   }
 
-  @covered = @end()
+  @covered = end
 }

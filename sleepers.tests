@@ -73,11 +73,7 @@ test "a row is compared with one sleeper for each mask, out of thousands" {
   row = Row([:text("reply"), :int(900), :int(800)])
   for expected in [max_passed + 2, 2] {
     examined = 0
-    position = try sleepers.first_where(row.shape(), row.packed(), pattern => {
-      examined += 1
-      pattern.matches(row.packed())
-    })
-
+    position = try sleepers.first_of_some(row.shape(), row.packed(), () => examined += 1)
     expect examined == expected and sleepers.at(position).turn == 3 * 800 + 1
   }
 }
