@@ -3,7 +3,7 @@
 part of packed
 
 // One field. Its `low` bits give its kind, and only a long pattern has a wildcard.
-internal spec data Cell { low: u64, is_wildcard: Bool, data: [u8] }
+internal spec data Cell { low: u64, is_wildcard: Bool, data: List<u8> }
 
 internal spec fn Cell.kind(self) -> u64 {
   if @low == negative_zero_kind { float_kind } else { @low }

@@ -4,8 +4,10 @@
 // rows at the front, which is all that a queue needs. If that doesn't settle it, the lookup brings
 // the index for its mask up to date. Removed rows stay in the log until they outweigh the rest.
 
-import ./index { Index }
-import ./packed { Mask, Packed, slack }
+part slots
+
+import ./index { Index, is_rising }
+import ./packed { Cell, Mask, Packed, Shape, slack }
 import ./rows { Pattern, Row }
 
 // A lookup passes over this many rows, in the log or in a line, before it turns to the index.
@@ -26,14 +28,26 @@ internal type Shelf {
   internal readonly count: Size = 0,
   longest_log: Size = 0,
   indexes: List<RowIndex> = [],
+  slots: ProofOnly<List<Slot>> = proof_only([]),
 }
+  claim lays_out(@log, @slots, @head, @log.size - slack)
+  claim @count == @rows().size and @hole_bytes == holes_in(@slots)
+  claim every entry in @indexes { entry.is_sound(@slots, @head, @log.size - slack) }
 
 // It has the rows before `covered`, by their keys under the mask.
 type RowIndex { mask: Mask, index: Index, covered: Size }
 
-internal fn Shelf.new() -> Shelf { Shelf { log: List.filled(slack, u8(0)) } }
+internal fn Shelf.new() -> Shelf {
+  claim result.rows().size == 0
 
-internal fn Shelf.is_empty(self) -> Bool { @count == 0 }
+  Shelf { log: List.filled(slack, u8(0)) }
+}
+
+internal fn Shelf.is_empty(self) -> Bool {
+  claim result == (@rows().size == 0)
+
+  @count == 0
+}
 
 fn Shelf.end(self) -> Size { @log.size - slack }
 
@@ -43,44 +57,123 @@ inline fn is_gone(log: [u8], head: Size, position: Size) -> Bool {
   position < head or row_in(log, position).is_removed()
 }
 
-internal fn Shelf.row_at(self, position: Size) -> Row { Row.unpack(row_in(@log, position)) }
+internal fn Shelf.row_at(self, position: Size) -> Row {
+  proved require @has_row_at(position)
+  claim result.is_valid() and result.cells() == @cells_at(position)
+  claim never panics
+
+  proof read_slot(@log, @slots[rank_of(@slots, position)])
+  Row.unpack(row_in(@log, position))
+}
 
 internal fn Shelf.add(edit self, row: Packed) {
+  proved require packed.is_row(row.bytes) and not packed.is_marked(row.bytes)
+  claim @rows() == (old self).rows() + [row.cells()]
+  claim never panics
+
+  spec before = @log
+  spec slot = slot_for(@log.size - slack, row.bytes)
+  proof slots_are_fewer_than_bytes(@log, @slots, @head, slot.position, @slots.size)
   @log.truncate(@end())
   @log.extend(row.bytes[..row.length() + slack])
+  proof keep_slots(before, @log, @slots, @head, slot.position)
+  prove slot.is_in(@log)
+  proof join_layouts(@log, @slots, [slot], @head, slot.position, slot.end())
+  proof rows_join(@slots, [slot])
+  @slots = proof_only(@slots + [slot])
   @count += 1
+  prove every position: Size {
+    if has_start(old @slots, position) or position == slot.position { has_start(@slots, position) }
+  }
 }
 
 // Looks for the oldest row that matches.
 internal fn Shelf.look(self, pattern: Pattern) -> Sighting {
+  proved require @is_for(pattern.shape)
+  claim if result is :at(position) { @is_oldest_match(pattern, position) }
+  claim if result is :nowhere { @is_oldest_match(pattern, none) }
+  claim never panics
+
   var position = @head
   if @indexes.first_where(entry => entry.mask == pattern.mask) is some(entry)
       and entry.covered > @head {
-    var passed = 0
-    for at in entry.index.walk(entry.index.slot_for(pattern.key())) {
-      if passed == max_passed { return :unsure }
-      if @has_match_at(at, pattern) { return :at(at) }
-      passed += 1
+    match @look_in(entry, pattern, max_passed) {
+      :at(found) => return :at(found)
+      :unsure => return :unsure
+      :nowhere => position = entry.covered
     }
-
-    position = entry.covered
   }
 
+  spec var rank = rank_of(@slots, position)
   for _ in 0..max_passed {
+    invariant 0 <= rank <= @slots.size and position == position_of(@slots, rank, @log.size - slack)
+    invariant has_no_match_before(@slots, pattern, position)
+
     if position == @end() { return :nowhere }
     if @has_match_at(position, pattern) { return :at(position) }
+    proof read_slot(@log, @slots[rank])
     position += row_in(@log, position).length()
+    spec rank += 1
   }
 
   :unsure
 }
 
+// Looks among the rows that an index covers, and gives up once it has passed over so many.
+inline fn Shelf.look_in(self, entry: RowIndex, pattern: Pattern, limit: Size?) -> Sighting {
+  proved require @is_for(pattern.shape) and entry.mask == pattern.mask
+  proved require entry.is_sound(@slots, @head, @log.size - slack)
+  claim if result is :at(position) { @is_oldest_match(pattern, position) }
+  claim if result is :nowhere { has_no_match_before(@slots, pattern, entry.covered) }
+  claim result is not :unsure or limit is not none
+  claim never panics
+
+  prove every slot in @slots {
+    if slot.is_match(pattern) and slot.position < entry.covered {
+      entry.index.has(pattern.key_value(), slot.position)
+    }
+  } by {
+    rows.match_has_key(pattern, slot.cells)
+  }
+
+  var left = limit
+  for position in entry.index.walk(entry.index.slot_for(pattern.key())) {
+    invariant is_rising(_rest.remaining())
+      and every member in _rest.remaining() { entry.index.was_given(member) }
+    invariant (left is none) == (limit is none)
+    invariant every slot in @slots {
+      if slot.is_match(pattern) and slot.position < entry.covered {
+        any member in _rest.remaining() { member == slot.position }
+      }
+    }
+
+    if left is some(count) {
+      if count == 0 { return :unsure }
+      left = count - 1
+    }
+
+    if @has_match_at(position, pattern) { return :at(position) }
+  }
+
+  :nowhere
+}
+
 inline fn Shelf.has_match_at(self, position: Size, pattern: Pattern) -> Bool {
+  proved require @is_for(pattern.shape) and (position < @head or has_start(@slots, position))
+  claim result == has_match_at(@slots, pattern, position)
+  claim never panics
+
+  proof slots_have_shape(self, pattern.shape)
+  proof if position >= @head { read_slot(@log, @slots[rank_of(@slots, position)]) }
   not is_gone(@log, @head, position) and pattern.matches(row_in(@log, position))
 }
 
 // Finds the oldest row that matches. It edits the shelf only to keep up its indexes.
 internal fn Shelf.find(edit self, pattern: Pattern) -> Size? {
+  proved require @is_for(pattern.shape)
+  claim @slots == old @slots and @is_oldest_match(pattern, result)
+  claim never panics
+
   match @look(pattern) {
     :at(position) => position
     :nowhere => none
@@ -89,83 +182,224 @@ internal fn Shelf.find(edit self, pattern: Pattern) -> Size? {
 }
 
 fn Shelf.find_by_index(edit self, pattern: Pattern) -> Size? {
+  proved require @is_for(pattern.shape)
+  claim @slots == old @slots and @is_oldest_match(pattern, result)
+  claim never panics
+
   at = @indexes.find_where(entry => entry.mask == pattern.mask) else {
     @indexes.push(RowIndex { mask: pattern.mask, index: Index(@count), covered: @head })
     @indexes.size - 1
   }
 
-  edit entry = @indexes[at]
-  var position = max(entry.covered, @head)
-  while position < @log.size - slack {
-    if not entry.index.has_room_for(1) {
-      entry.index = Index(@count)
-      position = @head
-    }
-
-    row = row_in(@log, position)
-    if not row.is_removed() {
-      entry.index.add(row.key(pattern.shape, pattern.mask), position)
-    }
-
-    position += row.length()
-  }
-
-  entry.covered = position
-  @trim(pattern)
-  index = @indexes[at].index
-  index.walk(index.slot_for(pattern.key())).first_where(found => @has_match_at(found, pattern))
+  proof slots_have_shape(self, pattern.shape)
+  proof slots_are_fewer_than_bytes(@log, @slots, @head, @log.size - slack, @slots.size)
+  @indexes[at].catch_up(@log, @head, @count, pattern.shape, @slots)
+  @indexes[at].trim(@log, @head, pattern.key(), @slots)
+  if @look_in(@indexes[at], pattern, none) is :at(position) { position } else { none }
 }
 
-fn Shelf.trim(edit self, pattern: Pattern) {
-  edit entry = @indexes.first_where(other => other.mask == pattern.mask) else return
-  slot = entry.index.slot_for(pattern.key())
-  while entry.index.first(slot) is some(position) and is_gone(@log, @head, position) {
-    entry.index.drop_first(slot)
+// Adds the rows that have come since it was last used. If it fills up, it's built again.
+fn RowIndex.catch_up(
+  edit self,
+  log: [u8],
+  head: Size,
+  count: Size,
+  shape: Shape,
+  slots: ProofOnly<List<Slot>>,
+) {
+  proved require lays_out(log, slots, head, log.size - slack)
+    and @is_sound(slots, head, log.size - slack)
+  proved require count <= log.size
+  proved require every slot in slots {
+    slot.is_removed or packed.shape_for(packed.kinds_of(slot.cells)) == shape
+  }
+
+  claim @is_sound(slots, head, log.size - slack)
+    and @covered == log.size - slack
+    and @mask == old @mask
+  claim never panics
+
+  var position = max(@covered, head)
+  spec var rank = rank_of(slots, position)
+  while position < log.size - slack {
+    invariant 0 <= rank <= slots.size and position == position_of(slots, rank, log.size - slack)
+    invariant @mask == old @mask and covers(@index, @mask, slots, head, position)
+
+    if not @index.has_room_for(1) {
+      @index = Index(count)
+      position = head
+      spec rank = 0
+    }
+
+    proof read_slot(log, slots[rank])
+    row = row_in(log, position)
+    if not row.is_removed() { @index.add(row.key(shape, @mask), position) }
+    position += row.length()
+    spec rank += 1
+  }
+
+  @covered = position
+}
+
+// Drops the rows that are gone from the front of a key's line.
+fn RowIndex.trim(edit self, log: [u8], head: Size, key: u64, slots: ProofOnly<List<Slot>>) {
+  proved require lays_out(log, slots, head, log.size - slack)
+    and @is_sound(slots, head, log.size - slack)
+  claim @is_sound(slots, head, log.size - slack) and @covered == old @covered and @mask == old @mask
+  claim never panics
+
+  line = @index.slot_for(key)
+  while @index.first(line) is some(position) {
+    invariant line < @index.slot_count() and @covered == old @covered and @mask == old @mask
+    invariant covers(@index, @mask, slots, head, @covered)
+
+    prove @index.was_given(position)
+    proof if position >= head { read_slot(log, slots[rank_of(slots, position)]) }
+    if not is_gone(log, head, position) { return }
+    @index.drop_first(line)
   }
 }
 
 // Removes the oldest row that matches.
 internal fn Shelf.remove(edit self, pattern: Pattern) -> Row? {
-  position = try @find(pattern)
-  row = @row_at(position)
-  length = row_in(@log, position).length()
-  @count -= 1
-  if position == @head {
-    @head += length
-    while @hole_bytes > 0 and row_in(@log, @head).is_removed() {
-      hole = row_in(@log, @head).length()
-      @hole_bytes -= hole
-      @head += hole
-    }
+  spec rows = (old self).rows()
+  proved require @is_for(pattern.shape)
+  claim if (old self).oldest_match(pattern) is some(at) {
+    result is some(row)
+      and row.is_valid()
+      and row.cells() == rows[at]
+      and @rows() == rows.without(at)
   } else {
-    packed.mark_removed(edit @log[position..])
-    @hole_bytes += length
-    @trim(pattern)
+    result is none and @rows() == rows
+  }
+
+  claim never panics
+
+  found = @find(pattern)
+  proof lookup_is_plain(self, pattern, found)
+  position = try found
+  proof oldest_is_first_row(@slots, pattern, rank_of(@slots, position))
+  row = @row_at(position)
+  if position == @head {
+    @remove_first()
+  } else {
+    @make_hole(position)
+    if edit @indexes.first_where(entry => entry.mask == pattern.mask) is some(entry) {
+      entry.trim(@log, @head, pattern.key(), @slots)
+    }
   }
 
   if 2 * (@head + @hole_bytes) > @end() + grace { @compact() }
   row
 }
 
+// Moves the head past its row, and past the holes after that.
+inline fn Shelf.remove_first(edit self) {
+  spec slots = old @slots
+  proved require @slots.size > 0 and not @slots[0].is_removed
+  claim @rows() == rows_of(slots[1..])
+  claim never panics
+
+  proof read_slot(@log, slots[0])
+  proof rows_join([slots[0]], slots[1..])
+  prove slots == [slots[0]] + slots[1..]
+  @count -= 1
+  @head += row_in(@log, @head).length()
+  spec var rank = 1
+  while @hole_bytes > 0 {
+    invariant 1 <= rank <= slots.size and @head == position_of(slots, rank, @log.size - slack)
+    invariant @hole_bytes == holes_in(slots[rank..])
+      and rows_of(slots[rank..]) == rows_of(slots[1..])
+
+    proof read_slot(@log, slots[rank])
+    if not row_in(@log, @head).is_removed() { break }
+    prove slots[rank..] == [slots[rank]] + slots[rank + 1..] and holes_in(slots[rank + 1..]) >= 0
+    proof rows_join([slots[rank]], slots[rank + 1..])
+    hole = row_in(@log, @head).length()
+    @hole_bytes -= hole
+    @head += hole
+    spec rank += 1
+  }
+
+  proof split_layout(@log, slots, old @head, @log.size - slack, rank)
+  @slots = proof_only(slots[rank..])
+  prove every position: Size {
+    if has_start(slots, position) and position >= @head { has_start(@slots, position) }
+  }
+}
+
+inline fn Shelf.make_hole(edit self, position: Size) {
+  spec slots = old @slots
+  spec rank = rank_of(slots, position)
+  proved require @has_row_at(position)
+  claim @rows() == rows_of(slots[..rank]) + rows_of(slots[rank + 1..])
+  claim never panics
+
+  spec before = @log
+  proof read_slot(@log, slots[rank])
+  length = row_in(@log, position).length()
+  packed.mark_removed(edit @log[position..])
+  spec hole = slot_for(position, @log[position..])
+  proof hole_replaces_row(before, @log, slots, @head, rank, hole)
+  @slots = proof_only(slots.with_item_at(rank, hole))
+  @count -= 1
+  @hole_bytes += length
+}
+
 // Moves the rows to the start of the log, which leaves the indexes useless.
 fn Shelf.compact(edit self) {
+  claim @rows() == (old self).rows()
+  claim never panics
+
+  spec slots = @slots
+  spec end = @log.size - slack
+  spec var rank = 0
+  spec var moved = List<Slot>()
   @indexes.clear()
   var from = @head, to = 0
   while @hole_bytes > 0 {
+    invariant 0 <= rank <= slots.size and 0 <= to <= from and @log.size == end + slack
+    invariant lays_out(@log, moved, 0, to) and lays_out(@log, slots[rank..], from, end)
+    invariant rows_of(moved) + rows_of(slots[rank..]) == rows_of(slots)
+    invariant holes_in(moved) == 0 and @hole_bytes == holes_in(slots[rank..])
+
+    spec before = @log
+    spec rest = slots[rank + 1..]
+    prove rank < slots.size and slots[rank..] == [slots[rank]] + rest and holes_in(rest) >= 0
+    proof read_slot(@log, slots[rank])
+    proof rows_join([slots[rank]], rest)
+    proof split_layout(@log, slots[rank..], from, end, 1)
     (length, is_removed) = (row_in(@log, from).length(), row_in(@log, from).is_removed())
+    prove lays_out(@log, rest, from + length, end)
     if is_removed {
       @hole_bytes -= length
     } else {
       @log.copy_items(from, to, length)
+      spec slot = Slot { ..slots[rank], position: to }
+      proof move_slot(before, @log, slots[rank], to)
+      proof keep_slots(before, @log, moved, 0, to)
+      proof keep_slots(before, @log, rest, from + length, end)
+      proof join_layouts(@log, moved, [slot], 0, to, to + length)
+      proof rows_join(moved, [slot])
+      spec moved += [slot]
       to += length
     }
 
     from += length
+    spec rank += 1
   }
 
+  spec before = @log
   @longest_log = max(@longest_log, @log.size)
   @log.remove_range(to, from)
   @head = 0
+  spec rest = moved_back(slots[rank..], from - to)
+  proof keep_slots(before, @log, moved, 0, to)
+  proof move_slots(before, @log, slots[rank..], from, end, from - to)
+  proof join_layouts(@log, moved, rest, 0, to, @log.size - slack)
+  proof moving_keeps_rows(slots[rank..], from - to)
+  proof rows_join(moved, rest)
+  @slots = proof_only(moved + rest)
   if @longest_log > 4 * (@log.size + grace) {
     @log.shrink_to_fit()
     @longest_log = 0
