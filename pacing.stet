@@ -5,6 +5,8 @@
 // pause has to pay for itself: the others must make steps during it about as fast as a queue that's
 // fought over can go. If they do, pauses get longer, and otherwise they soon stop.
 
+must not panic
+
 import tasks
 
 // A pause at level 0 is this many spins, of a nanosecond or two. Each level doubles it.
@@ -20,12 +22,15 @@ const short_backlog = 8
 // Once pauses have stopped, the queue changes hands this many times before they're tried again.
 const changes_between_trials = 256
 
+type Level = Int where 0 <= it <= max_level
+
+// Only differences of `takes` and of `posts` matter, so they may wrap.
 internal type Pacer {
   last_taker: tasks.UnitId? = none,
   takes: Int = 0,
   posts: Int = 0,
-  level: Int = 0,
-  changes_to_trial: Int = changes_between_trials,
+  level: Level = 0,
+  changes_to_trial: Size = changes_between_trials,
 }
 
 // The counts when a pause began. Posts count only if the taker had next to nothing to take, since
@@ -34,7 +39,7 @@ internal data Pause { spins: Int, takes: Int, posts: Int? }
 
 internal fn Pacer.new() -> Pacer { Pacer {} }
 
-internal inline fn Pacer.count_post(edit self) { @posts += 1 }
+internal inline fn Pacer.count_post(edit self) { @posts +%= 1 }
 
 // Lets a taker in, or returns the pause that it has to make first.
 internal inline fn Pacer.admit(edit self, taker: tasks.UnitId, backlog: Size) -> Pause? {
@@ -48,13 +53,13 @@ internal inline fn Pacer.admit(edit self, taker: tasks.UnitId, backlog: Size) ->
     @last_taker = taker
   }
 
-  @takes += 1
+  @takes +%= 1
   none
 }
 
 // Lets in a taker that has made its pause.
 internal fn Pacer.resume(edit self, taker: tasks.UnitId, pause: Pause) {
-  steps = (@takes - pause.takes) + (@posts - (pause.posts else @posts))
+  steps = (@takes -% pause.takes) +% (@posts -% (pause.posts else @posts))
   if steps >= pause.spins / spins_per_step {
     @level = min(@level + 1, max_level)
   } else if @level > 0 {
@@ -64,7 +69,7 @@ internal fn Pacer.resume(edit self, taker: tasks.UnitId, pause: Pause) {
   }
 
   @last_taker = taker
-  @takes += 1
+  @takes +%= 1
 }
 
 // The thread stays busy on purpose, since its other tasks would go straight to the same queue.
