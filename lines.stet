@@ -37,18 +37,9 @@ internal spec fn Sleepers.is_for(self, shape: Shape) -> Bool {
   every sleeper in @all() { sleeper.is_for(shape) }
 }
 
-internal spec fn Sleepers.wants(self, row: [Cell]) -> Bool {
-  any sleeper in @all() { sleeper.wants(row) }
-}
-
-// How many have been served with this row, and have yet to leave.
-internal spec fn Sleepers.copies(self, row: [Cell]) -> Int {
-  @all().count(sleeper => sleeper.holds(row))
-}
-
 // Whether this is the longest-waiting sleeper who wants the row, or none if nobody does.
 internal spec fn Sleepers.is_first_for(self, row: [Cell], found: Size?) -> Bool {
-  position = found else return not @wants(row)
+  position = found else return every sleeper in @all() { not sleeper.wants(row) }
   @has_position(position)
     and @sleeper(position).wants(row)
     and every at in 0..position - @front { not @all()[at].wants(row) }
@@ -62,7 +53,7 @@ internal spec fn without_gaps(line: [Sleeper]) -> [Sleeper] {
   line.filter(sleeper => sleeper.state is not :gone)
 }
 
-spec fn are_in_turn(line: [Sleeper]) -> Bool {
+internal spec fn are_in_turn(line: [Sleeper]) -> Bool {
   every later in 0..line.size {
     every earlier in 0..later { line[earlier].turn < line[later].turn }
   }
@@ -89,3 +80,82 @@ spec fn keeps_the_waiting(before: Index, after: Index, line: [Sleeper], front: I
       }
     }
 }
+
+// The sleepers who haven't left, longest-waiting first.
+internal spec fn Sleepers.line(self) -> [Sleeper] { without_gaps(@all()) }
+
+// Where in `line` the sleeper at a position is.
+internal spec fn Sleepers.rank(self, position: Int) -> Int {
+  opaque
+
+  without_gaps(@all()[..(position - @front).clamp(0, @all().size)]).size
+}
+
+internal spec fn Sleepers.has_sleeper_at(self, position: Int) -> Bool {
+  @has_position(position) and @sleeper(position).state is not :gone
+}
+
+// Whether nobody has a later turn than this one, even among the gaps.
+internal spec fn Sleepers.is_up_to(self, turn: Int) -> Bool {
+  every sleeper in @all() { sleeper.turn <= turn }
+}
+
+proof fn lines_join(a: [Sleeper], b: [Sleeper]) {
+  claim identical(without_gaps(a + b), without_gaps(a) + without_gaps(b))
+}
+
+proof fn split_line(all: [Sleeper], at: Int, sleeper: Sleeper) {
+  require 0 <= at < all.size
+  claim identical(
+    without_gaps(all.with_item_at(at, sleeper)),
+    without_gaps(all[..at]) + without_gaps([sleeper]) + without_gaps(all[at + 1..]),
+  )
+
+  prove identical(all.with_item_at(at, sleeper), all[..at] + [sleeper] + all[at + 1..])
+
+  lines_join(all[..at] + [sleeper], all[at + 1..])
+  lines_join(all[..at], [sleeper])
+}
+
+// A change at a position is the same change at its rank.
+internal proof fn rank_is_in_line(sleepers: Sleepers, position: Int, changed: Sleeper) {
+  spec rank = sleepers.rank(position)
+  spec line = sleepers.line()
+
+  require sleepers.has_sleeper_at(position)
+
+  claim 0 <= rank < line.size and identical(line[rank], sleepers.sleeper(position))
+  claim identical(
+    without_gaps(sleepers.all().with_item_at(position - sleepers.start(), changed)),
+    if changed.state is :gone { line.without(rank) } else { line.with_item_at(rank, changed) },
+  )
+
+  at = position - sleepers.front
+  prove identical(sleepers.all().with_item_at(at, sleepers.all()[at]), sleepers.all())
+  split_line(sleepers.all(), at, sleepers.all()[at])
+  split_line(sleepers.all(), at, changed)
+}
+
+// What a lookup finds is what a search of the plain line would.
+internal proof fn lookup_is_plain(sleepers: Sleepers, row: [Cell], found: Size?) {
+  spec first = sleepers.line().find_where(sleeper => sleeper.wants(row))
+
+  require sleepers.is_first_for(row, found)
+
+  claim if found is some(position) {
+    sleepers.has_sleeper_at(position)
+      and first == sleepers.rank(position)
+      and identical(sleepers.line()[sleepers.rank(position)], sleepers.sleeper(position))
+  } else {
+    first is none
+  }
+
+  if found is some(position) {
+    at = position - sleepers.front
+    prove identical(sleepers.all().with_item_at(at, sleepers.all()[at]), sleepers.all())
+    split_line(sleepers.all(), at, sleepers.all()[at])
+    prove every sleeper in without_gaps(sleepers.all()[..at]) { not sleeper.wants(row) }
+  }
+}
+
+internal proof fn line_is_in_turn(sleepers: Sleepers) { claim are_in_turn(sleepers.line()) }

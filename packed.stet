@@ -89,6 +89,26 @@ internal inline fn Packed.length(self) -> Size {
   @offset(@size())
 }
 
+// Whether the entries describe a row that's within the bytes.
+internal fn Packed.is_intact(self) -> Bool {
+  claim result == is_row(@bytes)
+
+  if @bytes.size <= slack { return false }
+  width = if @is_long() { 8 } else { 1 }
+  var end = @offset(0)
+  if end < width or end > @bytes.size - slack { return false }
+  for at in 0..@size() {
+    invariant end == offset_in(@bytes, at)
+    invariant every done in 0..=at { offset_in(@bytes, 0) <= offset_in(@bytes, done) <= end }
+    invariant every done in 0..at { offset_in(@bytes, done) <= offset_in(@bytes, done + 1) }
+
+    if @offset(at + 1) < end { return false }
+    end = @offset(at + 1)
+  }
+
+  end <= @bytes.size - slack and (@is_long() or end <= max_short_length)
+}
+
 internal inline fn Packed.is_negative_zero(self, at: Int) -> Bool {
   (@entry(at + 1) & 0b11) == negative_zero_kind
 }

@@ -27,14 +27,20 @@ const quiet_stripe = stripe_count + 1
 const wrong_space = "a Hold was ended under a space that it didn't come from"
 
 fn new_stripes(space: tasks.Notify) -> List<Stripe> {
-  List.filled_by(stripe_count + 2, stripe => {
-    Stripe { space, watchers: if stripe == wide_stripe { Watchers.new() } else { none } }
-  })
+  List.filled_by(stripe_count + 2, stripe => new_stripe(space, is_wide: stripe == wide_stripe))
+}
+
+fn new_stripe(space: tasks.Notify, is_wide: Bool) -> Stripe {
+  Stripe { space, watchers: if is_wide { Watchers.new() } else { none } }
 }
 
 fn stripe_of(lead: u64) -> Int { Int(lead >> (64 - stripe_bits)) }
 
-fn home_of(row: Row) -> Int { stripe_of(row.lead()) }
+fn home_of(row: Row) -> Int {
+  proved require row.is_valid()
+
+  stripe_of(row.lead())
+}
 
 // Gives a request up if its owner doesn't finish it. A limit can stop a task before any step of the
 // space, but not just after one. So a guard is built or canceled right after the step that calls
@@ -54,6 +60,8 @@ unique type Borrower { loan: Loan, row: Row } cleanup put_back(loan, row)
 
 // Each way through this ends with a step, so a limit can't stop it once it has finished its job.
 fn put_back(loan: Loan, row: Row) {
+  require row.is_intact()  // A proof knows nothing of what a cleanup is given.
+
   home = home_of(row)
   match take Space.put_back(home, loan, row) {
     :done => return
@@ -103,6 +111,8 @@ fn relay(take parked: Parked) {
 // This goes around again only if the home's era, its first taker or its shelf has changed
 // meanwhile.
 fn deliver(row: Row) -> Audience {
+  proved require row.is_valid()
+
   home = home_of(row)
   var declined = Offer {}
   loop {

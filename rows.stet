@@ -20,13 +20,18 @@ pub type Row { pub readonly size: Size, storage: Storage }
 
 // A cleanup can't hold a value whose type has a claim, so functions ask for this instead.
 internal spec fn Row.is_valid(self) -> Bool {
-  packed.is_row(@packed().bytes)
-    and not packed.is_marked(@packed().bytes)
-    and @size == packed.size_in(@packed().bytes)
+  packed.is_row(@bytes()) and not packed.is_marked(@bytes()) and @size == packed.size_in(@bytes())
+}
+
+spec fn Row.bytes(self) -> [u8] {
+  match @storage {
+    :short(bytes) => bytes[..]
+    :long(bytes) => bytes[..]
+  }
 }
 
 // What the row holds. Two rows with the same cells are the same row.
-internal spec fn Row.cells(self) -> [Cell] { packed.cells_in(@packed().bytes) }
+internal spec fn Row.cells(self) -> [Cell] { packed.cells_in(@bytes()) }
 
 spec fn Row.has_field(self, at: Int, field: Field) -> Bool {
   @is_valid() and 0 <= at < @size and @cells()[at] == cell_of(field)
@@ -203,25 +208,33 @@ pub fn Row.text(self, at: Int) -> Str {
   @packed().data(at).utf8() else panic("a text field is written from a Str")
 }
 
+// Tests a row that no proof can follow, such as a cleanup's copy.
+internal fn Row.is_intact(self) -> Bool {
+  claim result == @is_valid()
+
+  @packed().is_intact() and not @packed().is_removed() and @size == @packed().size()
+}
+
 internal spec fn Row.has_shape(self, shape: Shape) -> Bool {
   @is_valid() and shape == packed.shape_for(packed.kinds_of(@cells()))
 }
 
 internal fn Row.shape(self) -> Shape {
-  claim if @is_valid() { @has_shape(result) }
+  proved require @is_valid()
+  claim @has_shape(result)
+  claim never panics
 
-  prove if @is_valid() {
-    range_list(0, @size).map(at => @packed().kind(at)) == packed.kinds_of(@cells())
-  } by {
-    prove every at in 0..@size { @packed().kind(at) == @cells()[at].kind() } by {
-      packed.cell_is_in(@packed().bytes, at)
-    }
+  prove every at in 0..@size { @packed().kind(at) == @cells()[at].kind() } by {
+    packed.cell_is_in(@bytes(), at)
   }
 
+  prove range_list(0, @size).map(at => @packed().kind(at)) == packed.kinds_of(@cells())
   packed.shape_of(@size, at => @packed().kind(at))
 }
 
 internal fn Row.lead(self) -> u64 {
+  proved require @is_valid()
+
   lead_of(@shape(), if @size == 0 { :int(0) } else { @field(0) })
 }
 
@@ -263,7 +276,7 @@ inline fn hash_text(bytes: [u8]) -> u64 {
 
 // In the cells, a wildcard is a blank value of its kind.
 internal type Pattern { cells: Row, internal readonly shape: Shape, internal readonly mask: Mask }
-  claim packed.is_row(@cells.packed().bytes) and packed.fits_within(@mask, @cells.cells().size)
+  claim packed.is_row(@cells.bytes()) and packed.fits_within(@mask, @cells.cells().size)
   claim @shape == packed.shape_for(packed.kinds_of(@cells.cells()))
 
 // Whether a row with these cells matches.

@@ -79,11 +79,12 @@ fn Sleepers.end(self) -> Size { @front + @queue.size }
 
 // Puts a sleeper at the back.
 internal fn Sleepers.add(edit self, take sleeper: Sleeper) -> Place {
-  proved require sleeper.state is :waiting(_)
-    and every other in @all() { other.turn < sleeper.turn }
+  proved require sleeper.state is :waiting(_) and @is_up_to(sleeper.turn - 1)
   claim identical(@all(), (old self).all() + [sleeper]) and result.turn == sleeper.turn
+  claim identical(@line(), (old self).line() + [sleeper])
   claim never panics
 
+  proof lines_join(@all(), [sleeper])
   place = Place { position: @end(), turn: sleeper.turn }
   if place.position == position_limit { out_of_memory() }
   if @waiting_count == 0 { @first_waiting = place.position }
@@ -158,7 +159,11 @@ internal fn Sleepers.remove(edit self, position: Size) -> Row? {
   spec marked =
     (old self).all().with_item_at(position - old @front, Sleeper { ..was, state: :gone })
   proved require @has_position(position) and @sleeper(position).state is not :gone
-  claim identical(without_gaps(@all()), without_gaps(marked))
+  claim identical(@line(), without_gaps(marked))
+  claim every sleeper in @all() {
+    any other in marked { identical(other, sleeper) }
+  }
+
   claim if was.state is :served(row) { identical(result, some(row)) } else { result is none }
   claim never panics
 
@@ -186,7 +191,7 @@ internal fn Sleepers.remove(edit self, position: Size) -> Row? {
 
 // Closes the gaps behind a sleeper who has stayed for long.
 fn Sleepers.compact(edit self) {
-  claim identical(without_gaps(@all()), without_gaps((old self).all()))
+  claim identical(@all(), (old self).line()) and identical(@line(), (old self).line())
   claim never panics
 
   @queue.retain(sleeper => sleeper.state is not :gone)

@@ -2,10 +2,10 @@
 
 part of tuplespace
 
-import ./pacing { Pacer, Pause }
-import ./shelves { Shelf }
-import ./sleepers { Place, Sleeper, Sleepers }
-import ./watchers { Watchers, Watchlist }
+import ./counts { count_one }
+import ./pacing { Pause }
+import ./sleepers { Place, Sleeper }
+import ./watchers { Sought, Watchers, Watchlist }
 
 // An empty bay is kept for the next row only while a stripe's bays are this few.
 const max_idle_bays = 64
@@ -14,6 +14,7 @@ const max_idle_bays = 64
 pub port Space {
   // Places a row, or parks it if a wide pattern may be waiting for it.
   internal post(stripe: Int, shape: Shape, take row: Row) -> Posted
+    proved require row.has_shape(shape)
 
   // Places a copy of a parked row in its home. But if wide sleepers that haven't declined it yet
   // would come first, it says what the wide stripe has to be offered.
@@ -22,12 +23,15 @@ pub port Space {
     row: Row,
     declined: Offer,
   ) -> placed(era: Int) | ask_wide(offer: Offer, last_turn: Int)
+    proved require row.is_valid()
 
   // Places a copy of a parked row in the wide stripe, if a taker that the offer covers wants it.
   internal offer_wide(stripe: Int, row: Row, offer: Offer) -> Bool
+    proved require row.is_valid()
 
   // Shows a row to readers, and returns what the wide sleepers here are still waiting for.
   internal announce(stripe: Int, row: Row, last_turn: Int) -> Watchlist
+    proved require row.is_valid()
 
   // Reads a row without keeping other readers out. If it's unsure, `get` has to be called.
   internal peek(stripe: Int, pattern: Pattern) -> row(Row) | nowhere | unsure
@@ -42,6 +46,7 @@ pub port Space {
     mode: Mode,
     pace: Pace,
   ) -> found(Found) | asleep(Ticket) | pause(Pause)
+    claim result is not :pause(_) or pace is :arriving
 
   internal enlist_wide(stripe: Int, pattern: Pattern, mode: Mode) -> (Ticket, Visit)
 
@@ -56,7 +61,9 @@ pub port Space {
 
   // Forgets a held row, and returns whether it was there.
   internal close(stripe: Int, ticket: Ticket) -> Bool
+
   internal held_row(stripe: Int, ticket: Ticket) -> Row?
+    claim if result is some(row) { row.is_valid() }
 
   // Ends a request, and posts its row again if it has taken one.
   internal cancel(stripe: Int, ticket: Ticket) -> ended(Posted) | wrong_space
@@ -68,6 +75,7 @@ pub port Space {
     loan: Loan,
     row: Row,
   ) -> done | wrong_space | parked(Parked) | repeated
+    proved require row.is_valid()
 
   internal forget(home: Int, loan: Loan)
   internal is_lender(stripe: Int, loan: Loan) -> Bool
@@ -101,7 +109,8 @@ internal data Ticket { space: tasks.Notify, stripe: Int, key: tasks.Notify, bed:
 internal data Bed { shape: Shape, mode: Mode, place: Place }
 
 // A row that's on its way, and the request that holds it meanwhile.
-internal data Parked { row: Row, ticket: Ticket }
+internal type Parked { row: Row, ticket: Ticket }
+  claim @row.is_valid()
 
 // The wide takers with turns `up_to` this one come first for a row. If older rows are on its shelf,
 // `shelf_era` is its home's era, and otherwise it's 0.
@@ -112,14 +121,6 @@ internal data Visit { turn: Int, watchlist: Watchlist }
 
 // What a post leaves for its caller to do, once the lock is free.
 internal type Posted = done | wake(tasks.Notify) | parked(Parked)
-
-// All that a stripe has of one shape.
-type Bay {
-  shelf: Shelf = Shelf.new(),
-  pacer: Pacer = Pacer.new(),
-  takers: Sleepers = Sleepers.new(),
-  readers: Sleepers = Sleepers.new(),
-}
 
 locked type Stripe {
   space: tasks.Notify,
@@ -142,22 +143,55 @@ locked type Stripe {
   // Stripes lie side by side, and two that shared a cache line would slow each other's cores.
   padding: [u8; 128] = [0; 128],
 }
+  // In a home, nobody is asleep while a row that they want is on the shelf.
+  claim @watchers is not none or every _, bay in @bays { bay.is_settled() }
+  // In the wide stripe, the watchers know of just the sleepers who are waiting.
+  claim if @watchers is some(wide) {
+    every sought: Sought {
+      wide.count(sought) == (@bays.get(sought.shape)?.seekers(sought) else 0)
+    }
+  }
+  claim every shape, bay in @bays { bay.is_sound(shape, @last_turn) }
+  claim every _, row in @held { row.is_valid() }
 
 Stripe is Space {
   fn post(edit self, stripe: Int, shape: Shape, take row: Row) -> Posted {
+    claim @has_posted_or_parked(old self, row, result)
+    claim every pattern: Pattern {
+      if @watchlist.has(watchers.sought_by(pattern)) and pattern.accepts(row.cells()) {
+        result is :parked(_)
+      }
+    }
+
+    claim never panics except [count_one]
+
     if stripe == wide_stripe or @watchlist.may_want(shape, row.packed()) {
       return :parked(Parked { ticket: @hold(stripe, row), row })
     }
 
+    spec last_turn = @last_turn
     edit bay = @bays.get_or_insert_by(shape, () => Bay {})
-    taker = bay.takers.first_for(shape, row.packed())
-    if bay.hand_over(shape, row, taker, edit @watchers) is some(key) { :wake(key) } else { :done }
+    taker = bay.first_taker(shape, row, proof_only(last_turn))
+    if bay.hand_over(shape, row, taker, edit @watchers, proof_only(last_turn)) is some(key) {
+      :wake(key)
+    } else {
+      :done
+    }
   }
 
   fn place(edit self, _home: Int, row: Row, declined: Offer) -> Space.place {
+    claim if result is :placed(_) {
+      @has_posted(old self, row)
+    } else {
+      @has_same_contents(old self)
+    }
+
+    claim never panics except [count_one]
+
     shape = row.shape()
+    spec last_turn = @last_turn
     edit bay = @bays.get_or_insert_by(shape, () => Bay {})
-    taker = bay.takers.first_for(shape, row.packed())
+    taker = bay.first_taker(shape, row, proof_only(last_turn))
     offer = Offer {
       up_to: if taker is some(position) { bay.takers.at(position).era } else { @era },
       shelf_era: if bay.shelf.is_empty() { 0 } else { @era },
@@ -168,45 +202,71 @@ Stripe is Space {
       return :ask_wide(offer, @last_turn)
     }
 
-    if bay.hand_over(shape, row, taker, edit @watchers) is some(key) { key.wake_all() }
+    if bay.hand_over(shape, row, taker, edit @watchers, proof_only(last_turn)) is some(key) {
+      key.wake_all()
+    }
+
     :placed(@era)
   }
 
   fn offer_wide(edit self, _stripe: Int, row: Row, offer: Offer) -> Bool {
-    shape = row.shape()
-    if offer.shelf_era > 0 { @dismiss_visitors(shape, row) }
-    edit bay = @bays.get(shape) else return false
-    taker = bay.takers.first_for(shape, row.packed()) else return false
-    if bay.takers.at(taker).turn > offer.up_to { return false }
-    if bay.hand_over(shape, row, taker, edit @watchers) is some(key) { key.wake_all() }
-    true
+    spec shape = row.packed().shape_value()
+    claim @differs_only_in(old self, shape)
+    claim every cells: List<Cell> {
+      @contents(shape).copies(cells)
+        == (old self).contents(shape).copies(cells) + Int(result and cells == row.cells())
+    }
+
+    claim never panics except [count_one]
+
+    if offer.shelf_era > 0 { @dismiss_visitors(row.shape(), row) }
+    proof post_keeps_rules(@contents(shape), row)
+    @offer(row.shape(), row, offer.up_to)
   }
 
   fn announce(edit self, _stripe: Int, row: Row, last_turn: Int) -> Watchlist {
+    claim @has_shown(old self, row, last_turn) and @is_listed_in(result)
+    claim never panics except [count_one]
+
     shape = row.shape()
+    spec bound = @last_turn
     if edit @bays.get(shape) is some(bay) {
-      bay.show_readers(shape, row, last_turn, edit @watchers)
+      bay.show_readers(shape, row, last_turn, edit @watchers, proof_only(bound))
     }
 
     @list_watchers()
   }
 
   fn peek(self, _stripe: Int, pattern: Pattern) -> Space.peek {
+    spec contents = @contents(pattern.shape)
+    claim if result is :row(row) { is_fair_get(contents, contents, pattern, :read, row) }
+    claim if result is :nowhere { contents.oldest_match(pattern) is none }
+    claim never panics
+
     bay = @bays.get(pattern.shape) else return :nowhere
     match bay.shelf.look(pattern) {
-      :at(position) => :row(bay.shelf.row_at(position))
-      :nowhere => :nowhere
+      :at(position) => {
+        proof shelves.lookup_is_plain(bay.shelf, pattern, position)
+        :row(bay.shelf.row_at(position))
+      }
+      :nowhere => {
+        proof shelves.lookup_is_plain(bay.shelf, pattern, none)
+        :nowhere
+      }
       :unsure => :unsure
     }
   }
 
   fn get(edit self, stripe: Int, pattern: Pattern, mode: Mode) -> Found? {
-    edit bay = try @bays.get(pattern.shape)
-    if mode is :read {
-      return Found { row: bay.shelf.row_at(try bay.shelf.find(pattern)) }
-    }
+    claim @has_given(old self, pattern, mode, result)
+      and (@watchers is none) == (old @watchers is none)
+    claim never panics
 
-    row = try bay.shelf.remove(pattern)
+    spec last_turn = @last_turn
+    edit bay = try @bays.get(pattern.shape)
+    row = try bay.get(pattern, mode, proof_only(last_turn))
+    prove @differs_only_in(old self, pattern.shape)
+    if mode is :read { return Found { row } }
     @drop_if_idle(pattern.shape)
     if mode is not :hold { return Found { row } }
     @take_provisionally(Ticket { space: @space, stripe, key: tasks.Notify.new() }, row)
@@ -219,37 +279,70 @@ Stripe is Space {
     mode: Mode,
     pace: Pace,
   ) -> Space.get_or_enlist {
-    if edit @bays.get(pattern.shape) is some(bay) and bay.admit(pace) is some(pause) {
-      return :pause(pause)
+    claim match result {
+      :found(found) => @has_given(old self, pattern, mode, found)
+      :asleep(ticket) => @has_enlisted(old self, pattern, mode, ticket)
+        and (old self).contents(pattern.shape).oldest_match(pattern) is none
+      :pause(_) => @has_same_contents(old self)
     }
 
+    claim never panics except [count_one]
+
+    if @admit(pattern.shape, pace) is some(pause) { return :pause(pause) }
     if take @get(home, pattern, mode) is some(found) { return :found(found) }
     :asleep(@enlist(home, pattern, mode))
   }
 
   fn enlist_wide(edit self, stripe: Int, pattern: Pattern, mode: Mode) -> (Ticket, Visit) {
+    claim @has_enlisted(old self, pattern, mode, result.0) and @is_listed_in(result.1.watchlist)
+    claim never panics except [count_one, not_wide]
+
+    if @watchers is none { not_wide() }
     ticket = @enlist(stripe, pattern, mode)
     @visitors.push(ticket)
     (ticket, Visit { turn: @last_turn, watchlist: @list_watchers() })
   }
 
-  fn end_visits(edit self, _stripe: Int, ticket: Ticket) -> Bool { @forget_visitor(ticket) }
+  fn end_visits(edit self, _stripe: Int, ticket: Ticket) -> Bool {
+    claim @has_same_contents(old self)
+    claim never panics
+
+    forget_visitor(edit @visitors, ticket)
+  }
 
   fn collect_if_served(edit self, _stripe: Int, ticket: Ticket) -> Found? {
+    claim @has_let_up(old self, ticket, result?.row)
+      and (result is not none or @has_same_contents(old self))
+    claim never panics except [count_one]
+
     @found(ticket, try @get_up(ticket, only_if_served: true))
   }
 
   fn collect(edit self, _stripe: Int, ticket: Ticket) -> Found? {
+    claim @has_let_up(old self, ticket, result?.row)
+    claim never panics except [count_one]
+
     @found(ticket, try @get_up(ticket, only_if_served: false))
   }
 
   fn close(edit self, _stripe: Int, ticket: Ticket) -> Bool {
+    claim @has_same_contents(old self)
+      and result == (old @held).has(ticket.key)
+      and not @held.has(ticket.key)
+    claim never panics
+
     @held.swap_remove(ticket.key) is not none
   }
 
-  fn held_row(self, _stripe: Int, ticket: Ticket) -> Row? { @held.get(ticket.key) }
+  fn held_row(self, _stripe: Int, ticket: Ticket) -> Row? {
+    claim never panics
+
+    @held.get(ticket.key)
+  }
 
   fn cancel(edit self, stripe: Int, ticket: Ticket) -> Space.cancel {
+    claim never panics except [count_one]
+
     if ticket.space != @space { return :wrong_space }
     served = @get_up(ticket, only_if_served: false)
     if ticket.bed?.mode is some(:read) { return :ended(:done) }
@@ -258,6 +351,16 @@ Stripe is Space {
   }
 
   fn put_back(edit self, home: Int, loan: Loan, row: Row) -> Space.put_back {
+    claim match result {
+      :done => @has_posted(old self, row)
+      :parked(parked) => @has_parked(old self, row, parked) and @returned_loans.has(loan.key)
+      :repeated => @has_same_contents(old self)
+      :wrong_space => @has_same_contents(old self)
+    }
+
+    claim (result is :repeated) == (loan.space == @space and (old @returned_loans).has(loan.key))
+    claim never panics except [count_one]
+
     if loan.space != @space { return :wrong_space }
     if @returned_loans.has(loan.key) { return :repeated }
     match take @post(home, row.shape(), row) {
@@ -273,79 +376,178 @@ Stripe is Space {
     :done
   }
 
-  fn forget(edit self, _home: Int, loan: Loan) { @returned_loans.swap_remove(loan.key) }
+  fn forget(edit self, _home: Int, loan: Loan) {
+    claim @has_same_contents(old self)
+    claim never panics
+
+    @returned_loans.swap_remove(loan.key)
+  }
 
   fn is_lender(self, _stripe: Int, loan: Loan) -> Bool { loan.space == @space }
 
   fn watch(edit self, _home: Int, pattern: Pattern, visit: Visit) -> Space.watch {
+    claim @has_same_contents(old self)
+    claim (result is :no_match) == (@contents(pattern.shape).oldest_match(pattern) is none)
+    claim never panics
+
     @watchlist.update(visit.watchlist)
     @era = max(@era, visit.turn)
     edit bay = @bays.get(pattern.shape) else return :no_match
-    if bay.shelf.find(pattern) is none { :no_match } else { :has_match }
+    found = bay.shelf.find(pattern)
+    proof shelves.lookup_is_plain(bay.shelf, pattern, found)
+    if found is none { :no_match } else { :has_match }
   }
 
-  fn update_watchlist(edit self, _home: Int, watchlist: Watchlist) { @watchlist.update(watchlist) }
+  fn update_watchlist(edit self, _home: Int, watchlist: Watchlist) {
+    claim @has_same_contents(old self)
+    claim never panics
+
+    @watchlist.update(watchlist)
+  }
 }
 
-fn Stripe.list_watchers(self) -> Watchlist { @watchers?.list() else Watchlist.new() }
+fn not_wide() -> never { panic("a wide pattern sleeps only in the wide stripe") }
+
+fn Stripe.list_watchers(self) -> Watchlist {
+  claim @is_listed_in(result)
+  claim never panics
+
+  @watchers?.list() else Watchlist.new()
+}
 
 fn Stripe.hold(edit self, stripe: Int, take row: Row) -> Ticket {
+  proved require row.is_valid()
+
   key = tasks.Notify.new()
   @held[key] = row
   Ticket { space: @space, stripe, key }
 }
 
+// Gives a row to the first taker who wants it, if that one's turn is no later than this.
+fn Stripe.offer(edit self, shape: Shape, row: Row, up_to: Int) -> Bool {
+  spec before = (old self).contents(shape)
+  proved require row.has_shape(shape)
+  claim result == (before.first_taker(row) is some(at) and before.takers[at].turn <= up_to)
+  claim if result { @has_posted(old self, row) } else { @has_same_contents(old self) }
+  claim never panics except [count_one]
+
+  spec last_turn = @last_turn
+  edit bay = @bays.get(shape) else return false
+  taker = bay.first_taker(shape, row, proof_only(last_turn)) else return false
+  if bay.takers.at(taker).turn > up_to { return false }
+  if bay.hand_over(shape, row, taker, edit @watchers, proof_only(last_turn)) is some(key) {
+    key.wake_all()
+  }
+
+  true
+}
+
+inline fn Stripe.admit(edit self, shape: Shape, pace: Pace) -> Pause? {
+  claim @has_same_contents(old self) and (result is none or pace is :arriving)
+  claim never panics
+
+  edit bay = try @bays.get(shape)
+  match pace {
+    :unpaced => {}
+    :arriving => return bay.pacer.admit(tasks.current_unit(), backlog: bay.shelf.count)
+    :after(pause) => bay.pacer.resume(tasks.current_unit(), pause)
+  }
+
+  none
+}
+
 fn Stripe.enlist(edit self, stripe: Int, pattern: Pattern, mode: Mode) -> Ticket {
+  proved require @watchers is not none or @contents(pattern.shape).oldest_match(pattern) is none
+  claim @has_enlisted(old self, pattern, mode, result)
+  claim never panics except [count_one]
+
   if edit @watchers is some(watching) { watching.add(pattern) }
-  @last_turn += 1
+  count_one(edit @last_turn)
   key = tasks.Notify.new()
   edit bay = @bays.get_or_insert_by(pattern.shape, () => Bay {})
-  place = bay.line(mode).add(Sleeper { key, turn: @last_turn, era: @era, state: :waiting(pattern) })
+  place = bay.enlist(pattern, mode, key, @last_turn, @era)
   Ticket { space: @space, stripe, key, bed: Bed { shape: pattern.shape, mode, place } }
 }
 
 // Takes a sleeper out of its line, and returns its row if it has been served.
 fn Stripe.get_up(edit self, ticket: Ticket, only_if_served: Bool) -> Row? {
+  claim @has_let_up(old self, ticket, result)
+    and if result is some(row) {
+      row.is_valid()
+    } else {
+      not only_if_served or @has_same_contents(old self)
+    }
+
+  claim never panics except [count_one]
+
   bed = try ticket.bed
-  _ = @forget_visitor(ticket)
+  _ = forget_visitor(edit @visitors, ticket)
+  spec last_turn = @last_turn
   edit bay = try @bays.get(bed.shape)
-  edit line = bay.line(bed.mode)
-  position = try line.locate(bed.place, ticket.key)
-  if only_if_served and line.at(position).state is :waiting(_) { return none }
-  stop_watching(edit @watchers, line.at(position))
-  row = line.remove(position)
+  position = try bay.line(bed.mode).locate(bed.place, ticket.key)
+  if only_if_served and bay.line(bed.mode).at(position).state is :waiting(_) { return none }
+  row = bay.evict(bed, position, edit @watchers, proof_only(last_turn))
+  prove @has_let_up(old self, ticket, row)
   @drop_if_idle(bed.shape)
   row
 }
 
 // Returns whether the sleeper was a visitor.
-inline fn Stripe.forget_visitor(edit self, ticket: Ticket) -> Bool {
-  at = @visitors.find_where(visitor => visitor.key == ticket.key) else return false
-  _ = @visitors.swap_remove(at)
+inline fn forget_visitor(edit visitors: List<Ticket>, ticket: Ticket) -> Bool {
+  at = visitors.find_where(visitor => visitor.key == ticket.key) else return false
+  _ = visitors.swap_remove(at)
   true
 }
 
 // Has the visitors that match a row start again, since an older match may be on its shelf.
 fn Stripe.dismiss_visitors(edit self, shape: Shape, row: Row) {
-  for visitor in @visitors.filter(ticket => @is_waiting_for(ticket, shape, row)) {
-    _ = @get_up(visitor, only_if_served: false)
+  proved require row.has_shape(shape)
+  claim @has_same_rows(old self, shape)
+  claim never panics except [count_one]
+
+  for visitor in copy @visitors {
+    invariant @has_same_rows(old self, shape)
+
+    @dismiss_if_match(visitor, shape, row)
   }
 }
 
-fn Stripe.is_waiting_for(self, ticket: Ticket, shape: Shape, row: Row) -> Bool {
-  bed = ticket.bed else return false
-  if bed.shape != shape { return false }
-  line = (@bays.get(shape) else return false).line(bed.mode)
-  position = line.locate(bed.place, ticket.key) else return false
-  line.at(position).state is :waiting(pattern) and pattern.matches(row.packed())
+fn Stripe.dismiss_if_match(edit self, visitor: Ticket, shape: Shape, row: Row) {
+  proved require row.has_shape(shape)
+  claim @has_same_rows(old self, shape)
+  claim never panics except [count_one]
+
+  bed = visitor.bed else return
+  if bed.shape != shape { return }
+  spec last_turn = @last_turn
+  edit bay = @bays.get(shape) else return
+  position = bay.line(bed.mode).locate(bed.place, visitor.key) else return
+  :waiting(pattern) = bay.line(bed.mode).at(position).state else return
+  if not pattern.matches(row.packed()) { return }
+  _ = bay.evict(bed, position, edit @watchers, proof_only(last_turn))
+  prove @has_same_rows(old self, shape)
+  _ = forget_visitor(edit @visitors, visitor)
+  @drop_if_idle(shape)
 }
 
 // A hold keeps its sleeper's key, so that the same ticket puts the row back.
 fn Stripe.found(edit self, ticket: Ticket, take row: Row) -> Found {
+  proved require row.is_valid()
+
   if ticket.bed?.mode is some(:hold) { @take_provisionally(ticket, row) } else { Found { row } }
 }
 
 inline fn Stripe.take_provisionally(edit self, ticket: Ticket, take row: Row) -> Found {
+  proved require row.is_valid()
+  claim identical(result.row, row) and identical(self, Stripe { ..old self, held: @held })
+  claim match result.custody {
+    :free => false
+    :lent(_) => identical(@held, old @held)
+    :held(kept) => identical(@held.get(kept.key), some(row))
+  }
+
+  claim never panics
+
   if not row.packed().is_long() {
     return Found { row, custody: :lent(Loan { space: @space, key: ticket.key }) }
   }
@@ -354,62 +556,11 @@ inline fn Stripe.take_provisionally(edit self, ticket: Ticket, take row: Row) ->
   Found { row, custody: :held(ticket) }
 }
 
+// Dropping a bay loses no row and no sleeper.
 inline fn Stripe.drop_if_idle(edit self, shape: Shape) {
+  proved require @bays.has(shape)
+  claim @has_same_contents(old self) and identical(self, Stripe { ..old self, bays: @bays })
+  claim never panics
+
   if @bays.size > max_idle_bays and @bays[shape].is_empty() { @bays.swap_remove(shape) }
-}
-
-fn Bay.is_empty(self) -> Bool {
-  @shelf.is_empty() and @takers.is_empty() and @readers.is_empty()
-}
-
-fn Bay.line(self, mode: Mode) -> edit Sleepers {
-  if mode is :read { @readers } else { @takers }
-}
-
-inline fn Bay.admit(edit self, pace: Pace) -> Pause? {
-  match pace {
-    :unpaced => {}
-    :arriving => return @pacer.admit(tasks.current_unit(), backlog: @shelf.count)
-    :after(pause) => @pacer.resume(tasks.current_unit(), pause)
-  }
-
-  none
-}
-
-// Shows a row to the readers, and gives it to the taker, or shelves it if there's none. Returns the
-// key that wakes the taker.
-inline fn Bay.hand_over(
-  edit self,
-  shape: Shape,
-  take row: Row,
-  taker: Size?,
-  edit watching: Watchers?,
-) -> tasks.Notify? {
-  @pacer.count_post()
-  @show_readers(shape, row, Int.max_value(), edit watching)
-  if taker is some(position) {
-    stop_watching(edit watching, @takers.at(position))
-    return @takers.serve(position, row)
-  }
-
-  @shelf.add(row.packed())
-  none
-}
-
-inline fn Bay.show_readers(
-  edit self,
-  shape: Shape,
-  row: Row,
-  last_turn: Int,
-  edit watching: Watchers?,
-) {
-  while @readers.first_for(shape, row.packed()) is some(position)
-      and @readers.at(position).turn <= last_turn {
-    stop_watching(edit watching, @readers.at(position))
-    @readers.serve(position, row).wake_all()
-  }
-}
-
-inline fn stop_watching(edit watching: Watchers?, sleeper: Sleeper) {
-  if edit watching is some(wide) and sleeper.state is :waiting(pattern) { wide.remove(pattern) }
 }

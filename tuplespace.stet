@@ -8,10 +8,10 @@
 
 pub module
 
-part stripes, routing
+part stripes, bays, routing, contents
 
 import tasks
-import ./packed { Shape }
+import ./packed { Cell, Shape }
 import ./rows { Pattern }
 
 pub type Field = rows.Field
