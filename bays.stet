@@ -196,8 +196,11 @@ inline fn Bay.evict(
   claim identical(@contents(), before.with_line(bed.mode, before.line(bed.mode).without(rank)))
   claim identical(result, row_of(line.sleeper(position)))
   claim if (old self).is_settled() { @is_settled() }
-  claim result is not none
-    or every row: List<Cell> { @contents().copies(row) == before.copies(row) }
+  claim every cells: List<Cell> {
+    @contents().copies(cells)
+      == before.copies(cells) - Int(bed.mode is not :read and line.sleeper(position).holds(cells))
+  }
+
   claim @is_sound(bed.shape, bound)
     and are_in_step(watching, bed.shape, @contents())
     and differ_only_in(old watching, watching, bed.shape)

@@ -81,21 +81,6 @@ spec fn row_of(sleeper: Sleeper) -> Row? {
   if sleeper.state is :served(row) { row } else { none }
 }
 
-// Whether nothing has changed, or else the ticket's own sleeper has left with what it was served.
-spec fn is_getting_up(
-  before: Contents,
-  after: Contents,
-  mode: Mode,
-  key: tasks.Notify,
-  got: Row?,
-) -> Bool {
-  (got is none and identical(after, before)) or any at, sleeper in before.line(mode) {
-    sleeper.key == key
-      and identical(got, row_of(sleeper))
-      and identical(after, before.with_line(mode, before.line(mode).without(at)))
-  }
-}
-
 // How many times a row is here, either on the shelf or with a taker who has yet to wake.
 spec fn Contents.copies(self, row: [Cell]) -> Int {
   @rows.count(other => other == row) + @takers.count(taker => taker.holds(row))
@@ -321,10 +306,28 @@ spec fn Stripe.has_enlisted(
     )
 }
 
-spec fn Stripe.has_let_up(self, before: Stripe, ticket: Ticket, got: Row?) -> Bool {
-  bed = ticket.bed else return got is none and @has_same_contents(before)
-  @differs_only_in(before, bed.shape)
-    and is_getting_up(before.contents(bed.shape), @contents(bed.shape), bed.mode, ticket.key, got)
+// Whether just the ticket's own sleeper has left, if it was there, and with what it was served.
+spec fn Stripe.has_let_up(
+  self,
+  before: Stripe,
+  ticket: Ticket,
+  only_if_served: Bool,
+  got: Row?,
+) -> Bool {
+  is_unchanged = got is none and @has_same_contents(before)
+  bed = ticket.bed else return is_unchanged
+  contents = before.contents(bed.shape)
+  line = contents.line(bed.mode)
+  at = sleepers.rank_of(line, bed.place, ticket.key) else return is_unchanged
+  if only_if_served and line[at].state is :waiting(_) { return is_unchanged }
+  identical(got, row_of(line[at]))
+    and identical(@contents(bed.shape), contents.with_line(bed.mode, line.without(at)))
+    and @differs_only_in(before, bed.shape)
+}
+
+// How many times a row is on a shelf here, or with a taker who has yet to wake.
+spec fn Stripe.copies(self, row: [Cell]) -> Int {
+  @contents(packed.shape_for(packed.kinds_of(row))).copies(row)
 }
 
 // Whether only sleepers of this shape have left, and none of them with a row.

@@ -159,3 +159,25 @@ internal proof fn lookup_is_plain(sleepers: Sleepers, row: [Cell], found: Size?)
 }
 
 internal proof fn line_is_in_turn(sleepers: Sleepers) { claim are_in_turn(sleepers.line()) }
+
+internal spec fn Sleeper.is_known_by(self, place: Place, key: tasks.Notify) -> Bool {
+  @key == key and @turn == place.turn
+}
+
+internal spec fn rank_of(line: [Sleeper], place: Place, key: tasks.Notify) -> Int? {
+  line.find_where(sleeper => sleeper.is_known_by(place, key))
+}
+
+internal proof fn only_one_is_known_by(
+  sleepers: Sleepers,
+  position: Int,
+  place: Place,
+  key: tasks.Notify,
+) {
+  require sleepers.has_sleeper_at(position) and sleepers.sleeper(position).is_known_by(place, key)
+  claim rank_of(sleepers.line(), place, key) == sleepers.rank(position)
+  claim identical(sleepers.line().get(sleepers.rank(position)), some(sleepers.sleeper(position)))
+
+  rank_is_in_line(sleepers, position, sleepers.sleeper(position))
+  line_is_in_turn(sleepers)
+}

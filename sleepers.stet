@@ -96,25 +96,18 @@ internal fn Sleepers.add(edit self, take sleeper: Sleeper) -> Place {
 // Returns the position of the sleeper who has this key, unless it has left.
 internal fn Sleepers.locate(self, place: Place, key: tasks.Notify) -> Size? {
   claim if result is some(position) {
-    @has_position(position)
-      and @sleeper(position).key == key
-      and @sleeper(position).state is not :gone
-  }
-
-  // It's found wherever it has moved to, as long as no other has its key.
-  claim every at, sleeper in @all() {
-    if sleeper.key == key and sleeper.turn == place.turn and sleeper.state is not :gone {
-      result == @front + at
-        or any other in 0..@all().size { other != at and @all()[other].key == key }
-    }
+    @has_sleeper_at(position) and @sleeper(position).is_known_by(place, key)
+  } else {
+    every sleeper in @line() { not sleeper.is_known_by(place, key) }
   }
 
   claim never panics
 
   var at = place.position - @front
-  if @queue.get(at)?.key != key { at = @count_before(place.turn) }
+  if @queue.get(at)?.turn != place.turn { at = @count_before(place.turn) }
   sleeper = try @queue.get(at)
-  if sleeper.key == key and sleeper.state is not :gone { @front + at } else { none }
+  if sleeper.turn != place.turn or sleeper.key != key or sleeper.state is :gone { return none }
+  @front + at
 }
 
 fn Sleepers.count_before(self, turn: Int) -> Size {

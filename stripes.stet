@@ -157,6 +157,12 @@ locked type Stripe {
 Stripe is Space {
   fn post(edit self, stripe: Int, shape: Shape, take row: Row) -> Posted {
     claim @has_posted_or_parked(old self, row, result)
+      and (result is :parked(_) or identical(@held, old @held))
+    claim every cells: List<Cell> {
+      @copies(cells)
+        == (old self).copies(cells) + Int(result is not :parked(_) and cells == row.cells())
+    }
+
     claim every pattern: Pattern {
       if @watchlist.has(watchers.sought_by(pattern)) and pattern.accepts(row.cells()) {
         result is :parked(_)
@@ -170,6 +176,7 @@ Stripe is Space {
     }
 
     spec last_turn = @last_turn
+    proof post_keeps_rules(@contents(shape), row)
     edit bay = @bays.get_or_insert_by(shape, () => Bay {})
     taker = bay.first_taker(shape, row, proof_only(last_turn))
     if bay.hand_over(shape, row, taker, edit @watchers, proof_only(last_turn)) is some(key) {
@@ -311,15 +318,14 @@ Stripe is Space {
   }
 
   fn collect_if_served(edit self, _stripe: Int, ticket: Ticket) -> Found? {
-    claim @has_let_up(old self, ticket, result?.row)
-      and (result is not none or @has_same_contents(old self))
+    claim @has_let_up(old self, ticket, only_if_served: true, got: result?.row)
     claim never panics except [count_one]
 
     @found(ticket, try @get_up(ticket, only_if_served: true))
   }
 
   fn collect(edit self, _stripe: Int, ticket: Ticket) -> Found? {
-    claim @has_let_up(old self, ticket, result?.row)
+    claim @has_let_up(old self, ticket, only_if_served: false, got: result?.row)
     claim never panics except [count_one]
 
     @found(ticket, try @get_up(ticket, only_if_served: false))
@@ -341,6 +347,23 @@ Stripe is Space {
   }
 
   fn cancel(edit self, stripe: Int, ticket: Ticket) -> Space.cancel {
+    // A held row is put back, and is then no longer held under this ticket.
+    claim if result is :ended(posted)
+        and ticket.bed is none
+        and (old @held).get(ticket.key) is some(row) {
+      @has_posted_or_parked(old self, row, posted)
+        and (posted is :parked(_) or not @held.has(ticket.key))
+    }
+
+    // Otherwise no row is lost or doubled, even one that a sleeper had been served.
+    claim if result is :ended(posted) and not (old @held).has(ticket.key) {
+      every cells: List<Cell> {
+        @copies(cells) + Int(posted is :parked(parked) and parked.row.cells() == cells)
+          == (old self).copies(cells)
+      }
+    }
+
+    claim (result is :wrong_space) == (ticket.space != old @space)
     claim never panics except [count_one]
 
     if ticket.space != @space { return :wrong_space }
@@ -471,12 +494,13 @@ fn Stripe.enlist(edit self, stripe: Int, pattern: Pattern, mode: Mode) -> Ticket
 
 // Takes a sleeper out of its line, and returns its row if it has been served.
 fn Stripe.get_up(edit self, ticket: Ticket, only_if_served: Bool) -> Row? {
-  claim @has_let_up(old self, ticket, result)
-    and if result is some(row) {
-      row.is_valid()
-    } else {
-      not only_if_served or @has_same_contents(old self)
-    }
+  claim @has_let_up(old self, ticket, only_if_served, result) and identical(@held, old @held)
+  claim if result is some(row) { row.is_valid() }
+  claim every cells: List<Cell> {
+    @copies(cells)
+      == (old self).copies(cells)
+        - Int(ticket.bed?.mode is not some(:read) and result is some(row) and row.cells() == cells)
+  }
 
   claim never panics except [count_one]
 
@@ -485,9 +509,11 @@ fn Stripe.get_up(edit self, ticket: Ticket, only_if_served: Bool) -> Row? {
   spec last_turn = @last_turn
   edit bay = try @bays.get(bed.shape)
   position = try bay.line(bed.mode).locate(bed.place, ticket.key)
+  proof sleepers.only_one_is_known_by(bay.line(bed.mode), position, bed.place, ticket.key)
   if only_if_served and bay.line(bed.mode).at(position).state is :waiting(_) { return none }
   row = bay.evict(bed, position, edit @watchers, proof_only(last_turn))
-  prove @has_let_up(old self, ticket, row)
+  prove @has_let_up(old self, ticket, only_if_served, row)
+  prove if row is some(served) { served.has_shape(bed.shape) }
   @drop_if_idle(bed.shape)
   row
 }

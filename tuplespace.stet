@@ -108,6 +108,8 @@ fn Hold.of(take found: Found) -> Hold {
 const min_paced_timeout = 1ms
 
 fn wait_for(pattern: [Part], mode: Mode, timeout: Duration) -> Found {
+  claim if timeout < 1ms { Pause.make never called }
+
   if not tasks.may_wait() { fail NoRow.canceled }
   guard = match take get_or_enlist(pattern, mode, may_pause: timeout >= min_paced_timeout) {
     :found(found) => return found
