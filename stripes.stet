@@ -175,11 +175,10 @@ Stripe is Space {
       return :parked(Parked { ticket: @hold(stripe, row), row })
     }
 
-    spec last_turn = @last_turn
     proof post_keeps_rules(@contents(shape), row)
     edit bay = @bays.get_or_insert_by(shape, () => Bay {})
-    taker = bay.first_taker(shape, row, proof_only(last_turn))
-    if bay.hand_over(shape, row, taker, edit @watchers, proof_only(last_turn)) is some(key) {
+    taker = bay.first_taker(shape, row, proof_only(@last_turn))
+    if bay.hand_over(shape, row, taker, edit @watchers, proof_only(@last_turn)) is some(key) {
       :wake(key)
     } else {
       :done
@@ -196,9 +195,8 @@ Stripe is Space {
     claim never panics except [count_one]
 
     shape = row.shape()
-    spec last_turn = @last_turn
     edit bay = @bays.get_or_insert_by(shape, () => Bay {})
-    taker = bay.first_taker(shape, row, proof_only(last_turn))
+    taker = bay.first_taker(shape, row, proof_only(@last_turn))
     offer = Offer {
       up_to: if taker is some(position) { bay.takers.at(position).era } else { @era },
       shelf_era: if bay.shelf.is_empty() { 0 } else { @era },
@@ -209,7 +207,7 @@ Stripe is Space {
       return :ask_wide(offer, @last_turn)
     }
 
-    if bay.hand_over(shape, row, taker, edit @watchers, proof_only(last_turn)) is some(key) {
+    if bay.hand_over(shape, row, taker, edit @watchers, proof_only(@last_turn)) is some(key) {
       key.wake_all()
     }
 
@@ -236,9 +234,8 @@ Stripe is Space {
     claim never panics except [count_one]
 
     shape = row.shape()
-    spec bound = @last_turn
     if edit @bays.get(shape) is some(bay) {
-      bay.show_readers(shape, row, last_turn, edit @watchers, proof_only(bound))
+      bay.show_readers(shape, row, last_turn, edit @watchers, proof_only(@last_turn))
     }
 
     @list_watchers()
@@ -269,9 +266,8 @@ Stripe is Space {
       and (@watchers is none) == (old @watchers is none)
     claim never panics
 
-    spec last_turn = @last_turn
     edit bay = try @bays.get(pattern.shape)
-    row = try bay.get(pattern, mode, proof_only(last_turn))
+    row = try bay.get(pattern, mode, proof_only(@last_turn))
     prove @differs_only_in(old self, pattern.shape)
     if mode is :read { return Found { row } }
     @drop_if_idle(pattern.shape)
@@ -454,11 +450,10 @@ fn Stripe.offer(edit self, shape: Shape, row: Row, up_to: Int) -> Bool {
   claim if result { @has_posted(old self, row) } else { @has_same_contents(old self) }
   claim never panics except [count_one]
 
-  spec last_turn = @last_turn
   edit bay = @bays.get(shape) else return false
-  taker = bay.first_taker(shape, row, proof_only(last_turn)) else return false
+  taker = bay.first_taker(shape, row, proof_only(@last_turn)) else return false
   if bay.takers.at(taker).turn > up_to { return false }
-  if bay.hand_over(shape, row, taker, edit @watchers, proof_only(last_turn)) is some(key) {
+  if bay.hand_over(shape, row, taker, edit @watchers, proof_only(@last_turn)) is some(key) {
     key.wake_all()
   }
 
@@ -506,12 +501,11 @@ fn Stripe.get_up(edit self, ticket: Ticket, only_if_served: Bool) -> Row? {
 
   bed = try ticket.bed
   _ = forget_visitor(edit @visitors, ticket)
-  spec last_turn = @last_turn
   edit bay = try @bays.get(bed.shape)
   position = try bay.line(bed.mode).locate(bed.place, ticket.key)
   proof sleepers.only_one_is_known_by(bay.line(bed.mode), position, bed.place, ticket.key)
   if only_if_served and bay.line(bed.mode).at(position).state is :waiting(_) { return none }
-  row = bay.evict(bed, position, edit @watchers, proof_only(last_turn))
+  row = bay.evict(bed, position, edit @watchers, proof_only(@last_turn))
   prove @has_let_up(old self, ticket, only_if_served, row)
   prove if row is some(served) { served.has_shape(bed.shape) }
   @drop_if_idle(bed.shape)
@@ -545,12 +539,11 @@ fn Stripe.dismiss_if_match(edit self, visitor: Ticket, shape: Shape, row: Row) {
 
   bed = visitor.bed else return
   if bed.shape != shape { return }
-  spec last_turn = @last_turn
   edit bay = @bays.get(shape) else return
   position = bay.line(bed.mode).locate(bed.place, visitor.key) else return
   :waiting(pattern) = bay.line(bed.mode).at(position).state else return
   if not pattern.matches(row.packed()) { return }
-  _ = bay.evict(bed, position, edit @watchers, proof_only(last_turn))
+  _ = bay.evict(bed, position, edit @watchers, proof_only(@last_turn))
   prove @has_same_rows(old self, shape)
   _ = forget_visitor(edit @visitors, visitor)
   @drop_if_idle(shape)
