@@ -33,6 +33,8 @@ inline fn Bay.get(edit self, pattern: Pattern, mode: Mode, bound: ProofOnly<Int>
 
   if mode is not :read {
     row = @shelf.remove(pattern)
+
+    // This lemma states what a take means for its callers, so it stays though nothing needs it.
     proof get_keeps_rules((old self).contents(), @contents(), pattern, mode, row)
     return row
   }
@@ -62,7 +64,6 @@ inline fn Bay.enlist(
   claim never panics
 
   place = @line(mode).add(Sleeper { key, turn, era, state: :waiting(pattern) })
-  proof lying_down_keeps_rules(before, @contents(), pattern, mode, key)
   place
 }
 

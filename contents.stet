@@ -167,18 +167,6 @@ proof fn get_keeps_rules(
   claim if before.is_settled() { after.is_settled() }
 }
 
-proof fn lying_down_keeps_rules(
-  before: Contents,
-  after: Contents,
-  pattern: Pattern,
-  mode: Mode,
-  key: tasks.Notify,
-) {
-  require is_lying_down(before, after, pattern, mode, key)
-  claim every cells: List<Cell> { after.copies(cells) == before.copies(cells) }
-  claim if before.is_settled() and before.oldest_match(pattern) is none { after.is_settled() }
-}
-
 // A taker leaves with the row that it was served, and one who gets nothing has taken nothing.
 proof fn leaving_keeps_rules(before: Contents, mode: Mode, at: Int) {
   spec after = before.with_line(mode, before.line(mode).without(at))

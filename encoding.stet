@@ -36,16 +36,10 @@ spec fn cell_of(field: Field) -> Cell {
   }
 }
 
-proof fn high_bytes_are_zero(word: u64) {
-  claim 0 <= length_of(word) <= 8
-  claim every k in 0..8 { k < length_of(word) or byte_of(word, k) == 0 }
-}
-
 proof fn word_reads_back(word: u64, count: Int) {
   require length_of(word) <= count <= 8
   claim packed.word_of(first_bytes_of(word, count)) == word
 
-  high_bytes_are_zero(word)
   packed.same_bytes_are_same_word(packed.word_of(first_bytes_of(word, count)), word)
 }
 
@@ -75,14 +69,10 @@ proof fn cell_decodes(field: Field) {
 
   match field {
     :int(n) => {
-      high_bytes_are_zero(zigzag(n))
       word_reads_back(zigzag(n), length_of(zigzag(n)))
       zigzag_reads_back(n)
     }
-    :float(x) => {
-      high_bytes_are_zero(bits_for(x))
-      word_reads_back(bits_for(x), 8)
-    }
+    :float(x) => {}
     :text(_) => {}
   }
 }
@@ -150,8 +140,6 @@ proof fn one_more_is_written(
   prove after[0] == before[0] and packed.width_in(after) == width
   prove every at in 0..=count {
     packed.entry_in(after, width, at) == packed.entry_in(before, width, at)
-  } by {
-    if width == 8 { loads_same(after, 8 * at, before, 8 * at) }
   }
 
   prove every at in 0..=count { packed.offset_in(after, at) == packed.offset_in(before, at) }
@@ -159,9 +147,6 @@ proof fn one_more_is_written(
     (low, high) = (packed.offset_in(before, at), packed.offset_in(before, at + 1))
     prove after[low..high] == before[low..high]
   }
-
-  prove after[start..start + cells[count].data.size] == cells[count].data
-  prove packed.cell_in(after, count) == cells[count]
 }
 
 proof fn all_are_written(bytes: [u8], width: Int, cells: [Cell]) {
@@ -172,9 +157,6 @@ proof fn all_are_written(bytes: [u8], width: Int, cells: [Cell]) {
   claim packed.width_in(bytes) == width
 
   prove packed.size_in(bytes) == cells.size and packed.is_row(bytes)
-  prove every at in 0..cells.size { packed.cells_in(bytes)[at] == cells[at] } by {
-    packed.cell_is_in(bytes, at)
-  }
 }
 
 // Whether the cells have the parts' kinds and values, and the first few are known as wildcards or
@@ -206,10 +188,6 @@ spec fn parts_allow(parts: [Part], fields: [Field]) -> Bool {
   parts.size == fields.size and every at in 0..parts.size { part_allows(parts[at], fields[at]) }
 }
 
-proof fn equal_floats_have_same_bits(a: F64, b: F64) {
-  claim (bits_for(a) == bits_for(b)) == (a == b or (a.is_nan() and b.is_nan()))
-}
-
 proof fn part_compares_cells(part: Part, field: Field) {
   spec wanted = cell_of(cell_for(part))
   claim part_allows(part, field)
@@ -218,13 +196,6 @@ proof fn part_compares_cells(part: Part, field: Field) {
 
   cell_decodes(field)
   cell_decodes(cell_for(part))
-  if part is :float(a) and field is :float(b) {
-    equal_floats_have_same_bits(a, b)
-    high_bytes_are_zero(bits_for(a))
-    high_bytes_are_zero(bits_for(b))
-    word_reads_back(bits_for(a), 8)
-    word_reads_back(bits_for(b), 8)
-  }
 }
 
 proof fn pattern_compares_cells(pattern: Pattern, parts: [Part], fields: [Field]) {
@@ -284,10 +255,6 @@ pub proof fn match_looks_in_home(parts: [Part], fields: [Field]) {
     pattern_compares_cells(pattern, parts, fields)
     match_has_key(pattern, fields.map(field => cell_of(field)))
   }
-
-  if parts.first() is some(:float(a)) and fields.first() is some(:float(b)) {
-    equal_floats_have_same_bits(a, b)
-  }
 }
 
 // A row is put back in the home that it was posted to.
@@ -297,6 +264,4 @@ pub proof fn row_keeps_its_home(fields: [Field]) {
       and shape_and_lead(fields) returns posted {
     posted.1 == lead
   }
-
-  if Row(fields) returns row and fields.size > 0 { prove row.has_field(0, fields[0]) }
 }

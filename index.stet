@@ -164,15 +164,8 @@ internal inline fn Index.slot_for(self, key: u64) -> Size {
   claim terminates
 
   var slot = first_slot(key, @entries.size)
-  spec start = slot
   spec vacant = @entries.find_where(entry => entry == 0) else 0
-  prove @entries[vacant] == 0
   while @entries[slot] != 0 and not has_tag_of(@entries[slot], key) {
-    invariant slot < @entries.size
-    invariant every other in 0..@entries.size {
-      if comes_before(other, slot, start) { not ends_search(@entries[other], key) }
-    }
-
     decreases if slot <= vacant { vacant - slot } else { vacant + @entries.size - slot }
 
     slot = if slot + 1 == @entries.size { 0 } else { slot + 1 }

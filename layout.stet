@@ -111,18 +111,13 @@ proof fn same_after_first_byte(a: [u8], b: [u8]) {
   require every at in 1..length_in(a) { a[at] == b[at] }
   claim is_same_row(a, b)
 
-  prove every at in 1..=size_in(a) {
-    entry_in(a, width_in(a), at) == entry_in(b, width_in(a), at)
-  } by {
-    if width_in(a) == 8 { loads_same(a, 8 * at, b, 8 * at) }
-  }
+  prove every at in 1..=size_in(a) { entry_in(a, width_in(a), at) == entry_in(b, width_in(a), at) }
 
   prove every at in 0..=size_in(a) { offset_in(a, at) == offset_in(b, at) }
   prove is_row(b)
   prove every at in 0..size_in(a) { cells_in(a)[at] == cells_in(b)[at] } by {
     cell_is_in(a, at)
     cell_is_in(b, at)
-    prove a[offset_in(a, at)..offset_in(a, at + 1)] == b[offset_in(a, at)..offset_in(a, at + 1)]
   }
 }
 
@@ -132,7 +127,6 @@ internal proof fn copy_is_same_row(a: [u8], b: [u8]) {
   require every at in 0..length_in(a) { a[at] == b[at] }
   claim is_same_row(a, b) and a[0] == b[0]
 
-  if width_in(a) == 8 { loads_same(a, 0, b, 0) }
   same_after_first_byte(a, b)
 }
 
@@ -219,7 +213,6 @@ proof fn short_shape_is_exact(a: [u64], b: [u64]) {
   claim a == b
 
   folding_is_exact(a)
-  prove b.size <= max_exact_size
   folding_is_one_to_one(a, b)
 }
 
@@ -279,7 +272,6 @@ proof fn same_data_hashes_alike(a: [Cell], b: [Cell], hash: u64, rest: Mask) {
   decreases rest
 
   if rest != 0 and rest.trailing_zeros() < a.size {
-    lowest_bit(rest)
     same_data_hashes_alike(
       a,
       b,
@@ -296,8 +288,6 @@ internal proof fn match_has_same_shape_and_key(pattern: [Cell], mask: Mask, row:
   claim key_for(pattern, shape_for(kinds_of(pattern)), mask)
     == key_for(row, shape_for(kinds_of(pattern)), mask)
 
-  prove kinds_of(pattern) == kinds_of(row)
-
   same_data_hashes_alike(
     pattern,
     row,
@@ -308,29 +298,11 @@ internal proof fn match_has_same_shape_and_key(pattern: [Cell], mask: Mask, row:
 
 proof fn same_word_is_same_data(a: [u8], b: [u8]) {
   claim if a.size == b.size and a.size <= 8 and word_of(a) == word_of(b) { a == b }
-
-  if a.size == b.size and a.size <= 8 and word_of(a) == word_of(b) {
-    prove every k in 0..a.size { a[k] == b[k] } by {
-      prove byte_of(word_of(a), k) == byte_of(word_of(b), k)
-    }
-  }
 }
 
 proof fn masked_load(bytes: [u8], at: Int, length: Int) {
   claim if 0 <= at <= bytes.size - 8 and 0 <= length <= 8 {
     (bytes.load_le64(at) & low_bytes[length]) == word_of(bytes[at..at + length])
-  }
-
-  if 0 <= at <= bytes.size - 8 and 0 <= length <= 8 {
-    loaded_word_has_bytes(bytes, at)
-    word = bytes.load_le64(at)
-    prove every k in 0..8 {
-      byte_of(word & low_bytes[length], k) == if k < length { byte_of(word, k) } else { 0 }
-    } by {
-      cases length
-    }
-
-    same_bytes_are_same_word(word & low_bytes[length], word_of(bytes[at..at + length]))
   }
 }
 
@@ -357,8 +329,6 @@ internal spec fn has_new_entry(
 proof fn first_entry_has_flags(bytes: [u8], width: Int) {
   require (width == 1 or width == 8) and width <= bytes.size
   claim u64(bytes[0] & 0b11) == low_part(entry_in(bytes, width, 0))
-
-  if width == 8 { loaded_word_has_bytes(bytes, 0) }
 }
 
 proof fn flag_changes_one_cell(before: [u8], after: [u8], at: Int) {
@@ -380,19 +350,14 @@ proof fn flag_changes_one_cell(before: [u8], after: [u8], at: Int) {
     and has_wildcard_flag(now)
   prove every other in 0..=size_in(before) {
     other == at + 1 or entry_in(after, 8, other) == entry_in(before, 8, other)
-  } by {
-    loads_same(after, 8 * other, before, 8 * other)
   }
 
   prove every other in 0..=size_in(before) { offset_in(after, other) == offset_in(before, other) }
-  prove is_row(after)
   prove every other in 0..size_in(before) {
     cells_in(after)[other]
       == Cell { ..cells[other], is_wildcard: other == at or cells[other].is_wildcard }
   } by {
     cell_is_in(before, other)
     cell_is_in(after, other)
-    (start, end) = (offset_in(before, other), offset_in(before, other + 1))
-    prove after[start..end] == before[start..end]
   }
 }

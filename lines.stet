@@ -100,21 +100,12 @@ internal spec fn Sleepers.is_up_to(self, turn: Int) -> Bool {
   every sleeper in @all() { sleeper.turn <= turn }
 }
 
-proof fn lines_join(a: [Sleeper], b: [Sleeper]) {
-  claim identical(without_gaps(a + b), without_gaps(a) + without_gaps(b))
-}
-
 proof fn split_line(all: [Sleeper], at: Int, sleeper: Sleeper) {
   require 0 <= at < all.size
   claim identical(
     without_gaps(all.with_item_at(at, sleeper)),
     without_gaps(all[..at]) + without_gaps([sleeper]) + without_gaps(all[at + 1..]),
   )
-
-  prove identical(all.with_item_at(at, sleeper), all[..at] + [sleeper] + all[at + 1..])
-
-  lines_join(all[..at] + [sleeper], all[at + 1..])
-  lines_join(all[..at], [sleeper])
 }
 
 // A change at a position is the same change at its rank.
@@ -131,7 +122,6 @@ internal proof fn rank_is_in_line(sleepers: Sleepers, position: Int, changed: Sl
   )
 
   at = position - sleepers.front
-  prove identical(sleepers.all().with_item_at(at, sleepers.all()[at]), sleepers.all())
   split_line(sleepers.all(), at, sleepers.all()[at])
   split_line(sleepers.all(), at, changed)
 }
@@ -152,9 +142,7 @@ internal proof fn lookup_is_plain(sleepers: Sleepers, row: [Cell], found: Size?)
 
   if found is some(position) {
     at = position - sleepers.front
-    prove identical(sleepers.all().with_item_at(at, sleepers.all()[at]), sleepers.all())
     split_line(sleepers.all(), at, sleepers.all()[at])
-    prove every sleeper in without_gaps(sleepers.all()[..at]) { not sleeper.wants(row) }
   }
 }
 
@@ -179,5 +167,4 @@ internal proof fn only_one_is_known_by(
   claim identical(sleepers.line().get(sleepers.rank(position)), some(sleepers.sleeper(position)))
 
   rank_is_in_line(sleepers, position, sleepers.sleeper(position))
-  line_is_in_turn(sleepers)
 }

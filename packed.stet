@@ -52,11 +52,6 @@ internal fn mark_removed(edit bytes: [u8]) {
 
   spec before = bytes
   bytes[0] |= removed_flag
-  proof loaded_word_has_bytes(before, 0)
-  proof loaded_word_has_bytes(bytes, 0)
-  prove bytes.load_le64(0) == before.load_le64(0) | u64(removed_flag) by {
-    same_bytes_are_same_word(bytes.load_le64(0), before.load_le64(0) | u64(removed_flag))
-  }
 
   proof same_after_first_byte(before, bytes)
 }
@@ -271,7 +266,6 @@ internal inline fn write_entry(edit bytes: [u8], width: Int, at: Int, offset: Si
   claim has_new_entry(old bytes, bytes, width, at, offset, low)
 
   entry = (u64(offset) << 2) | low
-  prove offset_part(entry) == offset and low_part(entry) == low and not has_wildcard_flag(entry)
   if width == 1 { bytes[at] = u8(entry) } else { bytes.store_le64(8 * at, entry) }
 }
 

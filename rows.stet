@@ -134,14 +134,11 @@ inline fn write_data(edit bytes: [u8], start: Size, field: Field) -> (Size, u64)
   match field {
     :int(n) => {
       bytes.store_le64(start, zigzag(n))
-      proof loaded_word_has_bytes(bytes, start)
-      proof high_bytes_are_zero(zigzag(n))
       (length_of(zigzag(n)), int_kind)
     }
     :float(x) => {
       if x.bits() == 1 << 63 { return (8, packed.negative_zero_kind) }
       bytes.store_le64(start, x.bits())
-      proof loaded_word_has_bytes(bytes, start)
       (8, float_kind)
     }
     :text(text) => {
@@ -296,14 +293,12 @@ internal fn Pattern.new(parts: [Part]) -> Pattern {
   claim stands_for(result.cells.cells(), result.mask, parts, parts.size)
 
   var cells = pack(parts.size, at => cell_for(parts[at])), mask: Mask = 0
-  proof zero_has_no_bits()
   for at, part in parts {
     invariant packed.is_row(cells.packed().bytes)
       and (parts.size <= max_short_length or cells.storage is :long(_))
     invariant stands_for(cells.cells(), mask, parts, at) and packed.fits_within(mask, at)
     invariant every later in at..parts.size { not cells.cells()[later].is_wildcard }
 
-    proof if at < 64 { set_bit_if(mask, at, true) }
     if not is_wildcard(part) {
       if at < 64 { mask |= u64(1) << at }
     } else if at >= 64 and edit cells.storage is :long(bytes) {

@@ -77,14 +77,8 @@ internal fn Shelf.add(edit self, row: Packed) {
   @log.truncate(@end())
   @log.extend(row.bytes[..row.length() + slack])
   proof keep_slots(before, @log, @slots, @head, slot.position)
-  prove slot.is_in(@log)
-  proof join_layouts(@log, @slots, [slot], @head, slot.position, slot.end())
-  proof rows_join(@slots, [slot])
   @slots = proof_only(@slots + [slot])
   @count += 1
-  prove every position: Size {
-    if has_start(old @slots, position) or position == slot.position { has_start(@slots, position) }
-  }
 }
 
 // Looks for the oldest row that matches.
@@ -250,10 +244,6 @@ fn RowIndex.trim(edit self, log: [u8], head: Size, key: u64, slots: ProofOnly<Li
 
   line = @index.slot_for(key)
   while @index.first(line) is some(position) {
-    invariant line < @index.slot_count() and @covered == old @covered and @mask == old @mask
-    invariant covers(@index, @mask, slots, head, @covered)
-
-    prove @index.was_given(position)
     proof if position >= head { read_slot(log, slots[rank_of(slots, position)]) }
     if not is_gone(log, head, position) { return }
     @index.drop_first(line)

@@ -84,7 +84,6 @@ internal fn Sleepers.add(edit self, take sleeper: Sleeper) -> Place {
   claim identical(@line(), (old self).line() + [sleeper])
   claim never panics
 
-  proof lines_join(@all(), [sleeper])
   place = Place { position: @end(), turn: sleeper.turn }
   if place.position == position_limit { out_of_memory() }
   if @waiting_count == 0 { @first_waiting = place.position }
@@ -117,7 +116,6 @@ fn Sleepers.count_before(self, turn: Int) -> Size {
 
   var low = 0, high = @queue.size
   while low < high {
-    invariant 0 <= low <= high <= @queue.size
     invariant every at in 0..low { @all()[at].turn < turn }
     invariant every at in high..@queue.size { @all()[at].turn >= turn }
 
@@ -169,7 +167,6 @@ internal fn Sleepers.remove(edit self, position: Size) -> Row? {
     invariant start <= @front <= start + marked.size and identical(@all(), marked[@front - start..])
     invariant every at in 0..@front - start { marked[at].state is :gone }
     invariant @waiting_count == @all().count(sleeper => sleeper.state is :waiting(_))
-    invariant @gone_count == @all().count(sleeper => sleeper.state is :gone)
     invariant identical(without_gaps(@all()), without_gaps(marked))
 
     @queue.pop_front()
@@ -213,7 +210,6 @@ fn Sleepers.first_of_some(edit self, shape: Shape, row: Packed, examines: fn()) 
 
   while @at(@first_waiting).state is not :waiting(_) {
     invariant identical(self, Sleepers { ..old self, first_waiting: @first_waiting })
-    invariant @has_position(@first_waiting)
 
     @first_waiting += 1
   }

@@ -54,10 +54,6 @@ proof fn keep_slots(before: [u8], after: [u8], slots: [Slot], start: Int, end: I
   require lays_out(before, slots, start, end) and end <= after.size - slack
   require every at in start..end { after[at] == before[at] }
   claim lays_out(after, slots, start, end)
-
-  prove every slot in slots { slot.is_in(after) } by {
-    move_slot(before, after, slot, slot.position)
-  }
 }
 
 spec fn position_of(slots: [Slot], at: Int, end: Int) -> Int {
@@ -188,9 +184,6 @@ proof fn oldest_is_first_row(slots: [Slot], pattern: Pattern, rank: Int) {
   claim rows_of(slots) == older + [slots[rank].cells] + rows_of(slots[rank + 1..])
   claim rows_of(slots).find_where(row => pattern.accepts(row)) == older.size
 
-  prove slots == slots[..rank] + [slots[rank]] + slots[rank + 1..]
-  rows_join(slots[..rank] + [slots[rank]], slots[rank + 1..])
-  rows_join(slots[..rank], [slots[rank]])
   prove every row in older { not pattern.accepts(row) }
 }
 
@@ -225,10 +218,6 @@ proof fn move_slots(before: [u8], after: [u8], slots: [Slot], start: Int, end: I
     and end - distance <= after.size - slack
   require every at in start - distance..end - distance { after[at] == before[at + distance] }
   claim lays_out(after, moved_back(slots, distance), start - distance, end - distance)
-
-  prove every at in 0..slots.size { moved_back(slots, distance)[at].is_in(after) } by {
-    move_slot(before, after, slots[at], slots[at].position - distance)
-  }
 }
 
 proof fn split_layout(log: [u8], slots: [Slot], start: Int, end: Int, at: Int) {
@@ -279,16 +268,7 @@ proof fn hole_replaces_row(
     if has_start(slots, position) { has_start(changed, position) }
   }
 
-  prove every at in 0..slots.size { changed[at].is_in(after) } by {
-    if at != rank { move_slot(before, after, slots[at], slots[at].position) }
-  }
-
-  prove lays_out(after, changed, head, end)
   holes_are_within_log(after, changed, head, end, changed.size)
   prove changed == slots[..rank] + [hole] + slots[rank + 1..]
     and slots == slots[..rank] + [slots[rank]] + slots[rank + 1..]
-  rows_join(slots[..rank] + [hole], slots[rank + 1..])
-  rows_join(slots[..rank], [hole])
-  rows_join(slots[..rank] + [slots[rank]], slots[rank + 1..])
-  rows_join(slots[..rank], [slots[rank]])
 }

@@ -525,11 +525,7 @@ fn Stripe.dismiss_visitors(edit self, shape: Shape, row: Row) {
   claim @has_same_rows(old self, shape)
   claim never panics except [count_one]
 
-  for visitor in copy @visitors {
-    invariant @has_same_rows(old self, shape)
-
-    @dismiss_if_match(visitor, shape, row)
-  }
+  for visitor in copy @visitors { @dismiss_if_match(visitor, shape, row) }
 }
 
 fn Stripe.dismiss_if_match(edit self, visitor: Ticket, shape: Shape, row: Row) {
