@@ -207,6 +207,25 @@ fn check_a_busy_queue_keeps_its_order() {
   }
 }
 
+// The poster waits for each pair to be taken, so the wide taker keeps lying down as rows arrive.
+fn check_a_wide_taker_gets_a_queue_in_order() {
+  count = 100_000
+  cores.each(2, thread => {
+    for number in 0..count {
+      if thread == 0 {
+        tuplespace.post([:text("ordered"), :int(number), :float(0.0)])
+        if number % 2 == 0 { continue }
+        _ = tuplespace.remove([:text("taken"), :int(number)], 30s)
+        for _ in 0..Random.below(8) { _ = tuplespace.try_read([:text("taken"), :any_int]) }
+      } else {
+        got = tuplespace.remove([:any_text, :any_int, :any_float], 30s).int(1)
+        if got != number { fail Failed { what: "row {got} came before row {number}" } }
+        if number % 2 == 1 { tuplespace.post([:text("taken"), :int(number)]) }
+      }
+    }
+  })
+}
+
 // Runs a check beside so many wide sleepers that each of its rows has to be relayed.
 fn while_watched<E>(check: fn() fails E) fails E {
   tasks.cancel_when(
@@ -224,6 +243,7 @@ fn main() {
   with Space = tuplespace.new() {
     check_each_job_is_taken_once()
     check_a_busy_queue_keeps_its_order()
+    check_a_wide_taker_gets_a_queue_in_order()
     check_no_wake_is_lost()
     check_a_memory_limit_loses_no_row()
     for sleeps in [false, true] {
