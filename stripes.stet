@@ -402,7 +402,11 @@ Stripe is Space {
     @returned_loans.swap_remove(loan.key)
   }
 
-  fn is_lender(self, _stripe: Int, loan: Loan) -> Bool { loan.space == @space }
+  fn is_lender(self, _stripe: Int, loan: Loan) -> Bool {
+    claim never panics
+
+    loan.space == @space
+  }
 
   fn watch(edit self, _home: Int, pattern: Pattern, visit: Visit) -> Space.watch {
     claim @has_same_contents(old self)
