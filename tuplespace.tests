@@ -574,6 +574,24 @@ test "a taker that's stopped at any step has taken its row only if its call retu
   expect_no_row_or_request(stripes)
 }
 
+test "a wide holder that's stopped by the size of its row puts it back" {
+  sim.allow_panics(20)
+  row = note("x".repeat(8 << 20))
+  _ = tasks.all(
+    () => {
+      pause(1s)
+      post(row.fields())
+    },
+    () => expect tasks.isolated(limits: tasks.Limits { memory: 1 << 20 }, () => {
+      held = hold(wide_note, forever)
+      pause(1s)
+      held.confirm()
+    }) fails tasks.StopReport(_),
+  )
+
+  expect try_remove(any_note)?.text(1).size == row.text(1).size and try_read(any_note) is none
+}
+
 test "empty bays don't pile up" {
   var stripe = Stripe { space: tasks.Notify.new() }
   for size in 0..2 * max_idle_bays {
