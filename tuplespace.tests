@@ -574,6 +574,81 @@ test "a taker that's stopped at any step has taken its row only if its call retu
   expect_no_row_or_request(stripes)
 }
 
+// The tests below give a caller a row that's large for its memory. Its cleanups have that limit
+// too, so none of them may need room for the row.
+
+const small_memory = 256 << 10
+
+fn large_note() -> Row { note("x".repeat(small_memory * each(3, 6, 9, 15, 80) / 10)) }
+
+// Runs some work with little memory, and returns whether it ended.
+fn fits(work: concurrent fn()) -> Bool {
+  sim.allow_panics(20)
+  tasks.isolated(limits: tasks.Limits { memory: small_memory }, () => {
+    work()
+    true
+  }) catch tasks.StopReport(_) {
+    false
+  }
+}
+
+test "a poster with little memory has posted to everyone or to nobody" {
+  (row, taker) = (large_note(), each(some(any_note), some(wide_note), none))
+  var stripes = new_stripes(tasks.Notify.new())
+  with Space = edit stripes {
+    has_posted = is_delivered(row, taker, () => {
+      pause(2s)
+      expect fits(() => post(row.fields())) or row.text(1).size > small_memory / 2
+    })
+
+    expect has_posted or row.text(1).size > small_memory
+  }
+
+  expect_no_row_or_request(stripes)
+}
+
+test "a holder with little memory puts back the row that it's handed, once" {
+  (row, taker) = (large_note(), each(some(any_note), some(wide_note), none))
+  (pattern, panics) = (each(any_note, wide_note), each(true, false))
+  var stripes = new_stripes(tasks.Notify.new())
+  with Space = edit stripes {
+    expect is_delivered(row, taker, () => {
+      _ = tasks.all(
+        () => fits(() => {
+          held = hold(pattern, forever) catch _ { panic("the row is coming") }
+          pause(2s)
+          if panics { panic("the job is bad") }
+          held.abandon()
+        }),
+        () => {
+          pause(1500ms)
+          post(row.fields())
+        },
+      )
+    })
+  }
+
+  expect_no_row_or_request(stripes)
+}
+
+test "a holder with little memory puts back the row that it finds, once" {
+  (row, pattern, is_watched) = (large_note(), each(any_note, wide_note), each(true, false))
+  var stripes = new_stripes(tasks.Notify.new())
+  with Space = edit stripes {
+    // With this many wide patterns asleep, every row of their shape is relayed.
+    others = List.filled_by(if is_watched { 20 } else { 0 }, n => {
+      lie_down([:any_text, :text("{n}")], :read)
+    })
+
+    post(row.fields())
+    _ = fits(() => (try_hold(pattern) else panic("it was just posted")).abandon())
+    expect try_remove(any_note) == row and try_read(any_note) is none
+    for other in take others { expect collect(other) is none }
+  }
+
+  expect_no_row_or_request(stripes)
+}
+
 test "a wide holder that's stopped by the size of its row puts it back" {
   sim.allow_panics(20)
   row = note("x".repeat(8 << 20))
