@@ -238,8 +238,8 @@ spec fn Stripe.has_posted(self, before: Stripe, row: Row) -> Bool {
 
 spec fn Stripe.has_parked(self, before: Stripe, row: Row, parked: Parked) -> Bool {
   @has_same_contents(before)
-    and identical(parked.row, row)
-    and identical(@held.get(parked.ticket.key), some(row))
+    and identical(parked.row.value, row)
+    and identical(@held.get(parked.ticket.key)?.value, some(row))
 }
 
 // A taker who's served is the one that the poster is told to wake.

@@ -62,7 +62,7 @@ pub port Space {
   // Forgets a held row, and returns whether it was there.
   internal close(stripe: Int, ticket: Ticket) -> Bool
 
-  internal held_row(stripe: Int, ticket: Ticket) -> Row?
+  internal held_row(stripe: Int, ticket: Ticket) -> Frozen<Row>?
     claim if result is some(row) { row.is_valid() }
 
   // Ends a request, and posts its row again if it has taken one.
@@ -108,8 +108,9 @@ internal data Ticket { space: tasks.Notify, stripe: Int, key: tasks.Notify, bed:
 // Where a sleeper lay down.
 internal data Bed { shape: Shape, mode: Mode, place: Place }
 
-// A row that's on its way, and the request that holds it meanwhile.
-internal type Parked { row: Row, ticket: Ticket }
+// A row that's on its way, and the request that holds it meanwhile. The row is shared with the
+// stripe and not copied, since a cleanup has its owner's limit on memory, which the row may exceed.
+internal type Parked { row: Frozen<Row>, ticket: Ticket }
   claim @row.is_valid()
 
 // The wide takers with turns `up_to` this one come first for a row. If older rows are on its shelf,
@@ -125,7 +126,7 @@ internal type Posted = done | wake(tasks.Notify) | parked(Parked)
 locked type Stripe {
   space: tasks.Notify,
   bays: Map<Shape, Bay> = Map(),
-  held: Map<tasks.Notify, Row> = Map(),
+  held: Map<tasks.Notify, Frozen<Row>> = Map(),
   returned_loans: Set<tasks.Notify> = Set(),
 
   // Turns count from 1.
@@ -172,7 +173,7 @@ Stripe is Space {
     claim never panics except [count_one]
 
     if stripe == wide_stripe or @watchlist.may_want(shape, row.packed()) {
-      return :parked(Parked { ticket: @hold(stripe, row), row })
+      return :parked(@park(stripe, row))
     }
 
     proof post_keeps_rules(@contents(shape), row)
@@ -336,7 +337,7 @@ Stripe is Space {
     @held.swap_remove(ticket.key) is not none
   }
 
-  fn held_row(self, _stripe: Int, ticket: Ticket) -> Row? {
+  fn held_row(self, _stripe: Int, ticket: Ticket) -> Frozen<Row>? {
     claim never panics
 
     @held.get(ticket.key)
@@ -365,7 +366,7 @@ Stripe is Space {
     if ticket.space != @space { return :wrong_space }
     served = @get_up(ticket, only_if_served: false)
     if ticket.bed?.mode is some(:read) { return :ended(:done) }
-    row = served else @held.swap_remove(ticket.key) else return :ended(:done)
+    row = served else (@held.swap_remove(ticket.key) else return :ended(:done)).into_owned()
     :ended(@post(stripe, row.shape(), row))
   }
 
@@ -438,12 +439,12 @@ fn Stripe.list_watchers(self) -> Watchlist {
   @watchers?.list() else Watchlist.new()
 }
 
-fn Stripe.hold(edit self, stripe: Int, take row: Row) -> Ticket {
+fn Stripe.park(edit self, stripe: Int, take row: Row) -> Parked {
   proved require row.is_valid()
 
-  key = tasks.Notify.new()
-  @held[key] = row
-  Ticket { space: @space, stripe, key }
+  (key, shared_row) = (tasks.Notify.new(), Frozen.of(row))
+  @held[key] = shared_row
+  Parked { row: shared_row, ticket: Ticket { space: @space, stripe, key } }
 }
 
 // Gives a row to the first taker who wants it, if that one's turn is no later than this.
@@ -562,7 +563,7 @@ inline fn Stripe.take_provisionally(edit self, ticket: Ticket, take row: Row) ->
   claim match result.custody {
     :free => false
     :lent(_) => identical(@held, old @held)
-    :held(kept) => identical(@held.get(kept.key), some(row))
+    :held(kept) => identical(@held.get(kept.key)?.value, some(row))
   }
 
   claim never panics
@@ -571,7 +572,7 @@ inline fn Stripe.take_provisionally(edit self, ticket: Ticket, take row: Row) ->
     return Found { row, custody: :lent(Loan { space: @space, key: ticket.key }) }
   }
 
-  @held[ticket.key] = row
+  @held[ticket.key] = Frozen.of(row)
   Found { row, custody: :held(ticket) }
 }
 

@@ -73,9 +73,9 @@ fn check_no_wake_is_lost() {
 }
 
 // The worker is over its limit from the moment that it gets its copy of the row.
-fn check_a_memory_limit_loses_no_row() {
+fn check_a_memory_limit_loses_no_row(lead: Part) {
   text = "x".repeat(8 << 20)
-  pattern: [Part; 2] = [:text("large"), :any_text]
+  pattern: [Part; 2] = [lead, :any_text]
   for delay in [0s, 20ms] {
     _ = tasks.all(
       () => {
@@ -245,7 +245,7 @@ fn main() {
     check_a_busy_queue_keeps_its_order()
     check_a_wide_taker_gets_a_queue_in_order()
     check_no_wake_is_lost()
-    check_a_memory_limit_loses_no_row()
+    for lead in [Part.text("large"), :any_text] { check_a_memory_limit_loses_no_row(lead) }
     for sleeps in [false, true] {
       check_stopped_workers_lose_no_row(sleeps)
       while_watched(() => check_stopped_workers_lose_no_row(sleeps))
