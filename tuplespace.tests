@@ -190,6 +190,19 @@ test "ending a hold under another space panics" {
   }
 }
 
+test "a hold isn't put back into another space that came from the same `new`" {
+  sim.allow_panics(2)
+  empty = new()
+  with Space = empty {
+    post_job(7)
+    found = try get(any_job, :hold)
+    with Space = empty {
+      expect tasks.isolated(() => Hold.of(found).abandon()) fails tasks.StopReport(_)
+      expect try_read(any_job) is none
+    }
+  }
+}
+
 // Makes a waiting call, and confirms it if it's a hold.
 fn wait_as(mode: Mode, pattern: [Part], timeout: Duration) -> Row {
   match mode {
