@@ -177,29 +177,22 @@ test "a returned loan is forgotten once its row is back" {
   expect stripes.all(stripe => stripe.returned_loans.is_empty() and stripe.held.is_empty())
 }
 
-test "ending a hold under another space panics" {
+test "ending a hold under another space panics, however that space was made" {
   sim.allow_panics(2)
-  confirms = each(true, false)
-  post([:text("note"), :text(each(notes[0], notes[1]))])
-  found = try get(any_note, :hold)
-  with Space = new() {
+  (empty, confirms, pattern) = (new(), each(true, false), each(any_note, [:any_text, :any_text]))
+  found = with Space = empty {
+    post([:text("note"), :text(each(notes[0], notes[1]))])
+    try get(pattern, :hold)
+  }
+
+  other = each(new(), empty)
+  with Space = other {
     expect tasks.isolated(() => {
       held = Hold.of(found)
       if confirms { held.confirm() } else { held.abandon() }
     }) fails tasks.StopReport(_)
-  }
-}
 
-test "a hold isn't put back into another space that came from the same `new`" {
-  sim.allow_panics(2)
-  empty = new()
-  with Space = empty {
-    post_job(7)
-    found = try get(any_job, :hold)
-    with Space = empty {
-      expect tasks.isolated(() => Hold.of(found).abandon()) fails tasks.StopReport(_)
-      expect try_read(any_job) is none
-    }
+    expect try_read(any_note) is none
   }
 }
 
