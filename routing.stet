@@ -21,17 +21,26 @@ const stripe_bits = 5
 const stripe_count = 1 << stripe_bits
 const wide_stripe = stripe_count
 
-// No step edits this stripe, so any number of threads can ask it which space this is.
+// This stripe is hardly ever edited, so any number of threads can ask it where a Hold came from.
 const quiet_stripe = stripe_count + 1
 
-const wrong_space = "a Hold was ended under a space that it didn't come from"
-
-fn new_stripes(space: tasks.Notify) -> List<Stripe> {
-  List.filled_by(stripe_count + 2, stripe => new_stripe(space, is_wide: stripe == wide_stripe))
+fn new_stripes() -> List<Stripe> {
+  List.filled_by(stripe_count + 2, stripe => new_stripe(is_wide: stripe == wide_stripe))
 }
 
-fn new_stripe(space: tasks.Notify, is_wide: Bool) -> Stripe {
-  Stripe { space, watchers: if is_wide { Watchers.new() } else { none } }
+fn new_stripe(is_wide: Bool) -> Stripe {
+  Stripe { watchers: if is_wide { Watchers.new() } else { none } }
+}
+
+// Panics unless a Hold came from one of this space's stripes. Its own stripe may be busy, so that's
+// asked only the first time.
+fn check_space(origin: Origin) {
+  if Space.knows(quiet_stripe, origin) { return }
+  if not Space.knows(origin.stripe, origin) {
+    panic("a Hold was ended under a space that it didn't come from")
+  }
+
+  Space.learn(quiet_stripe, origin)
 }
 
 fn stripe_of(lead: u64) -> Int { Int(lead >> (64 - stripe_bits)) }
@@ -48,24 +57,27 @@ fn home_of(row: Row) -> Int {
 unique type Guard { ticket: Ticket } cleanup give_up(ticket)
 
 // Ends a request, and puts back the row if it has taken one. It's safe to repeat.
-fn give_up(ticket: Ticket) {
-  match take Space.cancel(ticket.stripe, ticket) {
-    :ended(posted) => finish(posted)
-    :wrong_space => panic(wrong_space)
-  }
+fn give_up(ticket: Ticket) { finish(Space.cancel(ticket.stripe, ticket)) }
+
+// Puts a row that's held in its stripe back, unless it's confirmed.
+unique type Claimant { origin: Origin, ticket: Ticket } cleanup release(origin, ticket)
+
+fn release(origin: Origin, ticket: Ticket) {
+  check_space(origin)
+  give_up(ticket)
 }
 
 // Puts a lent row back unless it's confirmed.
-unique type Borrower { loan: Loan, row: Row } cleanup put_back(loan, row)
+unique type Borrower { origin: Origin, loan: Loan, row: Row } cleanup put_back(origin, loan, row)
 
 // Each way through this ends with a step, so a limit can't stop it once it has finished its job.
-fn put_back(loan: Loan, row: Row) {
+fn put_back(origin: Origin, loan: Loan, row: Row) {
   require row.is_intact()  // A proof knows nothing of what a cleanup is given.
 
+  check_space(origin)
   home = home_of(row)
   match take Space.put_back(home, loan, row) {
     :done => return
-    :wrong_space => panic(wrong_space)
     :parked(parked) => relay(parked)
     :repeated => {}
   }
@@ -129,7 +141,7 @@ fn deliver(row: Row) -> Audience {
 fn announce(parked: Parked, audience: Audience) {
   watchlist = Space.announce(audience.stripe, parked.row, audience.last_turn)
   if audience.stripe == wide_stripe { Space.update_watchlist(home_of(parked.row), watchlist) }
-  _ = Space.close(parked.ticket.stripe, parked.ticket)
+  Space.close(parked.ticket.stripe, parked.ticket)
 }
 
 fn announce_after_stop(ticket: Ticket, audience: Audience) {

@@ -4,7 +4,7 @@ import sim
 import tasks
 import ./packed { Shape }
 import ./rows { Pattern, Row }
-import ./tuplespace { Found, Loan, Mode, Offer, Pace, Posted, Space, Ticket, Visit }
+import ./tuplespace { Found, Loan, Mode, Offer, Origin, Pace, Posted, Space, Ticket, Visit }
 import ./watchers { Watchlist }
 
 const memory_limit = 1 << 20
@@ -41,7 +41,7 @@ fn step(stripe: Int) {
 pub data Stopping {}
 
 pub Stopping is Space {
-  forward peek, held_row, is_lender
+  forward peek, held_row, knows
 
   fn post(self, stripe: Int, shape: Shape, take row: Row) -> Posted {
     step(stripe)
@@ -99,12 +99,12 @@ pub Stopping is Space {
     Space.collect(stripe, ticket)
   }
 
-  fn close(self, stripe: Int, ticket: Ticket) -> Bool {
+  fn close(self, stripe: Int, ticket: Ticket) {
     step(stripe)
     Space.close(stripe, ticket)
   }
 
-  fn cancel(self, stripe: Int, ticket: Ticket) -> Space.cancel {
+  fn cancel(self, stripe: Int, ticket: Ticket) -> Posted {
     step(stripe)
     Space.cancel(stripe, ticket)
   }
@@ -117,6 +117,11 @@ pub Stopping is Space {
   fn forget(self, home: Int, loan: Loan) {
     step(home)
     Space.forget(home, loan)
+  }
+
+  fn learn(self, stripe: Int, origin: Origin) {
+    step(stripe)
+    Space.learn(stripe, origin)
   }
 
   fn watch(self, home: Int, pattern: Pattern, visit: Visit) -> Space.watch {

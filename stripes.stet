@@ -59,26 +59,26 @@ pub port Space {
   // Ends a wait, and returns its row if one has come. A hold's row then stays held.
   internal collect(stripe: Int, ticket: Ticket) -> Found?
 
-  // Forgets a held row, and returns whether it was there.
-  internal close(stripe: Int, ticket: Ticket) -> Bool
+  // Forgets a held row.
+  internal close(stripe: Int, ticket: Ticket)
 
   internal held_row(stripe: Int, ticket: Ticket) -> Frozen<Row>?
     claim if result is some(row) { row.is_valid() }
 
   // Ends a request, and posts its row again if it has taken one.
-  internal cancel(stripe: Int, ticket: Ticket) -> ended(Posted) | wrong_space
+  internal cancel(stripe: Int, ticket: Ticket) -> Posted
 
   // Posts a lent row again. If that parks it, the loan is remembered until `forget`, so that the
   // row isn't posted twice by a cleanup that's stopped and starts again.
-  internal put_back(
-    home: Int,
-    loan: Loan,
-    row: Row,
-  ) -> done | wrong_space | parked(Parked) | repeated
+  internal put_back(home: Int, loan: Loan, row: Row) -> done | parked(Parked) | repeated
     proved require row.is_valid()
 
   internal forget(home: Int, loan: Loan)
-  internal is_lender(stripe: Int, loan: Loan) -> Bool
+
+  // Whether this stripe is the origin, or has learned that it's one of this space's.
+  internal knows(stripe: Int, origin: Origin) -> Bool
+
+  internal learn(stripe: Int, origin: Origin)
 
   // A wide sleeper's visit.
   internal watch(home: Int, pattern: Pattern, visit: Visit) -> has_match | no_match
@@ -97,13 +97,16 @@ internal data Found { row: Row, custody: Custody = :free }
 // How a row that's taken provisionally can be put back. A short one is *lent*: the space keeps
 // nothing, so confirming needs no step. A long one is held in its stripe, since copying it for a
 // cleanup could itself exceed a limit on memory.
-internal type Custody = free | lent(Loan) | held(Ticket)
+internal type Custody = free | lent(Origin, Loan) | held(Origin, Ticket)
 
-internal data Loan { space: tasks.Notify, key: tasks.Notify }
+internal data Loan { key: tasks.Notify }
+
+// The stripe that a Hold came from. No stripe of any other space has the same id.
+internal data Origin { stripe: Int, id: tasks.Notify }
 
 // Stands for a request, which is a call that isn't finished: a sleeper, or a held row. No two have
 // the same key, so an old ticket can't reach a later request.
-internal data Ticket { space: tasks.Notify, stripe: Int, key: tasks.Notify, bed: Bed? = none }
+internal data Ticket { stripe: Int, key: tasks.Notify, bed: Bed? = none }
 
 // Where a sleeper lay down.
 internal data Bed { shape: Shape, mode: Mode, place: Place }
@@ -124,7 +127,6 @@ internal data Visit { turn: Int, watchlist: Watchlist }
 internal type Posted = done | wake(tasks.Notify) | parked(Parked)
 
 locked type Stripe {
-  space: tasks.Notify,
   bays: Map<Shape, Bay> = Map(),
   held: Map<tasks.Notify, Frozen<Row>> = Map(),
   returned_loans: Set<tasks.Notify> = Set(),
@@ -140,6 +142,11 @@ locked type Stripe {
 
   // The wide sleepers that are still visiting the homes. A thread has one at most.
   visitors: List<Ticket> = [],
+
+  // A stripe makes its id when it first needs one. A `with` can't, and one from `new` wouldn't do,
+  // since that value may be given to several. Only the quiet stripe knows the ids of others.
+  id: tasks.Notify? = none,
+  known_ids: Set<tasks.Notify> = Set(),
 
   // Stripes lie side by side, and two that shared a cache line would slow each other's cores.
   padding: [u8; 128] = [0; 128],
@@ -273,7 +280,7 @@ Stripe is Space {
     if mode is :read { return Found { row } }
     @drop_if_idle(pattern.shape)
     if mode is not :hold { return Found { row } }
-    @take_provisionally(Ticket { space: @space, stripe, key: tasks.Notify.new() }, row)
+    @take_provisionally(Ticket { stripe, key: tasks.Notify.new() }, row)
   }
 
   fn get_or_enlist(
@@ -328,13 +335,11 @@ Stripe is Space {
     @found(ticket, try @get_up(ticket, only_if_served: false))
   }
 
-  fn close(edit self, _stripe: Int, ticket: Ticket) -> Bool {
-    claim @has_same_contents(old self)
-      and result == (old @held).has(ticket.key)
-      and not @held.has(ticket.key)
+  fn close(edit self, _stripe: Int, ticket: Ticket) {
+    claim @has_same_contents(old self) and not @held.has(ticket.key)
     claim never panics
 
-    @held.swap_remove(ticket.key) is not none
+    @held.swap_remove(ticket.key)
   }
 
   fn held_row(self, _stripe: Int, ticket: Ticket) -> Frozen<Row>? {
@@ -343,31 +348,27 @@ Stripe is Space {
     @held.get(ticket.key)
   }
 
-  fn cancel(edit self, stripe: Int, ticket: Ticket) -> Space.cancel {
+  fn cancel(edit self, stripe: Int, ticket: Ticket) -> Posted {
     // A held row is put back, and is then no longer held under this ticket.
-    claim if result is :ended(posted)
-        and ticket.bed is none
-        and (old @held).get(ticket.key) is some(row) {
-      @has_posted_or_parked(old self, row, posted)
-        and (posted is :parked(_) or not @held.has(ticket.key))
+    claim if ticket.bed is none and (old @held).get(ticket.key) is some(row) {
+      @has_posted_or_parked(old self, row, result)
+        and (result is :parked(_) or not @held.has(ticket.key))
     }
 
     // Otherwise no row is lost or doubled, even one that a sleeper had been served.
-    claim if result is :ended(posted) and not (old @held).has(ticket.key) {
+    claim if not (old @held).has(ticket.key) {
       every cells: List<Cell> {
-        @copies(cells) + Int(posted is :parked(parked) and parked.row.cells() == cells)
+        @copies(cells) + Int(result is :parked(parked) and parked.row.cells() == cells)
           == (old self).copies(cells)
       }
     }
 
-    claim (result is :wrong_space) == (ticket.space != old @space)
     claim never panics except [count_one]
 
-    if ticket.space != @space { return :wrong_space }
     served = @get_up(ticket, only_if_served: false)
-    if ticket.bed?.mode is some(:read) { return :ended(:done) }
-    row = served else (@held.swap_remove(ticket.key) else return :ended(:done)).into_owned()
-    :ended(@post(stripe, row.shape(), row))
+    if ticket.bed?.mode is some(:read) { return :done }
+    row = served else (@held.swap_remove(ticket.key) else return :done).into_owned()
+    @post(stripe, row.shape(), row)
   }
 
   fn put_back(edit self, home: Int, loan: Loan, row: Row) -> Space.put_back {
@@ -375,13 +376,11 @@ Stripe is Space {
       :done => @has_posted(old self, row)
       :parked(parked) => @has_parked(old self, row, parked) and @returned_loans.has(loan.key)
       :repeated => @has_same_contents(old self)
-      :wrong_space => @has_same_contents(old self)
     }
 
-    claim (result is :repeated) == (loan.space == @space and (old @returned_loans).has(loan.key))
+    claim (result is :repeated) == (old @returned_loans).has(loan.key)
     claim never panics except [count_one]
 
-    if loan.space != @space { return :wrong_space }
     if @returned_loans.has(loan.key) { return :repeated }
     match take @post(home, row.shape(), row) {
       :done => {}
@@ -403,10 +402,17 @@ Stripe is Space {
     @returned_loans.swap_remove(loan.key)
   }
 
-  fn is_lender(self, _stripe: Int, loan: Loan) -> Bool {
+  fn knows(self, _stripe: Int, origin: Origin) -> Bool {
     claim never panics
 
-    loan.space == @space
+    @id == origin.id or @known_ids.has(origin.id)
+  }
+
+  fn learn(edit self, _stripe: Int, origin: Origin) {
+    claim @has_same_contents(old self)
+    claim never panics
+
+    @known_ids.add(origin.id)
   }
 
   fn watch(edit self, _home: Int, pattern: Pattern, visit: Visit) -> Space.watch {
@@ -444,7 +450,7 @@ fn Stripe.park(edit self, stripe: Int, take row: Row) -> Parked {
 
   (key, shared_row) = (tasks.Notify.new(), Frozen.of(row))
   @held[key] = shared_row
-  Parked { row: shared_row, ticket: Ticket { space: @space, stripe, key } }
+  Parked { row: shared_row, ticket: Ticket { stripe, key } }
 }
 
 // Gives a row to the first taker who wants it, if that one's turn is no later than this.
@@ -489,7 +495,7 @@ fn Stripe.enlist(edit self, stripe: Int, pattern: Pattern, mode: Mode) -> Ticket
   key = tasks.Notify.new()
   edit bay = @bays.get_or_insert_by(pattern.shape, () => Bay {})
   place = bay.enlist(pattern, mode, key, @last_turn, @era)
-  Ticket { space: @space, stripe, key, bed: Bed { shape: pattern.shape, mode, place } }
+  Ticket { stripe, key, bed: Bed { shape: pattern.shape, mode, place } }
 }
 
 // Takes a sleeper out of its line, and returns its row if it has been served.
@@ -559,21 +565,23 @@ fn Stripe.found(edit self, ticket: Ticket, take row: Row) -> Found {
 
 inline fn Stripe.take_provisionally(edit self, ticket: Ticket, take row: Row) -> Found {
   proved require row.is_valid()
-  claim identical(result.row, row) and identical(self, Stripe { ..old self, held: @held })
+  claim identical(result.row, row) and identical(self, Stripe { ..old self, held: @held, id: @id })
   claim match result.custody {
     :free => false
-    :lent(_) => identical(@held, old @held)
-    :held(kept) => identical(@held.get(kept.key)?.value, some(row))
+    :lent(_, _) => identical(@held, old @held)
+    :held(_, kept) => identical(@held.get(kept.key)?.value, some(row))
   }
 
   claim never panics
 
+  origin = Origin { stripe: ticket.stripe, id: @id else tasks.Notify.new() }
+  @id = origin.id
   if not row.packed().is_long() {
-    return Found { row, custody: :lent(Loan { space: @space, key: ticket.key }) }
+    return Found { row, custody: :lent(origin, Loan { key: ticket.key }) }
   }
 
   @held[ticket.key] = Frozen.of(row)
-  Found { row, custody: :held(ticket) }
+  Found { row, custody: :held(origin, ticket) }
 }
 
 // Dropping a bay loses no row and no sleeper.

@@ -18,12 +18,12 @@ pub type Field = rows.Field
 pub type Part = rows.Part
 pub type Row = rows.Row
 
-pub type EmptySpace { id: tasks.Notify }
+pub type EmptySpace {}
 
-pub EmptySpace is Space { with Space = new_stripes(@id) }
+pub EmptySpace is Space { with Space = new_stripes() }
 
 // Returns an empty space. Provide it as `Space`, around the call that starts the threads.
-pub fn new() -> EmptySpace uses tasks { EmptySpace { id: tasks.Notify.new() } }
+pub fn new() -> EmptySpace uses nothing { EmptySpace {} }
 
 // Adds a row, and never waits. Each sleeping reader whose pattern matches gets a copy, and the row
 // goes straight to the longest-waiting taker whose pattern matches, if there is one.
@@ -74,19 +74,20 @@ pub fn try_hold(pattern: [Part]) -> Hold? uses Space, Random.below, tasks {
 // End it under the `with` that it came from: under another space's, that panics.
 pub type Hold { pub readonly row: Row, keeper: Keeper }
 
-type Keeper = lent(Borrower) | held(Guard)
+type Keeper = lent(Borrower) | held(Claimant)
 
 // Makes the take permanent.
 pub fn Hold.confirm(take self) uses Space {
   Hold { keeper, .. } = take self
   match take keeper {
     :lent(borrower) => {
-      if not Space.is_lender(quiet_stripe, borrower.loan) { panic(wrong_space) }
+      check_space(borrower.origin)
       borrower.cancel_cleanup()
     }
-    :held(guard) => {
-      if not Space.close(guard.ticket.stripe, guard.ticket) { panic(wrong_space) }
-      guard.cancel_cleanup()
+    :held(claimant) => {
+      check_space(claimant.origin)
+      Space.close(claimant.ticket.stripe, claimant.ticket)
+      claimant.cancel_cleanup()
     }
   }
 }
@@ -96,8 +97,8 @@ pub fn Hold.abandon(take self) uses Space, tasks { _ = take self }
 
 fn Hold.of(take found: Found) -> Hold {
   keeper: Keeper = match found.custody {
-    :lent(loan) => :lent(Borrower { loan, row: found.row })
-    :held(ticket) => :held(Guard { ticket })
+    :lent(origin, loan) => :lent(Borrower { origin, loan, row: found.row })
+    :held(origin, ticket) => :held(Claimant { origin, ticket })
     :free => panic("the row was taken provisionally")
   }
 

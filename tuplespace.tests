@@ -144,7 +144,7 @@ test "a long row is held, confirmed and put back as a short one is, even by a sl
 
 test "giving a request up again doesn't touch the next one" {
   post([:text("note"), :text(notes[1])])
-  :held(ticket) = (try get(any_note, :hold)).custody else panic("the row is long")
+  :held(_, ticket) = (try get(any_note, :hold)).custody else panic("the row is long")
   give_up(ticket)
   held = try try_hold(any_note)
   give_up(ticket)
@@ -154,18 +154,18 @@ test "giving a request up again doesn't touch the next one" {
 
 test "a lent row that's stopped on its way back is put back once" {
   post_job(7)
-  :lent(loan) = (try get(any_job, :hold)).custody else panic("the row is short")
+  :lent(origin, loan) = (try get(any_job, :hold)).custody else panic("the row is short")
   expect try_read(any_pair) is none  // The row is now watched.
   :parked(parked) = Space.put_back(home_of(job(7)), loan, job(7)) else panic("it's watched")
 
   // These are the cleanups that a stop in the relay would run.
   give_up(parked.ticket)
-  put_back(loan, job(7))
+  put_back(origin, loan, job(7))
   expect try_remove(any_job) == job(7) and try_remove(any_job) is none
 }
 
 test "a returned loan is forgotten once its row is back" {
-  var stripes = new_stripes(tasks.Notify.new())
+  var stripes = new_stripes()
   with Space = edit stripes {
     post_job(7)
     held = try try_hold(any_job)
@@ -187,6 +187,12 @@ test "ending a hold under another space panics, however that space was made" {
 
   other = each(new(), empty)
   with Space = other {
+    if each(true, false) {
+      // The same stripe of this space has had a Hold of its own.
+      post(found.row.fields())
+      (try try_hold(pattern)).confirm()
+    }
+
     expect tasks.isolated(() => {
       held = Hold.of(found)
       if confirms { held.confirm() } else { held.abandon() }
@@ -194,6 +200,12 @@ test "ending a hold under another space panics, however that space was made" {
 
     expect try_read(any_note) is none
   }
+}
+
+test "the first holders of a space can all confirm at once" {
+  for n in 0..3 { post_job(n) }
+  simulate(only: [], () => cores.each(3, _ => hold(any_job, 0s).confirm()))
+  expect try_read(any_job) is none
 }
 
 // Makes a waiting call, and confirms it if it's a hold.
@@ -522,7 +534,7 @@ fn is_delivered(row: Row, taker: [Part]?, work: concurrent fn()) -> Bool {
 test "a poster that's stopped at any step has posted to everyone or to nobody" {
   (row, steps) = (note(each(notes[0], notes[1])), each(0..max_steps))
   taker = each(some(any_note), some(wide_note), none)
-  var stripes = new_stripes(tasks.Notify.new())
+  var stripes = new_stripes()
   with Space = edit stripes, Fuse = countdown(), Space = Stopping {} {
     has_posted = is_delivered(row, taker, () => {
       pause(2s)
@@ -538,7 +550,7 @@ test "a poster that's stopped at any step has posted to everyone or to nobody" {
 test "a holder that's stopped at any step of taking or abandoning puts its row back once" {
   (row, steps) = (note(each(notes[0], notes[1])), each(0..max_steps))
   (pattern, taker) = (each(any_note, wide_note), each(some(any_note), some(wide_note), none))
-  var stripes = new_stripes(tasks.Notify.new())
+  var stripes = new_stripes()
   with Space = edit stripes, Fuse = countdown(), Space = Stopping {} {
     expect is_delivered(row, taker, () => {
       _ = tasks.all(
@@ -561,7 +573,7 @@ test "a holder that's stopped at any step of taking or abandoning puts its row b
 test "a taker that's stopped at any step has taken its row only if its call returned" {
   (row, steps) = (note(each(notes[0], notes[1])), each(0..max_steps))
   (mode, pattern, delay) = (each(Mode.all), each(any_note, wide_note), each(0s, 2s))
-  var stripes = new_stripes(tasks.Notify.new())
+  var stripes = new_stripes()
   with Space = edit stripes, Fuse = countdown(), Space = Stopping {} {
     (has_returned, _) = tasks.all(
       () => finishes(steps, () => {
@@ -600,7 +612,7 @@ fn fits(work: concurrent fn()) -> Bool {
 
 test "a poster with little memory has posted to everyone or to nobody" {
   (row, taker) = (large_note(), each(some(any_note), some(wide_note), none))
-  var stripes = new_stripes(tasks.Notify.new())
+  var stripes = new_stripes()
   with Space = edit stripes {
     has_posted = is_delivered(row, taker, () => {
       pause(2s)
@@ -616,7 +628,7 @@ test "a poster with little memory has posted to everyone or to nobody" {
 test "a holder with little memory puts back the row that it's handed, once" {
   (row, taker) = (large_note(), each(some(any_note), some(wide_note), none))
   (pattern, panics) = (each(any_note, wide_note), each(true, false))
-  var stripes = new_stripes(tasks.Notify.new())
+  var stripes = new_stripes()
   with Space = edit stripes {
     expect is_delivered(row, taker, () => {
       _ = tasks.all(
@@ -639,7 +651,7 @@ test "a holder with little memory puts back the row that it's handed, once" {
 
 test "a holder with little memory puts back the row that it finds, once" {
   (row, pattern, is_watched) = (large_note(), each(any_note, wide_note), each(true, false))
-  var stripes = new_stripes(tasks.Notify.new())
+  var stripes = new_stripes()
   with Space = edit stripes {
     // With this many wide patterns asleep, every row of their shape is relayed.
     others = List.filled_by(if is_watched { 20 } else { 0 }, n => {
@@ -674,7 +686,7 @@ test "a wide holder that's stopped by the size of its row puts it back" {
 }
 
 test "empty bays don't pile up" {
-  var stripe = Stripe { space: tasks.Notify.new() }
+  var stripe = Stripe {}
   for size in 0..2 * max_idle_bays {
     row = Row(List.filled(size, Field.int(0)))
     pattern = Pattern(List.filled(size, Part.any_int))
@@ -687,7 +699,7 @@ test "empty bays don't pile up" {
 
 // Returns a stripe with so many shapes that it drops any other bay as soon as that's empty.
 fn crowded_stripe() -> Stripe {
-  var stripe = Stripe { space: tasks.Notify.new() }
+  var stripe = Stripe {}
   for size in 0..max_idle_bays {
     row = Row(List.filled(size, Field.int(0)))
     expect stripe.post(0, row.shape(), row) is :done
