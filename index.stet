@@ -23,7 +23,7 @@ type Link { position: Size, next: Size, slot: ProofOnly<Size> }
 // For proofs, it knows each slot's line and ring, each key's slot, and all that it has been given.
 internal type Index {
   entries: List<u64>,
-  used: Size = 0,
+  internal readonly used: Size = 0,
   links: List<Link> = [],
   lines: ProofOnly<List<List<Size>>>,
   rings: ProofOnly<List<List<Size>>>,

@@ -220,7 +220,8 @@ fn RowIndex.catch_up(
     invariant @mask == old @mask and covers(@index, @mask, slots, head, position)
 
     if not @index.has_room_for(1) {
-      @index = Index(count)
+      // It has to grow even if few rows are left, since building it walks over every hole too.
+      @index = Index(max(count, @index.used))
       position = head
       spec rank = 0
     }
