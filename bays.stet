@@ -54,7 +54,8 @@ inline fn Bay.enlist(
 ) -> Place {
   spec before = (old self).contents()
   proved require turn > Int.min_value() and @is_sound(pattern.shape, turn - 1)
-  claim @is_sound(pattern.shape, turn) and is_lying_down(before, @contents(), pattern, mode, key)
+  claim @is_sound(pattern.shape, turn)
+    and is_lying_down(before, @contents(), pattern, mode, result, key)
   claim every sought: Sought {
     @contents().seekers(sought)
       == before.seekers(sought) + Int(sought == watchers.sought_by(pattern))

@@ -63,16 +63,18 @@ spec fn is_fair_get(
     )
 }
 
-// Whether a sleeper with this pattern and key has joined the back of its line.
+// Whether a sleeper with this pattern has joined the back of its line, where the place and the key
+// find it.
 spec fn is_lying_down(
   before: Contents,
   after: Contents,
   pattern: Pattern,
   mode: Mode,
+  place: Place,
   key: tasks.Notify,
 ) -> Bool {
   after.line(mode).last() is some(sleeper)
-    and sleeper.key == key
+    and sleepers.rank_of(after.line(mode), place, key) == before.line(mode).size
     and identical(sleeper.state, :waiting(pattern))
     and identical(after, before.with_line(mode, before.line(mode) + [sleeper]))
 }
@@ -236,10 +238,12 @@ spec fn Stripe.has_posted(self, before: Stripe, row: Row) -> Bool {
     and identical(@contents(shape), before.contents(shape).after_post(row))
 }
 
+spec fn Stripe.is_holding(self, parked: Parked) -> Bool {
+  identical(@held.get(parked.ticket.key)?.value, some(parked.row.value))
+}
+
 spec fn Stripe.has_parked(self, before: Stripe, row: Row, parked: Parked) -> Bool {
-  @has_same_contents(before)
-    and identical(parked.row.value, row)
-    and identical(@held.get(parked.ticket.key)?.value, some(row))
+  @has_same_contents(before) and identical(parked.row.value, row) and @is_holding(parked)
 }
 
 // A taker who's served is the one that the poster is told to wake.
@@ -285,11 +289,15 @@ spec fn Stripe.has_enlisted(
   ticket: Ticket,
 ) -> Bool {
   @differs_only_in(before, pattern.shape)
+    and ticket.bed is some(bed)
+    and bed.shape == pattern.shape
+    and bed.mode == mode
     and is_lying_down(
       before.contents(pattern.shape),
       @contents(pattern.shape),
       pattern,
       mode,
+      bed.place,
       ticket.key,
     )
 }

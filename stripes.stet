@@ -363,6 +363,7 @@ Stripe is Space {
       }
     }
 
+    claim if result is :parked(parked) { @is_holding(parked) }
     claim never panics except [count_one]
 
     served = @get_up(ticket, only_if_served: false)
