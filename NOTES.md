@@ -19,7 +19,7 @@
 - Floats match by value, so 0.0 matches -0.0, except that NaN matches NaN. A row keeps the sign of its zero.
 - A row may be empty, and may have any number of fields. Only the first 64 are indexed, and all of them are matched.
 - A row that's posted twice is there twice.
-- A taker's wait begins when it's let into its stripe. A wide one's begins again if it finds, as it lies down, that it may have missed a row. If several threads take from one queue, `remove` and `hold` may first spin, which holds up their thread's other tasks: for a few microseconds now and then, and for some tens of them while several hundred thousand rows a second are flowing. Under a deadline, an occasional one takes most of a millisecond. One whose timeout is under 1 ms never does.
+- A taker's wait begins when it's let into its stripe. A wide one's begins again if it finds, as it lies down, that it may have missed a row. If several threads take from one queue, `remove` and `hold` may first spin, which holds up their thread's other tasks: for a few microseconds now and then, and for some tens of them while several hundred thousand rows a second are flowing. Under a deadline, a spin now and then takes most of a millisecond. A call whose timeout is under 1 ms never spins.
 - A wide pattern picks a stripe at random and gets its oldest match, so rows with different leading fields come in no set order. Takers pass none over forever, but repeating a read doesn't list the rows: it shows at most 32 of them. Rows with the same leading field come oldest first, apart from one that a read overlooks under rule 6.
 - A task that's already canceled gets `:canceled` from a wait, even if a row is there. The `try_` calls, `post`, `confirm` and `abandon` still work.
 - A row that's handed to a sleeper just as it times out or is canceled is returned, and the wait succeeds.
