@@ -110,7 +110,7 @@ inline fn Bay.hand_over(
   @pacer.count_post()
   @show_readers(shape, row, Int.max_value(), edit watching, bound)
   if taker is some(position) { return serve(edit @takers, position, row, edit watching) }
-  @shelf.add(row.packed())
+  @shelf.add(row.packed(), row.tries)
   none
 }
 

@@ -4,6 +4,7 @@ part encoding
 
 import splitmix
 import xxh
+import ./counts { count_one }
 import ./packed {
   Cell, Mask, Packed, Shape, float_kind, int_kind, max_short_length, slack, text_kind,
 }
@@ -16,7 +17,9 @@ pub type Part = int(Int) | float(F64) | text(Str) | any_int | any_float | any_te
 // Zeros follow the row, so equal rows have equal storage.
 type Storage = short([u8; max_short_length + slack]) | long(List<u8>)
 
-pub type Row { pub readonly size: Size, storage: Storage }
+// Inside the space, `tries` counts the holds that this posted row has had. It's cleared on the way
+// out, so that a caller's rows are equal if their fields are.
+pub type Row { pub readonly size: Size, storage: Storage, internal tries: Int = 0 }
 
 // A cleanup can't hold a value whose type has a claim, so functions ask for this instead.
 internal spec fn Row.is_valid(self) -> Bool {
@@ -74,6 +77,17 @@ internal fn Row.unpack(row: Packed) -> Row {
   bytes[..length].copy_from(row.bytes[..length])
   proof packed.copy_is_same_row(row.bytes, bytes)
   Row { size: row.size(), storage: :short(bytes) }
+}
+
+// Returns the row as it will be if a hold on it isn't confirmed.
+internal inline fn Row.after_try(take self) -> Row {
+  count_one(edit @tries)
+  self
+}
+
+internal inline fn Row.without_tries(take self) -> Row {
+  @tries = 0
+  self
 }
 
 inline fn pack(size: Size, field_at: fn(Int) -> Field) -> Row {

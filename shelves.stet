@@ -21,6 +21,7 @@ internal type Sighting = at(Size) | nowhere | unsure
 
 // A row's position is its offset in the log. Those before `head` are gone, and later ones that are
 // gone are marked, and counted in `hole_bytes`. The log ends with `slack` bytes that aren't a row.
+// Few rows have ever been held, so their tries are kept beside the log, by position.
 internal type Shelf {
   log: List<u8>,
   head: Size = 0,
@@ -28,6 +29,7 @@ internal type Shelf {
   internal readonly count: Size = 0,
   longest_log: Size = 0,
   indexes: List<RowIndex> = [],
+  tries: Map<Size, Int> = Map(),
   slots: ProofOnly<List<Slot>> = proof_only([]),
 }
   claim lays_out(@log, @slots, @head, @log.size - slack)
@@ -66,7 +68,7 @@ internal fn Shelf.row_at(self, position: Size) -> Row {
   Row.unpack(row_in(@log, position))
 }
 
-internal fn Shelf.add(edit self, row: Packed) {
+internal fn Shelf.add(edit self, row: Packed, tries: Int = 0) {
   proved require packed.is_row(row.bytes) and not packed.is_marked(row.bytes)
   claim @rows() == (old self).rows() + [row.cells()]
   claim never panics
@@ -74,6 +76,7 @@ internal fn Shelf.add(edit self, row: Packed) {
   spec before = @log
   spec slot = slot_for(@log.size - slack, row.bytes)
   proof slots_are_fewer_than_bytes(@log, @slots, @head, slot.position, @slots.size)
+  if tries > 0 { @tries[@end()] = tries }
   @log.truncate(@end())
   @log.extend(row.bytes[..row.length() + slack])
   proof keep_slots(before, @log, @slots, @head, slot.position)
@@ -251,7 +254,7 @@ fn RowIndex.trim(edit self, log: [u8], head: Size, key: u64, slots: ProofOnly<Li
   }
 }
 
-// Removes the oldest row that matches.
+// Removes the oldest row that matches, and returns it with its tries.
 internal fn Shelf.remove(edit self, pattern: Pattern) -> Row? {
   spec rows = (old self).rows()
   proved require @is_for(pattern.shape)
@@ -270,7 +273,8 @@ internal fn Shelf.remove(edit self, pattern: Pattern) -> Row? {
   proof lookup_is_plain(self, pattern, found)
   position = try found
   proof oldest_is_first_row(@slots, pattern, rank_of(@slots, position))
-  row = @row_at(position)
+  var row = @row_at(position)
+  if not @tries.is_empty() and @tries.swap_remove(position) is some(tries) { row.tries = tries }
   if position == @head {
     @remove_first()
   } else {
@@ -347,7 +351,7 @@ fn Shelf.compact(edit self) {
   spec var rank = 0
   spec var moved = List<Slot>()
   @indexes.clear()
-  var from = @head, to = 0
+  var from = @head, to = 0, moved_tries = Map<Size, Int>()
   while @hole_bytes > 0 {
     invariant 0 <= rank <= slots.size and 0 <= to <= from and @log.size == end + slack
     invariant lays_out(@log, moved, 0, to) and lays_out(@log, slots[rank..], from, end)
@@ -366,6 +370,7 @@ fn Shelf.compact(edit self) {
       @hole_bytes -= length
     } else {
       @log.copy_items(from, to, length)
+      if @tries.get(from) is some(tries) { moved_tries[to] = tries }
       spec slot = Slot { ..slots[rank], position: to }
       proof move_slot(before, @log, slots[rank], to)
       proof keep_slots(before, @log, moved, 0, to)
@@ -380,6 +385,11 @@ fn Shelf.compact(edit self) {
     spec rank += 1
   }
 
+  for position, tries in @tries {
+    if position >= from { moved_tries[position - from + to] = tries }
+  }
+
+  @tries = moved_tries
   spec before = @log
   @longest_log = max(@longest_log, @log.size)
   @log.remove_range(to, from)

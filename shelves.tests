@@ -30,14 +30,15 @@ test "the oldest match is found, as in a plain list" (steps: List<Step>) {
 
 // These runs are long enough to outgrow indexes and to compact the log, with short and long rows.
 test "a busy shelf gives a plain list's answers" (seed: u64) {
-  var rng = random.new(seed), shelf = Shelf(), model = List<(Int, Int, Text)>()
+  var rng = random.new(seed), shelf = Shelf(), model = List<(Int, Int, Text, Int)>()
   spread = [2, 20, 200][rng.below(3)]
   for step in 0..600 {
     (a, b) = (rng.below(spread), rng.below(3))
     if rng.below(100) < [70, 25][step / 150 % 2] {
       text = "{step}".pad_end([0, 2000][rng.below(2)])
-      shelf.add(Row([:int(a), :int(b), :text(text)]).packed())
-      model.push((a, b, text))
+      tries = [0, step][rng.below(2)]
+      shelf.add(Row([:int(a), :int(b), :text(text)]).packed(), tries)
+      model.push((a, b, text, tries))
       continue
     }
 
@@ -57,7 +58,10 @@ test "a busy shelf gives a plain list's answers" (seed: u64) {
       :unsure => {}
     }
 
-    expect shelf.remove(pattern) == expected and shelf.count == model.size
+    removed = shelf.remove(pattern)
+    expect removed?.tries == oldest.map(row => row.3)
+    expect removed.map(row => row.without_tries()) == expected and shelf.count == model.size
+    expect shelf.tries.size == model.count(row => row.3 > 0)
   }
 }
 

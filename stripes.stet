@@ -272,7 +272,7 @@ Stripe is Space {
   fn get(edit self, stripe: Int, pattern: Pattern, mode: Mode) -> Found? {
     claim @has_given(old self, pattern, mode, result)
       and (@watchers is none) == (old @watchers is none)
-    claim never panics
+    claim never panics except [count_one]
 
     edit bay = try @bays.get(pattern.shape)
     row = try bay.get(pattern, mode, proof_only(@last_turn))
@@ -570,10 +570,10 @@ inline fn Stripe.take_provisionally(edit self, ticket: Ticket, take row: Row) ->
   claim match result.custody {
     :free => false
     :lent(_, _) => identical(@held, old @held)
-    :held(_, kept) => identical(@held.get(kept.key)?.value, some(row))
+    :held(_, kept) => identical(@held.get(kept.key)?.value, some(row.after_try()))
   }
 
-  claim never panics
+  claim never panics except [count_one]
 
   origin = Origin { stripe: ticket.stripe, id: @id else tasks.Notify.new() }
   @id = origin.id
@@ -581,7 +581,7 @@ inline fn Stripe.take_provisionally(edit self, ticket: Ticket, take row: Row) ->
     return Found { row, custody: :lent(origin, Loan { key: ticket.key }) }
   }
 
-  @held[ticket.key] = Frozen.of(row)
+  @held[ticket.key] = Frozen.of(row.after_try())
   Found { row, custody: :held(origin, ticket) }
 }
 

@@ -39,13 +39,13 @@ pub type NoRow = timed_out | canceled
 
 // Waits for a row that matches, and returns a copy of it. The timeout may be `forever`.
 pub fn read(pattern: [Part], timeout: Duration) -> Row fails NoRow uses Space, Random.below, tasks {
-  wait_for(pattern, :read, timeout).row
+  wait_for(pattern, :read, timeout).row.without_tries()
 }
 
 // Waits for a row that matches, and takes it for good.
 pub fn remove(pattern: [Part], timeout: Duration) -> Row fails NoRow
     uses Space, Random.below, tasks {
-  wait_for(pattern, :remove, timeout).row
+  wait_for(pattern, :remove, timeout).row.without_tries()
 }
 
 // Waits for a row that matches, and takes it provisionally.
@@ -56,12 +56,12 @@ pub fn hold(pattern: [Part], timeout: Duration) -> Hold fails NoRow
 
 // Returns a copy of a row that matches, or none if no such row is available.
 pub fn try_read(pattern: [Part]) -> Row? uses Space, Random.below, tasks {
-  (try get(pattern, :read)).row
+  (try get(pattern, :read)).row.without_tries()
 }
 
 // Takes a row that matches for good, or returns none if no such row is available.
 pub fn try_remove(pattern: [Part]) -> Row? uses Space, Random.below, tasks {
-  (try get(pattern, :remove)).row
+  (try get(pattern, :remove)).row.without_tries()
 }
 
 // Takes a row that matches provisionally, or returns none if no such row is available.
@@ -72,7 +72,9 @@ pub fn try_hold(pattern: [Part]) -> Hold? uses Space, Random.below, tasks {
 // A provisional take. Nobody else can read or take the row while this exists. Unless it's
 // confirmed, the row is put back when this is dropped, or when a panic or a limit stops its owner.
 // End it under the `with` that it came from: under another space's, that panics.
-pub type Hold { pub readonly row: Row, keeper: Keeper }
+//
+// The `try_number` is 1 for a posted row's first hold, and one more each time it has gone back.
+pub type Hold { pub readonly row: Row, pub readonly try_number: Int, keeper: Keeper }
 
 type Keeper = lent(Borrower) | held(Claimant)
 
@@ -97,12 +99,12 @@ pub fn Hold.abandon(take self) uses Space, tasks { _ = take self }
 
 fn Hold.of(take found: Found) -> Hold {
   keeper: Keeper = match found.custody {
-    :lent(origin, loan) => :lent(Borrower { origin, loan, row: found.row })
+    :lent(origin, loan) => :lent(Borrower { origin, loan, row: found.row.after_try() })
     :held(origin, ticket) => :held(Claimant { origin, ticket })
     :free => panic("the row was taken provisionally")
   }
 
-  Hold { keeper, row: found.row }
+  Hold { keeper, try_number: found.row.tries + 1, row: found.row.without_tries() }
 }
 
 // A pause doesn't count toward the timeout, so a wait that's shorter than this makes none.
