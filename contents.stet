@@ -339,3 +339,15 @@ spec fn Stripe.is_listed_in(self, list: Watchlist) -> Bool {
     @contents(sought.shape).seekers(sought) == 0 or list.has(sought)
   }
 }
+
+// A batch's answers that are staged here, in order.
+spec fn Stripe.answers(self, batch: tasks.Notify) -> [Answer] {
+  if @staged.get(batch) is some(answers) { answers.items() } else { [] }
+}
+
+// Whether the answers of every other batch are as they were.
+spec fn Stripe.stages_only(self, before: Stripe, batch: tasks.Notify) -> Bool {
+  every other: tasks.Notify {
+    other == batch or identical(@staged.get(other), before.staged.get(other))
+  }
+}

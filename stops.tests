@@ -4,7 +4,7 @@ import sim
 import tasks
 import ./packed { Shape }
 import ./rows { Pattern, Row }
-import ./tuplespace { Found, Loan, Mode, Offer, Origin, Pace, Posted, Space, Ticket, Visit }
+import ./tuplespace { Answer, Found, Loan, Mode, Offer, Origin, Pace, Posted, Space, Ticket, Visit }
 import ./watchers { Watchlist }
 
 const memory_limit = 1 << 20
@@ -18,9 +18,9 @@ pub port Fuse {
 }
 
 // Only steps in these stripes count.
-pub locked type Countdown { stripes: [Int; 2], unit: tasks.UnitId? = none, steps_left: Int = 0 }
+pub locked type Countdown { stripes: List<Int>, unit: tasks.UnitId? = none, steps_left: Int = 0 }
 
-pub fn Countdown.new(stripes: [Int; 2]) -> Countdown { Countdown { stripes } }
+pub fn Countdown.new(take stripes: List<Int>) -> Countdown { Countdown { stripes } }
 
 pub Countdown is Fuse {
   fn light(edit self, steps: Int) { (@unit, @steps_left) = (tasks.current_unit(), steps) }
@@ -41,7 +41,7 @@ fn step(stripe: Int) {
 pub data Stopping {}
 
 pub Stopping is Space {
-  forward peek, held_row, knows
+  forward peek, held_row, first_staged, knows
 
   fn post(self, stripe: Int, shape: Shape, take row: Row) -> Posted {
     step(stripe)
@@ -117,6 +117,21 @@ pub Stopping is Space {
   fn forget(self, home: Int, loan: Loan) {
     step(home)
     Space.forget(home, loan)
+  }
+
+  fn stage(self, home: Int, batch: tasks.Notify, take answer: Answer) {
+    step(home)
+    Space.stage(home, batch, answer)
+  }
+
+  fn post_staged(self, home: Int, batch: tasks.Notify) -> (Posted, Size?) {
+    step(home)
+    Space.post_staged(home, batch)
+  }
+
+  fn discard(self, home: Int, batch: tasks.Notify) {
+    step(home)
+    Space.discard(home, batch)
   }
 
   fn learn(self, stripe: Int, origin: Origin) {

@@ -75,6 +75,17 @@ pub port Space {
 
   internal forget(home: Int, loan: Loan)
 
+  // Keeps an answer out of sight, behind the others of its batch.
+  internal stage(home: Int, batch: tasks.Notify, take answer: Answer)
+
+  // Returns the number of a batch's first answer here.
+  internal first_staged(home: Int, batch: tasks.Notify) -> Size?
+
+  // Posts a batch's first answer here, and also returns the number of the next.
+  internal post_staged(home: Int, batch: tasks.Notify) -> (Posted, Size?)
+
+  internal discard(home: Int, batch: tasks.Notify)
+
   // Whether this stripe is the origin, or has learned that it's one of this space's.
   internal knows(stripe: Int, origin: Origin) -> Bool
 
@@ -130,6 +141,7 @@ locked type Stripe {
   bays: Map<Shape, Bay> = Map(),
   held: Map<tasks.Notify, Frozen<Row>> = Map(),
   returned_loans: Set<tasks.Notify> = Set(),
+  staged: Map<tasks.Notify, Deque<Answer>> = Map(),
 
   // Turns count from 1.
   last_turn: Int = 0,
@@ -401,6 +413,48 @@ Stripe is Space {
     claim never panics
 
     @returned_loans.swap_remove(loan.key)
+  }
+
+  fn stage(edit self, _home: Int, batch: tasks.Notify, take answer: Answer) {
+    claim @has_same_contents(old self) and @stages_only(old self, batch)
+    claim identical(@answers(batch), (old self).answers(batch) + [old answer])
+    claim never panics
+
+    @staged.get_or_insert_by(batch, () => Deque()).push_back(answer)
+  }
+
+  fn first_staged(self, _home: Int, batch: tasks.Notify) -> Size? {
+    claim result == @answers(batch).first()?.number
+    claim never panics
+
+    (try @staged.get(batch)).first()?.number
+  }
+
+  fn post_staged(edit self, home: Int, batch: tasks.Notify) -> (Posted, Size?) {
+    spec answers = (old self).answers(batch)
+    claim if answers.first() is some(first) {
+      @has_posted_or_parked(old self, first.row, result.0)
+        and identical(@answers(batch), answers[1..])
+    } else {
+      @has_same_contents(old self)
+    }
+
+    claim @stages_only(old self, batch) and result.1 == @answers(batch).first()?.number
+    claim never panics except [count_one]
+
+    edit rest = @staged.get(batch) else return (:done, none)
+    Answer { row, .. } = rest.pop_front() else return (:done, none)
+    next = rest.first()?.number
+    if next is none { @staged.swap_remove(batch) }
+    (@post(home, row.shape(), row), next)
+  }
+
+  fn discard(edit self, _home: Int, batch: tasks.Notify) {
+    claim @has_same_contents(old self) and @stages_only(old self, batch)
+    claim not @staged.has(batch)
+    claim never panics
+
+    @staged.swap_remove(batch)
   }
 
   fn knows(self, _stripe: Int, origin: Origin) -> Bool {

@@ -8,7 +8,7 @@
 
 pub module
 
-part stripes, bays, routing, contents
+part stripes, bays, routing, answers, contents
 
 import tasks
 import ./packed { Cell, Shape }
@@ -81,7 +81,20 @@ type Keeper = lent(Borrower) | held(Claimant)
 // Makes the take permanent.
 pub fn Hold.confirm(take self) uses Space {
   Hold { keeper, .. } = take self
-  match take keeper {
+  keeper.confirm()
+}
+
+// Makes the take permanent, and then posts each answer in order. If a panic or a limit stops the
+// caller, either all of that happens, or no answer is posted and the row goes back.
+pub fn Hold.confirm_with(take self, answers: [List<Field>]) uses Space, tasks {
+  Hold { keeper, .. } = take self
+  draft = Draft.of(answers)
+  keeper.confirm()
+  draft.post()
+}
+
+fn Keeper.confirm(take self) {
+  match take self {
     :lent(borrower) => {
       check_space(borrower.origin)
       borrower.cancel_cleanup()

@@ -511,7 +511,7 @@ fn finishes(steps: Int, work: concurrent fn()) -> Bool {
 
 fn expect_no_row_or_request(stripes: [Stripe]) {
   for stripe in stripes {
-    expect stripe.held.is_empty() and stripe.returned_loans.is_empty()
+    expect stripe.held.is_empty() and stripe.returned_loans.is_empty() and stripe.staged.is_empty()
     expect stripe.visitors.is_empty() and every _, bay in stripe.bays { bay.is_empty() }
   }
 }
@@ -683,6 +683,71 @@ test "a wide holder that's stopped by the size of its row puts it back" {
   )
 
   expect try_remove(any_note)?.text(1).size == row.text(1).size and try_read(any_note) is none
+}
+
+// The tests below stop a worker that's confirming a note with three answers.
+
+const any_result: [Part] = [:text("result"), :any_int, :any_text]
+const wide_score: [Part] = [:any_int, :any_float]
+
+fn answers_with(text: Str) -> List<List<Field>> {
+  from text
+
+  [[:text("result"), :int(1), :text(text)], [:int(7), :float(0.5)], [:text("job"), :int(1)]]
+}
+
+// Has some work run while a wide taker is asleep for the second answer, and then takes what's left.
+// Returns whether the answers came, which all have to do once unless the note is back.
+fn is_answered(row: Row, answers: [List<Field>], work: concurrent fn()) -> Bool {
+  post(row.fields())
+  (_, score) = tasks.all(
+    () => {
+      pause(1s)
+      work()
+    },
+    () => row_or_none(:remove, wide_score, 1m),
+  )
+
+  back = try_remove(any_note)
+  expect back is none or back == row
+  for at, got in [try_remove(any_result), score, try_remove(any_job)] {
+    expect got == if back is none { some(Row(answers[at])) } else { none }
+  }
+
+  for pattern in [any_note, any_result, wide_score, any_job] { expect try_read(pattern) is none }
+  back is none
+}
+
+test "a worker that's stopped at any step of confirming has posted all its answers or none" {
+  (row, steps) = (note(each(notes[0], notes[1])), each(0..max_steps))
+  answers = answers_with("x".repeat(100))
+  homes = [home_of(row), wide_stripe] + answers.map(fields => home_of(Row(fields)))
+  var stripes = new_stripes()
+  with Space = edit stripes, Fuse = Countdown(homes), Space = Stopping {} {
+    has_answered = is_answered(row, answers, () => {
+      _ = finishes(steps, () => (try_hold(any_note) else panic("it's there")).confirm_with(answers))
+    })
+
+    // It takes the note and stages three answers, and then a long note has to be closed.
+    expect has_answered == (steps >= 4 + Int(row.packed().is_long()))
+  }
+
+  expect_no_row_or_request(stripes)
+}
+
+test "a worker with little memory has posted all its answers or none" {
+  text = "x".repeat(each(1000, 100_000, 200_000, 300_000, 1_000_000))
+  (row, answers) = (note(each(notes[0], notes[1])), answers_with(text))
+  var stripes = new_stripes()
+  with Space = edit stripes {
+    has_answered = is_answered(row, answers, () => {
+      _ = fits(() => (try_hold(any_note) else panic("it's there")).confirm_with(answers))
+    })
+
+    expect has_answered or text.size > small_memory / 2
+  }
+
+  expect_no_row_or_request(stripes)
 }
 
 test "empty bays don't pile up" {

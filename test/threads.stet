@@ -176,6 +176,44 @@ fn check_stopped_posters_lose_no_wake() {
   })
 }
 
+// A worker answers one job after another until a limit on CPU time stops it. Each job's last answer
+// is the next job, so whichever job is left says exactly which answers there have to be.
+fn check_stopped_workers_answer_once(answer_count: Int, cpu: Duration, stops: Int) {
+  text = "x".repeat(100 * Random.below(2))
+  tuplespace.post([:text("sum"), :int(0), :text(text)])
+  any_job: [Part; 3] = [:text("sum"), :any_int, :any_text]
+  var answered = 0
+  for _ in 0..stops {
+    tasks.isolated(limits: tasks.Limits { cpu: :total(cpu) }, () => {
+      loop {
+        job = tuplespace.hold(any_job, 0s)
+        number = job.row.int(1)
+        job.confirm_with(List.filled_by(answer_count + 1, n => {
+          if n == answer_count { return [:text("sum"), :int(number + 1), :text(text)] }
+          [:int(n % queue_count), :text("part"), :int(number * answer_count + n)]
+        }))
+      }
+    }) catch tasks.StopReport(_) {}
+
+    total = tuplespace.read(any_job, 0s).int(1) * answer_count
+    for n in answered..total {
+      queue = n % answer_count % queue_count
+      if tuplespace.remove([:int(queue), :text("part"), :any_int], 0s).int(2) != n {
+        fail Failed { what: "answer {n} wasn't next" }
+      }
+    }
+
+    if tuplespace.try_read([:any_int, :text("part"), :any_int]) is some(row) {
+      fail Failed { what: "the answer {row} was left over" }
+    }
+
+    answered = total
+  }
+
+  _ = tuplespace.remove(any_job, 0s)
+  if tuplespace.try_read(any_job) is some(row) { fail Failed { what: "{row} was doubled" } }
+}
+
 // Workers drain one queue as fast as they can, which is when takers are told to pause. The poster
 // gets far ahead, so the shelf grows large and is compacted.
 fn check_a_busy_queue_keeps_its_order() {
@@ -253,5 +291,7 @@ fn main() {
 
     check_stopped_posters_repeat_no_row()
     check_stopped_posters_lose_no_wake()
+    check_stopped_workers_answer_once(answer_count: 3, cpu: 5ms, stops: 100)
+    check_stopped_workers_answer_once(answer_count: 1_000_000, cpu: 300ms, stops: 3)
   }
 }
