@@ -1,0 +1,66 @@
+import random
+import ./rows { Part }
+
+data Out { key: tasks.Notify, queue: Int, number: Int, due: Time }
+
+fn Out.row(self) -> Row { Row([:int(@queue), :int(@number)]) }
+
+// The runs are long enough for the table to grow and shrink, and leases often end together.
+test "leases end when and in the order that a plain list says" (seed: u64) {
+  var rng = random.new(seed), leases = Leases(Row([:int(0), :int(0)]).shape())
+  var model = List<Out>(), now = 0
+  for step in 0..800 {
+    if rng.below(10) < [8, 2][step / 400] {
+      out = Out {
+        key: tasks.Notify.new(),
+        queue: rng.below(3),
+        number: rng.below(20),
+        due: now + rng.below(200),
+      }
+
+      leases.start(out.key, Frozen.of(out.row()), out.due)
+      model.push(out)
+    } else if not model.is_empty() {
+      at = rng.below(model.size)
+      out = copy model[at]
+      ended = leases.end_in_time(out.key, now)
+      expect ended?.due == if now < out.due { some(out.due) } else { none }
+      if ended is not none { _ = model.remove(at) }
+      expect leases.end_in_time(out.key, now) is none
+    }
+
+    now += Int(rng.below(8) == 0)
+    if rng.below(3) == 0 {
+      first = model.find_min_by(out => out.due)
+      overdue = if first is some(at) and model[at].due <= now {
+        model.remove(at).row()
+      } else {
+        none
+      }
+
+      expect leases.end_overdue(now).map(term => copy term.row.value) == overdue
+    }
+
+    queue = [0, 1, 2].get(rng.below(4))
+    number = if rng.below(3) == 0 { none } else { some(rng.below(20)) }
+    pattern =
+      Pattern([queue, number].map(n => if n is some(value) { Part.int(value) } else { :any_int }))
+    wanted = model.filter(
+      out => (queue else out.queue) == out.queue and (number else out.number) == out.number
+    )
+    expect leases.first_due_for(pattern) == (wanted.map(out => out.due).min() else end_of_time)
+    expect leases.first_due() == (model.map(out => out.due).min() else end_of_time)
+    expect leases.by_key.size == leases.masks.size * model.size and leases.by_due.size == model.size
+    expect leases.most_terms <= 4 * model.size + grace
+  }
+}
+
+test "a queue needs no index" {
+  var leases = Leases(Row([:text("job"), :int(0)]).shape())
+  for n in 0..100 {
+    leases.start(tasks.Notify.new(), Frozen.of(Row([:text("job"), :int(n)])), 500 - n)
+    expect leases.first_due_for(Pattern([:text("job"), :any_int])) == 500 - n
+  }
+
+  expect leases.masks.is_empty()
+}
