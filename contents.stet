@@ -351,3 +351,8 @@ spec fn Stripe.stages_only(self, before: Stripe, batch: tasks.Notify) -> Bool {
     other == batch or identical(@staged.get(other), before.staged.get(other))
   }
 }
+
+// A space that has no leases out never refuses a step.
+spec fn Stripe.may_be_behind(self, shape: Shape) -> Bool {
+  @lapse is not none or @leases.has(shape)
+}

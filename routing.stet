@@ -104,7 +104,7 @@ fn finish(take posted: Posted) {
 
 // The readers in the stripe that a row didn't go to, who were asleep when it was delivered. They're
 // shown the row only afterward, so that nobody reads a row that can't be taken yet.
-data Audience { stripe: Int, last_turn: Int }
+internal data Audience { stripe: Int, last_turn: Int }
 
 unique type Unannounced { ticket: Ticket, audience: Audience }
   cleanup announce_after_stop(ticket, audience)
@@ -128,8 +128,8 @@ fn deliver(row: Row) -> Audience {
   home = home_of(row)
   var declined = Offer {}
   loop {
-    match Space.place(home, row, declined) {
-      :placed(era) => return Audience { stripe: wide_stripe, last_turn: era }
+    match when_caught_up(home, row.shape(), () => Space.place(home, row, declined)) {
+      :placed(audience) => return audience
       :ask_wide(offer, last_turn) => {
         if Space.offer_wide(wide_stripe, row, offer) { return Audience { stripe: home, last_turn } }
         declined = offer
@@ -139,9 +139,15 @@ fn deliver(row: Row) -> Audience {
 }
 
 fn announce(parked: Parked, audience: Audience) {
-  watchlist = Space.announce(audience.stripe, parked.row, audience.last_turn)
-  if audience.stripe == wide_stripe { Space.update_watchlist(home_of(parked.row), watchlist) }
+  tell(audience, parked.row)
   Space.close(parked.ticket.stripe, parked.ticket)
+}
+
+fn tell(audience: Audience, row: Row) {
+  proved require row.is_valid()
+
+  watchlist = Space.announce(audience.stripe, row, audience.last_turn)
+  if audience.stripe == wide_stripe { Space.update_watchlist(home_of(row), watchlist) }
 }
 
 fn announce_after_stop(ticket: Ticket, audience: Audience) {
@@ -172,7 +178,7 @@ fn get_from(stripe: Int, pattern: Pattern, mode: Mode) -> Found? {
     }
   }
 
-  Space.get(stripe, pattern, mode)
+  when_caught_up(stripe, pattern.shape, () => Space.get(stripe, pattern, mode))
 }
 
 type Attempt = found(Found) | asleep(Guard)
@@ -184,7 +190,11 @@ inline fn get_or_enlist(parts: [Part], mode: Mode, may_pause: Bool = false) -> A
   if mode is :read and take Space.peek(home, pattern) is :row(row) { return :found(Found { row }) }
   var pace: Pace = if may_pause and mode is not :read { :arriving } else { :unpaced }
   loop {
-    match take Space.get_or_enlist(home, pattern, mode, pace) {
+    match take when_caught_up(
+      home,
+      pattern.shape,
+      () => Space.get_or_enlist(home, pattern, mode, pace),
+    ) {
       :found(found) => return :found(found)
       :asleep(ticket) => return :asleep(Guard { ticket })
       :pause(pause) => {
@@ -219,9 +229,10 @@ fn search(pattern: Pattern, mode: Mode) -> Found? {
   none
 }
 
-fn visit_homes(pattern: Pattern, visit: Visit) -> Space.watch {
+fn visit_homes(pattern: Pattern, visit: Visit) -> Sighting {
   for home in 0..stripe_count {
-    if Space.watch(home, pattern, visit) is :has_match { return :has_match }
+    sighting = when_caught_up(home, pattern.shape, () => Space.watch(home, pattern, visit))
+    if sighting is :has_match { return :has_match }
   }
 
   :no_match

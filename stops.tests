@@ -4,7 +4,10 @@ import sim
 import tasks
 import ./packed { Shape }
 import ./rows { Pattern, Row }
-import ./tuplespace { Answer, Found, Loan, Mode, Offer, Origin, Pace, Posted, Space, Ticket, Visit }
+import ./tuplespace {
+  Admission, Answer, Behind, Found, Lapse, Lease, Loan, Mode, Offer, Origin, Pace, Placement,
+  Posted, Sighting, Space, Ticket, Visit,
+}
 import ./watchers { Watchlist }
 
 const memory_limit = 1 << 20
@@ -48,7 +51,7 @@ pub Stopping is Space {
     Space.post(stripe, shape, row)
   }
 
-  fn place(self, home: Int, row: Row, declined: Offer) -> Space.place {
+  fn place(self, home: Int, row: Row, declined: Offer) -> Placement fails Behind {
     step(home)
     Space.place(home, row, declined)
   }
@@ -63,18 +66,13 @@ pub Stopping is Space {
     Space.announce(stripe, row, last_turn)
   }
 
-  fn get(self, stripe: Int, pattern: Pattern, mode: Mode) -> Found? {
+  fn get(self, stripe: Int, pattern: Pattern, mode: Mode) -> Found? fails Behind {
     step(stripe)
     Space.get(stripe, pattern, mode)
   }
 
-  fn get_or_enlist(
-    self,
-    home: Int,
-    pattern: Pattern,
-    mode: Mode,
-    pace: Pace,
-  ) -> Space.get_or_enlist {
+  fn get_or_enlist(self, home: Int, pattern: Pattern, mode: Mode, pace: Pace) -> Admission
+      fails Behind {
     step(home)
     Space.get_or_enlist(home, pattern, mode, pace)
   }
@@ -119,6 +117,41 @@ pub Stopping is Space {
     Space.forget(home, loan)
   }
 
+  fn confirm(self, home: Int, lease: Lease) -> Bool {
+    step(home)
+    Space.confirm(home, lease)
+  }
+
+  fn renew(self, home: Int, lease: Lease, length: Duration) -> Bool {
+    step(home)
+    Space.renew(home, lease, length)
+  }
+
+  fn surrender(self, home: Int, lease: Lease) -> Posted {
+    step(home)
+    Space.surrender(home, lease)
+  }
+
+  fn lapse(self, home: Int, shape: Shape) -> Space.lapse {
+    step(home)
+    Space.lapse(home, shape)
+  }
+
+  fn place_lapse(self, home: Int, number: Int, declined: Offer) -> Placement? {
+    step(home)
+    Space.place_lapse(home, number, declined)
+  }
+
+  fn offer_lapse(self, stripe: Int, home: Int, lapse: Lapse, offer: Offer) -> Bool {
+    step(stripe)
+    Space.offer_lapse(stripe, home, lapse, offer)
+  }
+
+  fn end_lapse(self, home: Int, number: Int) {
+    step(home)
+    Space.end_lapse(home, number)
+  }
+
   fn stage(self, home: Int, batch: tasks.Notify, take answer: Answer) {
     step(home)
     Space.stage(home, batch, answer)
@@ -139,7 +172,7 @@ pub Stopping is Space {
     Space.learn(stripe, origin)
   }
 
-  fn watch(self, home: Int, pattern: Pattern, visit: Visit) -> Space.watch {
+  fn watch(self, home: Int, pattern: Pattern, visit: Visit) -> Sighting fails Behind {
     step(home)
     Space.watch(home, pattern, visit)
   }

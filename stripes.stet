@@ -3,6 +3,7 @@
 part of tuplespace
 
 import ./counts { count_one }
+import ./leases { Leases }
 import ./pacing { Pause }
 import ./sleepers { Place, Sleeper }
 import ./watchers { Sought, Watchers, Watchlist }
@@ -12,17 +13,13 @@ const max_idle_bays = 64
 
 // The space that this package's functions work on. Provide it with `new()`.
 pub port Space {
-  // Places a row, or parks it if a wide pattern may be waiting for it.
+  // Places a row, or parks it if a wide pattern may be waiting for it or the home is behind.
   internal post(stripe: Int, shape: Shape, take row: Row) -> Posted
     proved require row.has_shape(shape)
 
   // Places a copy of a parked row in its home. But if wide sleepers that haven't declined it yet
   // would come first, it says what the wide stripe has to be offered.
-  internal place(
-    home: Int,
-    row: Row,
-    declined: Offer,
-  ) -> placed(era: Int) | ask_wide(offer: Offer, last_turn: Int)
+  internal place(home: Int, row: Row, declined: Offer) -> Placement fails Behind
     proved require row.is_valid()
 
   // Places a copy of a parked row in the wide stripe, if a taker that the offer covers wants it.
@@ -36,17 +33,13 @@ pub port Space {
   // Reads a row without keeping other readers out. If it's unsure, `get` has to be called.
   internal peek(stripe: Int, pattern: Pattern) -> row(Row) | nowhere | unsure
 
-  internal get(stripe: Int, pattern: Pattern, mode: Mode) -> Found?
+  internal get(stripe: Int, pattern: Pattern, mode: Mode) -> Found? fails Behind
 
   // Looking for a row and lying down are one step, so that no post can come between them. A
   // caller that's told to pause has done neither.
-  internal get_or_enlist(
-    home: Int,
-    pattern: Pattern,
-    mode: Mode,
-    pace: Pace,
-  ) -> found(Found) | asleep(Ticket) | pause(Pause)
-    claim result is not :pause(_) or pace is :arriving
+  internal get_or_enlist(home: Int, pattern: Pattern, mode: Mode, pace: Pace) -> Admission
+    fails Behind
+    claim if succeeds { result is not :pause(_) or pace is :arriving }
 
   internal enlist_wide(stripe: Int, pattern: Pattern, mode: Mode) -> (Ticket, Visit)
 
@@ -75,6 +68,25 @@ pub port Space {
 
   internal forget(home: Int, loan: Loan)
 
+  // Ends a lease for good. This and `renew` return false if it's too late.
+  internal confirm(home: Int, lease: Lease) -> Bool
+
+  internal renew(home: Int, lease: Lease, length: Duration) -> Bool
+
+  // Ends a lease and posts its row again, unless it's too late.
+  internal surrender(home: Int, lease: Lease) -> Posted
+
+  // Puts back the row whose lease ran out first, unless it or an earlier one has to be relayed.
+  internal lapse(home: Int, shape: Shape) -> caught_up | put_back | under_way(Lapse)
+
+  // It's `place` for a lapse, which is placed only once. It returns none if the lapse is over.
+  internal place_lapse(home: Int, number: Int, declined: Offer) -> Placement?
+
+  // It's `offer_wide` for a lapse. Once that has been taken, this is true and does nothing.
+  internal offer_lapse(stripe: Int, home: Int, lapse: Lapse, offer: Offer) -> Bool
+
+  internal end_lapse(home: Int, number: Int)
+
   // Keeps an answer out of sight, behind the others of its batch.
   internal stage(home: Int, batch: tasks.Notify, take answer: Answer)
 
@@ -92,23 +104,27 @@ pub port Space {
   internal learn(stripe: Int, origin: Origin)
 
   // A wide sleeper's visit.
-  internal watch(home: Int, pattern: Pattern, visit: Visit) -> has_match | no_match
+  internal watch(home: Int, pattern: Pattern, visit: Visit) -> Sighting fails Behind
 
   internal update_watchlist(home: Int, watchlist: Watchlist)
 }
 
 // What a caller wants done with the row that it finds.
-internal type Mode = read | remove | hold
+internal type Mode = read | remove | hold | lease(Duration)
 
 // Whether a caller may be told to pause, or has just paused.
 internal type Pace = unpaced | arriving | after(Pause)
+
+internal type Admission = found(Found) | asleep(Ticket) | pause(Pause)
+internal type Placement = placed(Audience) | ask_wide(offer: Offer, last_turn: Int)
+internal type Sighting = has_match | no_match
 
 internal data Found { row: Row, custody: Custody = :free }
 
 // How a row that's taken provisionally can be put back. A short one is *lent*: the space keeps
 // nothing, so confirming needs no step. A long one is held in its stripe, since copying it for a
 // cleanup could itself exceed a limit on memory.
-internal type Custody = free | lent(Origin, Loan) | held(Origin, Ticket)
+internal type Custody = free | lent(Origin, Loan) | held(Origin, Ticket) | leased(Lease)
 
 internal data Loan { key: tasks.Notify }
 
@@ -142,6 +158,14 @@ locked type Stripe {
   held: Map<tasks.Notify, Frozen<Row>> = Map(),
   returned_loans: Set<tasks.Notify> = Set(),
   staged: Map<tasks.Notify, Deque<Answer>> = Map(),
+
+  // A shape is here only while it has leases out.
+  leases: Map<Shape, Leases> = Map(),
+  lapse: Lapse? = none,
+  lapse_count: Int = 0,
+
+  // For each home, the latest lapse that the wide stripe has taken.
+  taken_lapses: Map<Int, Int> = Map(),
 
   // Turns count from 1.
   last_turn: Int = 0,
@@ -191,22 +215,16 @@ Stripe is Space {
 
     claim never panics except [count_one]
 
-    if stripe == wide_stripe or @watchlist.may_want(shape, row.packed()) {
+    if stripe == wide_stripe or @watchlist.may_want(shape, row.packed()) or @is_behind(shape) {
       return :parked(@park(stripe, row))
     }
 
     proof post_keeps_rules(@contents(shape), row)
-    edit bay = @bays.get_or_insert_by(shape, () => Bay {})
-    taker = bay.first_taker(shape, row, proof_only(@last_turn))
-    if bay.hand_over(shape, row, taker, edit @watchers, proof_only(@last_turn)) is some(key) {
-      :wake(key)
-    } else {
-      :done
-    }
+    if @post_here(shape, row) is some(key) { :wake(key) } else { :done }
   }
 
-  fn place(edit self, _home: Int, row: Row, declined: Offer) -> Space.place {
-    claim if result is :placed(_) {
+  fn place(edit self, _home: Int, row: Row, declined: Offer) -> Placement fails Behind {
+    claim if succeeds and result is :placed(_) {
       @has_posted(old self, row)
     } else {
       @has_same_contents(old self)
@@ -214,24 +232,8 @@ Stripe is Space {
 
     claim never panics except [count_one]
 
-    shape = row.shape()
-    edit bay = @bays.get_or_insert_by(shape, () => Bay {})
-    taker = bay.first_taker(shape, row, proof_only(@last_turn))
-    offer = Offer {
-      up_to: if taker is some(position) { bay.takers.at(position).era } else { @era },
-      shelf_era: if bay.shelf.is_empty() { 0 } else { @era },
-    }
-
-    if offer.up_to > declined.up_to or offer.shelf_era > declined.shelf_era {
-      @drop_if_idle(shape)
-      return :ask_wide(offer, @last_turn)
-    }
-
-    if bay.hand_over(shape, row, taker, edit @watchers, proof_only(@last_turn)) is some(key) {
-      key.wake_all()
-    }
-
-    :placed(@era)
+    if @is_behind(row.shape()) { fail Behind {} }
+    @place_or_ask(row, declined)
   }
 
   fn offer_wide(edit self, _stripe: Int, row: Row, offer: Offer) -> Bool {
@@ -267,6 +269,7 @@ Stripe is Space {
     claim if result is :nowhere { contents.oldest_match(pattern) is none }
     claim never panics
 
+    if @is_behind(pattern.shape) { return :unsure }
     bay = @bays.get(pattern.shape) else return :nowhere
     match bay.shelf.look(pattern) {
       :at(position) => {
@@ -281,32 +284,40 @@ Stripe is Space {
     }
   }
 
-  fn get(edit self, stripe: Int, pattern: Pattern, mode: Mode) -> Found? {
-    claim @has_given(old self, pattern, mode, result)
-      and (@watchers is none) == (old @watchers is none)
+  fn get(edit self, stripe: Int, pattern: Pattern, mode: Mode) -> Found? fails Behind {
+    claim if succeeds {
+      @has_given(old self, pattern, mode, result)
+    } else {
+      identical(self, old self) and @may_be_behind(pattern.shape)
+    }
+
+    claim (@watchers is none) == (old @watchers is none)
     claim never panics except [count_one]
 
+    if @is_behind(pattern.shape) { fail Behind {} }
     edit bay = try @bays.get(pattern.shape)
     row = try bay.get(pattern, mode, proof_only(@last_turn))
     prove @differs_only_in(old self, pattern.shape)
     if mode is :read { return Found { row } }
     @drop_if_idle(pattern.shape)
-    if mode is not :hold { return Found { row } }
-    @take_provisionally(Ticket { stripe, key: tasks.Notify.new() }, row)
+    match mode {
+      :read | :remove => Found { row }
+      :hold => @take_provisionally(Ticket { stripe, key: tasks.Notify.new() }, row)
+      :lease(length) => @take_on_lease(stripe, pattern.shape, row, length)
+    }
   }
 
-  fn get_or_enlist(
-    edit self,
-    home: Int,
-    pattern: Pattern,
-    mode: Mode,
-    pace: Pace,
-  ) -> Space.get_or_enlist {
-    claim match result {
-      :found(found) => @has_given(old self, pattern, mode, found)
-      :asleep(ticket) => @has_enlisted(old self, pattern, mode, ticket)
-        and (old self).contents(pattern.shape).oldest_match(pattern) is none
-      :pause(_) => @has_same_contents(old self)
+  fn get_or_enlist(edit self, home: Int, pattern: Pattern, mode: Mode, pace: Pace) -> Admission
+      fails Behind {
+    claim if succeeds {
+      match result {
+        :found(found) => @has_given(old self, pattern, mode, found)
+        :asleep(ticket) => @has_enlisted(old self, pattern, mode, ticket)
+          and (old self).contents(pattern.shape).oldest_match(pattern) is none
+        :pause(_) => @has_same_contents(old self)
+      }
+    } else {
+      @has_same_contents(old self) and @may_be_behind(pattern.shape)
     }
 
     claim never panics except [count_one]
@@ -415,6 +426,75 @@ Stripe is Space {
     @returned_loans.swap_remove(loan.key)
   }
 
+  fn confirm(edit self, _home: Int, lease: Lease) -> Bool {
+    claim @has_same_contents(old self)
+    claim never panics
+
+    @end_lease(lease) is not none
+  }
+
+  fn renew(edit self, _home: Int, lease: Lease, length: Duration) -> Bool {
+    claim @has_same_contents(old self)
+    claim never panics except [count_one]
+
+    edit leases = @leases.get(lease.shape) else return false
+    now = times.now()
+    term = leases.end_in_time(lease.key, now) else return false
+    @start_lease(lease.shape, lease.key, term.row, times.end_of(length, now))
+    true
+  }
+
+  fn surrender(edit self, home: Int, lease: Lease) -> Posted {
+    claim never panics except [count_one]
+
+    row = (@end_lease(lease) else return :done).into_owned().after_try()
+    @post(home, row.shape(), row)
+  }
+
+  fn lapse(edit self, _home: Int, shape: Shape) -> Space.lapse {
+    claim never panics except [count_one]
+
+    if @lapse is some(lapse) { return :under_way(lapse) }
+    row = (@end_overdue(shape) else return :caught_up).into_owned().after_try()
+    if not @watchlist.may_want(row.shape(), row.packed()) {
+      if @post_here(row.shape(), row) is some(key) { key.wake_all() }
+      return :put_back
+    }
+
+    count_one(edit @lapse_count)
+    lapse = Lapse { number: @lapse_count, row: Frozen.of(row) }
+    @lapse = lapse
+    :under_way(lapse)
+  }
+
+  fn place_lapse(edit self, _home: Int, number: Int, declined: Offer) -> Placement? {
+    claim never panics except [count_one]
+
+    var lapse = try @lapse
+    if lapse.number != number { return none }
+    if lapse.audience is some(audience) { return :placed(audience) }
+    placement = @place_or_ask(lapse.row, declined)
+    if placement is :placed(audience) { lapse.audience = audience }
+    @lapse = lapse
+    placement
+  }
+
+  fn offer_lapse(edit self, stripe: Int, home: Int, lapse: Lapse, offer: Offer) -> Bool {
+    claim never panics except [count_one]
+
+    if @taken_lapses.get(home) is some(taken) and lapse.number <= taken { return true }
+    if not @offer_wide(stripe, lapse.row, offer) { return false }
+    @taken_lapses[home] = lapse.number
+    true
+  }
+
+  fn end_lapse(edit self, _home: Int, number: Int) {
+    claim @has_same_contents(old self)
+    claim never panics
+
+    if @lapse?.number == number { @lapse = none }
+  }
+
   fn stage(edit self, _home: Int, batch: tasks.Notify, take answer: Answer) {
     claim @has_same_contents(old self) and @stages_only(old self, batch)
     claim identical(@answers(batch), (old self).answers(batch) + [old answer])
@@ -470,11 +550,17 @@ Stripe is Space {
     @known_ids.add(origin.id)
   }
 
-  fn watch(edit self, _home: Int, pattern: Pattern, visit: Visit) -> Space.watch {
+  fn watch(edit self, _home: Int, pattern: Pattern, visit: Visit) -> Sighting fails Behind {
     claim @has_same_contents(old self)
-    claim (result is :no_match) == (@contents(pattern.shape).oldest_match(pattern) is none)
+    claim if succeeds {
+      (result is :no_match) == (@contents(pattern.shape).oldest_match(pattern) is none)
+    } else {
+      @may_be_behind(pattern.shape)
+    }
+
     claim never panics
 
+    if @is_behind(pattern.shape) { fail Behind {} }
     @watchlist.update(visit.watchlist)
     @era = max(@era, visit.turn)
     edit bay = @bays.get(pattern.shape) else return :no_match
@@ -506,6 +592,41 @@ fn Stripe.park(edit self, stripe: Int, take row: Row) -> Parked {
   (key, shared_row) = (tasks.Notify.new(), Frozen.of(row))
   @held[key] = shared_row
   Parked { row: shared_row, ticket: Ticket { stripe, key } }
+}
+
+// Gives a row to the first taker here who wants it, and returns the key that wakes that one.
+// Otherwise it shelves the row.
+inline fn Stripe.post_here(edit self, shape: Shape, take row: Row) -> tasks.Notify? {
+  proved require row.has_shape(shape)
+
+  edit bay = @bays.get_or_insert_by(shape, () => Bay {})
+  taker = bay.first_taker(shape, row, proof_only(@last_turn))
+  bay.hand_over(shape, row, taker, edit @watchers, proof_only(@last_turn))
+}
+
+fn Stripe.place_or_ask(edit self, row: Row, declined: Offer) -> Placement {
+  proved require row.is_valid()
+  claim if result is :placed(_) { @has_posted(old self, row) } else { @has_same_contents(old self) }
+  claim never panics except [count_one]
+
+  shape = row.shape()
+  edit bay = @bays.get_or_insert_by(shape, () => Bay {})
+  taker = bay.first_taker(shape, row, proof_only(@last_turn))
+  offer = Offer {
+    up_to: if taker is some(position) { bay.takers.at(position).era } else { @era },
+    shelf_era: if bay.shelf.is_empty() { 0 } else { @era },
+  }
+
+  if offer.up_to > declined.up_to or offer.shelf_era > declined.shelf_era {
+    @drop_if_idle(shape)
+    return :ask_wide(offer, @last_turn)
+  }
+
+  if bay.hand_over(shape, row, taker, edit @watchers, proof_only(@last_turn)) is some(key) {
+    key.wake_all()
+  }
+
+  :placed(Audience { stripe: wide_stripe, last_turn: @era })
 }
 
 // Gives a row to the first taker who wants it, if that one's turn is no later than this.
@@ -622,21 +743,42 @@ inline fn Stripe.take_provisionally(edit self, ticket: Ticket, take row: Row) ->
   proved require row.is_valid()
   claim identical(result.row, row) and identical(self, Stripe { ..old self, held: @held, id: @id })
   claim match result.custody {
-    :free => false
+    :free | :leased(_) => false
     :lent(_, _) => identical(@held, old @held)
     :held(_, kept) => identical(@held.get(kept.key)?.value, some(row.after_try()))
   }
 
   claim never panics except [count_one]
 
-  origin = Origin { stripe: ticket.stripe, id: @id else tasks.Notify.new() }
-  @id = origin.id
+  origin = @origin(ticket.stripe)
   if not row.packed().is_long() {
     return Found { row, custody: :lent(origin, Loan { key: ticket.key }) }
   }
 
   @held[ticket.key] = Frozen.of(row.after_try())
   Found { row, custody: :held(origin, ticket) }
+}
+
+fn Stripe.take_on_lease(
+  edit self,
+  home: Int,
+  shape: Shape,
+  take row: Row,
+  length: Duration,
+) -> Found {
+  proved require row.is_valid()
+  claim identical(result.row, row) and @has_same_contents(old self)
+  claim never panics except [count_one]
+
+  lease = Lease { origin: @origin(home), home, shape, key: tasks.Notify.new() }
+  @start_lease(shape, lease.key, Frozen.of(row), times.end_of(length, times.now()))
+  Found { row, custody: :leased(lease) }
+}
+
+inline fn Stripe.origin(edit self, stripe: Int) -> Origin {
+  id = @id else tasks.Notify.new()
+  @id = id
+  Origin { stripe, id }
 }
 
 // Dropping a bay loses no row and no sleeper.

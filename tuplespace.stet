@@ -8,11 +8,12 @@
 
 pub module
 
-part stripes, bays, routing, answers, contents
+part stripes, bays, routing, answers, lapses, contents
 
 import tasks
 import ./packed { Cell, Shape }
 import ./rows { Pattern }
+import ./times { Time }
 
 pub type Field = rows.Field
 pub type Part = rows.Part
@@ -69,6 +70,12 @@ pub fn try_hold(pattern: [Part]) -> Hold? uses Space, Random.below, tasks {
   Hold.of(try get(pattern, :hold))
 }
 
+// Takes a row that matches under a lease, or returns none if no such row is available.
+pub fn try_hold_leased(pattern: [Part], lease: Duration) -> LeasedHold?
+    uses Space, Random.below, tasks {
+  LeasedHold.of(try get(pattern, :lease(lease)))
+}
+
 // A provisional take. Nobody else can read or take the row while this exists. Unless it's
 // confirmed, the row is put back when this is dropped, or when a panic or a limit stops its owner.
 // End it under the `with` that it came from: under another space's, that panics.
@@ -114,10 +121,44 @@ fn Hold.of(take found: Found) -> Hold {
   keeper: Keeper = match found.custody {
     :lent(origin, loan) => :lent(Borrower { origin, loan, row: found.row.after_try() })
     :held(origin, ticket) => :held(Claimant { origin, ticket })
-    :free => panic("the row was taken provisionally")
+    :free | :leased(_) => panic("the row was taken provisionally, with no lease")
   }
 
   Hold { keeper, try_number: found.row.tries + 1, row: found.row.without_tries() }
+}
+
+// A Hold whose row also goes back when its lease runs out. From then on it's too late, and ending
+// or renewing it changes nothing. It's a type of its own so that a caller has to look at that.
+pub type LeasedHold { pub readonly row: Row, pub readonly try_number: Int, lessee: Lessee }
+
+// Makes the take permanent, or returns false if it's too late.
+pub fn LeasedHold.confirm(take self) -> Bool uses Space {
+  LeasedHold { lessee, .. } = take self
+  lessee.confirm()
+}
+
+// Confirms with answers as a Hold does, or returns false and posts none if it's too late.
+pub fn LeasedHold.confirm_with(take self, answers: [List<Field>]) -> Bool uses Space, tasks {
+  LeasedHold { lessee, .. } = take self
+  draft = Draft.of(answers)
+  if not lessee.confirm() { return false }
+  draft.post()
+  true
+}
+
+// Has the lease end this long from now, or returns false if it's too late.
+pub fn LeasedHold.renew(self, lease: Duration) -> Bool uses Space, tasks {
+  check_space(@lessee.lease.origin)
+  Space.renew(@lessee.lease.home, @lessee.lease, lease)
+}
+
+// Puts the row back, unless it's too late. Dropping the LeasedHold does the same.
+pub fn LeasedHold.abandon(take self) uses Space, tasks { _ = take self }
+
+fn LeasedHold.of(take found: Found) -> LeasedHold {
+  :leased(lease) = found.custody else panic("the row was taken under a lease")
+  lessee = Lessee { lease }
+  LeasedHold { lessee, try_number: found.row.tries + 1, row: found.row.without_tries() }
 }
 
 // A pause doesn't count toward the timeout, so a wait that's shorter than this makes none.

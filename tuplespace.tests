@@ -208,6 +208,8 @@ test "the first holders of a space can all confirm at once" {
   expect try_read(any_job) is none
 }
 
+const modes: List<Mode> = [:read, :remove, :hold]
+
 // Makes a waiting call, and confirms it if it's a hold.
 fn wait_as(mode: Mode, pattern: [Part], timeout: Duration) -> Row {
   match mode {
@@ -219,6 +221,7 @@ fn wait_as(mode: Mode, pattern: [Part], timeout: Duration) -> Row {
       held.confirm()
       row
     }
+    :lease(_) => panic("no wait takes a lease")
   }
 }
 
@@ -229,7 +232,7 @@ fn row_or_none(mode: Mode, pattern: [Part], timeout: Duration) -> Row? {
 fn pause(time: Duration) { _ = tasks.sleep(time) }
 
 test "a wait returns a row that's already there, even with no time to wait" {
-  mode = each(Mode.all)
+  mode = each(modes)
   post_job(7)
   expect wait_as(mode, each(any_job, any_pair), 0s) == job(7)
   expect (try_read(any_job) is not none) == (mode is :read)
@@ -239,7 +242,7 @@ test "a wait times out on time, and doesn't take a later row" {
   sim.set_max_delay(0ms)
   timeout = each(0s, 3s)
   start = Clock.monotonic()
-  expect wait_as(each(Mode.all), each(any_job, any_pair), timeout) fails :timed_out
+  expect wait_as(each(modes), each(any_job, any_pair), timeout) fails :timed_out
   expect Clock.monotonic() - start == timeout
   post_job(7)
   expect try_remove(any_job) == job(7)
@@ -280,15 +283,15 @@ test "takers are served in the order that they came, whatever their patterns" {
 }
 
 test "every sleeping reader sees a row that a taker gets" {
-  modes = [Mode.read, :remove, :read, :read, :remove]
+  order = [Mode.read, :remove, :read, :read, :remove]
   (_, seen) = tasks.all(
     () => {
       pause(10s)
       post_job(7)
     },
-    () => tasks.map_index(modes.size, n => {
+    () => tasks.map_index(order.size, n => {
       pause(1s * n)
-      row_or_none(modes[n], if n % 2 == 0 { any_job } else { any_pair }, 1m)
+      row_or_none(order[n], if n % 2 == 0 { any_job } else { any_pair }, 1m)
     }),
   )
 
@@ -296,7 +299,7 @@ test "every sleeping reader sees a row that a taker gets" {
 }
 
 test "an abandoned row goes to whoever has fallen asleep meanwhile" {
-  (mode, pattern) = (each(Mode.all), each(any_job, any_pair))
+  (mode, pattern) = (each(modes), each(any_job, any_pair))
   post_job(7)
   (_, row) = tasks.all(
     () => {
@@ -314,7 +317,7 @@ test "an abandoned row goes to whoever has fallen asleep meanwhile" {
 }
 
 test "a canceled wait takes nothing" {
-  (mode, pattern) = (each(Mode.all), each(any_job, any_pair))
+  (mode, pattern) = (each(modes), each(any_job, any_pair))
   tasks.limit_waits(1s, () => {
     expect wait_as(mode, pattern, forever) fails :canceled
     post_job(7)
@@ -336,7 +339,7 @@ test "a canceled task can still make the calls that don't wait" {
 
 test "a sleeper that's stopped takes nothing, even if a row had been handed to it" {
   sim.allow_panics(1)
-  (mode, pattern, was_served) = (each(Mode.all), each(any_job, any_pair), each(true, false))
+  (mode, pattern, was_served) = (each(modes), each(any_job, any_pair), each(true, false))
   expect tasks.isolated(
     () => tasks.all(
       () => {
@@ -458,7 +461,7 @@ test "a slow wide sleeper's visit doesn't make a home forget a later one's" {
 
 test "a wide sleeper that's still visiting isn't given a row ahead of an older one" {
   post_job(1)
-  (ticket, visit) = Space.enlist_wide(wide_stripe, Pattern(any_pair), each(Mode.all))
+  (ticket, visit) = Space.enlist_wide(wide_stripe, Pattern(any_pair), each(modes))
   if each(true, false) {
     expect visit_homes(Pattern(any_pair), visit) is :has_match
   } else {
@@ -491,6 +494,61 @@ test "a visitor keeps its turn if the row doesn't match it, or has no older one 
   expect Space.collect(wide_stripe, ticket)?.row == job(3)
 }
 
+// The tests below make a lapse's steps by hand, as two callers might.
+
+// Has a watched job's lease run out, and returns its lapse.
+fn begin_lapse(held: LeasedHold) -> Lapse {
+  expect held.renew(0s)
+  :under_way(lapse) = Space.lapse(home_of(held.row), held.row.shape()) else panic("it's watched")
+  lapse
+}
+
+fn lease_job(number: Int) -> LeasedHold {
+  post_job(number)
+  try_hold_leased(any_job, 1h) else panic("it was just posted")
+}
+
+test "a lapse that's offered twice goes to one wide taker, however late the second offer is" {
+  (one, two, home) = (lease_job(1), lease_job(2), home_of(job(1)))
+  takers = List.filled_by(3, _ => lie_down(any_pair, :remove))
+  lapse = begin_lapse(one)
+  some(:ask_wide(offer, _)) = Space.place_lapse(home, lapse.number, Offer {}) else panic("it asks")
+  expect try_read(any_job) is none  // This caller makes all of its steps.
+  has_next = each(true, false)
+  if has_next { expect two.renew(0s) and try_read(any_job) is none }
+  expect Space.offer_lapse(wide_stripe, home, lapse, offer)
+  relay_lapse(home, lapse)
+  var got = List<Int>()
+  for taker in take takers {
+    if collect(taker) is some(found) { got.push(found.row.int(1)) }
+  }
+
+  expect got.size == 1 + Int(has_next) and got.is_sorted() and try_read(any_job) is none
+}
+
+test "a lapse that two callers place is shelved once, and its wide reader is told" {
+  held = lease_job(1)
+  reader = lie_down(any_pair, :read)
+  lapse = begin_lapse(held)
+  expect deliver_lapse(home_of(job(1)), lapse) == deliver_lapse(home_of(job(1)), lapse)
+  post_job(2)
+  expect collect(reader)?.row == job(1).after_try()
+  expect try_remove(any_job) == job(1) and try_remove(any_job) == job(2)
+  expect try_read(any_job) is none
+}
+
+test "a slow caller can't end a later lapse than its own" {
+  (one, two, home) = (lease_job(1), lease_job(2), home_of(job(1)))
+  reader = lie_down([:any_text, :int(2)], :read)
+  taker = lie_down([:any_text, :int(1)], :remove)
+  first = begin_lapse(one)
+  catch_up(home, job(1).shape())
+  _ = begin_lapse(two)
+  Space.end_lapse(home, first.number)
+  expect try_remove(any_job) == job(2)
+  expect collect(reader)?.row == job(2).after_try() and collect(taker)?.row == job(1).after_try()
+}
+
 // The tests below stop a caller before each of its steps in turn.
 
 const wide_note: [Part] = [:any_text, :any_text]
@@ -512,6 +570,7 @@ fn finishes(steps: Int, work: concurrent fn()) -> Bool {
 fn expect_no_row_or_request(stripes: [Stripe]) {
   for stripe in stripes {
     expect stripe.held.is_empty() and stripe.returned_loans.is_empty() and stripe.staged.is_empty()
+    expect stripe.leases.is_empty() and stripe.lapse is none
     expect stripe.visitors.is_empty() and every _, bay in stripe.bays { bay.is_empty() }
   }
 }
@@ -572,7 +631,7 @@ test "a holder that's stopped at any step of taking or abandoning puts its row b
 
 test "a taker that's stopped at any step has taken its row only if its call returned" {
   (row, steps) = (note(each(notes[0], notes[1])), each(0..max_steps))
-  (mode, pattern, delay) = (each(Mode.all), each(any_note, wide_note), each(0s, 2s))
+  (mode, pattern, delay) = (each(modes), each(any_note, wide_note), each(0s, 2s))
   var stripes = new_stripes()
   with Space = edit stripes, Fuse = countdown(), Space = Stopping {} {
     (has_returned, _) = tasks.all(
@@ -785,9 +844,9 @@ test "a crowded stripe keeps a bay that has only a row" {
 
 test "a crowded stripe keeps a bay that has only a sleeper, even one that has been served" {
   var stripe = crowded_stripe()
-  (mode, is_served_first) = (each(Mode.all), each(true, false))
+  (mode, is_served_first) = (each(modes), each(true, false))
   stays = stripe.enlist(0, Pattern(any_job), mode)
-  leaves = stripe.enlist(0, Pattern([:text("job"), :int(8)]), each(Mode.all))
+  leaves = stripe.enlist(0, Pattern([:text("job"), :int(8)]), each(modes))
   if is_served_first { _ = stripe.post(0, job(7).shape(), job(7)) }
   if mode is :read { _ = stripe.get(0, Pattern(any_job), :remove) }
   expect stripe.collect(0, leaves) is none
@@ -808,7 +867,7 @@ test "takers that are told to pause still get their rows in order, or time out" 
 }
 
 test "only a taker with a timeout of 1 ms or more is told to pause" {
-  (mode, timeout) = (each(Mode.all), each(0s, 999us, 1ms))
+  (mode, timeout) = (each(modes), each(0s, 999us, 1ms))
   for _ in 0..300 {
     post_job(7)
     expect tasks.isolated(() => row_or_none(mode, any_job, timeout)) == job(7)

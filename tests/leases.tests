@@ -1,0 +1,149 @@
+// Leases, as a caller sees them.
+
+import sim
+import tasks
+import tuplespace { LeasedHold, Part, Space }
+
+with Space = tuplespace.new()
+
+// Rows are `(name, number)`. A long name makes a long row, and a pattern may leave the name wild.
+data Jobs { name: Text, is_wide: Bool }
+
+fn each_kind() -> Jobs {
+  sim.set_max_delay(0ms)
+  Jobs { name: each(copy "job", "j".repeat(1000)), is_wide: each(false, true) }
+}
+
+fn Jobs.pattern(self) -> [Part; 2] {
+  [if @is_wide { :any_text } else { :text(@name) }, :any_int]
+}
+
+fn Jobs.post(self, number: Int) { tuplespace.post([:text(@name), :int(number)]) }
+
+fn Jobs.lease(self, length: Duration) -> LeasedHold {
+  tuplespace.try_hold_leased(@pattern(), length) else panic("a job is there")
+}
+
+fn Jobs.peek(self) -> Int? { (try tuplespace.try_read(@pattern())).int(1) }
+
+// Removes all that's there.
+fn Jobs.drain(self) -> List<Int> {
+  var numbers = List<Int>()
+  while tuplespace.try_remove(@pattern()) is some(row) { numbers.push(row.int(1)) }
+  numbers
+}
+
+fn pause(time: Duration) { _ = tasks.sleep(time) }
+
+test "a row goes to the back of the line at the moment that its lease runs out" {
+  jobs = each_kind()
+  jobs.post(1)
+  jobs.post(2)
+  held = jobs.lease(100ms)
+  pause(50ms)
+  jobs.post(3)
+  pause(100ms)
+  jobs.post(4)
+  expect jobs.drain() == [2, 3, 1, 4]
+  _ = take held
+  expect jobs.drain().is_empty()
+}
+
+test "rows go back in the order that their leases ran out, and ahead of one abandoned later" {
+  jobs = each_kind()
+  for number in 1..=5 { jobs.post(number) }
+  held = [30ms, 10ms, 30ms, 20ms].map(length => jobs.lease(length))
+  unleased = tuplespace.hold(jobs.pattern(), 0s)
+  pause(1s)
+  unleased.abandon()
+  expect jobs.drain() == [2, 4, 1, 3, 5] and held.size == 4
+}
+
+test "a renewed lease can be confirmed after its first length" {
+  jobs = each_kind()
+  jobs.post(1)
+  held = jobs.lease(100ms)
+  pause(80ms)
+  expect held.renew(100ms)
+  pause(70ms)
+  expect jobs.peek() is none
+  pause(20ms)
+  expect held.confirm()
+  pause(1h)
+  expect jobs.peek() is none
+}
+
+test "a renewal at the very end of a lease is too late" {
+  jobs = each_kind()
+  jobs.post(1)
+  held = jobs.lease(100ms)
+  pause(80ms)
+  expect held.renew(100ms)
+  pause(99ms)
+  expect jobs.peek() is none
+  pause(1ms)
+  expect not held.renew(100ms) and jobs.peek() == 1
+}
+
+test "a late confirm changes nothing, even if nobody has looked" {
+  jobs = each_kind()
+  jobs.post(1)
+  held = jobs.lease(100ms)
+  pause(100ms)
+  expect held.row.int(1) == 1
+  expect not if each(true, false) { held.confirm() } else { held.confirm_with([[:int(1)]]) }
+  expect jobs.drain() == [1] and tuplespace.try_read([:any_int]) is none
+}
+
+test "a lease that runs out adds a try, as an abandoned one does" {
+  jobs = each_kind()
+  jobs.post(7)
+  jobs.post(7)
+  first = jobs.lease(1h)
+  expect first.try_number == 1
+  first.abandon()
+  second = jobs.lease(1h)
+  expect second.try_number == 1 and second.confirm()
+  third = jobs.lease(10ms)
+  expect third.try_number == 2
+  pause(10ms)
+  fourth = jobs.lease(1h)
+  expect fourth.try_number == 3
+  expect fourth.confirm_with([[:text("failed"), :int(7)], [:text(jobs.name), :int(7)]])
+  expect tuplespace.try_remove([:text("failed"), :int(7)]) is not none
+  expect jobs.lease(1h).try_number == 1
+}
+
+test "a lease of zero or less runs out at once, and its holder can't disturb the next" {
+  jobs = each_kind()
+  jobs.post(1)
+  late = jobs.lease(each(0s, -1s, -forever))
+  expect late.row.fields() == [:text(jobs.name), :int(1)] and late.try_number == 1
+  next = try tuplespace.try_hold(jobs.pattern())
+  expect next.try_number == 2 and not late.renew(1h)
+  late.abandon()
+  expect jobs.peek() is none
+  next.confirm_with([])
+  expect jobs.peek() is none
+}
+
+test "a lease of forever never runs out, unless it's renewed for less" {
+  jobs = each_kind()
+  jobs.post(1)
+  held = jobs.lease(each(forever, 1s))
+  expect held.renew(forever)
+  for _ in 0..4 { pause(forever / 2) }
+  expect jobs.peek() is none and held.renew(0s) and jobs.peek() == 1
+}
+
+test "a leased worker that panics puts its row back at once" {
+  sim.allow_panics(1)
+  jobs = each_kind()
+  jobs.post(1)
+  expect tasks.isolated(() => {
+    held = jobs.lease(1h)
+    if held.try_number == 1 { panic("the job is bad") }
+  }) fails tasks.StopReport(_)
+
+  expect jobs.lease(1h).try_number == 2
+}
