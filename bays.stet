@@ -4,6 +4,7 @@
 
 part of tuplespace
 
+import ./alarms { Alarms }
 import ./pacing { Pacer }
 import ./shelves { Shelf }
 import ./sleepers { Sleepers }
@@ -13,6 +14,7 @@ type Bay {
   pacer: Pacer = Pacer.new(),
   takers: Sleepers = Sleepers.new(),
   readers: Sleepers = Sleepers.new(),
+  alarms: Alarms = Alarms.new(),
 }
 
 fn Bay.is_empty(self) -> Bool {
@@ -211,6 +213,7 @@ inline fn Bay.evict(
   proof sleepers.rank_is_in_line(line, position, Sleeper { ..line.sleeper(position), state: :gone })
   proof leaving_keeps_rules(before, bed.mode, rank)
   stop_watching(edit watching, @line(bed.mode).at(position))
+  @alarms.forget(bed.place.turn)
   @line(bed.mode).remove(position)
 }
 

@@ -5,6 +5,8 @@
 // add to the rows of that shape. Whoever is refused has the home catch up, and tries again. So the
 // row is back before anyone could tell that it wasn't.
 //
+// A sleeper makes no steps, so it has an *alarm*, for the first lease on a row that it wants.
+//
 // A row that a wide pattern may want has to be relayed, as a post's is. But this relay, a *lapse*,
 // has no owner. It stays in the home, which is behind until it's over, and all who come by make its
 // steps. So each step may be repeated, even long afterward, and a caller may be stopped at any.
@@ -67,6 +69,39 @@ fn deliver_lapse(home: Int, lapse: Lapse) -> Audience? {
   }
 }
 
+// Returns a sleeper's alarm, which it has set for this time unless that's later. If it has rung,
+// the homes catch up, which may serve the sleeper, and it's set again for the next lease.
+fn check_alarm(ticket: Ticket, parts: [Part], time: Time) -> Time {
+  alarm = Space.set_alarm(ticket.stripe, ticket, time)
+  if alarm == end_of_time or times.now() < alarm { return alarm }
+
+  // It's cleared first, so that a lease which starts behind this search still brings it forward.
+  Space.clear_alarm(ticket.stripe, ticket)
+  pattern = Pattern(parts)
+  (first, end) = if ticket.stripe == wide_stripe {
+    (0, stripe_count)
+  } else {
+    (ticket.stripe, ticket.stripe + 1)
+  }
+
+  var due = end_of_time
+  for home in first..end {
+    due = min(due, when_caught_up(home, pattern.shape, () => Space.first_due(home, pattern)))
+  }
+
+  Space.set_alarm(ticket.stripe, ticket, due)
+}
+
+// Tells the wide sleepers who want a lease's row when it's due. Those at home have been told, and
+// any who come later will find it on their visits.
+fn warn_wide(lease: Lease) {
+  term = Space.watched_term(lease.home, lease) else return
+  Space.warn(wide_stripe, term.row, term.due)
+}
+
+// A lease may be renewed from an `isolated` call that's stopped while the hold goes on.
+unique type Warning { lease: Lease } cleanup warn_wide(lease)
+
 // Puts a leased row back, unless it's confirmed or has run out.
 unique type Lessee { lease: Lease } cleanup surrender(lease)
 
@@ -101,7 +136,43 @@ fn Stripe.start_lease(
   claim @has_same_contents(old self)
   claim never panics except [count_one]
 
+  @bring_alarms_forward(shape, row, due)
   @leases.get_or_insert_by(shape, () => Leases(shape)).start(key, row, due)
+}
+
+fn Stripe.bring_alarms_forward(edit self, shape: Shape, row: Row, due: Time) {
+  proved require row.is_valid()
+  claim @has_same_contents(old self) and identical(self, Stripe { ..old self, bays: @bays })
+  claim never panics
+
+  edit bay = @bays.get(shape) else return
+  bay.alarms.cover(bay.takers, bay.readers, @last_turn)
+  bay.alarms.bring_forward(shape, row.packed(), due)
+}
+
+inline fn Stripe.first_due_for(edit self, pattern: Pattern) -> Time {
+  claim identical(self, Stripe { ..old self, leases: @leases })
+  claim never panics
+
+  if edit @leases.get(pattern.shape) is some(leases) {
+    leases.first_due_for(pattern)
+  } else {
+    end_of_time
+  }
+}
+
+// Sets a waiting sleeper's alarm.
+fn Stripe.put_alarm(edit self, ticket: Ticket, time: Time) {
+  claim @has_same_contents(old self)
+  claim never panics
+
+  bed = ticket.bed else return
+  edit bay = @bays.get(bed.shape) else return
+  position = bay.line(bed.mode).locate(bed.place, ticket.key) else return
+  bay.alarms.set(
+    if bed.mode is :read { bay.readers.at(position) } else { bay.takers.at(position) },
+    time,
+  )
 }
 
 // Ends a lease and returns its row, unless it has run out or has ended already.

@@ -165,7 +165,10 @@ fn get(parts: [Part], mode: Mode) -> Found? {
   // A search alone could miss every match while rows come and go. Lying down catches those.
   match take get_or_enlist_wide(pattern, mode) {
     :found(found) => found
-    :asleep(guard) => collect(guard)
+    :asleep(guard, alarm) => {
+      _ = check_alarm(guard.ticket, parts, alarm)
+      collect(guard)
+    }
   }
 }
 
@@ -181,7 +184,7 @@ fn get_from(stripe: Int, pattern: Pattern, mode: Mode) -> Found? {
   when_caught_up(stripe, pattern.shape, () => Space.get(stripe, pattern, mode))
 }
 
-type Attempt = found(Found) | asleep(Guard)
+type Attempt = found(Found) | asleep(Guard, alarm: Time)
 
 inline fn get_or_enlist(parts: [Part], mode: Mode, may_pause: Bool = false) -> Attempt {
   pattern = Pattern(parts)
@@ -196,7 +199,7 @@ inline fn get_or_enlist(parts: [Part], mode: Mode, may_pause: Bool = false) -> A
       () => Space.get_or_enlist(home, pattern, mode, pace),
     ) {
       :found(found) => return :found(found)
-      :asleep(ticket) => return :asleep(Guard { ticket })
+      :asleep(ticket, alarm) => return :asleep(Guard { ticket }, alarm)
       :pause(pause) => {
         pause.make()
         pace = :after(pause)
@@ -210,8 +213,8 @@ fn get_or_enlist_wide(pattern: Pattern, mode: Mode) -> Attempt {
     if take search(pattern, mode) is some(found) { return :found(found) }
     (ticket, visit) = Space.enlist_wide(wide_stripe, pattern, mode)
     guard = Guard { ticket }
-    if visit_homes(pattern, visit) is :no_match and Space.end_visits(wide_stripe, ticket) {
-      return :asleep(guard)
+    if visit_homes(pattern, visit) is :no_match(due) and Space.end_visits(wide_stripe, ticket) {
+      return :asleep(guard, due)
     }
 
     // It has to get up before it takes a match, or a post could give it a second row.
@@ -230,12 +233,15 @@ fn search(pattern: Pattern, mode: Mode) -> Found? {
 }
 
 fn visit_homes(pattern: Pattern, visit: Visit) -> Sighting {
+  var first_due = end_of_time
   for home in 0..stripe_count {
-    sighting = when_caught_up(home, pattern.shape, () => Space.watch(home, pattern, visit))
-    if sighting is :has_match { return :has_match }
+    match when_caught_up(home, pattern.shape, () => Space.watch(home, pattern, visit)) {
+      :has_match => return :has_match
+      :no_match(due) => first_due = min(first_due, due)
+    }
   }
 
-  :no_match
+  :no_match(first_due)
 }
 
 // Ends a wait, and returns its row if one has come.

@@ -75,7 +75,9 @@ internal fn Sleepers.at(self, position: Size) -> read Sleeper {
   @queue[position - @front]
 }
 
-fn Sleepers.end(self) -> Size { @front + @queue.size }
+internal fn Sleepers.first_position(self) -> Size { @front }
+
+internal fn Sleepers.end(self) -> Size { @front + @queue.size }
 
 // Puts a sleeper at the back.
 internal fn Sleepers.add(edit self, take sleeper: Sleeper) -> Place {

@@ -4,6 +4,7 @@ import sim
 import tasks
 import ./packed { Shape }
 import ./rows { Pattern, Row }
+import ./times { Time }
 import ./tuplespace {
   Admission, Answer, Behind, Found, Lapse, Lease, Loan, Mode, Offer, Origin, Pace, Placement,
   Posted, Sighting, Space, Ticket, Visit,
@@ -44,7 +45,7 @@ fn step(stripe: Int) {
 pub data Stopping {}
 
 pub Stopping is Space {
-  forward peek, held_row, first_staged, knows
+  forward peek, held_row, watched_term, first_staged, knows
 
   fn post(self, stripe: Int, shape: Shape, take row: Row) -> Posted {
     step(stripe)
@@ -150,6 +151,26 @@ pub Stopping is Space {
   fn end_lapse(self, home: Int, number: Int) {
     step(home)
     Space.end_lapse(home, number)
+  }
+
+  fn first_due(self, home: Int, pattern: Pattern) -> Time fails Behind {
+    step(home)
+    Space.first_due(home, pattern)
+  }
+
+  fn set_alarm(self, stripe: Int, ticket: Ticket, time: Time) -> Time {
+    step(stripe)
+    Space.set_alarm(stripe, ticket, time)
+  }
+
+  fn clear_alarm(self, stripe: Int, ticket: Ticket) {
+    step(stripe)
+    Space.clear_alarm(stripe, ticket)
+  }
+
+  fn warn(self, stripe: Int, row: Row, due: Time) {
+    step(stripe)
+    Space.warn(stripe, row, due)
   }
 
   fn stage(self, home: Int, batch: tasks.Notify, take answer: Answer) {

@@ -3,7 +3,7 @@
 part of tuplespace
 
 import ./counts { count_one }
-import ./leases { Leases }
+import ./leases { Leases, Term }
 import ./pacing { Pause }
 import ./sleepers { Place, Sleeper }
 import ./watchers { Sought, Watchers, Watchlist }
@@ -87,6 +87,21 @@ pub port Space {
 
   internal end_lapse(home: Int, number: Int)
 
+  // When the first lease on a row that matches is due.
+  internal first_due(home: Int, pattern: Pattern) -> Time fails Behind
+
+  // Sets a sleeper's alarm, unless it's set for earlier, and returns what it's set for.
+  internal set_alarm(stripe: Int, ticket: Ticket, time: Time) -> Time
+
+  internal clear_alarm(stripe: Int, ticket: Ticket)
+
+  // Returns a lease that's still here, if a wide pattern may be waiting for its row.
+  internal watched_term(home: Int, lease: Lease) -> Term?
+
+  // Has the sleepers here who want a row wake by the time that its lease is due.
+  internal warn(stripe: Int, row: Row, due: Time)
+    proved require row.is_valid()
+
   // Keeps an answer out of sight, behind the others of its batch.
   internal stage(home: Int, batch: tasks.Notify, take answer: Answer)
 
@@ -115,9 +130,9 @@ internal type Mode = read | remove | hold | lease(Duration)
 // Whether a caller may be told to pause, or has just paused.
 internal type Pace = unpaced | arriving | after(Pause)
 
-internal type Admission = found(Found) | asleep(Ticket) | pause(Pause)
+internal type Admission = found(Found) | asleep(Ticket, alarm: Time) | pause(Pause)
 internal type Placement = placed(Audience) | ask_wide(offer: Offer, last_turn: Int)
-internal type Sighting = has_match | no_match
+internal type Sighting = has_match | no_match(first_due: Time)
 
 internal data Found { row: Row, custody: Custody = :free }
 
@@ -312,7 +327,7 @@ Stripe is Space {
     claim if succeeds {
       match result {
         :found(found) => @has_given(old self, pattern, mode, found)
-        :asleep(ticket) => @has_enlisted(old self, pattern, mode, ticket)
+        :asleep(ticket, _) => @has_enlisted(old self, pattern, mode, ticket)
           and (old self).contents(pattern.shape).oldest_match(pattern) is none
         :pause(_) => @has_same_contents(old self)
       }
@@ -324,7 +339,10 @@ Stripe is Space {
 
     if @admit(pattern.shape, pace) is some(pause) { return :pause(pause) }
     if take @get(home, pattern, mode) is some(found) { return :found(found) }
-    :asleep(@enlist(home, pattern, mode))
+    ticket = @enlist(home, pattern, mode)
+    alarm = @first_due_for(pattern)
+    if alarm < end_of_time { @put_alarm(ticket, alarm) }
+    :asleep(ticket, alarm)
   }
 
   fn enlist_wide(edit self, stripe: Int, pattern: Pattern, mode: Mode) -> (Ticket, Visit) {
@@ -495,6 +513,45 @@ Stripe is Space {
     if @lapse?.number == number { @lapse = none }
   }
 
+  fn first_due(edit self, _home: Int, pattern: Pattern) -> Time fails Behind {
+    claim @has_same_contents(old self)
+    claim never panics
+
+    if @is_behind(pattern.shape) { fail Behind {} }
+    @first_due_for(pattern)
+  }
+
+  fn set_alarm(edit self, _stripe: Int, ticket: Ticket, time: Time) -> Time {
+    claim @has_same_contents(old self) and result <= time
+    claim never panics
+
+    bed = ticket.bed else return time
+    alarm = (@bays.get(bed.shape) else return time).alarms.time(bed.place.turn)
+    if time < alarm { @put_alarm(ticket, time) }
+    min(time, alarm)
+  }
+
+  fn clear_alarm(edit self, _stripe: Int, ticket: Ticket) {
+    claim @has_same_contents(old self)
+    claim never panics
+
+    @put_alarm(ticket, end_of_time)
+  }
+
+  fn watched_term(self, _home: Int, lease: Lease) -> Term? {
+    claim never panics
+
+    term = try (try @leases.get(lease.shape)).get(lease.key)
+    if @watchlist.may_want(term.row.shape(), term.row.packed()) { term } else { none }
+  }
+
+  fn warn(edit self, _stripe: Int, row: Row, due: Time) {
+    claim @has_same_contents(old self)
+    claim never panics
+
+    @bring_alarms_forward(row.shape(), row, due)
+  }
+
   fn stage(edit self, _home: Int, batch: tasks.Notify, take answer: Answer) {
     claim @has_same_contents(old self) and @stages_only(old self, batch)
     claim identical(@answers(batch), (old self).answers(batch) + [old answer])
@@ -553,7 +610,7 @@ Stripe is Space {
   fn watch(edit self, _home: Int, pattern: Pattern, visit: Visit) -> Sighting fails Behind {
     claim @has_same_contents(old self)
     claim if succeeds {
-      (result is :no_match) == (@contents(pattern.shape).oldest_match(pattern) is none)
+      (result is :no_match(_)) == (@contents(pattern.shape).oldest_match(pattern) is none)
     } else {
       @may_be_behind(pattern.shape)
     }
@@ -563,10 +620,13 @@ Stripe is Space {
     if @is_behind(pattern.shape) { fail Behind {} }
     @watchlist.update(visit.watchlist)
     @era = max(@era, visit.turn)
-    edit bay = @bays.get(pattern.shape) else return :no_match
-    found = bay.shelf.find(pattern)
-    proof shelves.lookup_is_plain(bay.shelf, pattern, found)
-    if found is none { :no_match } else { :has_match }
+    if edit @bays.get(pattern.shape) is some(bay) {
+      found = bay.shelf.find(pattern)
+      proof shelves.lookup_is_plain(bay.shelf, pattern, found)
+      if found is not none { return :has_match }
+    }
+
+    :no_match(@first_due_for(pattern))
   }
 
   fn update_watchlist(edit self, _home: Int, watchlist: Watchlist) {

@@ -21,3 +21,8 @@ internal fn end_of(length: Duration, start: Time) -> Time {
 
   if length >= forever { end_of_time } else { start + max(length, 0s).micros() }
 }
+
+// How long to wait for a time. It reads the clock only if that will come.
+internal fn left_until(time: Time) -> Duration {
+  if time == end_of_time { forever } else { max(time - now(), 0) * 1us }
+}

@@ -13,7 +13,7 @@ part stripes, bays, routing, answers, lapses, contents
 import tasks
 import ./packed { Cell, Shape }
 import ./rows { Pattern }
-import ./times { Time }
+import ./times { Time, end_of_time }
 
 pub type Field = rows.Field
 pub type Part = rows.Part
@@ -39,40 +39,41 @@ pub fn post(fields: [Field]) uses Space, tasks {
 pub type NoRow = timed_out | canceled
 
 // Waits for a row that matches, and returns a copy of it. The timeout may be `forever`.
-pub fn read(pattern: [Part], timeout: Duration) -> Row fails NoRow uses Space, Random.below, tasks {
+pub fn read(pattern: [Part], timeout: Duration) -> Row fails NoRow
+    uses Space, Random.below, tasks, Clock.monotonic, Clock {
   wait_for(pattern, :read, timeout).row.without_tries()
 }
 
 // Waits for a row that matches, and takes it for good.
 pub fn remove(pattern: [Part], timeout: Duration) -> Row fails NoRow
-    uses Space, Random.below, tasks {
+    uses Space, Random.below, tasks, Clock.monotonic, Clock {
   wait_for(pattern, :remove, timeout).row.without_tries()
 }
 
 // Waits for a row that matches, and takes it provisionally.
 pub fn hold(pattern: [Part], timeout: Duration) -> Hold fails NoRow
-    uses Space, Random.below, tasks {
+    uses Space, Random.below, tasks, Clock.monotonic, Clock {
   Hold.of(wait_for(pattern, :hold, timeout))
 }
 
 // Returns a copy of a row that matches, or none if no such row is available.
-pub fn try_read(pattern: [Part]) -> Row? uses Space, Random.below, tasks {
+pub fn try_read(pattern: [Part]) -> Row? uses Space, Random.below, tasks, Clock.monotonic, Clock {
   (try get(pattern, :read)).row.without_tries()
 }
 
 // Takes a row that matches for good, or returns none if no such row is available.
-pub fn try_remove(pattern: [Part]) -> Row? uses Space, Random.below, tasks {
+pub fn try_remove(pattern: [Part]) -> Row? uses Space, Random.below, tasks, Clock.monotonic, Clock {
   (try get(pattern, :remove)).row.without_tries()
 }
 
 // Takes a row that matches provisionally, or returns none if no such row is available.
-pub fn try_hold(pattern: [Part]) -> Hold? uses Space, Random.below, tasks {
+pub fn try_hold(pattern: [Part]) -> Hold? uses Space, Random.below, tasks, Clock.monotonic, Clock {
   Hold.of(try get(pattern, :hold))
 }
 
 // Takes a row that matches under a lease, or returns none if no such row is available.
 pub fn try_hold_leased(pattern: [Part], lease: Duration) -> LeasedHold?
-    uses Space, Random.below, tasks {
+    uses Space, Random.below, tasks, Clock.monotonic, Clock {
   LeasedHold.of(try get(pattern, :lease(lease)))
 }
 
@@ -149,7 +150,10 @@ pub fn LeasedHold.confirm_with(take self, answers: [List<Field>]) -> Bool uses S
 // Has the lease end this long from now, or returns false if it's too late.
 pub fn LeasedHold.renew(self, lease: Duration) -> Bool uses Space, tasks {
   check_space(@lessee.lease.origin)
-  Space.renew(@lessee.lease.home, @lessee.lease, lease)
+  if not Space.renew(@lessee.lease.home, @lessee.lease, lease) { return false }
+  pending = Warning { lease: @lessee.lease }
+  _ = take pending
+  true
 }
 
 // Puts the row back, unless it's too late. Dropping the LeasedHold does the same.
@@ -158,6 +162,7 @@ pub fn LeasedHold.abandon(take self) uses Space, tasks { _ = take self }
 fn LeasedHold.of(take found: Found) -> LeasedHold {
   :leased(lease) = found.custody else panic("the row was taken under a lease")
   lessee = Lessee { lease }
+  warn_wide(lease)
   LeasedHold { lessee, try_number: found.row.tries + 1, row: found.row.without_tries() }
 }
 
@@ -168,21 +173,16 @@ fn wait_for(pattern: [Part], mode: Mode, timeout: Duration) -> Found {
   claim if timeout < 1ms { Pause.make never called }
 
   if not tasks.may_wait() { fail NoRow.canceled }
-  guard = match take get_or_enlist(pattern, mode, may_pause: timeout >= min_paced_timeout) {
+  (guard, alarm) = match take get_or_enlist(
+    pattern,
+    mode,
+    may_pause: timeout >= min_paced_timeout,
+  ) {
     :found(found) => return found
-    :asleep(guard) => guard
+    :asleep(guard, alarm) => (guard, alarm)
   }
 
-  ticket = guard.ticket
-  var found: Found? = none, is_first = true
-  _ = ticket.key.wait_until(timeout, () => {
-    // Lying down was the first test, and no wake since then can have been missed.
-    if replace(edit is_first, false) { return false }
-    found = Space.collect_if_served(ticket.stripe, ticket)
-    found is not none
-  })
-
-  if take found is some(served) {
+  if take sleep(guard.ticket, pattern, timeout, alarm) is some(served) {
     guard.cancel_cleanup()
     return served
   }
@@ -190,4 +190,26 @@ fn wait_for(pattern: [Part], mode: Mode, timeout: Duration) -> Found {
   // A row can still arrive before `collect` locks the stripe. That step alone decides, so a row is
   // never delivered to a call that then fails.
   collect(guard) else fail if tasks.is_canceled() { NoRow.canceled } else { NoRow.timed_out }
+}
+
+// Sleeps until a row comes, and then ends the wait. Returns none after a timeout or a cancel.
+fn sleep(ticket: Ticket, pattern: [Part], timeout: Duration, first_alarm: Time) -> Found? {
+  deadline = if timeout >= forever { end_of_time } else { times.end_of(timeout, times.now()) }
+  var alarm = first_alarm, end = tasks.WaitEnd.woke
+
+  // No wake from another task can be missed between a step and a wait. But one who has a home catch
+  // up may wake itself, which is missed. A wide sleeper may have done so on its visits.
+  if ticket.stripe != wide_stripe {
+    end = ticket.key.wait(times.left_until(min(alarm, deadline)))
+  }
+
+  loop {
+    if take Space.collect_if_served(ticket.stripe, ticket) is some(found) { return found }
+    if end is :canceled | :malformed or tasks.is_canceled() { return none }
+    is_over = end is :timed_out and deadline <= alarm
+    alarm = check_alarm(ticket, pattern, alarm)
+    if is_over { return none }
+    if take Space.collect_if_served(ticket.stripe, ticket) is some(found) { return found }
+    end = ticket.key.wait(times.left_until(min(alarm, deadline)))
+  }
 }

@@ -383,7 +383,7 @@ test "a wide pattern is still watched for after another shape's has gone" {
 
 // Lies down as `remove` or `read` does, without sleeping.
 fn lie_down(pattern: [Part], mode: Mode) -> Guard {
-  :asleep(guard) = take get_or_enlist(pattern, mode) else panic("a row was there")
+  :asleep(guard, _) = take get_or_enlist(pattern, mode) else panic("a row was there")
   guard
 }
 
@@ -453,7 +453,7 @@ test "a poster that's stopped after it delivers still wakes the readers who were
 test "a slow wide sleeper's visit doesn't make a home forget a later one's" {
   (ticket, visit) = Space.enlist_wide(wide_stripe, Pattern([:any_int]), :remove)
   later = lie_down(any_pair, :remove)
-  expect visit_homes(Pattern([:any_int]), visit) is :no_match
+  expect visit_homes(Pattern([:any_int]), visit) is :no_match(_)
   post_job(7)
   expect collect(later)?.row == job(7)
   give_up(ticket)
@@ -487,7 +487,7 @@ test "a visitor keeps its turn if the row doesn't match it, or has no older one 
   if has_older { post_job(1) }
   pattern = Pattern([:any_text, :int(3)])
   (ticket, visit) = Space.enlist_wide(wide_stripe, pattern, :remove)
-  expect visit_homes(pattern, visit) is :no_match
+  expect visit_homes(pattern, visit) is :no_match(_)
   if has_older { relay(park(2)) } else { post_job(3) }
   expect Space.end_visits(wide_stripe, ticket)
   if has_older { post_job(3) }
@@ -807,6 +807,18 @@ test "a worker with little memory has posted all its answers or none" {
   }
 
   expect_no_row_or_request(stripes)
+}
+
+test "a lease wakes only the sleepers who want its row, and only if it's due sooner" {
+  lead = each(Part.text("job"), :any_text)
+  sleepers = List.filled_by(50, n => lie_down([lead, :int(1000 + n)], :read))
+  held = lease_job(7)
+  wanting = lie_down([lead, :int(7)], :remove)
+  for length in [2h, 1m, 10m] { expect held.renew(length) }
+  alarms = sleepers.map(guard => Space.set_alarm(guard.ticket.stripe, guard.ticket, end_of_time))
+  expect alarms.all(alarm => alarm == end_of_time)
+  alarm = Space.set_alarm(wanting.ticket.stripe, wanting.ticket, end_of_time)
+  expect times.left_until(alarm) == 1m
 }
 
 test "empty bays don't pile up" {

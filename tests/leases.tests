@@ -147,3 +147,77 @@ test "a leased worker that panics puts its row back at once" {
 
   expect jobs.lease(1h).try_number == 2
 }
+
+// Waits for a job as a reader or a taker, and returns when it came.
+fn Jobs.arrival(self, is_reader: Bool, start: MonotonicTime) -> Duration {
+  _ = if is_reader {
+    tuplespace.read(@pattern(), forever)
+  } else {
+    tuplespace.remove(@pattern(), forever)
+  }
+
+  Clock.monotonic() - start
+}
+
+test "a sleeper gets a row just as its lease runs out, however that was renewed" {
+  (jobs, is_reader, start) = (each_kind(), each(true, false), Clock.monotonic())
+  (first, renewal) = (each(100ms, 1h, forever), each(0s, 10ms, 500ms))
+  jobs.post(1)
+  held = jobs.lease(first)
+  (_, arrival) = tasks.all(
+    () => {
+      pause(80ms)
+      expect held.renew(renewal)
+    },
+    () => jobs.arrival(is_reader, start),
+  )
+
+  expect arrival == 80ms + renewal and (jobs.peek() == 1) == is_reader
+}
+
+test "a sleeper isn't misled by the leases on other rows, or by those that were confirmed" {
+  (jobs, start) = (each_kind(), Clock.monotonic())
+  for number in 0..30 { jobs.post(number) }
+  var held = List.filled_by(30, n => jobs.lease(10ms * (n + 1)))
+  (_, row) = tasks.all(
+    () => {
+      pause(5ms)
+      expect held.remove(0).confirm()
+    },
+    () => tuplespace.remove([jobs.pattern()[0], :int(each(1, 20))], forever),
+  )
+
+  expect Clock.monotonic() - start == 10ms * (row.int(1) + 1)
+}
+
+test "a wait beside a lease still times out, or is canceled, on time" {
+  (jobs, start) = (each_kind(), Clock.monotonic())
+  jobs.post(1)
+  held = jobs.lease(each(100ms, 1h))
+  _ = tasks.all(
+    () => {
+      pause(50ms)
+      expect held.renew(1s)
+    },
+    () => {
+      expect tuplespace.remove(jobs.pattern(), 300ms) fails :timed_out
+      expect Clock.monotonic() - start == 300ms
+      expect tasks.limit_waits(100ms, () => tuplespace.read(jobs.pattern(), 1h)) fails :canceled
+      expect Clock.monotonic() - start == 400ms
+    },
+  )
+
+  expect held.confirm()
+}
+
+test "a sleeper still gets the row if those ahead of it have left" {
+  (jobs, start) = (each_kind(), Clock.monotonic())
+  jobs.post(1)
+  held = jobs.lease(1s)
+  (_, arrival) = tasks.all(
+    () => expect tuplespace.remove(jobs.pattern(), 10ms) fails :timed_out,
+    () => jobs.arrival(false, start),
+  )
+
+  expect arrival == 1s and not held.confirm()
+}
