@@ -66,7 +66,8 @@ inline fn Bay.enlist(
   claim if (old self).is_settled() and before.oldest_match(pattern) is none { @is_settled() }
   claim never panics
 
-  place = @line(mode).add(Sleeper { key, turn, era, state: :waiting(pattern) })
+  lease = if mode is :lease(length) { some(length) } else { none }
+  place = @line(mode).add(Sleeper { key, turn, era, state: :waiting(pattern), lease })
   place
 }
 
@@ -114,6 +115,18 @@ inline fn Bay.hand_over(
   if taker is some(position) { return serve(edit @takers, position, row, edit watching) }
   @shelf.add(row.packed(), row.tries)
   none
+}
+
+// Returns the lease of a taker who has just been served, if it asked for one.
+inline fn Bay.grant(edit self, taker: Size?) -> Grant? {
+  claim identical(self, Bay { ..old self, alarms: @alarms })
+  claim never panics
+
+  sleeper = @takers.at(try taker)
+  length = try sleeper.lease
+  :served(row) = sleeper.state else return none
+  @alarms.forget(sleeper.turn)
+  Grant { key: sleeper.key, row: Frozen.of(row), due: times.end_of(length, times.now()) }
 }
 
 inline fn Bay.show_readers(

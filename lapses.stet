@@ -16,6 +16,10 @@ part of tuplespace
 // Stands for a lease. Its origin is where its holder was given the row.
 internal data Lease { origin: Origin, home: Int, shape: Shape, key: tasks.Notify }
 
+// A lease that has just been given.
+internal type Grant { key: tasks.Notify, row: Frozen<Row>, due: Time }
+  claim @row.is_valid()
+
 // A home has one lapse at a time, and numbers them from 1. The audience is set once it's placed.
 internal type Lapse { number: Int, row: Frozen<Row>, audience: Audience? = none }
   claim @row.is_valid()
@@ -102,12 +106,30 @@ fn warn_wide(lease: Lease) {
 // A lease may be renewed from an `isolated` call that's stopped while the hold goes on.
 unique type Warning { lease: Lease } cleanup warn_wide(lease)
 
-// Puts a leased row back, unless it's confirmed or has run out.
-unique type Lessee { lease: Lease } cleanup surrender(lease)
+// Moves the leases that wide sleepers were given to their rows' home. Both the poster and the
+// sleeper do this, since neither can wait for the other. Grants are numbered, so each starts only
+// once.
+fn send_grants(home: Int) {
+  grants = Space.grants(wide_stripe, home)
+  (last, _) = grants.last() else return
+  Space.adopt(home, grants)
+  Space.settle_grants(wide_stripe, home, last)
+}
 
-fn surrender(lease: Lease) {
+// Puts a leased row back, unless it's confirmed or has run out.
+unique type Lessee { lease: Lease, is_try: Bool } cleanup surrender(lease, is_try)
+
+fn surrender(lease: Lease, is_try: Bool) {
   check_space(lease.origin)
-  finish(Space.surrender(lease.home, lease))
+  if lease.origin.stripe == wide_stripe { send_grants(lease.home) }
+  finish(Space.surrender(lease.home, lease, is_try))
+}
+
+// Ends a wait for a lease, and puts back the row if one has come.
+fn withdraw(ticket: Ticket) {
+  lease = Space.withdraw(ticket.stripe, ticket) else return
+  unwanted = Lessee { lease, is_try: false }
+  _ = take unwanted
 }
 
 fn Lessee.confirm(take self) -> Bool {
@@ -125,19 +147,12 @@ inline fn Stripe.is_behind(self, shape: Shape) -> Bool {
   @lapse is not none or (@leases.get(shape) is some(leases) and leases.first_due() <= times.now())
 }
 
-fn Stripe.start_lease(
-  edit self,
-  shape: Shape,
-  key: tasks.Notify,
-  take row: Frozen<Row>,
-  due: Time,
-) {
-  proved require row.is_valid()
+fn Stripe.start_lease(edit self, shape: Shape, take grant: Grant) {
   claim @has_same_contents(old self)
   claim never panics except [count_one]
 
-  @bring_alarms_forward(shape, row, due)
-  @leases.get_or_insert_by(shape, () => Leases(shape)).start(key, row, due)
+  @bring_alarms_forward(shape, grant.row, grant.due)
+  @leases.get_or_insert_by(shape, () => Leases(shape)).start(grant.key, grant.row, grant.due)
 }
 
 fn Stripe.bring_alarms_forward(edit self, shape: Shape, row: Row, due: Time) {
@@ -159,6 +174,15 @@ inline fn Stripe.first_due_for(edit self, pattern: Pattern) -> Time {
   } else {
     end_of_time
   }
+}
+
+// Returns the lease of a sleeper who was served here and has just left.
+fn Stripe.lease_for(edit self, ticket: Ticket, shape: Shape) -> Lease {
+  claim identical(self, Stripe { ..old self, id: @id, lease_homes: @lease_homes })
+  claim never panics
+
+  home = @lease_homes.swap_remove(ticket.key) else ticket.stripe
+  Lease { origin: @origin(ticket.stripe), home, shape, key: ticket.key }
 }
 
 // Sets a waiting sleeper's alarm.

@@ -57,7 +57,10 @@ fn home_of(row: Row) -> Int {
 unique type Guard { ticket: Ticket } cleanup give_up(ticket)
 
 // Ends a request, and puts back the row if it has taken one. It's safe to repeat.
-fn give_up(ticket: Ticket) { finish(Space.cancel(ticket.stripe, ticket)) }
+fn give_up(ticket: Ticket) {
+  if ticket.bed?.mode is some(:lease(_)) { return withdraw(ticket) }
+  finish(Space.cancel(ticket.stripe, ticket))
+}
 
 // Puts a row that's held in its stripe back, unless it's confirmed.
 unique type Claimant { origin: Origin, ticket: Ticket } cleanup release(origin, ticket)
@@ -103,8 +106,9 @@ fn finish(take posted: Posted) {
 }
 
 // The readers in the stripe that a row didn't go to, who were asleep when it was delivered. They're
-// shown the row only afterward, so that nobody reads a row that can't be taken yet.
-internal data Audience { stripe: Int, last_turn: Int }
+// shown the row only afterward, so that nobody reads a row that can't be taken yet. If the row went
+// to a taker at home under a lease, the wide sleepers also have to be told when that's `due`.
+internal data Audience { stripe: Int, last_turn: Int, due: Time = end_of_time }
 
 unique type Unannounced { ticket: Ticket, audience: Audience }
   cleanup announce_after_stop(ticket, audience)
@@ -131,7 +135,10 @@ fn deliver(row: Row) -> Audience {
     match when_caught_up(home, row.shape(), () => Space.place(home, row, declined)) {
       :placed(audience) => return audience
       :ask_wide(offer, last_turn) => {
-        if Space.offer_wide(wide_stripe, row, offer) { return Audience { stripe: home, last_turn } }
+        if Space.offer_wide(wide_stripe, home, row, offer) {
+          return Audience { stripe: home, last_turn }
+        }
+
         declined = offer
       }
     }
@@ -147,7 +154,9 @@ fn tell(audience: Audience, row: Row) {
   proved require row.is_valid()
 
   watchlist = Space.announce(audience.stripe, row, audience.last_turn)
-  if audience.stripe == wide_stripe { Space.update_watchlist(home_of(row), watchlist) }
+  if audience.stripe != wide_stripe { return send_grants(audience.stripe) }
+  if audience.due < end_of_time { Space.warn(wide_stripe, row, audience.due) }
+  Space.update_watchlist(home_of(row), watchlist)
 }
 
 fn announce_after_stop(ticket: Ticket, audience: Audience) {

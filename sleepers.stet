@@ -25,8 +25,14 @@ const max_front = 1 << 40
 internal type State = waiting(Pattern) | served(Row) | gone
 
 // It sleeps on the key, which no other has. A lower `turn` has waited longer. The `era` is kept for
-// the stripe.
-internal data Sleeper { key: tasks.Notify, turn: Int, era: Int, state: State }
+// the stripe, and so is the `lease` that it asked for.
+internal data Sleeper {
+  key: tasks.Notify,
+  turn: Int,
+  era: Int,
+  state: State,
+  lease: Duration? = none,
+}
 
 // Finds a sleeper again. The position is where it was put, and the turn finds it if it has moved.
 internal data Place { position: Size, turn: Int }

@@ -6,7 +6,7 @@ import ./packed { Shape }
 import ./rows { Pattern, Row }
 import ./times { Time }
 import ./tuplespace {
-  Admission, Answer, Behind, Found, Lapse, Lease, Loan, Mode, Offer, Origin, Pace, Placement,
+  Admission, Answer, Behind, Found, Grant, Lapse, Lease, Loan, Mode, Offer, Origin, Pace, Placement,
   Posted, Sighting, Space, Ticket, Visit,
 }
 import ./watchers { Watchlist }
@@ -45,7 +45,7 @@ fn step(stripe: Int) {
 pub data Stopping {}
 
 pub Stopping is Space {
-  forward peek, held_row, watched_term, first_staged, knows
+  forward peek, held_row, grants, watched_term, first_staged, knows
 
   fn post(self, stripe: Int, shape: Shape, take row: Row) -> Posted {
     step(stripe)
@@ -57,9 +57,9 @@ pub Stopping is Space {
     Space.place(home, row, declined)
   }
 
-  fn offer_wide(self, stripe: Int, row: Row, offer: Offer) -> Bool {
+  fn offer_wide(self, stripe: Int, home: Int, row: Row, offer: Offer) -> Bool {
     step(stripe)
-    Space.offer_wide(stripe, row, offer)
+    Space.offer_wide(stripe, home, row, offer)
   }
 
   fn announce(self, stripe: Int, row: Row, last_turn: Int) -> Watchlist {
@@ -128,9 +128,24 @@ pub Stopping is Space {
     Space.renew(home, lease, length)
   }
 
-  fn surrender(self, home: Int, lease: Lease) -> Posted {
+  fn surrender(self, home: Int, lease: Lease, is_try: Bool) -> Posted {
     step(home)
-    Space.surrender(home, lease)
+    Space.surrender(home, lease, is_try)
+  }
+
+  fn withdraw(self, stripe: Int, ticket: Ticket) -> Lease? {
+    step(stripe)
+    Space.withdraw(stripe, ticket)
+  }
+
+  fn adopt(self, home: Int, grants: [(Int, Grant)]) {
+    step(home)
+    Space.adopt(home, grants)
+  }
+
+  fn settle_grants(self, stripe: Int, home: Int, last: Int) {
+    step(stripe)
+    Space.settle_grants(stripe, home, last)
   }
 
   fn lapse(self, home: Int, shape: Shape) -> Space.lapse {

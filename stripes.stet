@@ -23,7 +23,7 @@ pub port Space {
     proved require row.is_valid()
 
   // Places a copy of a parked row in the wide stripe, if a taker that the offer covers wants it.
-  internal offer_wide(stripe: Int, row: Row, offer: Offer) -> Bool
+  internal offer_wide(stripe: Int, home: Int, row: Row, offer: Offer) -> Bool
     proved require row.is_valid()
 
   // Shows a row to readers, and returns what the wide sleepers here are still waiting for.
@@ -58,7 +58,7 @@ pub port Space {
   internal held_row(stripe: Int, ticket: Ticket) -> Frozen<Row>?
     claim if result is some(row) { row.is_valid() }
 
-  // Ends a request, and posts its row again if it has taken one.
+  // Ends a request, other than a wait for a lease, and posts its row again if it has taken one.
   internal cancel(stripe: Int, ticket: Ticket) -> Posted
 
   // Posts a lent row again. If that parks it, the loan is remembered until `forget`, so that the
@@ -74,7 +74,19 @@ pub port Space {
   internal renew(home: Int, lease: Lease, length: Duration) -> Bool
 
   // Ends a lease and posts its row again, unless it's too late.
-  internal surrender(home: Int, lease: Lease) -> Posted
+  internal surrender(home: Int, lease: Lease, is_try: Bool) -> Posted
+
+  // Ends a wait for a lease, and returns the lease if it has been given.
+  internal withdraw(stripe: Int, ticket: Ticket) -> Lease?
+
+  // The leases that the wide stripe has given on a home's rows and not yet settled, by number.
+  internal grants(stripe: Int, home: Int) -> List<(Int, Grant)>
+
+  // Starts those of the leases that this home hasn't had before.
+  internal adopt(home: Int, grants: [(Int, Grant)])
+
+  // Forgets the grants that a home has adopted, and warns the sleepers here of them.
+  internal settle_grants(stripe: Int, home: Int, last: Int)
 
   // Puts back the row whose lease ran out first, unless it or an earlier one has to be relayed.
   internal lapse(home: Int, shape: Shape) -> caught_up | put_back | under_way(Lapse)
@@ -182,6 +194,12 @@ locked type Stripe {
   // For each home, the latest lapse that the wide stripe has taken.
   taken_lapses: Map<Int, Int> = Map(),
 
+  // The wide stripe keeps its grants until their homes have them, and those homes until their
+  // sleepers have left. The `last_grant` is the latest that it has given, or that a home has had.
+  grants: Map<Int, List<(Int, Grant)>> = Map(),
+  lease_homes: Map<tasks.Notify, Int> = Map(),
+  last_grant: Int = 0,
+
   // Turns count from 1.
   last_turn: Int = 0,
   era: Int = 0,
@@ -251,7 +269,7 @@ Stripe is Space {
     @place_or_ask(row, declined)
   }
 
-  fn offer_wide(edit self, _stripe: Int, row: Row, offer: Offer) -> Bool {
+  fn offer_wide(edit self, _stripe: Int, home: Int, row: Row, offer: Offer) -> Bool {
     spec shape = row.packed().shape_value()
     claim @differs_only_in(old self, shape)
     claim every cells: List<Cell> {
@@ -263,7 +281,7 @@ Stripe is Space {
 
     if offer.shelf_era > 0 { @dismiss_visitors(row.shape(), row) }
     proof post_keeps_rules(@contents(shape), row)
-    @offer(row.shape(), row, offer.up_to)
+    @offer(home, row.shape(), row, offer.up_to)
   }
 
   fn announce(edit self, _stripe: Int, row: Row, last_turn: Int) -> Watchlist {
@@ -458,15 +476,57 @@ Stripe is Space {
     edit leases = @leases.get(lease.shape) else return false
     now = times.now()
     term = leases.end_in_time(lease.key, now) else return false
-    @start_lease(lease.shape, lease.key, term.row, times.end_of(length, now))
+    @start_lease(lease.shape, Grant {
+      key: lease.key,
+      row: term.row,
+      due: times.end_of(length, now),
+    })
+
     true
   }
 
-  fn surrender(edit self, home: Int, lease: Lease) -> Posted {
+  fn surrender(edit self, home: Int, lease: Lease, is_try: Bool) -> Posted {
     claim never panics except [count_one]
 
-    row = (@end_lease(lease) else return :done).into_owned().after_try()
-    @post(home, row.shape(), row)
+    row = (@end_lease(lease) else return :done).into_owned()
+    @post(home, row.shape(), if is_try { row.after_try() } else { row })
+  }
+
+  fn withdraw(edit self, _stripe: Int, ticket: Ticket) -> Lease? {
+    claim never panics except [count_one]
+
+    _ = try @get_up(ticket, only_if_served: false)
+    @lease_for(ticket, (try ticket.bed).shape)
+  }
+
+  fn grants(self, _stripe: Int, home: Int) -> List<(Int, Grant)> {
+    claim never panics
+
+    @grants.get(home) else []
+  }
+
+  fn adopt(edit self, _home: Int, grants: [(Int, Grant)]) {
+    claim @has_same_contents(old self)
+    claim never panics except [count_one]
+
+    for (number, grant) in grants {
+      if number <= @last_grant { continue }
+      @last_grant = number
+      @start_lease(grant.row.shape(), grant)
+    }
+  }
+
+  fn settle_grants(edit self, _stripe: Int, home: Int, last: Int) {
+    claim @has_same_contents(old self)
+    claim never panics
+
+    for (number, grant) in take (@grants.swap_remove(home) else return) {
+      if number <= last {
+        @bring_alarms_forward(grant.row.shape(), grant.row, grant.due)
+      } else {
+        @grants.get_or_insert(home, []).push((number, grant))
+      }
+    }
   }
 
   fn lapse(edit self, _home: Int, shape: Shape) -> Space.lapse {
@@ -501,7 +561,7 @@ Stripe is Space {
     claim never panics except [count_one]
 
     if @taken_lapses.get(home) is some(taken) and lapse.number <= taken { return true }
-    if not @offer_wide(stripe, lapse.row, offer) { return false }
+    if not @offer_wide(stripe, home, lapse.row, offer) { return false }
     @taken_lapses[home] = lapse.number
     true
   }
@@ -661,7 +721,9 @@ inline fn Stripe.post_here(edit self, shape: Shape, take row: Row) -> tasks.Noti
 
   edit bay = @bays.get_or_insert_by(shape, () => Bay {})
   taker = bay.first_taker(shape, row, proof_only(@last_turn))
-  bay.hand_over(shape, row, taker, edit @watchers, proof_only(@last_turn))
+  key = try bay.hand_over(shape, row, taker, edit @watchers, proof_only(@last_turn))
+  if bay.grant(taker) is some(grant) { @start_lease(shape, grant) }
+  key
 }
 
 fn Stripe.place_or_ask(edit self, row: Row, declined: Offer) -> Placement {
@@ -686,11 +748,14 @@ fn Stripe.place_or_ask(edit self, row: Row, declined: Offer) -> Placement {
     key.wake_all()
   }
 
-  :placed(Audience { stripe: wide_stripe, last_turn: @era })
+  grant = bay.grant(taker)
+  due = grant?.due else end_of_time
+  if take grant is some(given) { @start_lease(shape, given) }
+  :placed(Audience { stripe: wide_stripe, last_turn: @era, due })
 }
 
 // Gives a row to the first taker who wants it, if that one's turn is no later than this.
-fn Stripe.offer(edit self, shape: Shape, row: Row, up_to: Int) -> Bool {
+fn Stripe.offer(edit self, home: Int, shape: Shape, row: Row, up_to: Int) -> Bool {
   spec before = (old self).contents(shape)
   proved require row.has_shape(shape)
   claim result == (before.first_taker(row) is some(at) and before.takers[at].turn <= up_to)
@@ -702,6 +767,12 @@ fn Stripe.offer(edit self, shape: Shape, row: Row, up_to: Int) -> Bool {
   if bay.takers.at(taker).turn > up_to { return false }
   if bay.hand_over(shape, row, taker, edit @watchers, proof_only(@last_turn)) is some(key) {
     key.wake_all()
+  }
+
+  if take bay.grant(taker) is some(grant) {
+    count_one(edit @last_grant)
+    @lease_homes[grant.key] = home
+    @grants.get_or_insert(home, []).push((@last_grant, grant))
   }
 
   true
@@ -796,7 +867,12 @@ fn Stripe.dismiss_if_match(edit self, visitor: Ticket, shape: Shape, row: Row) {
 fn Stripe.found(edit self, ticket: Ticket, take row: Row) -> Found {
   proved require row.is_valid()
 
-  if ticket.bed?.mode is some(:hold) { @take_provisionally(ticket, row) } else { Found { row } }
+  bed = ticket.bed else return Found { row }
+  match bed.mode {
+    :read | :remove => Found { row }
+    :hold => @take_provisionally(ticket, row)
+    :lease(_) => Found { row, custody: :leased(@lease_for(ticket, bed.shape)) }
+  }
 }
 
 inline fn Stripe.take_provisionally(edit self, ticket: Ticket, take row: Row) -> Found {
@@ -831,7 +907,8 @@ fn Stripe.take_on_lease(
   claim never panics except [count_one]
 
   lease = Lease { origin: @origin(home), home, shape, key: tasks.Notify.new() }
-  @start_lease(shape, lease.key, Frozen.of(row), times.end_of(length, times.now()))
+  due = times.end_of(length, times.now())
+  @start_lease(shape, Grant { key: lease.key, row: Frozen.of(row), due })
   Found { row, custody: :leased(lease) }
 }
 

@@ -56,6 +56,13 @@ pub fn hold(pattern: [Part], timeout: Duration) -> Hold fails NoRow
   Hold.of(wait_for(pattern, :hold, timeout))
 }
 
+// Waits for a row that matches, and takes it under a lease. That counts from when the row is given
+// to this caller. A lease of zero or less runs out at once, and one of `forever` never does.
+pub fn hold_leased(pattern: [Part], timeout: Duration, lease: Duration) -> LeasedHold fails NoRow
+    uses Space, Clock.monotonic, Random.below, tasks, Clock {
+  LeasedHold.of(wait_for(pattern, :lease(lease), timeout))
+}
+
 // Returns a copy of a row that matches, or none if no such row is available.
 pub fn try_read(pattern: [Part]) -> Row? uses Space, Random.below, tasks, Clock.monotonic, Clock {
   (try get(pattern, :read)).row.without_tries()
@@ -161,8 +168,8 @@ pub fn LeasedHold.abandon(take self) uses Space, tasks { _ = take self }
 
 fn LeasedHold.of(take found: Found) -> LeasedHold {
   :leased(lease) = found.custody else panic("the row was taken under a lease")
-  lessee = Lessee { lease }
-  warn_wide(lease)
+  lessee = Lessee { lease, is_try: true }
+  if lease.origin.stripe == wide_stripe { send_grants(lease.home) } else { warn_wide(lease) }
   LeasedHold { lessee, try_number: found.row.tries + 1, row: found.row.without_tries() }
 }
 

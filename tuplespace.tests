@@ -208,7 +208,7 @@ test "the first holders of a space can all confirm at once" {
   expect try_read(any_job) is none
 }
 
-const modes: List<Mode> = [:read, :remove, :hold]
+const modes: List<Mode> = [:read, :remove, :hold, :lease(1h)]
 
 // Makes a waiting call, and confirms it if it's a hold.
 fn wait_as(mode: Mode, pattern: [Part], timeout: Duration) -> Row {
@@ -221,7 +221,12 @@ fn wait_as(mode: Mode, pattern: [Part], timeout: Duration) -> Row {
       held.confirm()
       row
     }
-    :lease(_) => panic("no wait takes a lease")
+    :lease(length) => {
+      held = hold_leased(pattern, timeout, length)
+      row = copy held.row
+      expect held.confirm()
+      row
+    }
   }
 }
 
@@ -249,7 +254,7 @@ test "a wait times out on time, and doesn't take a later row" {
 }
 
 test "a post goes straight to a sleeping taker, and a newcomer can't get in first" {
-  (mode, pattern) = (each(Mode.remove, Mode.hold), each(any_job, any_pair))
+  (mode, pattern) = (each(Mode.remove, Mode.hold, Mode.lease(1h)), each(any_job, any_pair))
   (_, taken) = tasks.all(
     () => {
       pause(1s)
@@ -405,7 +410,7 @@ test "a wide taker that came after the home was asked doesn't overtake one that 
   :ask_wide(offer, _) =
     Space.place(home_of(job(7)), parked.row, Offer {}) else panic("it's watched")
   (first, second) = (lie_down(any_job, :remove), lie_down(any_pair, :remove))
-  expect not Space.offer_wide(wide_stripe, parked.row, offer)
+  expect not Space.offer_wide(wide_stripe, home_of(job(7)), parked.row, offer)
   relay(parked)
   expect collect(first)?.row == job(7) and collect(second) is none
 }
@@ -571,6 +576,7 @@ fn expect_no_row_or_request(stripes: [Stripe]) {
   for stripe in stripes {
     expect stripe.held.is_empty() and stripe.returned_loans.is_empty() and stripe.staged.is_empty()
     expect stripe.leases.is_empty() and stripe.lapse is none
+    expect stripe.grants.is_empty() and stripe.lease_homes.is_empty()
     expect stripe.visitors.is_empty() and every _, bay in stripe.bays { bay.is_empty() }
   }
 }

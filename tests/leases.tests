@@ -1,5 +1,6 @@
 // Leases, as a caller sees them.
 
+import cores
 import sim
 import tasks
 import tuplespace { LeasedHold, Part, Space }
@@ -220,4 +221,54 @@ test "a sleeper still gets the row if those ahead of it have left" {
   )
 
   expect arrival == 1s and not held.confirm()
+}
+
+test "a hung worker's job goes to the next, and only that one's answer is posted" {
+  first = each_kind()
+  (second, start) = (Jobs { name: copy first.name, is_wide: each(false, true) }, Clock.monotonic())
+  cores.each(3, core => match core {
+    0 => {
+      held = tuplespace.hold_leased(first.pattern(), forever, lease: 100ms)
+      expect held.try_number == 1 and Clock.monotonic() - start == 500ms
+      pause(2s)  // In test/threads.stet, it computes.
+      expect not held.confirm_with([[:text("done"), :int(1), :text("A")]])
+    }
+    1 => {
+      pause(10ms)
+      held = tuplespace.hold(second.pattern(), forever)
+      expect held.try_number == 2 and Clock.monotonic() - start == 600ms
+      held.confirm_with([[:text("done"), :int(1), :text("B")]])
+    }
+    else => {
+      pause(500ms)
+      first.post(1)
+    }
+  })
+
+  done: [Part; 3] = [:any_text, :any_int, :any_text]
+  expect tuplespace.try_remove(done)?.text(2) == "B" and tuplespace.try_read(done) is none
+  expect first.peek() is none
+}
+
+test "a row goes down a line of sleepers, each of whose leases counts from its turn" {
+  sim.set_max_delay(0ms)
+  line = List.filled_by(3, _ => Jobs { name: "job", is_wide: each(false, true) })
+  (length, start) = (each(0s, 100ms), Clock.monotonic())
+  (_, turns) = tasks.all(
+    () => {
+      pause(10s)
+      line[0].post(1)
+    },
+    () => tasks.map_index(3, n => {
+      pause(1s * n)
+      held = tuplespace.hold_leased(line[n].pattern(), forever, length)
+      turn = (held.try_number, Clock.monotonic() - start)
+      pause(1s)
+      expect not held.confirm()
+      turn
+    }),
+  )
+
+  expect turns == [(1, 10s), (2, 10s + length), (3, 10s + length * 2)]
+  expect line[0].lease(1h).try_number == 4
 }

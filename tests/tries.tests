@@ -64,7 +64,7 @@ test "reads add no try, and nor do waits that time out or are canceled" {
 
 test "a sleeper that's stopped before it wakes adds no try" {
   sim.allow_panics(1)
-  (pattern, text) = (each(narrow, wide), each_text())
+  (pattern, text, is_leased) = (each(narrow, wide), each_text(), each(false, true))
   expect tasks.isolated(
     () => tasks.all(
       () => {
@@ -72,7 +72,11 @@ test "a sleeper that's stopped before it wakes adds no try" {
         post_job(text)
         if tuplespace.try_read(pattern) is none { panic("the sleeper's work is stopped") }
       },
-      () => tuplespace.hold(pattern, forever).confirm(),
+      () => if is_leased {
+        expect tuplespace.hold_leased(pattern, forever, lease: 1h).confirm()
+      } else {
+        tuplespace.hold(pattern, forever).confirm()
+      },
     )
   ) fails tasks.StopReport(_)
 
