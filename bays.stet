@@ -126,7 +126,7 @@ inline fn Bay.grant(edit self, taker: Size?) -> Grant? {
   length = try sleeper.lease
   :served(row) = sleeper.state else return none
   @alarms.forget(sleeper.turn)
-  Grant { key: sleeper.key, row: Frozen.of(row), due: times.end_of(length, times.now()) }
+  Grant { key: sleeper.key, row: Frozen.of(row), due: times.end_of(length, Clock.monotonic()) }
 }
 
 inline fn Bay.show_readers(

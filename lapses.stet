@@ -77,7 +77,7 @@ fn deliver_lapse(home: Int, lapse: Lapse) -> Audience? {
 // the homes catch up, which may serve the sleeper, and it's set again for the next lease.
 fn check_alarm(ticket: Ticket, parts: [Part], time: Time) -> Time {
   alarm = Space.set_alarm(ticket.stripe, ticket, time)
-  if alarm == end_of_time or times.now() < alarm { return alarm }
+  if alarm == end_of_time or Clock.monotonic() < alarm { return alarm }
 
   // It's cleared first, so that a lease which starts behind this search still brings it forward.
   Space.clear_alarm(ticket.stripe, ticket)
@@ -144,7 +144,8 @@ inline fn Stripe.is_behind(self, shape: Shape) -> Bool {
   claim not result or @may_be_behind(shape)
   claim never panics
 
-  @lapse is not none or (@leases.get(shape) is some(leases) and leases.first_due() <= times.now())
+  @lapse is not none
+    or (@leases.get(shape) is some(leases) and leases.first_due() <= Clock.monotonic())
 }
 
 fn Stripe.start_lease(edit self, shape: Shape, take grant: Grant) {
@@ -206,7 +207,7 @@ fn Stripe.end_lease(edit self, lease: Lease) -> Frozen<Row>? {
   claim never panics
 
   edit leases = try @leases.get(lease.shape)
-  term = try leases.end_in_time(lease.key, times.now())
+  term = try leases.end_in_time(lease.key, Clock.monotonic())
   if leases.is_empty() { @leases.swap_remove(lease.shape) }
   term.row
 }
@@ -218,7 +219,7 @@ fn Stripe.end_overdue(edit self, shape: Shape) -> Frozen<Row>? {
   claim never panics
 
   edit leases = try @leases.get(shape)
-  term = try leases.end_overdue(times.now())
+  term = try leases.end_overdue(Clock.monotonic())
   if leases.is_empty() { @leases.swap_remove(shape) }
   term.row
 }

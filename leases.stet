@@ -88,7 +88,7 @@ internal fn Leases.first_due_for(edit self, pattern: Pattern) -> Time {
     @masks.push(pattern.mask)
   }
 
-  found = @by_key.iter().at_least((key, Int.min_value(), Int.min_value())).first()
+  found = @by_key.iter().at_least((key, Time.distant_past(), Int.min_value())).first()
   if found is some(entry) and entry.key.0 == key { entry.key.1 } else { end_of_time }
 }
 

@@ -8,14 +8,14 @@ fn Out.row(self) -> Row { Row([:int(@queue), :int(@number)]) }
 // The runs are long enough for the table to grow and shrink, and leases often end together.
 test "leases end when and in the order that a plain list says" (seed: u64) {
   var rng = random.new(seed), leases = Leases(Row([:int(0), :int(0)]).shape())
-  var model = List<Out>(), now = 0
+  var model = List<Out>(), now = Clock.monotonic()
   for step in 0..800 {
     if rng.below(10) < [8, 2][step / 400] {
       out = Out {
         key: tasks.Notify.new(),
         queue: rng.below(3),
         number: rng.below(20),
-        due: now + rng.below(200),
+        due: now + 1us * rng.below(200),
       }
 
       leases.start(out.key, Frozen.of(out.row()), out.due)
@@ -29,7 +29,7 @@ test "leases end when and in the order that a plain list says" (seed: u64) {
       expect leases.end_in_time(out.key, now) is none
     }
 
-    now += Int(rng.below(8) == 0)
+    if rng.below(8) == 0 { now += 1us }
     if rng.below(3) == 0 {
       first = model.find_min_by(out => out.due)
       overdue = if first is some(at) and model[at].due <= now {
@@ -58,8 +58,9 @@ test "leases end when and in the order that a plain list says" (seed: u64) {
 test "a queue needs no index" {
   var leases = Leases(Row([:text("job"), :int(0)]).shape())
   for n in 0..100 {
-    leases.start(tasks.Notify.new(), Frozen.of(Row([:text("job"), :int(n)])), 500 - n)
-    expect leases.first_due_for(Pattern([:text("job"), :any_int])) == 500 - n
+    due = Clock.monotonic() + 1s * (500 - n)
+    leases.start(tasks.Notify.new(), Frozen.of(Row([:text("job"), :int(n)])), due)
+    expect leases.first_due_for(Pattern([:text("job"), :any_int])) == due
   }
 
   expect leases.masks.is_empty()

@@ -474,7 +474,7 @@ Stripe is Space {
     claim never panics except [count_one]
 
     edit leases = @leases.get(lease.shape) else return false
-    now = times.now()
+    now = Clock.monotonic()
     term = leases.end_in_time(lease.key, now) else return false
     @start_lease(lease.shape, Grant {
       key: lease.key,
@@ -907,7 +907,7 @@ fn Stripe.take_on_lease(
   claim never panics except [count_one]
 
   lease = Lease { origin: @origin(home), home, shape, key: tasks.Notify.new() }
-  due = times.end_of(length, times.now())
+  due = times.end_of(length, Clock.monotonic())
   @start_lease(shape, Grant { key: lease.key, row: Frozen.of(row), due })
   Found { row, custody: :leased(lease) }
 }

@@ -40,47 +40,47 @@ pub type NoRow = timed_out | canceled
 
 // Waits for a row that matches, and returns a copy of it. The timeout may be `forever`.
 pub fn read(pattern: [Part], timeout: Duration) -> Row fails NoRow
-    uses Space, Random.below, tasks, Clock.monotonic, Clock {
+    uses Space, Clock.monotonic, Random.below, tasks {
   wait_for(pattern, :read, timeout).row.without_tries()
 }
 
 // Waits for a row that matches, and takes it for good.
 pub fn remove(pattern: [Part], timeout: Duration) -> Row fails NoRow
-    uses Space, Random.below, tasks, Clock.monotonic, Clock {
+    uses Space, Clock.monotonic, Random.below, tasks {
   wait_for(pattern, :remove, timeout).row.without_tries()
 }
 
 // Waits for a row that matches, and takes it provisionally.
 pub fn hold(pattern: [Part], timeout: Duration) -> Hold fails NoRow
-    uses Space, Random.below, tasks, Clock.monotonic, Clock {
+    uses Space, Clock.monotonic, Random.below, tasks {
   Hold.of(wait_for(pattern, :hold, timeout))
 }
 
 // Waits for a row that matches, and takes it under a lease. That counts from when the row is given
 // to this caller. A lease of zero or less runs out at once, and one of `forever` never does.
 pub fn hold_leased(pattern: [Part], timeout: Duration, lease: Duration) -> LeasedHold fails NoRow
-    uses Space, Clock.monotonic, Random.below, tasks, Clock {
+    uses Space, Clock.monotonic, Random.below, tasks {
   LeasedHold.of(wait_for(pattern, :lease(lease), timeout))
 }
 
 // Returns a copy of a row that matches, or none if no such row is available.
-pub fn try_read(pattern: [Part]) -> Row? uses Space, Random.below, tasks, Clock.monotonic, Clock {
+pub fn try_read(pattern: [Part]) -> Row? uses Space, Clock.monotonic, Random.below, tasks {
   (try get(pattern, :read)).row.without_tries()
 }
 
 // Takes a row that matches for good, or returns none if no such row is available.
-pub fn try_remove(pattern: [Part]) -> Row? uses Space, Random.below, tasks, Clock.monotonic, Clock {
+pub fn try_remove(pattern: [Part]) -> Row? uses Space, Clock.monotonic, Random.below, tasks {
   (try get(pattern, :remove)).row.without_tries()
 }
 
 // Takes a row that matches provisionally, or returns none if no such row is available.
-pub fn try_hold(pattern: [Part]) -> Hold? uses Space, Random.below, tasks, Clock.monotonic, Clock {
+pub fn try_hold(pattern: [Part]) -> Hold? uses Space, Clock.monotonic, Random.below, tasks {
   Hold.of(try get(pattern, :hold))
 }
 
 // Takes a row that matches under a lease, or returns none if no such row is available.
 pub fn try_hold_leased(pattern: [Part], lease: Duration) -> LeasedHold?
-    uses Space, Random.below, tasks, Clock.monotonic, Clock {
+    uses Space, Clock.monotonic, Random.below, tasks {
   LeasedHold.of(try get(pattern, :lease(lease)))
 }
 
@@ -201,7 +201,7 @@ fn wait_for(pattern: [Part], mode: Mode, timeout: Duration) -> Found {
 
 // Sleeps until a row comes, and then ends the wait. Returns none after a timeout or a cancel.
 fn sleep(ticket: Ticket, pattern: [Part], timeout: Duration, first_alarm: Time) -> Found? {
-  deadline = if timeout >= forever { end_of_time } else { times.end_of(timeout, times.now()) }
+  deadline = if timeout >= forever { end_of_time } else { times.end_of(timeout, Clock.monotonic()) }
   var alarm = first_alarm, end = tasks.WaitEnd.woke
 
   // No wake from another task can be missed between a step and a wait. But one who has a home catch

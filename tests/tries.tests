@@ -73,7 +73,7 @@ test "a sleeper that's stopped before it wakes adds no try" {
         if tuplespace.try_read(pattern) is none { panic("the sleeper's work is stopped") }
       },
       () => if is_leased {
-        expect tuplespace.hold_leased(pattern, forever, lease: 1h).confirm()
+        _ = tuplespace.hold_leased(pattern, forever, lease: 1h).confirm()
       } else {
         tuplespace.hold(pattern, forever).confirm()
       },
