@@ -1,7 +1,7 @@
 // Compares the space with two plain lists, on generated timetables of calls.
 //
-// Each call is made by its own task, one second after the last. The times below are chosen so that
-// no two events that affect each other fall in the same millisecond.
+// Each call is made by its own task, a thousand seconds after the last. The times below are chosen
+// so that no two events that affect each other fall in the same millisecond.
 
 import random
 import sim
@@ -9,23 +9,37 @@ import tasks
 import tuplespace { Field, Part, Row, Space }
 import ../plain { Value, Want }
 
-const step_ms = 1000
-const hold_ms = 1501
+const step_ms = 1_000_000
+const hold_ms = 1_500_001
+const renew_ms = 400_000
+const brief_lease_ms = 700_032
+const long_lease_ms = 2 * hold_ms
 
 table Patience | ms: Int {
-  brief        | 250
-  medium       | 3250
-  long         | 60_250
-  lasting      | 600_250
+  brief        | 250_000
+  medium       | 3_250_000
+  long         | 60_250_000
+  lasting      | 600_250_000
 }
 
-type Action = read | remove | confirm | abandon
+// A holder who renews does so after `renew_ms`.
+table Lease | ms: Int        | renewal_ms: Int? {
+  zero      | 0              | none
+  brief     | brief_lease_ms | none
+  long      | long_lease_ms  | none
+  shortened | long_lease_ms  | brief_lease_ms - renew_ms
+  extended  | brief_lease_ms | long_lease_ms
+  revived   | 0              | long_lease_ms
+}
 
-// An abandoning taker keeps its row for `hold_ms`, and so does a confirming one.
-data Ask { action: Action, pattern: List<Part>, patience: Patience? }
+// To `repost` is to confirm with the same row as the answer.
+type Action = read | remove | confirm | abandon | repost
+
+// Every holder keeps its row for `hold_ms`.
+data Ask { action: Action, pattern: List<Part>, patience: Patience?, lease: Lease? }
 type Step = post(List<Field>) | ask(Ask)
 
-data Answer { row: Row?, at_ms: Int }
+data Answer { row: Row?, at_ms: Int, try_number: Int? = none, is_late: Bool = false }
 
 fn run(step: Step, number: Int) -> Answer? {
   start = Clock.monotonic()
@@ -55,25 +69,54 @@ fn run_ask(ask: Ask, start: MonotonicTime) -> Answer {
     return answer(tuplespace.remove(pattern, limit), start)
   }
 
+  if ask.lease is some(lease) { return run_leased(ask, lease, timeout, start) }
   held = if timeout is some(limit) {
     tuplespace.hold(pattern, limit)
   } else {
     tuplespace.try_hold(pattern) else return answer(none, start)
   }
 
-  got = answer(copy held.row, start)
+  got = Answer { ..answer(copy held.row, start), try_number: held.try_number }
+  row = copy held.row
   _ = tasks.sleep(1ms * hold_ms)
-  if ask.action is :confirm { held.confirm() } else { held.abandon() }
+  match ask.action {
+    :confirm => held.confirm()
+    :repost => held.confirm_with([row.fields()])
+    else => held.abandon()
+  }
+
   got
 }
 
-type Event = offer(List<Field>) | ask(Int, Ask) | time_out(Int)
+fn run_leased(ask: Ask, lease: Lease, timeout: Duration?, start: MonotonicTime) -> Answer {
+  held = if timeout is some(limit) {
+    tuplespace.hold_leased(ask.pattern, limit, 1ms * lease.ms)
+  } else {
+    tuplespace.try_hold_leased(ask.pattern, 1ms * lease.ms) else return answer(none, start)
+  }
+
+  got = Answer { ..answer(copy held.row, start), try_number: held.try_number }
+  row = copy held.row
+  _ = tasks.sleep(1ms * renew_ms)
+  if lease.renewal_ms is some(ms) { expect held.renew(1ms * ms) == (lease.ms > renew_ms) }
+  _ = tasks.sleep(1ms * (hold_ms - renew_ms))
+  match ask.action {
+    :confirm => Answer { ..got, is_late: not held.confirm() }
+    :repost => Answer { ..got, is_late: not held.confirm_with([row.fields()]) }
+    else => got
+  }
+}
+
+// A row, and the number of holds that it has had.
+data Posted { fields: List<Field>, tries: Int = 0 }
+
+type Event = offer(Posted) | ask(Int, Ask) | time_out(Int)
 
 // The answers are the real space's, which the model checks as it comes to each.
 type Model {
   answers: List<Answer?>,
   agenda: List<(Int, Event)> = [],
-  available: List<List<Field>> = [],
+  available: List<Posted> = [],
   asleep: List<(Int, Ask)> = [],
   now: Int = 0,
 }
@@ -83,33 +126,47 @@ fn Model.expect_answer(self, number: Int, fields: List<Field>?) {
   expect got.at_ms == @now and got.row.map(row => row.fields()) == fields
 }
 
-fn Model.give(edit self, number: Int, ask: Ask, fields: List<Field>) {
-  from fields
+fn Model.give(edit self, number: Int, ask: Ask, row: Posted) {
+  from row
 
-  @expect_answer(number, fields)
-  if ask.action is :abandon { @agenda.push((@now + hold_ms, :offer(fields))) }
+  @expect_answer(number, row.fields)
+  if ask.action is :read | :remove { return }
+  var ends_after = hold_ms
+  if ask.lease is some(lease) {
+    renewal = if lease.ms > renew_ms { lease.renewal_ms } else { none }
+    ends_after = min(hold_ms, renewal.map(ms => renew_ms + ms) else lease.ms)
+  }
+
+  is_late = ends_after < hold_ms
+  expect @answers[number]?.try_number == row.tries + 1
+  expect ask.action is :abandon or @answers[number]?.is_late == is_late
+  if is_late or ask.action is :abandon {
+    @agenda.push((@now + ends_after, :offer(Posted { ..row, tries: row.tries + 1 })))
+  } else if ask.action is :repost {
+    @agenda.push((@now + hold_ms, :offer(Posted { fields: row.fields })))
+  }
 }
 
-fn Model.offer(edit self, fields: List<Field>) {
-  from fields
+fn Model.offer(edit self, row: Posted) {
+  from row
 
   var is_taken = false
   for (number, ask) in replace(edit @asleep, []) {
-    if plain.matches(ask.pattern, fields) and (ask.action is :read or not is_taken) {
-      @give(number, ask, fields)
+    if plain.matches(ask.pattern, row.fields) and (ask.action is :read or not is_taken) {
+      @give(number, ask, row)
       if ask.action is not :read { is_taken = true }
     } else {
       @asleep.push((number, ask))
     }
   }
 
-  if not is_taken { @available.push(fields) }
+  if not is_taken { @available.push(row) }
 }
 
 fn Model.ask(edit self, number: Int, ask: Ask) {
   from ask
 
-  if not @available.any(fields => plain.matches(ask.pattern, fields)) {
+  if not @available.any(row => plain.matches(ask.pattern, row.fields)) {
     patience = ask.patience else return @expect_answer(number, none)
     @asleep.push((number, ask))
     @agenda.push((@now + patience.ms, :time_out(number)))
@@ -118,8 +175,8 @@ fn Model.ask(edit self, number: Int, ask: Ask) {
 
   // The space may choose the leading field, and then has to give the oldest match that has it.
   chosen = @answers[number]?.row else panic("a matching row was available")
-  at = @available.find_where(fields => {
-    plain.matches(ask.pattern, fields) and fields[0] == chosen.field(0)
+  at = @available.find_where(row => {
+    plain.matches(ask.pattern, row.fields) and row.fields[0] == chosen.field(0)
   }) else panic("the row wasn't available")
 
   @give(number, ask, copy @available[at])
@@ -131,7 +188,7 @@ fn Model.play(edit self) {
     (time, event) = @agenda.remove(next)
     @now = time
     match event {
-      :offer(fields) => @offer(fields)
+      :offer(row) => @offer(row)
       :ask(number, ask) => @ask(number, ask)
       :time_out(number) => if @asleep.find_where(entry => entry.0 == number) is some(at) {
         _ = @asleep.remove(at)
@@ -146,7 +203,7 @@ fn check(steps: [Step]) {
   var model = Model { answers: tasks.map_index(steps.size, n => run(steps[n], n)) }
   for number, step in steps {
     event: Event = match step {
-      :post(fields) => :offer(fields)
+      :post(fields) => :offer(Posted { fields })
       :ask(ask) => :ask(number, ask)
     }
 
@@ -156,8 +213,10 @@ fn check(steps: [Step]) {
   model.play()
 
   // What's left is exactly what the model has left.
-  for fields in model.available {
-    expect tuplespace.try_remove(fields.map(field => plain.exact_part(field))) is not none
+  for row in model.available {
+    held = tuplespace.hold(row.fields.map(field => plain.exact_part(field)), 0s)
+    expect held.try_number == row.tries + 1
+    held.confirm()
   }
 
   for step in steps {
@@ -168,15 +227,15 @@ fn check(steps: [Step]) {
 
 with Space = tuplespace.new()
 
-type SmallStep = post(Value, Value) | ask(Action, [Want; 2], Patience?)
+type SmallStep = post(Value, Value) | ask(Action, [Want; 2], Patience?, Lease?)
 type SmallSteps = List<SmallStep> where it.size <= 24
 
 // Each row ends with the number of the step that posted it, which tells equal rows apart.
 fn check_small(steps: [SmallStep]) {
   check(List.filled_by(steps.size, number => match steps[number] {
     :post(a, b) => Step.post(plain.fields_of([a, b]) + [:int(number)])
-    :ask(action, wants, patience) => {
-      Step.ask(Ask { action, pattern: plain.parts_of(wants) + [:any_int], patience })
+    :ask(action, wants, patience, lease) => {
+      Step.ask(Ask { action, pattern: plain.parts_of(wants) + [:any_int], patience, lease })
     }
   }))
 }
@@ -194,9 +253,10 @@ test "crowded calls end when and how a plain model says" (seed: u64) {
     }
 
     SmallStep.ask(
-      Action.all[rng.below(4)],
+      Action.all[rng.below(5)],
       [wants[rng.below(3)], wants[rng.below(3)]],
       Patience.all.get(rng.below(5)),
+      Lease.all.get(rng.below(12)),
     )
   }))
 }
@@ -242,9 +302,10 @@ fn long_timetable(edit rng: random.Rng, shape_count: Int) -> List<Step> {
     ]
 
     Step.ask(Ask {
-      action: Action.all[rng.below(4)],
+      action: Action.all[rng.below(5)],
       pattern: pattern + marker.map(field => plain.wildcard_for(field)),
       patience: Patience.all.get(rng.below(5)),
+      lease: Lease.all.get(rng.below(12)),
     })
   })
 }
