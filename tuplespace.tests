@@ -202,6 +202,27 @@ test "ending a hold under another space panics, however that space was made" {
   }
 }
 
+test "so does ending or renewing a leased hold" {
+  sim.allow_panics(2)
+  found = with Space = new() {
+    post_job(7)
+    try get(any_job, :lease(1h))
+  }
+
+  ending = each(0..4)
+  expect tasks.isolated(() => {
+    held = LeasedHold.of(found)
+    match ending {
+      0 => _ = held.confirm()
+      1 => _ = held.confirm_with([[:text("job"), :int(8)]])
+      2 => _ = held.renew(0s)
+      else => held.abandon()
+    }
+  }) fails tasks.StopReport(_)
+
+  expect try_read(any_job) is none
+}
+
 test "the first holders of a space can all confirm at once" {
   for n in 0..3 { post_job(n) }
   simulate(only: [], () => cores.each(3, _ => hold(any_job, 0s).confirm()))
@@ -635,6 +656,94 @@ test "a holder that's stopped at any step of taking or abandoning puts its row b
   expect_no_row_or_request(stripes)
 }
 
+// The holder is stopped while it waits, renews or abandons. Its lease may have run out by then.
+test "a leased holder that's stopped at any step puts its row back once" {
+  (row, steps, lease) = (note(notes[1]), each(0..max_steps), each(0s, 1s, forever))
+  (pattern, taker) = (each(any_note, wide_note), each(some(any_note), some(wide_note), none))
+  var stripes = new_stripes()
+  with Space = edit stripes, Fuse = countdown(), Space = Stopping {} {
+    expect is_delivered(row, taker, () => {
+      _ = tasks.all(
+        () => finishes(steps, () => {
+          held = hold_leased(pattern, forever, lease) catch _ { panic("the row is coming") }
+          pause(2s)
+          _ = held.renew(1h)
+          held.abandon()
+        }),
+        () => {
+          pause(1500ms)
+          post(row.fields())
+        },
+      )
+    })
+  }
+
+  expect_no_row_or_request(stripes)
+}
+
+// Only a sleeper's alarm can move the row on, since the holder never ends its hold in time.
+test "a poster that's stopped at any step leaves nobody asleep behind the lease that it starts" {
+  (row, steps) = (note(notes[0]), each(1..max_steps))
+  (holder, taker) = (each(any_note, wide_note), each(any_note, wide_note))
+  var stripes = new_stripes()
+  with Space = edit stripes, Fuse = countdown(), Space = Stopping {} {
+    busy = lie_down(holder, :lease(1s))
+    (_, taken) = tasks.all(
+      () => {
+        pause(1s)
+        _ = finishes(steps, () => post(row.fields()))
+      },
+      () => hold(taker, 1m),
+    )
+
+    expect taken.row == row and taken.try_number == 2
+    taken.confirm()
+    expect not LeasedHold.of(try collect(busy)).confirm() and try_read(any_note) is none
+  }
+
+  expect_no_row_or_request(stripes)
+}
+
+test "a renewal that's stopped at any step has either done nothing or told the sleepers" {
+  (row, steps, pattern) = (note(notes[0]), each(0..max_steps), each(any_note, wide_note))
+  with Fuse = countdown(), Space = Stopping {} {
+    post(row.fields())
+    held = try try_hold_leased(any_note, 1h)
+    (_, seen) = tasks.all(
+      () => {
+        pause(1s)
+        _ = finishes(steps, () => { _ = held.renew(1s) })
+      },
+      () => row_or_none(:read, pattern, 1m),
+    )
+
+    expect (seen is none) == (steps == 0) and held.confirm() == (steps == 0)
+  }
+}
+
+test "a caller that's stopped at any step of another's lapse leaves it for the next" {
+  (row, steps) = (note(notes[0]), each(0..max_steps))
+  (taker, mode) = (each(any_note, wide_note), each(Mode.remove, Mode.lease(1h)))
+  var stripes = new_stripes()
+  with Space = edit stripes, Fuse = countdown(), Space = Stopping {} {
+    post(row.fields())
+    held = try try_hold_leased(any_note, 1h)
+    sleepers = [lie_down(taker, mode), lie_down(any_note, :read), lie_down(wide_note, :read)]
+    expect held.renew(0s)
+    _ = finishes(steps, () => { _ = try_read(any_note) })
+    expect try_read(any_note) is none
+    for sleeper in take sleepers {
+      found = try collect(sleeper)
+      expect found.row == row.after_try()
+      if found.custody is :leased(_) { expect LeasedHold.of(found).confirm() }
+    }
+
+    expect try_read(any_note) is none
+  }
+
+  expect_no_row_or_request(stripes)
+}
+
 test "a taker that's stopped at any step has taken its row only if its call returned" {
   (row, steps) = (note(each(notes[0], notes[1])), each(0..max_steps))
   (mode, pattern, delay) = (each(modes), each(any_note, wide_note), each(0s, 2s))
@@ -732,6 +841,42 @@ test "a holder with little memory puts back the row that it finds, once" {
   expect_no_row_or_request(stripes)
 }
 
+test "a leased holder with little memory puts back the row that it's handed, once" {
+  (row, taker) = (large_note(), each(some(any_note), some(wide_note), none))
+  (pattern, lease) = (each(any_note, wide_note), each(1s, forever))
+  var stripes = new_stripes()
+  with Space = edit stripes {
+    expect is_delivered(row, taker, () => {
+      _ = tasks.all(
+        () => fits(() => {
+          held = hold_leased(pattern, forever, lease) catch _ { panic("the row is coming") }
+          pause(2s)
+          held.abandon()
+        }),
+        () => {
+          pause(1500ms)
+          post(row.fields())
+        },
+      )
+    })
+  }
+
+  expect_no_row_or_request(stripes)
+}
+
+test "a caller with little memory needs no room for the row of another's lapse" {
+  row = large_note()
+  post(row.fields())
+  held = try try_hold_leased(any_note, 1h)
+  reader = lie_down(wide_note, :read)
+  expect held.renew(0s)
+  tasks.isolated(limits: tasks.Limits { memory: small_memory }, () => {
+    expect try_read([:text("note"), :text("")]) is none
+  })
+
+  expect collect(reader)?.row == row.after_try() and try_remove(any_note) == row
+}
+
 test "a wide holder that's stopped by the size of its row puts it back" {
   sim.allow_panics(20)
   row = note("x".repeat(8 << 20))
@@ -795,6 +940,25 @@ test "a worker that's stopped at any step of confirming has posted all its answe
 
     // It takes the note and stages three answers, and then a long note has to be closed.
     expect has_answered == (steps >= 4 + Int(row.packed().is_long()))
+  }
+
+  expect_no_row_or_request(stripes)
+}
+
+test "so has a leased one, and it's none if the lease has run out" {
+  (row, steps, lease) = (note(notes[0]), each(0..max_steps), each(0s, 1h))
+  answers = answers_with("x".repeat(100))
+  homes = [home_of(row), wide_stripe] + answers.map(fields => home_of(Row(fields)))
+  var stripes = new_stripes()
+  with Space = edit stripes, Fuse = Countdown(homes), Space = Stopping {} {
+    has_answered = is_answered(row, answers, () => {
+      _ = finishes(steps, () => {
+        held = try_hold_leased(any_note, lease) else panic("it's there")
+        expect held.confirm_with(answers) == (lease > 0s)
+      })
+    })
+
+    expect has_answered == (steps >= 5 and lease > 0s)
   }
 
   expect_no_row_or_request(stripes)

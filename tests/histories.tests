@@ -1,5 +1,5 @@
 // Has callers on three cores make generated calls, and looks for one order of them that a plain
-// list of rows explains. That's rules 1, 2, 4, 5 and 6 of NOTES.md, and the order of a queue.
+// list of rows explains. That's rules 1, 2, 4, 5, 6 and 9 of NOTES.md, and the order of a queue.
 
 import concurrency_check { Next }
 import cores
@@ -74,7 +74,7 @@ fn Event.precedes(self, other: Event) -> Bool {
   @end.tick < other.start.tick or @end.time < other.start.time
 }
 
-type Action = read | remove | confirm | abandon
+type Action = read | remove | confirm | abandon | lease | lapse
 data Ask { action: Action, wanted: Wanted, timeout: Duration? }
 type Request = post(Item) | ask(Ask)
 
@@ -131,6 +131,7 @@ fn History.make(edit self, request: Request) {
   }
 
   if ask.action is :read | :remove { return @answer(ask, start, get_row(ask)) }
+  if ask.action is :lease | :lapse { return @make_leased(ask, start) }
   held = get_hold(ask) else return @answer(ask, start, none)
   @answer(ask, start, held.row)
   dawdle()
@@ -138,6 +139,28 @@ fn History.make(edit self, request: Request) {
   (item, abandoned_at) = (Item.of(held.row), now())
   held.abandon()
   @offer(item, abandoned_at)
+}
+
+// The holder races a short lease to confirm, or has a lease of zero.
+fn History.make_leased(edit self, ask: Ask, start: Instant) {
+  (pattern, lease) = (ask.wanted.pattern(), if ask.action is :lease { 2ms } else { 0s })
+  held = if ask.timeout is some(timeout) {
+    tuplespace.hold_leased(pattern, timeout, lease) catch :timed_out {
+      return @answer(ask, start, none)
+    }
+  } else {
+    tuplespace.try_hold_leased(pattern, lease) else return @answer(ask, start, none)
+  }
+
+  @answer(ask, start, held.row)
+  (item, latest) = (Item.of(held.row), Clock.monotonic() + lease)
+  dawdle()
+  if held.confirm() { return }
+
+  // The row went back when the lease ran out, however long ago that was.
+  (from, to) = (Instant { ..start, time: start.time + lease }, Instant { ..now(), time: latest })
+  @events.push(Event { effect: :offered(item), start: from, end: to })
+  @events.push(Event { effect: :offer_returned(from.tick), start: from, end: to })
 }
 
 // The available rows, oldest first, each with the offer that has yet to return, if there's one.
@@ -224,7 +247,7 @@ fn any_request(edit rng: random.Rng, number: Int) -> Request {
   }
 
   :ask(Ask {
-    action: Action.all[rng.below(4)],
+    action: Action.all[rng.below(6)],
     wanted: Wanted { queue: [0, 1].get(rng.below(4)), is_long: [true, false].get(rng.below(4)) },
     timeout: [0s, 5ms].get(rng.below(3)),
   })
@@ -246,7 +269,7 @@ test "wide calls that race a poster get its rows in order" (seed: u64) {
 
   check(
     [posts] + List.filled_by(2, _ => List.filled_by(4, _ => Request.ask(Ask {
-      action: Action.all[rng.below(4)],
+      action: Action.all[rng.below(6)],
       wanted: Wanted { queue: none, is_long: [true, false].get(rng.below(3)) },
       timeout: [5ms].get(rng.below(2)),
     })))

@@ -190,3 +190,71 @@ test "readers of a table find each row while it's being replaced" {
     }
   }))
 }
+
+// Each thread adds one to a counter a few times, and is often too late.
+test "a confirm that races its lease either answers once or leaves the row" {
+  queues: [Int?; 3] = each([some(1), some(1), some(1)], [none, some(1), none])
+  tuplespace.post([:int(1), :int(0)])
+  simulate(only: [], () => cores.each(3, core => {
+    var added = 0, lease = 2ms
+    while added < 2 {
+      held = tuplespace.hold_leased(pattern_for(queues[core]), forever, lease)
+      next = held.row.int(1) + 1
+      _ = tasks.sleep(1ms * Sim.below(4))
+      if held.confirm_with([[:int(1), :int(next)]]) { added += 1 } else { lease *= 2 }
+    }
+  }))
+
+  expect tuplespace.try_remove(pattern_for(none))?.int(1) == 6
+  expect tuplespace.try_read(pattern_for(none)) is none
+}
+
+// No holder ends its hold until all have had the row, so only the sleepers' alarms can move it.
+test "a row whose leases all run out reaches every sleeper, once and never early" {
+  queues = List.filled_by(3, _ => each(some(1), none))
+  (lease, start) = (each(0s, 3ms), Clock.monotonic())
+  turns = simulate(only: [], () => cores.map([0, 1, 2], core => {
+    if core == 0 { tuplespace.post([:int(1), :int(7)]) }
+    held = tuplespace.hold_leased(pattern_for(queues[core]), forever, lease)
+    expect Clock.monotonic() - start >= lease * (held.try_number - 1)
+    if held.try_number == 3 { tuplespace.post([:text("all")]) }
+    _ = tuplespace.read([:text("all")], forever)
+    held.try_number
+  }))
+
+  expect turns.sorted() == [1, 2, 3]
+  expect tuplespace.try_hold(pattern_for(none))?.try_number == 4
+}
+
+test "a lease that's shortened as a sleeper lies down still wakes it" {
+  (pattern, is_reader) = (pattern_for(each(some(1), none)), each(true, false))
+  tuplespace.post([:int(1), :int(7)])
+  held = try tuplespace.try_hold_leased(pattern, forever)
+  simulate(only: [], () => cores.each(2, core => {
+    if core == 0 {
+      expect held.renew(2ms)
+      _ = held.renew(forever) and held.renew(5ms)
+    } else if is_reader {
+      _ = tuplespace.read(pattern, forever)
+    } else {
+      _ = tuplespace.remove(pattern, forever)
+    }
+  }))
+}
+
+test "a row whose lease has run out is there for every caller, while another relays it" {
+  tuplespace.post([:int(1), :int(7)])
+  held = try tuplespace.try_hold_leased(pattern_for(1), 1h)
+  expect tuplespace.try_read(pattern_for(none)) is none  // The stripes now watch this shape.
+  expect held.renew(0s)
+  simulate(only: [], () => cores.each(3, core => {
+    if core == 0 { tuplespace.post([:int(1), :int(8)]) }
+    expect tuplespace.try_read(pattern_for([1, 1].get(core)))?.int(1) == 7
+  }))
+
+  for number in [7, 8] {
+    expect tuplespace.try_remove(pattern_for(1))?.int(1) == number
+  }
+
+  expect tuplespace.try_read(pattern_for(1)) is none
+}
