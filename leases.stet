@@ -24,9 +24,11 @@ internal type Leases {
   most_terms: Size = 0,
   by_due: SortedMap<(Time, Int), tasks.Notify> = SortedMap.new(),
 
-  // It has each lease once for each of the masks, by its row's key under that.
+  // It has each lease once for each of the masks, by its row's key under that. A new lease is
+  // only added once a sleeper asks, since most end before then.
   masks: List<Mask> = [],
   by_key: SortedMap<(u64, Time, Int), ()> = SortedMap.new(),
+  unindexed: Set<tasks.Notify> = Set(),
 }
   claim @by_due.is_valid() and @by_key.is_valid()
 
@@ -44,7 +46,7 @@ internal fn Leases.start(edit self, key: tasks.Notify, take row: Frozen<Row>, du
   _ = @remove(key)
   count_one(edit @last_number)
   term = Term { row, due, number: @last_number }
-  for mask in @masks { put(edit @by_key, term.entry(@shape, mask), ()) }
+  if not @masks.is_empty() { @unindexed.add(key) }
   put(edit @by_due, (due, term.number), key)
   @terms[key] = term
   @most_terms = max(@most_terms, @terms.size)
@@ -83,23 +85,37 @@ internal fn Leases.first_due_for(edit self, pattern: Pattern) -> Time {
     return term.due
   }
 
-  if not @masks.has(pattern.mask) {
-    for _, term in @terms { put(edit @by_key, term.entry(@shape, pattern.mask), ()) }
-    @masks.push(pattern.mask)
-  }
-
+  @update_index(pattern.mask)
   found = @by_key.iter().at_least((key, Time.distant_past(), Int.min_value())).first()
   if found is some(entry) and entry.key.0 == key { entry.key.1 } else { end_of_time }
+}
+
+fn Leases.update_index(edit self, wanted: Mask) {
+  claim never panics
+
+  for key in @unindexed {
+    term = @terms.get(key) else continue
+    for mask in @masks { put(edit @by_key, term.entry(@shape, mask), ()) }
+  }
+
+  @unindexed = Set()
+  if @masks.has(wanted) { return }
+  for _, term in @terms { put(edit @by_key, term.entry(@shape, wanted), ()) }
+  @masks.push(wanted)
 }
 
 fn Leases.remove(edit self, key: tasks.Notify) -> Term? {
   claim never panics
 
   term = try @terms.swap_remove(key)
-  for mask in @masks { _ = @by_key.remove(term.entry(@shape, mask)) }
+  if not @unindexed.swap_remove(key) {
+    for mask in @masks { _ = @by_key.remove(term.entry(@shape, mask)) }
+  }
+
   _ = @by_due.remove((term.due, term.number))
   if @most_terms > 4 * @terms.size + grace {
     @terms.shrink_to_fit()
+    @unindexed.shrink_to_fit()
     @most_terms = @terms.size
   }
 

@@ -50,7 +50,8 @@ test "leases end when and in the order that a plain list says" (seed: u64) {
     )
     expect leases.first_due_for(pattern) == (wanted.map(out => out.due).min() else end_of_time)
     expect leases.first_due() == (model.map(out => out.due).min() else end_of_time)
-    expect leases.by_key.size == leases.masks.size * model.size and leases.by_due.size == model.size
+    expect leases.by_key.size == leases.masks.size * (model.size - leases.unindexed.size)
+      and leases.by_due.size == model.size
     expect leases.most_terms <= 4 * model.size + grace
   }
 }

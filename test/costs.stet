@@ -1,6 +1,7 @@
 // Checks that the built space isn't slowed by what shouldn't matter. Each check compares two times,
 // and has several tries, so that it doesn't depend on the machine's speed or its other work.
 
+import tasks
 import tuplespace { Part, Space }
 
 const tries = 5
@@ -66,4 +67,66 @@ fn check_rows_that_stay_slow_no_others() {
   }
 }
 
-fn main() { check_rows_that_stay_slow_no_others() }
+// Leases that are out on other jobs, and takers who are asleep for yet others.
+data Crowd { leases: Int, sleepers: Int, is_wide: Bool }
+
+// An urgent round's lease is shorter than the last, so that it's always the next to end.
+fn time_leased_rounds(crowd: Crowd, rounds_are_urgent: Bool) -> Duration {
+  with Space = tuplespace.new() {
+    held = List.filled_by(crowd.leases, n => {
+      tuplespace.post([:text("job"), :int(-1 - n)])
+      tuplespace.hold_leased([:text("job"), :any_int], 0s, lease: 1h)
+    })
+
+    lead: Part = if crowd.is_wide { :any_text } else { :text("job") }
+    time = tasks.cancel_when(
+      () => {
+        _ = tasks.sleep(200ms)
+        start = Clock.monotonic()
+        for n in 0..1_000_000 {
+          tuplespace.post([:text("job"), :int(n)])
+          lease = if rounds_are_urgent { 30m - 1ms * n } else { 1h }
+          if not tuplespace.hold_leased([:text("job"), :int(n)], 0s, lease).confirm() {
+            panic("no lease here is under ten minutes")
+          }
+        }
+
+        Clock.monotonic() - start
+      },
+      () => tasks.each_index(crowd.sleepers + 1, n => {
+        if n == crowd.sleepers {
+          _ = tasks.sleep(forever)  // The rounds would be canceled if this side ended.
+          return
+        }
+
+        _ = tuplespace.remove([lead, :int(-1 - crowd.leases - n)], forever) catch _ { return }
+      }),
+    )
+
+    _ = take held
+    time
+  }
+}
+
+// More than a few wide sleepers have each post of their shape relayed, so both times have those.
+fn check_leases_and_sleepers_slow_no_others() {
+  for is_wide in [false, true] {
+    for rounds_are_urgent in [false, true] {
+      crowd = Crowd { leases: 100_000, sleepers: 10_000, is_wide }
+      compare(
+        "leased rounds beside {crowd}",
+        ratio: 3,
+        () => time_leased_rounds(
+          Crowd { leases: 0, sleepers: 20 * Int(is_wide), is_wide },
+          rounds_are_urgent,
+        ),
+        () => time_leased_rounds(crowd, rounds_are_urgent),
+      )
+    }
+  }
+}
+
+fn main() {
+  check_rows_that_stay_slow_no_others()
+  check_leases_and_sleepers_slow_no_others()
+}
