@@ -30,6 +30,21 @@ fn time_one_thread() {
     }
   })
 
+  time("post, hold, confirm with an answer, remove that", rounds, () => {
+    for n in 0..rounds {
+      tuplespace.post([:text("job"), :int(n)])
+      tuplespace.hold([:text("job"), :any_int], forever).confirm_with([[:text("done"), :int(n)]])
+      _ = tuplespace.remove([:text("done"), :any_int], forever)
+    }
+  })
+
+  time("post, hold with a lease, confirm", rounds, () => {
+    for n in 0..rounds {
+      tuplespace.post([:text("job"), :int(n)])
+      _ = tuplespace.hold_leased([:text("job"), :any_int], forever, lease: 1h).confirm()
+    }
+  })
+
   time("post, remove by a wide pattern", rounds, () => {
     for n in 0..rounds {
       tuplespace.post([:text("job"), :int(n)])
