@@ -144,8 +144,9 @@ inline fn Stripe.is_behind(self, shape: Shape) -> Bool {
   claim not result or @may_be_behind(shape)
   claim never panics
 
-  @lapse is not none
-    or (@leases.get(shape) is some(leases) and leases.first_due() <= Clock.monotonic())
+  if @lapse is not none { return true }
+  if @leases.is_empty() { return false }
+  @leases.get(shape) is some(leases) and leases.first_due() <= Clock.monotonic()
 }
 
 fn Stripe.start_lease(edit self, shape: Shape, take grant: Grant) {
@@ -170,7 +171,7 @@ inline fn Stripe.first_due_for(edit self, pattern: Pattern) -> Time {
   claim identical(self, Stripe { ..old self, leases: @leases })
   claim never panics
 
-  if edit @leases.get(pattern.shape) is some(leases) {
+  if not @leases.is_empty() and edit @leases.get(pattern.shape) is some(leases) {
     leases.first_due_for(pattern)
   } else {
     end_of_time
