@@ -6,7 +6,6 @@
 
 import sorted { SortedMap }
 import tasks
-import ./leases
 import ./packed { Mask, Packed, Shape }
 import ./rows { Pattern }
 import ./sleepers { Sleeper, Sleepers }
@@ -33,7 +32,7 @@ internal inline fn Alarms.time(self, turn: Int) -> Time {
 
 // It does nothing for a sleeper who has been served.
 internal fn Alarms.set(edit self, sleeper: Sleeper, time: Time) {
-  claim never panics
+  claim never panics except [sorted.SortedMap.count_one_more]
 
   :waiting(pattern) = sleeper.state else return
   @masks.push_unique(pattern.mask)
@@ -41,10 +40,10 @@ internal fn Alarms.set(edit self, sleeper: Sleeper, time: Time) {
 }
 
 fn Alarms.put(edit self, turn: Int, wake: tasks.Notify, alarm: Alarm) {
-  claim never panics
+  claim never panics except [sorted.SortedMap.count_one_more]
 
   if @by_turn.put(turn, alarm) is some(was) { _ = @by_key.remove((was.key, was.time, turn)) }
-  leases.put(edit @by_key, (alarm.key, alarm.time, turn), wake)
+  _ = @by_key.put((alarm.key, alarm.time, turn), wake)
 }
 
 internal inline fn Alarms.forget(edit self, turn: Int) {
@@ -58,7 +57,7 @@ internal inline fn Alarms.forget(edit self, turn: Int) {
 
 // Adds those who have come since the last lease. So a program with no leases adds nobody.
 internal fn Alarms.cover(edit self, takers: Sleepers, readers: Sleepers, last_turn: Int) {
-  claim never panics
+  claim never panics except [sorted.SortedMap.count_one_more]
 
   if @covered == last_turn { return }
   @cover_line(takers)
@@ -67,7 +66,7 @@ internal fn Alarms.cover(edit self, takers: Sleepers, readers: Sleepers, last_tu
 }
 
 fn Alarms.cover_line(edit self, line: Sleepers) {
-  claim never panics
+  claim never panics except [sorted.SortedMap.count_one_more]
 
   for position in reverse line.first_position()..line.end() {
     sleeper = line.at(position)
@@ -80,7 +79,7 @@ fn Alarms.cover_line(edit self, line: Sleepers) {
 // already. Those are woken, to sleep again for less.
 internal fn Alarms.bring_forward(edit self, shape: Shape, row: Packed, due: Time) {
   proved require packed.is_row(row.bytes)
-  claim never panics
+  claim never panics except [sorted.SortedMap.count_one_more]
 
   for at in 0..@masks.size {
     key = row.key(shape, @masks[at])

@@ -97,6 +97,7 @@ inline fn Bay.hand_over(
   proved require @is_sound(shape, bound) and are_in_step(watching, shape, @contents())
   proved require row.has_shape(shape) and @is_first_taker(row, taker)
   claim identical(@contents(), before.after_post(row))
+  claim if taker is some(position) { @takers.has_position(position) }
   claim if before.first_taker(row) is some(at) {
     result == before.takers[at].key
   } else {
@@ -118,8 +119,11 @@ inline fn Bay.hand_over(
 }
 
 // Returns the lease of a taker who has just been served, if it asked for one.
-inline fn Bay.grant(edit self, taker: Size?) -> Grant? {
+inline fn Bay.grant(edit self, shape: ProofOnly<Shape>, taker: Size?) -> Grant? {
+  proved require @takers.is_for(shape)
+  proved require if taker is some(position) { @takers.has_position(position) }
   claim identical(self, Bay { ..old self, alarms: @alarms })
+  claim if (old self).is_settled() { @is_settled() }
   claim never panics
 
   sleeper = @takers.at(try taker)

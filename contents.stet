@@ -356,3 +356,10 @@ spec fn Stripe.stages_only(self, before: Stripe, batch: tasks.Notify) -> Bool {
 spec fn Stripe.may_be_behind(self, shape: Shape) -> Bool {
   @lapse is not none or @leases.has(shape)
 }
+
+spec fn Stripe.term(self, shape: Shape, key: tasks.Notify) -> Term? {
+  (try @leases.get(shape)).term(key)
+}
+
+// A lease that hasn't been ended, though it may have run out.
+spec fn Stripe.term_of(self, lease: Lease) -> Term? { @term(lease.shape, lease.key) }

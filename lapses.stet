@@ -142,6 +142,11 @@ fn Lessee.confirm(take self) -> Bool {
 // It reads the clock only if there are leases out on this shape.
 inline fn Stripe.is_behind(self, shape: Shape) -> Bool {
   claim not result or @may_be_behind(shape)
+  claim result or @lapse is none
+  claim if not result and @leases.get(shape) is some(leases) {
+    last Clock.monotonic returned now and leases.first_due() > now
+  }
+
   claim never panics
 
   if @lapse is not none { return true }
@@ -151,7 +156,11 @@ inline fn Stripe.is_behind(self, shape: Shape) -> Bool {
 
 fn Stripe.start_lease(edit self, shape: Shape, take grant: Grant) {
   claim @has_same_contents(old self)
-  claim never panics except [count_one]
+    and identical(self, Stripe { ..old self, bays: @bays, leases: @leases })
+  claim @term(shape, old grant.key) is some(term)
+    and identical(term.row, old grant.row)
+    and term.due == old grant.due
+  claim never panics except [count_one, sorted.SortedMap.count_one_more]
 
   @bring_alarms_forward(shape, grant.row, grant.due)
   @leases.get_or_insert_by(shape, () => Leases(shape)).start(grant.key, grant.row, grant.due)
@@ -160,7 +169,7 @@ fn Stripe.start_lease(edit self, shape: Shape, take grant: Grant) {
 fn Stripe.bring_alarms_forward(edit self, shape: Shape, row: Row, due: Time) {
   proved require row.is_valid()
   claim @has_same_contents(old self) and identical(self, Stripe { ..old self, bays: @bays })
-  claim never panics
+  claim never panics except [sorted.SortedMap.count_one_more]
 
   edit bay = @bays.get(shape) else return
   bay.alarms.cover(bay.takers, bay.readers, @last_turn)
@@ -169,7 +178,7 @@ fn Stripe.bring_alarms_forward(edit self, shape: Shape, row: Row, due: Time) {
 
 inline fn Stripe.first_due_for(edit self, pattern: Pattern) -> Time {
   claim identical(self, Stripe { ..old self, leases: @leases })
-  claim never panics
+  claim never panics except [sorted.SortedMap.count_one_more]
 
   if not @leases.is_empty() and edit @leases.get(pattern.shape) is some(leases) {
     leases.first_due_for(pattern)
@@ -190,7 +199,7 @@ fn Stripe.lease_for(edit self, ticket: Ticket, shape: Shape) -> Lease {
 // Sets a waiting sleeper's alarm.
 fn Stripe.put_alarm(edit self, ticket: Ticket, time: Time) {
   claim @has_same_contents(old self)
-  claim never panics
+  claim never panics except [sorted.SortedMap.count_one_more]
 
   bed = ticket.bed else return
   edit bay = @bays.get(bed.shape) else return
@@ -204,6 +213,16 @@ fn Stripe.put_alarm(edit self, ticket: Ticket, time: Time) {
 // Ends a lease and returns its row, unless it has run out or has ended already.
 fn Stripe.end_lease(edit self, lease: Lease) -> Frozen<Row>? {
   claim identical(self, Stripe { ..old self, leases: @leases })
+  claim if (old self).term_of(lease) is some(term) {
+    last Clock.monotonic returned now and (result is not none) == (now < term.due)
+  }
+
+  claim if result is some(row) {
+    identical((old self).term_of(lease)?.row, some(row)) and @term_of(lease) is none
+  } else {
+    identical(@term_of(lease), (old self).term_of(lease))
+  }
+
   claim if result is some(row) { row.is_valid() }
   claim never panics
 

@@ -31,6 +31,35 @@ internal type Leases {
   unindexed: Set<tasks.Notify> = Set(),
 }
   claim @by_due.is_valid() and @by_key.is_valid()
+  claim every key, term in @terms {
+    term.number <= @last_number and @by_due.get((term.due, term.number)) == key
+  }
+  claim every entry in @by_due.entries() {
+    @terms.get(entry.value) is some(term) and entry.key == (term.due, term.number)
+  }
+  claim every key, term in @terms {
+    @unindexed.has(key) or every mask in @masks { @by_key.has(term.entry_for(@shape, mask)) }
+  }
+
+spec fn Term.entry_for(self, shape: Shape, mask: Mask) -> (u64, Time, Int) {
+  (packed.key_for(@row.cells(), shape, mask), @due, @number)
+}
+
+internal spec fn Leases.term(self, key: tasks.Notify) -> Term? { @terms.get(key) }
+
+// Whether every other lease is as it was.
+internal spec fn Leases.differs_only_in(self, before: Leases, key: tasks.Notify) -> Bool {
+  @shape == before.shape
+    and every other: tasks.Notify { other == key or identical(@term(other), before.term(other)) }
+}
+
+internal spec fn Leases.has_same_terms(self, before: Leases) -> Bool {
+  @shape == before.shape and every key: tasks.Notify { identical(@term(key), before.term(key)) }
+}
+
+internal spec fn Leases.has_none_before(self, time: Time) -> Bool {
+  every _, term in @terms { term.due >= time }
+}
 
 internal fn Leases.new(shape: Shape) -> Leases { Leases { shape } }
 
@@ -41,19 +70,27 @@ internal fn Leases.get(self, key: tasks.Notify) -> read Term? { @terms.get(key) 
 // Starts a lease, in place of any that has the same key.
 internal fn Leases.start(edit self, key: tasks.Notify, take row: Frozen<Row>, due: Time) {
   proved require row.is_valid()
-  claim never panics except [count_one]
+  claim @term(key) is some(term) and identical(term.row, old row) and term.due == due
+  claim @differs_only_in(old self, key)
+  claim never panics except [count_one, sorted.SortedMap.count_one_more]
 
   _ = @remove(key)
   count_one(edit @last_number)
   term = Term { row, due, number: @last_number }
   if not @masks.is_empty() { @unindexed.add(key) }
-  put(edit @by_due, (due, term.number), key)
+  _ = @by_due.put((due, term.number), key)
   @terms[key] = term
   @most_terms = max(@most_terms, @terms.size)
 }
 
 // Ends a lease and returns it, unless it has run out or has ended already.
 internal fn Leases.end_in_time(edit self, key: tasks.Notify, now: Time) -> Term? {
+  claim if (old self).term(key) is some(term) and now < term.due {
+    identical(result, some(term)) and @term(key) is none and @differs_only_in(old self, key)
+  } else {
+    result is none and identical(self, old self)
+  }
+
   claim never panics
 
   if (try @terms.get(key)).due <= now { return none }
@@ -62,6 +99,17 @@ internal fn Leases.end_in_time(edit self, key: tasks.Notify, now: Time) -> Term?
 
 // Ends the lease that ran out first, and returns it. It's none if none has run out.
 internal fn Leases.end_overdue(edit self, now: Time) -> Term? {
+  claim if result is some(term) {
+    term.due <= now
+      and (old self).has_none_before(term.due)
+      and (old @by_due).first() is some(first)
+      and identical((old self).term(first.value), result)
+      and @term(first.value) is none
+      and @differs_only_in(old self, first.value)
+  } else {
+    identical(self, old self) and every _, term in @terms { now < term.due }
+  }
+
   claim never panics
 
   first = try @by_due.first()
@@ -70,6 +118,7 @@ internal fn Leases.end_overdue(edit self, now: Time) -> Term? {
 }
 
 internal fn Leases.first_due(self) -> Time {
+  claim @has_none_before(result)
   claim never panics
 
   if @by_due.first() is some(first) { first.key.0 } else { end_of_time }
@@ -77,7 +126,20 @@ internal fn Leases.first_due(self) -> Time {
 
 // No lease on a row that matches is due before this. It goes by keys, so it's seldom too early.
 internal fn Leases.first_due_for(edit self, pattern: Pattern) -> Time {
-  claim never panics
+  claim pattern.shape != @shape or every _, term in @terms {
+    if pattern.accepts(term.row.cells()) { result <= term.due }
+  }
+
+  claim @has_same_terms(old self)
+  claim never panics except [sorted.SortedMap.count_one_more]
+
+  prove every _, term in @terms {
+    if pattern.accepts(term.row.cells()) {
+      pattern.key_value() == packed.key_for(term.row.cells(), pattern.shape, pattern.mask)
+    }
+  } by {
+    rows.match_has_key(pattern, term.row.cells())
+  }
 
   key = pattern.key()
   first = @by_due.first() else return end_of_time
@@ -91,20 +153,44 @@ internal fn Leases.first_due_for(edit self, pattern: Pattern) -> Time {
 }
 
 fn Leases.update_index(edit self, wanted: Mask) {
-  claim never panics
+  claim identical(@terms, old @terms) and @shape == old @shape
+  claim @masks.has(wanted) and @unindexed.is_empty()
+  claim never panics except [sorted.SortedMap.count_one_more]
 
   for key in @unindexed {
-    term = @terms.get(key) else continue
-    for mask in @masks { put(edit @by_key, term.entry(@shape, mask), ()) }
+    invariant @by_key.is_valid() and every other, term in @terms {
+      _rest.has(other) or every mask in @masks { @by_key.has(term.entry_for(@shape, mask)) }
+    }
+
+    index(edit @by_key, @terms.get(key) else continue, @shape, @masks)
   }
 
   @unindexed = Set()
   if @masks.has(wanted) { return }
-  for _, term in @terms { put(edit @by_key, term.entry(@shape, wanted), ()) }
+  for _, term in @terms {
+    invariant @by_key.is_valid() and every key, other in @terms {
+      (_rest.has(key) or @by_key.has(other.entry_for(@shape, wanted)))
+        and every mask in @masks { @by_key.has(other.entry_for(@shape, mask)) }
+    }
+
+    index(edit @by_key, term, @shape, [wanted])
+  }
+
   @masks.push(wanted)
 }
 
+fn index(edit by_key: SortedMap<(u64, Time, Int), ()>, term: Term, shape: Shape, masks: [Mask]) {
+  proved require by_key.is_valid()
+  claim by_key.is_valid() and every mask in masks { by_key.has(term.entry_for(shape, mask)) }
+  claim every entry: (u64, Time, Int) { by_key.has(entry) or not (old by_key).has(entry) }
+  claim never panics except [sorted.SortedMap.count_one_more]
+
+  for mask in masks { _ = by_key.put(term.entry(shape, mask), ()) }
+}
+
 fn Leases.remove(edit self, key: tasks.Notify) -> Term? {
+  claim identical(result, (old self).term(key)) and @term(key) is none
+  claim @differs_only_in(old self, key)
   claim never panics
 
   term = try @terms.swap_remove(key)
@@ -123,11 +209,8 @@ fn Leases.remove(edit self, key: tasks.Notify) -> Term? {
 }
 
 fn Term.entry(self, shape: Shape, mask: Mask) -> (u64, Time, Int) {
-  (@row.packed().key(shape, mask), @due, @number)
-}
+  claim result == @entry_for(shape, mask)
+  claim never panics
 
-// A map panics if it would have more entries than any memory could hold.
-internal inline fn put<K: Key + Ordered, V>(edit map: SortedMap<K, V>, take key: K, take value: V) {
-  if map.size >= Size.max_items() { out_of_memory() }
-  _ = map.put(key, value)
+  (@row.packed().key(shape, mask), @due, @number)
 }

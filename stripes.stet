@@ -2,6 +2,7 @@
 
 part of tuplespace
 
+import sorted
 import ./counts { count_one }
 import ./leases { Leases, Term }
 import ./pacing { Pause }
@@ -246,7 +247,7 @@ Stripe is Space {
       }
     }
 
-    claim never panics except [count_one]
+    claim never panics except [count_one, sorted.SortedMap.count_one_more]
 
     if stripe == wide_stripe or @watchlist.may_want(shape, row.packed()) or @is_behind(shape) {
       return :parked(@park(stripe, row))
@@ -263,7 +264,7 @@ Stripe is Space {
       @has_same_contents(old self)
     }
 
-    claim never panics except [count_one]
+    claim never panics except [count_one, sorted.SortedMap.count_one_more]
 
     if @is_behind(row.shape()) { fail Behind {} }
     @place_or_ask(row, declined)
@@ -325,7 +326,7 @@ Stripe is Space {
     }
 
     claim (@watchers is none) == (old @watchers is none)
-    claim never panics except [count_one]
+    claim never panics except [count_one, sorted.SortedMap.count_one_more]
 
     if @is_behind(pattern.shape) { fail Behind {} }
     edit bay = try @bays.get(pattern.shape)
@@ -353,7 +354,7 @@ Stripe is Space {
       @has_same_contents(old self) and @may_be_behind(pattern.shape)
     }
 
-    claim never panics except [count_one]
+    claim never panics except [count_one, sorted.SortedMap.count_one_more]
 
     if @admit(pattern.shape, pace) is some(pause) { return :pause(pause) }
     if take @get(home, pattern, mode) is some(found) { return :found(found) }
@@ -423,7 +424,7 @@ Stripe is Space {
     }
 
     claim if result is :parked(parked) { @is_holding(parked) }
-    claim never panics except [count_one]
+    claim never panics except [count_one, sorted.SortedMap.count_one_more]
 
     served = @get_up(ticket, only_if_served: false)
     if ticket.bed?.mode is some(:read) { return :done }
@@ -439,7 +440,7 @@ Stripe is Space {
     }
 
     claim (result is :repeated) == (old @returned_loans).has(loan.key)
-    claim never panics except [count_one]
+    claim never panics except [count_one, sorted.SortedMap.count_one_more]
 
     if @returned_loans.has(loan.key) { return :repeated }
     match take @post(home, row.shape(), row) {
@@ -463,6 +464,13 @@ Stripe is Space {
   }
 
   fn confirm(edit self, _home: Int, lease: Lease) -> Bool {
+    claim if (old self).term_of(lease) is some(term) {
+      last Clock.monotonic returned now and result == (now < term.due)
+    } else {
+      not result
+    }
+
+    claim identical(@term_of(lease), if result { none } else { (old self).term_of(lease) })
     claim @has_same_contents(old self)
     claim never panics
 
@@ -470,8 +478,18 @@ Stripe is Space {
   }
 
   fn renew(edit self, _home: Int, lease: Lease, length: Duration) -> Bool {
+    claim if (old self).term_of(lease) is some(was) {
+      last Clock.monotonic returned now
+        and result == (now < was.due)
+        and @term_of(lease) is some(term)
+        and identical(term.row, was.row)
+        and term.due == if result { times.end_of(length, now) } else { was.due }
+    } else {
+      not result and @term_of(lease) is none
+    }
+
     claim @has_same_contents(old self)
-    claim never panics except [count_one]
+    claim never panics except [count_one, sorted.SortedMap.count_one_more]
 
     edit leases = @leases.get(lease.shape) else return false
     now = Clock.monotonic()
@@ -486,7 +504,8 @@ Stripe is Space {
   }
 
   fn surrender(edit self, home: Int, lease: Lease, is_try: Bool) -> Posted {
-    claim never panics except [count_one]
+    claim if (old self).term_of(lease) is none { result is :done and @has_same_contents(old self) }
+    claim never panics except [count_one, sorted.SortedMap.count_one_more]
 
     row = (@end_lease(lease) else return :done).into_owned()
     @post(home, row.shape(), if is_try { row.after_try() } else { row })
@@ -507,7 +526,7 @@ Stripe is Space {
 
   fn adopt(edit self, _home: Int, grants: [(Int, Grant)]) {
     claim @has_same_contents(old self)
-    claim never panics except [count_one]
+    claim never panics except [count_one, sorted.SortedMap.count_one_more]
 
     for (number, grant) in grants {
       if number <= @last_grant { continue }
@@ -518,7 +537,7 @@ Stripe is Space {
 
   fn settle_grants(edit self, _stripe: Int, home: Int, last: Int) {
     claim @has_same_contents(old self)
-    claim never panics
+    claim never panics except [sorted.SortedMap.count_one_more]
 
     for (number, grant) in take (@grants.swap_remove(home) else return) {
       if number <= last {
@@ -530,7 +549,7 @@ Stripe is Space {
   }
 
   fn lapse(edit self, _home: Int, shape: Shape) -> Space.lapse {
-    claim never panics except [count_one]
+    claim never panics except [count_one, sorted.SortedMap.count_one_more]
 
     if @lapse is some(lapse) { return :under_way(lapse) }
     row = (@end_overdue(shape) else return :caught_up).into_owned().after_try()
@@ -546,7 +565,13 @@ Stripe is Space {
   }
 
   fn place_lapse(edit self, _home: Int, number: Int, declined: Offer) -> Placement? {
-    claim never panics except [count_one]
+    claim if old @lapse is some(lapse) and lapse.audience is none and result is some(:placed(_)) {
+      @has_posted(old self, lapse.row) and @lapse?.audience is not none
+    } else {
+      @has_same_contents(old self)
+    }
+
+    claim never panics except [count_one, sorted.SortedMap.count_one_more]
 
     var lapse = try @lapse
     if lapse.number != number { return none }
@@ -558,6 +583,14 @@ Stripe is Space {
   }
 
   fn offer_lapse(edit self, stripe: Int, home: Int, lapse: Lapse, offer: Offer) -> Bool {
+    claim if (old @taken_lapses).get(home) is some(taken) and lapse.number <= taken {
+      result and identical(self, old self)
+    }
+
+    claim if result {
+      @taken_lapses.get(home) is some(taken) and lapse.number <= taken
+    }
+
     claim never panics except [count_one]
 
     if @taken_lapses.get(home) is some(taken) and lapse.number <= taken { return true }
@@ -575,7 +608,7 @@ Stripe is Space {
 
   fn first_due(edit self, _home: Int, pattern: Pattern) -> Time fails Behind {
     claim @has_same_contents(old self)
-    claim never panics
+    claim never panics except [sorted.SortedMap.count_one_more]
 
     if @is_behind(pattern.shape) { fail Behind {} }
     @first_due_for(pattern)
@@ -583,7 +616,7 @@ Stripe is Space {
 
   fn set_alarm(edit self, _stripe: Int, ticket: Ticket, time: Time) -> Time {
     claim @has_same_contents(old self) and result <= time
-    claim never panics
+    claim never panics except [sorted.SortedMap.count_one_more]
 
     bed = ticket.bed else return time
     alarm = (@bays.get(bed.shape) else return time).alarms.time(bed.place.turn)
@@ -593,7 +626,7 @@ Stripe is Space {
 
   fn clear_alarm(edit self, _stripe: Int, ticket: Ticket) {
     claim @has_same_contents(old self)
-    claim never panics
+    claim never panics except [sorted.SortedMap.count_one_more]
 
     @put_alarm(ticket, end_of_time)
   }
@@ -607,7 +640,7 @@ Stripe is Space {
 
   fn warn(edit self, _stripe: Int, row: Row, due: Time) {
     claim @has_same_contents(old self)
-    claim never panics
+    claim never panics except [sorted.SortedMap.count_one_more]
 
     @bring_alarms_forward(row.shape(), row, due)
   }
@@ -637,7 +670,7 @@ Stripe is Space {
     }
 
     claim @stages_only(old self, batch) and result.1 == @answers(batch).first()?.number
-    claim never panics except [count_one]
+    claim never panics except [count_one, sorted.SortedMap.count_one_more]
 
     edit rest = @staged.get(batch) else return (:done, none)
     Answer { row, .. } = rest.pop_front() else return (:done, none)
@@ -675,7 +708,7 @@ Stripe is Space {
       @may_be_behind(pattern.shape)
     }
 
-    claim never panics
+    claim never panics except [sorted.SortedMap.count_one_more]
 
     if @is_behind(pattern.shape) { fail Behind {} }
     @watchlist.update(visit.watchlist)
@@ -717,19 +750,29 @@ fn Stripe.park(edit self, stripe: Int, take row: Row) -> Parked {
 // Gives a row to the first taker here who wants it, and returns the key that wakes that one.
 // Otherwise it shelves the row.
 inline fn Stripe.post_here(edit self, shape: Shape, take row: Row) -> tasks.Notify? {
+  spec before = (old self).contents(shape)
   proved require row.has_shape(shape)
+  claim @has_posted(old self, old row)
+    and identical(self, Stripe { ..old self, bays: @bays, watchers: @watchers, leases: @leases })
+  claim if before.first_taker(old row) is some(at) {
+    result == before.takers[at].key
+  } else {
+    result is none
+  }
+
+  claim never panics except [count_one, sorted.SortedMap.count_one_more]
 
   edit bay = @bays.get_or_insert_by(shape, () => Bay {})
   taker = bay.first_taker(shape, row, proof_only(@last_turn))
   key = try bay.hand_over(shape, row, taker, edit @watchers, proof_only(@last_turn))
-  if bay.grant(taker) is some(grant) { @start_lease(shape, grant) }
+  if bay.grant(proof_only(shape), taker) is some(grant) { @start_lease(shape, grant) }
   key
 }
 
 fn Stripe.place_or_ask(edit self, row: Row, declined: Offer) -> Placement {
   proved require row.is_valid()
   claim if result is :placed(_) { @has_posted(old self, row) } else { @has_same_contents(old self) }
-  claim never panics except [count_one]
+  claim never panics except [count_one, sorted.SortedMap.count_one_more]
 
   shape = row.shape()
   edit bay = @bays.get_or_insert_by(shape, () => Bay {})
@@ -748,7 +791,7 @@ fn Stripe.place_or_ask(edit self, row: Row, declined: Offer) -> Placement {
     key.wake_all()
   }
 
-  grant = bay.grant(taker)
+  grant = bay.grant(proof_only(shape), taker)
   due = grant?.due else end_of_time
   if take grant is some(given) { @start_lease(shape, given) }
   :placed(Audience { stripe: wide_stripe, last_turn: @era, due })
@@ -769,7 +812,7 @@ fn Stripe.offer(edit self, home: Int, shape: Shape, row: Row, up_to: Int) -> Boo
     key.wake_all()
   }
 
-  if take bay.grant(taker) is some(grant) {
+  if take bay.grant(proof_only(shape), taker) is some(grant) {
     count_one(edit @last_grant)
     @lease_homes[grant.key] = home
     @grants.get_or_insert(home, []).push((@last_grant, grant))
@@ -904,7 +947,7 @@ fn Stripe.take_on_lease(
 ) -> Found {
   proved require row.is_valid()
   claim identical(result.row, row) and @has_same_contents(old self)
-  claim never panics except [count_one]
+  claim never panics except [count_one, sorted.SortedMap.count_one_more]
 
   lease = Lease { origin: @origin(home), home, shape, key: tasks.Notify.new() }
   due = times.end_of(length, Clock.monotonic())
