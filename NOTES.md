@@ -25,7 +25,7 @@ The owner has settled these five:
 
 And also:
 - A sleeper's lease starts when the row is handed to it, even if its thread is too busy to wake it. So a wait can return a hold that's already too late.
-- A lease has run out at the very microsecond that it ends. Leases that end together put their rows back in the order that they were given or last renewed.
+- A lease has run out at the very microsecond that it ends. Leases that end together, on rows with the same leading field, put them back in the order that they were given or last renewed.
 - A lease of `forever` can be renewed for a shorter time, and any lease can be renewed for `forever`.
 - Floats match by value, so 0.0 matches -0.0, except that NaN matches NaN. A row keeps the sign of its zero.
 - A row may be empty, and may have any number of fields. Only the first 64 are indexed, and all of them are matched.

@@ -90,6 +90,20 @@ internal fn Alarms.bring_forward(edit self, shape: Shape, row: Packed, due: Time
   }
 }
 
+// Returns the earliest alarm among the sleepers who want a row.
+internal fn Alarms.first_for(self, shape: Shape, row: Packed) -> Time {
+  proved require packed.is_row(row.bytes)
+  claim never panics
+
+  var first = end_of_time
+  for mask in @masks {
+    (turn, _) = @first_later(row.key(shape, mask), Time.distant_past()) else continue
+    first = min(first, @time(turn))
+  }
+
+  first
+}
+
 fn Alarms.first_later(self, key: u64, due: Time) -> (Int, tasks.Notify)? {
   claim never panics
 

@@ -21,7 +21,7 @@ internal type Grant { key: tasks.Notify, row: Frozen<Row>, due: Time }
   claim @row.is_valid()
 
 // A home has one lapse at a time, and numbers them from 1. The audience is set once it's placed.
-internal type Lapse { number: Int, row: Frozen<Row>, audience: Audience? = none }
+internal type Lapse { number: Int, row: Frozen<Row>, due: Time, audience: Audience? = none }
   claim @row.is_valid()
 
 internal data Behind {}
@@ -41,8 +41,31 @@ fn catch_up(home: Int, shape: Shape) {
     match take Space.lapse(home, shape) {
       :caught_up => return
       :put_back => {}
-      :under_way(lapse) => relay_lapse(home, lapse)
+      :under_way(lapse) => {
+        let_earlier_rows_go_first(lapse.row, lapse.due - 1us)
+        relay_lapse(home, lapse)
+      }
     }
+  }
+}
+
+// A wide sleeper who wants this row may be owed another, whose lease ran out by some time in a home
+// that nobody has been to since. Its alarm has then rung.
+fn let_earlier_rows_go_first(row: Row, time: Time) {
+  proved require row.is_valid()
+
+  up_to = Space.rung_by(wide_stripe, row, time) else return
+  catch_up_everywhere(row.shape(), up_to)
+}
+
+// Has all the homes catch up to some time, in the order that their leases ran out.
+fn catch_up_everywhere(shape: Shape, up_to: Time) {
+  loop {
+    var first = (end_of_time, 0)
+    for home in 0..stripe_count { first = min(first, (Space.next_lapse(home, shape), home)) }
+    (due, home) = first
+    if due > up_to { return }
+    if take Space.lapse(home, shape) is :under_way(lapse) { relay_lapse(home, lapse) }
   }
 }
 
@@ -79,9 +102,11 @@ fn check_alarm(ticket: Ticket, parts: [Part], time: Time) -> Time {
   alarm = Space.set_alarm(ticket.stripe, ticket, time)
   if alarm == end_of_time or Clock.monotonic() < alarm { return alarm }
 
+  pattern = Pattern(parts)
+  if ticket.stripe == wide_stripe { catch_up_everywhere(pattern.shape, Clock.monotonic()) }
+
   // It's cleared first, so that a lease which starts behind this search still brings it forward.
   Space.clear_alarm(ticket.stripe, ticket)
-  pattern = Pattern(parts)
   (first, end) = if ticket.stripe == wide_stripe {
     (0, stripe_count)
   } else {
@@ -232,14 +257,14 @@ fn Stripe.end_lease(edit self, lease: Lease) -> Frozen<Row>? {
   term.row
 }
 
-// Ends the lease that ran out first, and returns its row.
-fn Stripe.end_overdue(edit self, shape: Shape) -> Frozen<Row>? {
+// Ends the lease that ran out first, and returns it.
+fn Stripe.end_overdue(edit self, shape: Shape) -> Term? {
   claim identical(self, Stripe { ..old self, leases: @leases })
-  claim if result is some(row) { row.is_valid() }
+  claim if result is some(term) { last Clock.monotonic returned now and term.due <= now }
   claim never panics
 
   edit leases = try @leases.get(shape)
   term = try leases.end_overdue(Clock.monotonic())
   if leases.is_empty() { @leases.swap_remove(shape) }
-  term.row
+  term
 }

@@ -129,6 +129,7 @@ fn relay(take parked: Parked) {
 fn deliver(row: Row) -> Audience {
   proved require row.is_valid()
 
+  let_earlier_rows_go_first(row, end_of_time)
   home = home_of(row)
   var declined = Offer {}
   loop {

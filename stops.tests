@@ -45,7 +45,7 @@ fn step(stripe: Int) {
 pub data Stopping {}
 
 pub Stopping is Space {
-  forward peek, held_row, grants, watched_term, first_staged, knows
+  forward peek, held_row, grants, next_lapse, rung_by, watched_term, first_staged, knows
 
   fn post(self, stripe: Int, shape: Shape, take row: Row) -> Posted {
     step(stripe)

@@ -103,6 +103,14 @@ pub port Space {
   // When the first lease on a row that matches is due.
   internal first_due(home: Int, pattern: Pattern) -> Time fails Behind
 
+  // When the lease that has to be put back next was or will be due.
+  internal next_lapse(home: Int, shape: Shape) -> Time
+
+  // Returns a time, or the present if that's earlier. But it's none unless the alarm of a sleeper
+  // here who wants the row had rung by then.
+  internal rung_by(stripe: Int, row: Row, time: Time) -> Time?
+    proved require row.is_valid()
+
   // Sets a sleeper's alarm, unless it's set for earlier, and returns what it's set for.
   internal set_alarm(stripe: Int, ticket: Ticket, time: Time) -> Time
 
@@ -552,14 +560,15 @@ Stripe is Space {
     claim never panics except [count_one, sorted.SortedMap.count_one_more]
 
     if @lapse is some(lapse) { return :under_way(lapse) }
-    row = (@end_overdue(shape) else return :caught_up).into_owned().after_try()
+    term = @end_overdue(shape) else return :caught_up
+    (due, row) = (term.due, term.row.into_owned().after_try())
     if not @watchlist.may_want(row.shape(), row.packed()) {
       if @post_here(row.shape(), row) is some(key) { key.wake_all() }
       return :put_back
     }
 
     count_one(edit @lapse_count)
-    lapse = Lapse { number: @lapse_count, row: Frozen.of(row) }
+    lapse = Lapse { number: @lapse_count, row: Frozen.of(row), due }
     @lapse = lapse
     :under_way(lapse)
   }
@@ -612,6 +621,22 @@ Stripe is Space {
 
     if @is_behind(pattern.shape) { fail Behind {} }
     @first_due_for(pattern)
+  }
+
+  fn next_lapse(self, _home: Int, shape: Shape) -> Time {
+    claim never panics
+
+    @lapse?.due else @leases.get(shape)?.first_due() else end_of_time
+  }
+
+  fn rung_by(self, _stripe: Int, row: Row, time: Time) -> Time? {
+    claim never panics
+
+    shape = row.shape()
+    alarm = (try @bays.get(shape)).alarms.first_for(shape, row.packed())
+    if alarm == end_of_time { return none }
+    up_to = min(time, Clock.monotonic())
+    if alarm <= up_to { up_to } else { none }
   }
 
   fn set_alarm(edit self, _stripe: Int, ticket: Ticket, time: Time) -> Time {

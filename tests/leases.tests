@@ -272,3 +272,38 @@ test "a row goes down a line of sleepers, each of whose leases counts from its t
   expect turns == [(1, 10s), (2, 10s + length), (3, 10s + length * 2)]
   expect line[0].lease(1h).try_number == 4
 }
+
+// The sleepers' thread is busy while both leases run out, and a post or a read may come first.
+test "wide sleepers get the rows of different homes in the order that they came" {
+  sim.set_max_delay(0ms)
+  (queues, is_reader) = (each([1, 2, 3], [3, 2, 1], [2, 3, 1]), each(true, false))
+  held = queues[..2].map(queue => {
+    tuplespace.post([:int(queue)])
+    tuplespace.hold_leased([:int(queue)], 0s, lease: 1h)
+  })
+
+  (_, got) = tasks.all(
+    () => {
+      pause(1m)
+      expect held[0].renew(1ms) and held[1].renew(2ms)
+      sim.block_core(5ms)
+      match each(0..3) {
+        0 => tuplespace.post([:int(queues[2])])
+        1 => _ = tuplespace.try_read([:int(queues[1])])
+        else => {}
+      }
+    },
+    () => tasks.map_index(2, n => {
+      pause(1s * n)
+      row = if is_reader {
+        tuplespace.read([:any_int], 1h)
+      } else {
+        tuplespace.remove([:any_int], 1h)
+      }
+
+      row.int(0)
+    }),
+  )
+
+  expect got == [queues[0], queues[Int(not is_reader)]]
+}
