@@ -1,12 +1,14 @@
-// Counts the primes below 100,000 on three workers, which know only the space. Each worker gives
-// up on its first job, and the job goes back for whoever is free.
+// Counts the primes below 100,000 on three workers, which know only the space. One worker hangs on
+// the first job, whose lease runs out. Another does that job, and only its answer is counted.
 
 import cores
+import tasks
 import tuplespace { Space }
 
 const limit = 100_000
 const jobs = 20
 const workers = 3
+const lease = 200ms
 
 fn is_prime(n: Int) -> Bool {
   n >= 2 and every d in 2..=n.isqrt() { n % d != 0 }
@@ -14,21 +16,16 @@ fn is_prime(n: Int) -> Bool {
 
 // A job is `("job", start, end)`, and an empty range means that there's no more work.
 fn work() {
-  var is_first = true
   loop {
-    job = tuplespace.hold([:text("job"), :any_int, :any_int], forever)
+    job = tuplespace.hold_leased([:text("job"), :any_int, :any_int], forever, lease)
     (start, end) = (job.row.int(1), job.row.int(2))
     if start == end { return }  // This drops the hold, so the next worker gets the row too.
-    if is_first {
-      is_first = false
-      job.abandon()
-      continue
-    }
-
+    if start == 0 and job.try_number == 1 { _ = tasks.sleep(lease * 2) }  // The worker hangs.
     var count = 0
     for n in start..end { count += Int(is_prime(n)) }
-    tuplespace.post([:text("count"), :int(start), :int(count)])
-    job.confirm()
+    if not job.confirm_with([[:text("count"), :int(start), :int(count)]]) {
+      Log.line("The job from {start} took too long, so it was left to another worker.")
+    }
   }
 }
 
