@@ -35,4 +35,4 @@ And also:
 - A task that's already canceled gets `:canceled` from a wait, even if a row is there. The `try_` calls, `post`, confirming, renewing and abandoning still work.
 - A row that's handed to a sleeper just as it times out or is canceled is returned, and the wait succeeds.
 - A deadline that was set around a wait ends it with `:canceled`. Only the wait's own timeout gives `:timed_out`.
-- Each `with` has a space of its own, which hides an outer one, even if one value from `new()` is given to both. Ending a Hold under another space than its own panics.
+- Each `with` has a space of its own, which hides an outer one, even if one value from `new()` is given to both. Ending or renewing a hold under another space than its own panics.
