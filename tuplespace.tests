@@ -575,6 +575,19 @@ test "a slow caller can't end a later lapse than its own" {
   expect collect(reader)?.row == job(2).after_try() and collect(taker)?.row == job(1).after_try()
 }
 
+test "a wide sleeper's lease starts once, even if it has ended before the poster sends it home" {
+  taker = lie_down(any_pair, :lease(1h))
+  parked = park(7)
+  audience = deliver(parked.row)
+  (grants, confirms) = (Space.grants(wide_stripe, home_of(job(7))), each(true, false))
+  if confirms { expect LeasedHold.of(try collect(taker)).confirm() } else { _ = take taker }
+  Space.adopt(home_of(job(7)), grants)
+  announce(parked, audience)
+  expect try_remove(any_job) == if confirms { none } else { some(job(7)) }
+  expect Space.next_lapse(home_of(job(7)), job(7).shape()) == end_of_time
+  expect try_read(any_job) is none
+}
+
 // The tests below stop a caller before each of its steps in turn.
 
 const wide_note: [Part] = [:any_text, :any_text]
@@ -989,6 +1002,11 @@ test "a lease wakes only the sleepers who want its row, and only if it's due soo
   expect alarms.all(alarm => alarm == end_of_time)
   alarm = Space.set_alarm(wanting.ticket.stripe, wanting.ticket, end_of_time)
   expect times.left_until(alarm) == 1m
+
+  // It leaves no alarm behind.
+  ticket = wanting.ticket
+  expect collect(wanting) is none
+  expect Space.set_alarm(ticket.stripe, ticket, end_of_time) == end_of_time
 }
 
 test "empty bays don't pile up" {
