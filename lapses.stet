@@ -121,7 +121,7 @@ fn check_alarm(ticket: Ticket, parts: [Part], time: Time) -> Time {
   Space.set_alarm(ticket.stripe, ticket, due)
 }
 
-// Tells the wide sleepers who want a renewed lease's row when it's due. Those at home have been
+// Tells the wide sleepers who want a lease's row when it's due. Those at home have been
 // told, and any who come later will find it on their visits.
 fn warn_wide(lease: Lease) {
   term = Space.watched_term(lease.home, lease) else return

@@ -169,7 +169,9 @@ pub fn LeasedHold.abandon(take self) uses Space, tasks { _ = take self }
 fn LeasedHold.of(take found: Found) -> LeasedHold {
   :leased(lease) = found.custody else panic("the row was taken under a lease")
   lessee = Lessee { lease, is_try: true }
-  if lease.origin.stripe == wide_stripe { send_grants(lease.home) }
+
+  // A poster who handed the row over does this too, but may be held up for longer than the lease.
+  if lease.origin.stripe == wide_stripe { send_grants(lease.home) } else { warn_wide(lease) }
   LeasedHold { lessee, try_number: found.row.tries + 1, row: found.row.without_tries() }
 }
 

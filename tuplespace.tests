@@ -588,6 +588,27 @@ test "a wide sleeper's lease starts once, even if it has ended before the poster
   expect try_read(any_job) is none
 }
 
+test "a wide sleeper gets the row of a lease whose poster is too slow to warn it" {
+  (_, row) = tasks.all(
+    () => {
+      holder = lie_down(any_job, :lease(1s))
+      pause(2s)
+      parked = park(7)
+      audience = deliver(parked.row)
+      held = LeasedHold.of(collect(holder) else panic("it came first"))
+      pause(1h)
+      announce(parked, audience)
+      expect not held.confirm()
+    },
+    () => {
+      pause(1s)
+      row_or_none(:remove, any_pair, 1m)
+    },
+  )
+
+  expect row == job(7)
+}
+
 // The tests below stop a caller before each of its steps in turn.
 
 const wide_note: [Part] = [:any_text, :any_text]
