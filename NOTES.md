@@ -1,7 +1,8 @@
 # Notes
 
 ## Open questions about the spec
-- **Does a row gain a try if its taker is stopped before it wakes?** No. That wait never returned a hold, so it has taken nothing. But if the taker asked for a lease, and that ran out first, it counts as any lease does.
+- **Can a hold be postponed once its lease has run out?** No. Its row has gone back and may be another worker's, so rules 1 and 9 come first. The call returns false and changes nothing, as a late confirm does.
+- **May one call pay for many postponed rows, once?** Yes. No call is slowed again and again by rows that are postponed. But no thread watches the clock, so the first call after many delays are over puts all those rows back, and a wait may first have to index the rows that were postponed since the last one.
 
 ## Rules that must always hold
 1. A row is permanently taken at most once, and only one worker at a time has a live hold on it. A late holder can't disturb the next.
@@ -13,26 +14,30 @@
 7. However a confirm races its lease, either the take is permanent and each of its answers is posted once, or the row goes back once and none is posted. That's so even if the worker is stopped, and a holder who's told which is told the truth.
 8. No answer can be seen until its take is permanent. Answers are then posted in order, before the call returns.
 9. A lease never runs out early. When it does run out, its row goes back as if it had been abandoned at that moment, with no help from its holder.
-10. A hold's try is 1, plus one for each earlier hold on that same posted row. The count is no field, and has no part in matching.
+10. A hold's try is 1, plus one for each earlier hold on that same posted row. The count is no field, and has no part in matching. A postponed hold counts as one, as an abandoned one does.
+11. A postponed row is never seen before its delay is over. It then goes back, once, as if it had been abandoned at that moment, with no help from its holder.
 
 ## Other rules that a user would notice
-The owner has settled these five:
+The owner has settled these six:
 - A row that's put back goes to the back of the line, as if it had just been posted, so that one which makes every worker give up can't block the rows behind it.
 - A provisionally taken row can't be read or taken until it's put back.
-- A hold with no lease never expires. It lasts until the worker confirms it, abandons it, drops it or is stopped.
+- A hold with no lease never expires. It lasts until the worker confirms it, abandons it, postpones it, drops it or is stopped.
 - A row's shape is the number of its fields and the kind of each: integer, float or text. So each wildcard stands for one kind, and the integer 1 doesn't match the float 1.0.
 - A wide pattern that races a post may depart from the rules in two ways, since closing them would take two locks at once. A wide read can report no match while a row whose post hasn't returned is already visible to others (rule 6). And a wide taker that's still lying down can lose its turn to one who came just after it.
+- A row gains no try if its taker is stopped before it wakes, since that wait never returned a hold. But if the taker asked for a lease, and that ran out first, it counts as any lease does.
 
 And also:
 - A sleeper's lease starts when the row is handed to it, even if its thread is too busy to wake it. So a wait can return a hold that's already too late.
-- A lease has run out at the very microsecond that it ends. Leases that end together, on rows with the same leading field, put them back in the order that they were given or last renewed.
+- A lease or a delay is over at the very microsecond that it ends. Those that end together, on rows with the same leading field, put them back in the order that they were given, last renewed or postponed.
+- A row that's postponed for `forever` never goes back, and keeps its memory until the space is dropped.
+- A worker that's stopped as it postpones has either postponed its row for the whole delay, or not at all. If not, the row goes back at once, as any stopped worker's does.
 - A lease of `forever` can be renewed for a shorter time, and any lease can be renewed for `forever`.
 - Floats match by value, so 0.0 matches -0.0, except that NaN matches NaN. A row keeps the sign of its zero.
 - A row may be empty, and may have any number of fields. Only the first 64 are indexed, and all of them are matched.
 - A row that's posted twice is there twice.
 - A taker's wait begins when it's let into its stripe. A wide one's begins again if it finds, as it lies down, that it may have missed a row. If several threads take from one queue, `remove` and `hold` may first spin, which holds up their thread's other tasks: for a few microseconds now and then, and for some tens of them while several hundred thousand rows a second are flowing. Under a deadline, a spin now and then takes most of a millisecond. A call whose timeout is under 1 ms never spins.
 - A wide pattern picks a stripe at random and gets its oldest match, so rows with different leading fields come in no set order. Takers pass none over forever, but repeating a read doesn't list the rows: it shows at most 32 of them. Rows with the same leading field come oldest first, apart from one that a read overlooks under rule 6.
-- A task that's already canceled gets `:canceled` from a wait, even if a row is there. The `try_` calls, `post`, confirming, renewing and abandoning still work.
+- A task that's already canceled gets `:canceled` from a wait, even if a row is there. The `try_` calls, `post`, confirming, renewing, postponing and abandoning still work.
 - A row that's handed to a sleeper just as it times out or is canceled is returned, and the wait succeeds.
 - A deadline that was set around a wait ends it with `:canceled`. Only the wait's own timeout gives `:timed_out`.
 - Each `with` has a space of its own, which hides an outer one, even if one value from `new()` is given to both. Ending or renewing a hold under another space than its own panics.
