@@ -3,36 +3,10 @@
 import cores
 import sim
 import tasks
-import tuplespace { LeasedHold, Part, Space }
+import tuplespace { Part, Space }
+import ./queues { Jobs, each_kind }
 
 with Space = tuplespace.new()
-
-// Rows are `(name, number)`. A long name makes a long row, and a pattern may leave the name wild.
-data Jobs { name: Text, is_wide: Bool }
-
-fn each_kind() -> Jobs {
-  sim.set_max_delay(0ms)
-  Jobs { name: each(copy "job", "j".repeat(1000)), is_wide: each(false, true) }
-}
-
-fn Jobs.pattern(self) -> [Part; 2] {
-  [if @is_wide { :any_text } else { :text(@name) }, :any_int]
-}
-
-fn Jobs.post(self, number: Int) { tuplespace.post([:text(@name), :int(number)]) }
-
-fn Jobs.lease(self, length: Duration) -> LeasedHold {
-  tuplespace.try_hold_leased(@pattern(), length) else panic("a job is there")
-}
-
-fn Jobs.peek(self) -> Int? { (try tuplespace.try_read(@pattern())).int(1) }
-
-// Removes all that's there.
-fn Jobs.drain(self) -> List<Int> {
-  var numbers = List<Int>()
-  while tuplespace.try_remove(@pattern()) is some(row) { numbers.push(row.int(1)) }
-  numbers
-}
 
 fn pause(time: Duration) { _ = tasks.sleep(time) }
 
@@ -147,17 +121,6 @@ test "a leased worker that panics puts its row back at once" {
   }) fails tasks.StopReport(_)
 
   expect jobs.lease(1h).try_number == 2
-}
-
-// Waits for a job as a reader or a taker, and returns when it came.
-fn Jobs.arrival(self, is_reader: Bool, start: MonotonicTime) -> Duration {
-  _ = if is_reader {
-    tuplespace.read(@pattern(), forever)
-  } else {
-    tuplespace.remove(@pattern(), forever)
-  }
-
-  Clock.monotonic() - start
 }
 
 test "a sleeper gets a row just as its lease runs out, however that was renewed" {
