@@ -7,6 +7,8 @@
 //
 // A sleeper makes no steps, so it has an *alarm*, for the first lease on a row that it wants.
 //
+// A postponed row is under a lease that nobody holds, and that runs out when the delay is over.
+//
 // A row that a wide pattern may want has to be relayed, as a post's is. But this relay, a *lapse*,
 // has no owner. It stays in the home, which is behind until it's over, and all who come by make its
 // steps. So each step may be repeated, even long afterward, and a caller may be stopped at any.
@@ -161,6 +163,20 @@ fn Lessee.confirm(take self) -> Bool {
   check_space(@lease.origin)
   is_in_time = Space.confirm(@lease.home, @lease)
   @cancel_cleanup()
+  is_in_time
+}
+
+// The lease is renewed for the delay, and is then let go, so that nobody can end it early.
+fn Lessee.postpone(take self, delay: Duration) -> Bool {
+  lease = @lease
+  check_space(lease.origin)
+  is_in_time = Space.renew(lease.home, lease, delay)
+  @cancel_cleanup()
+  if is_in_time {
+    pending = Warning { lease }
+    _ = take pending
+  }
+
   is_in_time
 }
 

@@ -163,6 +163,15 @@ pub fn LeasedHold.renew(self, lease: Duration) -> Bool uses Space, tasks {
   true
 }
 
+// Ends the hold, and has the row go back after a delay, however much of the lease is left. It
+// returns false if it's too late. A delay of zero or less abandons the row.
+pub fn LeasedHold.postpone(take self, delay: Duration) -> Bool uses Space, tasks {
+  // The row is abandoned as the hold is dropped, and the lease mustn't run out before then.
+  if delay <= 0s { return @renew(forever) }
+  LeasedHold { lessee, .. } = take self
+  lessee.postpone(delay)
+}
+
 // Puts the row back, unless it's too late. Dropping the LeasedHold does the same.
 pub fn LeasedHold.abandon(take self) uses Space, tasks { _ = take self }
 

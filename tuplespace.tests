@@ -209,13 +209,15 @@ test "so does ending or renewing a leased hold" {
     try get(any_job, :lease(1h))
   }
 
-  ending = each(0..4)
+  ending = each(0..6)
   expect tasks.isolated(() => {
     held = LeasedHold.of(found)
     match ending {
       0 => _ = held.confirm()
       1 => _ = held.confirm_with([[:text("job"), :int(8)]])
       2 => _ = held.renew(0s)
+      3 => _ = held.postpone(0s)
+      4 => _ = held.postpone(1s)
       else => held.abandon()
     }
   }) fails tasks.StopReport(_)
