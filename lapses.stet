@@ -143,6 +143,14 @@ fn send_grants(home: Int) {
   Space.settle_grants(wide_stripe, home, last)
 }
 
+// Sees that a new lease is in its home, and that the wide sleepers who want its row know of it.
+fn publish(lease: Lease) {
+  if lease.origin.stripe == wide_stripe { send_grants(lease.home) } else { warn_wide(lease) }
+}
+
+// A postponed row has nobody else to do this, if its worker is stopped.
+unique type Unpublished { lease: Lease } cleanup publish(lease)
+
 // Puts a leased row back, unless it's confirmed or has run out.
 unique type Lessee { lease: Lease, is_try: Bool } cleanup surrender(lease, is_try)
 
@@ -205,6 +213,12 @@ fn Stripe.start_lease(edit self, shape: Shape, take grant: Grant) {
 
   @bring_alarms_forward(shape, grant.row, grant.due)
   @leases.get_or_insert_by(shape, () => Leases(shape)).start(grant.key, grant.row, grant.due)
+}
+
+// Keeps a lease that the wide stripe has given, until its home has it.
+fn Stripe.keep_grant(edit self, home: Int, take grant: Grant) {
+  count_one(edit @last_grant)
+  @grants.get_or_insert(home, []).push((@last_grant, grant))
 }
 
 fn Stripe.bring_alarms_forward(edit self, shape: Shape, row: Row, due: Time) {

@@ -85,10 +85,12 @@ internal inline fn Row.after_try(take self) -> Row {
   self
 }
 
-internal inline fn Row.without_tries(take self) -> Row {
-  @tries = 0
+internal inline fn Row.with_tries(take self, tries: Int) -> Row {
+  @tries = tries
   self
 }
+
+internal inline fn Row.without_tries(take self) -> Row { @with_tries(0) }
 
 inline fn pack(size: Size, field_at: fn(Int) -> Field) -> Row {
   spec cells = range_list(0, size).map(at => cell_of(field_at(at)))

@@ -118,6 +118,11 @@ pub Stopping is Space {
     Space.forget(home, loan)
   }
 
+  fn postpone(self, stripe: Int, lease: Lease, take row: Row, delay: Duration) {
+    step(stripe)
+    Space.postpone(stripe, lease, row, delay)
+  }
+
   fn confirm(self, home: Int, lease: Lease) -> Bool {
     step(home)
     Space.confirm(home, lease)

@@ -69,6 +69,10 @@ pub port Space {
 
   internal forget(home: Int, loan: Loan)
 
+  // Ends a hold that has no lease, and gives its row one that runs out after a delay.
+  internal postpone(stripe: Int, lease: Lease, take row: Row, delay: Duration)
+    proved require row.is_valid()
+
   // Ends a lease for good. This and `renew` return false if it's too late.
   internal confirm(home: Int, lease: Lease) -> Bool
 
@@ -471,6 +475,19 @@ Stripe is Space {
     @returned_loans.swap_remove(loan.key)
   }
 
+  fn postpone(edit self, stripe: Int, lease: Lease, take row: Row, delay: Duration) {
+    claim never panics except [count_one, sorted.SortedMap.count_one_more]
+
+    @held.swap_remove(lease.key)
+    due = times.end_of(delay, Clock.monotonic())
+    grant = Grant { key: lease.key, row: Frozen.of(row), due }
+    if stripe == wide_stripe {
+      @keep_grant(lease.home, grant)
+    } else {
+      @start_lease(lease.shape, grant)
+    }
+  }
+
   fn confirm(edit self, _home: Int, lease: Lease) -> Bool {
     claim if (old self).term_of(lease) is some(term) {
       last Clock.monotonic returned now and result == (now < term.due)
@@ -838,9 +855,8 @@ fn Stripe.offer(edit self, home: Int, shape: Shape, row: Row, up_to: Int) -> Boo
   }
 
   if take bay.grant(proof_only(shape), taker) is some(grant) {
-    count_one(edit @last_grant)
     @lease_homes[grant.key] = home
-    @grants.get_or_insert(home, []).push((@last_grant, grant))
+    @keep_grant(home, grant)
   }
 
   true

@@ -122,6 +122,38 @@ fn Keeper.confirm(take self) {
   }
 }
 
+// Ends the hold without waiting, and has the row go back after a delay, as if it were abandoned
+// then. Nobody can see it meanwhile. A delay of zero or less abandons it now, and one of `forever`
+// is never over.
+pub fn Hold.postpone(take self, delay: Duration) uses Space, tasks {
+  if delay <= 0s { return @abandon() }
+  Hold { row, try_number, keeper } = take self
+
+  // This try is counted when the row goes back, as a lease's is.
+  keeper.postpone(row.with_tries(try_number - 1), delay)
+}
+
+// The stripe that gave the hold gives a lease in its place.
+fn Keeper.postpone(take self, take row: Row, delay: Duration) {
+  require row.is_intact()
+
+  (origin, key) = match self {
+    :lent(borrower) => (borrower.origin, borrower.loan.key)
+    :held(claimant) => (claimant.origin, claimant.ticket.key)
+  }
+
+  check_space(origin)
+  lease = Lease { origin, home: home_of(row), shape: row.shape(), key }
+  Space.postpone(origin.stripe, lease, row, delay)
+  match take self {
+    :lent(borrower) => borrower.cancel_cleanup()
+    :held(claimant) => claimant.cancel_cleanup()
+  }
+
+  pending = Unpublished { lease }
+  _ = take pending
+}
+
 // Puts the row back, as if it had just been posted. Dropping the Hold does the same.
 pub fn Hold.abandon(take self) uses Space, tasks { _ = take self }
 
@@ -163,8 +195,8 @@ pub fn LeasedHold.renew(self, lease: Duration) -> Bool uses Space, tasks {
   true
 }
 
-// Ends the hold, and has the row go back after a delay, however much of the lease is left. It
-// returns false if it's too late. A delay of zero or less abandons the row.
+// Postpones the row as a Hold does, however much of the lease is left, or returns false if it's too
+// late.
 pub fn LeasedHold.postpone(take self, delay: Duration) -> Bool uses Space, tasks {
   // The row is abandoned as the hold is dropped, and the lease mustn't run out before then.
   if delay <= 0s { return @renew(forever) }
@@ -180,7 +212,7 @@ fn LeasedHold.of(take found: Found) -> LeasedHold {
   lessee = Lessee { lease, is_try: true }
 
   // A poster who handed the row over does this too, but may be held up for longer than the lease.
-  if lease.origin.stripe == wide_stripe { send_grants(lease.home) } else { warn_wide(lease) }
+  publish(lease)
   LeasedHold { lessee, try_number: found.row.tries + 1, row: found.row.without_tries() }
 }
 

@@ -179,7 +179,7 @@ test "a returned loan is forgotten once its row is back" {
 
 test "ending a hold under another space panics, however that space was made" {
   sim.allow_panics(2)
-  (empty, confirms, pattern) = (new(), each(true, false), each(any_note, [:any_text, :any_text]))
+  (empty, ending, pattern) = (new(), each(0..3), each(any_note, [:any_text, :any_text]))
   found = with Space = empty {
     post([:text("note"), :text(each(notes[0], notes[1]))])
     try get(pattern, :hold)
@@ -195,7 +195,11 @@ test "ending a hold under another space panics, however that space was made" {
 
     expect tasks.isolated(() => {
       held = Hold.of(found)
-      if confirms { held.confirm() } else { held.abandon() }
+      match ending {
+        0 => held.confirm()
+        1 => held.postpone(1s)
+        else => held.abandon()
+      }
     }) fails tasks.StopReport(_)
 
     expect try_read(any_note) is none
