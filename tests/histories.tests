@@ -1,5 +1,5 @@
 // Has callers on three cores make generated calls, and looks for one order of them that a plain
-// list of rows explains. That's rules 1, 2, 4, 5, 6 and 9 of NOTES.md, and the order of a queue.
+// list of rows explains. That's rules 1, 2, 4, 5, 6, 9 and 11 of NOTES.md, and a queue's order.
 
 import concurrency_check { Next }
 import cores
@@ -58,10 +58,12 @@ data Instant { tick: Int, time: MonotonicTime }
 
 fn now() -> Instant { Instant { tick: Ticks.next(), time: Clock.monotonic() } }
 
-// An offer is a post or a put-back, and is known by the tick at which it began.
+// An offer is a post or a put-back, and is known by the tick at which it began. A postponed row
+// comes back with no offer, so no read may overlook it.
 type Effect =
   | offered(Item)
   | offer_returned(Int)
+  | came_back(Item)
   | saw(Wanted, Item)
   | took(Wanted, Item)
   | saw_none(Wanted)
@@ -74,16 +76,25 @@ fn Event.precedes(self, other: Event) -> Bool {
   @end.tick < other.start.tick or @end.time < other.start.time
 }
 
-type Action = read | remove | confirm | abandon | lease | lapse
+type Action = read | remove | confirm | abandon | lease | lapse | postpone | lease_and_postpone
 data Ask { action: Action, wanted: Wanted, timeout: Duration? }
 type Request = post(Item) | ask(Ask)
 
-type History { events: List<Event> = [] }
+// A postponed row's return has no place in the order of its caller's own events.
+type History { events: List<Event> = [], returns: List<History> = [] }
+
+const delay = 2ms
 
 fn History.offer(edit self, item: Item, start: Instant) {
   end = now()
   @events.push(Event { effect: :offered(item), start, end })
   @events.push(Event { effect: :offer_returned(start.tick), start, end })
+}
+
+fn History.postponed(edit self, item: Item, start: Instant) {
+  from = Instant { ..start, time: start.time + delay }
+  to = Instant { tick: Int.max_value(), time: Clock.monotonic() + delay }
+  @returns.push(History { events: [Event { effect: :came_back(item), start: from, end: to }] })
 }
 
 fn History.answer(edit self, ask: Ask, start: Instant, row: tuplespace.Row?) {
@@ -131,19 +142,24 @@ fn History.make(edit self, request: Request) {
   }
 
   if ask.action is :read | :remove { return @answer(ask, start, get_row(ask)) }
-  if ask.action is :lease | :lapse { return @make_leased(ask, start) }
+  if ask.action is :lease | :lapse | :lease_and_postpone { return @make_leased(ask, start) }
   held = get_hold(ask) else return @answer(ask, start, none)
   @answer(ask, start, held.row)
   dawdle()
   if ask.action is :confirm { return held.confirm() }
-  (item, abandoned_at) = (Item.of(held.row), now())
+  (item, ended_at) = (Item.of(held.row), now())
+  if ask.action is :postpone {
+    held.postpone(delay)
+    return @postponed(item, ended_at)
+  }
+
   held.abandon()
-  @offer(item, abandoned_at)
+  @offer(item, ended_at)
 }
 
-// The holder races a short lease to confirm, or has a lease of zero.
+// The holder races a short lease to confirm or postpone, or has a lease of zero.
 fn History.make_leased(edit self, ask: Ask, start: Instant) {
-  (pattern, lease) = (ask.wanted.pattern(), if ask.action is :lease { 2ms } else { 0s })
+  (pattern, lease) = (ask.wanted.pattern(), if ask.action is :lapse { 0s } else { 2ms })
   held = if ask.timeout is some(timeout) {
     tuplespace.hold_leased(pattern, timeout, lease) catch :timed_out {
       return @answer(ask, start, none)
@@ -155,7 +171,12 @@ fn History.make_leased(edit self, ask: Ask, start: Instant) {
   @answer(ask, start, held.row)
   (item, latest) = (Item.of(held.row), Clock.monotonic() + lease)
   dawdle()
-  if held.confirm() { return }
+  if ask.action is :lease_and_postpone {
+    ended_at = now()
+    if held.postpone(delay) { return @postponed(item, ended_at) }
+  } else if held.confirm() {
+    return
+  }
 
   // The row went back when the lease ran out, however long ago that was.
   (from, to) = (Instant { ..start, time: start.time + lease }, Instant { ..now(), time: latest })
@@ -163,7 +184,7 @@ fn History.make_leased(edit self, ask: Ask, start: Instant) {
   @events.push(Event { effect: :offer_returned(from.tick), start: from, end: to })
 }
 
-// The available rows, oldest first, each with the offer that has yet to return, if there's one.
+// Each queue's available rows, oldest first, with the offer that has yet to return, if there's one.
 type Shelf = List<(Item, Int?)>
 
 // Whether a call can't pass over these rows. Rule 6 has one exception: a wide read may overlook a
@@ -177,6 +198,7 @@ fn must_notice(rows: Shelf, wanted: Wanted, is_read: Bool) -> Bool {
 fn apply(edit shelf: Shelf, event: Event) -> Bool {
   match event.effect {
     :offered(item) => shelf.push((item, event.start.tick))
+    :came_back(item) => shelf.push((item, none))
     :offer_returned(tick) => {
       for edit entry in shelf {
         if entry.1 == tick { entry.1 = none }
@@ -193,6 +215,8 @@ fn apply(edit shelf: Shelf, event: Event) -> Bool {
     :took_none(wanted) => return not must_notice(shelf, wanted, is_read: false)
   }
 
+  // No rule orders the rows of different queues, so the search needn't try each way to mix them.
+  shelf.sort_by(entry => entry.0.queue)
   true
 }
 
@@ -201,7 +225,7 @@ data Progress { counts: List<Int>, shelf: Shelf }
 
 fn is_explained(histories: [History]) -> Bool {
   first = Progress { counts: List.filled(histories.size, 0), shelf: [] }
-  outcome = concurrency_check.search(first, progress => progress.counts, 100_000, progress => {
+  outcome = concurrency_check.search(first, progress => progress, 100_000, progress => {
     heads = List.filled_by(histories.size, n => histories[n].events.get(progress.counts[n]))
     if heads.all(head => head is none) { return none }
     var likely = List<Progress>()
@@ -238,7 +262,8 @@ fn check(plans: [List<Request>]) {
     history
   }))
 
-  expect is_explained(histories + [drain()])
+  _ = tasks.sleep(2 * delay)
+  expect is_explained(histories + histories.flat_map(history => history.returns) + [drain()])
 }
 
 fn any_request(edit rng: random.Rng, number: Int) -> Request {
@@ -247,7 +272,7 @@ fn any_request(edit rng: random.Rng, number: Int) -> Request {
   }
 
   :ask(Ask {
-    action: Action.all[rng.below(6)],
+    action: Action.all[rng.below(Action.all.size)],
     wanted: Wanted { queue: [0, 1].get(rng.below(4)), is_long: [true, false].get(rng.below(4)) },
     timeout: [0s, 5ms].get(rng.below(3)),
   })
@@ -269,7 +294,7 @@ test "wide calls that race a poster get its rows in order" (seed: u64) {
 
   check(
     [posts] + List.filled_by(2, _ => List.filled_by(4, _ => Request.ask(Ask {
-      action: Action.all[rng.below(6)],
+      action: Action.all[rng.below(Action.all.size)],
       wanted: Wanted { queue: none, is_long: [true, false].get(rng.below(3)) },
       timeout: [5ms].get(rng.below(2)),
     })))

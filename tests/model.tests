@@ -32,8 +32,17 @@ table Lease | ms: Int        | renewal_ms: Int? {
   revived   | 0              | long_lease_ms
 }
 
-// To `repost` is to confirm with the same row as the answer.
-type Action = read | remove | confirm | abandon | repost
+// To `repost` is to confirm with the same row as the answer. A holder who has a delay postpones,
+// for less or more than what's left of a long lease.
+table Action   | delay_ms: Int? {
+  read         | none
+  remove       | none
+  confirm      | none
+  abandon      | none
+  repost       | none
+  put_off      | 301_024
+  put_off_long | 2_401_024
+}
 
 // Every holder keeps its row for `hold_ms`.
 data Ask { action: Action, pattern: List<Part>, patience: Patience?, lease: Lease? }
@@ -82,7 +91,7 @@ fn run_ask(ask: Ask, start: MonotonicTime) -> Answer {
   match ask.action {
     :confirm => held.confirm()
     :repost => held.confirm_with([row.fields()])
-    else => held.abandon()
+    else => if ask.action.delay_ms is some(ms) { held.postpone(1ms * ms) } else { held.abandon() }
   }
 
   got
@@ -100,6 +109,10 @@ fn run_leased(ask: Ask, lease: Lease, timeout: Duration?, start: MonotonicTime) 
   _ = tasks.sleep(1ms * renew_ms)
   if lease.renewal_ms is some(ms) { expect held.renew(1ms * ms) == (lease.ms > renew_ms) }
   _ = tasks.sleep(1ms * (hold_ms - renew_ms))
+  if ask.action.delay_ms is some(ms) {
+    return Answer { ..got, is_late: not held.postpone(1ms * ms) }
+  }
+
   match ask.action {
     :confirm => Answer { ..got, is_late: not held.confirm() }
     :repost => Answer { ..got, is_late: not held.confirm_with([row.fields()]) }
@@ -142,6 +155,8 @@ fn Model.give(edit self, number: Int, ask: Ask, row: Posted) {
   expect ask.action is :abandon or @answers[number]?.is_late == is_late
   if is_late or ask.action is :abandon {
     @agenda.push((@now + ends_after, :offer(Posted { ..row, tries: row.tries + 1 })))
+  } else if ask.action.delay_ms is some(delay) {
+    @agenda.push((@now + hold_ms + delay, :offer(Posted { ..row, tries: row.tries + 1 })))
   } else if ask.action is :repost {
     @agenda.push((@now + hold_ms, :offer(Posted { fields: row.fields })))
   }
@@ -200,6 +215,7 @@ fn Model.play(edit self) {
 
 fn check(steps: [Step]) {
   sim.set_max_delay(0ms)
+  start = Clock.monotonic()
   var model = Model { answers: tasks.map_index(steps.size, n => run(steps[n], n)) }
   for number, step in steps {
     event: Event = match step {
@@ -212,7 +228,8 @@ fn check(steps: [Step]) {
 
   model.play()
 
-  // What's left is exactly what the model has left.
+  // Once the last delay is over, what's left is exactly what the model has left.
+  _ = tasks.sleep(max(start + 1ms * model.now - Clock.monotonic(), 0s))
   for row in model.available {
     held = tuplespace.hold(row.fields.map(field => plain.exact_part(field)), 0s)
     expect held.try_number == row.tries + 1
@@ -253,7 +270,7 @@ test "crowded calls end when and how a plain model says" (seed: u64) {
     }
 
     SmallStep.ask(
-      Action.all[rng.below(5)],
+      Action.all[rng.below(Action.all.size)],
       [wants[rng.below(3)], wants[rng.below(3)]],
       Patience.all.get(rng.below(5)),
       Lease.all.get(rng.below(12)),
@@ -302,7 +319,7 @@ fn long_timetable(edit rng: random.Rng, shape_count: Int) -> List<Step> {
     ]
 
     Step.ask(Ask {
-      action: Action.all[rng.below(5)],
+      action: Action.all[rng.below(Action.all.size)],
       pattern: pattern + marker.map(field => plain.wildcard_for(field)),
       patience: Patience.all.get(rng.below(5)),
       lease: Lease.all.get(rng.below(12)),
