@@ -806,6 +806,57 @@ test "a taker that's stopped at any step has taken its row only if its call retu
   expect_no_row_or_request(stripes)
 }
 
+// Waits for a note and postpones it, two seconds later, for ten.
+fn postpone_note(pattern: [Part], lease: Duration?) {
+  if lease is some(length) {
+    held = hold_leased(pattern, forever, length) catch _ { panic("the row is coming") }
+    pause(2s)
+    expect held.postpone(10s)
+  } else {
+    held = hold(pattern, forever) catch _ { panic("the row is coming") }
+    pause(2s)
+    held.postpone(10s)
+  }
+}
+
+// Posts a row while some work is asleep for it. Returns the hold of a taker who then falls asleep,
+// and how long that one waited.
+fn next_hold(row: Row, pattern: [Part], work: concurrent fn()) -> (Hold, Duration) {
+  sim.set_max_delay(0ms)
+  (_, got) = tasks.all(work, () => {
+    pause(1s)
+    post(row.fields())
+    start = Clock.monotonic()
+    (hold(pattern, 1m), Clock.monotonic() - start)
+  })
+
+  got
+}
+
+// Only the next taker's alarm can bring the row back, since nobody else makes a call.
+test "a holder that's stopped at any step has postponed its row for the whole delay or not at all" {
+  (row, steps, lease) = (note(each(notes[0], notes[1])), each(0..max_steps), each(none, some(1h)))
+  (pattern, taker) = (each(any_note, wide_note), each(any_note, wide_note))
+  var stripes = new_stripes()
+  with Space = edit stripes, Fuse = countdown(), Space = Stopping {} {
+    (held, waited) =
+      next_hold(row, taker, () => { _ = finishes(steps, () => postpone_note(pattern, lease)) })
+
+    if Space.postpone.calls.size + Space.renew.calls.size > 0 {
+      expect waited == 12s and held.try_number == 2
+    } else {
+      expect waited <= 2s
+    }
+
+    expect held.row == row
+    held.confirm()
+    pause(2h)
+    expect try_read(any_note) is none
+  }
+
+  expect_no_row_or_request(stripes)
+}
+
 // The tests below give a caller a row that's large for its memory. Its cleanups have that limit
 // too, so none of them may need room for the row.
 
@@ -899,6 +950,22 @@ test "a leased holder with little memory puts back the row that it's handed, onc
         },
       )
     })
+  }
+
+  expect_no_row_or_request(stripes)
+}
+
+test "a holder with little memory postpones its row or puts it back, once" {
+  (row, lease) = (large_note(), each(none, some(1h)))
+  (pattern, taker) = (each(any_note, wide_note), each(any_note, wide_note))
+  var stripes = new_stripes()
+  with Space = edit stripes {
+    (held, waited) = next_hold(row, taker, () => { _ = fits(() => postpone_note(pattern, lease)) })
+    expect held.row == row
+    expect waited == 12s or (waited <= 2s and row.text(1).size > small_memory / 2)
+    held.confirm()
+    pause(2h)
+    expect try_read(any_note) is none
   }
 
   expect_no_row_or_request(stripes)

@@ -258,3 +258,29 @@ test "a row whose lease has run out is there for every caller, while another rel
 
   expect tuplespace.try_read(pattern_for(1)) is none
 }
+
+// Each worker leaves after one try, so only the sleepers' alarms can move the row.
+test "a row that each worker postpones reaches every sleeper, once and never early" {
+  queues = List.filled_by(3, _ => each(some(1), none))
+  leased_core = each(0..4)
+  turns = simulate(only: [], () => cores.map([0, 1, 2], core => {
+    if core == 0 { tuplespace.post([:int(1), :int(7)]) }
+    if core == leased_core {
+      held = tuplespace.hold_leased(pattern_for(queues[core]), forever, lease: forever)
+      turn = (held.try_number, Clock.monotonic())
+      expect held.postpone(3ms)
+      return turn
+    }
+
+    held = tuplespace.hold(pattern_for(queues[core]), forever)
+    turn = (held.try_number, Clock.monotonic())
+    held.postpone(3ms)
+    turn
+  })).sorted()
+
+  expect turns.map(turn => turn.0) == [1, 2, 3]
+  expect turns[1].1 - turns[0].1 >= 3ms and turns[2].1 - turns[1].1 >= 3ms
+  last = tuplespace.hold(pattern_for(none), 1s)
+  expect last.try_number == 4 and Clock.monotonic() - turns[2].1 >= 3ms
+  expect tuplespace.read(pattern_for(none), 1s) fails :timed_out
+}
