@@ -134,6 +134,7 @@ pub fn Hold.postpone(take self, delay: Duration) uses Space, tasks {
 }
 
 // The stripe that gave the hold gives a lease in its place.
+// allow(slow-guard): finding the row's shape goes through its fields anyway
 fn Keeper.postpone(take self, take row: Row, delay: Duration) {
   require row.is_intact()
 

@@ -147,6 +147,22 @@ fn time_many_sleepers() {
   )
 }
 
+fn time_postponed_rows() {
+  time("post, hold, postpone, up to a million rows", rounds, () => {
+    for n in 0..rounds {
+      tuplespace.post([:text("job"), :int(n)])
+      tuplespace.hold([:text("job"), :any_int], forever).postpone(1h)
+    }
+  })
+
+  time("post, hold, confirm, beside those", rounds, () => {
+    for n in 0..rounds {
+      tuplespace.post([:text("job"), :int(n)])
+      tuplespace.hold([:text("job"), :any_int], forever).confirm()
+    }
+  })
+}
+
 fn time_watched_posts() {
   tasks.cancel_when(
     () => time(
@@ -187,4 +203,6 @@ fn main() {
     time_watched_posts()
     time_threads()
   }
+
+  with Space = tuplespace.new() { time_postponed_rows() }
 }

@@ -126,7 +126,53 @@ fn check_leases_and_sleepers_slow_no_others() {
   }
 }
 
+// What's done beside the postponed jobs. A `retry` is postponed briefly, and then held again.
+type Round = confirm | retry | miss
+
+fn time_rounds_beside(postponed: Int, round: Round, lead: Part, count: Int) -> Duration {
+  with Space = tuplespace.new() {
+    for n in 0..postponed {
+      tuplespace.post([:text("job"), :int(-1 - n)])
+      tuplespace.hold([:text("job"), :any_int], 0s).postpone(1h)
+    }
+
+    start = Clock.monotonic()
+    for n in 0..count {
+      pattern: [Part; 2] = [lead, :int(n)]
+      if round is :miss {
+        _ = tuplespace.read(pattern, 0s) catch :timed_out { continue }
+        panic("no such job was posted")
+      }
+
+      tuplespace.post([:text("job"), :int(n)])
+      if round is :retry {
+        tuplespace.hold(pattern, 0s).postpone(1us)
+        while tuplespace.try_read(pattern) is none {}
+      }
+
+      tuplespace.hold(pattern, 0s).confirm()
+    }
+
+    Clock.monotonic() - start
+  }
+}
+
+fn check_postponed_rows_slow_no_others() {
+  for lead in [Part.text("job"), :any_text] {
+    for round in Round.all {
+      count = if round is :confirm { 1_000_000 } else { 200_000 }
+      compare(
+        "rounds that {round} by {lead}, beside postponed jobs",
+        ratio: 3,
+        () => time_rounds_beside(0, round, lead, count),
+        () => time_rounds_beside(100_000, round, lead, count),
+      )
+    }
+  }
+}
+
 fn main() {
   check_rows_that_stay_slow_no_others()
   check_leases_and_sleepers_slow_no_others()
+  check_postponed_rows_slow_no_others()
 }

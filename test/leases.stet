@@ -1,4 +1,4 @@
-// Runs leases on real threads and the real clock.
+// Runs leases and delays on real threads and the real clock.
 
 import cores
 import tasks
@@ -107,13 +107,77 @@ fn check_stopped_workers_answer_once() {
   }
 }
 
+// Returns how long after it was postponed a job got to a sleeper. Its worker's thread has ended.
+fn time_a_postponed_job(name: Str, first: Part, second: Part) -> Duration {
+  times = cores.map([0, 1], thread => {
+    if thread == 0 {
+      pause(5ms)
+      tuplespace.post([:text(name), :int(1)])
+      _ = tuplespace.remove([:text("held")], forever)
+      tuplespace.hold([second, :any_int], forever).confirm()
+      return Clock.monotonic()
+    }
+
+    held = tuplespace.hold([first, :any_int], forever)
+    tuplespace.post([:text("held")])
+    pause(5ms)
+    start = Clock.monotonic()
+    held.postpone(50ms)
+    start
+  })
+
+  times[0] - times[1]
+}
+
+fn check_a_postponed_job_comes_back(name: Str, first: Part, second: Part) {
+  var times = List<Duration>()
+  for _ in 0..10 {
+    time = with Space = tuplespace.new() { time_a_postponed_job(name, first, second) }
+    if time < 50ms {
+      fail Failed { what: "a postponed job came back after only {time}" }
+    }
+
+    if time < 58ms { return }
+    times.push(time)
+  }
+
+  fail Failed { what: "a postponed job came back after {times}" }
+}
+
+// Four threads postpone a few jobs again and again, and limits on CPU time stop them at any step.
+fn check_stopped_workers_postpone_once(name: Str) {
+  for n in 0..3 { tuplespace.post([:text(name), :int(n)]) }
+  cores.each(4, _ => {
+    for _ in 0..10 {
+      tasks.isolated(limits: tasks.Limits { cpu: :total(20ms) }, () => {
+        loop {
+          lead: Part = if Random.below(2) == 0 { :text(name) } else { :any_text }
+          delay = 1us * Random.below(20)
+          if Random.below(2) == 0 {
+            tuplespace.hold([lead, :any_int], 20s).postpone(delay)
+          } else {
+            _ = tuplespace.hold_leased([lead, :any_int], 20s, 1us * Random.below(20))
+              .postpone(delay)
+          }
+        }
+      }) catch tasks.StopReport(_) {}
+    }
+  })
+
+  pause(1ms)
+  for n in 0..3 { expect_only([:any_text, :int(n)], [:text(name), :int(n)]) }
+}
+
 fn main() {
   for name in [copy "job", "j".repeat(1000)] {
     for first in [Part.text(name), :any_text] {
       for second in [Part.text(name), :any_text] {
         check_a_hung_worker_loses_its_job(name, first, second)
+        check_a_postponed_job_comes_back(name, first, second)
       }
     }
+
+    with Space = tuplespace.new() { check_stopped_workers_postpone_once(name) }
   }
 
   with Space = tuplespace.new() {
