@@ -2,6 +2,9 @@
 //
 // They're kept in the order that they end. A sleeper has to know when the first one that it wants
 // will end. In a queue, that's the first of them all. Otherwise they're indexed by its mask too.
+//
+// There may be millions, so each call indexes only a batch. Until the index is whole, a sleeper is
+// told when the first of them all ends, and then asks again.
 
 import sorted { SortedMap }
 import tasks
@@ -12,6 +15,9 @@ import ./times { Time, end_of_time }
 
 // A table may have room for this many more leases than it needs, so that a small one is kept.
 const grace = 64
+
+// A batch takes about a tenth of a millisecond.
+const usual_batch_size = 256
 
 // The number tells apart those that are due together, in the order that they were given.
 internal type Term { internal readonly row: Frozen<Row>, internal readonly due: Time, number: Int }
@@ -29,6 +35,10 @@ internal type Leases {
   masks: List<Mask> = [],
   by_key: SortedMap<(u64, Time, Int), ()> = SortedMap.new(),
   unindexed: Set<tasks.Notify> = Set(),
+  batch_size: Size = usual_batch_size,
+
+  // Leases are added under a new mask in the order that they end. This is where that carries on.
+  unfinished: Map<Mask, (Time, Int)> = Map(),
 }
   claim @by_due.is_valid() and @by_key.is_valid()
   claim every key, term in @terms {
@@ -38,7 +48,10 @@ internal type Leases {
     @terms.get(entry.value) is some(term) and entry.key == (term.due, term.number)
   }
   claim every key, term in @terms {
-    @unindexed.has(key) or every mask in @masks { @by_key.has(term.entry_for(@shape, mask)) }
+    @unindexed.has(key) or every mask in @masks {
+      (@unfinished.get(mask) is some(next) and next <= (term.due, term.number))
+        or @by_key.has(term.entry_for(@shape, mask))
+    }
   }
 
 spec fn Term.entry_for(self, shape: Shape, mask: Mask) -> (u64, Time, Int) {
@@ -124,7 +137,8 @@ internal fn Leases.first_due(self) -> Time {
   if @by_due.first() is some(first) { first.key.0 } else { end_of_time }
 }
 
-// No lease on a row that matches is due before this. It goes by keys, so it's seldom too early.
+// No lease on a row that matches is due before this. It's seldom too early, once the index is
+// whole.
 internal fn Leases.first_due_for(edit self, pattern: Pattern) -> Time {
   claim pattern.shape != @shape or every _, term in @terms {
     if pattern.accepts(term.row.cells()) { result <= term.due }
@@ -147,36 +161,53 @@ internal fn Leases.first_due_for(edit self, pattern: Pattern) -> Time {
     return term.due
   }
 
-  @update_index(pattern.mask)
+  if not (@index_new_leases() and @index_by(pattern.mask)) { return @first_due() }
   found = @by_key.iter().at_least((key, Time.distant_past(), Int.min_value())).first()
   if found is some(entry) and entry.key.0 == key { entry.key.1 } else { end_of_time }
 }
 
-fn Leases.update_index(edit self, wanted: Mask) {
+// Indexes a batch of the leases that are new, and returns whether that was all of them.
+fn Leases.index_new_leases(edit self) -> Bool {
   claim identical(@terms, old @terms) and @shape == old @shape
-  claim @masks.has(wanted) and @unindexed.is_empty()
+  claim result == @unindexed.is_empty()
   claim never panics except [sorted.SortedMap.count_one_more]
 
-  for key in @unindexed {
-    invariant @by_key.is_valid() and every other, term in @terms {
-      _rest.has(other) or every mask in @masks { @by_key.has(term.entry_for(@shape, mask)) }
-    }
-
-    index(edit @by_key, @terms.get(key) else continue, @shape, @masks)
+  for _ in 0..@batch_size {
+    if @unindexed.is_empty() { break }
+    key = copy @unindexed.key_at(@unindexed.size - 1)
+    if @terms.get(key) is some(term) { index(edit @by_key, term, @shape, @masks) }
+    @unindexed.swap_remove(key)
   }
 
-  @unindexed = Set()
-  if @masks.has(wanted) { return }
-  for _, term in @terms {
-    invariant @by_key.is_valid() and every key, other in @terms {
-      (_rest.has(key) or @by_key.has(other.entry_for(@shape, wanted)))
-        and every mask in @masks { @by_key.has(other.entry_for(@shape, mask)) }
-    }
+  @unindexed.is_empty()
+}
 
-    index(edit @by_key, term, @shape, [wanted])
+// Adds a batch of leases under a mask, and returns whether it now has them all.
+fn Leases.index_by(edit self, mask: Mask) -> Bool {
+  claim identical(@terms, old @terms) and @shape == old @shape
+  claim identical(@unindexed, old @unindexed)
+  claim @masks.has(mask) and result == not @unfinished.has(mask)
+  claim never panics except [sorted.SortedMap.count_one_more]
+
+  if not @masks.has(mask) {
+    @unfinished[mask] = (Time.distant_past(), Int.min_value())
+    @masks.push(mask)
   }
 
-  @masks.push(wanted)
+  start = @unfinished.get(mask) else return true
+  var left = @batch_size
+  for entry in @by_due.iter().at_least(start) {
+    if left == 0 {
+      @unfinished[mask] = entry.key
+      return false
+    }
+
+    left -= 1
+    index(edit @by_key, @terms[entry.value], @shape, [mask])
+  }
+
+  @unfinished.swap_remove(mask)
+  true
 }
 
 fn index(edit by_key: SortedMap<(u64, Time, Int), ()>, term: Term, shape: Shape, masks: [Mask]) {

@@ -66,3 +66,46 @@ test "a queue needs no index" {
 
   expect leases.masks.is_empty()
 }
+
+// Leases come and go between the batches, and several masks are unfinished at once.
+test "an index that's built in batches is never late, and is exact once it's whole" (seed: u64) {
+  var rng = random.new(seed), model = List<Out>()
+  var leases = Leases { shape: Row([:int(0), :int(0)]).shape(), batch_size: 3 }
+  now = Clock.monotonic()
+  for _ in 0..30 {
+    for _ in 0..rng.below(20) {
+      due = now + 1us * (1 + rng.below(50))
+      out = Out { key: tasks.Notify.new(), queue: rng.below(3), number: rng.below(20), due }
+      leases.start(out.key, Frozen.of(out.row()), due)
+      model.push(out)
+    }
+
+    for _ in 0..rng.below(min(model.size, 10) + 1) {
+      expect leases.end_in_time(model.remove(rng.below(model.size)).key, now) is not none
+    }
+
+    (queue, number) = ([0, 1, 2].get(rng.below(4)), [0, 1, 2].get(rng.below(4)))
+    pattern =
+      Pattern([queue, number].map(n => if n is some(value) { Part.int(value) } else { :any_int }))
+    due = model
+        .filter(
+          out => (queue else out.queue) == out.queue and (number else out.number) == out.number
+        )
+        .map(out => out.due)
+        .min()
+      else end_of_time
+
+    // Each call moves the index on, so this many are enough for any backlog.
+    enough = model.size + 1
+    calls = [1, 1, 2, 2, enough][rng.below(5)]
+    for call in 1..=calls {
+      entries = leases.by_key.size
+      time = leases.first_due_for(pattern)
+      expect time == due or (time == leases.first_due() and call < enough)
+      expect leases.by_key.size - entries <= leases.batch_size * (leases.masks.size + 1)
+    }
+  }
+
+  for out in model { expect leases.end_in_time(out.key, now) is not none }
+  expect leases.by_key.size == 0
+}

@@ -126,22 +126,30 @@ fn check_leases_and_sleepers_slow_no_others() {
   }
 }
 
+fn postpone_jobs(count: Int) {
+  for n in 0..count {
+    tuplespace.post([:text("job"), :int(-1 - n)])
+    tuplespace.hold([:text("job"), :any_int], 0s).postpone(1h)
+  }
+}
+
+fn expect_no_row(pattern: [Part]) {
+  _ = tuplespace.read(pattern, 0s) catch :timed_out { return }
+  panic("no such job was posted")
+}
+
 // What's done beside the postponed jobs. A `retry` is postponed briefly, and then held again.
 type Round = confirm | retry | miss
 
 fn time_rounds_beside(postponed: Int, round: Round, lead: Part, count: Int) -> Duration {
   with Space = tuplespace.new() {
-    for n in 0..postponed {
-      tuplespace.post([:text("job"), :int(-1 - n)])
-      tuplespace.hold([:text("job"), :any_int], 0s).postpone(1h)
-    }
-
+    postpone_jobs(postponed)
     start = Clock.monotonic()
     for n in 0..count {
       pattern: [Part; 2] = [lead, :int(n)]
       if round is :miss {
-        _ = tuplespace.read(pattern, 0s) catch :timed_out { continue }
-        panic("no such job was posted")
+        expect_no_row(pattern)
+        continue
       }
 
       tuplespace.post([:text("job"), :int(n)])
@@ -171,8 +179,34 @@ fn check_postponed_rows_slow_no_others() {
   }
 }
 
+// The first wait by some pattern isn't to pay for all that was postponed before it.
+fn time_first_misses(postponed: Int) -> Duration {
+  with Space = tuplespace.new() {
+    var time = 0s
+    for half in 0..2 {
+      postpone_jobs(postponed / 2)
+      start = Clock.monotonic()
+      expect_no_row([:text("job"), :int(half)])
+      expect_no_row([:any_text, :int(half)])
+      time += Clock.monotonic() - start
+    }
+
+    time
+  }
+}
+
+fn check_no_wait_indexes_all_postponed_rows() {
+  compare(
+    "the first waits beside postponed jobs",
+    ratio: 5,
+    () => time_first_misses(2000),
+    () => time_first_misses(200_000),
+  )
+}
+
 fn main() {
   check_rows_that_stay_slow_no_others()
   check_leases_and_sleepers_slow_no_others()
   check_postponed_rows_slow_no_others()
+  check_no_wait_indexes_all_postponed_rows()
 }

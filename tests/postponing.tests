@@ -1,5 +1,6 @@
 // Postponing, as a caller sees it.
 
+import sim
 import tasks
 import tuplespace { Hold, LeasedHold, Space }
 import ./queues { Jobs, each_kind }
@@ -222,4 +223,18 @@ test "a sleeper gets a postponed row just as its delay is over" {
   )
 
   expect arrival == 80ms + delay and (jobs.peek() == 1) == is_reader
+}
+
+test "a sleeper gets its own row on time, among more than one call can index" {
+  sim.set_max_delay(0ms)
+  (jobs, start) = (Jobs { name: "job", is_wide: each(false, true) }, Clock.monotonic())
+  for number in 1..=2000 {
+    jobs.post(number)
+    tuplespace.hold([:text("job"), :any_int], 0s).postpone(1s * number)
+  }
+
+  for number in [2, 4, 1500, 2000] {
+    _ = tuplespace.remove([jobs.pattern()[0], :int(number)], forever)
+    expect Clock.monotonic() - start == 1s * number
+  }
 }
