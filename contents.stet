@@ -363,3 +363,19 @@ spec fn Stripe.term(self, shape: Shape, key: tasks.Notify) -> Term? {
 
 // A lease that hasn't been ended, though it may have run out.
 spec fn Stripe.term_of(self, lease: Lease) -> Term? { @term(lease.shape, lease.key) }
+
+// The lease on a shape that ends first.
+spec fn Stripe.first_term(self, shape: Shape) -> Term? { (try @leases.get(shape)).first_term() }
+
+// Whether a lease on a row is in its home, or is the last that the wide stripe has to send there.
+spec fn Stripe.has_given_lease(self, stripe: Int, lease: Lease, row: Row, due: Time) -> Bool {
+  if stripe != wide_stripe {
+    return @term_of(lease) is some(term) and identical(term.row.value, row) and term.due == due
+  }
+
+  @grants.get(lease.home) is some(grants)
+    and grants.last() is some((_, grant))
+    and grant.key == lease.key
+    and identical(grant.row.value, row)
+    and grant.due == due
+}

@@ -291,6 +291,7 @@ fn Stripe.end_lease(edit self, lease: Lease) -> Frozen<Row>? {
 fn Stripe.end_overdue(edit self, shape: Shape) -> Term? {
   claim identical(self, Stripe { ..old self, leases: @leases })
   claim if result is some(term) { last Clock.monotonic returned now and term.due <= now }
+  claim result is none or identical(result, (old self).first_term(shape))
   claim never panics
 
   edit leases = try @leases.get(shape)

@@ -60,6 +60,8 @@ spec fn Term.entry_for(self, shape: Shape, mask: Mask) -> (u64, Time, Int) {
 
 internal spec fn Leases.term(self, key: tasks.Notify) -> Term? { @terms.get(key) }
 
+internal spec fn Leases.first_term(self) -> Term? { @term((try @by_due.first()).value) }
+
 // Whether every other lease is as it was.
 internal spec fn Leases.differs_only_in(self, before: Leases, key: tasks.Notify) -> Bool {
   @shape == before.shape
@@ -194,20 +196,17 @@ fn Leases.index_by(edit self, mask: Mask) -> Bool {
     @masks.push(mask)
   }
 
-  start = @unfinished.get(mask) else return true
-  var left = @batch_size
-  for entry in @by_due.iter().at_least(start) {
-    if left == 0 {
-      @unfinished[mask] = entry.key
-      return false
+  for _ in 0..@batch_size {
+    start = copy (@unfinished.get(mask) else break)
+    if @by_due.get(start) is some(key) { index(edit @by_key, @terms[key], @shape, [mask]) }
+    if @by_due.iter().greater_than(start).first() is some(next) {
+      @unfinished[mask] = next.key
+    } else {
+      @unfinished.swap_remove(mask)
     }
-
-    left -= 1
-    index(edit @by_key, @terms[entry.value], @shape, [mask])
   }
 
-  @unfinished.swap_remove(mask)
-  true
+  not @unfinished.has(mask)
 }
 
 fn index(edit by_key: SortedMap<(u64, Time, Int), ()>, term: Term, shape: Shape, masks: [Mask]) {

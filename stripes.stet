@@ -476,6 +476,10 @@ Stripe is Space {
   }
 
   fn postpone(edit self, stripe: Int, lease: Lease, take row: Row, delay: Duration) {
+    // Nobody is given the row or can find it, and the hold has nothing left to put back.
+    claim @has_same_contents(old self) and not @held.has(lease.key)
+    claim last Clock.monotonic returned now
+      and @has_given_lease(stripe, lease, old row, times.end_of(delay, now))
     claim never panics except [count_one, sorted.SortedMap.count_one_more]
 
     @held.swap_remove(lease.key)
@@ -574,11 +578,28 @@ Stripe is Space {
   }
 
   fn lapse(edit self, _home: Int, shape: Shape) -> Space.lapse {
+    spec first = (old self).first_term(shape)
+    spec is_idle = old @lapse is not none or result is :caught_up
+
+    // The only row that this can bring back is one whose time has come.
+    claim is_idle or first is some(term) and any Clock.monotonic() returned now { term.due <= now }
+    claim if result is :put_back {
+      first is some(term) and @has_posted(old self, term.row.value.after_try())
+    } else {
+      @has_same_contents(old self)
+    }
+
+    claim if not is_idle and result is :under_way(lapse) {
+      first is some(term) and lapse.row.cells() == term.row.cells()
+    }
+
+    claim if is_idle { identical(@lapse, old @lapse) }
     claim never panics except [count_one, sorted.SortedMap.count_one_more]
 
     if @lapse is some(lapse) { return :under_way(lapse) }
     term = @end_overdue(shape) else return :caught_up
     (due, row) = (term.due, term.row.into_owned().after_try())
+    prove @has_same_contents(old self)
     if not @watchlist.may_want(row.shape(), row.packed()) {
       if @post_here(row.shape(), row) is some(key) { key.wake_all() }
       return :put_back
