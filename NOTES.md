@@ -2,7 +2,7 @@
 
 ## Open questions about the spec
 - **Can a hold be postponed once its lease has run out?** No. Its row has gone back and may be another worker's, so rules 1 and 9 come first. The call returns false and changes nothing, as a late confirm does.
-- **May one call pay for many postponed rows, once?** Yes. No call is slowed again and again by rows that are postponed. But no thread watches the clock, so the first call after many delays are over puts all those rows back, and a wait may first have to index the rows that were postponed since the last one.
+- **May one call pay for many rows whose delays are over?** Yes. No call slows in proportion to the rows that are still postponed. But no thread watches the clock, so if many delays end while nobody calls, the next call on that shape and lock puts all those rows back, as it does for leases.
 
 ## Rules that must always hold
 1. A row is permanently taken at most once, and only one worker at a time has a live hold on it. A late holder can't disturb the next.
