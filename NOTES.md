@@ -1,8 +1,7 @@
 # Notes
 
 ## Open questions about the spec
-- **Can a hold be postponed once its lease has run out?** No. Its row has gone back and may be another worker's, so rules 1 and 9 come first. The call returns false and changes nothing, as a late confirm does.
-- **May one call pay for many rows whose delays are over?** Yes. No call slows in proportion to the rows that are still postponed. But no thread watches the clock, so if many delays end while nobody calls, the next call on that shape and lock puts all those rows back, as it does for leases.
+None.
 
 ## Rules that must always hold
 1. A row is permanently taken at most once, and only one worker at a time has a live hold on it. A late holder can't disturb the next.
@@ -18,16 +17,18 @@
 11. A postponed row is never seen before its delay is over. It then goes back, once, as if it had been abandoned at that moment, with no help from its holder.
 
 ## Other rules that a user would notice
-The owner has settled these six:
+The owner has settled these nine:
 - A row that's put back goes to the back of the line, as if it had just been posted, so that one which makes every worker give up can't block the rows behind it.
 - A provisionally taken row can't be read or taken until it's put back.
 - A hold with no lease never expires. It lasts until the worker confirms it, abandons it, postpones it, drops it or is stopped.
 - A row's shape is the number of its fields and the kind of each: integer, float or text. So each wildcard stands for one kind, and the integer 1 doesn't match the float 1.0.
 - A wide pattern that races a post may depart from the rules in two ways, since closing them would take two locks at once. A wide read can report no match while a row whose post hasn't returned is already visible to others (rule 6). And a wide taker that's still lying down can lose its turn to one who came just after it.
 - A row gains no try if its taker is stopped before it wakes, since that wait never returned a hold. But if the taker asked for a lease, and that ran out first, it counts as any lease does.
+- A late holder can't postpone. Its row has gone back and may be another worker's, so the call returns false and changes nothing, as a late confirm does.
+- One call may put back many rows whose delays are over, or whose leases have run out, since no thread watches the clock. That may use up its caller's CPU time, so long as nothing is lost.
+- A sleeper's lease starts when the row is handed to it. It runs, and counts as a try, even while the sleeper's thread is too busy to wake it. So a wait can return a hold that's already too late.
 
 And also:
-- A sleeper's lease starts when the row is handed to it, even if its thread is too busy to wake it. So a wait can return a hold that's already too late.
 - A lease or a delay is over at the very microsecond that it ends. Those that end together, on rows with the same leading field, put them back in the order that they were given, last renewed or postponed.
 - A row that's postponed for `forever` never goes back, and keeps its memory until the space is dropped.
 - A worker that's stopped as it postpones has either postponed its row for the whole delay, or not at all. If not, the row goes back at once, as any stopped worker's does.
