@@ -1,0 +1,117 @@
+// Stops workers with real limits on CPU time, when far more is owed than one limit allows for.
+
+import tasks
+import tuplespace { Field, Part, Space }
+
+data Failed { what: Text }
+
+const any_job: [Part] = [:text("job"), :any_int]
+
+// Runs some work until it ends, panics or has used up its CPU time.
+fn limited(cpu: Duration, work: concurrent fn()) {
+  tasks.isolated(limits: tasks.Limits { cpu: :total(cpu) }, work) catch tasks.StopReport(_) {}
+}
+
+// Removes every match, and returns their second fields.
+fn remove_all(pattern: [Part]) -> List<Int> {
+  var numbers = List<Int>()
+  while tuplespace.try_remove(pattern) is some(row) { numbers.push(row.int(1)) }
+  numbers
+}
+
+fn expect_each_once(what: Str, take numbers: List<Int>, first: Int, end: Int) {
+  numbers.sort()
+  if numbers != List.filled_by(end - first, n => first + n) {
+    fail Failed { what: "{what}: {numbers.size} rows came, and not one for each of {first}..{end}" }
+  }
+}
+
+const postponed_count = 3_000_000
+
+// Postpones the jobs from 0 on, and returns the moment when they all come due.
+fn postpone_jobs() -> MonotonicTime {
+  until = Clock.monotonic() + 4s
+  for n in 0..postponed_count {
+    tuplespace.post([:text("job"), :int(n)])
+    tuplespace.hold([:text("job"), :int(n)], 0s).postpone(until - Clock.monotonic())
+  }
+
+  until
+}
+
+fn sleep_past(time: MonotonicTime) { _ = tasks.sleep(time - Clock.monotonic() + 10ms) }
+
+fn hold_job(number: Int) -> tuplespace.Hold {
+  tuplespace.try_hold([:text("job"), :int(number)]) else panic("it was posted")
+}
+
+// How a worker's holds end, just after the postponed jobs have come due.
+type Ending = abandon | abandon_leased | crash
+
+fn hold_jobs(count: Int, until: MonotonicTime, ending: Ending) {
+  if ending is :abandon_leased {
+    leased = tuplespace.try_hold_leased([:text("job"), :int(-1)], 30s) else panic("it was posted")
+    sleep_past(until)
+    return leased.abandon()
+  }
+
+  held = List.filled_by(count, n => hold_job(-1 - n))
+  sleep_past(until)
+  if ending is :crash { panic("the job is bad") }
+  for job in take held { job.abandon() }
+}
+
+fn check_held_rows_go_back(count: Int, ending: Ending) {
+  until = postpone_jobs()
+  for n in 0..count { tuplespace.post([:text("job"), :int(-1 - n)]) }
+  limited(100ms, () => hold_jobs(count, until, ending))
+  expect_each_once("{count} holds that {ending}", remove_all(any_job), -count, postponed_count)
+}
+
+fn check_a_sleeper_gets_a_held_row() {
+  until = postpone_jobs()
+  tuplespace.post([:text("job"), :int(-1)])
+  held: [Part; 2] = [:text("job"), :int(-1)]
+  _ = tasks.all(
+    () => limited(100ms, () => hold_jobs(1, until, :abandon)),
+    () => {
+      while tasks.sleep(1ms) is :woke and tuplespace.try_read(held) is not none {}
+
+      // A wait looks once more as it times out, so this one is canceled instead.
+      tasks.limit_waits(40s, () => tuplespace.remove(held, forever))
+    },
+  )
+
+  expect_each_once("beside a sleeper", remove_all(any_job), 0, postponed_count)
+}
+
+fn check_answers_follow_delays() {
+  until = postpone_jobs()
+  tuplespace.post([:text("job"), :int(-1)])
+  answers: List<List<Field>> = [
+    [:text("done"), :int(1)],
+    [:text("job"), :int(-2)],
+    [:text("done"), :int(3)],
+  ]
+
+  limited(100ms, () => {
+    job = hold_job(-1)
+    sleep_past(until)
+    job.confirm_with(answers)
+  })
+
+  done = remove_all([:text("done"), :any_int])
+  if done != [] and done != [1, 3] { fail Failed { what: "the answers were {done}" } }
+  _ = tuplespace.remove([:text("job"), :int(if done.is_empty() { -1 } else { -2 })], 0s)
+  expect_each_once("beside answers", remove_all(any_job), 0, postponed_count)
+}
+
+fn main() {
+  with Space = tuplespace.new() {
+    check_held_rows_go_back(1, :abandon)
+    check_held_rows_go_back(1, :abandon_leased)
+    check_held_rows_go_back(100, :crash)
+    check_a_sleeper_gets_a_held_row()
+    check_answers_follow_delays()
+  }
+}
