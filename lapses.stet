@@ -155,6 +155,8 @@ unique type Unpublished { lease: Lease } cleanup publish(lease)
 unique type Lessee { lease: Lease, is_try: Bool } cleanup surrender(lease, is_try)
 
 fn surrender(lease: Lease, is_try: Bool) {
+  claim Space.lapse never called
+
   check_space(lease.origin)
   if lease.origin.stripe == wide_stripe { send_grants(lease.home) }
   finish(Space.surrender(lease.home, lease, is_try))

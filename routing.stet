@@ -51,6 +51,12 @@ fn home_of(row: Row) -> Int {
   stripe_of(row.lead())
 }
 
+// After a stop, a cleanup has a limit of its own on CPU time, and doesn't start again if it passes
+// that. Any one step may, and all of a worker's cleanups share another limit. So each cleanup keeps
+// to two rules:
+// - Only its first step is sure to be made. It has a guard for each later one that matters.
+// - Its work doesn't grow with the rows in the space. So it never has a home catch up.
+
 // Gives a request up if its owner doesn't finish it. A limit can stop a task before any step of the
 // space, but not just after one. So a guard is built or canceled right after the step that calls
 // for that, with no other step between.
@@ -58,6 +64,8 @@ unique type Guard { ticket: Ticket } cleanup give_up(ticket)
 
 // Ends a request, and puts back the row if it has taken one. It's safe to repeat.
 fn give_up(ticket: Ticket) {
+  claim Space.lapse never called
+
   if ticket.bed?.mode is some(:lease(_)) { return withdraw(ticket) }
   finish(Space.cancel(ticket.stripe, ticket))
 }
@@ -76,6 +84,7 @@ unique type Borrower { origin: Origin, loan: Loan, row: Row } cleanup put_back(o
 // Each way through this ends with a step, so a limit can't stop it once it has finished its job.
 fn put_back(origin: Origin, loan: Loan, row: Row) {
   require row.is_intact()  // A proof knows nothing of what a cleanup is given.
+  claim Space.lapse never called
 
   check_space(origin)
   home = home_of(row)

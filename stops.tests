@@ -1,4 +1,5 @@
-// Lets a test have a limit stop a caller just before any one of its steps.
+// Lets a test have a limit stop a caller just before any one of its steps, and then stop its
+// cleanups too.
 
 import sim
 import tasks
@@ -17,28 +18,59 @@ pub port Fuse {
   // Has the calling unit of work stopped once it has made this many steps and tries another.
   light(steps: Int)
 
-  // Counts a step, and returns true for the one before which its caller has to be stopped.
-  burns_out(stripe: Int) -> Bool
+  // Counts a step, and says whether whoever is making it has to be stopped first.
+  count(stripe: Int) -> go_on | stop_caller | stop_cleanup
+
+  // How many steps the stopped caller's cleanups have tried in all.
+  cleanup_steps() -> Int
 }
 
-// Only steps in these stripes count.
-pub locked type Countdown { stripes: List<Int>, unit: tasks.UnitId? = none, steps_left: Int = 0 }
+// Only steps in these stripes count. Each cleanup that runs after the stop is a unit of work too,
+// and gets `steps_per_cleanup`. Any one step can use up a real cleanup's CPU time.
+pub locked type Countdown {
+  stripes: List<Int>,
+  steps_per_cleanup: Int?,
+  test_unit: tasks.UnitId,
+  unit: tasks.UnitId? = none,
+  steps_left: Int = 0,
+  cleanups: List<tasks.UnitId> = [],
+}
 
-pub fn Countdown.new(take stripes: List<Int>) -> Countdown { Countdown { stripes } }
+pub fn Countdown.new(take stripes: List<Int>, steps_per_cleanup: Int? = none) -> Countdown {
+  Countdown { stripes, steps_per_cleanup, test_unit: tasks.current_unit() }
+}
 
 pub Countdown is Fuse {
   fn light(edit self, steps: Int) { (@unit, @steps_left) = (tasks.current_unit(), steps) }
 
-  fn burns_out(edit self, stripe: Int) -> Bool {
-    if @unit != tasks.current_unit() or not @stripes.has(stripe) { return false }
-    @steps_left -= 1
-    @steps_left == -1
+  fn count(edit self, stripe: Int) -> Fuse.count {
+    unit = tasks.current_unit()
+    if unit == @test_unit or not @stripes.has(stripe) { return :go_on }
+    if @unit == unit {
+      @steps_left -= 1
+      return if @steps_left == -1 { :stop_caller } else { :go_on }
+    }
+
+    is_spent = @steps_per_cleanup == @cleanups.count(other => other == unit)
+    @cleanups.push(unit)
+    if is_spent { :stop_cleanup } else { :go_on }
   }
+
+  fn cleanup_steps(self) -> Int { @cleanups.size }
 }
 
-// It goes over a real limit, since a panic wouldn't have a cleanup that's under way start again.
 fn step(stripe: Int) {
-  if Fuse.burns_out(stripe) { expect List.filled(8 * memory_limit, u8(1)).is_empty() }
+  match Fuse.count(stripe) {
+    :go_on => {}
+    // It goes over a real limit, since a panic wouldn't have a cleanup that's under way start
+    // again.
+    :stop_caller => expect List.filled(8 * memory_limit, u8(1)).is_empty()
+    // A cleanup that uses up its own CPU time doesn't start again either.
+    :stop_cleanup => {
+      sim.allow_panics(1)
+      panic("the cleanup has used up its time")
+    }
+  }
 }
 
 // A limit stops a caller only at a wait or at a step that edits.

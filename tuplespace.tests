@@ -615,7 +615,8 @@ test "a wide sleeper gets the row of a lease whose poster is too slow to warn it
   expect row == job(7)
 }
 
-// The tests below stop a caller before each of its steps in turn.
+// The tests below stop a caller before each of its steps in turn. Its cleanups then have all the
+// time that they need, or are each stopped after a step or two.
 
 const wide_note: [Part] = [:any_text, :any_text]
 
@@ -625,7 +626,11 @@ fn note(text: Str) -> Row { Row([:text("note"), :text(text)]) }
 const max_steps = 20
 
 // A visit to any other stripe does nothing that these tests could see.
-fn countdown() -> Countdown { Countdown([home_of(note("")), wide_stripe]) }
+fn countdown() -> Countdown {
+  Countdown([home_of(note("")), wide_stripe], each_cleanup_limit())
+}
+
+fn each_cleanup_limit() -> Int? { each(none, some(1), some(2)) }
 
 fn finishes(steps: Int, work: concurrent fn()) -> Bool {
   has_finished = stops.finishes(steps, work)
@@ -635,7 +640,10 @@ fn finishes(steps: Int, work: concurrent fn()) -> Bool {
 
 fn expect_no_row_or_request(stripes: [Stripe]) {
   for stripe in stripes {
-    expect stripe.held.is_empty() and stripe.returned_loans.is_empty() and stripe.staged.is_empty()
+    expect stripe.held.is_empty() and stripe.staged.is_empty()
+
+    // A cleanup that's stopped can't know that it won't start again, so its loan is remembered.
+    expect stripe.returned_loans.size <= Int(Fuse.count returned :stop_cleanup)
     expect stripe.leases.is_empty() and stripe.lapse is none
     expect stripe.grants.is_empty() and stripe.lease_homes.is_empty()
     expect stripe.visitors.is_empty() and every _, bay in stripe.bays { bay.is_empty() }
@@ -801,6 +809,54 @@ test "a taker that's stopped at any step has taken its row only if its call retu
     )
 
     expect try_remove(any_note) == if has_returned and mode is not :read { none } else { some(row) }
+  }
+
+  expect_no_row_or_request(stripes)
+}
+
+const delayed_count = 40
+
+// Has notes come due a second from now, under the given name.
+fn postpone_notes(name: Str) {
+  for _ in 0..delayed_count {
+    post([:text(name), :text("delayed")])
+    (try_hold([:text(name), :text("delayed")]) else panic("it was just posted")).postpone(1s)
+  }
+}
+
+// All of a worker's cleanups also share a limit, so none of them may work through others' rows.
+test "a stopped holder's cleanups make few steps, however many delays have just ended" {
+  (row, steps) = (note(each(notes[0], notes[1])), each(0..4))
+  (lease, name, is_watched) = (each(none, some(1h)), each("note", "other"), each(false, true))
+  own: [Part; 2] = [:text("note"), :text(row.text(1))]
+  var stripes = new_stripes()
+  every_stripe = List.filled_by(wide_stripe + 1, stripe => stripe)
+  with Space = edit stripes, Fuse = Countdown(every_stripe), Space = Stopping {} {
+    postpone_notes(name)
+    post(row.fields())
+    _ = tasks.all(
+      () => finishes(steps, () => {
+        held = if lease is none { try_hold(own) } else { none }
+        leased = if lease is some(length) { try_hold_leased(own, length) } else { none }
+        pause(2s)
+        _ = take (held, leased)
+      }),
+      () => {
+        // This reader is too busy to answer its alarm.
+        pause(500ms)
+        if not is_watched { return }
+        :asleep(reader, alarm) = take get_or_enlist(wide_note, :read) else return
+        _ = check_alarm(reader.ticket, wide_note, alarm)
+        pause(1h)
+        _ = collect(reader)
+      },
+    )
+
+    pause(1s)
+    expect Fuse.cleanup_steps() <= 10
+    expect try_remove(own) == row and try_read(own) is none
+    for _ in 0..delayed_count { expect try_remove([:text(name), :any_text]) is not none }
+    expect try_read(wide_note) is none
   }
 
   expect_no_row_or_request(stripes)
