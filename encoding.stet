@@ -264,4 +264,9 @@ pub proof fn row_keeps_its_home(fields: [Field]) {
       and shape_and_lead(fields) returns posted {
     posted.1 == lead
   }
+
+  if fields.size > 0 and Row(fields) returns row {
+    cell_decodes(fields[0])
+    packed.cell_is_in(row.packed().bytes, 0)
+  }
 }

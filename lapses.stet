@@ -8,6 +8,8 @@
 // A sleeper makes no steps, so it has an *alarm*, for the first lease on a row that it wants.
 //
 // A postponed row is under a lease that nobody holds, and that runs out when the delay is over.
+// A parked row that its caller can't finish delivering is *stranded*: it's given a lease that
+// nobody holds, and that has run out already.
 //
 // A row that a wide pattern may want has to be relayed, as a post's is. But this relay, a *lapse*,
 // has no owner. It stays in the home, which is behind until it's over, and all who come by make its
@@ -18,8 +20,8 @@ part of tuplespace
 // Stands for a lease. Its origin is where its holder was given the row.
 internal data Lease { origin: Origin, home: Int, shape: Shape, key: tasks.Notify }
 
-// A lease that has just been given.
-internal type Grant { key: tasks.Notify, row: Frozen<Row>, due: Time }
+// A lease that has just been given. A stranded row's doesn't count as a try.
+internal type Grant { key: tasks.Notify, row: Frozen<Row>, due: Time, is_try: Bool = true }
   claim @row.is_valid()
 
 // A home has one lapse at a time, and numbers them from 1. The audience is set once it's placed.
@@ -60,12 +62,24 @@ fn let_earlier_rows_go_first(row: Row, time: Time) {
   catch_up_everywhere(row.shape(), up_to)
 }
 
+// Whether `let_earlier_rows_go_first` would now have anything to do.
+fn has_earlier_rows(row: Row) -> Bool {
+  proved require row.is_valid()
+
+  Space.rung_by(wide_stripe, row, end_of_time) is some(now) and first_lapse(row.shape()).0 <= now
+}
+
+// Returns when the next of all the leases on a shape is due, and its home.
+fn first_lapse(shape: Shape) -> (Time, Int) {
+  var first = (end_of_time, 0)
+  for home in 0..stripe_count { first = min(first, (Space.next_lapse(home, shape), home)) }
+  first
+}
+
 // Has all the homes catch up to some time, in the order that their leases ran out.
 fn catch_up_everywhere(shape: Shape, up_to: Time) {
   loop {
-    var first = (end_of_time, 0)
-    for home in 0..stripe_count { first = min(first, (Space.next_lapse(home, shape), home)) }
-    (due, home) = first
+    (due, home) = first_lapse(shape)
     if due > up_to { return }
     if take Space.lapse(home, shape) is :under_way(lapse) { relay_lapse(home, lapse) }
   }
@@ -140,16 +154,29 @@ fn send_grants(home: Int) {
   grants = Space.grants(wide_stripe, home)
   (last, _) = grants.last() else return
   Space.adopt(home, grants)
-  Space.settle_grants(wide_stripe, home, last)
+  unsettled = Unsettled { home, last }
+  _ = take unsettled
 }
+
+unique type Unsettled { home: Int, last: Int } cleanup Space.settle_grants(wide_stripe, home, last)
 
 // Sees that a new lease is in its home, and that the wide sleepers who want its row know of it.
 fn publish(lease: Lease) {
   if lease.origin.stripe == wide_stripe { send_grants(lease.home) } else { warn_wide(lease) }
 }
 
-// A postponed row has nobody else to do this, if its worker is stopped.
+// A postponed or stranded row has nobody else to do this, if its worker is stopped.
 unique type Unpublished { lease: Lease } cleanup publish(lease)
+
+// Leaves a parked row to whoever comes to its home next, and wakes the sleepers who want it.
+unique type Undelivered { ticket: Ticket } cleanup strand(ticket)
+
+fn strand(ticket: Ticket) {
+  claim Space.lapse never called
+
+  pending = Unpublished { lease: Space.strand(ticket.stripe, ticket) else return }
+  _ = take pending
+}
 
 // Puts a leased row back, unless it's confirmed or has run out.
 unique type Lessee { lease: Lease, is_try: Bool } cleanup surrender(lease, is_try)
@@ -158,8 +185,16 @@ fn surrender(lease: Lease, is_try: Bool) {
   claim Space.lapse never called
 
   check_space(lease.origin)
-  if lease.origin.stripe == wide_stripe { send_grants(lease.home) }
-  finish(Space.surrender(lease.home, lease, is_try))
+  if lease.origin.stripe != wide_stripe { return surrender_at_home(lease, is_try) }
+  unsurrendered = Unsurrendered { lease, is_try }
+  send_grants(lease.home)
+  _ = take unsurrendered
+}
+
+unique type Unsurrendered { lease: Lease, is_try: Bool } cleanup surrender_at_home(lease, is_try)
+
+fn surrender_at_home(lease: Lease, is_try: Bool) {
+  finish_briefly(Space.surrender(lease.home, lease, is_try))
 }
 
 // Ends a wait for a lease, and puts back the row if one has come.
@@ -211,10 +246,21 @@ fn Stripe.start_lease(edit self, shape: Shape, take grant: Grant) {
   claim @term(shape, old grant.key) is some(term)
     and identical(term.row, old grant.row)
     and term.due == old grant.due
+    and term.is_try == old grant.is_try
   claim never panics except [count_one, sorted.SortedMap.count_one_more]
 
   @bring_alarms_forward(shape, grant.row, grant.due)
-  @leases.get_or_insert_by(shape, () => Leases(shape)).start(grant.key, grant.row, grant.due)
+  edit leases = @leases.get_or_insert_by(shape, () => Leases(shape))
+  leases.start(grant.key, grant.row, grant.due, grant.is_try)
+}
+
+// Starts a lease that nobody holds, or keeps it for its home if this is the wide stripe.
+inline fn Stripe.give_lease(edit self, stripe: Int, lease: Lease, take grant: Grant) {
+  if stripe == wide_stripe {
+    @keep_grant(lease.home, grant)
+  } else {
+    @start_lease(lease.shape, grant)
+  }
 }
 
 // Keeps a lease that the wide stripe has given, until its home has it.

@@ -20,8 +20,19 @@ const grace = 64
 const usual_batch_size = 256
 
 // The number tells apart those that are due together, in the order that they were given.
-internal type Term { internal readonly row: Frozen<Row>, internal readonly due: Time, number: Int }
+internal type Term {
+  internal readonly row: Frozen<Row>,
+  internal readonly due: Time,
+  internal readonly is_try: Bool,
+  number: Int,
+}
   claim @row.is_valid()
+
+// Returns the row as it goes back once the lease has run out.
+internal inline fn Term.into_row(take self) -> Row {
+  Term { row, is_try, .. } = take self
+  if is_try { row.into_owned().after_try() } else { row.into_owned() }
+}
 
 internal type Leases {
   internal readonly shape: Shape,
@@ -83,15 +94,24 @@ internal fn Leases.is_empty(self) -> Bool { @terms.is_empty() }
 internal fn Leases.get(self, key: tasks.Notify) -> read Term? { @terms.get(key) }
 
 // Starts a lease, in place of any that has the same key.
-internal fn Leases.start(edit self, key: tasks.Notify, take row: Frozen<Row>, due: Time) {
+internal fn Leases.start(
+  edit self,
+  key: tasks.Notify,
+  take row: Frozen<Row>,
+  due: Time,
+  is_try: Bool = true,
+) {
   proved require row.is_valid()
-  claim @term(key) is some(term) and identical(term.row, old row) and term.due == due
+  claim @term(key) is some(term)
+    and identical(term.row, old row)
+    and term.due == due
+    and term.is_try == is_try
   claim @differs_only_in(old self, key)
   claim never panics except [count_one, sorted.SortedMap.count_one_more]
 
   _ = @remove(key)
   count_one(edit @last_number)
-  term = Term { row, due, number: @last_number }
+  term = Term { row, due, is_try, number: @last_number }
   if not @masks.is_empty() { @unindexed.add(key) }
   _ = @by_due.put((due, term.number), key)
   @terms[key] = term

@@ -47,6 +47,7 @@ fn stripe_of(lead: u64) -> Int { Int(lead >> (64 - stripe_bits)) }
 
 fn home_of(row: Row) -> Int {
   proved require row.is_valid()
+  claim never panics
 
   stripe_of(row.lead())
 }
@@ -67,7 +68,7 @@ fn give_up(ticket: Ticket) {
   claim Space.lapse never called
 
   if ticket.bed?.mode is some(:lease(_)) { return withdraw(ticket) }
-  finish(Space.cancel(ticket.stripe, ticket))
+  finish_briefly(Space.cancel(ticket.stripe, ticket))
 }
 
 // Puts a row that's held in its stripe back, unless it's confirmed.
@@ -90,7 +91,7 @@ fn put_back(origin: Origin, loan: Loan, row: Row) {
   home = home_of(row)
   match take Space.put_back(home, loan, row) {
     :done => return
-    :parked(parked) => relay(parked)
+    :parked(parked) => relay_briefly(parked)
     :repeated => {}
   }
 
@@ -103,14 +104,25 @@ unique type Wake { key: tasks.Notify } cleanup wake(key)
 
 fn wake(key: tasks.Notify) { key.wake_all() }
 
+inline fn wake_now(key: tasks.Notify) {
+  pending = Wake { key }
+  _ = take pending
+}
+
 fn finish(take posted: Posted) {
   match take posted {
     :done => {}
-    :wake(key) => {
-      pending = Wake { key }
-      _ = take pending
-    }
+    :wake(key) => wake_now(key)
     :parked(parked) => relay(parked)
+  }
+}
+
+// It's `finish` for a cleanup.
+fn finish_briefly(take posted: Posted) {
+  match take posted {
+    :done => {}
+    :wake(key) => wake_now(key)
+    :parked(parked) => relay_briefly(parked)
   }
 }
 
@@ -122,27 +134,35 @@ internal data Audience { stripe: Int, last_turn: Int, due: Time = end_of_time }
 unique type Unannounced { ticket: Ticket, audience: Audience }
   cleanup announce_after_stop(ticket, audience)
 
-// Delivers a row that a wide pattern may be waiting for. The row stays parked meanwhile, so that a
-// cleanup can finish the job if this task is stopped.
+// Delivers a row that a wide pattern may be waiting for, or whose home is behind. The row stays
+// parked meanwhile, so that a cleanup can finish the job if this task is stopped.
 fn relay(take parked: Parked) {
-  guard = Guard { ticket: parked.ticket }
-  audience = deliver(parked.row)
-  guard.cancel_cleanup()
-  unannounced = Unannounced { ticket: parked.ticket, audience }
+  undelivered = Undelivered { ticket: parked.ticket }
+  row = parked.row
+  let_earlier_rows_go_first(row, end_of_time)
+  audience = when_caught_up(home_of(row), row.shape(), () => deliver(row))
+  undelivered.cancel_cleanup()
   announce(parked, audience)
-  unannounced.cancel_cleanup()
+}
+
+// It's `relay` for a cleanup. If other rows have to go back first, it strands this one behind them.
+fn relay_briefly(take parked: Parked) {
+  undelivered = Undelivered { ticket: parked.ticket }
+  if has_earlier_rows(parked.row) { return }
+  audience = deliver(parked.row) catch Behind {} { return }
+  undelivered.cancel_cleanup()
+  announce(parked, audience)
 }
 
 // This goes around again only if the home's era, its first taker or its shelf has changed
 // meanwhile.
-fn deliver(row: Row) -> Audience {
+fn deliver(row: Row) -> Audience fails Behind {
   proved require row.is_valid()
 
-  let_earlier_rows_go_first(row, end_of_time)
   home = home_of(row)
   var declined = Offer {}
   loop {
-    match when_caught_up(home, row.shape(), () => Space.place(home, row, declined)) {
+    match Space.place(home, row, declined) {
       :placed(audience) => return audience
       :ask_wide(offer, last_turn) => {
         if Space.offer_wide(wide_stripe, home, row, offer) {
@@ -155,24 +175,47 @@ fn deliver(row: Row) -> Audience {
   }
 }
 
+// This has to come right after the row is delivered, with no step between.
 fn announce(parked: Parked, audience: Audience) {
+  unannounced = Unannounced { ticket: parked.ticket, audience }
   tell(audience, parked.row)
   Space.close(parked.ticket.stripe, parked.ticket)
+  unannounced.cancel_cleanup()
 }
 
 fn tell(audience: Audience, row: Row) {
   proved require row.is_valid()
 
   watchlist = Space.announce(audience.stripe, row, audience.last_turn)
+  warn_of_lease(audience, row)
+  if audience.stripe == wide_stripe { Space.update_watchlist(home_of(row), watchlist) }
+}
+
+// If the row went to its taker under a lease, the other sleepers who want it have to know.
+fn warn_of_lease(audience: Audience, row: Row) {
+  proved require row.is_valid()
+
   if audience.stripe != wide_stripe { return send_grants(audience.stripe) }
   if audience.due < end_of_time { Space.warn(wide_stripe, row, audience.due) }
-  Space.update_watchlist(home_of(row), watchlist)
 }
 
 fn announce_after_stop(ticket: Ticket, audience: Audience) {
   row = Space.held_row(ticket.stripe, ticket) else return
-  announce(Parked { row, ticket }, audience)
+  _ = Space.announce(audience.stripe, row, audience.last_turn)
+  unclosed = Unclosed { ticket }
+  unwarned = Unwarned { ticket, audience }
+  _ = take unwarned
+  _ = take unclosed
 }
+
+unique type Unwarned { ticket: Ticket, audience: Audience }
+  cleanup warn_after_stop(ticket, audience)
+
+fn warn_after_stop(ticket: Ticket, audience: Audience) {
+  warn_of_lease(audience, Space.held_row(ticket.stripe, ticket) else return)
+}
+
+unique type Unclosed { ticket: Ticket } cleanup Space.close(ticket.stripe, ticket)
 
 // Gets a row without waiting.
 fn get(parts: [Part], mode: Mode) -> Found? {

@@ -247,8 +247,13 @@ internal fn Row.shape(self) -> Shape {
 
 internal fn Row.lead(self) -> u64 {
   proved require @is_valid()
+  claim never panics
 
-  lead_of(@shape(), if @size == 0 { :int(0) } else { @field(0) })
+  if @size == 0 { return lead_of(@shape(), :int(0)) }
+  proof packed.cell_is_in(@bytes(), 0)
+  (kind, data) = (@packed().kind(0), @packed().data(0))
+  if kind == text_kind or data.size > 8 { return spread(@shape(), hash_text(data)) }
+  lead_of(@shape(), if kind == int_kind { :int(@int(0)) } else { :float(@float(0)) })
 }
 
 // Returns a row's `shape` and `lead` from its fields. Reading them from bytes that have only just
@@ -268,8 +273,7 @@ inline table kind_of(field: Field) -> u64 {
   :text(_)  => text_kind
 }
 
-// Hashes a shape and a leading field into the high bits. Callers often number their queues, and the
-// last product spreads a run of integers evenly, where a better hash would let some collide.
+// Hashes a shape and a leading field into the high bits.
 inline fn lead_of(shape: Shape, field: Field) -> u64 {
   word = match field {
     :int(n) => u64.wrap(n)
@@ -277,6 +281,12 @@ inline fn lead_of(shape: Shape, field: Field) -> u64 {
     :text(text) => hash_text(text.bytes)
   }
 
+  spread(shape, word)
+}
+
+// Callers often number their queues, and the last product spreads a run of integers evenly, where a
+// better hash would let some collide.
+inline fn spread(shape: Shape, word: u64) -> u64 {
   (splitmix.mix(shape) +% word) *% splitmix.increment
 }
 

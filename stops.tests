@@ -155,6 +155,11 @@ pub Stopping is Space {
     Space.postpone(stripe, lease, row, delay)
   }
 
+  fn strand(self, stripe: Int, ticket: Ticket) -> Lease? {
+    step(stripe)
+    Space.strand(stripe, ticket)
+  }
+
   fn confirm(self, home: Int, lease: Lease) -> Bool {
     step(home)
     Space.confirm(home, lease)

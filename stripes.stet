@@ -12,6 +12,9 @@ import ./watchers { Sought, Watchers, Watchlist }
 // An empty bay is kept for the next row only while a stripe's bays are this few.
 const max_idle_bays = 64
 
+// A step that only reads can be stopped, so a cleanup's doesn't hash a longer row than this.
+const max_sifted_length = 64 << 10
+
 // The space that this package's functions work on. Provide it with `new()`.
 pub port Space {
   // Places a row, or parks it if a wide pattern may be waiting for it or the home is behind.
@@ -73,6 +76,9 @@ pub port Space {
   internal postpone(stripe: Int, lease: Lease, take row: Row, delay: Duration)
     proved require row.is_valid()
 
+  // Gives a parked row a lease that has just run out, unless the row has gone.
+  internal strand(stripe: Int, ticket: Ticket) -> Lease?
+
   // Ends a lease for good. This and `renew` return false if it's too late.
   internal confirm(home: Int, lease: Lease) -> Bool
 
@@ -120,8 +126,9 @@ pub port Space {
 
   internal clear_alarm(stripe: Int, ticket: Ticket)
 
-  // Returns a lease that's still here, if a wide pattern may be waiting for its row.
-  internal watched_term(home: Int, lease: Lease) -> Term?
+  // Returns a lease that's still here, if a wide pattern may be waiting for its row. If it has
+  // gone, it may be the lapse that's under way, so that's returned instead.
+  internal watched_term(home: Int, lease: Lease) -> Grant?
 
   // Has the sleepers here who want a row wake by the time that its lease is due.
   internal warn(stripe: Int, row: Row, due: Time)
@@ -484,12 +491,27 @@ Stripe is Space {
 
     @held.swap_remove(lease.key)
     due = times.end_of(delay, Clock.monotonic())
-    grant = Grant { key: lease.key, row: Frozen.of(row), due }
-    if stripe == wide_stripe {
-      @keep_grant(lease.home, grant)
+    @give_lease(stripe, lease, Grant { key: lease.key, row: Frozen.of(row), due })
+  }
+
+  fn strand(edit self, stripe: Int, ticket: Ticket) -> Lease? {
+    // The row is no longer parked, and is under one lease instead.
+    claim @has_same_contents(old self) and not @held.has(ticket.key)
+    claim if (old @held).get(ticket.key) is some(row) {
+      result is some(lease)
+        and last Clock.monotonic returned now
+        and @has_given_lease(stripe, lease, row, now)
     } else {
-      @start_lease(lease.shape, grant)
+      result is none
     }
+
+    claim never panics except [count_one, sorted.SortedMap.count_one_more]
+
+    row = try @held.swap_remove(ticket.key)
+    home = if stripe == wide_stripe { home_of(row) } else { stripe }
+    lease = Lease { origin: @origin(stripe), home, shape: row.shape(), key: ticket.key }
+    @give_lease(stripe, lease, Grant { key: lease.key, row, due: Clock.monotonic(), is_try: false })
+    lease
   }
 
   fn confirm(edit self, _home: Int, lease: Lease) -> Bool {
@@ -584,7 +606,11 @@ Stripe is Space {
     // The only row that this can bring back is one whose time has come.
     claim is_idle or first is some(term) and any Clock.monotonic() returned now { term.due <= now }
     claim if result is :put_back {
-      first is some(term) and @has_posted(old self, term.row.value.after_try())
+      first is some(term)
+        and @has_posted(
+          old self,
+          if term.is_try { term.row.value.after_try() } else { term.row.value },
+        )
     } else {
       @has_same_contents(old self)
     }
@@ -598,7 +624,7 @@ Stripe is Space {
 
     if @lapse is some(lapse) { return :under_way(lapse) }
     term = @end_overdue(shape) else return :caught_up
-    (due, row) = (term.due, term.row.into_owned().after_try())
+    (due, row) = (term.due, term.into_row())
     prove @has_same_contents(old self)
     if not @watchlist.may_want(row.shape(), row.packed()) {
       if @post_here(row.shape(), row) is some(key) { key.wake_all() }
@@ -694,11 +720,20 @@ Stripe is Space {
     @put_alarm(ticket, end_of_time)
   }
 
-  fn watched_term(self, _home: Int, lease: Lease) -> Term? {
+  fn watched_term(self, _home: Int, lease: Lease) -> Grant? {
     claim never panics
 
-    term = try (try @leases.get(lease.shape)).get(lease.key)
-    if @watchlist.may_want(term.row.shape(), term.row.packed()) { term } else { none }
+    term = @leases.get(lease.shape)?.get(lease.key) else {
+      lapse = try @lapse
+      return Grant { key: lease.key, row: lapse.row, due: lapse.due }
+    }
+
+    row = term.row.packed()
+    if row.length() <= max_sifted_length and not @watchlist.may_want(term.row.shape(), row) {
+      return none
+    }
+
+    Grant { key: lease.key, row: term.row, due: term.due }
   }
 
   fn warn(edit self, _stripe: Int, row: Row, due: Time) {

@@ -159,7 +159,7 @@ test "a lent row that's stopped on its way back is put back once" {
   :parked(parked) = Space.put_back(home_of(job(7)), loan, job(7)) else panic("it's watched")
 
   // These are the cleanups that a stop in the relay would run.
-  give_up(parked.ticket)
+  strand(parked.ticket)
   put_back(origin, loan, job(7))
   expect try_remove(any_job) == job(7) and try_remove(any_job) is none
 }
@@ -465,9 +465,25 @@ test "a home goes on watching for a wide taker that came while it was being told
 
 test "a poster that's stopped before it delivers still posts its row, once" {
   parked = park(7)
-  give_up(parked.ticket)
-  give_up(parked.ticket)
-  expect try_remove(any_job) == job(7) and try_remove(any_job) is none
+  strand(parked.ticket)
+  strand(parked.ticket)
+  held = try try_hold(any_job)
+  expect held.row == job(7) and held.try_number == 1 and try_remove(any_job) is none
+}
+
+test "a stranded row's wide sleeper is woken, even if a stopped caller has begun its lapse" {
+  (_, taken) = tasks.all(
+    () => {
+      pause(1s)
+      parked = park(7)
+      lease = Space.strand(parked.ticket.stripe, parked.ticket) else panic("it's parked")
+      expect Space.lapse(lease.home, lease.shape) is :under_way(_)
+      publish(lease)
+    },
+    () => row_or_none(:remove, any_pair, 1m),
+  )
+
+  expect taken == job(7)
 }
 
 test "a poster that's stopped after it delivers still wakes the readers who were asleep" {
