@@ -1,5 +1,6 @@
 // Stops workers with real limits on CPU time, when far more is owed than one limit allows for.
 
+import cores
 import tasks
 import tuplespace { Field, Part, Space }
 
@@ -106,8 +107,64 @@ fn check_answers_follow_delays() {
   expect_each_once("beside answers", remove_all(any_job), 0, postponed_count)
 }
 
+const any_part: [Part] = [:text("part"), :any_int]
+
+// Takes parts, by a wide lease or a narrow removal, until it's canceled. Returns their numbers.
+fn take_parts(leases: Bool) -> List<Int> {
+  var numbers = List<Int>()
+  loop {
+    if not leases {
+      numbers.push((tuplespace.remove(any_part, forever) catch _ { return numbers }).int(1))
+      continue
+    }
+
+    part = tuplespace.hold_leased([:any_text, :any_int], forever, 30s) catch _ { return numbers }
+    number = part.row.int(1)
+    if part.confirm() { numbers.push(number) }
+  }
+}
+
+fn split(count: Int, cpu: Duration) {
+  _ = tasks.sleep(300ms)
+  tuplespace.post([:text("split")])
+  limited(cpu, () => {
+    job = tuplespace.try_hold([:text("split")]) else panic("it was posted")
+    job.confirm_with(List.filled_by(count, n => [:text("part"), :int(n)]))
+  })
+}
+
+// Three threads of takers are asleep for the answers, so each post has to wake one.
+fn check_many_answers_come(count: Int, cpu: Duration, takers: Int, leases: Bool) {
+  cores.each(4, thread => {
+    if thread == 3 {
+      split(count, cpu)
+      _ = tasks.sleep(100ms)
+      while tasks.sleep(10ms) is :woke and tuplespace.try_read(any_part) is not none {}
+      return tuplespace.post([:float(0.0)])
+    }
+
+    (_, taken) = tasks.race(
+      () => {
+        _ = tuplespace.read([:float(0.0)], forever) catch _ { return }
+      },
+      () => tasks.map_index(takers, _ => take_parts(leases)),
+    )
+
+    for number in taken.flatten() { tuplespace.post([:float(1.0), :int(number)]) }
+  })
+
+  _ = tuplespace.remove([:float(0.0)], 0s)
+  end = if tuplespace.try_remove([:text("split")]) is none { count } else { 0 }
+  expect_each_once("answers", remove_all([:float(1.0), :any_int]) + remove_all(any_part), 0, end)
+}
+
 fn main() {
   with Space = tuplespace.new() {
+    for _ in 0..3 {
+      check_many_answers_come(300_000, cpu: 100ms, takers: 1000, leases: true)
+    }
+
+    check_many_answers_come(3_000_000, cpu: 1s, takers: 100, leases: false)
     check_held_rows_go_back(1, :abandon)
     check_held_rows_go_back(1, :abandon_leased)
     check_held_rows_go_back(100, :crash)
