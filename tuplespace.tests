@@ -646,6 +646,8 @@ fn countdown() -> Countdown {
   Countdown([home_of(note("")), wide_stripe], each_cleanup_limit())
 }
 
+fn every_stripe() -> List<Int> { List.filled_by(wide_stripe + 1, stripe => stripe) }
+
 fn each_cleanup_limit() -> Int? { each(none, some(1), some(2)) }
 
 fn finishes(steps: Int, work: concurrent fn()) -> Bool {
@@ -846,8 +848,7 @@ test "a stopped holder's cleanups make few steps, however many delays have just 
   (lease, name, is_watched) = (each(none, some(1h)), each("note", "other"), each(false, true))
   own: [Part; 2] = [:text("note"), :text(row.text(1))]
   var stripes = new_stripes()
-  every_stripe = List.filled_by(wide_stripe + 1, stripe => stripe)
-  with Space = edit stripes, Fuse = Countdown(every_stripe), Space = Stopping {} {
+  with Space = edit stripes, Fuse = Countdown(every_stripe()), Space = Stopping {} {
     postpone_notes(name)
     post(row.fields())
     _ = tasks.all(
@@ -1112,7 +1113,7 @@ test "a worker that's stopped at any step of confirming has posted all its answe
   answers = answers_with("x".repeat(100))
   homes = [home_of(row), wide_stripe] + answers.map(fields => home_of(Row(fields)))
   var stripes = new_stripes()
-  with Space = edit stripes, Fuse = Countdown(homes), Space = Stopping {} {
+  with Space = edit stripes, Fuse = Countdown(homes, each_cleanup_limit()), Space = Stopping {} {
     has_answered = is_answered(row, answers, () => {
       _ = finishes(steps, () => (try_hold(any_note) else panic("it's there")).confirm_with(answers))
     })
@@ -1129,7 +1130,7 @@ test "so has a leased one, and it's none if the lease has run out" {
   answers = answers_with("x".repeat(100))
   homes = [home_of(row), wide_stripe] + answers.map(fields => home_of(Row(fields)))
   var stripes = new_stripes()
-  with Space = edit stripes, Fuse = Countdown(homes), Space = Stopping {} {
+  with Space = edit stripes, Fuse = Countdown(homes, each_cleanup_limit()), Space = Stopping {} {
     has_answered = is_answered(row, answers, () => {
       _ = finishes(steps, () => {
         held = try_hold_leased(any_note, lease) else panic("it's there")
@@ -1138,6 +1139,52 @@ test "so has a leased one, and it's none if the lease has run out" {
     })
 
     expect has_answered == (steps >= 5 and lease > 0s)
+  }
+
+  expect_no_row_or_request(stripes)
+}
+
+const part_count = 30
+const queue_count = 3
+
+// There are more of these than there can be cleanups in a row.
+fn parts() -> List<List<Field>> {
+  List.filled_by(part_count, n => [:int(n % queue_count), :int(n)])
+}
+
+// Nobody makes a call after the stop but the sleepers, who lie down one after another.
+test "a stopped worker's answers reach the sleepers in order, however little its cleanups can do" {
+  (steps, sleeper_count) = (each(part_count - 1..part_count + 12), each(0, 4, part_count))
+  (mode, is_wide) = (each(modes), each(false, true))
+  var stripes = new_stripes()
+  with Space = edit stripes,
+      Fuse = Countdown(every_stripe(), each_cleanup_limit()),
+      Space = Stopping {} {
+    post(note("").fields())
+    (_, got) = tasks.all(
+      () => {
+        pause(1m)
+        _ = stops.finishes(steps, () => {
+          (try_hold(any_note) else panic("it's there")).confirm_with(parts())
+        })
+      },
+      () => tasks.map_index(sleeper_count, n => {
+        pause(1s * n)
+        lead: Part = if is_wide { :any_int } else { :int(n % queue_count) }
+        row_or_none(mode, [lead, if mode is :read { :int(n) } else { :any_int }], 1h)?.int(1)
+      }),
+    )
+
+    has_answered = try_remove(any_note) is none
+    expect has_answered == (steps > part_count)
+    expect got == List.filled_by(sleeper_count, n => if has_answered { some(n) } else { none })
+    if has_answered {
+      for n in (if mode is :read { 0 } else { sleeper_count })..part_count {
+        expect try_remove([:int(n % queue_count), :any_int])?.int(1) == n
+      }
+    }
+
+    expect try_read([:any_int, :any_int]) is none
   }
 
   expect_no_row_or_request(stripes)
