@@ -90,6 +90,17 @@ internal fn Alarms.bring_forward(edit self, shape: Shape, row: Packed, due: Time
   }
 }
 
+// Has the alarm of everyone in a line ring now.
+internal fn Alarms.ring(edit self, line: Sleepers, now: Time) {
+  claim never panics except [sorted.SortedMap.count_one_more]
+
+  for position in line.first_position()..line.end() {
+    sleeper = line.at(position)
+    @set(sleeper, min(@time(sleeper.turn), now))
+    sleeper.key.wake_all()
+  }
+}
+
 // Returns the earliest alarm among the sleepers who want a row.
 internal fn Alarms.first_for(self, shape: Shape, row: Packed) -> Time {
   proved require packed.is_row(row.bytes)

@@ -3,6 +3,9 @@
 // Each answer is first *staged* in its home, where nobody can see it. So all that needs the
 // worker's memory is over before the take is permanent. Then each is posted by one step that also
 // unstages it, so a cleanup can carry on from wherever the worker was stopped.
+//
+// If that cleanup is stopped too, the rest are *orphaned*. A home that has orphans is behind, and
+// whoever has it catch up posts them all. Any number of callers may do that together.
 
 part of tuplespace
 
@@ -10,15 +13,18 @@ part of tuplespace
 internal type Answer { number: Size, row: Row }
   claim @row.is_valid()
 
-// For each home, the number of the first answer that's still staged there.
+// For each home, the number of the first answer that's still staged there, or a lower number.
 type Fronts = [Size?; stripe_count]
 
 // Answers whose take isn't permanent yet.
 unique type Draft { batch: tasks.Notify, fronts: Fronts } cleanup discard(batch)
 
 fn discard(batch: tasks.Notify) {
-  for home in 0..stripe_count { Space.discard(home, batch) }
+  undiscarded = List.filled_by(stripe_count, home => Undiscarded { home, batch })
+  _ = take undiscarded
 }
+
+unique type Undiscarded { home: Int, batch: tasks.Notify } cleanup Space.discard(home, batch)
 
 fn Draft.of(answers: [List<Field>]) -> Draft {
   var draft = Draft { batch: tasks.Notify.new(), fronts: [none; stripe_count] }
@@ -41,13 +47,6 @@ fn Draft.post(take self) {
 // Answers whose take is permanent.
 unique type Owed { batch: tasks.Notify } cleanup post_rest(batch)
 
-fn post_rest(batch: tasks.Notify) {
-  var fronts: Fronts = [none; stripe_count]
-  for home in 0..stripe_count { fronts[home] = Space.first_staged(home, batch) }
-  post_staged(batch, fronts)
-}
-
-// A cleanup has its own limit on CPU time, which a long list may pass. So it builds a guard too.
 fn post_staged(batch: tasks.Notify, take fronts: Fronts) {
   owed = Owed { batch }
   while next_home(fronts) is some(home) {
@@ -59,7 +58,52 @@ fn post_staged(batch: tasks.Notify, take fronts: Fronts) {
   owed.cancel_cleanup()
 }
 
+// This is the one cleanup whose work may grow. A stopped worker has only one such list.
+fn post_rest(batch: tasks.Notify) {
+  overdue = Overdue { batch }
+  post_owed(batch)
+  overdue.cancel_cleanup()
+}
+
+// Posts a stopped worker's answers. An answer's step is made only once the one before is delivered,
+// and does nothing if another caller has made it. So a watched answer is relayed as a lapse.
+fn post_owed(batch: tasks.Notify) {
+  var fronts: Fronts = [0; stripe_count]
+  while next_home(fronts) is some(home) {
+    (lapse, next) = Space.post_owed(home, batch, fronts[home])
+    if lapse is some(under_way) { help_with(home, under_way) }
+    fronts[home] = next
+  }
+}
+
+unique type Overdue { batch: tasks.Notify } cleanup orphan(batch)
+
+// The wide sleepers are woken last, so that they find the homes behind.
+fn orphan(batch: tasks.Notify) {
+  claim Space.lapse never called
+
+  wide = Unorphaned { stripe: wide_stripe, batch }
+  homes = List.filled_by(stripe_count, stripe => Unorphaned { stripe, batch })
+  _ = take homes
+  _ = take wide
+}
+
+unique type Unorphaned { stripe: Int, batch: tasks.Notify } cleanup Space.orphan(stripe, batch)
+
 fn next_home(fronts: Fronts) -> Int? {
   home = try fronts.find_min_by(front => front else Int.max_value())
   if fronts[home] is none { none } else { home }
+}
+
+// Removes a batch's first answer here, and returns its row and the number of the next.
+inline fn Stripe.unstage(edit self, batch: tasks.Notify) -> (Row, Size?)? {
+  edit rest = try @staged.get(batch)
+  Answer { row, .. } = try rest.pop_front()
+  next = rest.first()?.number
+  if next is none {
+    @staged.swap_remove(batch)
+    @orphans.retain(other => other != batch)
+  }
+
+  (row, next)
 }

@@ -45,12 +45,15 @@ fn catch_up(home: Int, shape: Shape) {
     match take Space.lapse(home, shape) {
       :caught_up => return
       :put_back => {}
-      :under_way(lapse) => {
-        let_earlier_rows_go_first(lapse.row, lapse.due - 1us)
-        relay_lapse(home, lapse)
-      }
+      :under_way(lapse) => help_with(home, lapse)
+      :orphans(batch) => post_owed(batch)
     }
   }
+}
+
+fn help_with(home: Int, lapse: Lapse) {
+  let_earlier_rows_go_first(lapse.row, lapse.due - 1us)
+  relay_lapse(home, lapse)
 }
 
 // A wide sleeper who wants this row may be owed another, whose lease ran out by some time in a home
@@ -235,7 +238,7 @@ inline fn Stripe.is_behind(self, shape: Shape) -> Bool {
 
   claim never panics
 
-  if @lapse is not none { return true }
+  if @lapse is not none or not @orphans.is_empty() { return true }
   if @leases.is_empty() { return false }
   @leases.get(shape) is some(leases) and leases.first_due() <= Clock.monotonic()
 }
@@ -261,6 +264,30 @@ inline fn Stripe.give_lease(edit self, stripe: Int, lease: Lease, take grant: Gr
   } else {
     @start_lease(lease.shape, grant)
   }
+}
+
+// Posts a row that has nobody to relay it. If a wide pattern may want it, this begins its lapse.
+inline fn Stripe.post_or_lapse(edit self, take row: Row, due: Time) -> Lapse? {
+  proved require row.is_valid() and @lapse is none
+  claim if result is some(lapse) {
+    @has_same_contents(old self)
+      and identical(lapse.row.value, old row)
+      and identical(@lapse, result)
+  } else {
+    @has_posted(old self, old row)
+  }
+
+  claim identical(@staged, old @staged)
+  claim never panics except [count_one, sorted.SortedMap.count_one_more]
+
+  if not @watchlist.may_want(row.shape(), row.packed()) {
+    if @post_here(row.shape(), row) is some(key) { key.wake_all() }
+    return none
+  }
+
+  count_one(edit @lapse_count)
+  @lapse = Lapse { number: @lapse_count, row: Frozen.of(row), due }
+  @lapse
 }
 
 // Keeps a lease that the wide stripe has given, until its home has it.

@@ -77,7 +77,7 @@ fn step(stripe: Int) {
 pub data Stopping {}
 
 pub Stopping is Space {
-  forward peek, held_row, grants, next_lapse, rung_by, watched_term, first_staged, knows
+  forward peek, held_row, grants, next_lapse, rung_by, watched_term, knows
 
   fn post(self, stripe: Int, shape: Shape, take row: Row) -> Posted {
     step(stripe)
@@ -238,6 +238,16 @@ pub Stopping is Space {
   fn post_staged(self, home: Int, batch: tasks.Notify) -> (Posted, Size?) {
     step(home)
     Space.post_staged(home, batch)
+  }
+
+  fn post_owed(self, home: Int, batch: tasks.Notify, number: Size?) -> (Lapse?, Size?) {
+    step(home)
+    Space.post_owed(home, batch, number)
+  }
+
+  fn orphan(self, stripe: Int, batch: tasks.Notify) {
+    step(stripe)
+    Space.orphan(stripe, batch)
   }
 
   fn discard(self, home: Int, batch: tasks.Notify) {

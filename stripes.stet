@@ -100,7 +100,11 @@ pub port Space {
   internal settle_grants(stripe: Int, home: Int, last: Int)
 
   // Puts back the row whose lease ran out first, unless it or an earlier one has to be relayed.
-  internal lapse(home: Int, shape: Shape) -> caught_up | put_back | under_way(Lapse)
+  // After the last of those, it names a batch of answers that has to be posted.
+  internal lapse(
+    home: Int,
+    shape: Shape,
+  ) -> caught_up | put_back | under_way(Lapse) | orphans(tasks.Notify)
 
   // It's `place` for a lapse, which is placed only once. It returns none if the lapse is over.
   internal place_lapse(home: Int, number: Int, declined: Offer) -> Placement?
@@ -137,11 +141,15 @@ pub port Space {
   // Keeps an answer out of sight, behind the others of its batch.
   internal stage(home: Int, batch: tasks.Notify, take answer: Answer)
 
-  // Returns the number of a batch's first answer here.
-  internal first_staged(home: Int, batch: tasks.Notify) -> Size?
-
   // Posts a batch's first answer here, and also returns the number of the next.
   internal post_staged(home: Int, batch: tasks.Notify) -> (Posted, Size?)
+
+  // It's `post_staged` for any caller. It posts the answer only if it has this number, and no row
+  // has to go back before it. It returns any lapse that has to be finished before the next.
+  internal post_owed(home: Int, batch: tasks.Notify, number: Size?) -> (Lapse?, Size?)
+
+  // Leaves a batch's answers here to other callers, and wakes all who might be owed one.
+  internal orphan(stripe: Int, batch: tasks.Notify)
 
   internal discard(home: Int, batch: tasks.Notify)
 
@@ -205,6 +213,7 @@ locked type Stripe {
   held: Map<tasks.Notify, Frozen<Row>> = Map(),
   returned_loans: Set<tasks.Notify> = Set(),
   staged: Map<tasks.Notify, Deque<Answer>> = Map(),
+  orphans: List<tasks.Notify> = [],
 
   // A shape is here only while it has leases out.
   leases: Map<Shape, Leases> = Map(),
@@ -601,7 +610,7 @@ Stripe is Space {
 
   fn lapse(edit self, _home: Int, shape: Shape) -> Space.lapse {
     spec first = (old self).first_term(shape)
-    spec is_idle = old @lapse is not none or result is :caught_up
+    spec is_idle = old @lapse is not none or result is :caught_up | :orphans(_)
 
     // The only row that this can bring back is one whose time has come.
     claim is_idle or first is some(term) and any Clock.monotonic() returned now { term.due <= now }
@@ -623,18 +632,13 @@ Stripe is Space {
     claim never panics except [count_one, sorted.SortedMap.count_one_more]
 
     if @lapse is some(lapse) { return :under_way(lapse) }
-    term = @end_overdue(shape) else return :caught_up
-    (due, row) = (term.due, term.into_row())
-    prove @has_same_contents(old self)
-    if not @watchlist.may_want(row.shape(), row.packed()) {
-      if @post_here(row.shape(), row) is some(key) { key.wake_all() }
-      return :put_back
+    term = @end_overdue(shape) else {
+      return if @orphans.first() is some(batch) { :orphans(batch) } else { :caught_up }
     }
 
-    count_one(edit @lapse_count)
-    lapse = Lapse { number: @lapse_count, row: Frozen.of(row), due }
-    @lapse = lapse
-    :under_way(lapse)
+    (due, row) = (term.due, term.into_row())
+    prove @has_same_contents(old self)
+    if take @post_or_lapse(row, due) is some(lapse) { :under_way(lapse) } else { :put_back }
   }
 
   fn place_lapse(edit self, _home: Int, number: Int, declined: Offer) -> Placement? {
@@ -751,13 +755,6 @@ Stripe is Space {
     @staged.get_or_insert_by(batch, () => Deque()).push_back(answer)
   }
 
-  fn first_staged(self, _home: Int, batch: tasks.Notify) -> Size? {
-    claim result == @answers(batch).first()?.number
-    claim never panics
-
-    (try @staged.get(batch)).first()?.number
-  }
-
   fn post_staged(edit self, home: Int, batch: tasks.Notify) -> (Posted, Size?) {
     spec answers = (old self).answers(batch)
     claim if answers.first() is some(first) {
@@ -770,11 +767,53 @@ Stripe is Space {
     claim @stages_only(old self, batch) and result.1 == @answers(batch).first()?.number
     claim never panics except [count_one, sorted.SortedMap.count_one_more]
 
-    edit rest = @staged.get(batch) else return (:done, none)
-    Answer { row, .. } = rest.pop_front() else return (:done, none)
-    next = rest.first()?.number
-    if next is none { @staged.swap_remove(batch) }
+    (row, next) = @unstage(batch) else return (:done, none)
     (@post(home, row.shape(), row), next)
+  }
+
+  fn post_owed(edit self, _home: Int, batch: tasks.Notify, number: Size?) -> (Lapse?, Size?) {
+    spec answers = (old self).answers(batch)
+
+    // Only the answer that was named can leave its batch, and it's then posted or is the lapse.
+    claim identical(@answers(batch), answers)
+      or (answers.first() is some(first)
+        and first.number == number
+        and identical(@answers(batch), answers[1..])
+        and if result.0 is some(lapse) {
+          @has_same_contents(old self) and identical(lapse.row.value, first.row)
+        } else {
+          @has_posted(old self, first.row)
+        })
+
+    claim @stages_only(old self, batch) and result.1 == @answers(batch).first()?.number
+    claim never panics except [count_one, sorted.SortedMap.count_one_more]
+
+    first = (@staged.get(batch) else return (@lapse, none)).first() else return (@lapse, none)
+    (front, shape) = (first.number, first.row.shape())
+    if front != number or @lapse is not none { return (@lapse, front) }
+    if take @end_overdue(shape) is some(term) {
+      due = term.due
+      return (@post_or_lapse(term.into_row(), due), front)
+    }
+
+    // It comes after every lease that has run out by now.
+    due = Clock.monotonic() + 1us
+    (row, next) = @unstage(batch) else return (none, none)
+    (@post_or_lapse(row, due), next)
+  }
+
+  fn orphan(edit self, stripe: Int, batch: tasks.Notify) {
+    claim @has_same_contents(old self) and identical(@staged, old @staged)
+    claim not @staged.has(batch) or @orphans.has(batch)
+    claim never panics except [sorted.SortedMap.count_one_more]
+
+    if @staged.has(batch) { @orphans.push_unique(batch) }
+    if not (@staged.has(batch) or @lapse is not none or stripe == wide_stripe) { return }
+    now = Clock.monotonic()
+    for _, edit bay in @bays {
+      bay.alarms.ring(bay.takers, now)
+      bay.alarms.ring(bay.readers, now)
+    }
   }
 
   fn discard(edit self, _home: Int, batch: tasks.Notify) {
