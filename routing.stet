@@ -158,6 +158,7 @@ fn relay_briefly(take parked: Parked) {
 // meanwhile.
 fn deliver(row: Row) -> Audience fails Behind {
   proved require row.is_valid()
+  claim Space.place.calls.size <= 3
 
   home = home_of(row)
   var declined = Offer {}

@@ -542,6 +542,63 @@ test "a visitor keeps its turn if the row doesn't match it, or has no older one 
   expect Space.collect(wide_stripe, ticket)?.row == job(3)
 }
 
+// Has another caller look for a row before each step that places or offers one, a hundred times.
+type Polling { pattern: [Part], mode: Mode }
+
+fn Polling.poll(self) {
+  if Space.enlist_wide.calls.size >= 100 { return }
+
+  // A poller that does get the row passes it on, for the test to count.
+  if take get(@pattern, @mode) is some(found) and @mode is :remove {
+    post([:int(found.row.int(1))])
+  }
+}
+
+Polling is Space {
+  forward post, announce, peek, get, get_or_enlist, enlist_wide, end_visits, collect_if_served
+  forward collect, close, held_row, cancel, put_back, forget, postpone, strand, confirm, renew
+  forward surrender, withdraw, grants, adopt, settle_grants, lapse, end_lapse, first_due, next_lapse
+  forward rung_by, set_alarm, clear_alarm, watched_term, warn, stage, post_staged, post_owed, orphan
+  forward discard, knows, learn, watch, update_watchlist
+
+  fn place(self, home: Int, row: Row, declined: Offer) -> Placement fails Behind {
+    @poll()
+    Space.place(home, row, declined)
+  }
+
+  fn offer_wide(self, stripe: Int, home: Int, row: Row, offer: Offer) -> Bool {
+    @poll()
+    Space.offer_wide(stripe, home, row, offer)
+  }
+
+  fn place_lapse(self, home: Int, number: Int, declined: Offer) -> Placement? {
+    @poll()
+    Space.place_lapse(home, number, declined)
+  }
+
+  fn offer_lapse(self, stripe: Int, home: Int, lapse: Lapse, offer: Offer) -> Bool {
+    @poll()
+    Space.offer_lapse(stripe, home, lapse, offer)
+  }
+}
+
+test "calls that find nothing don't keep a row from being delivered, whatever they look for" {
+  pattern = each([Part.any_int, :any_float], [:any_text, :int(8)], [:any_text, :int(7)])
+  (mode, has_older, is_put_back) = (each(Mode.read, :remove), each(false, true), each(false, true))
+  if is_put_back { post_job(7) }
+  held = try_hold(any_job)
+  if has_older { post_job(1) }
+  reader = lie_down([:any_text, :int(7)], :read)
+  with Space = Polling { pattern, mode } {
+    if take held is some(job) { job.abandon() } else { post_job(7) }
+  }
+
+  expect Space.enlist_wide.calls.size < 20
+  if has_older { expect try_remove(any_job) == job(1) }
+  expect (try_remove(any_job) == job(7)) != (try_remove([:int(7)]) is not none)
+  expect collect(reader)?.row.int(1) == 7 and try_read(any_job) is none
+}
+
 // The tests below make a lapse's steps by hand, as two callers might.
 
 // Has a watched job's lease run out, and returns its lapse.
