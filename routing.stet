@@ -140,7 +140,13 @@ fn relay(take parked: Parked) {
   undelivered = Undelivered { ticket: parked.ticket }
   row = parked.row
   let_earlier_rows_go_first(row, end_of_time)
-  audience = when_caught_up(home_of(row), row.shape(), () => deliver(row))
+  (home, shape) = (home_of(row), row.shape())
+  audience = when_caught_up(home, shape, () => deliver(home, row)) else {
+    // A home that's behind lets no wide pattern visit, so none can hold the row up any longer.
+    _ = take undelivered
+    return catch_up(home, shape)
+  }
+
   undelivered.cancel_cleanup()
   announce(parked, audience)
 }
@@ -149,20 +155,20 @@ fn relay(take parked: Parked) {
 fn relay_briefly(take parked: Parked) {
   undelivered = Undelivered { ticket: parked.ticket }
   if has_earlier_rows(parked.row) { return }
-  audience = deliver(parked.row) catch Behind {} { return }
+  audience = (deliver(home_of(parked.row), parked.row) catch Behind {} { none }) else return
   undelivered.cancel_cleanup()
   announce(parked, audience)
 }
 
-// This goes around again only if the home's era, its first taker or its shelf has changed
-// meanwhile.
-fn deliver(row: Row) -> Audience fails Behind {
+// This goes around again if the home's era, its first taker or its shelf has changed meanwhile.
+// Each wide call that finds nothing begins an era, so that could go on forever. It returns none if
+// it gives up.
+fn deliver(home: Int, row: Row) -> Audience? fails Behind {
   proved require row.is_valid()
   claim Space.place.calls.size <= 3
 
-  home = home_of(row)
   var declined = Offer {}
-  loop {
+  for _ in 0..3 {
     match Space.place(home, row, declined) {
       :placed(audience) => return audience
       :ask_wide(offer, last_turn) => {
@@ -174,6 +180,8 @@ fn deliver(row: Row) -> Audience fails Behind {
       }
     }
   }
+
+  none
 }
 
 // This has to come right after the row is delivered, with no step between.
