@@ -67,6 +67,39 @@ fn check_rows_that_stay_slow_no_others() {
   }
 }
 
+// Posts and removes a document at a time, behind others that have no text and stay.
+fn time_documents(stayer_count: Int, text_size: Int, count: Int) -> Duration {
+  with Space = tuplespace.new() {
+    for n in 0..stayer_count { tuplespace.post([:text("doc"), :int(-1 - n), :text("")]) }
+    text = "x".repeat(text_size)
+    start = Clock.monotonic()
+    for n in 0..count {
+      tuplespace.post([:text("doc"), :int(n), :text(text)])
+      _ = tuplespace.remove([:text("doc"), :int(n), :any_text], 0s)
+    }
+
+    time = Clock.monotonic() - start
+    for n in 0..stayer_count {
+      if tuplespace.remove([:text("doc"), :any_int, :any_text], 0s).int(1) != -1 - n {
+        panic("the rows that stayed are out of order")
+      }
+    }
+
+    time
+  }
+}
+
+fn check_small_rows_slow_no_larger_ones() {
+  for (text_size, count) in [(4000, 1_000_000), (1_000_000, 2000), (300, 2_000_000)] {
+    compare(
+      "texts of {text_size} bytes behind a million rows",
+      ratio: 5,
+      () => time_documents(1, text_size, count),
+      () => time_documents(1_000_000, text_size, count),
+    )
+  }
+}
+
 // Leases that are out on other jobs, and takers who are asleep for yet others.
 data Crowd { leases: Int, sleepers: Int, is_wide: Bool }
 
@@ -206,6 +239,7 @@ fn check_no_wait_indexes_all_postponed_rows() {
 
 fn main() {
   check_rows_that_stay_slow_no_others()
+  check_small_rows_slow_no_larger_ones()
   check_leases_and_sleepers_slow_no_others()
   check_postponed_rows_slow_no_others()
   check_no_wait_indexes_all_postponed_rows()
