@@ -65,6 +65,27 @@ test "a busy shelf gives a plain list's answers" (seed: u64) {
   }
 }
 
+// Compacting goes through every row and drops the indexes, so it's the one cost that rows share.
+test "each post pays for compacting a few rows, and little is wasted, whatever the sizes" {
+  (stay_size, pass_size) = (each(0, 40, 3000), each(0, 40, 300, 3000, 30_000))
+  (window, stay_every) = (each(0, 10, 300), each(1, 50, 10_000))
+  (stays, passes) = ("s".repeat(stay_size), "p".repeat(pass_size))
+  var shelf = Shelf(), posts = 1000, compacted = 0
+  for _ in 0..posts { shelf.push(Row([:int(-1), :text(stays)])) }
+  for n in 0..1500 {
+    shelf.push(Row([:int(n), :text(passes)]))
+    if n % stay_every == 0 { shelf.push(Row([:int(-1), :text(stays)])) }
+    posts += 1 + Int(n % stay_every == 0)
+    if n < window { continue }
+    end = shelf.end()
+    expect shelf.pop([:int(n - window), :any_text])?.text(1).size == pass_size
+    if shelf.end() < end { compacted += shelf.count }
+    expect shelf.end() <= 2 * (shelf.count * (stay_size + 32) + window * pass_size) + grace
+  }
+
+  expect compacted <= 4 * posts
+}
+
 test "an index that's built late has the rows in the order of their posts" {
   var shelf = Shelf()
   for n in 0..40 { shelf.push(Row([:int(n / 20), :int(n)])) }
