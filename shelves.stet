@@ -3,6 +3,9 @@
 // A shelf is a log of packed rows, oldest first, so a post only appends. A lookup first tries the
 // rows at the front, which is all that a queue needs. If that doesn't settle it, the lookup brings
 // the index for its mask up to date. Removed rows stay in the log until they outweigh the rest.
+//
+// Closing those gaps takes time for every row. So one that's much longer than most, and would soon
+// outweigh them all, is set *aside*, with only a stub in the log.
 
 part slots
 
@@ -15,6 +18,12 @@ const max_passed = 8
 
 // A shelf may waste this many bytes on top of its rows' own, so that a small one is seldom tidied.
 const grace = 16 << 10
+
+// A row is set aside if it's this many times as long as the log's average.
+const aside_ratio = 4
+
+// Only its length matters, which is about that of a small row.
+const stub: Row = Row([:text("set aside")])
 
 // What a lookup that changes nothing can tell. It's unsure if an index needs work first.
 internal type Sighting = at(Size) | nowhere | unsure
@@ -30,9 +39,11 @@ internal type Shelf {
   longest_log: Size = 0,
   indexes: List<RowIndex> = [],
   tries: Map<Size, Int> = Map(),
+  aside: Map<Size, Row> = Map(),
   slots: ProofOnly<List<Slot>> = proof_only([]),
 }
   claim lays_out(@log, @slots, @head, @log.size - slack)
+  claim have_cells(@slots, @aside) and are_before(@aside, @log.size - slack)
   claim @count == @rows().size and @hole_bytes == holes_in(@slots)
   claim every entry in @indexes { entry.is_sound(@slots, @head, @log.size - slack) }
 
@@ -55,6 +66,12 @@ fn Shelf.end(self) -> Size { @log.size - slack }
 
 inline fn row_in(log: [u8], position: Size) -> Packed { Packed { bytes: log[position..] } }
 
+// Returns the row that the log has at a position, or the one that its stub there stands for.
+inline fn whole_row(log: [u8], aside: Map<Size, Row>, position: Size) -> Packed {
+  if not aside.is_empty() and aside.get(position) is some(row) { return row.packed() }
+  row_in(log, position)
+}
+
 inline fn is_gone(log: [u8], head: Size, position: Size) -> Bool {
   position < head or row_in(log, position).is_removed()
 }
@@ -65,7 +82,7 @@ internal fn Shelf.row_at(self, position: Size) -> Row {
   claim never panics
 
   proof read_slot(@log, @slots[rank_of(@slots, position)])
-  Row.unpack(row_in(@log, position))
+  Row.unpack(whole_row(@log, @aside, position))
 }
 
 internal fn Shelf.add(edit self, row: Packed, tries: Int = 0) {
@@ -73,15 +90,28 @@ internal fn Shelf.add(edit self, row: Packed, tries: Int = 0) {
   claim @rows() == (old self).rows() + [row.cells()]
   claim never panics
 
+  (position, is_set_aside) = (@end(), @is_too_long(row.length()))
+  logged = if is_set_aside { stub.packed() } else { row }
   spec before = @log
-  spec slot = slot_for(@log.size - slack, row.bytes)
+  spec slot = Slot { ..slot_for(position, logged.bytes), cells: row.cells() }
   proof slots_are_fewer_than_bytes(@log, @slots, @head, slot.position, @slots.size)
-  if tries > 0 { @tries[@end()] = tries }
-  @log.truncate(@end())
-  @log.extend(row.bytes[..row.length() + slack])
+  if tries > 0 { @tries[position] = tries }
+  if is_set_aside { @aside[position] = Row.unpack(row) }
+  @log.truncate(position)
+  @log.extend(logged.bytes[..logged.length() + slack])
   proof keep_slots(before, @log, @slots, @head, slot.position)
   @slots = proof_only(@slots + [slot])
   @count += 1
+}
+
+// Once half of the rows are aside, the rest go in the log, so that its average can rise.
+inline fn Shelf.is_too_long(self, length: Size) -> Bool {
+  claim never panics
+
+  @count > max_passed
+    and length > stub.packed().length()
+    and length / aside_ratio > (@end() - @head - @hole_bytes) / @count
+    and @aside.size < @count / 2
 }
 
 // Looks for the oldest row that matches.
@@ -162,7 +192,7 @@ inline fn Shelf.has_match_at(self, position: Size, pattern: Pattern) -> Bool {
 
   proof slots_have_shape(self, pattern.shape)
   proof if position >= @head { read_slot(@log, @slots[rank_of(@slots, position)]) }
-  not is_gone(@log, @head, position) and pattern.matches(row_in(@log, position))
+  not is_gone(@log, @head, position) and pattern.matches(whole_row(@log, @aside, position))
 }
 
 // Finds the oldest row that matches. It edits the shelf only to keep up its indexes.
@@ -190,7 +220,7 @@ fn Shelf.find_by_index(edit self, pattern: Pattern) -> Size? {
 
   proof slots_have_shape(self, pattern.shape)
   proof slots_are_fewer_than_bytes(@log, @slots, @head, @log.size - slack, @slots.size)
-  @indexes[at].catch_up(@log, @head, @count, pattern.shape, @slots)
+  @indexes[at].catch_up(@log, @aside, @head, @count, pattern.shape, @slots)
   @indexes[at].trim(@log, @head, pattern.key(), @slots)
   if @look_in(@indexes[at], pattern, none) is :at(position) { position } else { none }
 }
@@ -199,6 +229,7 @@ fn Shelf.find_by_index(edit self, pattern: Pattern) -> Size? {
 fn RowIndex.catch_up(
   edit self,
   log: [u8],
+  aside: Map<Size, Row>,
   head: Size,
   count: Size,
   shape: Shape,
@@ -206,7 +237,7 @@ fn RowIndex.catch_up(
 ) {
   proved require lays_out(log, slots, head, log.size - slack)
     and @is_sound(slots, head, log.size - slack)
-  proved require count <= log.size
+  proved require count <= log.size and have_cells(slots, aside) and are_before(aside, log.size)
   proved require every slot in slots {
     slot.is_removed or packed.shape_for(packed.kinds_of(slot.cells)) == shape
   }
@@ -231,7 +262,10 @@ fn RowIndex.catch_up(
 
     proof read_slot(log, slots[rank])
     row = row_in(log, position)
-    if not row.is_removed() { @index.add(row.key(shape, @mask), position) }
+    if not row.is_removed() {
+      @index.add(whole_row(log, aside, position).key(shape, @mask), position)
+    }
+
     position += row.length()
     spec rank += 1
   }
@@ -284,6 +318,7 @@ internal fn Shelf.remove(edit self, pattern: Pattern) -> Row? {
     }
   }
 
+  if not @aside.is_empty() { @aside.swap_remove(position) }
   if 2 * (@head + @hole_bytes) > @end() + grace { @compact() }
   row
 }
@@ -292,7 +327,7 @@ internal fn Shelf.remove(edit self, pattern: Pattern) -> Row? {
 inline fn Shelf.remove_first(edit self) {
   spec slots = old @slots
   proved require @slots.size > 0 and not @slots[0].is_removed
-  claim @rows() == rows_of(slots[1..])
+  claim @rows() == rows_of(slots[1..]) and not @has_row_at(old @head)
   claim never panics
 
   proof read_slot(@log, slots[0])
@@ -327,7 +362,7 @@ inline fn Shelf.make_hole(edit self, position: Size) {
   spec slots = old @slots
   spec rank = rank_of(slots, position)
   proved require @has_row_at(position)
-  claim @rows() == rows_of(slots[..rank]) + rows_of(slots[rank + 1..])
+  claim @rows() == rows_of(slots[..rank]) + rows_of(slots[rank + 1..]) and not @has_row_at(position)
   claim never panics
 
   spec before = @log
@@ -351,12 +386,14 @@ fn Shelf.compact(edit self) {
   spec var rank = 0
   spec var moved = List<Slot>()
   @indexes.clear()
-  var from = @head, to = 0, moved_tries = Map<Size, Int>()
-  while @hole_bytes > 0 {
+  var from = @head, to = 0, moved_tries = Map<Size, Int>(), moved_aside = Map<Size, Row>()
+  while from < @log.size - slack and (@hole_bytes > 0 or not @aside.is_empty()) {
     invariant 0 <= rank <= slots.size and 0 <= to <= from and @log.size == end + slack
     invariant lays_out(@log, moved, 0, to) and lays_out(@log, slots[rank..], from, end)
     invariant rows_of(moved) + rows_of(slots[rank..]) == rows_of(slots)
     invariant holes_in(moved) == 0 and @hole_bytes == holes_in(slots[rank..])
+    invariant have_cells(moved, moved_aside) and are_before(moved_aside, to)
+    invariant have_cells(slots[rank..], @aside) and are_before(@aside, end)
 
     spec before = @log
     spec rest = slots[rank + 1..]
@@ -371,6 +408,10 @@ fn Shelf.compact(edit self) {
     } else {
       @log.copy_items(from, to, length)
       if @tries.get(from) is some(tries) { moved_tries[to] = tries }
+      if not @aside.is_empty() and take @aside.swap_remove(from) is some(row) {
+        moved_aside[to] = row
+      }
+
       spec slot = Slot { ..slots[rank], position: to }
       proof move_slot(before, @log, slots[rank], to)
       proof keep_slots(before, @log, moved, 0, to)
@@ -389,7 +430,11 @@ fn Shelf.compact(edit self) {
     if position >= from { moved_tries[position - from + to] = tries }
   }
 
+  spec left = @aside
+  prove left.is_empty() or rank == slots.size
+  prove have_cells(slots[rank..], Map())
   @tries = moved_tries
+  @aside = moved_aside
   spec before = @log
   @longest_log = max(@longest_log, @log.size)
   @log.remove_range(to, from)
@@ -400,6 +445,8 @@ fn Shelf.compact(edit self) {
   proof join_layouts(@log, moved, rest, 0, to, @log.size - slack)
   proof moving_keeps_rows(slots[rank..], from - to)
   proof rows_join(moved, rest)
+  prove every slot in rest { slot.position >= to and not @aside.has(slot.position) }
+  prove have_cells(rest, @aside)
   @slots = proof_only(moved + rest)
   if @longest_log > 4 * (@log.size + grace) {
     @log.shrink_to_fit()

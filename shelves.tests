@@ -31,11 +31,11 @@ test "the oldest match is found, as in a plain list" (steps: List<Step>) {
 // These runs are long enough to outgrow indexes and to compact the log, with short and long rows.
 test "a busy shelf gives a plain list's answers" (seed: u64) {
   var rng = random.new(seed), shelf = Shelf(), model = List<(Int, Int, Text, Int)>()
-  spread = [2, 20, 200][rng.below(3)]
+  (spread, long_odds) = ([2, 20, 200][rng.below(3)], [2, 10][rng.below(2)])
   for step in 0..600 {
     (a, b) = (rng.below(spread), rng.below(3))
     if rng.below(100) < [70, 25][step / 150 % 2] {
-      text = "{step}".pad_end([0, 2000][rng.below(2)])
+      text = "{step}".pad_end([0, 2000][Int(rng.below(long_odds) == 0)])
       tries = [0, step][rng.below(2)]
       shelf.add(Row([:int(a), :int(b), :text(text)]).packed(), tries)
       model.push((a, b, text, tries))
@@ -84,6 +84,8 @@ test "each post pays for compacting a few rows, and little is wasted, whatever t
   }
 
   expect compacted <= 4 * posts
+  while shelf.pop([:any_int, :any_text]) is not none {}
+  expect shelf.aside.is_empty()
 }
 
 test "an index that's built late has the rows in the order of their posts" {
@@ -119,8 +121,8 @@ test "an index that's no longer used is dropped, and can be built again" {
   for n in 0..20 { shelf.add(Row([:int(n), :text("")]).packed()) }
   last = Pattern([:int(19), :any_text])
   expect shelf.find(last) is not none and shelf.look(last) is :at(_)
-  text = "x".repeat(grace)
-  for _ in 0..2 { shelf.add(Row([:int(-1), :text(text)]).packed()) }
+  text = "x".repeat(20)
+  for _ in 0..grace / 10 { shelf.add(Row([:int(-1), :text(text)]).packed()) }
   while shelf.remove(Pattern([:any_int, :text(text)])) is not none {}
   expect shelf.look(last) is :unsure and shelf.remove(last)?.int(0) == 19
 }

@@ -2,7 +2,7 @@
 
 part of shelves
 
-// One row of the log. The `image` begins with the same bytes.
+// One row of the log. The `image` begins with the same bytes, which may be a stub's.
 spec data Slot { position: Int, length: Int, is_removed: Bool, cells: List<Cell>, image: List<u8> }
 
 spec fn slot_for(position: Int, image: [u8]) -> Slot {
@@ -27,17 +27,33 @@ spec fn Slot.is_in(self, log: [u8]) -> Bool {
   claim if result { 0 <= @position < @end() <= log.size - slack }
 
   packed.is_row(@image)
-    and self == slot_for(@position, @image)
+    and @length == packed.length_in(@image)
+    and @is_removed == packed.is_marked(@image)
     and 0 <= @position
     and @end() <= log.size - slack
     and every at in 0..@length { log[@position + at] == @image[at] }
+}
+
+// Whether each row is the one that's aside for its position, or else the one in the log.
+spec fn have_cells(slots: [Slot], aside: Map<Size, Row>) -> Bool {
+  every slot in slots {
+    slot.is_removed
+      or slot.cells == match aside.get(slot.position) {
+        some(row) => row.cells()
+        none => packed.cells_in(slot.image)
+      }
+  }
+}
+
+spec fn are_before(aside: Map<Size, Row>, end: Int) -> Bool {
+  every position, row in aside { position < end and row.is_valid() }
 }
 
 proof fn read_slot(log: [u8], slot: Slot) {
   require slot.is_in(log)
   claim packed.is_row(log[slot.position..])
     and packed.length_in(log[slot.position..]) == slot.length
-  claim packed.cells_in(log[slot.position..]) == slot.cells
+  claim packed.cells_in(log[slot.position..]) == packed.cells_in(slot.image)
     and packed.is_marked(log[slot.position..]) == slot.is_removed
 
   packed.copy_is_same_row(slot.image, log[slot.position..])
