@@ -1,8 +1,9 @@
 // Checks that the built space isn't slowed by what shouldn't matter. Each check compares two times,
 // and has several tries, so that it doesn't depend on the machine's speed or its other work.
 
+import random
 import tasks
-import tuplespace { Part, Space }
+import tuplespace { Field, Part, Space }
 
 const tries = 5
 
@@ -237,10 +238,111 @@ fn check_no_wait_indexes_all_postponed_rows() {
   )
 }
 
+const subscriber_count = 10_000
+const filter_count = 14
+
+// Each pattern has a number and some filters, which are digits under `spread` or else wildcards.
+fn subscriptions(has_wildcards: Bool, are_numbered: Bool, spread: Int) -> List<List<Part>> {
+  var rng = random.new(1)
+  List.filled_by(subscriber_count, n => {
+    var parts: List<Part> = [:text("event"), :int(if are_numbered { n } else { 0 })]
+    for _ in 0..filter_count {
+      is_wild = has_wildcards and rng.below(2) == 0
+      parts.push(if is_wild { :any_int } else { :int(rng.below(spread)) })
+    }
+
+    parts
+  })
+}
+
+fn event(number: Int) -> List<Field> {
+  var fields: List<Field> = [:text("event"), :int(number)]
+  fields.grow_by(filter_count, :int(0))
+  fields
+}
+
+// Returns how long some posts took, and the subscribers who got a row, who lie down in order.
+fn publish(patterns: [List<Part>], removes: Bool, events: [List<Field>]) -> (Duration, List<Int>) {
+  with Space = tuplespace.new() {
+    time = tasks.cancel_when(
+      () => {
+        _ = tasks.sleep(200ms)
+        start = Clock.monotonic()
+        for fields in events { tuplespace.post(fields) }
+        taken = Clock.monotonic() - start
+        _ = tasks.sleep(200ms)
+        taken
+      },
+      () => tasks.each_index(patterns.size + 1, n => {
+        if n == patterns.size {
+          _ = tasks.sleep(forever)
+          return
+        }
+
+        _ = (if removes {
+          tuplespace.remove(patterns[n], forever)
+        } else {
+          tuplespace.read(patterns[n], forever)
+        }) catch _ {
+          return
+        }
+
+        tuplespace.post([:int(n)])
+      }),
+    )
+
+    var woken = List<Int>()
+    while tuplespace.try_remove([:any_int]) is some(row) { woken.push(row.int(0)) }
+    (time, woken.sorted())
+  }
+}
+
+fn time_unwanted_events(has_wildcards: Bool) -> Duration {
+  patterns = subscriptions(has_wildcards, are_numbered: true, spread: 10)
+  wanted = patterns[7].map(part => match part {
+    :text(text) => Field.text(text)
+    :int(n) => Field.int(n)
+    else => Field.int(0)
+  })
+
+  (time, woken) = publish(patterns, removes: false, List.filled(100_000, event(-1)) + [wanted])
+  if woken != [7] { panic("the subscribers {woken} were woken") }
+  time
+}
+
+fn time_a_wanted_event(has_wildcards: Bool, removes: Bool) -> Duration {
+  patterns = subscriptions(has_wildcards, are_numbered: false, spread: 1)
+  (time, woken) = publish(patterns, removes, [event(-1), event(0), event(0)])
+  if woken != List.filled_by(if removes { 2 } else { subscriber_count }, n => n) {
+    panic("{woken.size} subscribers were woken")
+  }
+
+  time
+}
+
+fn check_subscribers_slow_no_post() {
+  compare(
+    "posts that no subscriber wants",
+    ratio: 10,
+    () => time_unwanted_events(has_wildcards: false),
+    () => time_unwanted_events(has_wildcards: true),
+  )
+
+  for removes in [false, true] {
+    compare(
+      "posts that every subscriber wants",
+      ratio: 50,
+      () => time_a_wanted_event(has_wildcards: false, removes: false),
+      () => time_a_wanted_event(has_wildcards: true, removes),
+    )
+  }
+}
+
 fn main() {
   check_rows_that_stay_slow_no_others()
   check_small_rows_slow_no_larger_ones()
   check_leases_and_sleepers_slow_no_others()
   check_postponed_rows_slow_no_others()
   check_no_wait_indexes_all_postponed_rows()
+  check_subscribers_slow_no_post()
 }
