@@ -210,7 +210,8 @@ internal inline fn Sleepers.first_for(edit self, shape: Shape, row: Packed) -> S
   @first_of_some(shape, row, () => {})
 }
 
-// It calls `examines` for each pattern that it tries, so that the package's tests can count them.
+// It calls `examines` for each mask that it looks up and each pattern that it tries, so that the
+// package's tests can count them.
 fn Sleepers.first_of_some(edit self, shape: Shape, row: Packed, examines: fn()) -> Size? {
   proved require @is_for(shape) and row.has_shape(shape) and @waiting_count > 0
   claim @has_same_sleepers(old self) and @is_first_for(row.cells(), result)
@@ -285,6 +286,7 @@ fn Sleepers.first_indexed(edit self, shape: Shape, row: Packed, examines: fn()) 
       if sleeper.state is :waiting(pattern) { rows.match_has_key(pattern, row.cells()) }
     }
 
+    examines()
     found = first_with_key(edit patterns.index, @queue, @front, row.key(shape, mask), row, examines)
       else continue
     best = min(best else found, found)

@@ -71,10 +71,60 @@ test "a row is compared with one sleeper for each mask, out of thousands" {
 
   // The first row tries the front of the queue before it has the index built.
   row = Row([:text("reply"), :int(900), :int(800)])
-  for expected in [max_passed + 2, 2] {
+  for expected in [max_passed + 3 + 2, 3 + 2] {
     examined = 0
     position = try sleepers.first_of_some(row.shape(), row.packed(), () => examined += 1)
     expect examined == expected and sleepers.at(position).turn == 3 * 800 + 1
+  }
+}
+
+// Gives a row to everyone who wants it, as a post does to readers, and returns their turns.
+fn Sleepers.serve_all(edit self, row: Row, examines: fn()) -> List<Int> {
+  var turns = List<Int>()
+  while @waiting_count > 0
+      and @first_of_some(row.shape(), row.packed(), examines) is some(position) {
+    turns.push(@at(position).turn)
+    _ = @serve(position, row)
+  }
+
+  turns
+}
+
+const filter_count = 12
+
+// One field may tell the sleepers apart, but for a pool who all wait for the same. The others are
+// wildcards at random. Some sleepers leave between the rows.
+test "a row costs few looks if a field tells the sleepers apart, and else about one each" (
+  seed: u64,
+) {
+  var rng = random.new(seed), sleepers = Sleepers(), model = List<Waiting>()
+  (telling, is_told_apart) = (rng.below(filter_count), rng.below(2) == 0)
+  (spread, pool_odds) = ([1, 2, 10][rng.below(3)], [2, 1000][rng.below(2)])
+  for turn in 0..400 {
+    is_pooled = rng.below(pool_odds) == 0
+    parts = List.filled_by(filter_count, at => {
+      if is_pooled { return Part.int(-Int(at == filter_count - 1 - telling)) }
+      if at == telling and is_told_apart { return Part.int(turn) }
+      if rng.below(2) == 0 { Part.any_int } else { Part.int(rng.below(spread)) }
+    })
+
+    model.push(sleepers.enlist(parts, turn))
+  }
+
+  for _ in 0..6 {
+    fields = List.filled_by(filter_count, at => {
+      Field.int(rng.below(if at == telling and is_told_apart { 400 } else { spread }))
+    })
+
+    (row, waiting) = (Row(fields), sleepers.waiting_count)
+    var looks = 0
+    turns = sleepers.serve_all(row, () => looks += 1)
+    wanting = model.filter(sleeper => plain.matches(sleeper.parts, fields))
+    expect turns == wanting.map(sleeper => sleeper.place.turn)
+    expect looks <= 3 * filter_count + if is_told_apart { 0 } else { waiting + turns.size }
+    for sleeper in wanting { expect sleepers.leave(sleeper) == row }
+    model.retain(sleeper => not plain.matches(sleeper.parts, fields))
+    for _ in 0..rng.below(model.size + 1) { expect sleepers.leave(model.remove(0)) is none }
   }
 }
 
