@@ -6,7 +6,8 @@
 
 import sorted { SortedMap }
 import tasks
-import ./packed { Mask, Packed, Shape }
+import ./masks { Masks }
+import ./packed { Packed, Shape }
 import ./rows { Pattern }
 import ./sleepers { Sleeper, Sleepers }
 import ./times { Time, end_of_time }
@@ -20,7 +21,7 @@ internal type Alarms {
   covered: Int = 0,
   by_turn: Map<Int, Alarm> = Map(),
   by_key: SortedMap<(u64, Time, Int), tasks.Notify> = SortedMap.new(),
-  masks: List<Mask> = [],
+  masks: Masks = Masks.new(),
 }
   claim @by_key.is_valid()
 
@@ -35,7 +36,7 @@ internal fn Alarms.set(edit self, sleeper: Sleeper, time: Time) {
   claim never panics except [sorted.SortedMap.count_one_more]
 
   :waiting(pattern) = sleeper.state else return
-  @masks.push_unique(pattern.mask)
+  if not @by_turn.has(sleeper.turn) { @masks.add(sleeper.turn, pattern) }
   @put(sleeper.turn, sleeper.key, Alarm { key: pattern.key(), time })
 }
 
@@ -52,7 +53,7 @@ internal inline fn Alarms.forget(edit self, turn: Int) {
   if @by_turn.is_empty() { return }
   alarm = @by_turn.swap_remove(turn) else return
   _ = @by_key.remove((alarm.key, alarm.time, turn))
-  if @by_turn.is_empty() { @masks.clear() }
+  if @by_turn.is_empty() { @masks = Masks.new() } else { @masks.remove(turn) }
 }
 
 // Adds those who have come since the last lease. So a program with no leases adds nobody.
@@ -81,8 +82,8 @@ internal fn Alarms.bring_forward(edit self, shape: Shape, row: Packed, due: Time
   proved require packed.is_row(row.bytes)
   claim never panics except [sorted.SortedMap.count_one_more]
 
-  for at in 0..@masks.size {
-    key = row.key(shape, @masks[at])
+  for mask in @masks.for_row(shape, row) {
+    key = row.key(shape, mask)
     while @first_later(key, due) is some((turn, wake)) {
       @put(turn, wake, Alarm { key, time: due })
       wake.wake_all()
@@ -107,7 +108,7 @@ internal fn Alarms.first_for(self, shape: Shape, row: Packed) -> Time {
   claim never panics
 
   var first = end_of_time
-  for mask in @masks {
+  for mask in @masks.for_row(shape, row) {
     (turn, _) = @first_later(row.key(shape, mask), Time.distant_past()) else continue
     first = min(first, @time(turn))
   }

@@ -153,7 +153,8 @@ inline fn Bay.show_readers(
   claim never panics except [count_one]
 
   proof showing_keeps_rules(before, row, last_turn)
-  loop {
+  found = @readers.all_for(shape, row.packed())
+  for done, position in found {
     invariant @is_sound(shape, bound)
       and are_in_step(watching, shape, @contents())
       and differ_only_in(old watching, watching, shape)
@@ -163,14 +164,26 @@ inline fn Bay.show_readers(
       before.after_showing(row, last_turn),
     )
 
-    found = @readers.first_for(shape, row.packed())
-    proof sleepers.lookup_is_plain(@readers, row.cells(), found)
-    position = found else break
-    if @readers.at(position).turn > last_turn { break }
+    invariant every later in found {
+      @readers.has_position(later)
+        and (@readers.sleeper(later).state is not :waiting(_)
+          or @readers.sleeper(later).wants(row.cells()))
+    }
+
+    invariant every at, reader in @readers.all() {
+      if reader.wants(row.cells()) and reader.turn <= last_turn {
+        found[done..].has(@readers.start() + at)
+      }
+    }
+
+    if @readers.at(position).state is not :waiting(_) or @readers.at(position).turn > last_turn {
+      continue
+    }
+
+    proof sleepers.rank_is_in_line(@readers, position, @readers.sleeper(position))
     serve(edit @readers, position, row, edit watching).wake_all()
   }
 
-  proof sleepers.line_is_in_turn(@readers)
   prove identical(@contents().after_showing(row, last_turn), @contents())
 }
 

@@ -296,6 +296,22 @@ internal proof fn match_has_same_shape_and_key(pattern: [Cell], mask: Mask, row:
   )
 }
 
+// Nor can a file that goes by only some of a pattern's values.
+internal proof fn match_has_same_key_under(
+  pattern: [Cell],
+  mask: Mask,
+  row: [Cell],
+  shape: Shape,
+  part: Mask,
+) {
+  require is_match(pattern, mask, row) and (part & mask) == part
+  claim key_for(pattern, shape, part) == key_for(row, shape, part)
+
+  prove every at in 0..64 { not has_bit(part, at) or has_bit(mask, at) }
+
+  same_data_hashes_alike(pattern, row, (shape ^ part.rotate_left(32)) *% splitmix.increment, part)
+}
+
 proof fn same_word_is_same_data(a: [u8], b: [u8]) {
   claim if a.size == b.size and a.size <= 8 and word_of(a) == word_of(b) { a == b }
 }

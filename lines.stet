@@ -45,6 +45,19 @@ internal spec fn Sleepers.is_first_for(self, row: [Cell], found: Size?) -> Bool 
     and every at in 0..position - @front { not @all()[at].wants(row) }
 }
 
+spec fn all_want(line: [Sleeper], front: Int, row: [Cell], positions: [Size]) -> Bool {
+  every position in positions {
+    0 <= position - front < line.size and line[position - front].wants(row)
+  }
+}
+
+// Whether these are just the sleepers who want the row.
+internal spec fn Sleepers.are_all_for(self, row: [Cell], found: [Size]) -> Bool {
+  all_want(@all(), @front, row, found) and every at, sleeper in @all() {
+    if sleeper.wants(row) { found.has(@front + at) }
+  }
+}
+
 internal spec fn Sleepers.has_same_sleepers(self, other: Sleepers) -> Bool {
   @front == other.front and identical(@all(), other.all())
 }
@@ -66,7 +79,7 @@ spec fn PatternIndex.covers(self, line: [Sleeper], front: Int, covered: Int) -> 
   })
     and every at in 0..line.size {
       if front + at < covered and line[at].state is :waiting(pattern) {
-        @index.has(pattern.key_value(), front + at) and @masks.has(pattern.mask)
+        @index.has(pattern.key_value(), front + at) and @masks.has(front + at, pattern)
       }
     }
 }
@@ -145,8 +158,6 @@ internal proof fn lookup_is_plain(sleepers: Sleepers, row: [Cell], found: Size?)
     split_line(sleepers.all(), at, sleepers.all()[at])
   }
 }
-
-internal proof fn line_is_in_turn(sleepers: Sleepers) { claim are_in_turn(sleepers.line()) }
 
 internal spec fn Sleeper.is_known_by(self, place: Place, key: tasks.Notify) -> Bool {
   @key == key and @turn == place.turn

@@ -315,6 +315,13 @@ internal spec fn Pattern.key_value(self) -> u64 {
   packed.key_for(@cells.cells(), @shape, @mask)
 }
 
+// Its key if it gave values only at some of its positions.
+internal spec fn Pattern.key_value_under(self, part: Mask) -> u64 {
+  opaque
+
+  packed.key_for(@cells.cells(), @shape, part)
+}
+
 internal fn Pattern.new(parts: [Part]) -> Pattern {
   claim stands_for(result.cells.cells(), result.mask, parts, parts.size)
 
@@ -353,6 +360,13 @@ internal fn Pattern.key(self) -> u64 {
   @cells.packed().key(@shape, @mask)
 }
 
+internal fn Pattern.key_under(self, part: Mask) -> u64 {
+  claim result == @key_value_under(part)
+  claim never panics
+
+  @cells.packed().key(@shape, part)
+}
+
 // Returns the `lead` of the rows that match some parts, or none if they begin with a wildcard.
 internal inline fn lead_for(shape: Shape, parts: [Part]) -> u64? {
   if parts.is_empty() { return lead_of(shape, :int(0)) }
@@ -379,5 +393,15 @@ internal proof fn match_has_key(pattern: Pattern, row: [Cell]) {
 
   if pattern.accepts(row) {
     packed.match_has_same_shape_and_key(pattern.cells.cells(), pattern.mask, row)
+  }
+}
+
+internal proof fn match_has_key_under(pattern: Pattern, row: [Cell], part: Mask) {
+  claim if pattern.accepts(row) and (part & pattern.mask) == part {
+    pattern.key_value_under(part) == packed.key_for(row, pattern.shape, part)
+  }
+
+  if pattern.accepts(row) and (part & pattern.mask) == part {
+    packed.match_has_same_key_under(pattern.cells.cells(), pattern.mask, row, pattern.shape, part)
   }
 }

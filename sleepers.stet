@@ -2,14 +2,15 @@
 //
 // A row is first compared with the few who have waited longest, which is all that a queue needs. If
 // that doesn't settle it, the index is brought up to date. There, sleepers that have the same
-// pattern stand in one line. So a row is looked up once for each mask that they use, and is
+// pattern stand in one line. So a row is looked up once for each mask that may match it, and is
 // compared only with the front of each line that it finds, however many are asleep.
 
 part lines
 
 import tasks
 import ./index { Index, is_rising, position_limit }
-import ./packed { Cell, Mask, Packed, Shape }
+import ./masks { Masks }
+import ./packed { Cell, Packed, Shape }
 import ./rows { Pattern, Row }
 
 // A row passes over this many sleepers before it turns to the index.
@@ -61,7 +62,7 @@ internal type Sleepers {
   }
 
 // It has the waiting sleepers before `covered`, by their patterns' keys.
-type PatternIndex { index: Index, masks: Set<Mask> = Set(), added: Size = 0 }
+type PatternIndex { index: Index, masks: Masks = Masks.new(), added: Size = 0 }
 
 internal fn Sleepers.new() -> Sleepers {
   claim result.all().size == 0
@@ -147,6 +148,7 @@ internal fn Sleepers.serve(edit self, position: Size, take row: Row) -> tasks.No
 
   @waiting_count -= 1
   if position == @first_waiting { @first_waiting += 1 }
+  if edit @patterns is some(patterns) { patterns.masks.remove(position) }
   edit sleeper = @queue[position - @front]
   sleeper.state = :served(row)
   sleeper.key
@@ -168,6 +170,7 @@ internal fn Sleepers.remove(edit self, position: Size) -> Row? {
 
   state = replace(edit @queue[position - @front].state, :gone)
   if state is :waiting(_) { @waiting_count -= 1 }
+  if edit @patterns is some(patterns) { patterns.masks.remove(position) }
   @gone_count += 1
   spec start = @front
   prove identical(@all(), marked)
@@ -217,12 +220,7 @@ fn Sleepers.first_of_some(edit self, shape: Shape, row: Packed, examines: fn()) 
   claim @has_same_sleepers(old self) and @is_first_for(row.cells(), result)
   claim never panics
 
-  while @at(@first_waiting).state is not :waiting(_) {
-    invariant identical(self, Sleepers { ..old self, first_waiting: @first_waiting })
-
-    @first_waiting += 1
-  }
-
+  @skip_to_waiting()
   if @covered > @first_waiting and @first_indexed(shape, row, examines) is some(found) {
     return found
   }
@@ -238,6 +236,49 @@ fn Sleepers.first_of_some(edit self, shape: Shape, row: Packed, examines: fn()) 
 
   @update_index()
   @first_indexed(shape, row, examines)
+}
+
+inline fn Sleepers.skip_to_waiting(edit self) {
+  proved require @waiting_count > 0
+  claim identical(self, Sleepers { ..old self, first_waiting: @first_waiting })
+  claim never panics
+
+  while @at(@first_waiting).state is not :waiting(_) {
+    invariant identical(self, Sleepers { ..old self, first_waiting: @first_waiting })
+
+    @first_waiting += 1
+  }
+}
+
+// Returns the positions of all whose patterns match a row of their shape, longest-waiting first.
+internal inline fn Sleepers.all_for(edit self, shape: Shape, row: Packed) -> List<Size> {
+  proved require @is_for(shape) and row.has_shape(shape)
+  claim @has_same_sleepers(old self) and @are_all_for(row.cells(), result)
+  claim never panics
+
+  if @waiting_count == 0 { return [] }
+  @all_of_some(shape, row, () => {})
+}
+
+fn Sleepers.all_of_some(edit self, shape: Shape, row: Packed, examines: fn()) -> List<Size> {
+  proved require @is_for(shape) and row.has_shape(shape) and @waiting_count > 0
+  claim @has_same_sleepers(old self) and @are_all_for(row.cells(), result)
+  claim never panics
+
+  @skip_to_waiting()
+  if @end() - max(@covered, @first_waiting) > max_passed { @update_index() }
+  var found = if @covered > @first_waiting { @all_indexed(shape, row, examines) } else { [] }
+  for position in max(@covered, @first_waiting)..@end() {
+    invariant all_want(@all(), @front, row.cells(), found)
+    invariant every at, sleeper in @all() {
+      if @front + at < position and sleeper.wants(row.cells()) { found.has(@front + at) }
+    }
+
+    if @at(position).is_match(row, examines) { found.push(position) }
+  }
+
+  found.sort()
+  found
 }
 
 inline fn Sleeper.is_match(self, row: Packed, examines: fn()) -> Bool {
@@ -260,7 +301,8 @@ fn Sleepers.first_indexed(edit self, shape: Shape, row: Packed, examines: fn()) 
   edit patterns = try @patterns
   var best: Size? = none
   spec masks = patterns.masks
-  for mask in patterns.masks {
+  tried = patterns.masks.for_row(shape, row)
+  for done, mask in tried {
     invariant identical(patterns.masks, masks)
     invariant patterns.covers(@queue.items(), @front, @covered)
     invariant if best is some(position) {
@@ -271,7 +313,7 @@ fn Sleepers.first_indexed(edit self, shape: Shape, row: Packed, examines: fn()) 
       if @front + at < @covered
           and sleeper.state is :waiting(pattern)
           and pattern.accepts(row.cells())
-          and not _rest.has(pattern.mask) {
+          and tried[..done].has(pattern.mask) {
         best is some(position) and position <= @front + at
       }
     }
@@ -295,7 +337,126 @@ fn Sleepers.first_indexed(edit self, shape: Shape, row: Packed, examines: fn()) 
   best
 }
 
-// Drops those who have left from the front of a key's line, and looks for a match in the rest.
+fn Sleepers.all_indexed(edit self, shape: Shape, row: Packed, examines: fn()) -> List<Size> {
+  proved require @is_for(shape) and row.has_shape(shape)
+  claim @has_same_sleepers(old self)
+    and @covered == old @covered
+    and @first_waiting == old @first_waiting
+  claim all_want(@all(), @front, row.cells(), result)
+  claim every at, sleeper in @all() {
+    if @front + at < @covered and sleeper.wants(row.cells()) { result.has(@front + at) }
+  }
+
+  claim never panics
+
+  var found = List<Size>()
+  edit patterns = @patterns else return found
+  spec masks = patterns.masks
+  tried = patterns.masks.for_row(shape, row)
+  for done, mask in tried {
+    invariant identical(patterns.masks, masks)
+    invariant patterns.covers(@queue.items(), @front, @covered)
+    invariant all_want(@queue.items(), @front, row.cells(), found)
+    invariant every at, sleeper in @queue.items() {
+      if @front + at < @covered
+          and sleeper.state is :waiting(pattern)
+          and pattern.accepts(row.cells())
+          and tried[..done].has(pattern.mask) {
+        found.has(@front + at)
+      }
+    }
+
+    prove every sleeper in @queue.items() {
+      if sleeper.state is :waiting(pattern)
+          and pattern.accepts(row.cells())
+          and pattern.mask == mask {
+        pattern.key_value() == packed.key_for(row.cells(), shape, mask)
+      }
+    } by {
+      if sleeper.state is :waiting(pattern) { rows.match_has_key(pattern, row.cells()) }
+    }
+
+    examines()
+    add_all_with_key(
+      edit found,
+      edit patterns.index,
+      @queue,
+      @front,
+      row.key(shape, mask),
+      row,
+      examines,
+    )
+  }
+
+  found
+}
+
+// Drops those who have stopped waiting from the front of a key's line, and returns its slot.
+inline fn trim_line(edit index: Index, queue: Deque<Sleeper>, front: Size, key: u64) -> Size {
+  spec line = queue.items()
+  claim result < index.slot_count() and keeps_the_waiting(old index, index, line, front)
+  claim every at, sleeper in line {
+    if sleeper.state is :waiting(_) and (old index).has(key, front + at) {
+      any member in index.line(result) { member == front + at }
+    }
+  }
+
+  claim never panics
+
+  slot = index.slot_for(key)
+  while index.first(slot) is some(position)
+      and queue.get(position - front)?.state is not some(:waiting(_)) {
+    invariant slot < index.slot_count() and keeps_the_waiting(old index, index, line, front)
+    invariant every at, sleeper in line {
+      if sleeper.state is :waiting(_) and (old index).has(key, front + at) {
+        any member in index.line(slot) { member == front + at }
+      }
+    }
+
+    index.drop_first(slot)
+  }
+
+  slot
+}
+
+inline fn add_all_with_key(
+  edit found: List<Size>,
+  edit index: Index,
+  queue: Deque<Sleeper>,
+  front: Size,
+  key: u64,
+  row: Packed,
+  examines: fn(),
+) {
+  spec line = queue.items()
+  proved require packed.is_row(row.bytes)
+    and every sleeper in line { sleeper.is_for(row.shape_value()) }
+  proved require all_want(line, front, row.cells(), found)
+  claim keeps_the_waiting(old index, index, line, front)
+    and all_want(line, front, row.cells(), found)
+  claim every position in old found { found.has(position) }
+  claim every at, sleeper in line {
+    if sleeper.wants(row.cells()) and (old index).has(key, front + at) { found.has(front + at) }
+  }
+
+  claim never panics
+
+  slot = trim_line(edit index, queue, front, key)
+  for position in index.walk(slot) {
+    invariant all_want(line, front, row.cells(), found)
+    invariant every earlier in old found { found.has(earlier) }
+    invariant every at, sleeper in line {
+      if sleeper.wants(row.cells()) and (old index).has(key, front + at) {
+        found.has(front + at) or any member in _rest.remaining() { member == front + at }
+      }
+    }
+
+    if queue.get(position - front) is some(sleeper) and sleeper.is_match(row, examines) {
+      found.push(position)
+    }
+  }
+}
+
 inline fn first_with_key(
   edit index: Index,
   queue: Deque<Sleeper>,
@@ -322,19 +483,7 @@ inline fn first_with_key(
 
   claim never panics
 
-  slot = index.slot_for(key)
-  while index.first(slot) is some(position)
-      and queue.get(position - front)?.state is not some(:waiting(_)) {
-    invariant slot < index.slot_count() and keeps_the_waiting(old index, index, line, front)
-    invariant every at, sleeper in line {
-      if sleeper.wants(row.cells()) and (old index).has(key, front + at) {
-        any member in index.line(slot) { member == front + at }
-      }
-    }
-
-    index.drop_first(slot)
-  }
-
+  slot = trim_line(edit index, queue, front, key)
   for position in index.walk(slot) {
     invariant is_rising(_rest.remaining())
       and every member in _rest.remaining() { index.was_given(member) }
@@ -377,7 +526,7 @@ fn Sleepers.update_index(edit self) {
 
     :waiting(pattern) = @queue[position - @front].state else continue
     patterns.index.add(pattern.key(), position)
-    patterns.masks.add(pattern.mask)
+    patterns.masks.add(position, pattern)
     patterns.added += 1
   }
 

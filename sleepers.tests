@@ -80,9 +80,10 @@ test "a row is compared with one sleeper for each mask, out of thousands" {
 
 // Gives a row to everyone who wants it, as a post does to readers, and returns their turns.
 fn Sleepers.serve_all(edit self, row: Row, examines: fn()) -> List<Int> {
+  if @waiting_count == 0 { return [] }
   var turns = List<Int>()
-  while @waiting_count > 0
-      and @first_of_some(row.shape(), row.packed(), examines) is some(position) {
+  for position in @all_of_some(row.shape(), row.packed(), examines) {
+    if @at(position).state is not :waiting(_) { continue }
     turns.push(@at(position).turn)
     _ = @serve(position, row)
   }
@@ -118,10 +119,20 @@ test "a row costs few looks if a field tells the sleepers apart, and else about 
 
     (row, waiting) = (Row(fields), sleepers.waiting_count)
     var looks = 0
+    first = if waiting > 0 {
+      sleepers.first_of_some(row.shape(), row.packed(), () => looks += 1)
+    } else {
+      none
+    }
+
+    first_turn = first.map(position => sleepers.at(position).turn)
+    first_looks = replace(edit looks, 0)
     turns = sleepers.serve_all(row, () => looks += 1)
     wanting = model.filter(sleeper => plain.matches(sleeper.parts, fields))
     expect turns == wanting.map(sleeper => sleeper.place.turn)
-    expect looks <= 3 * filter_count + if is_told_apart { 0 } else { waiting + turns.size }
+    expect first_turn == turns.first()
+    limit = 3 * filter_count + if is_told_apart { 0 } else { waiting + turns.size }
+    expect looks <= limit and first_looks <= limit
     for sleeper in wanting { expect sleepers.leave(sleeper) == row }
     model.retain(sleeper => not plain.matches(sleeper.parts, fields))
     for _ in 0..rng.below(model.size + 1) { expect sleepers.leave(model.remove(0)) is none }

@@ -1323,6 +1323,25 @@ test "a lease wakes only the sleepers who want its row, and only if it's due soo
   expect Space.set_alarm(ticket.stripe, ticket, end_of_time) == end_of_time
 }
 
+test "a delay sets the alarms of just those who want its row, wherever their wildcards are" {
+  sim.set_max_delay(0ms)
+  lead = each(Part.text("job"), :any_text)
+  post([:text("job")] + List.filled(5, Field.int(0)))
+  held = try try_hold([:text("job")] + List.filled(5, Part.any_int))
+
+  // A sleeper's digits in base 3 say which of its fields are right, wild and wrong.
+  digits = List.filled_by(243, n => List.filled_by(5, at => n / 3.pow(at) % 3))
+  sleepers = digits.map(own => {
+    lie_down([lead] + own.map(digit => [Part.int(0), :any_int, :int(1)][digit]), :read)
+  })
+
+  held.postpone(1m)
+  for n, guard in sleepers {
+    alarm = Space.set_alarm(guard.ticket.stripe, guard.ticket, end_of_time)
+    expect times.left_until(alarm) == if digits[n].has(2) { forever } else { 1m }
+  }
+}
+
 test "empty bays don't pile up" {
   var stripe = Stripe {}
   for size in 0..2 * max_idle_bays {
