@@ -312,6 +312,25 @@ internal proof fn match_has_same_key_under(
   same_data_hashes_alike(pattern, row, (shape ^ part.rotate_left(32)) *% splitmix.increment, part)
 }
 
+internal spec fn are_longer(cells: [Cell], fields: Mask, length: Int) -> Bool {
+  every at in 0..64 {
+    if has_bit(fields, at) { at < cells.size and cells[at].data.size > length }
+  }
+}
+
+// A pattern can't give a value that's longer than itself.
+internal proof fn match_has_no_longer_value(pattern: [u8], mask: Mask, row: [Cell], fields: Mask) {
+  require is_row(pattern) and is_match(cells_in(pattern), mask, row)
+  require are_longer(row, fields, length_in(pattern))
+  claim (mask & fields) == 0
+
+  if (mask & fields) != 0 {
+    at = (mask & fields).trailing_zeros()
+    prove has_bit(mask, at) and has_bit(fields, at)
+    cell_is_in(pattern, at)
+  }
+}
+
 proof fn same_word_is_same_data(a: [u8], b: [u8]) {
   claim if a.size == b.size and a.size <= 8 and word_of(a) == word_of(b) { a == b }
 }

@@ -3,6 +3,8 @@
 // Most programs use only a few, and every row tries those. But patterns can have their wildcards in
 // thousands of ways. So a sleeper with any later mask is *filed* under one of its own values,
 // whichever has the fewest masks so far, and only a row that has that value tries its mask.
+//
+// A lookup hashes the fields in its mask, so a row tries none where it's longer than any pattern.
 
 import ./packed { Cell, Mask, Packed, Shape }
 import ./rows { Pattern }
@@ -16,6 +18,7 @@ type Filing { mask: Mask, field: Mask, key: u64 }
 // Its owner gives each sleeper an id. A file has the ids that are under one key, by their masks.
 internal type Masks {
   common: List<Mask> = [],
+  longest_pattern: Size = 0,
   filings: Map<Int, Filing> = Map(),
   fields: List<Mask> = [],
   files: Map<u64, Map<Mask, Set<Int>>> = Map(),
@@ -29,6 +32,7 @@ internal type Masks {
 
 // Whether each row that matches this sleeper's pattern will try its mask.
 internal spec fn Masks.has(self, id: Int, pattern: Pattern) -> Bool {
+  if pattern.length() > @longest_pattern { return false }
   @common.has(pattern.mask)
     or (@filings.get(id) is some(filing)
       and filing.mask == pattern.mask
@@ -51,11 +55,13 @@ internal inline fn Masks.add(edit self, id: Int, pattern: Pattern) {
   claim @has(id, pattern) and @has_others_of(old self, id)
   claim never panics
 
+  @longest_pattern = max(@longest_pattern, pattern.length())
   if @common.has(pattern.mask) { return }
   if @common.size < max_common { @common.push(pattern.mask) } else { @file(id, pattern) }
 }
 
 fn Masks.file(edit self, id: Int, pattern: Pattern) {
+  proved require pattern.length() <= @longest_pattern
   claim @has(id, pattern) and @has_others_of(old self, id)
   claim never panics
 
@@ -118,16 +124,28 @@ internal fn Masks.for_row(self, shape: Shape, row: Packed) -> List<Mask> {
 
   claim never panics
 
-  if @filings.is_empty() { return @common }
+  too_long = row.fields_over(@longest_pattern)
+  prove every pattern: Pattern {
+    if pattern.accepts(row.cells()) and pattern.length() <= @longest_pattern {
+      (pattern.mask & too_long) == 0
+    }
+  } by {
+    rows.match_has_no_longer_value(pattern, row.cells(), too_long)
+  }
+
+  common = @common.filter(mask => (mask & too_long) == 0)
+  if @filings.is_empty() { return common }
   var found = Set<Mask>()
   for at, field in @fields {
     invariant every _, filing in @filings {
       if @fields[..at].has(filing.field)
+          and (filing.field & too_long) == 0
           and filing.key == packed.key_for(row.cells(), shape, filing.field) {
         found.has(filing.mask)
       }
     }
 
+    if (field & too_long) != 0 { continue }
     file = @files.get(row.key(shape, field)) else continue
     for mask, _ in file { found.add(mask) }
   }
@@ -142,5 +160,5 @@ internal fn Masks.for_row(self, shape: Shape, row: Packed) -> List<Mask> {
     rows.match_has_key_under(pattern, row.cells(), field)
   }
 
-  @common + found.keys()
+  common + found.keys().filter(mask => (mask & too_long) == 0)
 }

@@ -173,6 +173,24 @@ internal inline fn Packed.key(self, shape: Shape, mask: Mask) -> u64 {
   hash
 }
 
+// Has a bit for each field whose data is longer than this. It looks at no short row.
+internal inline fn Packed.fields_over(self, length: Size) -> Mask {
+  proved require is_row(@bytes)
+  claim are_longer(@cells(), result, length)
+  claim never panics
+
+  var fields: Mask = 0
+  if not @is_long() { return fields }
+  for at in 0..min(@size(), 64) {
+    invariant are_longer(@cells(), fields, length)
+
+    proof cell_is_in(@bytes, at)
+    if @data_length(at) > length { fields |= u64(1) << at }
+  }
+
+  fields
+}
+
 // Whether this pattern, whose mask is given, matches a row that has the same Shape.
 internal fn Packed.matches(self, mask: Mask, row: Packed) -> Bool {
   spec wanted = cells_in(@bytes)

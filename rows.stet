@@ -367,6 +367,9 @@ internal fn Pattern.key_under(self, part: Mask) -> u64 {
   @cells.packed().key(@shape, part)
 }
 
+// The number of bytes that it's packed into.
+internal inline fn Pattern.length(self) -> Size { @cells.packed().length() }
+
 // Returns the `lead` of the rows that match some parts, or none if they begin with a wildcard.
 internal inline fn lead_for(shape: Shape, parts: [Part]) -> u64? {
   if parts.is_empty() { return lead_of(shape, :int(0)) }
@@ -403,5 +406,15 @@ internal proof fn match_has_key_under(pattern: Pattern, row: [Cell], part: Mask)
 
   if pattern.accepts(row) and (part & pattern.mask) == part {
     packed.match_has_same_key_under(pattern.cells.cells(), pattern.mask, row, pattern.shape, part)
+  }
+}
+
+internal proof fn match_has_no_longer_value(pattern: Pattern, row: [Cell], fields: Mask) {
+  claim if pattern.accepts(row) and packed.are_longer(row, fields, pattern.length()) {
+    (pattern.mask & fields) == 0
+  }
+
+  if pattern.accepts(row) and packed.are_longer(row, fields, pattern.length()) {
+    packed.match_has_no_longer_value(pattern.cells.bytes(), pattern.mask, row, fields)
   }
 }

@@ -139,6 +139,15 @@ test "a row costs few looks if a field tells the sleepers apart, and else about 
   }
 }
 
+test "a text that's longer than any pattern isn't looked up, but one as long as a pattern's is" {
+  var sleepers = Sleepers(), looks = 0
+  text = "x".repeat(100)
+  for n in 0..2 * max_passed { _ = sleepers.enlist([:any_int, :text("{text}{n % 10}")], n) }
+  expect sleepers.first_turn_for([:int(0), :text("{text}9")]) == 9
+  row = Row([:int(0), :text(text.repeat(2))])
+  expect sleepers.first_of_some(row.shape(), row.packed(), () => looks += 1) is none and looks == 0
+}
+
 test "a sleeper that shares a line with the match is passed over" {
   var sleepers = Sleepers()
   count = each(2, 3 * max_passed)
