@@ -58,7 +58,7 @@ fn post_staged(batch: tasks.Notify, take fronts: Fronts) {
   owed.cancel_cleanup()
 }
 
-// This is the one cleanup whose work may grow. A stopped worker has only one such list.
+// This may use up a cleanup's time, but a stopped worker has only one such list.
 fn post_rest(batch: tasks.Notify) {
   overdue = Overdue { batch }
   post_owed(batch)
@@ -80,7 +80,7 @@ unique type Overdue { batch: tasks.Notify } cleanup orphan(batch)
 
 // The wide sleepers are woken last, so that they find the homes behind.
 fn orphan(batch: tasks.Notify) {
-  claim Space.lapse never called
+  claim Space.lapse never called and Space.post_owed never called
 
   wide = Unorphaned { stripe: wide_stripe, batch }
   homes = List.filled_by(stripe_count, stripe => Unorphaned { stripe, batch })

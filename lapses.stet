@@ -175,7 +175,7 @@ unique type Unpublished { lease: Lease } cleanup publish(lease)
 unique type Undelivered { ticket: Ticket } cleanup strand(ticket)
 
 fn strand(ticket: Ticket) {
-  claim Space.lapse never called
+  claim Space.lapse never called and Space.post_owed never called
 
   pending = Unpublished { lease: Space.strand(ticket.stripe, ticket) else return }
   _ = take pending
@@ -185,7 +185,7 @@ fn strand(ticket: Ticket) {
 unique type Lessee { lease: Lease, is_try: Bool } cleanup surrender(lease, is_try)
 
 fn surrender(lease: Lease, is_try: Bool) {
-  claim Space.lapse never called
+  claim Space.lapse never called and Space.post_owed never called
 
   check_space(lease.origin)
   if lease.origin.stripe != wide_stripe { return surrender_at_home(lease, is_try) }

@@ -56,7 +56,8 @@ fn home_of(row: Row) -> Int {
 // that. Any one step may, and all of a worker's cleanups share another limit. So each cleanup keeps
 // to two rules:
 // - Only its first step is sure to be made. It has a guard for each later one that matters.
-// - Its work doesn't grow with the rows in the space. So it never has a home catch up.
+// - Its work doesn't grow with the rows in the space. So it never has a home catch up. The one
+//   exception is `post_rest`, which leaves to others what it has no time for.
 
 // Gives a request up if its owner doesn't finish it. A limit can stop a task before any step of the
 // space, but not just after one. So a guard is built or canceled right after the step that calls
@@ -65,7 +66,7 @@ unique type Guard { ticket: Ticket } cleanup give_up(ticket)
 
 // Ends a request, and puts back the row if it has taken one. It's safe to repeat.
 fn give_up(ticket: Ticket) {
-  claim Space.lapse never called
+  claim Space.lapse never called and Space.post_owed never called
 
   if ticket.bed?.mode is some(:lease(_)) { return withdraw(ticket) }
   finish_briefly(Space.cancel(ticket.stripe, ticket))
@@ -85,7 +86,7 @@ unique type Borrower { origin: Origin, loan: Loan, row: Row } cleanup put_back(o
 // Each way through this ends with a step, so a limit can't stop it once it has finished its job.
 fn put_back(origin: Origin, loan: Loan, row: Row) {
   require row.is_intact()  // A proof knows nothing of what a cleanup is given.
-  claim Space.lapse never called
+  claim Space.lapse never called and Space.post_owed never called
 
   check_space(origin)
   home = home_of(row)
@@ -161,8 +162,8 @@ fn relay_briefly(take parked: Parked) {
 }
 
 // This goes around again if the home's era, its first taker or its shelf has changed meanwhile.
-// Each wide call that finds nothing begins an era, so that could go on forever. It returns none if
-// it gives up.
+// Each wide call that finds nothing begins an era, so that could go on forever. It returns none
+// after three rounds.
 fn deliver(home: Int, row: Row) -> Audience? fails Behind {
   proved require row.is_valid()
   claim Space.place.calls.size <= 3

@@ -490,6 +490,22 @@ test "a stranded row's wide sleeper is woken, even if a stopped caller has begun
   expect taken == job(7)
 }
 
+test "a row that's stranded as takers lie down goes to one, and a reader doesn't miss it" {
+  (first, second) = (each(any_job, any_pair), each(any_job, any_pair))
+  reader = lie_down(any_pair, :read)
+  parked = park(7)
+  simulate(only: [], () => cores.each(3, core => {
+    if core == 0 { return strand(parked.ticket) }
+
+    // Whoever gets the row leaves another for the one who didn't.
+    number = remove(if core == 1 { first } else { second }, forever).int(1)
+    post(if number == 7 { job(8).fields() } else { [:int(number)] })
+  }))
+
+  expect try_remove([:any_int])?.int(0) == 8 and try_read(any_job) is none
+  expect collect(reader)?.row == job(7)
+}
+
 test "a poster that's stopped after it delivers still wakes the readers who were asleep" {
   early = lie_down(any_pair, :read)
   parked = park(7)
