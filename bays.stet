@@ -158,7 +158,6 @@ inline fn Bay.show_readers(
     invariant @is_sound(shape, bound)
       and are_in_step(watching, shape, @contents())
       and differ_only_in(old watching, watching, shape)
-    invariant identical(@takers, old @takers) and identical(@shelf, old @shelf)
     invariant identical(
       @contents().after_showing(row, last_turn),
       before.after_showing(row, last_turn),

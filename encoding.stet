@@ -195,7 +195,6 @@ proof fn part_compares_cells(part: Part, field: Field) {
       and (is_wildcard(part) or wanted.data == cell_of(field).data))
 
   cell_decodes(field)
-  cell_decodes(cell_for(part))
 }
 
 proof fn pattern_compares_cells(pattern: Pattern, parts: [Part], fields: [Field]) {

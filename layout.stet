@@ -307,8 +307,6 @@ internal proof fn match_has_same_key_under(
   require is_match(pattern, mask, row) and (part & mask) == part
   claim key_for(pattern, shape, part) == key_for(row, shape, part)
 
-  prove every at in 0..64 { not has_bit(part, at) or has_bit(mask, at) }
-
   same_data_hashes_alike(pattern, row, (shape ^ part.rotate_left(32)) *% splitmix.increment, part)
 }
 
@@ -323,12 +321,6 @@ internal proof fn match_has_no_longer_value(pattern: [u8], mask: Mask, row: [Cel
   require is_row(pattern) and is_match(cells_in(pattern), mask, row)
   require are_longer(row, fields, length_in(pattern))
   claim (mask & fields) == 0
-
-  if (mask & fields) != 0 {
-    at = (mask & fields).trailing_zeros()
-    prove has_bit(mask, at) and has_bit(fields, at)
-    cell_is_in(pattern, at)
-  }
 }
 
 proof fn same_word_is_same_data(a: [u8], b: [u8]) {

@@ -136,7 +136,6 @@ internal proof fn rank_is_in_line(sleepers: Sleepers, position: Int, changed: Sl
 
   at = position - sleepers.front
   split_line(sleepers.all(), at, sleepers.all()[at])
-  split_line(sleepers.all(), at, changed)
 }
 
 // What a lookup finds is what a search of the plain line would.

@@ -80,8 +80,6 @@ fn Masks.best_field(self, pattern: Pattern) -> Mask {
 
   var best: Mask = 0, fewest = Int.max_value()
   for at in 0..64 {
-    invariant (best & pattern.mask) == best
-
     field = pattern.mask & (u64(1) << at)
     if field == 0 { continue }
     file = @files.get(pattern.key_under(field)) else return field

@@ -243,11 +243,7 @@ inline fn Sleepers.skip_to_waiting(edit self) {
   claim identical(self, Sleepers { ..old self, first_waiting: @first_waiting })
   claim never panics
 
-  while @at(@first_waiting).state is not :waiting(_) {
-    invariant identical(self, Sleepers { ..old self, first_waiting: @first_waiting })
-
-    @first_waiting += 1
-  }
+  while @at(@first_waiting).state is not :waiting(_) { @first_waiting += 1 }
 }
 
 // Returns the positions of all whose patterns match a row of their shape, longest-waiting first.
@@ -300,10 +296,8 @@ fn Sleepers.first_indexed(edit self, shape: Shape, row: Packed, examines: fn()) 
 
   edit patterns = try @patterns
   var best: Size? = none
-  spec masks = patterns.masks
   tried = patterns.masks.for_row(shape, row)
   for done, mask in tried {
-    invariant identical(patterns.masks, masks)
     invariant patterns.covers(@queue.items(), @front, @covered)
     invariant if best is some(position) {
       @front <= position < @covered and @queue.items()[position - @front].wants(row.cells())
@@ -355,8 +349,6 @@ fn Sleepers.all_indexed(edit self, shape: Shape, row: Packed, examines: fn()) ->
   tried = patterns.masks.for_row(shape, row)
   for done, mask in tried {
     invariant identical(patterns.masks, masks)
-    invariant patterns.covers(@queue.items(), @front, @covered)
-    invariant all_want(@queue.items(), @front, row.cells(), found)
     invariant every at, sleeper in @queue.items() {
       if @front + at < @covered
           and sleeper.state is :waiting(pattern)
@@ -443,8 +435,6 @@ inline fn add_all_with_key(
 
   slot = trim_line(edit index, queue, front, key)
   for position in index.walk(slot) {
-    invariant all_want(line, front, row.cells(), found)
-    invariant every earlier in old found { found.has(earlier) }
     invariant every at, sleeper in line {
       if sleeper.wants(row.cells()) and (old index).has(key, front + at) {
         found.has(front + at) or any member in _rest.remaining() { member == front + at }
