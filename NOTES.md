@@ -1,20 +1,21 @@
 # Notes
 
 ## Open questions about the spec
-None.
+- **May a stopped worker have millions of rows on hold at once?** Rule 2 says that it loses none, but the library can't promise that. Each hold goes back by a cleanup of about 2 µs, and under a limit on CPU time the runtime skips what's left of a worker's cleanups after about a second plus twice that limit. A worker with 2 s that was stopped with three million holds lost 340,000 of them, and one with 1 s and a million and a half lost none. A row under a lease still goes back when that runs out, so such a worker should use leases.
 
 ## Rules that must always hold
 1. A row is permanently taken at most once, and only one worker at a time has a live hold on it. A late holder can't disturb the next.
-2. No row is lost. A wait that times out or is canceled has taken nothing.
+2. No row is lost or doubled, wherever a worker is stopped and whatever else is in the space. A wait that times out or is canceled has taken nothing.
 3. A row goes to the longest-waiting taker whose pattern matches it.
-4. Nobody stays asleep while a matching row is available, or has outlived its lease.
+4. Nobody stays asleep while a matching row is available, has outlived its lease, or is owed by a stopped worker.
 5. An abandoned provisional take puts back exactly the same row, once.
 6. A caller only gets a row that matches its pattern, and is only told that there's none if, at some moment during the call, none was available. A read whose pattern begins with a wildcard may overlook a row whose post or put-back hasn't returned yet.
-7. However a confirm races its lease, either the take is permanent and each of its answers is posted once, or the row goes back once and none is posted. That's so even if the worker is stopped, and a holder who's told which is told the truth.
+7. However a confirm races its lease, either the take is permanent and each of its answers is posted once and in order, or the row goes back once and none is posted. That's so even if the worker is stopped, and a holder who's told which is told the truth.
 8. No answer can be seen until its take is permanent. Answers are then posted in order, before the call returns.
 9. A lease never runs out early. When it does run out, its row goes back as if it had been abandoned at that moment, with no help from its holder.
 10. A hold's try is 1, plus one for each earlier hold on that same posted row. The count is no field, and has no part in matching. A postponed hold counts as one, as an abandoned one does.
 11. A postponed row is never seen before its delay is over. It then goes back, once, as if it had been abandoned at that moment, with no help from its holder.
+12. Calls that find nothing can't keep a post from finishing.
 
 ## Other rules that a user would notice
 The owner has settled these nine:
@@ -29,6 +30,9 @@ The owner has settled these nine:
 - A sleeper's lease starts when the row is handed to it. It runs, and counts as a try, even while the sleeper's thread is too busy to wake it. So a wait can return a hold that's already too late.
 
 And also:
+- A stopped worker may overrun its limit to finish what it owes. What it has no time for is left to the next call that could notice, or to a sleeper who is woken for it, and that call pays for it.
+- A row that a stopped worker leaves so, or that's put back while delays are over in its home, is like one whose delay has just ended. It comes after those, and gains no extra try.
+- Answers that a stopped worker leaves are posted before any later call on their locks goes ahead. But a row that's put back there meanwhile, or posted under another lock, may come before them.
 - A lease or a delay is over at the very microsecond that it ends. Those that end together, on rows with the same leading field, put them back in the order that they were given, last renewed or postponed.
 - A row that's postponed for `forever` never goes back, and keeps its memory until the space is dropped.
 - A worker that's stopped as it postpones has either postponed its row for the whole delay, or not at all. If not, the row goes back at once, as any stopped worker's does.
