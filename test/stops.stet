@@ -29,15 +29,22 @@ fn expect_each_once(what: Str, take numbers: List<Int>, first: Int, end: Int) {
 
 const postponed_count = 3_000_000
 
-// Postpones the jobs from 0 on, and returns the moment when they all come due.
+// Postpones the jobs from 0 on, and returns the moment when they all come due. On a busy machine
+// that may be too soon for a worker to begin, and it then starts again with a longer delay.
 fn postpone_jobs() -> MonotonicTime {
-  until = Clock.monotonic() + 4s
-  for n in 0..postponed_count {
-    tuplespace.post([:text("job"), :int(n)])
-    tuplespace.hold([:text("job"), :int(n)], 0s).postpone(until - Clock.monotonic())
-  }
+  var delay = 4s
+  loop {
+    until = Clock.monotonic() + delay
+    for n in 0..postponed_count {
+      tuplespace.post([:text("job"), :int(n)])
+      tuplespace.hold([:text("job"), :int(n)], 0s).postpone(until - Clock.monotonic())
+    }
 
-  until
+    if Clock.monotonic() + 500ms < until { return until }
+    sleep_past(until)
+    expect_each_once("postponed jobs", remove_all(any_job), 0, postponed_count)
+    delay *= 2
+  }
 }
 
 fn sleep_past(time: MonotonicTime) { _ = tasks.sleep(time - Clock.monotonic() + 10ms) }
