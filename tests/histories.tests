@@ -1,5 +1,5 @@
 // Has callers on three cores make generated calls, and looks for one order of them that a plain
-// list of rows explains. That's rules 1, 2, 4, 5, 6, 9 and 11 of NOTES.md, and a queue's order.
+// list of rows explains. That's rules 1, 2, 4, 5 and 7 of NOTES.md, and a queue's order.
 
 import concurrency_check { Next }
 import cores
@@ -187,7 +187,7 @@ fn History.make_leased(edit self, ask: Ask, start: Instant) {
 // Each queue's available rows, oldest first, with the offer that has yet to return, if there's one.
 type Shelf = List<(Item, Int?)>
 
-// Whether a call can't pass over these rows. Rule 6 has one exception: a wide read may overlook a
+// Whether a call can't pass over these rows. Rule 5 has one exception: a wide read may overlook a
 // row whose offer hasn't returned.
 fn must_notice(rows: Shelf, wanted: Wanted, is_read: Bool) -> Bool {
   may_overlook = is_read and wanted.queue is none
