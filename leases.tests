@@ -1,4 +1,5 @@
 import random
+import sim
 import ./rows { Part }
 
 data Out { key: tasks.Notify, queue: Int, number: Int, due: Time }
@@ -108,4 +109,20 @@ test "an index that's built in batches is never late, and is exact once it's who
 
   for out in model { expect leases.end_in_time(out.key, now) is not none }
   expect leases.by_key.size == 0
+}
+
+// A copy of a Map gets a table of the same size, so this counts the room that isn't in use too.
+fn Leases.room(self) -> Int {
+  var copies = List<Leases>()
+  sim.bytes_allocated(() => copies.push(copy self))
+}
+
+test "a table gives its room back once most leases are confirmed, though one stays out" {
+  var leases = Leases(Row([:text("job"), :int(0)]).shape())
+  (row, now) = (Frozen.of(Row([:text("job"), :int(0)])), Clock.monotonic())
+  keys = List.filled_by(1 + 100_000, _ => tasks.Notify.new())
+  for key in keys { leases.start(key, row, now + 1h) }
+  most_room = leases.room()
+  for key in keys[1..] { expect leases.end_in_time(key, now) is not none }
+  expect leases.get(keys[0]) is not none and leases.room() < most_room / 100
 }

@@ -1,6 +1,7 @@
 // Confirming with answers. tuplespace.tests stops a worker that's doing so.
 
 import cores
+import sim
 import tasks
 import tuplespace { Field, Part, Space }
 import ../plain
@@ -72,4 +73,34 @@ test "a canceled task can still confirm with answers" {
   })
 
   expect tuplespace.try_read(any_job) is none and tuplespace.try_read([:int(1)]) is not none
+}
+
+test "an answer that a wide sleeper leases and hangs on goes to the next sleeper when that ends" {
+  sim.set_max_delay(0ms)
+  confirmed = Clock.monotonic() + 2s
+  tuplespace.post([:text("split")])
+  tasks.each_index(3, n => {
+    _ = tasks.sleep(1s * n)
+    match n {
+      0 => {
+        hung = tuplespace.hold_leased([:any_text, :any_int], forever, lease: 200ms)
+        expect hung.row.fields() == [:text("part"), :int(1)] and hung.try_number == 1
+        _ = tasks.sleep(1m)
+        expect not hung.confirm()
+      }
+      1 => {
+        next = tuplespace.hold([:text("part"), :int(1)], forever)
+        expect next.try_number == 2 and Clock.monotonic() - confirmed == 200ms
+        next.confirm()
+      }
+      else => {
+        job = tuplespace.hold([:text("split")], 0s)
+        job.confirm_with([[:text("part"), :int(1)], [:text("part"), :int(2)]])
+      }
+    }
+  })
+
+  expect tuplespace.try_remove([:any_text, :any_int])?.fields() == [:text("part"), :int(2)]
+  expect tuplespace.try_read([:any_text, :any_int]) is none
+  expect tuplespace.try_read([:any_text]) is none
 }

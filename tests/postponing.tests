@@ -238,3 +238,22 @@ test "a sleeper gets its own row on time, among more than one call can index" {
     expect Clock.monotonic() - start == 1s * number
   }
 }
+
+test "a row that's much longer than its neighbors comes back whole, in its place and on try 2" {
+  sim.set_max_delay(0ms)
+  text = "x".repeat(4000)
+  for n in 0..20 { tuplespace.post([:text("doc"), :int(n), :text("")]) }
+  tuplespace.post([:text("doc"), :int(20), :text(text)])
+  tuplespace.hold([:text("doc"), :int(20), :any_text], 0s).postpone(20ms)
+  tuplespace.post([:text("doc"), :int(21), :text("")])
+  pause(50ms)
+  tuplespace.post([:text("doc"), :int(22), :text("")])
+  for n in List.filled_by(20, n => n) + [21, 20, 22] {
+    held = tuplespace.hold([:text("doc"), :any_int, :any_text], 0s)
+    expect held.row.fields() == [:text("doc"), :int(n), :text(if n == 20 { text[..] } else { "" })]
+    expect held.try_number == if n == 20 { 2 } else { 1 }
+    held.confirm()
+  }
+
+  expect tuplespace.try_read([:text("doc"), :any_int, :any_text]) is none
+}
