@@ -16,18 +16,12 @@ internal type Answer { number: Size, row: Row }
 // For each home, the number of the first answer that's still staged there, or a lower number.
 type Fronts = [Size?; stripe_count]
 
-// Answers whose take isn't permanent yet.
-unique type Draft { batch: tasks.Notify, fronts: Fronts } cleanup discard(batch)
-
 fn discard(batch: tasks.Notify) {
-  undiscarded = List.filled_by(stripe_count, home => Undiscarded { home, batch })
-  _ = take undiscarded
+  discharge(List.filled_by(stripe_count, home => MustDiscard { home, batch }))
 }
 
-unique type Undiscarded { home: Int, batch: tasks.Notify } cleanup Space.discard(home, batch)
-
-fn Draft.of(answers: [List<Field>]) -> Draft {
-  var draft = Draft { batch: tasks.Notify.new(), fronts: [none; stripe_count] }
+fn DraftAnswers.of(answers: [List<Field>]) -> DraftAnswers {
+  var draft = DraftAnswers { batch: tasks.Notify.new(), fronts: [none; stripe_count] }
   for number, fields in answers {
     home = stripe_of(rows.shape_and_lead(fields).1)
     Space.stage(home, draft.batch, Answer { number, row: Row(fields) })
@@ -38,17 +32,14 @@ fn Draft.of(answers: [List<Field>]) -> Draft {
 }
 
 // This has to come right after the take is made permanent, with no step between.
-fn Draft.post(take self) {
+fn DraftAnswers.post(take self) {
   (batch, fronts) = (@batch, @fronts)
   @cancel_cleanup()
   post_staged(batch, fronts)
 }
 
-// Answers whose take is permanent.
-unique type Owed { batch: tasks.Notify } cleanup post_rest(batch)
-
 fn post_staged(batch: tasks.Notify, take fronts: Fronts) {
-  owed = Owed { batch }
+  owed = OwedAnswers { batch }
   while next_home(fronts) is some(home) {
     posted = Space.post_staged(home, batch)
     fronts[home] = posted.1
@@ -60,9 +51,9 @@ fn post_staged(batch: tasks.Notify, take fronts: Fronts) {
 
 // This may use up a cleanup's time, but a stopped worker has only one such list.
 fn post_rest(batch: tasks.Notify) {
-  overdue = Overdue { batch }
+  leftovers = LeftoverAnswers { batch }
   post_owed(batch)
-  overdue.cancel_cleanup()
+  leftovers.cancel_cleanup()
 }
 
 // Posts a stopped worker's answers. An answer's step is made only once the one before is delivered,
@@ -76,19 +67,14 @@ fn post_owed(batch: tasks.Notify) {
   }
 }
 
-unique type Overdue { batch: tasks.Notify } cleanup orphan(batch)
-
 // The wide sleepers are woken last, so that they find the homes behind.
 fn orphan(batch: tasks.Notify) {
   claim Space.lapse never called and Space.post_owed never called
 
-  wide = Unorphaned { stripe: wide_stripe, batch }
-  homes = List.filled_by(stripe_count, stripe => Unorphaned { stripe, batch })
-  _ = take homes
-  _ = take wide
+  wide = MustOrphan { stripe: wide_stripe, batch }
+  discharge(List.filled_by(stripe_count, stripe => MustOrphan { stripe, batch }))
+  discharge(wide)
 }
-
-unique type Unorphaned { stripe: Int, batch: tasks.Notify } cleanup Space.orphan(stripe, batch)
 
 fn next_home(fronts: Fronts) -> Int? {
   home = try fronts.find_min_by(front => front else Int.max_value())

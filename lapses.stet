@@ -147,9 +147,6 @@ fn warn_wide(lease: Lease) {
   Space.warn(wide_stripe, term.row, term.due)
 }
 
-// A lease may be renewed from an `isolated` call that's stopped while the hold goes on.
-unique type Warning { lease: Lease } cleanup warn_wide(lease)
-
 // Moves the leases that wide sleepers were given to their rows' home. Both the poster and the
 // sleeper do this, since neither can wait for the other. Grants are numbered, so each starts only
 // once.
@@ -157,28 +154,19 @@ fn send_grants(home: Int) {
   grants = Space.grants(wide_stripe, home)
   (last, _) = grants.last() else return
   Space.adopt(home, grants)
-  unsettled = Unsettled { home, last }
-  _ = take unsettled
+  discharge(MustSettleGrants { home, last })
 }
-
-unique type Unsettled { home: Int, last: Int } cleanup Space.settle_grants(wide_stripe, home, last)
 
 // Sees that a new lease is in its home, and that the wide sleepers who want its row know of it.
 fn publish(lease: Lease) {
   if lease.origin.stripe == wide_stripe { send_grants(lease.home) } else { warn_wide(lease) }
 }
 
-// A postponed or stranded row has nobody else to do this, if its worker is stopped.
-unique type Unpublished { lease: Lease } cleanup publish(lease)
-
 // Leaves a parked row to whoever comes to its home next, and wakes the sleepers who want it.
-unique type Undelivered { ticket: Ticket } cleanup strand(ticket)
-
 fn strand(ticket: Ticket) {
   claim Space.lapse never called and Space.post_owed never called
 
-  pending = Unpublished { lease: Space.strand(ticket.stripe, ticket) else return }
-  _ = take pending
+  discharge(MustPublish { lease: Space.strand(ticket.stripe, ticket) else return })
 }
 
 // Puts a leased row back, unless it's confirmed or has run out.
@@ -189,12 +177,10 @@ fn surrender(lease: Lease, is_try: Bool) {
 
   check_space(lease.origin)
   if lease.origin.stripe != wide_stripe { return surrender_at_home(lease, is_try) }
-  unsurrendered = Unsurrendered { lease, is_try }
+  surrendering = MustSurrender { lease, is_try }
   send_grants(lease.home)
-  _ = take unsurrendered
+  discharge(surrendering)
 }
-
-unique type Unsurrendered { lease: Lease, is_try: Bool } cleanup surrender_at_home(lease, is_try)
 
 fn surrender_at_home(lease: Lease, is_try: Bool) {
   finish_briefly(Space.surrender(lease.home, lease, is_try))
@@ -220,10 +206,7 @@ fn Lessee.postpone(take self, delay: Duration) -> Bool {
   check_space(lease.origin)
   is_in_time = Space.renew(lease.home, lease, delay)
   @cancel_cleanup()
-  if is_in_time {
-    pending = Warning { lease }
-    _ = take pending
-  }
+  if is_in_time { discharge(MustWarnWide { lease }) }
 
   is_in_time
 }

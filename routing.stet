@@ -52,18 +52,6 @@ fn home_of(row: Row) -> Int {
   stripe_of(row.lead())
 }
 
-// After a stop, a cleanup has a limit of its own on CPU time, and doesn't start again if it passes
-// that. Any one step may, and all of a worker's cleanups share another limit. So each cleanup keeps
-// to two rules:
-// - Only its first step is sure to be made. It has a guard for each later one that matters.
-// - Its work doesn't grow with the rows in the space. So it never has a home catch up. The one
-//   exception is `post_rest`, which leaves to others what it has no time for.
-
-// Gives a request up if its owner doesn't finish it. A limit can stop a task before any step of the
-// space, but not just after one. So a guard is built or canceled right after the step that calls
-// for that, with no other step between.
-unique type Guard { ticket: Ticket } cleanup give_up(ticket)
-
 // Ends a request, and puts back the row if it has taken one. It's safe to repeat.
 fn give_up(ticket: Ticket) {
   claim Space.lapse never called and Space.post_owed never called
@@ -99,21 +87,12 @@ fn put_back(origin: Origin, loan: Loan, row: Row) {
   Space.forget(home, loan)
 }
 
-// A wake can take a system call, so it's made outside the lock. As a cleanup, it's still made if
-// the poster is stopped.
-unique type Wake { key: tasks.Notify } cleanup wake(key)
-
 fn wake(key: tasks.Notify) { key.wake_all() }
-
-inline fn wake_now(key: tasks.Notify) {
-  pending = Wake { key }
-  _ = take pending
-}
 
 fn finish(take posted: Posted) {
   match take posted {
     :done => {}
-    :wake(key) => wake_now(key)
+    :wake(key) => discharge(MustWake { key })
     :parked(parked) => relay(parked)
   }
 }
@@ -122,7 +101,7 @@ fn finish(take posted: Posted) {
 fn finish_briefly(take posted: Posted) {
   match take posted {
     :done => {}
-    :wake(key) => wake_now(key)
+    :wake(key) => discharge(MustWake { key })
     :parked(parked) => relay_briefly(parked)
   }
 }
@@ -132,32 +111,29 @@ fn finish_briefly(take posted: Posted) {
 // to a taker at home under a lease, the wide sleepers also have to be told when that's `due`.
 internal data Audience { stripe: Int, last_turn: Int, due: Time = end_of_time }
 
-unique type Unannounced { ticket: Ticket, audience: Audience }
-  cleanup announce_after_stop(ticket, audience)
-
 // Delivers a row that a wide pattern may be waiting for, or whose home is behind. The row stays
 // parked meanwhile, so that a cleanup can finish the job if this task is stopped.
 fn relay(take parked: Parked) {
-  undelivered = Undelivered { ticket: parked.ticket }
+  owner = ParkedRow { ticket: parked.ticket }
   row = parked.row
   let_earlier_rows_go_first(row, end_of_time)
   (home, shape) = (home_of(row), row.shape())
   audience = when_caught_up(home, shape, () => deliver(home, row)) else {
     // A home that's behind lets no wide pattern visit, so none can hold the row up any longer.
-    _ = take undelivered
+    _ = take owner
     return catch_up(home, shape)
   }
 
-  undelivered.cancel_cleanup()
+  owner.cancel_cleanup()
   announce(parked, audience)
 }
 
 // It's `relay` for a cleanup. If other rows have to go back first, it strands this one behind them.
 fn relay_briefly(take parked: Parked) {
-  undelivered = Undelivered { ticket: parked.ticket }
+  owner = ParkedRow { ticket: parked.ticket }
   if has_earlier_rows(parked.row) { return }
   audience = (deliver(home_of(parked.row), parked.row) catch Behind {} { none }) else return
-  undelivered.cancel_cleanup()
+  owner.cancel_cleanup()
   announce(parked, audience)
 }
 
@@ -187,10 +163,10 @@ fn deliver(home: Int, row: Row) -> Audience? fails Behind {
 
 // This has to come right after the row is delivered, with no step between.
 fn announce(parked: Parked, audience: Audience) {
-  unannounced = Unannounced { ticket: parked.ticket, audience }
+  announcing = MustAnnounce { ticket: parked.ticket, audience }
   tell(audience, parked.row)
   Space.close(parked.ticket.stripe, parked.ticket)
-  unannounced.cancel_cleanup()
+  announcing.cancel_cleanup()
 }
 
 fn tell(audience: Audience, row: Row) {
@@ -212,20 +188,14 @@ fn warn_of_lease(audience: Audience, row: Row) {
 fn announce_after_stop(ticket: Ticket, audience: Audience) {
   row = Space.held_row(ticket.stripe, ticket) else return
   _ = Space.announce(audience.stripe, row, audience.last_turn)
-  unclosed = Unclosed { ticket }
-  unwarned = Unwarned { ticket, audience }
-  _ = take unwarned
-  _ = take unclosed
+  closing = MustClose { ticket }
+  discharge(MustWarnOfLease { ticket, audience })
+  discharge(closing)
 }
-
-unique type Unwarned { ticket: Ticket, audience: Audience }
-  cleanup warn_after_stop(ticket, audience)
 
 fn warn_after_stop(ticket: Ticket, audience: Audience) {
   warn_of_lease(audience, Space.held_row(ticket.stripe, ticket) else return)
 }
-
-unique type Unclosed { ticket: Ticket } cleanup Space.close(ticket.stripe, ticket)
 
 // Gets a row without waiting.
 fn get(parts: [Part], mode: Mode) -> Found? {
@@ -237,9 +207,9 @@ fn get(parts: [Part], mode: Mode) -> Found? {
   // A search alone could miss every match while rows come and go. Lying down catches those.
   match take get_or_enlist_wide(pattern, mode) {
     :found(found) => found
-    :asleep(guard, alarm) => {
-      _ = check_alarm(guard.ticket, parts, alarm)
-      collect(guard)
+    :asleep(wait, alarm) => {
+      _ = check_alarm(wait.ticket, parts, alarm)
+      collect(wait)
     }
   }
 }
@@ -256,7 +226,7 @@ fn get_from(stripe: Int, pattern: Pattern, mode: Mode) -> Found? {
   when_caught_up(stripe, pattern.shape, () => Space.get(stripe, pattern, mode))
 }
 
-type Attempt = found(Found) | asleep(Guard, alarm: Time)
+type Attempt = found(Found) | asleep(OpenWait, alarm: Time)
 
 inline fn get_or_enlist(parts: [Part], mode: Mode, may_pause: Bool = false) -> Attempt {
   pattern = Pattern(parts)
@@ -271,7 +241,7 @@ inline fn get_or_enlist(parts: [Part], mode: Mode, may_pause: Bool = false) -> A
       () => Space.get_or_enlist(home, pattern, mode, pace),
     ) {
       :found(found) => return :found(found)
-      :asleep(ticket, alarm) => return :asleep(Guard { ticket }, alarm)
+      :asleep(ticket, alarm) => return :asleep(OpenWait { ticket }, alarm)
       :pause(pause) => {
         pause.make()
         pace = :after(pause)
@@ -284,13 +254,13 @@ fn get_or_enlist_wide(pattern: Pattern, mode: Mode) -> Attempt {
   loop {
     if take search(pattern, mode) is some(found) { return :found(found) }
     (ticket, visit) = Space.enlist_wide(wide_stripe, pattern, mode)
-    guard = Guard { ticket }
+    wait = OpenWait { ticket }
     if visit_homes(pattern, visit) is :no_match(due) and Space.end_visits(wide_stripe, ticket) {
-      return :asleep(guard, due)
+      return :asleep(wait, due)
     }
 
     // It has to get up before it takes a match, or a post could give it a second row.
-    if take collect(guard) is some(found) { return :found(found) }
+    if take collect(wait) is some(found) { return :found(found) }
   }
 }
 
@@ -317,8 +287,8 @@ fn visit_homes(pattern: Pattern, visit: Visit) -> Sighting {
 }
 
 // Ends a wait, and returns its row if one has come.
-fn collect(take guard: Guard) -> Found? {
-  found = Space.collect(guard.ticket.stripe, guard.ticket)
-  guard.cancel_cleanup()
+fn collect(take wait: OpenWait) -> Found? {
+  found = Space.collect(wait.ticket.stripe, wait.ticket)
+  wait.cancel_cleanup()
   found
 }

@@ -8,7 +8,7 @@
 
 pub module
 
-part stripes, bays, routing, answers, lapses, contents
+part stripes, bays, routing, guards, answers, lapses, contents
 
 import tasks
 import ./packed { Cell, Shape }
@@ -103,7 +103,7 @@ pub fn Hold.confirm(take self) uses Space {
 // caller, either all of that happens, or no answer is posted and the row goes back.
 pub fn Hold.confirm_with(take self, answers: [List<Field>]) uses Space, tasks {
   Hold { keeper, .. } = take self
-  draft = Draft.of(answers)
+  draft = DraftAnswers.of(answers)
   keeper.confirm()
   draft.post()
 }
@@ -151,8 +151,7 @@ fn Keeper.postpone(take self, take row: Row, delay: Duration) {
     :held(claimant) => claimant.cancel_cleanup()
   }
 
-  pending = Unpublished { lease }
-  _ = take pending
+  discharge(MustPublish { lease })
 }
 
 // Puts the row back, as if it had just been posted. Dropping the Hold does the same.
@@ -181,7 +180,7 @@ pub fn LeasedHold.confirm(take self) -> Bool uses Space {
 // Confirms with answers as a Hold does, or returns false and posts none if it's too late.
 pub fn LeasedHold.confirm_with(take self, answers: [List<Field>]) -> Bool uses Space, tasks {
   LeasedHold { lessee, .. } = take self
-  draft = Draft.of(answers)
+  draft = DraftAnswers.of(answers)
   if not lessee.confirm() { return false }
   draft.post()
   true
@@ -191,8 +190,7 @@ pub fn LeasedHold.confirm_with(take self, answers: [List<Field>]) -> Bool uses S
 pub fn LeasedHold.renew(self, lease: Duration) -> Bool uses Space, tasks {
   check_space(@lessee.lease.origin)
   if not Space.renew(@lessee.lease.home, @lessee.lease, lease) { return false }
-  pending = Warning { lease: @lessee.lease }
-  _ = take pending
+  discharge(MustWarnWide { lease: @lessee.lease })
   true
 }
 
@@ -224,23 +222,19 @@ fn wait_for(pattern: [Part], mode: Mode, timeout: Duration) -> Found {
   claim if timeout < 1ms { Pause.make never called }
 
   if not tasks.may_wait() { fail NoRow.canceled }
-  (guard, alarm) = match take get_or_enlist(
-    pattern,
-    mode,
-    may_pause: timeout >= min_paced_timeout,
-  ) {
+  (wait, alarm) = match take get_or_enlist(pattern, mode, may_pause: timeout >= min_paced_timeout) {
     :found(found) => return found
-    :asleep(guard, alarm) => (guard, alarm)
+    :asleep(wait, alarm) => (wait, alarm)
   }
 
-  if take sleep(guard.ticket, pattern, timeout, alarm) is some(served) {
-    guard.cancel_cleanup()
+  if take sleep(wait.ticket, pattern, timeout, alarm) is some(served) {
+    wait.cancel_cleanup()
     return served
   }
 
   // A row can still arrive before `collect` locks the stripe. That step alone decides, so a row is
   // never delivered to a call that then fails.
-  collect(guard) else fail if tasks.is_canceled() { NoRow.canceled } else { NoRow.timed_out }
+  collect(wait) else fail if tasks.is_canceled() { NoRow.canceled } else { NoRow.timed_out }
 }
 
 // Sleeps until a row comes, and then ends the wait. Returns none after a timeout or a cancel.

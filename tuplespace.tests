@@ -414,7 +414,7 @@ test "a wide pattern is still watched for after another shape's has gone" {
 // The tests below make a parked row's steps by hand, to put other events exactly between them.
 
 // Lies down as `remove` or `read` does, without sleeping.
-fn lie_down(pattern: [Part], mode: Mode) -> Guard {
+fn lie_down(pattern: [Part], mode: Mode) -> OpenWait {
   :asleep(guard, _) = take get_or_enlist(pattern, mode) else panic("a row was there")
   guard
 }
@@ -1269,7 +1269,7 @@ test "a stopped worker's answers reach the sleepers in order, however little its
 
 // Stages some answers, and leaves them as a worker would whose cleanup was stopped at once.
 fn orphan_answers(answers: [List<Field>]) {
-  draft = Draft.of(answers)
+  draft = DraftAnswers.of(answers)
   batch = draft.batch
   draft.cancel_cleanup()
   orphan(batch)
