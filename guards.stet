@@ -12,6 +12,10 @@
 
 part of tuplespace
 
+// Runs a guard's cleanup now. A plain call would be lost if the caller were stopped before or
+// during it, but a cleanup is then run again. A list's guards go in order, each as its own cleanup.
+inline fn discharge<Guard>(take guard: Guard) { _ = take guard }
+
 // OWNERS. Each is named for rows that nobody else would see to. It's canceled once they're in other
 // hands, and otherwise its cleanup disposes of them. The owners of holds are in holds.stet.
 
@@ -31,11 +35,6 @@ unique type OwedAnswers { batch: tasks.Notify } cleanup post_rest(batch)
 unique type LeftoverAnswers { batch: tasks.Notify } cleanup orphan(batch)
 
 // DUTIES. Each is named `Must…`, and only sees that something is done, which is safe to repeat.
-
-// Does a duty now, by dropping it. A plain call would be lost if the caller were stopped before or
-// during it, but a cleanup is then run again. A list's duties are done in order, each by a cleanup
-// of its own.
-inline fn discharge<Duty>(take duty: Duty) { _ = take duty }
 
 // A wake can take a system call, so it's made outside the lock.
 unique type MustWake { key: tasks.Notify } cleanup wake(key)

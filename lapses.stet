@@ -169,48 +169,6 @@ fn strand(ticket: Ticket) {
   discharge(MustPublish { lease: Space.strand(ticket.stripe, ticket) else return })
 }
 
-// Puts a leased row back, unless it's confirmed or has run out.
-unique type Lessee { lease: Lease, is_try: Bool } cleanup surrender(lease, is_try)
-
-fn surrender(lease: Lease, is_try: Bool) {
-  claim Space.lapse never called and Space.post_owed never called
-
-  check_space(lease.origin)
-  if lease.origin.stripe != wide_stripe { return surrender_at_home(lease, is_try) }
-  surrendering = MustSurrender { lease, is_try }
-  send_grants(lease.home)
-  discharge(surrendering)
-}
-
-fn surrender_at_home(lease: Lease, is_try: Bool) {
-  finish_briefly(Space.surrender(lease.home, lease, is_try))
-}
-
-// Ends a wait for a lease, and puts back the row if one has come.
-fn withdraw(ticket: Ticket) {
-  lease = Space.withdraw(ticket.stripe, ticket) else return
-  unwanted = Lessee { lease, is_try: false }
-  _ = take unwanted
-}
-
-fn Lessee.confirm(take self) -> Bool {
-  check_space(@lease.origin)
-  is_in_time = Space.confirm(@lease.home, @lease)
-  @cancel_cleanup()
-  is_in_time
-}
-
-// The lease is renewed for the delay, and is then let go, so that nobody can end it early.
-fn Lessee.postpone(take self, delay: Duration) -> Bool {
-  lease = @lease
-  check_space(lease.origin)
-  is_in_time = Space.renew(lease.home, lease, delay)
-  @cancel_cleanup()
-  if is_in_time { discharge(MustWarnWide { lease }) }
-
-  is_in_time
-}
-
 // It reads the clock only if there are leases out on this shape.
 inline fn Stripe.is_behind(self, shape: Shape) -> Bool {
   claim not result or @may_be_behind(shape)

@@ -32,17 +32,6 @@ fn new_stripe(is_wide: Bool) -> Stripe {
   Stripe { watchers: if is_wide { Watchers.new() } else { none } }
 }
 
-// Panics unless a Hold came from one of this space's stripes. Its own stripe may be busy, so that's
-// asked only the first time.
-fn check_space(origin: Origin) {
-  if Space.knows(quiet_stripe, origin) { return }
-  if not Space.knows(origin.stripe, origin) {
-    panic("a Hold was ended under a space that it didn't come from")
-  }
-
-  Space.learn(quiet_stripe, origin)
-}
-
 fn stripe_of(lead: u64) -> Int { Int(lead >> (64 - stripe_bits)) }
 
 fn home_of(row: Row) -> Int {
@@ -58,33 +47,6 @@ fn give_up(ticket: Ticket) {
 
   if ticket.bed?.mode is some(:lease(_)) { return withdraw(ticket) }
   finish_briefly(Space.cancel(ticket.stripe, ticket))
-}
-
-// Puts a row that's held in its stripe back, unless it's confirmed.
-unique type Claimant { origin: Origin, ticket: Ticket } cleanup release(origin, ticket)
-
-fn release(origin: Origin, ticket: Ticket) {
-  check_space(origin)
-  give_up(ticket)
-}
-
-// Puts a lent row back unless it's confirmed.
-unique type Borrower { origin: Origin, loan: Loan, row: Row } cleanup put_back(origin, loan, row)
-
-// Each way through this ends with a step, so a limit can't stop it once it has finished its job.
-fn put_back(origin: Origin, loan: Loan, row: Row) {
-  require row.is_intact()  // A proof knows nothing of what a cleanup is given.
-  claim Space.lapse never called and Space.post_owed never called
-
-  check_space(origin)
-  home = home_of(row)
-  match take Space.put_back(home, loan, row) {
-    :done => return
-    :parked(parked) => relay_briefly(parked)
-    :repeated => {}
-  }
-
-  Space.forget(home, loan)
 }
 
 fn wake(key: tasks.Notify) { key.wake_all() }
@@ -120,7 +82,7 @@ fn relay(take parked: Parked) {
   (home, shape) = (home_of(row), row.shape())
   audience = when_caught_up(home, shape, () => deliver(home, row)) else {
     // A home that's behind lets no wide pattern visit, so none can hold the row up any longer.
-    _ = take owner
+    discharge(owner)
     return catch_up(home, shape)
   }
 

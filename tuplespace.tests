@@ -160,7 +160,7 @@ test "a lent row that's stopped on its way back is put back once" {
 
   // These are the cleanups that a stop in the relay would run.
   strand(parked.ticket)
-  put_back(origin, loan, job(7))
+  put_back(origin, :lent(loan, job(7)))
   expect try_remove(any_job) == job(7) and try_remove(any_job) is none
 }
 
