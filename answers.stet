@@ -43,7 +43,7 @@ fn post_staged(batch: tasks.Notify, take fronts: Fronts) {
   while next_home(fronts) is some(home) {
     posted = Space.post_staged(home, batch)
     fronts[home] = posted.1
-    finish(take posted.0)
+    finish(take posted.0, relay)
   }
 
   owed.cancel_cleanup()

@@ -96,7 +96,7 @@ fn return_loan(loan: Loan, row: Row) {
   home = home_of(row)
   match take Space.put_back(home, loan, row) {
     :done => return
-    :parked(parked) => relay_briefly(parked)
+    :parked(parked) => relay_from_cleanup(parked)
     :repeated => {}
   }
 
@@ -179,7 +179,7 @@ fn surrender(lease: Lease, is_try: Bool) {
 }
 
 fn surrender_at_home(lease: Lease, is_try: Bool) {
-  finish_briefly(Space.surrender(lease.home, lease, is_try))
+  finish(Space.surrender(lease.home, lease, is_try), relay_from_cleanup)
 }
 
 // Ends a wait for a lease, and puts back the row if one has come.

@@ -8,8 +8,6 @@
 // A sleeper makes no steps, so it has an *alarm*, for the first lease on a row that it wants.
 //
 // A postponed row is under a lease that nobody holds, and that runs out when the delay is over.
-// A parked row that its caller can't finish delivering is *stranded*: it's given a lease that
-// nobody holds, and that has run out already.
 //
 // A row that a wide pattern may want has to be relayed, as a post's is. But this relay, a *lapse*,
 // has no owner. It stays in the home, which is behind until it's over, and all who come by make its
@@ -88,33 +86,6 @@ fn catch_up_everywhere(shape: Shape, up_to: Time) {
   }
 }
 
-fn relay_lapse(home: Int, lapse: Lapse) {
-  audience = deliver_lapse(home, lapse) else return
-  tell(audience, lapse.row)
-  Space.end_lapse(home, lapse.number)
-}
-
-// Returns none if another caller has ended the lapse.
-//
-// Two callers can't each give the row to a different taker. A home's offers only grow during a
-// lapse, and it places the row only once the wide stripe has declined the latest. Whoever was
-// asleep for a smaller offer was asleep for that one too.
-fn deliver_lapse(home: Int, lapse: Lapse) -> Audience? {
-  var declined = Offer {}
-  loop {
-    match try Space.place_lapse(home, lapse.number, declined) {
-      :placed(audience) => return audience
-      :ask_wide(offer, last_turn) => {
-        if Space.offer_lapse(wide_stripe, home, lapse, offer) {
-          return Audience { stripe: home, last_turn }
-        }
-
-        declined = offer
-      }
-    }
-  }
-}
-
 // Returns a sleeper's alarm, which it has set for this time unless that's later. If it has rung,
 // the homes catch up, which may serve the sleeper, and it's set again for the next lease.
 fn check_alarm(ticket: Ticket, parts: [Part], time: Time) -> Time {
@@ -160,13 +131,6 @@ fn send_grants(home: Int) {
 // Sees that a new lease is in its home, and that the wide sleepers who want its row know of it.
 fn publish(lease: Lease) {
   if lease.origin.stripe == wide_stripe { send_grants(lease.home) } else { warn_wide(lease) }
-}
-
-// Leaves a parked row to whoever comes to its home next, and wakes the sleepers who want it.
-fn strand(ticket: Ticket) {
-  claim Space.lapse never called and Space.post_owed never called
-
-  discharge(MustPublish { lease: Space.strand(ticket.stripe, ticket) else return })
 }
 
 // It reads the clock only if there are leases out on this shape.

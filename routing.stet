@@ -46,117 +46,7 @@ fn give_up(ticket: Ticket) {
   claim Space.lapse never called and Space.post_owed never called
 
   if ticket.bed?.mode is some(:lease(_)) { return withdraw(ticket) }
-  finish_briefly(Space.cancel(ticket.stripe, ticket))
-}
-
-fn wake(key: tasks.Notify) { key.wake_all() }
-
-fn finish(take posted: Posted) {
-  match take posted {
-    :done => {}
-    :wake(key) => discharge(MustWake { key })
-    :parked(parked) => relay(parked)
-  }
-}
-
-// It's `finish` for a cleanup.
-fn finish_briefly(take posted: Posted) {
-  match take posted {
-    :done => {}
-    :wake(key) => discharge(MustWake { key })
-    :parked(parked) => relay_briefly(parked)
-  }
-}
-
-// The readers in the stripe that a row didn't go to, who were asleep when it was delivered. They're
-// shown the row only afterward, so that nobody reads a row that can't be taken yet. If the row went
-// to a taker at home under a lease, the wide sleepers also have to be told when that's `due`.
-internal data Audience { stripe: Int, last_turn: Int, due: Time = end_of_time }
-
-// Delivers a row that a wide pattern may be waiting for, or whose home is behind. The row stays
-// parked meanwhile, so that a cleanup can finish the job if this task is stopped.
-fn relay(take parked: Parked) {
-  owner = ParkedRow { ticket: parked.ticket }
-  row = parked.row
-  let_earlier_rows_go_first(row, end_of_time)
-  (home, shape) = (home_of(row), row.shape())
-  audience = when_caught_up(home, shape, () => deliver(home, row)) else {
-    // A home that's behind lets no wide pattern visit, so none can hold the row up any longer.
-    discharge(owner)
-    return catch_up(home, shape)
-  }
-
-  owner.cancel_cleanup()
-  announce(parked, audience)
-}
-
-// It's `relay` for a cleanup. If other rows have to go back first, it strands this one behind them.
-fn relay_briefly(take parked: Parked) {
-  owner = ParkedRow { ticket: parked.ticket }
-  if has_earlier_rows(parked.row) { return }
-  audience = (deliver(home_of(parked.row), parked.row) catch Behind {} { none }) else return
-  owner.cancel_cleanup()
-  announce(parked, audience)
-}
-
-// This goes around again if the home's era, its first taker or its shelf has changed meanwhile.
-// Each wide call that finds nothing begins an era, so that could go on forever. It returns none
-// after three rounds.
-fn deliver(home: Int, row: Row) -> Audience? fails Behind {
-  proved require row.is_valid()
-  claim Space.place.calls.size <= 3
-
-  var declined = Offer {}
-  for _ in 0..3 {
-    match Space.place(home, row, declined) {
-      :placed(audience) => return audience
-      :ask_wide(offer, last_turn) => {
-        if Space.offer_wide(wide_stripe, home, row, offer) {
-          return Audience { stripe: home, last_turn }
-        }
-
-        declined = offer
-      }
-    }
-  }
-
-  none
-}
-
-// This has to come right after the row is delivered, with no step between.
-fn announce(parked: Parked, audience: Audience) {
-  announcing = MustAnnounce { ticket: parked.ticket, audience }
-  tell(audience, parked.row)
-  Space.close(parked.ticket.stripe, parked.ticket)
-  announcing.cancel_cleanup()
-}
-
-fn tell(audience: Audience, row: Row) {
-  proved require row.is_valid()
-
-  watchlist = Space.announce(audience.stripe, row, audience.last_turn)
-  warn_of_lease(audience, row)
-  if audience.stripe == wide_stripe { Space.update_watchlist(home_of(row), watchlist) }
-}
-
-// If the row went to its taker under a lease, the other sleepers who want it have to know.
-fn warn_of_lease(audience: Audience, row: Row) {
-  proved require row.is_valid()
-
-  if audience.stripe != wide_stripe { return send_grants(audience.stripe) }
-  if audience.due < end_of_time { Space.warn(wide_stripe, row, audience.due) }
-}
-
-fn announce_after_stop(ticket: Ticket, audience: Audience) {
-  row = Space.held_row(ticket.stripe, ticket) else return
-  _ = Space.announce(audience.stripe, row, audience.last_turn)
-  closing = MustClose { ticket }
-  discharge(MustWarnOfLease { ticket, audience })
-  discharge(closing)
-}
-
-fn warn_after_stop(ticket: Ticket, audience: Audience) {
-  warn_of_lease(audience, Space.held_row(ticket.stripe, ticket) else return)
+  finish(Space.cancel(ticket.stripe, ticket), relay_from_cleanup)
 }
 
 // Gets a row without waiting.

@@ -8,7 +8,7 @@
 
 pub module
 
-part holds, guards, stripes, bays, routing, answers, lapses, contents
+part holds, guards, stripes, bays, routing, relays, answers, lapses, contents
 
 import tasks
 import ./packed { Cell, Shape }
@@ -30,7 +30,7 @@ pub fn new() -> EmptySpace uses nothing { EmptySpace {} }
 // goes straight to the longest-waiting taker whose pattern matches, if there is one.
 pub fn post(fields: [Field]) uses Space, tasks {
   (shape, lead) = rows.shape_and_lead(fields)
-  finish(Space.post(stripe_of(lead), shape, Row(fields)))
+  finish(Space.post(stripe_of(lead), shape, Row(fields)), relay)
 }
 
 // Why a wait ended without a row. It has then taken nothing.

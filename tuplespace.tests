@@ -432,8 +432,8 @@ fn park(number: Int) -> Parked {
   parked
 }
 
-fn deliver_parked(parked: Parked) -> Audience {
-  deliver(home_of(parked.row), parked.row) else panic("nobody comes between its steps")
+fn deliver_now(parked: Parked) -> Audience {
+  deliver_parked(home_of(parked.row), parked.row) else panic("nobody comes between its steps")
 }
 
 test "a wide taker that came after the home was asked doesn't overtake one that came before it" {
@@ -458,7 +458,7 @@ test "a row isn't shelved if a wide taker has come since the wide stripe decline
 
 test "a home goes on watching for a wide taker that came while it was being told to stop" {
   parked = park(1)
-  audience = deliver_parked(parked)
+  audience = deliver_now(parked)
   watchlist = Space.announce(wide_stripe, parked.row, audience.last_turn)
   expect not watchlist.may_want(job(2).shape(), job(2).packed())
   taker = lie_down([:any_text, :int(2)], :remove)
@@ -509,7 +509,7 @@ test "a row that's stranded as takers lie down goes to one, and a reader doesn't
 test "a poster that's stopped after it delivers still wakes the readers who were asleep" {
   early = lie_down(any_pair, :read)
   parked = park(7)
-  audience = deliver_parked(parked)
+  audience = deliver_now(parked)
   expect try_remove(any_job) == job(7)
   late = lie_down(any_pair, :read)
   announce_after_stop(parked.ticket, audience)
@@ -677,7 +677,7 @@ test "a slow caller can't end a later lapse than its own" {
 test "a wide sleeper's lease starts once, even if it has ended before the poster sends it home" {
   taker = lie_down(any_pair, :lease(1h))
   parked = park(7)
-  audience = deliver_parked(parked)
+  audience = deliver_now(parked)
   (grants, confirms) = (Space.grants(wide_stripe, home_of(job(7))), each(true, false))
   if confirms { expect LeasedHold.of(try collect(taker)).confirm() } else { _ = take taker }
   Space.adopt(home_of(job(7)), grants)
@@ -693,7 +693,7 @@ test "a wide sleeper gets the row of a lease whose poster is too slow to warn it
       holder = lie_down(any_job, :lease(1s))
       pause(2s)
       parked = park(7)
-      audience = deliver_parked(parked)
+      audience = deliver_now(parked)
       held = LeasedHold.of(collect(holder) else panic("it came first"))
       pause(1h)
       announce(parked, audience)
