@@ -33,43 +33,42 @@ fn DraftAnswers.of(answers: [List<Field>]) -> DraftAnswers {
 
 // This has to come right after the take is made permanent, with no step between.
 fn DraftAnswers.post(take self) {
-  (batch, fronts) = (@batch, @fronts)
+  var fronts = copy @fronts
+  batch = @batch
   @cancel_cleanup()
-  post_staged(batch, fronts)
-}
-
-fn post_staged(batch: tasks.Notify, take fronts: Fronts) {
-  owed = OwedAnswers { batch }
+  owner = OwedAnswers { batch }
   while next_home(fronts) is some(home) {
     posted = Space.post_staged(home, batch)
     fronts[home] = posted.1
     finish(take posted.0, relay)
   }
 
-  owed.cancel_cleanup()
+  owner.cancel_cleanup()
 }
 
 // This may use up a cleanup's time, but a stopped worker has only one such list.
 fn post_rest(batch: tasks.Notify) {
   leftovers = LeftoverAnswers { batch }
-  post_owed(batch)
+  post_for_stopped_worker(batch)
   leftovers.cancel_cleanup()
 }
 
-// Posts a stopped worker's answers. An answer's step is made only once the one before is delivered,
-// and does nothing if another caller has made it. So a watched answer is relayed as a lapse.
-fn post_owed(batch: tasks.Notify) {
+// An answer's step is made only once the one before is delivered, and does nothing if another
+// caller has made it. So a watched answer is relayed as a recovery.
+fn post_for_stopped_worker(batch: tasks.Notify) {
+  // Nobody knows how far the worker got. No answer comes before number 0, so each home is asked for
+  // that one first, and says which it really has.
   var fronts: Fronts = [0; stripe_count]
   while next_home(fronts) is some(home) {
-    (lapse, next) = Space.post_owed(home, batch, fronts[home])
-    if lapse is some(under_way) { help_with(home, under_way) }
+    (recovery, next) = Space.post_owed(home, batch, fronts[home])
+    if recovery is some(under_way) { help_with(home, under_way) }
     fronts[home] = next
   }
 }
 
 // The wide sleepers are woken last, so that they find the homes behind.
 fn orphan(batch: tasks.Notify) {
-  claim Space.lapse never called and Space.post_owed never called
+  claim Space.recover_next never called and Space.post_owed never called
 
   wide = MustOrphan { stripe: wide_stripe, batch }
   discharge(List.filled_by(stripe_count, stripe => MustOrphan { stripe, batch }))

@@ -354,7 +354,7 @@ spec fn Stripe.stages_only(self, before: Stripe, batch: tasks.Notify) -> Bool {
 
 // A space that has no leases out and no orphans never refuses a step.
 spec fn Stripe.may_be_behind(self, shape: Shape) -> Bool {
-  @lapse is not none or @leases.has(shape) or @orphans.size > 0
+  @recovery is not none or @leases.has(shape) or @orphans.size > 0
 }
 
 spec fn Stripe.term(self, shape: Shape, key: tasks.Notify) -> Term? {

@@ -80,7 +80,7 @@ fn HeldRow.postpone(take self, take row: Row, delay: Duration) {
 pub fn Hold.abandon(take self) uses Space, tasks { _ = take self }
 
 fn put_back(origin: Origin, spare: Spare) {
-  claim Space.lapse never called and Space.post_owed never called
+  claim Space.recover_next never called and Space.post_owed never called
 
   check_space(origin)
   match spare {
@@ -169,7 +169,7 @@ pub fn LeasedHold.postpone(take self, delay: Duration) -> Bool uses Space, tasks
 pub fn LeasedHold.abandon(take self) uses Space, tasks { _ = take self }
 
 fn surrender(lease: Lease, is_try: Bool) {
-  claim Space.lapse never called and Space.post_owed never called
+  claim Space.recover_next never called and Space.post_owed never called
 
   check_space(lease.origin)
   if lease.origin.stripe != wide_stripe { return surrender_at_home(lease, is_try) }

@@ -8,7 +8,8 @@
 // cleanup can finish the job. If that caller can't deliver it, the row is *stranded*: it's given a
 // lease that nobody holds, and that has run out already.
 //
-// A row that comes back from a lease has no such caller. Its relay is a lapse (lapses.stet).
+// A row that comes back from a lease, or an answer that a stopped worker left, has no such caller.
+// Its relay is a recovery (recoveries.stet).
 
 part of tuplespace
 
@@ -64,15 +65,9 @@ inline fn deliver_or_strand(parked: Parked, attempt: fn() -> Audience?) -> Bool 
 
 // Leaves a parked row to whoever comes to its home next, and wakes the sleepers who want it.
 fn strand(ticket: Ticket) {
-  claim Space.lapse never called and Space.post_owed never called
+  claim Space.recover_next never called and Space.post_owed never called
 
   discharge(MustPublish { lease: Space.strand(ticket.stripe, ticket) else return })
-}
-
-fn relay_lapse(home: Int, lapse: Lapse) {
-  audience = deliver_lapse(home, lapse) else return
-  tell(audience, lapse.row)
-  Space.end_lapse(home, lapse.number)
 }
 
 // Each wide call that finds nothing begins an era, so the rounds could go on forever. This returns
@@ -86,20 +81,6 @@ fn deliver_parked(home: Int, row: Row) -> Audience? fails Behind {
     max_rounds: 3,
     declined => Space.place(home, row, declined),
     offer => Space.offer_wide(wide_stripe, home, row, offer),
-  )
-}
-
-// Returns none if another caller has ended the lapse.
-//
-// Two callers can't each give the row to a different taker. A home's offers only grow during a
-// lapse, and it places the row only once the wide stripe has declined the latest. Whoever was
-// asleep for a smaller offer was asleep for that one too.
-fn deliver_lapse(home: Int, lapse: Lapse) -> Audience? {
-  deliver(
-    home,
-    max_rounds: Int.max_value(),
-    declined => Space.place_lapse(home, lapse.number, declined),
-    offer => Space.offer_lapse(wide_stripe, home, lapse, offer),
   )
 }
 

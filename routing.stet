@@ -43,7 +43,7 @@ fn home_of(row: Row) -> Int {
 
 // Ends a request, and puts back the row if it has taken one. It's safe to repeat.
 fn give_up(ticket: Ticket) {
-  claim Space.lapse never called and Space.post_owed never called
+  claim Space.recover_next never called and Space.post_owed never called
 
   if ticket.bed?.mode is some(:lease(_)) { return withdraw(ticket) }
   finish(Space.cancel(ticket.stripe, ticket), relay_from_cleanup)

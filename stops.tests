@@ -7,8 +7,8 @@ import ./packed { Shape }
 import ./rows { Pattern, Row }
 import ./times { Time }
 import ./tuplespace {
-  Admission, Answer, Behind, Found, Grant, Lapse, Lease, Loan, Mode, Offer, Origin, Pace, Placement,
-  Posted, Sighting, Space, Ticket, Visit,
+  Admission, Answer, Behind, Found, Grant, Recovery, Lease, Loan, Mode, Offer, Origin, Pace,
+  Placement, Posted, Sighting, Space, Ticket, Visit,
 }
 import ./watchers { Watchlist }
 
@@ -77,7 +77,7 @@ fn step(stripe: Int) {
 pub data Stopping {}
 
 pub Stopping is Space {
-  forward peek, held_row, grants, next_lapse, rung_by, watched_term, knows
+  forward peek, held_row, grants, next_due, rung_by, watched_term, knows
 
   fn post(self, stripe: Int, shape: Shape, take row: Row) -> Posted {
     step(stripe)
@@ -190,24 +190,24 @@ pub Stopping is Space {
     Space.settle_grants(stripe, home, last)
   }
 
-  fn lapse(self, home: Int, shape: Shape) -> Space.lapse {
+  fn recover_next(self, home: Int, shape: Shape) -> Space.recover_next {
     step(home)
-    Space.lapse(home, shape)
+    Space.recover_next(home, shape)
   }
 
-  fn place_lapse(self, home: Int, number: Int, declined: Offer) -> Placement? {
+  fn place_recovery(self, home: Int, number: Int, declined: Offer) -> Placement? {
     step(home)
-    Space.place_lapse(home, number, declined)
+    Space.place_recovery(home, number, declined)
   }
 
-  fn offer_lapse(self, stripe: Int, home: Int, lapse: Lapse, offer: Offer) -> Bool {
+  fn offer_recovery(self, stripe: Int, home: Int, recovery: Recovery, offer: Offer) -> Bool {
     step(stripe)
-    Space.offer_lapse(stripe, home, lapse, offer)
+    Space.offer_recovery(stripe, home, recovery, offer)
   }
 
-  fn end_lapse(self, home: Int, number: Int) {
+  fn end_recovery(self, home: Int, number: Int) {
     step(home)
-    Space.end_lapse(home, number)
+    Space.end_recovery(home, number)
   }
 
   fn first_due(self, home: Int, pattern: Pattern) -> Time fails Behind {
@@ -240,7 +240,7 @@ pub Stopping is Space {
     Space.post_staged(home, batch)
   }
 
-  fn post_owed(self, home: Int, batch: tasks.Notify, number: Size?) -> (Lapse?, Size?) {
+  fn post_owed(self, home: Int, batch: tasks.Notify, number: Size?) -> (Recovery?, Size?) {
     step(home)
     Space.post_owed(home, batch, number)
   }

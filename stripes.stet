@@ -99,26 +99,27 @@ pub port Space {
   // Forgets the grants that a home has adopted, and warns the sleepers here of them.
   internal settle_grants(stripe: Int, home: Int, last: Int)
 
-  // Puts back the row whose lease ran out first, unless it or an earlier one has to be relayed.
-  // After the last of those, it names a batch of answers that has to be posted.
-  internal lapse(
+  // Sees to the first reason that a home is behind. That's a recovery that's under way, then the
+  // lease that ran out first, and then a batch of orphans. The caller has to finish what it names.
+  internal recover_next(
     home: Int,
     shape: Shape,
-  ) -> caught_up | put_back | under_way(Lapse) | orphans(tasks.Notify)
+  ) -> caught_up | put_back | under_way(Recovery) | orphans(tasks.Notify)
 
-  // It's `place` for a lapse, which is placed only once. It returns none if the lapse is over.
-  internal place_lapse(home: Int, number: Int, declined: Offer) -> Placement?
+  // It's `place` for a recovery, which is placed only once. It returns none if the recovery is
+  // over.
+  internal place_recovery(home: Int, number: Int, declined: Offer) -> Placement?
 
-  // It's `offer_wide` for a lapse. Once that has been taken, this is true and does nothing.
-  internal offer_lapse(stripe: Int, home: Int, lapse: Lapse, offer: Offer) -> Bool
+  // It's `offer_wide` for a recovery. Once that has been taken, this is true and does nothing.
+  internal offer_recovery(stripe: Int, home: Int, recovery: Recovery, offer: Offer) -> Bool
 
-  internal end_lapse(home: Int, number: Int)
+  internal end_recovery(home: Int, number: Int)
 
   // When the first lease on a row that matches is due.
   internal first_due(home: Int, pattern: Pattern) -> Time fails Behind
 
-  // When the lease that has to be put back next was or will be due.
-  internal next_lapse(home: Int, shape: Shape) -> Time
+  // The time of the recovery that's under way, or else of the first lease to end.
+  internal next_due(home: Int, shape: Shape) -> Time
 
   // Returns a time, or the present if that's earlier. But it's none unless the alarm of a sleeper
   // here who wants the row had rung by then.
@@ -131,7 +132,7 @@ pub port Space {
   internal clear_alarm(stripe: Int, ticket: Ticket)
 
   // Returns a lease that's still here, if a wide pattern may be waiting for its row. If it has
-  // gone, it may be the lapse that's under way, so that's returned instead.
+  // gone, it may be the recovery that's under way, so that's returned instead.
   internal watched_term(home: Int, lease: Lease) -> Grant?
 
   // Has the sleepers here who want a row wake by the time that its lease is due.
@@ -145,8 +146,8 @@ pub port Space {
   internal post_staged(home: Int, batch: tasks.Notify) -> (Posted, Size?)
 
   // It's `post_staged` for any caller. It posts the answer only if it has this number, and no row
-  // has to go back before it. It returns any lapse that has to be finished before the next.
-  internal post_owed(home: Int, batch: tasks.Notify, number: Size?) -> (Lapse?, Size?)
+  // has to go back before it. It returns any recovery that has to be finished before the next.
+  internal post_owed(home: Int, batch: tasks.Notify, number: Size?) -> (Recovery?, Size?)
 
   // Leaves a batch's answers here to other callers, and wakes all who might be owed one.
   internal orphan(stripe: Int, batch: tasks.Notify)
@@ -217,11 +218,11 @@ locked type Stripe {
 
   // A shape is here only while it has leases out.
   leases: Map<Shape, Leases> = Map(),
-  lapse: Lapse? = none,
-  lapse_count: Int = 0,
+  recovery: Recovery? = none,
+  recovery_count: Int = 0,
 
-  // For each home, the latest lapse that the wide stripe has taken.
-  taken_lapses: Map<Int, Int> = Map(),
+  // For each home, the latest recovery that the wide stripe has taken.
+  taken_recoveries: Map<Int, Int> = Map(),
 
   // The wide stripe keeps its grants until their homes have them, and those homes until their
   // sleepers have left. The `last_grant` is the latest that it has given, or that a home has had.
@@ -608,9 +609,9 @@ Stripe is Space {
     }
   }
 
-  fn lapse(edit self, _home: Int, shape: Shape) -> Space.lapse {
+  fn recover_next(edit self, _home: Int, shape: Shape) -> Space.recover_next {
     spec first = (old self).first_term(shape)
-    spec is_idle = old @lapse is not none or result is :caught_up | :orphans(_)
+    spec is_idle = old @recovery is not none or result is :caught_up | :orphans(_)
 
     // The only row that this can bring back is one whose time has come.
     claim is_idle or first is some(term) and any Clock.monotonic() returned now { term.due <= now }
@@ -624,63 +625,69 @@ Stripe is Space {
       @has_same_contents(old self)
     }
 
-    claim if not is_idle and result is :under_way(lapse) {
-      first is some(term) and lapse.row.cells() == term.row.cells()
+    claim if not is_idle and result is :under_way(recovery) {
+      first is some(term) and recovery.row.cells() == term.row.cells()
     }
 
-    claim if is_idle { identical(@lapse, old @lapse) }
+    claim if is_idle { identical(@recovery, old @recovery) }
     claim never panics except [count_one, sorted.SortedMap.count_one_more]
 
-    if @lapse is some(lapse) { return :under_way(lapse) }
+    if @recovery is some(recovery) { return :under_way(recovery) }
     term = @end_overdue(shape) else {
       return if @orphans.first() is some(batch) { :orphans(batch) } else { :caught_up }
     }
 
     (due, row) = (term.due, term.into_row())
     prove @has_same_contents(old self)
-    if take @post_or_lapse(row, due) is some(lapse) { :under_way(lapse) } else { :put_back }
+    if take @post_or_recover(row, :lease(due)) is some(recovery) {
+      :under_way(recovery)
+    } else {
+      :put_back
+    }
   }
 
-  fn place_lapse(edit self, _home: Int, number: Int, declined: Offer) -> Placement? {
-    claim if old @lapse is some(lapse) and lapse.audience is none and result is some(:placed(_)) {
-      @has_posted(old self, lapse.row) and @lapse?.audience is not none
+  fn place_recovery(edit self, _home: Int, number: Int, declined: Offer) -> Placement? {
+    claim if old @recovery is some(recovery)
+        and recovery.audience is none
+        and result is some(:placed(_)) {
+      @has_posted(old self, recovery.row) and @recovery?.audience is not none
     } else {
       @has_same_contents(old self)
     }
 
     claim never panics except [count_one, sorted.SortedMap.count_one_more]
 
-    var lapse = try @lapse
-    if lapse.number != number { return none }
-    if lapse.audience is some(audience) { return :placed(audience) }
-    placement = @place_or_ask(lapse.row, declined)
-    if placement is :placed(audience) { lapse.audience = audience }
-    @lapse = lapse
+    var recovery = try @recovery
+    if recovery.number != number { return none }
+    if recovery.audience is some(audience) { return :placed(audience) }
+    placement = @place_or_ask(recovery.row, declined)
+    if placement is :placed(audience) { recovery.audience = audience }
+    @recovery = recovery
     placement
   }
 
-  fn offer_lapse(edit self, stripe: Int, home: Int, lapse: Lapse, offer: Offer) -> Bool {
-    claim if (old @taken_lapses).get(home) is some(taken) and lapse.number <= taken {
+  fn offer_recovery(edit self, stripe: Int, home: Int, recovery: Recovery, offer: Offer) -> Bool {
+    claim if (old @taken_recoveries).get(home) is some(taken) and recovery.number <= taken {
       result and identical(self, old self)
     }
 
     claim if result {
-      @taken_lapses.get(home) is some(taken) and lapse.number <= taken
+      @taken_recoveries.get(home) is some(taken) and recovery.number <= taken
     }
 
     claim never panics except [count_one]
 
-    if @taken_lapses.get(home) is some(taken) and lapse.number <= taken { return true }
-    if not @offer_wide(stripe, home, lapse.row, offer) { return false }
-    @taken_lapses[home] = lapse.number
+    if @taken_recoveries.get(home) is some(taken) and recovery.number <= taken { return true }
+    if not @offer_wide(stripe, home, recovery.row, offer) { return false }
+    @taken_recoveries[home] = recovery.number
     true
   }
 
-  fn end_lapse(edit self, _home: Int, number: Int) {
+  fn end_recovery(edit self, _home: Int, number: Int) {
     claim @has_same_contents(old self)
     claim never panics
 
-    if @lapse?.number == number { @lapse = none }
+    if @recovery?.number == number { @recovery = none }
   }
 
   fn first_due(edit self, _home: Int, pattern: Pattern) -> Time fails Behind {
@@ -691,10 +698,10 @@ Stripe is Space {
     @first_due_for(pattern)
   }
 
-  fn next_lapse(self, _home: Int, shape: Shape) -> Time {
+  fn next_due(self, _home: Int, shape: Shape) -> Time {
     claim never panics
 
-    @lapse?.due else @leases.get(shape)?.first_due() else end_of_time
+    @recovery?.time() else @leases.get(shape)?.first_due() else end_of_time
   }
 
   fn rung_by(self, _stripe: Int, row: Row, time: Time) -> Time? {
@@ -728,8 +735,8 @@ Stripe is Space {
     claim never panics
 
     term = @leases.get(lease.shape)?.get(lease.key) else {
-      lapse = try @lapse
-      return Grant { key: lease.key, row: lapse.row, due: lapse.due }
+      recovery = try @recovery
+      return Grant { key: lease.key, row: recovery.row, due: recovery.time() }
     }
 
     row = term.row.packed()
@@ -771,16 +778,16 @@ Stripe is Space {
     (@post(home, row.shape(), row), next)
   }
 
-  fn post_owed(edit self, _home: Int, batch: tasks.Notify, number: Size?) -> (Lapse?, Size?) {
+  fn post_owed(edit self, _home: Int, batch: tasks.Notify, number: Size?) -> (Recovery?, Size?) {
     spec answers = (old self).answers(batch)
 
-    // Only the answer that was named can leave its batch, and it's then posted or is the lapse.
+    // Only the answer that was named can leave its batch, and it's then posted or is the recovery.
     claim identical(@answers(batch), answers)
       or (answers.first() is some(first)
         and first.number == number
         and identical(@answers(batch), answers[1..])
-        and if result.0 is some(lapse) {
-          @has_same_contents(old self) and identical(lapse.row.value, first.row)
+        and if result.0 is some(recovery) {
+          @has_same_contents(old self) and identical(recovery.row.value, first.row)
         } else {
           @has_posted(old self, first.row)
         })
@@ -788,18 +795,17 @@ Stripe is Space {
     claim @stages_only(old self, batch) and result.1 == @answers(batch).first()?.number
     claim never panics except [count_one, sorted.SortedMap.count_one_more]
 
-    first = (@staged.get(batch) else return (@lapse, none)).first() else return (@lapse, none)
+    first = (@staged.get(batch) else return (@recovery, none)).first() else return (@recovery, none)
     (front, shape) = (first.number, first.row.shape())
-    if front != number or @lapse is not none { return (@lapse, front) }
+    if front != number or @recovery is not none { return (@recovery, front) }
     if take @end_overdue(shape) is some(term) {
       due = term.due
-      return (@post_or_lapse(term.into_row(), due), front)
+      return (@post_or_recover(term.into_row(), :lease(due)), front)
     }
 
-    // It comes after every lease that has run out by now.
-    due = Clock.monotonic() + 1us
+    now = Clock.monotonic()
     (row, next) = @unstage(batch) else return (none, none)
-    (@post_or_lapse(row, due), next)
+    (@post_or_recover(row, :orphan(now)), next)
   }
 
   fn orphan(edit self, stripe: Int, batch: tasks.Notify) {
@@ -808,7 +814,7 @@ Stripe is Space {
     claim never panics except [sorted.SortedMap.count_one_more]
 
     if @staged.has(batch) { @orphans.push_unique(batch) }
-    if not (@staged.has(batch) or @lapse is not none or stripe == wide_stripe) { return }
+    if not (@staged.has(batch) or @recovery is not none or stripe == wide_stripe) { return }
     now = Clock.monotonic()
     for _, edit bay in @bays {
       bay.alarms.ring(bay.takers, now)

@@ -8,7 +8,7 @@
 
 pub module
 
-part holds, guards, stripes, bays, routing, relays, answers, lapses, contents
+part holds, guards, stripes, bays, routing, relays, recoveries, answers, leasing, contents
 
 import tasks
 import ./packed { Cell, Shape }

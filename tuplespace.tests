@@ -475,13 +475,13 @@ test "a poster that's stopped before it delivers still posts its row, once" {
   expect held.row == job(7) and held.try_number == 1 and try_remove(any_job) is none
 }
 
-test "a stranded row's wide sleeper is woken, even if a stopped caller has begun its lapse" {
+test "a stranded row's wide sleeper is woken, even if a stopped caller has begun its recovery" {
   (_, taken) = tasks.all(
     () => {
       pause(1s)
       parked = park(7)
       lease = Space.strand(parked.ticket.stripe, parked.ticket) else panic("it's parked")
-      expect Space.lapse(lease.home, lease.shape) is :under_way(_)
+      expect Space.recover_next(lease.home, lease.shape) is :under_way(_)
       publish(lease)
     },
     () => row_or_none(:remove, any_pair, 1m),
@@ -577,7 +577,17 @@ fn Polling.poll(self) {
 Polling is Space {
   forward post, announce, peek, get, get_or_enlist, enlist_wide, end_visits, collect_if_served
   forward collect, close, held_row, cancel, put_back, forget, postpone, strand, confirm, renew
-  forward surrender, withdraw, grants, adopt, settle_grants, lapse, end_lapse, first_due, next_lapse
+
+  forward surrender,
+    withdraw,
+    grants,
+    adopt,
+    settle_grants,
+    recover_next,
+    end_recovery,
+    first_due,
+    next_due
+
   forward rung_by, set_alarm, clear_alarm, watched_term, warn, stage, post_staged, post_owed, orphan
   forward discard, knows, learn, watch, update_watchlist
 
@@ -591,14 +601,14 @@ Polling is Space {
     Space.offer_wide(stripe, home, row, offer)
   }
 
-  fn place_lapse(self, home: Int, number: Int, declined: Offer) -> Placement? {
+  fn place_recovery(self, home: Int, number: Int, declined: Offer) -> Placement? {
     @poll()
-    Space.place_lapse(home, number, declined)
+    Space.place_recovery(home, number, declined)
   }
 
-  fn offer_lapse(self, stripe: Int, home: Int, lapse: Lapse, offer: Offer) -> Bool {
+  fn offer_recovery(self, stripe: Int, home: Int, recovery: Recovery, offer: Offer) -> Bool {
     @poll()
-    Space.offer_lapse(stripe, home, lapse, offer)
+    Space.offer_recovery(stripe, home, recovery, offer)
   }
 }
 
@@ -619,13 +629,14 @@ test "calls that find nothing don't keep a row from being delivered, whatever th
   expect collect(reader)?.row.int(1) == 7 and try_read(any_job) is none
 }
 
-// The tests below make a lapse's steps by hand, as two callers might.
+// The tests below make a recovery's steps by hand, as two callers might.
 
-// Has a watched job's lease run out, and returns its lapse.
-fn begin_lapse(held: LeasedHold) -> Lapse {
+// Has a watched job's lease run out, and returns its recovery.
+fn begin_recovery(held: LeasedHold) -> Recovery {
   expect held.renew(0s)
-  :under_way(lapse) = Space.lapse(home_of(held.row), held.row.shape()) else panic("it's watched")
-  lapse
+  :under_way(recovery) =
+    Space.recover_next(home_of(held.row), held.row.shape()) else panic("it's watched")
+  recovery
 }
 
 fn lease_job(number: Int) -> LeasedHold {
@@ -633,16 +644,17 @@ fn lease_job(number: Int) -> LeasedHold {
   try_hold_leased(any_job, 1h) else panic("it was just posted")
 }
 
-test "a lapse that's offered twice goes to one wide taker, however late the second offer is" {
+test "a recovery that's offered twice goes to one wide taker, however late the second offer is" {
   (one, two, home) = (lease_job(1), lease_job(2), home_of(job(1)))
   takers = List.filled_by(3, _ => lie_down(any_pair, :remove))
-  lapse = begin_lapse(one)
-  some(:ask_wide(offer, _)) = Space.place_lapse(home, lapse.number, Offer {}) else panic("it asks")
+  recovery = begin_recovery(one)
+  some(:ask_wide(offer, _)) =
+    Space.place_recovery(home, recovery.number, Offer {}) else panic("it asks")
   expect try_read(any_job) is none  // This caller makes all of its steps.
   has_next = each(true, false)
   if has_next { expect two.renew(0s) and try_read(any_job) is none }
-  expect Space.offer_lapse(wide_stripe, home, lapse, offer)
-  relay_lapse(home, lapse)
+  expect Space.offer_recovery(wide_stripe, home, recovery, offer)
+  relay_recovery(home, recovery)
   var got = List<Int>()
   for taker in take takers {
     if collect(taker) is some(found) { got.push(found.row.int(1)) }
@@ -651,25 +663,25 @@ test "a lapse that's offered twice goes to one wide taker, however late the seco
   expect got.size == 1 + Int(has_next) and got.is_sorted() and try_read(any_job) is none
 }
 
-test "a lapse that two callers place is shelved once, and its wide reader is told" {
+test "a recovery that two callers place is shelved once, and its wide reader is told" {
   held = lease_job(1)
   reader = lie_down(any_pair, :read)
-  lapse = begin_lapse(held)
-  expect deliver_lapse(home_of(job(1)), lapse) == deliver_lapse(home_of(job(1)), lapse)
+  recovery = begin_recovery(held)
+  expect deliver_recovery(home_of(job(1)), recovery) == deliver_recovery(home_of(job(1)), recovery)
   post_job(2)
   expect collect(reader)?.row == job(1).after_try()
   expect try_remove(any_job) == job(1) and try_remove(any_job) == job(2)
   expect try_read(any_job) is none
 }
 
-test "a slow caller can't end a later lapse than its own" {
+test "a slow caller can't end a later recovery than its own" {
   (one, two, home) = (lease_job(1), lease_job(2), home_of(job(1)))
   reader = lie_down([:any_text, :int(2)], :read)
   taker = lie_down([:any_text, :int(1)], :remove)
-  first = begin_lapse(one)
+  first = begin_recovery(one)
   catch_up(home, job(1).shape())
-  _ = begin_lapse(two)
-  Space.end_lapse(home, first.number)
+  _ = begin_recovery(two)
+  Space.end_recovery(home, first.number)
   expect try_remove(any_job) == job(2)
   expect collect(reader)?.row == job(2).after_try() and collect(taker)?.row == job(1).after_try()
 }
@@ -683,7 +695,7 @@ test "a wide sleeper's lease starts once, even if it has ended before the poster
   Space.adopt(home_of(job(7)), grants)
   announce(parked, audience)
   expect try_remove(any_job) == if confirms { none } else { some(job(7)) }
-  expect Space.next_lapse(home_of(job(7)), job(7).shape()) == end_of_time
+  expect Space.next_due(home_of(job(7)), job(7).shape()) == end_of_time
   expect try_read(any_job) is none
 }
 
@@ -739,7 +751,7 @@ fn expect_no_row_or_request(stripes: [Stripe]) {
 
     // A cleanup that's stopped can't know that it won't start again, so its loan is remembered.
     expect stripe.returned_loans.size <= Int(Fuse.count returned :stop_cleanup)
-    expect stripe.leases.is_empty() and stripe.lapse is none
+    expect stripe.leases.is_empty() and stripe.recovery is none
     expect stripe.grants.is_empty() and stripe.lease_homes.is_empty()
     expect stripe.visitors.is_empty() and every _, bay in stripe.bays { bay.is_empty() }
   }
@@ -864,7 +876,7 @@ test "a renewal that's stopped at any step has either done nothing or told the s
   }
 }
 
-test "a caller that's stopped at any step of another's lapse leaves it for the next" {
+test "a caller that's stopped at any step of another's recovery leaves it for the next" {
   (row, steps) = (note(notes[0]), each(0..max_steps))
   (taker, mode) = (each(any_note, wide_note), each(Mode.remove, Mode.lease(1h)))
   var stripes = new_stripes()
@@ -1121,7 +1133,7 @@ test "a holder with little memory postpones its row or puts it back, once" {
   expect_no_row_or_request(stripes)
 }
 
-test "a caller with little memory needs no room for the row of another's lapse" {
+test "a caller with little memory needs no room for the row of another's recovery" {
   row = large_note()
   post(row.fields())
   held = try try_hold_leased(any_note, 1h)

@@ -82,7 +82,7 @@ fn check_a_counter_is_exact(lead: Part) {
 }
 
 // Leases are about as long as the calls, so confirms race them all the time, and several threads
-// often help with one lapse. Limits on CPU time stop the workers at any step.
+// often help with one recovery. Limits on CPU time stop the workers at any step.
 fn check_stopped_workers_answer_once() {
   tuplespace.post([:text("n"), :int(0)])
   cores.each(4, _ => {
