@@ -119,7 +119,7 @@ inline fn Bay.hand_over(
 }
 
 // Returns the lease of a taker who has just been served, if it asked for one.
-inline fn Bay.grant(edit self, shape: ProofOnly<Shape>, taker: Size?) -> Grant? {
+inline fn Bay.lease_of(edit self, shape: ProofOnly<Shape>, taker: Size?) -> Term? {
   proved require @takers.is_for(shape)
   proved require if taker is some(position) { @takers.has_position(position) }
   claim identical(self, Bay { ..old self, alarms: @alarms })
@@ -130,7 +130,7 @@ inline fn Bay.grant(edit self, shape: ProofOnly<Shape>, taker: Size?) -> Grant? 
   length = try sleeper.lease
   :served(row) = sleeper.state else return none
   @alarms.forget(sleeper.turn)
-  Grant { key: sleeper.key, row: Frozen.of(row), due: times.end_of(length, Clock.monotonic()) }
+  Term(Frozen.of(row), times.end_of(length, Clock.monotonic()))
 }
 
 inline fn Bay.show_readers(

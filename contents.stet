@@ -374,8 +374,8 @@ spec fn Stripe.has_given_lease(self, stripe: Int, lease: Lease, row: Row, due: T
   }
 
   @grants.get(lease.home) is some(grants)
-    and grants.last() is some((_, grant))
+    and grants.last() is some(grant)
     and grant.key == lease.key
-    and identical(grant.row.value, row)
-    and grant.due == due
+    and identical(grant.term.row.value, row)
+    and grant.term.due == due
 }

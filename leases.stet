@@ -19,14 +19,26 @@ const grace = 64
 // A batch takes about a tenth of a millisecond.
 const usual_batch_size = 256
 
-// The number tells apart those that are due together, in the order that they were given.
+// A lease, as it's given and as it's kept. A stranded row's doesn't count as a try. `Leases.start`
+// sets the number, which tells apart those that are due together, in the order that they started.
 internal type Term {
   internal readonly row: Frozen<Row>,
   internal readonly due: Time,
   internal readonly is_try: Bool,
-  number: Int,
+  number: Int = 0,
 }
   claim @row.is_valid()
+
+internal inline fn Term.new(take row: Frozen<Row>, due: Time, is_try: Bool = true) -> Term {
+  proved require row.is_valid()
+
+  Term { row, due, is_try }
+}
+
+// Whether two are the same, apart from their numbers.
+internal spec fn Term.is_like(self, other: Term) -> Bool {
+  identical(@row, other.row) and @due == other.due and @is_try == other.is_try
+}
 
 // Returns the row as it goes back once the lease has run out.
 internal inline fn Term.into_row(take self) -> Row {
@@ -94,26 +106,16 @@ internal fn Leases.is_empty(self) -> Bool { @terms.is_empty() }
 internal fn Leases.get(self, key: tasks.Notify) -> read Term? { @terms.get(key) }
 
 // Starts a lease, in place of any that has the same key.
-internal fn Leases.start(
-  edit self,
-  key: tasks.Notify,
-  take row: Frozen<Row>,
-  due: Time,
-  is_try: Bool = true,
-) {
-  proved require row.is_valid()
-  claim @term(key) is some(term)
-    and identical(term.row, old row)
-    and term.due == due
-    and term.is_try == is_try
+internal fn Leases.start(edit self, key: tasks.Notify, take term: Term) {
+  claim @term(key) is some(started) and started.is_like(old term)
   claim @differs_only_in(old self, key)
   claim never panics except [count_one, sorted.SortedMap.count_one_more]
 
   _ = @remove(key)
   count_one(edit @last_number)
-  term = Term { row, due, is_try, number: @last_number }
+  term.number = @last_number
   if not @masks.is_empty() { @unindexed.add(key) }
-  _ = @by_due.put((due, term.number), key)
+  _ = @by_due.put((term.due, term.number), key)
   @terms[key] = term
   @most_terms = max(@most_terms, @terms.size)
 }

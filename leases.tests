@@ -19,7 +19,7 @@ test "leases end when and in the order that a plain list says" (seed: u64) {
         due: now + 1us * rng.below(200),
       }
 
-      leases.start(out.key, Frozen.of(out.row()), out.due)
+      leases.start(out.key, Term(Frozen.of(out.row()), out.due))
       model.push(out)
     } else if not model.is_empty() {
       at = rng.below(model.size)
@@ -61,7 +61,7 @@ test "a queue needs no index" {
   var leases = Leases(Row([:text("job"), :int(0)]).shape())
   for n in 0..100 {
     due = Clock.monotonic() + 1s * (500 - n)
-    leases.start(tasks.Notify.new(), Frozen.of(Row([:text("job"), :int(n)])), due)
+    leases.start(tasks.Notify.new(), Term(Frozen.of(Row([:text("job"), :int(n)])), due))
     expect leases.first_due_for(Pattern([:text("job"), :any_int])) == due
   }
 
@@ -77,7 +77,7 @@ test "an index that's built in batches is never late, and is exact once it's who
     for _ in 0..rng.below(20) {
       due = now + 1us * (1 + rng.below(50))
       out = Out { key: tasks.Notify.new(), queue: rng.below(3), number: rng.below(20), due }
-      leases.start(out.key, Frozen.of(out.row()), due)
+      leases.start(out.key, Term(Frozen.of(out.row()), due))
       model.push(out)
     }
 
@@ -121,7 +121,7 @@ test "a table gives its room back once most leases are confirmed, though one sta
   var leases = Leases(Row([:text("job"), :int(0)]).shape())
   (row, now) = (Frozen.of(Row([:text("job"), :int(0)])), Clock.monotonic())
   keys = List.filled_by(1 + 100_000, _ => tasks.Notify.new())
-  for key in keys { leases.start(key, row, now + 1h) }
+  for key in keys { leases.start(key, Term(row, now + 1h)) }
   most_room = leases.room()
   for key in keys[1..] { expect leases.end_in_time(key, now) is not none }
   expect leases.get(keys[0]) is not none and leases.room() < most_room / 100

@@ -11,9 +11,8 @@ part of tuplespace
 // Stands for a lease. Its origin is where its holder was given the row.
 internal data Lease { origin: Origin, home: Int, shape: Shape, key: tasks.Notify }
 
-// A lease that has just been given. A stranded row's doesn't count as a try.
-internal type Grant { key: tasks.Notify, row: Frozen<Row>, due: Time, is_try: Bool = true }
-  claim @row.is_valid()
+// A lease on its way from the wide stripe to its row's home. Grants are numbered from 1.
+internal data Grant { number: Int, key: tasks.Notify, term: Term }
 
 // Returns a sleeper's alarm, which it has set for this time unless that's later. If it has rung,
 // the homes catch up, which may serve the sleeper, and it's set again for the next lease.
@@ -43,8 +42,8 @@ fn check_alarm(ticket: Ticket, parts: [Part], time: Time) -> Time {
 // Tells the wide sleepers who want a lease's row when it's due. Those at home have been
 // told, and any who come later will find it on their visits.
 fn warn_wide(lease: Lease) {
-  term = Space.watched_term(lease.home, lease) else return
-  Space.warn(wide_stripe, term.row, term.due)
+  (row, due) = Space.watched_row(lease.home, lease) else return
+  Space.warn(wide_stripe, row, due)
 }
 
 // Moves the leases that wide sleepers were given to their rows' home. Both the poster and the
@@ -52,7 +51,7 @@ fn warn_wide(lease: Lease) {
 // once.
 fn send_grants(home: Int) {
   grants = Space.grants(wide_stripe, home)
-  (last, _) = grants.last() else return
+  last = (grants.last() else return).number
   Space.adopt(home, grants)
   discharge(MustSettleGrants { home, last })
 }
@@ -62,33 +61,30 @@ fn publish(lease: Lease) {
   if lease.origin.stripe == wide_stripe { send_grants(lease.home) } else { warn_wide(lease) }
 }
 
-fn Stripe.start_lease(edit self, shape: Shape, take grant: Grant) {
+fn Stripe.start_lease(edit self, shape: Shape, key: tasks.Notify, take term: Term) {
   claim @has_same_contents(old self)
     and identical(self, Stripe { ..old self, bays: @bays, leases: @leases })
-  claim @term(shape, old grant.key) is some(term)
-    and identical(term.row, old grant.row)
-    and term.due == old grant.due
-    and term.is_try == old grant.is_try
+  claim @term(shape, key) is some(started) and started.is_like(old term)
   claim never panics except [count_one, sorted.SortedMap.count_one_more]
 
-  @bring_alarms_forward(shape, grant.row, grant.due)
+  @bring_alarms_forward(shape, term.row, term.due)
   edit leases = @leases.get_or_insert_by(shape, () => Leases(shape))
-  leases.start(grant.key, grant.row, grant.due, grant.is_try)
+  leases.start(key, term)
 }
 
 // Starts a lease that nobody holds, or keeps it for its home if this is the wide stripe.
-inline fn Stripe.give_lease(edit self, stripe: Int, lease: Lease, take grant: Grant) {
+inline fn Stripe.give_lease(edit self, stripe: Int, lease: Lease, take term: Term) {
   if stripe == wide_stripe {
-    @keep_grant(lease.home, grant)
+    @keep_grant(lease.home, lease.key, term)
   } else {
-    @start_lease(lease.shape, grant)
+    @start_lease(lease.shape, lease.key, term)
   }
 }
 
 // Keeps a lease that the wide stripe has given, until its home has it.
-fn Stripe.keep_grant(edit self, home: Int, take grant: Grant) {
+fn Stripe.keep_grant(edit self, home: Int, key: tasks.Notify, take term: Term) {
   count_one(edit @last_grant)
-  @grants.get_or_insert(home, []).push((@last_grant, grant))
+  @grants.get_or_insert(home, []).push(Grant { number: @last_grant, key, term })
 }
 
 fn Stripe.bring_alarms_forward(edit self, shape: Shape, row: Row, due: Time) {

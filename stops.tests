@@ -77,7 +77,7 @@ fn step(stripe: Int) {
 pub data Stopping {}
 
 pub Stopping is Space {
-  forward peek, held_row, grants, next_due, rung_by, watched_term, knows
+  forward peek, held_row, grants, next_due, rung_by, watched_row, knows
 
   fn post(self, stripe: Int, shape: Shape, take row: Row) -> Posted {
     step(stripe)
@@ -180,7 +180,7 @@ pub Stopping is Space {
     Space.withdraw(stripe, ticket)
   }
 
-  fn adopt(self, home: Int, grants: [(Int, Grant)]) {
+  fn adopt(self, home: Int, grants: [Grant]) {
     step(home)
     Space.adopt(home, grants)
   }

@@ -91,10 +91,10 @@ pub port Space {
   internal withdraw(stripe: Int, ticket: Ticket) -> Lease?
 
   // The leases that the wide stripe has given on a home's rows and not yet settled, by number.
-  internal grants(stripe: Int, home: Int) -> List<(Int, Grant)>
+  internal grants(stripe: Int, home: Int) -> List<Grant>
 
   // Starts those of the leases that this home hasn't had before.
-  internal adopt(home: Int, grants: [(Int, Grant)])
+  internal adopt(home: Int, grants: [Grant])
 
   // Forgets the grants that a home has adopted, and warns the sleepers here of them.
   internal settle_grants(stripe: Int, home: Int, last: Int)
@@ -131,9 +131,10 @@ pub port Space {
 
   internal clear_alarm(stripe: Int, ticket: Ticket)
 
-  // Returns a lease that's still here, if a wide pattern may be waiting for its row. If it has
-  // gone, it may be the recovery that's under way, so that's returned instead.
-  internal watched_term(home: Int, lease: Lease) -> Grant?
+  // Returns a lease's row and when it's due, if a wide pattern may be waiting for that. If the
+  // lease has gone, its row may be the recovery that's under way, so that's returned instead.
+  internal watched_row(home: Int, lease: Lease) -> (Frozen<Row>, Time)?
+    claim if result is some((row, _)) { row.is_valid() }
 
   // Has the sleepers here who want a row wake by the time that its lease is due.
   internal warn(stripe: Int, row: Row, due: Time)
@@ -226,7 +227,7 @@ locked type Stripe {
 
   // The wide stripe keeps its grants until their homes have them, and those homes until their
   // sleepers have left. The `last_grant` is the latest that it has given, or that a home has had.
-  grants: Map<Int, List<(Int, Grant)>> = Map(),
+  grants: Map<Int, List<Grant>> = Map(),
   lease_homes: Map<tasks.Notify, Int> = Map(),
   last_grant: Int = 0,
 
@@ -501,7 +502,7 @@ Stripe is Space {
 
     @held.swap_remove(lease.key)
     due = times.end_of(delay, Clock.monotonic())
-    @give_lease(stripe, lease, Grant { key: lease.key, row: Frozen.of(row), due })
+    @give_lease(stripe, lease, Term(Frozen.of(row), due))
   }
 
   fn strand(edit self, stripe: Int, ticket: Ticket) -> Lease? {
@@ -520,7 +521,7 @@ Stripe is Space {
     row = try @held.swap_remove(ticket.key)
     home = if stripe == wide_stripe { home_of(row) } else { stripe }
     lease = Lease { origin: @origin(stripe), home, shape: row.shape(), key: ticket.key }
-    @give_lease(stripe, lease, Grant { key: lease.key, row, due: Clock.monotonic(), is_try: false })
+    @give_lease(stripe, lease, Term(row, Clock.monotonic(), is_try: false))
     lease
   }
 
@@ -555,12 +556,7 @@ Stripe is Space {
     edit leases = @leases.get(lease.shape) else return false
     now = Clock.monotonic()
     term = leases.end_in_time(lease.key, now) else return false
-    @start_lease(lease.shape, Grant {
-      key: lease.key,
-      row: term.row,
-      due: times.end_of(length, now),
-    })
-
+    @start_lease(lease.shape, lease.key, Term(term.row, times.end_of(length, now)))
     true
   }
 
@@ -579,20 +575,20 @@ Stripe is Space {
     @lease_for(ticket, (try ticket.bed).shape)
   }
 
-  fn grants(self, _stripe: Int, home: Int) -> List<(Int, Grant)> {
+  fn grants(self, _stripe: Int, home: Int) -> List<Grant> {
     claim never panics
 
     @grants.get(home) else []
   }
 
-  fn adopt(edit self, _home: Int, grants: [(Int, Grant)]) {
+  fn adopt(edit self, _home: Int, grants: [Grant]) {
     claim @has_same_contents(old self)
     claim never panics except [count_one, sorted.SortedMap.count_one_more]
 
-    for (number, grant) in grants {
-      if number <= @last_grant { continue }
-      @last_grant = number
-      @start_lease(grant.row.shape(), grant)
+    for grant in grants {
+      if grant.number <= @last_grant { continue }
+      @last_grant = grant.number
+      @start_lease(grant.term.row.shape(), grant.key, grant.term)
     }
   }
 
@@ -600,11 +596,11 @@ Stripe is Space {
     claim @has_same_contents(old self)
     claim never panics except [sorted.SortedMap.count_one_more]
 
-    for (number, grant) in take (@grants.swap_remove(home) else return) {
-      if number <= last {
-        @bring_alarms_forward(grant.row.shape(), grant.row, grant.due)
+    for grant in take (@grants.swap_remove(home) else return) {
+      if grant.number <= last {
+        @bring_alarms_forward(grant.term.row.shape(), grant.term.row, grant.term.due)
       } else {
-        @grants.get_or_insert(home, []).push((number, grant))
+        @grants.get_or_insert(home, []).push(grant)
       }
     }
   }
@@ -731,12 +727,12 @@ Stripe is Space {
     @put_alarm(ticket, end_of_time)
   }
 
-  fn watched_term(self, _home: Int, lease: Lease) -> Grant? {
+  fn watched_row(self, _home: Int, lease: Lease) -> (Frozen<Row>, Time)? {
     claim never panics
 
     term = @leases.get(lease.shape)?.get(lease.key) else {
       recovery = try @recovery
-      return Grant { key: lease.key, row: recovery.row, due: recovery.time() }
+      return (recovery.row, recovery.time())
     }
 
     row = term.row.packed()
@@ -744,7 +740,7 @@ Stripe is Space {
       return none
     }
 
-    Grant { key: lease.key, row: term.row, due: term.due }
+    (term.row, term.due)
   }
 
   fn warn(edit self, _stripe: Int, row: Row, due: Time) {
@@ -908,7 +904,7 @@ inline fn Stripe.post_here(edit self, shape: Shape, take row: Row) -> tasks.Noti
   edit bay = @bays.get_or_insert_by(shape, () => Bay {})
   taker = bay.first_taker(shape, row, proof_only(@last_turn))
   key = try bay.hand_over(shape, row, taker, edit @watchers, proof_only(@last_turn))
-  if bay.grant(proof_only(shape), taker) is some(grant) { @start_lease(shape, grant) }
+  if take bay.lease_of(proof_only(shape), taker) is some(term) { @start_lease(shape, key, term) }
   key
 }
 
@@ -930,13 +926,15 @@ fn Stripe.place_or_ask(edit self, row: Row, declined: Offer) -> Placement {
     return :ask_wide(offer, @last_turn)
   }
 
+  var due = end_of_time
   if bay.hand_over(shape, row, taker, edit @watchers, proof_only(@last_turn)) is some(key) {
     key.wake_all()
+    if take bay.lease_of(proof_only(shape), taker) is some(term) {
+      due = term.due
+      @start_lease(shape, key, term)
+    }
   }
 
-  grant = bay.grant(proof_only(shape), taker)
-  due = grant?.due else end_of_time
-  if take grant is some(given) { @start_lease(shape, given) }
   :placed(Audience { stripe: wide_stripe, last_turn: @era, due })
 }
 
@@ -953,11 +951,10 @@ fn Stripe.offer(edit self, home: Int, shape: Shape, row: Row, up_to: Int) -> Boo
   if bay.takers.at(taker).turn > up_to { return false }
   if bay.hand_over(shape, row, taker, edit @watchers, proof_only(@last_turn)) is some(key) {
     key.wake_all()
-  }
-
-  if take bay.grant(proof_only(shape), taker) is some(grant) {
-    @lease_homes[grant.key] = home
-    @keep_grant(home, grant)
+    if take bay.lease_of(proof_only(shape), taker) is some(term) {
+      @lease_homes[key] = home
+      @keep_grant(home, key, term)
+    }
   }
 
   true
@@ -1093,7 +1090,7 @@ fn Stripe.take_on_lease(
 
   lease = Lease { origin: @origin(home), home, shape, key: tasks.Notify.new() }
   due = times.end_of(length, Clock.monotonic())
-  @start_lease(shape, Grant { key: lease.key, row: Frozen.of(row), due })
+  @start_lease(shape, lease.key, Term(Frozen.of(row), due))
   Found { row, custody: :leased(lease) }
 }
 

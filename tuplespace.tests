@@ -588,7 +588,7 @@ Polling is Space {
     first_due,
     next_due
 
-  forward rung_by, set_alarm, clear_alarm, watched_term, warn, stage, post_staged, post_owed, orphan
+  forward rung_by, set_alarm, clear_alarm, watched_row, warn, stage, post_staged, post_owed, orphan
   forward discard, knows, learn, watch, update_watchlist
 
   fn place(self, home: Int, row: Row, declined: Offer) -> Placement fails Behind {
