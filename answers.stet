@@ -82,12 +82,12 @@ fn next_home(fronts: Fronts) -> Int? {
 
 // Removes a batch's first answer here, and returns its row and the number of the next.
 inline fn Stripe.unstage(edit self, batch: tasks.Notify) -> (Row, Size?)? {
-  edit rest = try @staged.get(batch)
+  edit rest = try @as_home.staged.get(batch)
   Answer { row, .. } = try rest.pop_front()
   next = rest.first()?.number
   if next is none {
-    @staged.swap_remove(batch)
-    @orphans.retain(other => other != batch)
+    @as_home.staged.swap_remove(batch)
+    @as_home.orphans.retain(other => other != batch)
   }
 
   (row, next)

@@ -90,7 +90,7 @@ inline fn Bay.hand_over(
   shape: Shape,
   take row: Row,
   taker: Size?,
-  edit watching: Watchers?,
+  edit watching: Wide?,
   bound: ProofOnly<Int>,
 ) -> tasks.Notify? {
   spec before = (old self).contents()
@@ -138,7 +138,7 @@ inline fn Bay.show_readers(
   shape: Shape,
   row: Row,
   last_turn: Int,
-  edit watching: Watchers?,
+  edit watching: Wide?,
   bound: ProofOnly<Int>,
 ) {
   spec before = (old self).contents()
@@ -191,7 +191,7 @@ inline fn serve(
   edit line: Sleepers,
   position: Size,
   take row: Row,
-  edit watching: Watchers?,
+  edit watching: Wide?,
 ) -> tasks.Notify {
   spec sleeper = (old line).sleeper(position)
   proved require line.has_sleeper_at(position) and line.sleeper(position).wants(row.cells())
@@ -217,7 +217,7 @@ inline fn Bay.evict(
   edit self,
   bed: Bed,
   position: Size,
-  edit watching: Watchers?,
+  edit watching: Wide?,
   bound: ProofOnly<Int>,
 ) -> Row? {
   spec before = (old self).contents()
@@ -246,10 +246,12 @@ inline fn Bay.evict(
   @line(bed.mode).remove(position)
 }
 
-inline fn stop_watching(edit watching: Watchers?, sleeper: Sleeper) {
+inline fn stop_watching(edit watching: Wide?, sleeper: Sleeper) {
   proved require is_watched(watching, sleeper)
   claim has_stopped_watching(old watching, watching, sleeper)
   claim never panics except [count_one]
 
-  if edit watching is some(wide) and sleeper.state is :waiting(pattern) { wide.remove(pattern) }
+  if edit watching is some(wide) and sleeper.state is :waiting(pattern) {
+    wide.watchers.remove(pattern)
+  }
 }

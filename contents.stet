@@ -105,30 +105,34 @@ spec fn Contents.seekers(self, sought: Sought) -> Int {
 }
 
 // Whether any watchers know of just the sleepers who are waiting here.
-spec fn are_in_step(watching: Watchers?, shape: Shape, contents: Contents) -> Bool {
+spec fn are_in_step(watching: Wide?, shape: Shape, contents: Contents) -> Bool {
   wide = watching else return true
   every sought: Sought {
-    sought.shape != shape or wide.count(sought) == contents.seekers(sought)
+    sought.shape != shape or wide.watchers.count(sought) == contents.seekers(sought)
   }
 }
 
-spec fn is_watched(watching: Watchers?, sleeper: Sleeper) -> Bool {
+spec fn is_watched(watching: Wide?, sleeper: Sleeper) -> Bool {
   wide = watching else return true
   :waiting(pattern) = sleeper.state else return true
-  wide.count(watchers.sought_by(pattern)) > 0
+  wide.watchers.count(watchers.sought_by(pattern)) > 0
 }
 
-spec fn has_stopped_watching(before: Watchers?, after: Watchers?, sleeper: Sleeper) -> Bool {
+spec fn Wide.differs_only_in_watchers(self, before: Wide) -> Bool {
+  identical(self, Wide { ..before, watchers: @watchers })
+}
+
+spec fn has_stopped_watching(before: Wide?, after: Wide?, sleeper: Sleeper) -> Bool {
   was = before else return after is none
-  after is some(now) and every sought: Sought {
-    now.count(sought) == was.count(sought) - Int(seeks(sleeper, sought))
+  after is some(now) and now.differs_only_in_watchers(was) and every sought: Sought {
+    now.watchers.count(sought) == was.watchers.count(sought) - Int(seeks(sleeper, sought))
   }
 }
 
-spec fn differ_only_in(before: Watchers?, after: Watchers?, shape: Shape) -> Bool {
+spec fn differ_only_in(before: Wide?, after: Wide?, shape: Shape) -> Bool {
   was = before else return after is none
-  after is some(now) and every sought: Sought {
-    sought.shape == shape or now.count(sought) == was.count(sought)
+  after is some(now) and now.differs_only_in_watchers(was) and every sought: Sought {
+    sought.shape == shape or now.watchers.count(sought) == was.watchers.count(sought)
   }
 }
 
@@ -238,12 +242,12 @@ spec fn Stripe.has_posted(self, before: Stripe, row: Row) -> Bool {
     and identical(@contents(shape), before.contents(shape).after_post(row))
 }
 
-spec fn Stripe.is_holding(self, parked: Parked) -> Bool {
-  identical(@held.get(parked.ticket.key)?.value, some(parked.row.value))
+spec fn Stripe.is_parking(self, parked: Parked) -> Bool {
+  identical(@parked.get(parked.ticket.key)?.value, some(parked.row.value))
 }
 
 spec fn Stripe.has_parked(self, before: Stripe, row: Row, parked: Parked) -> Bool {
-  @has_same_contents(before) and identical(parked.row.value, row) and @is_holding(parked)
+  @has_same_contents(before) and identical(parked.row.value, row) and @is_parking(parked)
 }
 
 // A taker who's served is the one that the poster is told to wake.
@@ -335,45 +339,56 @@ spec fn Stripe.has_same_rows(self, before: Stripe, shape: Shape) -> Bool {
 
 // Whether a list has the pattern of each sleeper who's waiting here, if this is the wide stripe.
 spec fn Stripe.is_listed_in(self, list: Watchlist) -> Bool {
-  @watchers is none or every sought: Sought {
+  @as_wide is none or every sought: Sought {
     @contents(sought.shape).seekers(sought) == 0 or list.has(sought)
   }
 }
 
 // A batch's answers that are staged here, in order.
 spec fn Stripe.answers(self, batch: tasks.Notify) -> [Answer] {
-  if @staged.get(batch) is some(answers) { answers.items() } else { [] }
+  if @as_home.staged.get(batch) is some(answers) { answers.items() } else { [] }
 }
 
 // Whether the answers of every other batch are as they were.
 spec fn Stripe.stages_only(self, before: Stripe, batch: tasks.Notify) -> Bool {
   every other: tasks.Notify {
-    other == batch or identical(@staged.get(other), before.staged.get(other))
+    other == batch or identical(@as_home.staged.get(other), before.as_home.staged.get(other))
   }
+}
+
+// Whether the wide stripe has taken the row of this recovery, or of a later one from its home.
+spec fn Stripe.has_taken(self, home: Int, number: Int) -> Bool {
+  @as_wide is some(wide) and wide.taken_recoveries.get(home) is some(taken) and number <= taken
 }
 
 // A space that has no leases out and no orphans never refuses a step.
 spec fn Stripe.may_be_behind(self, shape: Shape) -> Bool {
-  @recovery is not none or @leases.has(shape) or @orphans.size > 0
+  @as_home.recovery is not none or @as_home.leases.has(shape) or @as_home.orphans.size > 0
+}
+
+// Whether every field but a home's leases is as it was.
+spec fn Stripe.differs_only_in_leases(self, before: Stripe) -> Bool {
+  identical(self, Stripe { ..before, as_home: Home { ..before.as_home, leases: @as_home.leases } })
 }
 
 spec fn Stripe.term(self, shape: Shape, key: tasks.Notify) -> Term? {
-  (try @leases.get(shape)).term(key)
+  (try @as_home.leases.get(shape)).term(key)
 }
 
 // A lease that hasn't been ended, though it may have run out.
 spec fn Stripe.term_of(self, lease: Lease) -> Term? { @term(lease.shape, lease.key) }
 
 // The lease on a shape that ends first.
-spec fn Stripe.first_term(self, shape: Shape) -> Term? { (try @leases.get(shape)).first_term() }
+spec fn Stripe.first_term(self, shape: Shape) -> Term? {
+  (try @as_home.leases.get(shape)).first_term()
+}
 
 // Whether a lease on a row is in its home, or is the last that the wide stripe has to send there.
-spec fn Stripe.has_given_lease(self, stripe: Int, lease: Lease, row: Row, due: Time) -> Bool {
-  if stripe != wide_stripe {
-    return @term_of(lease) is some(term) and identical(term.row.value, row) and term.due == due
-  }
+spec fn Stripe.has_given_lease(self, lease: Lease, row: Row, due: Time) -> Bool {
+  wide = @as_wide
+    else return @term_of(lease) is some(term) and identical(term.row.value, row) and term.due == due
 
-  @grants.get(lease.home) is some(grants)
+  wide.grants.get(lease.home) is some(grants)
     and grants.last() is some(grant)
     and grant.key == lease.key
     and identical(grant.term.row.value, row)

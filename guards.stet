@@ -46,7 +46,7 @@ unique type MustAnnounce { ticket: Ticket, audience: Audience }
 unique type MustWarnOfLease { ticket: Ticket, audience: Audience }
   cleanup warn_after_stop(ticket, audience)
 
-unique type MustClose { ticket: Ticket } cleanup Space.close(ticket.stripe, ticket)
+unique type MustUnpark { ticket: Ticket } cleanup Space.unpark(ticket.stripe, ticket)
 
 // A lease may be renewed from an `isolated` call that's stopped while the hold goes on.
 unique type MustWarnWide { lease: Lease } cleanup warn_wide(lease)

@@ -13,13 +13,16 @@
 
 part of tuplespace
 
+import hint
+
 // The readers in the stripe that a row didn't go to, who were asleep when it was delivered. They're
 // shown the row only afterward, so that nobody reads a row that can't be taken yet. If the row went
 // to a taker at home under a lease, the wide sleepers also have to be told when that's `due`.
 internal data Audience { stripe: Int, last_turn: Int, due: Time = end_of_time }
 
 // Does what a post has left for its caller, who relays by `relay` or by `relay_from_cleanup`.
-inline fn finish(take posted: Posted, relay_it: fn(Parked)) {
+fn finish(take posted: Posted, relay_it: fn(Parked)) {
+  hint.no_inline()  // This keeps `post` small enough to be inlined.
   match take posted {
     :done => {}
     :wake(key) => discharge(MustWake { key })
@@ -110,7 +113,7 @@ inline fn deliver<E>(
 fn announce(parked: Parked, audience: Audience) {
   announcing = MustAnnounce { ticket: parked.ticket, audience }
   tell(audience, parked.row)
-  Space.close(parked.ticket.stripe, parked.ticket)
+  Space.unpark(parked.ticket.stripe, parked.ticket)
   announcing.cancel_cleanup()
 }
 
@@ -131,13 +134,13 @@ fn warn_of_lease(audience: Audience, row: Row) {
 }
 
 fn announce_after_stop(ticket: Ticket, audience: Audience) {
-  row = Space.held_row(ticket.stripe, ticket) else return
+  row = Space.parked_row(ticket.stripe, ticket) else return
   _ = Space.announce(audience.stripe, row, audience.last_turn)
-  closing = MustClose { ticket }
+  unparking = MustUnpark { ticket }
   discharge(MustWarnOfLease { ticket, audience })
-  discharge(closing)
+  discharge(unparking)
 }
 
 fn warn_after_stop(ticket: Ticket, audience: Audience) {
-  warn_of_lease(audience, Space.held_row(ticket.stripe, ticket) else return)
+  warn_of_lease(audience, Space.parked_row(ticket.stripe, ticket) else return)
 }

@@ -29,7 +29,7 @@ fn new_stripes() -> List<Stripe> {
 }
 
 fn new_stripe(is_wide: Bool) -> Stripe {
-  Stripe { watchers: if is_wide { Watchers.new() } else { none } }
+  Stripe { as_wide: if is_wide { Wide { watchers: Watchers.new() } } else { none } }
 }
 
 fn stripe_of(lead: u64) -> Int { Int(lead >> (64 - stripe_bits)) }

@@ -77,7 +77,7 @@ fn step(stripe: Int) {
 pub data Stopping {}
 
 pub Stopping is Space {
-  forward peek, held_row, grants, next_due, rung_by, watched_row, knows
+  forward peek, parked_row, grants, next_due, rung_by, watched_row, knows
 
   fn post(self, stripe: Int, shape: Shape, take row: Row) -> Posted {
     step(stripe)
@@ -133,6 +133,11 @@ pub Stopping is Space {
   fn close(self, stripe: Int, ticket: Ticket) {
     step(stripe)
     Space.close(stripe, ticket)
+  }
+
+  fn unpark(self, stripe: Int, ticket: Ticket) {
+    step(stripe)
+    Space.unpark(stripe, ticket)
   }
 
   fn cancel(self, stripe: Int, ticket: Ticket) -> Posted {

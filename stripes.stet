@@ -59,7 +59,10 @@ pub port Space {
   // Forgets a held row.
   internal close(stripe: Int, ticket: Ticket)
 
-  internal held_row(stripe: Int, ticket: Ticket) -> Frozen<Row>?
+  // Forgets a parked row, once it has been delivered and announced.
+  internal unpark(stripe: Int, ticket: Ticket)
+
+  internal parked_row(stripe: Int, ticket: Ticket) -> Frozen<Row>?
     claim if result is some(row) { row.is_valid() }
 
   // Ends a request, other than a wait for a lease, and posts its row again if it has taken one.
@@ -188,14 +191,14 @@ internal data Loan { key: tasks.Notify }
 // The stripe that a Hold came from. No stripe of any other space has the same id.
 internal data Origin { stripe: Int, id: tasks.Notify }
 
-// Stands for a request, which is a call that isn't finished: a sleeper, or a held row. No two have
-// the same key, so an old ticket can't reach a later request.
+// Stands for a request, which is a call that isn't finished: a sleeper, or a held or parked row.
+// No two have the same key, so an old ticket can't reach a later request.
 internal data Ticket { stripe: Int, key: tasks.Notify, bed: Bed? = none }
 
 // Where a sleeper lay down.
 internal data Bed { shape: Shape, mode: Mode, place: Place }
 
-// A row that's on its way, and the request that holds it meanwhile. The row is shared with the
+// A row that's on its way, and the request that keeps it meanwhile. The row is shared with the
 // stripe and not copied, since a cleanup has its owner's limit on memory, which the row may exceed.
 internal type Parked { row: Frozen<Row>, ticket: Ticket }
   claim @row.is_valid()
@@ -210,76 +213,107 @@ internal data Visit { turn: Int, watchlist: Watchlist }
 // What a post leaves for its caller to do, once the lock is free.
 internal type Posted = done | wake(tasks.Notify) | parked(Parked)
 
+// A stripe is a home, the wide stripe or the quiet one (routing.stet). The providers of a port have
+// to be of one type, so the other two have a home's fields too, and leave them empty.
 locked type Stripe {
+  // A home and the wide stripe both have sleepers, whose turns count from 1.
   bays: Map<Shape, Bay> = Map(),
-  held: Map<tasks.Notify, Frozen<Row>> = Map(),
-  returned_loans: Set<tasks.Notify> = Set(),
-  staged: Map<tasks.Notify, Deque<Answer>> = Map(),
-  orphans: List<tasks.Notify> = [],
-
-  // A shape is here only while it has leases out.
-  leases: Map<Shape, Leases> = Map(),
-  recovery: Recovery? = none,
-  recovery_count: Int = 0,
-
-  // For each home, the latest recovery that the wide stripe has taken.
-  taken_recoveries: Map<Int, Int> = Map(),
-
-  // The wide stripe keeps its grants until their homes have them, and those homes until their
-  // sleepers have left. The `last_grant` is the latest that it has given, or that a home has had.
-  grants: Map<Int, List<Grant>> = Map(),
-  lease_homes: Map<tasks.Notify, Int> = Map(),
-  last_grant: Int = 0,
-
-  // Turns count from 1.
   last_turn: Int = 0,
-  era: Int = 0,
 
-  // Only the wide stripe has watchers. A home has a list of them, which may outlast their waits,
-  // until the next post that one of them would have wanted finds that out.
-  watchers: Watchers? = none,
-  watchlist: Watchlist = Watchlist.new(),
-
-  // The wide sleepers that are still visiting the homes. A thread has one at most.
-  visitors: List<Ticket> = [],
+  // Rows that are out of sight, by their tickets' keys. Those that are held are long.
+  held: Map<tasks.Notify, Frozen<Row>> = Map(),
+  parked: Map<tasks.Notify, Frozen<Row>> = Map(),
 
   // A stripe makes its id when it first needs one. A `with` can't, and one from `new` wouldn't do,
-  // since that value may be given to several. Only the quiet stripe knows the ids of others.
+  // since that value may be given to several.
   id: tasks.Notify? = none,
-  known_ids: Set<tasks.Notify> = Set(),
+
+  as_home: Home = Home {},
+  as_wide: Wide? = none,
+  as_quiet: Quiet = Quiet {},
 
   // Stripes lie side by side, and two that shared a cache line would slow each other's cores.
   padding: [u8; 128] = [0; 128],
 }
   // In a home, nobody is asleep while a row that they want is on the shelf.
-  claim @watchers is not none or every _, bay in @bays { bay.is_settled() }
+  claim @as_wide is not none or every _, bay in @bays { bay.is_settled() }
   // In the wide stripe, the watchers know of just the sleepers who are waiting.
-  claim if @watchers is some(wide) {
+  claim if @as_wide is some(wide) {
     every sought: Sought {
-      wide.count(sought) == (@bays.get(sought.shape)?.seekers(sought) else 0)
+      wide.watchers.count(sought) == (@bays.get(sought.shape)?.seekers(sought) else 0)
     }
   }
   claim every shape, bay in @bays { bay.is_sound(shape, @last_turn) }
   claim every _, row in @held { row.is_valid() }
+  claim every _, row in @parked { row.is_valid() }
+
+type Home {
+  // The latest wide turn that has visited, and what the wide sleepers were waiting for. The list
+  // may outlast their waits, until the next post that one of them would have wanted finds that out.
+  era: Int = 0,
+  watchlist: Watchlist = Watchlist.new(),
+
+  // The loans whose rows have been put back and parked, until their cleanups have finished.
+  returned_loans: Set<tasks.Notify> = Set(),
+
+  // A shape is here only while it has leases out.
+  leases: Map<Shape, Leases> = Map(),
+
+  // The number of the latest grant that has come from the wide stripe.
+  last_adopted: Int = 0,
+
+  // Answers that can't be seen yet, by their batches.
+  staged: Map<tasks.Notify, Deque<Answer>> = Map(),
+
+  // The staged batches that stopped workers have left for other callers to post, oldest first.
+  orphans: List<tasks.Notify> = [],
+
+  recovery: Recovery? = none,
+  recovery_count: Int = 0,
+}
+
+type Wide {
+  // What the sleepers here are waiting for.
+  watchers: Watchers,
+
+  // The sleepers that are still visiting the homes. A thread has one at most.
+  visitors: List<Ticket> = [],
+
+  // For each home, the latest recovery whose row was taken here.
+  taken_recoveries: Map<Int, Int> = Map(),
+
+  // For each home, the leases that were given here and that it may not have yet.
+  grants: Map<Int, List<Grant>> = Map(),
+  last_grant: Int = 0,
+
+  // The home of each lease whose sleeper hasn't left yet.
+  lease_homes: Map<tasks.Notify, Int> = Map(),
+}
+
+// The ids of the stripes that are known to be this space's.
+type Quiet { known_ids: Set<tasks.Notify> = Set() }
 
 Stripe is Space {
   fn post(edit self, stripe: Int, shape: Shape, take row: Row) -> Posted {
     claim @has_posted_or_parked(old self, row, result)
-      and (result is :parked(_) or identical(@held, old @held))
+      and (result is :parked(_) or identical(@parked, old @parked))
+      and identical(@held, old @held)
     claim every cells: List<Cell> {
       @copies(cells)
         == (old self).copies(cells) + Int(result is not :parked(_) and cells == row.cells())
     }
 
     claim every pattern: Pattern {
-      if @watchlist.has(watchers.sought_by(pattern)) and pattern.accepts(row.cells()) {
+      if @as_home.watchlist.has(watchers.sought_by(pattern)) and pattern.accepts(row.cells()) {
         result is :parked(_)
       }
     }
 
     claim never panics except [count_one, sorted.SortedMap.count_one_more]
 
-    if stripe == wide_stripe or @watchlist.may_want(shape, row.packed()) or @is_behind(shape) {
+    if stripe == wide_stripe
+        or @as_home.watchlist.may_want(shape, row.packed())
+        or @is_behind(shape) {
       return :parked(@park(stripe, row))
     }
 
@@ -308,6 +342,7 @@ Stripe is Space {
         == (old self).contents(shape).copies(cells) + Int(result and cells == row.cells())
     }
 
+    claim (@as_wide is none) == (old @as_wide is none)
     claim never panics except [count_one]
 
     if offer.shelf_era > 0 { @dismiss_visitors(row.shape(), row) }
@@ -321,7 +356,7 @@ Stripe is Space {
 
     shape = row.shape()
     if edit @bays.get(shape) is some(bay) {
-      bay.show_readers(shape, row, last_turn, edit @watchers, proof_only(@last_turn))
+      bay.show_readers(shape, row, last_turn, edit @as_wide, proof_only(@last_turn))
     }
 
     @list_watchers()
@@ -355,7 +390,7 @@ Stripe is Space {
       identical(self, old self) and @may_be_behind(pattern.shape)
     }
 
-    claim (@watchers is none) == (old @watchers is none)
+    claim (@as_wide is none) == (old @as_wide is none)
     claim never panics except [count_one, sorted.SortedMap.count_one_more]
 
     if @is_behind(pattern.shape) { fail Behind {} }
@@ -398,9 +433,9 @@ Stripe is Space {
     claim @has_enlisted(old self, pattern, mode, result.0) and @is_listed_in(result.1.watchlist)
     claim never panics except [count_one, not_wide]
 
-    if @watchers is none { not_wide() }
+    if @as_wide is none { not_wide() }
     ticket = @enlist(stripe, pattern, mode)
-    @visitors.push(ticket)
+    if edit @as_wide is some(wide) { wide.visitors.push(ticket) }
     (ticket, Visit { turn: @last_turn, watchlist: @list_watchers() })
   }
 
@@ -408,7 +443,7 @@ Stripe is Space {
     claim @has_same_contents(old self)
     claim never panics
 
-    forget_visitor(edit @visitors, ticket)
+    @forget_visitor(ticket)
   }
 
   fn collect_if_served(edit self, _stripe: Int, ticket: Ticket) -> Found? {
@@ -432,17 +467,23 @@ Stripe is Space {
     @held.swap_remove(ticket.key)
   }
 
-  fn held_row(self, _stripe: Int, ticket: Ticket) -> Frozen<Row>? {
+  fn unpark(edit self, _stripe: Int, ticket: Ticket) {
+    claim @has_same_contents(old self) and not @parked.has(ticket.key)
     claim never panics
 
-    @held.get(ticket.key)
+    @parked.swap_remove(ticket.key)
+  }
+
+  fn parked_row(self, _stripe: Int, ticket: Ticket) -> Frozen<Row>? {
+    claim never panics
+
+    @parked.get(ticket.key)
   }
 
   fn cancel(edit self, stripe: Int, ticket: Ticket) -> Posted {
     // A held row is put back, and is then no longer held under this ticket.
     claim if ticket.bed is none and (old @held).get(ticket.key) is some(row) {
-      @has_posted_or_parked(old self, row, result)
-        and (result is :parked(_) or not @held.has(ticket.key))
+      @has_posted_or_parked(old self, row, result) and not @held.has(ticket.key)
     }
 
     // Otherwise no row is lost or doubled, even one that a sleeper had been served.
@@ -453,7 +494,7 @@ Stripe is Space {
       }
     }
 
-    claim if result is :parked(parked) { @is_holding(parked) }
+    claim if result is :parked(parked) { @is_parking(parked) }
     claim never panics except [count_one, sorted.SortedMap.count_one_more]
 
     served = @get_up(ticket, only_if_served: false)
@@ -465,20 +506,21 @@ Stripe is Space {
   fn put_back(edit self, home: Int, loan: Loan, row: Row) -> Space.put_back {
     claim match result {
       :done => @has_posted(old self, row)
-      :parked(parked) => @has_parked(old self, row, parked) and @returned_loans.has(loan.key)
+      :parked(parked) =>
+        @has_parked(old self, row, parked) and @as_home.returned_loans.has(loan.key)
       :repeated => @has_same_contents(old self)
     }
 
-    claim (result is :repeated) == (old @returned_loans).has(loan.key)
+    claim (result is :repeated) == (old @as_home.returned_loans).has(loan.key)
     claim never panics except [count_one, sorted.SortedMap.count_one_more]
 
-    if @returned_loans.has(loan.key) { return :repeated }
+    if @as_home.returned_loans.has(loan.key) { return :repeated }
     match take @post(home, row.shape(), row) {
       :done => {}
       // The step has to be the cleanup's last act, so this wake is made under the lock.
       :wake(key) => key.wake_all()
       :parked(parked) => {
-        @returned_loans.add(loan.key)
+        @as_home.returned_loans.add(loan.key)
         return :parked(parked)
       }
     }
@@ -490,38 +532,38 @@ Stripe is Space {
     claim @has_same_contents(old self)
     claim never panics
 
-    @returned_loans.swap_remove(loan.key)
+    @as_home.returned_loans.swap_remove(loan.key)
   }
 
-  fn postpone(edit self, stripe: Int, lease: Lease, take row: Row, delay: Duration) {
+  fn postpone(edit self, _stripe: Int, lease: Lease, take row: Row, delay: Duration) {
     // Nobody is given the row or can find it, and the hold has nothing left to put back.
     claim @has_same_contents(old self) and not @held.has(lease.key)
     claim last Clock.monotonic returned now
-      and @has_given_lease(stripe, lease, old row, times.end_of(delay, now))
+      and @has_given_lease(lease, old row, times.end_of(delay, now))
     claim never panics except [count_one, sorted.SortedMap.count_one_more]
 
     @held.swap_remove(lease.key)
     due = times.end_of(delay, Clock.monotonic())
-    @give_lease(stripe, lease, Term(Frozen.of(row), due))
+    @give_lease(lease, Term(Frozen.of(row), due))
   }
 
   fn strand(edit self, stripe: Int, ticket: Ticket) -> Lease? {
     // The row is no longer parked, and is under one lease instead.
-    claim @has_same_contents(old self) and not @held.has(ticket.key)
-    claim if (old @held).get(ticket.key) is some(row) {
+    claim @has_same_contents(old self) and not @parked.has(ticket.key)
+    claim if (old @parked).get(ticket.key) is some(row) {
       result is some(lease)
         and last Clock.monotonic returned now
-        and @has_given_lease(stripe, lease, row, now)
+        and @has_given_lease(lease, row, now)
     } else {
       result is none
     }
 
     claim never panics except [count_one, sorted.SortedMap.count_one_more]
 
-    row = try @held.swap_remove(ticket.key)
+    row = try @parked.swap_remove(ticket.key)
     home = if stripe == wide_stripe { home_of(row) } else { stripe }
     lease = Lease { origin: @origin(stripe), home, shape: row.shape(), key: ticket.key }
-    @give_lease(stripe, lease, Term(row, Clock.monotonic(), is_try: false))
+    @give_lease(lease, Term(row, Clock.monotonic(), is_try: false))
     lease
   }
 
@@ -553,7 +595,7 @@ Stripe is Space {
     claim @has_same_contents(old self)
     claim never panics except [count_one, sorted.SortedMap.count_one_more]
 
-    edit leases = @leases.get(lease.shape) else return false
+    edit leases = @as_home.leases.get(lease.shape) else return false
     now = Clock.monotonic()
     term = leases.end_in_time(lease.key, now) else return false
     @start_lease(lease.shape, lease.key, Term(term.row, times.end_of(length, now)))
@@ -578,7 +620,7 @@ Stripe is Space {
   fn grants(self, _stripe: Int, home: Int) -> List<Grant> {
     claim never panics
 
-    @grants.get(home) else []
+    @as_wide?.grants.get(home) else []
   }
 
   fn adopt(edit self, _home: Int, grants: [Grant]) {
@@ -586,8 +628,8 @@ Stripe is Space {
     claim never panics except [count_one, sorted.SortedMap.count_one_more]
 
     for grant in grants {
-      if grant.number <= @last_grant { continue }
-      @last_grant = grant.number
+      if grant.number <= @as_home.last_adopted { continue }
+      @as_home.last_adopted = grant.number
       @start_lease(grant.term.row.shape(), grant.key, grant.term)
     }
   }
@@ -596,18 +638,21 @@ Stripe is Space {
     claim @has_same_contents(old self)
     claim never panics except [sorted.SortedMap.count_one_more]
 
-    for grant in take (@grants.swap_remove(home) else return) {
-      if grant.number <= last {
-        @bring_alarms_forward(grant.term.row.shape(), grant.term.row, grant.term.due)
-      } else {
-        @grants.get_or_insert(home, []).push(grant)
-      }
+    edit wide = @as_wide else return
+    grants = wide.grants.swap_remove(home) else return
+    for grant in grants {
+      if grant.number > last { wide.grants.get_or_insert(home, []).push(grant) }
+    }
+
+    for grant in grants {
+      term = grant.term
+      if grant.number <= last { @bring_alarms_forward(term.row.shape(), term.row, term.due) }
     }
   }
 
   fn recover_next(edit self, _home: Int, shape: Shape) -> Space.recover_next {
     spec first = (old self).first_term(shape)
-    spec is_idle = old @recovery is not none or result is :caught_up | :orphans(_)
+    spec is_idle = old @as_home.recovery is not none or result is :caught_up | :orphans(_)
 
     // The only row that this can bring back is one whose time has come.
     claim is_idle or first is some(term) and any Clock.monotonic() returned now { term.due <= now }
@@ -625,12 +670,12 @@ Stripe is Space {
       first is some(term) and recovery.row.cells() == term.row.cells()
     }
 
-    claim if is_idle { identical(@recovery, old @recovery) }
+    claim if is_idle { identical(@as_home.recovery, old @as_home.recovery) }
     claim never panics except [count_one, sorted.SortedMap.count_one_more]
 
-    if @recovery is some(recovery) { return :under_way(recovery) }
+    if @as_home.recovery is some(recovery) { return :under_way(recovery) }
     term = @end_overdue(shape) else {
-      return if @orphans.first() is some(batch) { :orphans(batch) } else { :caught_up }
+      return if @as_home.orphans.first() is some(batch) { :orphans(batch) } else { :caught_up }
     }
 
     (due, row) = (term.due, term.into_row())
@@ -643,39 +688,34 @@ Stripe is Space {
   }
 
   fn place_recovery(edit self, _home: Int, number: Int, declined: Offer) -> Placement? {
-    claim if old @recovery is some(recovery)
+    claim if old @as_home.recovery is some(recovery)
         and recovery.audience is none
         and result is some(:placed(_)) {
-      @has_posted(old self, recovery.row) and @recovery?.audience is not none
+      @has_posted(old self, recovery.row) and @as_home.recovery?.audience is not none
     } else {
       @has_same_contents(old self)
     }
 
     claim never panics except [count_one, sorted.SortedMap.count_one_more]
 
-    var recovery = try @recovery
+    var recovery = try @as_home.recovery
     if recovery.number != number { return none }
     if recovery.audience is some(audience) { return :placed(audience) }
     placement = @place_or_ask(recovery.row, declined)
     if placement is :placed(audience) { recovery.audience = audience }
-    @recovery = recovery
+    @as_home.recovery = recovery
     placement
   }
 
   fn offer_recovery(edit self, stripe: Int, home: Int, recovery: Recovery, offer: Offer) -> Bool {
-    claim if (old @taken_recoveries).get(home) is some(taken) and recovery.number <= taken {
-      result and identical(self, old self)
-    }
-
-    claim if result {
-      @taken_recoveries.get(home) is some(taken) and recovery.number <= taken
-    }
-
+    claim if (old self).has_taken(home, recovery.number) { result and identical(self, old self) }
+    claim if result { @has_taken(home, recovery.number) }
     claim never panics except [count_one]
 
-    if @taken_recoveries.get(home) is some(taken) and recovery.number <= taken { return true }
+    wide = @as_wide else return false
+    if wide.taken_recoveries.get(home) is some(taken) and recovery.number <= taken { return true }
     if not @offer_wide(stripe, home, recovery.row, offer) { return false }
-    @taken_recoveries[home] = recovery.number
+    if edit @as_wide is some(taker) { taker.taken_recoveries[home] = recovery.number }
     true
   }
 
@@ -683,7 +723,7 @@ Stripe is Space {
     claim @has_same_contents(old self)
     claim never panics
 
-    if @recovery?.number == number { @recovery = none }
+    if @as_home.recovery?.number == number { @as_home.recovery = none }
   }
 
   fn first_due(edit self, _home: Int, pattern: Pattern) -> Time fails Behind {
@@ -697,7 +737,7 @@ Stripe is Space {
   fn next_due(self, _home: Int, shape: Shape) -> Time {
     claim never panics
 
-    @recovery?.time() else @leases.get(shape)?.first_due() else end_of_time
+    @as_home.recovery?.time() else @as_home.leases.get(shape)?.first_due() else end_of_time
   }
 
   fn rung_by(self, _stripe: Int, row: Row, time: Time) -> Time? {
@@ -730,13 +770,14 @@ Stripe is Space {
   fn watched_row(self, _home: Int, lease: Lease) -> (Frozen<Row>, Time)? {
     claim never panics
 
-    term = @leases.get(lease.shape)?.get(lease.key) else {
-      recovery = try @recovery
+    term = @as_home.leases.get(lease.shape)?.get(lease.key) else {
+      recovery = try @as_home.recovery
       return (recovery.row, recovery.time())
     }
 
     row = term.row.packed()
-    if row.length() <= max_sifted_length and not @watchlist.may_want(term.row.shape(), row) {
+    if row.length() <= max_sifted_length
+        and not @as_home.watchlist.may_want(term.row.shape(), row) {
       return none
     }
 
@@ -755,7 +796,7 @@ Stripe is Space {
     claim identical(@answers(batch), (old self).answers(batch) + [old answer])
     claim never panics
 
-    @staged.get_or_insert_by(batch, () => Deque()).push_back(answer)
+    @as_home.staged.get_or_insert_by(batch, () => Deque()).push_back(answer)
   }
 
   fn post_staged(edit self, home: Int, batch: tasks.Notify) -> (Posted, Size?) {
@@ -791,9 +832,10 @@ Stripe is Space {
     claim @stages_only(old self, batch) and result.1 == @answers(batch).first()?.number
     claim never panics except [count_one, sorted.SortedMap.count_one_more]
 
-    first = (@staged.get(batch) else return (@recovery, none)).first() else return (@recovery, none)
+    first = (@as_home.staged.get(batch) else return (@as_home.recovery, none)).first()
+      else return (@as_home.recovery, none)
     (front, shape) = (first.number, first.row.shape())
-    if front != number or @recovery is not none { return (@recovery, front) }
+    if front != number or @as_home.recovery is not none { return (@as_home.recovery, front) }
     if take @end_overdue(shape) is some(term) {
       due = term.due
       return (@post_or_recover(term.into_row(), :lease(due)), front)
@@ -805,12 +847,15 @@ Stripe is Space {
   }
 
   fn orphan(edit self, stripe: Int, batch: tasks.Notify) {
-    claim @has_same_contents(old self) and identical(@staged, old @staged)
-    claim not @staged.has(batch) or @orphans.has(batch)
+    claim @has_same_contents(old self) and identical(@as_home.staged, old @as_home.staged)
+    claim not @as_home.staged.has(batch) or @as_home.orphans.has(batch)
     claim never panics except [sorted.SortedMap.count_one_more]
 
-    if @staged.has(batch) { @orphans.push_unique(batch) }
-    if not (@staged.has(batch) or @recovery is not none or stripe == wide_stripe) { return }
+    if @as_home.staged.has(batch) { @as_home.orphans.push_unique(batch) }
+    if not (@as_home.staged.has(batch) or @as_home.recovery is not none or stripe == wide_stripe) {
+      return
+    }
+
     now = Clock.monotonic()
     for _, edit bay in @bays {
       bay.alarms.ring(bay.takers, now)
@@ -820,23 +865,23 @@ Stripe is Space {
 
   fn discard(edit self, _home: Int, batch: tasks.Notify) {
     claim @has_same_contents(old self) and @stages_only(old self, batch)
-    claim not @staged.has(batch)
+    claim not @as_home.staged.has(batch)
     claim never panics
 
-    @staged.swap_remove(batch)
+    @as_home.staged.swap_remove(batch)
   }
 
   fn knows(self, _stripe: Int, origin: Origin) -> Bool {
     claim never panics
 
-    @id == origin.id or @known_ids.has(origin.id)
+    @id == origin.id or @as_quiet.known_ids.has(origin.id)
   }
 
   fn learn(edit self, _stripe: Int, origin: Origin) {
     claim @has_same_contents(old self)
     claim never panics
 
-    @known_ids.add(origin.id)
+    @as_quiet.known_ids.add(origin.id)
   }
 
   fn watch(edit self, _home: Int, pattern: Pattern, visit: Visit) -> Sighting fails Behind {
@@ -850,8 +895,8 @@ Stripe is Space {
     claim never panics except [sorted.SortedMap.count_one_more]
 
     if @is_behind(pattern.shape) { fail Behind {} }
-    @watchlist.update(visit.watchlist)
-    @era = max(@era, visit.turn)
+    @as_home.watchlist.update(visit.watchlist)
+    @as_home.era = max(@as_home.era, visit.turn)
     if edit @bays.get(pattern.shape) is some(bay) {
       found = bay.shelf.find(pattern)
       proof shelves.lookup_is_plain(bay.shelf, pattern, found)
@@ -865,7 +910,7 @@ Stripe is Space {
     claim @has_same_contents(old self)
     claim never panics
 
-    @watchlist.update(watchlist)
+    @as_home.watchlist.update(watchlist)
   }
 }
 
@@ -875,14 +920,14 @@ fn Stripe.list_watchers(self) -> Watchlist {
   claim @is_listed_in(result)
   claim never panics
 
-  @watchers?.list() else Watchlist.new()
+  @as_wide?.watchers.list() else Watchlist.new()
 }
 
 fn Stripe.park(edit self, stripe: Int, take row: Row) -> Parked {
   proved require row.is_valid()
 
   (key, shared_row) = (tasks.Notify.new(), Frozen.of(row))
-  @held[key] = shared_row
+  @parked[key] = shared_row
   Parked { row: shared_row, ticket: Ticket { stripe, key } }
 }
 
@@ -892,7 +937,8 @@ inline fn Stripe.post_here(edit self, shape: Shape, take row: Row) -> tasks.Noti
   spec before = (old self).contents(shape)
   proved require row.has_shape(shape)
   claim @has_posted(old self, old row)
-    and identical(self, Stripe { ..old self, bays: @bays, watchers: @watchers, leases: @leases })
+    and @differs_only_in_leases(Stripe { ..old self, bays: @bays, as_wide: @as_wide })
+    and differ_only_in(old @as_wide, @as_wide, shape)
   claim if before.first_taker(old row) is some(at) {
     result == before.takers[at].key
   } else {
@@ -903,7 +949,7 @@ inline fn Stripe.post_here(edit self, shape: Shape, take row: Row) -> tasks.Noti
 
   edit bay = @bays.get_or_insert_by(shape, () => Bay {})
   taker = bay.first_taker(shape, row, proof_only(@last_turn))
-  key = try bay.hand_over(shape, row, taker, edit @watchers, proof_only(@last_turn))
+  key = try bay.hand_over(shape, row, taker, edit @as_wide, proof_only(@last_turn))
   if take bay.lease_of(proof_only(shape), taker) is some(term) { @start_lease(shape, key, term) }
   key
 }
@@ -917,8 +963,8 @@ fn Stripe.place_or_ask(edit self, row: Row, declined: Offer) -> Placement {
   edit bay = @bays.get_or_insert_by(shape, () => Bay {})
   taker = bay.first_taker(shape, row, proof_only(@last_turn))
   offer = Offer {
-    up_to: if taker is some(position) { bay.takers.at(position).era } else { @era },
-    shelf_era: if bay.shelf.is_empty() { 0 } else { @era },
+    up_to: if taker is some(position) { bay.takers.at(position).era } else { @as_home.era },
+    shelf_era: if bay.shelf.is_empty() { 0 } else { @as_home.era },
   }
 
   if offer.up_to > declined.up_to or offer.shelf_era > declined.shelf_era {
@@ -927,7 +973,7 @@ fn Stripe.place_or_ask(edit self, row: Row, declined: Offer) -> Placement {
   }
 
   var due = end_of_time
-  if bay.hand_over(shape, row, taker, edit @watchers, proof_only(@last_turn)) is some(key) {
+  if bay.hand_over(shape, row, taker, edit @as_wide, proof_only(@last_turn)) is some(key) {
     key.wake_all()
     if take bay.lease_of(proof_only(shape), taker) is some(term) {
       due = term.due
@@ -935,7 +981,7 @@ fn Stripe.place_or_ask(edit self, row: Row, declined: Offer) -> Placement {
     }
   }
 
-  :placed(Audience { stripe: wide_stripe, last_turn: @era, due })
+  :placed(Audience { stripe: wide_stripe, last_turn: @as_home.era, due })
 }
 
 // Gives a row to the first taker who wants it, if that one's turn is no later than this.
@@ -944,16 +990,17 @@ fn Stripe.offer(edit self, home: Int, shape: Shape, row: Row, up_to: Int) -> Boo
   proved require row.has_shape(shape)
   claim result == (before.first_taker(row) is some(at) and before.takers[at].turn <= up_to)
   claim if result { @has_posted(old self, row) } else { @has_same_contents(old self) }
+  claim (@as_wide is none) == (old @as_wide is none)
   claim never panics except [count_one]
 
   edit bay = @bays.get(shape) else return false
   taker = bay.first_taker(shape, row, proof_only(@last_turn)) else return false
   if bay.takers.at(taker).turn > up_to { return false }
-  if bay.hand_over(shape, row, taker, edit @watchers, proof_only(@last_turn)) is some(key) {
+  if bay.hand_over(shape, row, taker, edit @as_wide, proof_only(@last_turn)) is some(key) {
     key.wake_all()
-    if take bay.lease_of(proof_only(shape), taker) is some(term) {
-      @lease_homes[key] = home
-      @keep_grant(home, key, term)
+    if edit @as_wide is some(wide) and take bay.lease_of(proof_only(shape), taker) is some(term) {
+      wide.lease_homes[key] = home
+      wide.keep_grant(home, key, term)
     }
   }
 
@@ -975,21 +1022,23 @@ inline fn Stripe.admit(edit self, shape: Shape, pace: Pace) -> Pause? {
 }
 
 fn Stripe.enlist(edit self, stripe: Int, pattern: Pattern, mode: Mode) -> Ticket {
-  proved require @watchers is not none or @contents(pattern.shape).oldest_match(pattern) is none
+  proved require @as_wide is not none or @contents(pattern.shape).oldest_match(pattern) is none
   claim @has_enlisted(old self, pattern, mode, result)
   claim never panics except [count_one]
 
-  if edit @watchers is some(watching) { watching.add(pattern) }
+  if edit @as_wide is some(wide) { wide.watchers.add(pattern) }
   count_one(edit @last_turn)
   key = tasks.Notify.new()
   edit bay = @bays.get_or_insert_by(pattern.shape, () => Bay {})
-  place = bay.enlist(pattern, mode, key, @last_turn, @era)
+  place = bay.enlist(pattern, mode, key, @last_turn, @as_home.era)
   Ticket { stripe, key, bed: Bed { shape: pattern.shape, mode, place } }
 }
 
 // Takes a sleeper out of its line, and returns its row if it has been served.
 fn Stripe.get_up(edit self, ticket: Ticket, only_if_served: Bool) -> Row? {
-  claim @has_let_up(old self, ticket, only_if_served, result) and identical(@held, old @held)
+  claim @has_let_up(old self, ticket, only_if_served, result)
+    and identical(@held, old @held)
+    and identical(@parked, old @parked)
   claim if result is some(row) { row.is_valid() }
   claim every cells: List<Cell> {
     @copies(cells)
@@ -1000,12 +1049,12 @@ fn Stripe.get_up(edit self, ticket: Ticket, only_if_served: Bool) -> Row? {
   claim never panics except [count_one]
 
   bed = try ticket.bed
-  _ = forget_visitor(edit @visitors, ticket)
+  _ = @forget_visitor(ticket)
   edit bay = try @bays.get(bed.shape)
   position = try bay.line(bed.mode).locate(bed.place, ticket.key)
   proof sleepers.only_one_is_known_by(bay.line(bed.mode), position, bed.place, ticket.key)
   if only_if_served and bay.line(bed.mode).at(position).state is :waiting(_) { return none }
-  row = bay.evict(bed, position, edit @watchers, proof_only(@last_turn))
+  row = bay.evict(bed, position, edit @as_wide, proof_only(@last_turn))
   prove @has_let_up(old self, ticket, only_if_served, row)
   prove if row is some(served) { served.has_shape(bed.shape) }
   @drop_if_idle(bed.shape)
@@ -1013,24 +1062,25 @@ fn Stripe.get_up(edit self, ticket: Ticket, only_if_served: Bool) -> Row? {
 }
 
 // Returns whether the sleeper was a visitor.
-inline fn forget_visitor(edit visitors: List<Ticket>, ticket: Ticket) -> Bool {
-  at = visitors.find_where(visitor => visitor.key == ticket.key) else return false
-  _ = visitors.swap_remove(at)
+inline fn Stripe.forget_visitor(edit self, ticket: Ticket) -> Bool {
+  edit wide = @as_wide else return false
+  at = wide.visitors.find_where(visitor => visitor.key == ticket.key) else return false
+  _ = wide.visitors.swap_remove(at)
   true
 }
 
 // Has the visitors that match a row start again, since an older match may be on its shelf.
 fn Stripe.dismiss_visitors(edit self, shape: Shape, row: Row) {
   proved require row.has_shape(shape)
-  claim @has_same_rows(old self, shape)
+  claim @has_same_rows(old self, shape) and (@as_wide is none) == (old @as_wide is none)
   claim never panics except [count_one]
 
-  for visitor in copy @visitors { @dismiss_if_match(visitor, shape, row) }
+  for visitor in copy (@as_wide else return).visitors { @dismiss_if_match(visitor, shape, row) }
 }
 
 fn Stripe.dismiss_if_match(edit self, visitor: Ticket, shape: Shape, row: Row) {
   proved require row.has_shape(shape)
-  claim @has_same_rows(old self, shape)
+  claim @has_same_rows(old self, shape) and (@as_wide is none) == (old @as_wide is none)
   claim never panics except [count_one]
 
   bed = visitor.bed else return
@@ -1039,9 +1089,9 @@ fn Stripe.dismiss_if_match(edit self, visitor: Ticket, shape: Shape, row: Row) {
   position = bay.line(bed.mode).locate(bed.place, visitor.key) else return
   :waiting(pattern) = bay.line(bed.mode).at(position).state else return
   if not pattern.matches(row.packed()) { return }
-  _ = bay.evict(bed, position, edit @watchers, proof_only(@last_turn))
+  _ = bay.evict(bed, position, edit @as_wide, proof_only(@last_turn))
   prove @has_same_rows(old self, shape)
-  _ = forget_visitor(edit @visitors, visitor)
+  _ = @forget_visitor(visitor)
   @drop_if_idle(shape)
 }
 

@@ -174,7 +174,11 @@ test "a returned loan is forgotten once its row is back" {
     expect Space.put_back returned :parked(_) and try_remove(any_job) == job(7)
   }
 
-  expect stripes.all(stripe => stripe.returned_loans.is_empty() and stripe.held.is_empty())
+  expect stripes.all(
+    stripe => stripe.as_home.returned_loans.is_empty()
+      and stripe.held.is_empty()
+      and stripe.parked.is_empty()
+  )
 }
 
 test "ending a hold under another space panics, however that space was made" {
@@ -515,7 +519,7 @@ test "a poster that's stopped after it delivers still wakes the readers who were
   announce_after_stop(parked.ticket, audience)
   announce_after_stop(parked.ticket, audience)
   expect collect(early)?.row == job(7) and collect(late) is none
-  expect try_read(any_job) is none and Space.held_row(parked.ticket.stripe, parked.ticket) is none
+  expect try_read(any_job) is none and Space.parked_row(parked.ticket.stripe, parked.ticket) is none
 }
 
 test "a slow wide sleeper's visit doesn't make a home forget a later one's" {
@@ -576,7 +580,18 @@ fn Polling.poll(self) {
 
 Polling is Space {
   forward post, announce, peek, get, get_or_enlist, enlist_wide, end_visits, collect_if_served
-  forward collect, close, held_row, cancel, put_back, forget, postpone, strand, confirm, renew
+
+  forward collect,
+    close,
+    unpark,
+    parked_row,
+    cancel,
+    put_back,
+    forget,
+    postpone,
+    strand,
+    confirm,
+    renew
 
   forward surrender,
     withdraw,
@@ -747,13 +762,18 @@ fn finishes(steps: Int, work: concurrent fn()) -> Bool {
 
 fn expect_no_row_or_request(stripes: [Stripe]) {
   for stripe in stripes {
-    expect stripe.held.is_empty() and stripe.staged.is_empty() and stripe.orphans.is_empty()
+    expect stripe.held.is_empty()
+      and stripe.parked.is_empty()
+      and stripe.as_home.staged.is_empty()
+      and stripe.as_home.orphans.is_empty()
 
     // A cleanup that's stopped can't know that it won't start again, so its loan is remembered.
-    expect stripe.returned_loans.size <= Int(Fuse.count returned :stop_cleanup)
-    expect stripe.leases.is_empty() and stripe.recovery is none
-    expect stripe.grants.is_empty() and stripe.lease_homes.is_empty()
-    expect stripe.visitors.is_empty() and every _, bay in stripe.bays { bay.is_empty() }
+    expect stripe.as_home.returned_loans.size <= Int(Fuse.count returned :stop_cleanup)
+    expect stripe.as_home.leases.is_empty() and stripe.as_home.recovery is none
+    expect every _, bay in stripe.bays { bay.is_empty() }
+    if stripe.as_wide is some(wide) {
+      expect wide.grants.is_empty() and wide.lease_homes.is_empty() and wide.visitors.is_empty()
+    }
   }
 }
 
