@@ -79,16 +79,3 @@ fn next_home(fronts: Fronts) -> Int? {
   home = try fronts.find_min_by(front => front else Int.max_value())
   if fronts[home] is none { none } else { home }
 }
-
-// Removes a batch's first answer here, and returns its row and the number of the next.
-inline fn Stripe.unstage(edit self, batch: tasks.Notify) -> (Row, Size?)? {
-  edit rest = try @as_home.staged.get(batch)
-  Answer { row, .. } = try rest.pop_front()
-  next = rest.first()?.number
-  if next is none {
-    @as_home.staged.swap_remove(batch)
-    @as_home.orphans.retain(other => other != batch)
-  }
-
-  (row, next)
-}

@@ -60,113 +60,3 @@ fn send_grants(home: Int) {
 fn publish(lease: Lease) {
   if lease.origin.stripe == wide_stripe { send_grants(lease.home) } else { warn_wide(lease) }
 }
-
-fn Stripe.start_lease(edit self, shape: Shape, key: tasks.Notify, take term: Term) {
-  claim @has_same_contents(old self) and @differs_only_in_leases(Stripe { ..old self, bays: @bays })
-  claim @term(shape, key) is some(started) and started.is_like(old term)
-  claim never panics except [count_one, sorted.SortedMap.count_one_more]
-
-  @bring_alarms_forward(shape, term.row, term.due)
-  edit leases = @as_home.leases.get_or_insert_by(shape, () => Leases(shape))
-  leases.start(key, term)
-}
-
-// Starts a lease that nobody holds, or keeps it for its home if this is the wide stripe.
-inline fn Stripe.give_lease(edit self, lease: Lease, take term: Term) {
-  if edit @as_wide is some(wide) {
-    wide.keep_grant(lease.home, lease.key, term)
-  } else {
-    @start_lease(lease.shape, lease.key, term)
-  }
-}
-
-// Keeps a lease that the wide stripe has given, until its home has it.
-fn Wide.keep_grant(edit self, home: Int, key: tasks.Notify, take term: Term) {
-  count_one(edit @last_grant)
-  @grants.get_or_insert(home, []).push(Grant { number: @last_grant, key, term })
-}
-
-fn Stripe.bring_alarms_forward(edit self, shape: Shape, row: Row, due: Time) {
-  proved require row.is_valid()
-  claim @has_same_contents(old self) and identical(self, Stripe { ..old self, bays: @bays })
-  claim never panics except [sorted.SortedMap.count_one_more]
-
-  edit bay = @bays.get(shape) else return
-  bay.alarms.cover(bay.takers, bay.readers, @last_turn)
-  bay.alarms.bring_forward(shape, row.packed(), due)
-}
-
-inline fn Stripe.first_due_for(edit self, pattern: Pattern) -> Time {
-  claim @differs_only_in_leases(old self)
-  claim never panics except [sorted.SortedMap.count_one_more]
-
-  if not @as_home.leases.is_empty() and edit @as_home.leases.get(pattern.shape) is some(leases) {
-    leases.first_due_for(pattern)
-  } else {
-    end_of_time
-  }
-}
-
-// Returns the lease of a sleeper who was served here and has just left.
-fn Stripe.lease_for(edit self, ticket: Ticket, shape: Shape) -> Lease {
-  claim identical(self, Stripe { ..old self, id: @id, as_wide: @as_wide })
-    and if old @as_wide is some(was) {
-      @as_wide is some(now) and identical(now, Wide { ..was, lease_homes: now.lease_homes })
-    } else {
-      @as_wide is none
-    }
-
-  claim never panics
-
-  home = if edit @as_wide is some(wide) { wide.lease_homes.swap_remove(ticket.key) } else { none }
-  Lease { origin: @origin(ticket.stripe), home: home else ticket.stripe, shape, key: ticket.key }
-}
-
-// Sets a waiting sleeper's alarm.
-fn Stripe.put_alarm(edit self, ticket: Ticket, time: Time) {
-  claim @has_same_contents(old self)
-  claim never panics except [sorted.SortedMap.count_one_more]
-
-  bed = ticket.bed else return
-  edit bay = @bays.get(bed.shape) else return
-  position = bay.line(bed.mode).locate(bed.place, ticket.key) else return
-  bay.alarms.set(
-    if bed.mode is :read { bay.readers.at(position) } else { bay.takers.at(position) },
-    time,
-  )
-}
-
-// Ends a lease and returns its row, unless it has run out or has ended already.
-fn Stripe.end_lease(edit self, lease: Lease) -> Frozen<Row>? {
-  claim @differs_only_in_leases(old self)
-  claim if (old self).term_of(lease) is some(term) {
-    last Clock.monotonic returned now and (result is not none) == (now < term.due)
-  }
-
-  claim if result is some(row) {
-    identical((old self).term_of(lease)?.row, some(row)) and @term_of(lease) is none
-  } else {
-    identical(@term_of(lease), (old self).term_of(lease))
-  }
-
-  claim if result is some(row) { row.is_valid() }
-  claim never panics
-
-  edit leases = try @as_home.leases.get(lease.shape)
-  term = try leases.end_in_time(lease.key, Clock.monotonic())
-  if leases.is_empty() { @as_home.leases.swap_remove(lease.shape) }
-  term.row
-}
-
-// Ends the lease that ran out first, and returns it.
-fn Stripe.end_overdue(edit self, shape: Shape) -> Term? {
-  claim @differs_only_in_leases(old self)
-  claim if result is some(term) { last Clock.monotonic returned now and term.due <= now }
-  claim result is none or identical(result, (old self).first_term(shape))
-  claim never panics
-
-  edit leases = try @as_home.leases.get(shape)
-  term = try leases.end_overdue(Clock.monotonic())
-  if leases.is_empty() { @as_home.leases.swap_remove(shape) }
-  term
-}

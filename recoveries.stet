@@ -111,42 +111,3 @@ fn deliver_recovery(home: Int, recovery: Recovery) -> Audience? {
     offer => Space.offer_recovery(wide_stripe, home, recovery, offer),
   )
 }
-
-// It reads the clock only if there are leases out on this shape.
-inline fn Stripe.is_behind(self, shape: Shape) -> Bool {
-  claim not result or @may_be_behind(shape)
-  claim result or @as_home.recovery is none
-  claim if not result and @as_home.leases.get(shape) is some(leases) {
-    last Clock.monotonic returned now and leases.first_due() > now
-  }
-
-  claim never panics
-
-  if @as_home.recovery is not none or not @as_home.orphans.is_empty() { return true }
-  if @as_home.leases.is_empty() { return false }
-  @as_home.leases.get(shape) is some(leases) and leases.first_due() <= Clock.monotonic()
-}
-
-// Posts a row that has nobody to relay it. If a wide pattern may want it, this begins its recovery.
-inline fn Stripe.post_or_recover(edit self, take row: Row, cause: Cause) -> Recovery? {
-  proved require row.is_valid() and @as_home.recovery is none
-  claim if result is some(recovery) {
-    @has_same_contents(old self)
-      and identical(recovery.row.value, old row)
-      and identical(@as_home.recovery, result)
-  } else {
-    @has_posted(old self, old row)
-  }
-
-  claim identical(@as_home.staged, old @as_home.staged)
-  claim never panics except [count_one, sorted.SortedMap.count_one_more]
-
-  if not @as_home.watchlist.may_want(row.shape(), row.packed()) {
-    if @post_here(row.shape(), row) is some(key) { key.wake_all() }
-    return none
-  }
-
-  count_one(edit @as_home.recovery_count)
-  @as_home.recovery = Recovery { number: @as_home.recovery_count, row: Frozen.of(row), cause }
-  @as_home.recovery
-}

@@ -126,7 +126,7 @@ fn search(pattern: Pattern, mode: Mode) -> Found? {
   none
 }
 
-fn visit_homes(pattern: Pattern, visit: Visit) -> Sighting {
+fn visit_homes(pattern: Pattern, visit: Visit) -> VisitReport {
   var first_due = end_of_time
   for home in 0..stripe_count {
     match when_caught_up(home, pattern.shape, () => Space.watch(home, pattern, visit)) {

@@ -8,7 +8,7 @@ import ./rows { Pattern, Row }
 import ./times { Time }
 import ./tuplespace {
   Admission, Answer, Behind, Found, Grant, Recovery, Lease, Loan, Mode, Offer, Origin, Pace,
-  Placement, Posted, Sighting, Space, Ticket, Visit,
+  Placement, Posted, VisitReport, Space, Ticket, Visit,
 }
 import ./watchers { Watchlist }
 
@@ -265,7 +265,7 @@ pub Stopping is Space {
     Space.learn(stripe, origin)
   }
 
-  fn watch(self, home: Int, pattern: Pattern, visit: Visit) -> Sighting fails Behind {
+  fn watch(self, home: Int, pattern: Pattern, visit: Visit) -> VisitReport fails Behind {
     step(home)
     Space.watch(home, pattern, visit)
   }

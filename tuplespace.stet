@@ -8,7 +8,11 @@
 
 pub module
 
-part holds, guards, stripes, bays, routing, relays, recoveries, answers, leasing, contents
+// What callers do between steps, with no lock held.
+part holds, guards, routing, relays, recoveries, leasing, answers
+
+// The steps, and what's done under a lock.
+part space, steps, stripes, stripe_leases, bays, contents
 
 import tasks
 import ./packed { Cell, Shape }
