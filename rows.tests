@@ -1,4 +1,4 @@
-import ./plain
+import ./helpers/plain
 
 test "a row gives back the fields that it was made of" (n: Int, x: F64, a: Text, b: Text) {
   row = Row([:text(a), :int(n), :float(x), :text(b)])

@@ -1,5 +1,5 @@
 import random
-import ./plain { Value, Want }
+import ./helpers/plain { Value, Want }
 import ./rows { Part }
 
 fn Shelf.pop(edit self, parts: [Part]) -> Row? { @remove(Pattern(parts)) }

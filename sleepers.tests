@@ -1,5 +1,5 @@
 import random
-import ./plain
+import ./helpers/plain
 import ./rows { Field, Part }
 
 data Waiting { parts: List<Part>, place: Place, key: tasks.Notify }

@@ -1,7 +1,9 @@
 import cores
 import sim
-import ./plain
-import ./stops { Countdown, Fuse, Stopping }
+import ./helpers/plain
+import ./helpers/fuse { Countdown, Fuse, Stopping }
+import ./helpers/pauses { pause }
+import ./helpers/queues { each_text, long_text, short_text }
 
 with Space = new()
 
@@ -122,11 +124,8 @@ test "a worker that panics puts its row back" {
 
 const any_note: [Part] = [:text("note"), :any_text]
 
-// A hold on the first is a loan, and the second is long enough to be held in its stripe.
-const notes: List<Text> = ["short", "long".repeat(20)]
-
 test "a long row is held, confirmed and put back as a short one is, even by a sleeper" {
-  (note, pattern) = (each(notes[0], notes[1]), each(any_note, [:any_text, :any_text]))
+  (note, pattern) = (each_text(), each(any_note, [:any_text, :any_text]))
   row = Row([:text("note"), :text(note)])
   _ = tasks.all(
     () => {
@@ -143,7 +142,7 @@ test "a long row is held, confirmed and put back as a short one is, even by a sl
 }
 
 test "giving a request up again doesn't touch the next one" {
-  post([:text("note"), :text(notes[1])])
+  post([:text("note"), :text(long_text)])
   :held(_, ticket) = (try get(any_note, :hold)).custody else panic("the row is long")
   give_up(ticket)
   held = try try_hold(any_note)
@@ -185,7 +184,7 @@ test "ending a hold under another space panics, however that space was made" {
   sim.allow_panics(2)
   (empty, ending, pattern) = (new(), each(0..3), each(any_note, [:any_text, :any_text]))
   found = with Space = empty {
-    post([:text("note"), :text(each(notes[0], notes[1]))])
+    post([:text("note"), :text(each_text())])
     try get(pattern, :hold)
   }
 
@@ -264,8 +263,6 @@ fn wait_as(mode: Mode, pattern: [Part], timeout: Duration) -> Row {
 fn row_or_none(mode: Mode, pattern: [Part], timeout: Duration) -> Row? {
   wait_as(mode, pattern, timeout) catch :timed_out { none }
 }
-
-fn pause(time: Duration) { _ = tasks.sleep(time) }
 
 test "a wait returns a row that's already there, even with no time to wait" {
   mode = each(modes)
@@ -755,7 +752,7 @@ fn every_stripe() -> List<Int> { List.filled_by(wide_stripe + 1, stripe => strip
 fn each_cleanup_limit() -> Int? { each(none, some(1), some(2)) }
 
 fn finishes(steps: Int, work: concurrent fn()) -> Bool {
-  has_finished = stops.finishes(steps, work)
+  has_finished = fuse.finishes(steps, work)
   expect has_finished or steps < max_steps - 1
   has_finished
 }
@@ -793,7 +790,7 @@ fn is_delivered(row: Row, taker: [Part]?, work: concurrent fn()) -> Bool {
 }
 
 test "a poster that's stopped at any step has posted to everyone or to nobody" {
-  (row, steps) = (note(each(notes[0], notes[1])), each(0..max_steps))
+  (row, steps) = (note(each_text()), each(0..max_steps))
   taker = each(some(any_note), some(wide_note), none)
   var stripes = new_stripes()
   with Space = edit stripes, Fuse = countdown(), Space = Stopping {} {
@@ -809,7 +806,7 @@ test "a poster that's stopped at any step has posted to everyone or to nobody" {
 }
 
 test "a holder that's stopped at any step of taking or abandoning puts its row back once" {
-  (row, steps) = (note(each(notes[0], notes[1])), each(0..max_steps))
+  (row, steps) = (note(each_text()), each(0..max_steps))
   (pattern, taker) = (each(any_note, wide_note), each(some(any_note), some(wide_note), none))
   var stripes = new_stripes()
   with Space = edit stripes, Fuse = countdown(), Space = Stopping {} {
@@ -833,7 +830,7 @@ test "a holder that's stopped at any step of taking or abandoning puts its row b
 
 // The holder is stopped while it waits, renews or abandons. Its lease may have run out by then.
 test "a leased holder that's stopped at any step puts its row back once" {
-  (row, steps, lease) = (note(notes[1]), each(0..max_steps), each(0s, 1s, forever))
+  (row, steps, lease) = (note(long_text), each(0..max_steps), each(0s, 1s, forever))
   (pattern, taker) = (each(any_note, wide_note), each(some(any_note), some(wide_note), none))
   var stripes = new_stripes()
   with Space = edit stripes, Fuse = countdown(), Space = Stopping {} {
@@ -858,7 +855,7 @@ test "a leased holder that's stopped at any step puts its row back once" {
 
 // Only a sleeper's alarm can move the row on, since the holder never ends its hold in time.
 test "a poster that's stopped at any step leaves nobody asleep behind the lease that it starts" {
-  (row, steps) = (note(notes[0]), each(1..max_steps))
+  (row, steps) = (note(short_text), each(1..max_steps))
   (holder, taker) = (each(any_note, wide_note), each(any_note, wide_note))
   var stripes = new_stripes()
   with Space = edit stripes, Fuse = countdown(), Space = Stopping {} {
@@ -880,7 +877,7 @@ test "a poster that's stopped at any step leaves nobody asleep behind the lease 
 }
 
 test "a renewal that's stopped at any step has either done nothing or told the sleepers" {
-  (row, steps, pattern) = (note(notes[0]), each(0..max_steps), each(any_note, wide_note))
+  (row, steps, pattern) = (note(short_text), each(0..max_steps), each(any_note, wide_note))
   with Fuse = countdown(), Space = Stopping {} {
     post(row.fields())
     held = try try_hold_leased(any_note, 1h)
@@ -897,7 +894,7 @@ test "a renewal that's stopped at any step has either done nothing or told the s
 }
 
 test "a caller that's stopped at any step of another's recovery leaves it for the next" {
-  (row, steps) = (note(notes[0]), each(0..max_steps))
+  (row, steps) = (note(short_text), each(0..max_steps))
   (taker, mode) = (each(any_note, wide_note), each(Mode.remove, Mode.lease(1h)))
   var stripes = new_stripes()
   with Space = edit stripes, Fuse = countdown(), Space = Stopping {} {
@@ -920,7 +917,7 @@ test "a caller that's stopped at any step of another's recovery leaves it for th
 }
 
 test "a taker that's stopped at any step has taken its row only if its call returned" {
-  (row, steps) = (note(each(notes[0], notes[1])), each(0..max_steps))
+  (row, steps) = (note(each_text()), each(0..max_steps))
   (mode, pattern, delay) = (each(modes), each(any_note, wide_note), each(0s, 2s))
   var stripes = new_stripes()
   with Space = edit stripes, Fuse = countdown(), Space = Stopping {} {
@@ -953,7 +950,7 @@ fn postpone_notes(name: Str) {
 
 // All of a worker's cleanups also share a limit, so none of them may work through others' rows.
 test "a stopped holder's cleanups make few steps, however many delays have just ended" {
-  (row, steps) = (note(each(notes[0], notes[1])), each(0..4))
+  (row, steps) = (note(each_text()), each(0..4))
   (lease, name, is_watched) = (each(none, some(1h)), each("note", "other"), each(false, true))
   own: [Part; 2] = [:text("note"), :text(row.text(1))]
   var stripes = new_stripes()
@@ -1017,7 +1014,7 @@ fn next_hold(row: Row, pattern: [Part], work: concurrent fn()) -> (Hold, Duratio
 
 // Only the next taker's alarm can bring the row back, since nobody else makes a call.
 test "a holder that's stopped at any step has postponed its row for the whole delay or not at all" {
-  (row, steps, lease) = (note(each(notes[0], notes[1])), each(0..max_steps), each(none, some(1h)))
+  (row, steps, lease) = (note(each_text()), each(0..max_steps), each(none, some(1h)))
   (pattern, taker) = (each(any_note, wide_note), each(any_note, wide_note))
   var stripes = new_stripes()
   with Space = edit stripes, Fuse = countdown(), Space = Stopping {} {
@@ -1218,7 +1215,7 @@ fn is_answered(row: Row, answers: [List<Field>], work: concurrent fn()) -> Bool 
 }
 
 test "a worker that's stopped at any step of confirming has posted all its answers or none" {
-  (row, steps) = (note(each(notes[0], notes[1])), each(0..max_steps))
+  (row, steps) = (note(each_text()), each(0..max_steps))
   answers = answers_with("x".repeat(100))
   homes = [home_of(row), wide_stripe] + answers.map(fields => home_of(Row(fields)))
   var stripes = new_stripes()
@@ -1235,7 +1232,7 @@ test "a worker that's stopped at any step of confirming has posted all its answe
 }
 
 test "so has a leased one, and it's none if the lease has run out" {
-  (row, steps, lease) = (note(notes[0]), each(0..max_steps), each(0s, 1h))
+  (row, steps, lease) = (note(short_text), each(0..max_steps), each(0s, 1h))
   answers = answers_with("x".repeat(100))
   homes = [home_of(row), wide_stripe] + answers.map(fields => home_of(Row(fields)))
   var stripes = new_stripes()
@@ -1273,7 +1270,7 @@ test "a stopped worker's answers reach the sleepers in order, however little its
     (_, got) = tasks.all(
       () => {
         pause(1m)
-        _ = stops.finishes(steps, () => {
+        _ = fuse.finishes(steps, () => {
           (try_hold(any_note) else panic("it's there")).confirm_with(parts())
         })
       },
@@ -1341,7 +1338,7 @@ test "an orphan goes behind a row whose delay is over, and ahead of a later post
 
 test "a worker with little memory has posted all its answers or none" {
   text = "x".repeat(each(1000, 100_000, 200_000, 300_000, 1_000_000))
-  (row, answers) = (note(each(notes[0], notes[1])), answers_with(text))
+  (row, answers) = (note(each_text()), answers_with(text))
   var stripes = new_stripes()
   with Space = edit stripes {
     has_answered = is_answered(row, answers, () => {

@@ -1,4 +1,4 @@
-import ./plain { Value, Want }
+import ./helpers/plain { Value, Want }
 import ./rows { Row }
 
 fn Watchlist.wants(self, row: Row) -> Bool { @may_want(row.shape(), row.packed()) }

@@ -4,6 +4,7 @@
 import random
 import tasks
 import tuplespace { Field, Part, Space }
+import ../helpers/pauses { pause }
 
 const tries = 5
 
@@ -115,7 +116,7 @@ fn time_leased_rounds(crowd: Crowd, rounds_are_urgent: Bool) -> Duration {
     lead: Part = if crowd.is_wide { :any_text } else { :text("job") }
     time = tasks.cancel_when(
       () => {
-        _ = tasks.sleep(200ms)
+        pause(200ms)
         start = Clock.monotonic()
         for n in 0..1_000_000 {
           tuplespace.post([:text("job"), :int(n)])
@@ -129,7 +130,7 @@ fn time_leased_rounds(crowd: Crowd, rounds_are_urgent: Bool) -> Duration {
       },
       () => tasks.each_index(crowd.sleepers + 1, n => {
         if n == crowd.sleepers {
-          _ = tasks.sleep(forever)  // The rounds would be canceled if this side ended.
+          pause(forever)  // The rounds would be canceled if this side ended.
           return
         }
 
@@ -266,16 +267,16 @@ fn publish(patterns: [List<Part>], removes: Bool, events: [List<Field>]) -> (Dur
   with Space = tuplespace.new() {
     time = tasks.cancel_when(
       () => {
-        _ = tasks.sleep(200ms)
+        pause(200ms)
         start = Clock.monotonic()
         for fields in events { tuplespace.post(fields) }
         taken = Clock.monotonic() - start
-        _ = tasks.sleep(200ms)
+        pause(200ms)
         taken
       },
       () => tasks.each_index(patterns.size + 1, n => {
         if n == patterns.size {
-          _ = tasks.sleep(forever)
+          pause(forever)
           return
         }
 

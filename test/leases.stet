@@ -3,10 +3,9 @@
 import cores
 import tasks
 import tuplespace { Part, Space }
+import ../helpers/pauses { pause }
 
 data Failed { what: Text }
-
-fn pause(time: Duration) { _ = tasks.sleep(time) }
 
 // Holds up all of this thread's tasks.
 fn compute(time: Duration) {

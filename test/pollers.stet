@@ -3,6 +3,7 @@
 import cores
 import tasks
 import tuplespace { Field, Part, Space }
+import ../helpers/pauses { pause }
 
 const tries = 5
 const any_doc: [Part] = [:text("doc"), :any_int, :any_text]
@@ -22,7 +23,7 @@ fn beside(pollers: Int, polled: [Part], work: concurrent fn()) {
 
     tasks.cancel_when(
       () => {
-        _ = tasks.sleep(20ms)
+        pause(20ms)
         work()
       },
       () => tasks.each_index(40, k => {

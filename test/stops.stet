@@ -3,6 +3,7 @@
 import cores
 import tasks
 import tuplespace { Field, Part, Space }
+import ../helpers/pauses { pause }
 
 data Failed { what: Text }
 
@@ -47,7 +48,7 @@ fn postpone_jobs() -> MonotonicTime {
   }
 }
 
-fn sleep_past(time: MonotonicTime) { _ = tasks.sleep(time - Clock.monotonic() + 10ms) }
+fn sleep_past(time: MonotonicTime) { pause(time - Clock.monotonic() + 10ms) }
 
 fn hold_job(number: Int) -> tuplespace.Hold {
   tuplespace.try_hold([:text("job"), :int(number)]) else panic("it was posted")
@@ -132,7 +133,7 @@ fn take_parts(leases: Bool) -> List<Int> {
 }
 
 fn split(count: Int, cpu: Duration) {
-  _ = tasks.sleep(300ms)
+  pause(300ms)
   tuplespace.post([:text("split")])
   limited(cpu, () => {
     job = tuplespace.try_hold([:text("split")]) else panic("it was posted")
@@ -145,7 +146,7 @@ fn check_many_answers_come(count: Int, cpu: Duration, takers: Int, leases: Bool)
   cores.each(4, thread => {
     if thread == 3 {
       split(count, cpu)
-      _ = tasks.sleep(100ms)
+      pause(100ms)
       while tasks.sleep(10ms) is :woke and tuplespace.try_read(any_part) is not none {}
       return tuplespace.post([:float(0.0)])
     }

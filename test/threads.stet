@@ -3,6 +3,7 @@
 import cores
 import tasks
 import tuplespace { Part, Space }
+import ../helpers/pauses { pause }
 
 const thread_count = 8
 const jobs_per_thread = 20_000
@@ -79,12 +80,12 @@ fn check_a_memory_limit_loses_no_row(lead: Part) {
   for delay in [0s, 20ms] {
     _ = tasks.all(
       () => {
-        if delay > 0s { _ = tasks.sleep(delay) }
+        if delay > 0s { pause(delay) }
         tuplespace.post([:text("large"), :text(text)])
       },
       () => tasks.isolated(limits: tasks.Limits { memory: 1 << 20 }, () => {
         held = tuplespace.hold(pattern, 30s)
-        _ = tasks.sleep(1ms)
+        pause(1ms)
         held.abandon()
       }) catch tasks.StopReport(_) {},
     )
@@ -268,7 +269,7 @@ fn check_a_wide_taker_gets_a_queue_in_order() {
 fn while_watched<E>(check: fn() fails E) fails E {
   tasks.cancel_when(
     () => {
-      _ = tasks.sleep(10ms)
+      pause(10ms)
       check()
     },
     () => tasks.each_index(20, n => {

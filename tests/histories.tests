@@ -7,6 +7,8 @@ import random
 import sim
 import tasks
 import tuplespace { Field, Part, Space }
+import ../helpers/pauses { pause }
+import ../helpers/queues { long_text, short_text }
 
 // No two posts have the same number. A hold on a long row is kept in another way than a short one.
 data Item { queue: Int, number: Int, is_long: Bool }
@@ -14,10 +16,8 @@ data Item { queue: Int, number: Int, is_long: Bool }
 // A pattern that leaves the queue wild is wide.
 data Wanted { queue: Int?, is_long: Bool? }
 
-const long_text: Text = "long".repeat(20)
-
 fn text_for(is_long: Bool) -> Str {
-  if is_long { long_text } else { "short" }
+  if is_long { long_text } else { short_text }
 }
 
 fn Item.fields(self) -> [Field; 3] { [:int(@queue), :int(@number), :text(text_for(@is_long))] }
@@ -128,7 +128,7 @@ fn get_hold(ask: Ask) -> tuplespace.Hold? {
 }
 
 fn dawdle() {
-  if Sim.below(3) == 0 { _ = tasks.sleep(2ms) }
+  if Sim.below(3) == 0 { pause(2ms) }
 }
 
 fn History.make(edit self, request: Request) {
@@ -262,7 +262,7 @@ fn check(plans: [List<Request>]) {
     history
   }))
 
-  _ = tasks.sleep(2 * delay)
+  pause(2 * delay)
   expect is_explained(histories + histories.flat_map(history => history.returns) + [drain()])
 }
 

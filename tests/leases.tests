@@ -4,14 +4,13 @@ import cores
 import sim
 import tasks
 import tuplespace { Part, Space }
-import ./queues { Jobs, each_kind }
+import ../helpers/queues { Jobs, each_kind_on_time }
+import ../helpers/pauses { pause }
 
 with Space = tuplespace.new()
 
-fn pause(time: Duration) { _ = tasks.sleep(time) }
-
 test "a row goes to the back of the line at the moment that its lease runs out" {
-  jobs = each_kind()
+  jobs = each_kind_on_time()
   jobs.post(1)
   jobs.post(2)
   held = jobs.lease(100ms)
@@ -25,7 +24,7 @@ test "a row goes to the back of the line at the moment that its lease runs out" 
 }
 
 test "rows go back in the order that their leases ran out, and ahead of one abandoned later" {
-  jobs = each_kind()
+  jobs = each_kind_on_time()
   for number in 1..=5 { jobs.post(number) }
   held = [30ms, 10ms, 30ms, 20ms].map(length => jobs.lease(length))
   unleased = tuplespace.hold(jobs.pattern(), 0s)
@@ -35,7 +34,7 @@ test "rows go back in the order that their leases ran out, and ahead of one aban
 }
 
 test "a renewed lease can be confirmed after its first length" {
-  jobs = each_kind()
+  jobs = each_kind_on_time()
   jobs.post(1)
   held = jobs.lease(100ms)
   pause(80ms)
@@ -49,7 +48,7 @@ test "a renewed lease can be confirmed after its first length" {
 }
 
 test "a renewal at the very end of a lease is too late" {
-  jobs = each_kind()
+  jobs = each_kind_on_time()
   jobs.post(1)
   held = jobs.lease(100ms)
   pause(80ms)
@@ -61,7 +60,7 @@ test "a renewal at the very end of a lease is too late" {
 }
 
 test "a late confirm changes nothing, even if nobody has looked" {
-  jobs = each_kind()
+  jobs = each_kind_on_time()
   jobs.post(1)
   held = jobs.lease(100ms)
   pause(100ms)
@@ -71,7 +70,7 @@ test "a late confirm changes nothing, even if nobody has looked" {
 }
 
 test "a lease that runs out adds a try, as an abandoned one does" {
-  jobs = each_kind()
+  jobs = each_kind_on_time()
   jobs.post(7)
   jobs.post(7)
   first = jobs.lease(1h)
@@ -90,7 +89,7 @@ test "a lease that runs out adds a try, as an abandoned one does" {
 }
 
 test "a lease of zero or less runs out at once, and its holder can't disturb the next" {
-  jobs = each_kind()
+  jobs = each_kind_on_time()
   jobs.post(1)
   late = jobs.lease(each(0s, -1s, -forever))
   expect late.row.fields() == [:text(jobs.name), :int(1)] and late.try_number == 1
@@ -103,7 +102,7 @@ test "a lease of zero or less runs out at once, and its holder can't disturb the
 }
 
 test "a lease of forever never runs out, unless it's renewed for less" {
-  jobs = each_kind()
+  jobs = each_kind_on_time()
   jobs.post(1)
   held = jobs.lease(each(forever, 1s))
   expect held.renew(forever)
@@ -113,7 +112,7 @@ test "a lease of forever never runs out, unless it's renewed for less" {
 
 test "a leased worker that panics puts its row back at once" {
   sim.allow_panics(1)
-  jobs = each_kind()
+  jobs = each_kind_on_time()
   jobs.post(1)
   expect tasks.isolated(() => {
     held = jobs.lease(1h)
@@ -124,7 +123,7 @@ test "a leased worker that panics puts its row back at once" {
 }
 
 test "a sleeper gets a row just as its lease runs out, however that was renewed" {
-  (jobs, is_reader, start) = (each_kind(), each(true, false), Clock.monotonic())
+  (jobs, is_reader, start) = (each_kind_on_time(), each(true, false), Clock.monotonic())
   (first, renewal) = (each(100ms, 1h, forever), each(0s, 10ms, 500ms))
   jobs.post(1)
   held = jobs.lease(first)
@@ -140,7 +139,7 @@ test "a sleeper gets a row just as its lease runs out, however that was renewed"
 }
 
 test "a sleeper isn't misled by the leases on other rows, or by those that were confirmed" {
-  (jobs, start) = (each_kind(), Clock.monotonic())
+  (jobs, start) = (each_kind_on_time(), Clock.monotonic())
   for number in 0..30 { jobs.post(number) }
   var held = List.filled_by(30, n => jobs.lease(10ms * (n + 1)))
   (_, row) = tasks.all(
@@ -155,7 +154,7 @@ test "a sleeper isn't misled by the leases on other rows, or by those that were 
 }
 
 test "a wait beside a lease still times out, or is canceled, on time" {
-  (jobs, start) = (each_kind(), Clock.monotonic())
+  (jobs, start) = (each_kind_on_time(), Clock.monotonic())
   jobs.post(1)
   held = jobs.lease(each(100ms, 1h))
   _ = tasks.all(
@@ -175,7 +174,7 @@ test "a wait beside a lease still times out, or is canceled, on time" {
 }
 
 test "a sleeper still gets the row if those ahead of it have left" {
-  (jobs, start) = (each_kind(), Clock.monotonic())
+  (jobs, start) = (each_kind_on_time(), Clock.monotonic())
   jobs.post(1)
   held = jobs.lease(1s)
   (_, arrival) = tasks.all(
@@ -187,13 +186,13 @@ test "a sleeper still gets the row if those ahead of it have left" {
 }
 
 test "a hung worker's job goes to the next, and only that one's answer is posted" {
-  first = each_kind()
-  (second, start) = (Jobs { name: copy first.name, is_wide: each(false, true) }, Clock.monotonic())
+  first = each_kind_on_time()
+  (second, start) = (first.each_width(), Clock.monotonic())
   cores.each(3, core => match core {
     0 => {
       held = tuplespace.hold_leased(first.pattern(), forever, lease: 100ms)
       expect held.try_number == 1 and Clock.monotonic() - start == 500ms
-      pause(2s)  // In test/threads.stet, it computes.
+      pause(2s)  // In test/leases.stet, it computes.
       expect not held.confirm_with([[:text("done"), :int(1), :text("A")]])
     }
     1 => {

@@ -7,7 +7,8 @@ import random
 import sim
 import tasks
 import tuplespace { Field, Part, Row, Space }
-import ../plain { Value, Want }
+import ../helpers/plain { Value, Want }
+import ../helpers/pauses { pause }
 
 const step_ms = 1_000_000
 const hold_ms = 1_500_001
@@ -52,7 +53,7 @@ data Answer { row: Row?, at_ms: Int, try_number: Int? = none, is_late: Bool = fa
 
 fn run(step: Step, number: Int) -> Answer? {
   start = Clock.monotonic()
-  _ = tasks.sleep(1ms * step_ms * number)
+  pause(1ms * step_ms * number)
   match step {
     :post(fields) => tuplespace.post(fields)
     :ask(ask) => return run_ask(ask, start) catch :timed_out { answer(none, start) }
@@ -87,7 +88,7 @@ fn run_ask(ask: Ask, start: MonotonicTime) -> Answer {
 
   got = Answer { ..answer(copy held.row, start), try_number: held.try_number }
   row = copy held.row
-  _ = tasks.sleep(1ms * hold_ms)
+  pause(1ms * hold_ms)
   match ask.action {
     :confirm => held.confirm()
     :repost => held.confirm_with([row.fields()])
@@ -106,9 +107,9 @@ fn run_leased(ask: Ask, lease: Lease, timeout: Duration?, start: MonotonicTime) 
 
   got = Answer { ..answer(copy held.row, start), try_number: held.try_number }
   row = copy held.row
-  _ = tasks.sleep(1ms * renew_ms)
+  pause(1ms * renew_ms)
   if lease.renewal_ms is some(ms) { expect held.renew(1ms * ms) == (lease.ms > renew_ms) }
-  _ = tasks.sleep(1ms * (hold_ms - renew_ms))
+  pause(1ms * (hold_ms - renew_ms))
   if ask.action.delay_ms is some(ms) {
     return Answer { ..got, is_late: not held.postpone(1ms * ms) }
   }
@@ -229,7 +230,7 @@ fn check(steps: [Step]) {
   model.play()
 
   // Once the last delay is over, what's left is exactly what the model has left.
-  _ = tasks.sleep(max(start + 1ms * model.now - Clock.monotonic(), 0s))
+  pause(max(start + 1ms * model.now - Clock.monotonic(), 0s))
   for row in model.available {
     held = tuplespace.hold(row.fields.map(field => plain.exact_part(field)), 0s)
     expect held.try_number == row.tries + 1

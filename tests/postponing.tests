@@ -3,11 +3,10 @@
 import sim
 import tasks
 import tuplespace { Hold, LeasedHold, Space }
-import ./queues { Jobs, each_kind }
+import ../helpers/queues { Jobs, each_kind_on_time }
+import ../helpers/pauses { pause }
 
 with Space = tuplespace.new()
-
-fn pause(time: Duration) { _ = tasks.sleep(time) }
 
 type Job = plain(Hold) | leased(LeasedHold)
 
@@ -40,7 +39,7 @@ fn Job.confirm_with(take self, answers: [List<tuplespace.Field>]) {
 }
 
 test "a postponed row goes to the back of the line at the moment that its delay is over" {
-  jobs = each_kind()
+  jobs = each_kind_on_time()
   jobs.post(1)
   jobs.post(2)
   take_job(jobs, each_lease()).postpone(100ms)
@@ -56,7 +55,7 @@ test "a postponed row goes to the back of the line at the moment that its delay 
 
 // The worker may be handed the job in its sleep. A wide one then has it from the wide stripe.
 test "a worker puts a job off for longer after each try, and sets it aside on the third" {
-  (jobs, lease, is_asleep) = (each_kind(), each_lease(), each(false, true))
+  (jobs, lease, is_asleep) = (each_kind_on_time(), each_lease(), each(false, true))
   start = Clock.monotonic() + 1s
   (_, times) = tasks.all(
     () => {
@@ -87,7 +86,7 @@ test "a worker puts a job off for longer after each try, and sets it aside on th
 }
 
 test "a delay may outlast the lease" {
-  jobs = each_kind()
+  jobs = each_kind_on_time()
   jobs.post(1)
   held = jobs.lease(100ms)
   pause(50ms)
@@ -99,7 +98,7 @@ test "a delay may outlast the lease" {
 }
 
 test "a delay may be shorter than the lease, which then doesn't put the row back again" {
-  jobs = each_kind()
+  jobs = each_kind_on_time()
   jobs.post(1)
   held = jobs.lease(1h)
   pause(50ms)
@@ -113,7 +112,7 @@ test "a delay may be shorter than the lease, which then doesn't put the row back
 }
 
 test "postponing after the lease has run out changes nothing, and can't disturb the next holder" {
-  (jobs, delay) = (each_kind(), each(0s, 1s))
+  (jobs, delay) = (each_kind_on_time(), each(0s, 1s))
   jobs.post(1)
   late = jobs.lease(100ms)
   pause(100ms)
@@ -133,7 +132,7 @@ test "postponing after the lease has run out changes nothing, and can't disturb 
 }
 
 test "a delay of zero or less is the same as abandoning" {
-  (jobs, lease) = (each_kind(), each_lease())
+  (jobs, lease) = (each_kind_on_time(), each_lease())
   jobs.post(1)
   for number, delay in [0s, -1s, -forever] {
     job = take_job(jobs, lease)
@@ -145,7 +144,7 @@ test "a delay of zero or less is the same as abandoning" {
 }
 
 test "a row comes back after its task has ended, and its equal is left alone" {
-  (jobs, lease) = (each_kind(), each_lease())
+  (jobs, lease) = (each_kind_on_time(), each_lease())
   jobs.post(7)
   jobs.post(7)
   tasks.isolated(() => take_job(jobs, lease).postpone(100ms))
@@ -160,7 +159,7 @@ test "a row comes back after its task has ended, and its equal is left alone" {
 
 // A pause lasts whole milliseconds, so it's the delay that has the odd microsecond.
 test "a row is hidden until the last microsecond of its delay, which counts from the call" {
-  (jobs, time, extra) = (each_kind(), each(1ms, 1s, forever - 1s), each(0us, 1us))
+  (jobs, time, extra) = (each_kind_on_time(), each(1ms, 1s, forever - 1s), each(0us, 1us))
   jobs.post(1)
   job = take_job(jobs, each_lease())
   pause(20s)
@@ -172,7 +171,7 @@ test "a row is hidden until the last microsecond of its delay, which counts from
 }
 
 test "a delay of forever is never over" {
-  jobs = each_kind()
+  jobs = each_kind_on_time()
   jobs.post(1)
   take_job(jobs, each_lease()).postpone(each(forever, forever * 1000))
   for _ in 0..4 {
@@ -181,7 +180,7 @@ test "a delay of forever is never over" {
 }
 
 test "delays and leases that end together put their rows back in the order that they began" {
-  jobs = each_kind()
+  jobs = each_kind_on_time()
   for number in 1..=4 { jobs.post(number) }
   (one, two, three) = (take_job(jobs, each_lease()), take_job(jobs, each_lease()), jobs.lease(1s))
   two.postpone(1s)
@@ -192,7 +191,7 @@ test "delays and leases that end together put their rows back in the order that 
 }
 
 test "a canceled task can still postpone" {
-  (jobs, lease) = (each_kind(), each_lease())
+  (jobs, lease) = (each_kind_on_time(), each_lease())
   jobs.post(1)
   tasks.limit_waits(1s, () => {
     job = take_job(jobs, lease)
@@ -206,8 +205,8 @@ test "a canceled task can still postpone" {
 
 // The holder was asleep too, so each of the two may be at home or in the wide stripe.
 test "a sleeper gets a postponed row just as its delay is over" {
-  (jobs, is_reader, start) = (each_kind(), each(true, false), Clock.monotonic())
-  sleeper = Jobs { name: copy jobs.name, is_wide: each(false, true) }
+  (jobs, is_reader, start) = (each_kind_on_time(), each(true, false), Clock.monotonic())
+  sleeper = jobs.each_width()
   (lease, delay) = (each(none, some(100ms), some(1h), some(forever)), each(0s, 10ms, 500ms))
   (_, arrival) = tasks.all(
     () => {

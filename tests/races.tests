@@ -7,6 +7,7 @@ import random
 import sim
 import tasks
 import tuplespace { Part, Space }
+import ../helpers/pauses { pause }
 
 with Space = tuplespace.new()
 
@@ -35,7 +36,7 @@ test "a row that races a timeout or a cancel is either returned or left" {
   (timeout, deadline) = each((5ms, 1h), (1h, 5ms))
   taken = simulate(only: [], () => cores.map([0, 1], core => {
     if core == 0 {
-      _ = tasks.sleep(1ms * Sim.below(10))
+      pause(1ms * Sim.below(10))
       tuplespace.post([:int(1), :int(7)])
       return false
     }
@@ -70,7 +71,7 @@ test "a worker that's canceled at any point loses no row" {
   confirmed = simulate(only: [], () => cores.map([0, 1, 2], core => {
     if core == 0 {
       for number in 0..2 {
-        _ = tasks.sleep(1ms * Sim.below(5))
+        pause(1ms * Sim.below(5))
         tuplespace.post([:int(1), :int(number)])
       }
 
@@ -146,7 +147,7 @@ test "calls on three cores have the results of some one order of them" (seed: u6
 test "a row that a sleeper has read can be taken at once" {
   simulate(only: [], () => cores.each(2, core => {
     if core == 0 {
-      _ = tasks.sleep(1ms * Sim.below(3))
+      pause(1ms * Sim.below(3))
       return tuplespace.post([:int(1), :int(7)])
     }
 
@@ -166,7 +167,7 @@ test "a post that's under way still goes to the taker who came first" {
     }
 
     tasks.map_index(2, n => {
-      if n == 1 { _ = tasks.sleep(1s) }
+      if n == 1 { pause(1s) }
       _ = tuplespace.remove(pattern_for(queues[n]), 1m) catch :timed_out { return false }
       true
     })
@@ -200,7 +201,7 @@ test "a confirm that races its lease either answers once or leaves the row" {
     while added < 2 {
       held = tuplespace.hold_leased(pattern_for(queues[core]), forever, lease)
       next = held.row.int(1) + 1
-      _ = tasks.sleep(1ms * Sim.below(4))
+      pause(1ms * Sim.below(4))
       if held.confirm_with([[:int(1), :int(next)]]) { added += 1 } else { lease *= 2 }
     }
   }))

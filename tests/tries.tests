@@ -2,24 +2,17 @@
 
 import sim
 import tasks
-import tuplespace { Part, Space }
+import tuplespace { Space }
+import ../helpers/pauses { pause }
+import ../helpers/queues { each_kind }
 
 with Space = tuplespace.new()
 
-const narrow: [Part] = [:text("job"), :any_text]
-const wide: [Part] = [:any_text, :any_text]
-
-// A hold on the first is a loan, and the second is long enough to be held in its stripe.
-fn each_text() -> Text { "long".repeat(each(1, 20)) }
-
-fn post_job(text: Str) { tuplespace.post([:text("job"), :text(text)]) }
-
-fn pause(time: Duration) { _ = tasks.sleep(time) }
-
 test "each hold that's abandoned, dropped or stopped adds a try" {
   sim.allow_panics(1)
-  pattern = each(narrow, wide)
-  post_job(each_text())
+  jobs = each_kind()
+  pattern = jobs.pattern()
+  jobs.post(1)
   first = tuplespace.hold(pattern, 0s)
   expect first.try_number == 1
   first.abandon()
@@ -33,16 +26,16 @@ test "each hold that's abandoned, dropped or stopped adds a try" {
 }
 
 test "a row keeps its tries as it's handed from sleeper to sleeper" {
-  patterns = [each(narrow, wide), each(narrow, wide), each(narrow, wide)]
-  text = each_text()
+  jobs = each_kind()
+  line = [jobs, jobs.each_width(), jobs.each_width()]
   (_, numbers) = tasks.all(
     () => {
       pause(5s)
-      post_job(text)
+      jobs.post(1)
     },
     () => tasks.map_index(3, n => {
       pause(1s * n)
-      tuplespace.hold(patterns[n], forever).try_number
+      tuplespace.hold(line[n].pattern(), forever).try_number
     }),
   )
 
@@ -50,8 +43,9 @@ test "a row keeps its tries as it's handed from sleeper to sleeper" {
 }
 
 test "reads add no try, and nor do waits that time out or are canceled" {
-  pattern = each(narrow, wide)
-  post_job(each_text())
+  jobs = each_kind()
+  pattern = jobs.pattern()
+  jobs.post(1)
   expect tuplespace.try_read(pattern) is not none
   held = tuplespace.hold(pattern, 0s)
   expect tuplespace.hold(pattern, 1s) fails :timed_out
@@ -64,12 +58,13 @@ test "reads add no try, and nor do waits that time out or are canceled" {
 
 test "a sleeper that's stopped before it wakes adds no try" {
   sim.allow_panics(1)
-  (pattern, text, is_leased) = (each(narrow, wide), each_text(), each(false, true))
+  (jobs, is_leased) = (each_kind(), each(false, true))
+  pattern = jobs.pattern()
   expect tasks.isolated(
     () => tasks.all(
       () => {
         pause(1s)
-        post_job(text)
+        jobs.post(1)
         if tuplespace.try_read(pattern) is none { panic("the sleeper's work is stopped") }
       },
       () => if is_leased {
@@ -84,9 +79,10 @@ test "a sleeper that's stopped before it wakes adds no try" {
 }
 
 test "tries belong to one posted row, and not to its equals or to a fresh post of it" {
-  (pattern, text) = (each(narrow, wide), each_text())
-  post_job(text)
-  post_job(text)
+  jobs = each_kind()
+  pattern = jobs.pattern()
+  jobs.post(1)
+  jobs.post(1)
   expect tuplespace.try_hold(pattern)?.try_number == 1
   second = tuplespace.hold(pattern, 0s)
   expect second.try_number == 1
@@ -99,8 +95,9 @@ test "tries belong to one posted row, and not to its equals or to a fresh post o
 }
 
 test "a row that has been tried still equals one that hasn't, however it's got" {
-  pattern = each(narrow, wide)
-  post_job(each_text())
+  jobs = each_kind()
+  pattern = jobs.pattern()
+  jobs.post(1)
   fresh = tuplespace.read(pattern, 0s)
   (_, seen) = tasks.all(
     () => {

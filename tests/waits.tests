@@ -2,6 +2,7 @@
 
 import tasks
 import tuplespace { Field, Part, Space }
+import ../helpers/pauses { pause }
 
 with Space = tuplespace.new()
 
@@ -19,7 +20,7 @@ test "a sleeper for zero gets a negative zero, and one for NaN gets a NaN with o
   (nan, other_nan) = (F64.from_bits(0x7ff8_0000_0000_0000), F64.from_bits(0xfff8_0000_0000_0123))
   (_, got) = tasks.all(
     () => {
-      _ = tasks.sleep(1s)
+      pause(1s)
       tuplespace.post([:float(-0.0), :int(1)])
       tuplespace.post([:float(other_nan), :int(2)])
     },
@@ -34,15 +35,15 @@ test "a sleeper for zero gets a negative zero, and one for NaN gets a NaN with o
 test "sleepers who differ only past the 64th field are served longest-waiting first" {
   (_, got) = tasks.all(
     () => {
-      _ = tasks.sleep(1m)
+      pause(1m)
       for last in [19, 19, 3] {
         tuplespace.post(List.filled(69, Field.int(0)) + [:int(last)])
-        _ = tasks.sleep(1m)
+        pause(1m)
       }
     },
     () => tasks.map_index(21, n => {
       start = Clock.monotonic()
-      _ = tasks.sleep(1s * n)
+      pause(1s * n)
       pattern = List.filled(69, Part.int(0)) + [if n < 20 { :int(n) } else { :any_int }]
       row = tuplespace.remove(pattern, 1h) catch :timed_out { return none }
 

@@ -3,14 +3,14 @@
 
 import sim
 import tasks
-import ./packed { Shape }
-import ./rows { Pattern, Row }
-import ./times { Time }
-import ./tuplespace {
+import ../packed { Shape }
+import ../rows { Pattern, Row }
+import ../times { Time }
+import ../tuplespace {
   Admission, Answer, Behind, Found, Grant, Recovery, Lease, Loan, Mode, Offer, Origin, Pace,
   Placement, Posted, VisitReport, Space, Ticket, Visit,
 }
-import ./watchers { Watchlist }
+import ../watchers { Watchlist }
 
 const memory_limit = 1 << 20
 

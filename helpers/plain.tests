@@ -1,7 +1,7 @@
 // What the tests share: rows and patterns with few possible values, so that they often match, and
 // matching as the spec words it.
 
-import ./rows { Field, Part }
+import ../rows { Field, Part }
 
 pub type Value = one | two | half | job | empty
 pub type Want = exactly(Value) | like(Value)
