@@ -1,31 +1,10 @@
-// Checks that the built space isn't slowed by what shouldn't matter. Each check compares two times,
-// and has several tries, so that it doesn't depend on the machine's speed or its other work.
+// Checks that the built space isn't slowed by what shouldn't matter.
 
 import random
 import tasks
 import tuplespace { Field, Part, Space }
 import ../helpers/pauses { pause }
-
-const tries = 5
-
-data TooSlow { what: Text }
-
-// Fails unless some try has the load take less than `ratio` times as long as the plain one.
-fn compare<E>(
-  what: Str,
-  ratio: Int,
-  plain: fn() -> Duration fails E,
-  load: fn() -> Duration fails E,
-) fails E | TooSlow {
-  var times = List<(Duration, Duration)>()
-  for _ in 0..tries {
-    (usual, actual) = (plain(), load())
-    if actual < usual * ratio { return }
-    times.push((usual, actual))
-  }
-
-  fail TooSlow { what: "{what}: {times}" }
-}
+import ../helpers/scripts { compare }
 
 // Rows that stay at the front of a shelf.
 data Stayers { count: Int, text_size: Int }

@@ -4,8 +4,7 @@ import cores
 import tasks
 import tuplespace { Part, Space }
 import ../helpers/pauses { pause }
-
-data Failed { what: Text }
+import ../helpers/scripts { Failed, expect_on_time }
 
 // Holds up all of this thread's tasks.
 fn compute(time: Duration) {
@@ -51,17 +50,10 @@ fn time_a_hung_worker(name: Str, first: Part, second: Part) -> Duration {
   tuplespace.remove([:any_int], 0s).int(0) * 1us
 }
 
-// It's never early, and has several tries at being prompt, since the machine may be busy.
 fn check_a_hung_worker_loses_its_job(name: Str, first: Part, second: Part) {
-  var times = List<Duration>()
-  for _ in 0..10 {
-    time = with Space = tuplespace.new() { time_a_hung_worker(name, first, second) }
-    if time < 120ms { fail Failed { what: "a job went back after only {time}" } }
-    if time < 128ms { return }
-    times.push(time)
-  }
-
-  fail Failed { what: "a job went back after {times}" }
+  expect_on_time("a hung worker's job went back", due: 120ms, () => {
+    with Space = tuplespace.new() { time_a_hung_worker(name, first, second) }
+  })
 }
 
 // Each thread adds one to a counter a thousand times, and now and then outstays its lease.
@@ -129,18 +121,9 @@ fn time_a_postponed_job(name: Str, first: Part, second: Part) -> Duration {
 }
 
 fn check_a_postponed_job_comes_back(name: Str, first: Part, second: Part) {
-  var times = List<Duration>()
-  for _ in 0..10 {
-    time = with Space = tuplespace.new() { time_a_postponed_job(name, first, second) }
-    if time < 50ms {
-      fail Failed { what: "a postponed job came back after only {time}" }
-    }
-
-    if time < 58ms { return }
-    times.push(time)
-  }
-
-  fail Failed { what: "a postponed job came back after {times}" }
+  expect_on_time("a postponed job came back", due: 50ms, () => {
+    with Space = tuplespace.new() { time_a_postponed_job(name, first, second) }
+  })
 }
 
 // Four threads postpone a few jobs again and again, and limits on CPU time stop them at any step.

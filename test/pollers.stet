@@ -4,11 +4,9 @@ import cores
 import tasks
 import tuplespace { Field, Part, Space }
 import ../helpers/pauses { pause }
+import ../helpers/scripts { compare }
 
-const tries = 5
 const any_doc: [Part] = [:text("doc"), :any_int, :any_text]
-
-data Failed { what: Text }
 
 // Runs some work beside forty sleepers who want other documents, and some threads that poll.
 fn beside(pollers: Int, polled: [Part], work: concurrent fn()) {
@@ -53,17 +51,14 @@ fn time_rounds(text: Str, pollers: Int, polled: [Part]) -> Duration {
   tuplespace.remove([:any_int], 0s).int(0) * 1us
 }
 
-// It has several tries, since the machine may be busy.
 fn check_pollers_hold_up_no_post(size: Int, polled: [Part]) {
   text = "x".repeat(size)
-  var times = List<(Duration, Duration)>()
-  for _ in 0..tries {
-    (usual, actual) = (time_rounds(text, 0, polled), time_rounds(text, 3, polled))
-    if actual < usual * 5 { return }
-    times.push((usual, actual))
-  }
-
-  fail Failed { what: "posts of {size} bytes beside pollers: {times}" }
+  compare(
+    "posts of {size} bytes beside pollers",
+    ratio: 5,
+    () => time_rounds(text, 0, polled),
+    () => time_rounds(text, 3, polled),
+  )
 }
 
 fn check_a_large_answer_comes_or_its_job_goes_back(polled: [Part]) {

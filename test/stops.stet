@@ -4,8 +4,7 @@ import cores
 import tasks
 import tuplespace { Field, Part, Space }
 import ../helpers/pauses { pause }
-
-data Failed { what: Text }
+import ../helpers/scripts { Failed }
 
 const any_job: [Part] = [:text("job"), :any_int]
 

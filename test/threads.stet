@@ -4,12 +4,11 @@ import cores
 import tasks
 import tuplespace { Part, Space }
 import ../helpers/pauses { pause }
+import ../helpers/scripts { Failed }
 
 const thread_count = 8
 const jobs_per_thread = 20_000
 const queue_count = 4
-
-data Failed { what: Text }
 
 // Each thread posts its jobs and takes as many, with every kind of pattern and of take. A narrow
 // pattern's queue may run dry, so it has a timeout. A wide one always has a row coming, since each
