@@ -1,4 +1,4 @@
-// Confirming with answers. tuplespace.tests stops a worker that's doing so.
+// Confirming with answers. guards.tests stops a worker that's doing so.
 
 import cores
 import sim

@@ -333,7 +333,7 @@ test "hundreds of calls on one shape end when and how a plain model says" (seed:
   check(long_timetable(edit rng, shape_count: 1))
 }
 
-test "so do calls on many shapes, in stripes that drop their empty bays" (seed: u64) {
+test "calls on many shapes, whose empty bays are dropped, end as a plain model says" (seed: u64) {
   var rng = random.new(seed)
   crowd_stripes()
   check(long_timetable(edit rng, shape_count: [10, 100][rng.below(2)]))
