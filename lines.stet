@@ -51,6 +51,41 @@ spec fn all_want(line: [Sleeper], front: Int, row: [Cell], positions: [Size]) ->
   }
 }
 
+// Whether each that has been found wants the row.
+spec fn Matches.are_right(self, line: [Sleeper], front: Int, row: [Cell]) -> Bool {
+  all_want(line, front, row, @all)
+    and if @first is some(position) {
+      0 <= position - front < line.size and line[position - front].wants(row)
+    }
+}
+
+// Whether a match at this position has been kept, or isn't needed since an earlier one has.
+spec fn Matches.accounts_for(self, position: Int) -> Bool {
+  if @wants_all {
+    any kept in @all { kept == position }
+  } else {
+    @first is some(first) and first <= position
+  }
+}
+
+spec fn Matches.has_those_before(
+  self,
+  end: Int,
+  line: [Sleeper],
+  front: Size,
+  row: [Cell],
+) -> Bool {
+  every at, sleeper in line {
+    if front + at < end and sleeper.wants(row) { @accounts_for(front + at) }
+  }
+}
+
+spec fn Matches.extends(self, before: Matches) -> Bool {
+  @wants_all == before.wants_all and every position: Size {
+    if before.accounts_for(position) { @accounts_for(position) }
+  }
+}
+
 // Whether these are just the sleepers who want the row.
 internal spec fn Sleepers.are_all_for(self, row: [Cell], found: [Size]) -> Bool {
   all_want(@all(), @front, row, found) and every at, sleeper in @all() {

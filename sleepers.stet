@@ -210,32 +210,75 @@ internal inline fn Sleepers.first_for(edit self, shape: Shape, row: Packed) -> S
   claim never panics
 
   if @waiting_count == 0 { return none }
-  @first_of_some(shape, row, () => {})
+  @search(shape, row, wants_all: false, () => {}).first
 }
+
+// Returns the positions of all whose patterns match a row of their shape, longest-waiting first.
+internal inline fn Sleepers.all_for(edit self, shape: Shape, row: Packed) -> List<Size> {
+  proved require @is_for(shape) and row.has_shape(shape)
+  claim @has_same_sleepers(old self) and @are_all_for(row.cells(), result)
+  claim never panics
+
+  if @waiting_count == 0 { return [] }
+  @search(shape, row, wants_all: true, () => {}).all
+}
+
+// The positions that a search has found. It keeps either all of them, or just the first in line.
+type Matches { wants_all: Bool, first: Size? = none, all: List<Size> = [] }
+
+inline fn Matches.add(edit self, position: Size) {
+  if @wants_all { @all.push(position) } else { @first = min(@first else position, position) }
+}
+
+// Whether there's no need to look behind the sleepers who have been looked at.
+inline fn Matches.is_enough(self) -> Bool { not @wants_all and @first is not none }
 
 // It calls `examines` for each mask that it looks up and each pattern that it tries, so that the
 // package's tests can count them.
-fn Sleepers.first_of_some(edit self, shape: Shape, row: Packed, examines: fn()) -> Size? {
+inline fn Sleepers.search(
+  edit self,
+  shape: Shape,
+  row: Packed,
+  wants_all: Bool,
+  examines: fn(),
+) -> Matches {
   proved require @is_for(shape) and row.has_shape(shape) and @waiting_count > 0
-  claim @has_same_sleepers(old self) and @is_first_for(row.cells(), result)
+  claim @has_same_sleepers(old self)
+  claim if wants_all {
+    @are_all_for(row.cells(), result.all)
+  } else {
+    @is_first_for(row.cells(), result.first)
+  }
+
   claim never panics
 
+  var found = Matches { wants_all }
   @skip_to_waiting()
-  if @covered > @first_waiting and @first_indexed(shape, row, examines) is some(found) {
-    return found
-  }
+
+  // A search for all can't stop among the first few, so it doesn't try them if there are more.
+  if wants_all and @end() - max(@covered, @first_waiting) > max_passed { @update_index() }
+  if @covered > @first_waiting { @search_index(shape, row, edit found, examines) }
+  if found.is_enough() { return found }
 
   start = max(@covered, @first_waiting)
-  for position in start..start + max_passed {
-    invariant position <= @end()
-      and every at in 0..position - @front { not @all()[at].wants(row.cells()) }
+  for position in start..min(start + max_passed, @end()) {
+    invariant found.wants_all == wants_all and not found.is_enough()
+    invariant found.are_right(@all(), @front, row.cells())
+    invariant found.has_those_before(position, @all(), @front, row.cells())
 
-    if position == @end() { return none }
-    if @at(position).is_match(row, examines) { return position }
+    if not @at(position).is_match(row, examines) { continue }
+    found.add(position)
+    if found.is_enough() { return found }
   }
 
-  @update_index()
-  @first_indexed(shape, row, examines)
+  if wants_all {
+    found.all.sort()
+  } else if start + max_passed <= @end() {
+    @update_index()
+    @search_index(shape, row, edit found, examines)
+  }
+
+  found
 }
 
 inline fn Sleepers.skip_to_waiting(edit self) {
@@ -246,37 +289,6 @@ inline fn Sleepers.skip_to_waiting(edit self) {
   while @at(@first_waiting).state is not :waiting(_) { @first_waiting += 1 }
 }
 
-// Returns the positions of all whose patterns match a row of their shape, longest-waiting first.
-internal inline fn Sleepers.all_for(edit self, shape: Shape, row: Packed) -> List<Size> {
-  proved require @is_for(shape) and row.has_shape(shape)
-  claim @has_same_sleepers(old self) and @are_all_for(row.cells(), result)
-  claim never panics
-
-  if @waiting_count == 0 { return [] }
-  @all_of_some(shape, row, () => {})
-}
-
-fn Sleepers.all_of_some(edit self, shape: Shape, row: Packed, examines: fn()) -> List<Size> {
-  proved require @is_for(shape) and row.has_shape(shape) and @waiting_count > 0
-  claim @has_same_sleepers(old self) and @are_all_for(row.cells(), result)
-  claim never panics
-
-  @skip_to_waiting()
-  if @end() - max(@covered, @first_waiting) > max_passed { @update_index() }
-  var found = if @covered > @first_waiting { @all_indexed(shape, row, examines) } else { [] }
-  for position in max(@covered, @first_waiting)..@end() {
-    invariant all_want(@all(), @front, row.cells(), found)
-    invariant every at, sleeper in @all() {
-      if @front + at < position and sleeper.wants(row.cells()) { found.has(@front + at) }
-    }
-
-    if @at(position).is_match(row, examines) { found.push(position) }
-  }
-
-  found.sort()
-  found
-}
-
 inline fn Sleeper.is_match(self, row: Packed, examines: fn()) -> Bool {
   :waiting(pattern) = @state else return false
   examines()
@@ -284,77 +296,38 @@ inline fn Sleeper.is_match(self, row: Packed, examines: fn()) -> Bool {
 }
 
 // Looks only among those who are `covered`.
-fn Sleepers.first_indexed(edit self, shape: Shape, row: Packed, examines: fn()) -> Size? {
+inline fn Sleepers.search_index(
+  edit self,
+  shape: Shape,
+  row: Packed,
+  edit found: Matches,
+  examines: fn(),
+) {
   proved require @is_for(shape) and row.has_shape(shape)
+  proved require found.are_right(@all(), @front, row.cells())
   claim @has_same_sleepers(old self)
     and @covered == old @covered
     and @first_waiting == old @first_waiting
-  claim result is none or @is_first_for(row.cells(), result)
-  claim result is not none
-    or every at, sleeper in @all() { @front + at >= @covered or not sleeper.wants(row.cells()) }
+  claim found.wants_all == old found.wants_all and found.are_right(@all(), @front, row.cells())
+  claim found.has_those_before(@covered, @all(), @front, row.cells())
+  claim found.first == old found.first or (found.first is some(position) and position < @covered)
   claim never panics
 
-  edit patterns = try @patterns
-  var best: Size? = none
-  tried = patterns.masks.for_row(shape, row)
-  for done, mask in tried {
-    invariant patterns.covers(@queue.items(), @front, @covered)
-    invariant if best is some(position) {
-      @front <= position < @covered and @queue.items()[position - @front].wants(row.cells())
-    }
-
-    invariant every at, sleeper in @queue.items() {
-      if @front + at < @covered
-          and sleeper.state is :waiting(pattern)
-          and pattern.accepts(row.cells())
-          and tried[..done].has(pattern.mask) {
-        best is some(position) and position <= @front + at
-      }
-    }
-
-    prove every sleeper in @queue.items() {
-      if sleeper.state is :waiting(pattern)
-          and pattern.accepts(row.cells())
-          and pattern.mask == mask {
-        pattern.key_value() == packed.key_for(row.cells(), shape, mask)
-      }
-    } by {
-      if sleeper.state is :waiting(pattern) { rows.match_has_key(pattern, row.cells()) }
-    }
-
-    examines()
-    found = first_with_key(edit patterns.index, @queue, @front, row.key(shape, mask), row, examines)
-      else continue
-    best = min(best else found, found)
-  }
-
-  best
-}
-
-fn Sleepers.all_indexed(edit self, shape: Shape, row: Packed, examines: fn()) -> List<Size> {
-  proved require @is_for(shape) and row.has_shape(shape)
-  claim @has_same_sleepers(old self)
-    and @covered == old @covered
-    and @first_waiting == old @first_waiting
-  claim all_want(@all(), @front, row.cells(), result)
-  claim every at, sleeper in @all() {
-    if @front + at < @covered and sleeper.wants(row.cells()) { result.has(@front + at) }
-  }
-
-  claim never panics
-
-  var found = List<Size>()
-  edit patterns = @patterns else return found
+  edit patterns = @patterns else return
   spec masks = patterns.masks
   tried = patterns.masks.for_row(shape, row)
   for done, mask in tried {
-    invariant identical(patterns.masks, masks)
+    invariant identical(patterns.masks, masks) and patterns.covers(@queue.items(), @front, @covered)
+    invariant found.wants_all == old found.wants_all
+      and found.are_right(@queue.items(), @front, row.cells())
+    invariant found.first == old found.first
+      or (found.first is some(position) and position < @covered)
     invariant every at, sleeper in @queue.items() {
       if @front + at < @covered
           and sleeper.state is :waiting(pattern)
           and pattern.accepts(row.cells())
           and tried[..done].has(pattern.mask) {
-        found.has(@front + at)
+        found.accounts_for(@front + at)
       }
     }
 
@@ -369,18 +342,9 @@ fn Sleepers.all_indexed(edit self, shape: Shape, row: Packed, examines: fn()) ->
     }
 
     examines()
-    add_all_with_key(
-      edit found,
-      edit patterns.index,
-      @queue,
-      @front,
-      row.key(shape, mask),
-      row,
-      examines,
-    )
+    key = row.key(shape, mask)
+    search_line(edit patterns.index, @queue, @front, key, row, edit found, examines)
   }
-
-  found
 }
 
 // Drops those who have stopped waiting from the front of a key's line, and returns its slot.
@@ -411,63 +375,27 @@ inline fn trim_line(edit index: Index, queue: Deque<Sleeper>, front: Size, key: 
   slot
 }
 
-inline fn add_all_with_key(
-  edit found: List<Size>,
+// Looks among those who stand in a key's line.
+inline fn search_line(
   edit index: Index,
   queue: Deque<Sleeper>,
   front: Size,
   key: u64,
   row: Packed,
+  edit found: Matches,
   examines: fn(),
 ) {
   spec line = queue.items()
   proved require packed.is_row(row.bytes)
     and every sleeper in line { sleeper.is_for(row.shape_value()) }
-  proved require all_want(line, front, row.cells(), found)
+  proved require found.are_right(line, front, row.cells())
   claim keeps_the_waiting(old index, index, line, front)
-    and all_want(line, front, row.cells(), found)
-  claim every position in old found { found.has(position) }
-  claim every at, sleeper in line {
-    if sleeper.wants(row.cells()) and (old index).has(key, front + at) { found.has(front + at) }
-  }
-
-  claim never panics
-
-  slot = trim_line(edit index, queue, front, key)
-  for position in index.walk(slot) {
-    invariant every at, sleeper in line {
-      if sleeper.wants(row.cells()) and (old index).has(key, front + at) {
-        found.has(front + at) or any member in _rest.remaining() { member == front + at }
-      }
-    }
-
-    if queue.get(position - front) is some(sleeper) and sleeper.is_match(row, examines) {
-      found.push(position)
-    }
-  }
-}
-
-inline fn first_with_key(
-  edit index: Index,
-  queue: Deque<Sleeper>,
-  front: Size,
-  key: u64,
-  row: Packed,
-  examines: fn(),
-) -> Size? {
-  spec line = queue.items()
-  proved require packed.is_row(row.bytes)
-    and every sleeper in line { sleeper.is_for(row.shape_value()) }
-  claim keeps_the_waiting(old index, index, line, front)
-  claim if result is some(position) {
-    index.was_given(position)
-      and 0 <= position - front < line.size
-      and line[position - front].wants(row.cells())
-  }
-
+  claim found.extends(old found) and found.are_right(line, front, row.cells())
+  claim found.first == old found.first
+    or (found.first is some(position) and index.was_given(position))
   claim every at, sleeper in line {
     if sleeper.wants(row.cells()) and (old index).has(key, front + at) {
-      result is some(position) and position <= front + at
+      found.accounts_for(front + at)
     }
   }
 
@@ -477,18 +405,19 @@ inline fn first_with_key(
   for position in index.walk(slot) {
     invariant is_rising(_rest.remaining())
       and every member in _rest.remaining() { index.was_given(member) }
+    invariant found.extends(old found) and found.are_right(line, front, row.cells())
+    invariant found.first == old found.first
     invariant every at, sleeper in line {
       if sleeper.wants(row.cells()) and (old index).has(key, front + at) {
-        any member in _rest.remaining() { member == front + at }
+        found.accounts_for(front + at) or any member in _rest.remaining() { member == front + at }
       }
     }
 
     if queue.get(position - front) is some(sleeper) and sleeper.is_match(row, examines) {
-      return position
+      found.add(position)
+      if found.is_enough() { return }
     }
   }
-
-  none
 }
 
 // An index is built again once most of what it has been given has left, which also drops the masks

@@ -73,7 +73,8 @@ test "a row is compared with one sleeper for each mask, out of thousands" {
   row = Row([:text("reply"), :int(900), :int(800)])
   for expected in [max_passed + 3 + 2, 3 + 2] {
     examined = 0
-    position = try sleepers.first_of_some(row.shape(), row.packed(), () => examined += 1)
+    position =
+      try sleepers.search(row.shape(), row.packed(), wants_all: false, () => examined += 1).first
     expect examined == expected and sleepers.at(position).turn == 3 * 800 + 1
   }
 }
@@ -82,7 +83,7 @@ test "a row is compared with one sleeper for each mask, out of thousands" {
 fn Sleepers.serve_all(edit self, row: Row, examines: fn()) -> List<Int> {
   if @waiting_count == 0 { return [] }
   var turns = List<Int>()
-  for position in @all_of_some(row.shape(), row.packed(), examines) {
+  for position in @search(row.shape(), row.packed(), wants_all: true, examines).all {
     if @at(position).state is not :waiting(_) { continue }
     turns.push(@at(position).turn)
     _ = @serve(position, row)
@@ -120,7 +121,7 @@ test "a row costs few looks if a field tells the sleepers apart, and else about 
     (row, waiting) = (Row(fields), sleepers.waiting_count)
     var looks = 0
     first = if waiting > 0 {
-      sleepers.first_of_some(row.shape(), row.packed(), () => looks += 1)
+      sleepers.search(row.shape(), row.packed(), wants_all: false, () => looks += 1).first
     } else {
       none
     }
@@ -145,7 +146,9 @@ test "a text that's longer than any pattern isn't looked up, but one as long as 
   for n in 0..2 * max_passed { _ = sleepers.enlist([:any_int, :text("{text}{n % 10}")], n) }
   expect sleepers.first_turn_for([:int(0), :text("{text}9")]) == 9
   row = Row([:int(0), :text(text.repeat(2))])
-  expect sleepers.first_of_some(row.shape(), row.packed(), () => looks += 1) is none and looks == 0
+  expect sleepers.search(row.shape(), row.packed(), wants_all: false, () => looks += 1).first
+      is none
+    and looks == 0
 }
 
 test "a sleeper that shares a line with the match is passed over" {
