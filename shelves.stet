@@ -30,7 +30,6 @@ internal type Sighting = at(Size) | nowhere | unsure
 
 // A row's position is its offset in the log. Those before `head` are gone, and later ones that are
 // gone are marked, and counted in `hole_bytes`. The log ends with `slack` bytes that aren't a row.
-// Few rows have ever been held, so their tries are kept beside the log, by position.
 internal type Shelf {
   log: List<u8>,
   head: Size = 0,
@@ -38,14 +37,17 @@ internal type Shelf {
   internal readonly count: Size = 0,
   longest_log: Size = 0,
   indexes: List<RowIndex> = [],
-  tries: Map<Size, Int> = Map(),
-  aside: Map<Size, Row> = Map(),
+  side: SideTables = SideTables {},
   slots: ProofOnly<List<Slot>> = proof_only([]),
 }
   claim lays_out(@log, @slots, @head, @log.size - slack)
-  claim have_cells(@slots, @aside) and are_before(@aside, @log.size - slack)
+  claim have_cells(@slots, @side.aside) and are_before(@side.aside, @log.size - slack)
   claim @count == @rows().size and @hole_bytes == holes_in(@slots)
   claim every entry in @indexes { entry.is_sound(@slots, @head, @log.size - slack) }
+
+// What few rows have is kept beside the log, by position: the tries of those that have been held,
+// and the whole of those that are set aside.
+type SideTables { tries: Map<Size, Int> = Map(), aside: Map<Size, Row> = Map() }
 
 // It has the rows before `covered`, by their keys under the mask.
 type RowIndex { mask: Mask, index: Index, covered: Size }
@@ -82,7 +84,7 @@ internal fn Shelf.row_at(self, position: Size) -> Row {
   claim never panics
 
   proof read_slot(@log, @slots[rank_of(@slots, position)])
-  Row.unpack(whole_row(@log, @aside, position))
+  Row.unpack(whole_row(@log, @side.aside, position))
 }
 
 internal fn Shelf.add(edit self, row: Packed, tries: Int = 0) {
@@ -95,8 +97,8 @@ internal fn Shelf.add(edit self, row: Packed, tries: Int = 0) {
   spec before = @log
   spec slot = Slot { ..slot_for(position, logged.bytes), cells: row.cells() }
   proof slots_are_fewer_than_bytes(@log, @slots, @head, slot.position, @slots.size)
-  if tries > 0 { @tries[position] = tries }
-  if is_set_aside { @aside[position] = Row.unpack(row) }
+  if tries > 0 { @side.tries[position] = tries }
+  if is_set_aside { @side.aside[position] = Row.unpack(row) }
   @log.truncate(position)
   @log.extend(logged.bytes[..logged.length() + slack])
   proof keep_slots(before, @log, @slots, @head, slot.position)
@@ -111,7 +113,7 @@ inline fn Shelf.is_too_long(self, length: Size) -> Bool {
   @count > max_passed
     and length > stub.packed().length()
     and length / aside_ratio > (@end() - @head - @hole_bytes) / @count
-    and @aside.size < @count / 2
+    and @side.aside.size < @count / 2
 }
 
 // Looks for the oldest row that matches.
@@ -192,7 +194,7 @@ inline fn Shelf.has_match_at(self, position: Size, pattern: Pattern) -> Bool {
 
   proof slots_have_shape(self, pattern.shape)
   proof if position >= @head { read_slot(@log, @slots[rank_of(@slots, position)]) }
-  not is_gone(@log, @head, position) and pattern.matches(whole_row(@log, @aside, position))
+  not is_gone(@log, @head, position) and pattern.matches(whole_row(@log, @side.aside, position))
 }
 
 // Finds the oldest row that matches. It edits the shelf only to keep up its indexes.
@@ -220,7 +222,7 @@ fn Shelf.find_by_index(edit self, pattern: Pattern) -> Size? {
 
   proof slots_have_shape(self, pattern.shape)
   proof slots_are_fewer_than_bytes(@log, @slots, @head, @log.size - slack, @slots.size)
-  @indexes[at].catch_up(@log, @aside, @head, @count, pattern.shape, @slots)
+  @indexes[at].catch_up(@log, @side.aside, @head, @count, pattern.shape, @slots)
   @indexes[at].trim(@log, @head, pattern.key(), @slots)
   if @look_in(@indexes[at], pattern, none) is :at(position) { position } else { none }
 }
@@ -308,7 +310,10 @@ internal fn Shelf.remove(edit self, pattern: Pattern) -> Row? {
   position = try found
   proof oldest_is_first_row(@slots, pattern, rank_of(@slots, position))
   var row = @row_at(position)
-  if not @tries.is_empty() and @tries.swap_remove(position) is some(tries) { row.tries = tries }
+  if not @side.tries.is_empty() and @side.tries.swap_remove(position) is some(tries) {
+    row.tries = tries
+  }
+
   if position == @head {
     @remove_first()
   } else {
@@ -318,7 +323,7 @@ internal fn Shelf.remove(edit self, pattern: Pattern) -> Row? {
     }
   }
 
-  if not @aside.is_empty() { @aside.swap_remove(position) }
+  if not @side.aside.is_empty() { @side.aside.swap_remove(position) }
   if 2 * (@head + @hole_bytes) > @end() + grace { @compact() }
   row
 }
@@ -376,8 +381,29 @@ inline fn Shelf.make_hole(edit self, position: Size) {
   @hole_bytes += length
 }
 
-// Moves the rows to the start of the log, which leaves the indexes useless.
+// Gives back the room that removed rows took. The rest move, which leaves the indexes useless.
 fn Shelf.compact(edit self) {
+  claim @rows() == (old self).rows()
+  claim never panics
+
+  @indexes.clear()
+  @longest_log = max(@longest_log, @log.size)
+  @close_holes()
+  @free_spare_memory()
+}
+
+// A log that has only shrunk a little keeps its memory, since it may well grow again.
+inline fn Shelf.free_spare_memory(edit self) {
+  if @longest_log > 4 * (@log.size + grace) {
+    @log.shrink_to_fit()
+    @longest_log = 0
+  }
+}
+
+// Moves the rows to the start of the log. They go one by one until no hole or stub is left, and the
+// rest then go together.
+fn Shelf.close_holes(edit self) {
+  proved require @indexes.is_empty()
   claim @rows() == (old self).rows()
   claim never panics
 
@@ -385,15 +411,14 @@ fn Shelf.compact(edit self) {
   spec end = @log.size - slack
   spec var rank = 0
   spec var moved = List<Slot>()
-  @indexes.clear()
-  var from = @head, to = 0, moved_tries = Map<Size, Int>(), moved_aside = Map<Size, Row>()
-  while from < @log.size - slack and (@hole_bytes > 0 or not @aside.is_empty()) {
+  var from = @head, to = 0, moved_side = SideTables {}
+  while from < @log.size - slack and (@hole_bytes > 0 or not @side.aside.is_empty()) {
     invariant 0 <= rank <= slots.size and 0 <= to <= from and @log.size == end + slack
     invariant lays_out(@log, moved, 0, to) and lays_out(@log, slots[rank..], from, end)
     invariant rows_of(moved) + rows_of(slots[rank..]) == rows_of(slots)
     invariant holes_in(moved) == 0 and @hole_bytes == holes_in(slots[rank..])
-    invariant have_cells(moved, moved_aside) and are_before(moved_aside, to)
-    invariant have_cells(slots[rank..], @aside) and are_before(@aside, end)
+    invariant have_cells(moved, moved_side.aside) and are_before(moved_side.aside, to)
+    invariant have_cells(slots[rank..], @side.aside) and are_before(@side.aside, end)
 
     spec before = @log
     spec rest = slots[rank + 1..]
@@ -407,11 +432,7 @@ fn Shelf.compact(edit self) {
       @hole_bytes -= length
     } else {
       @log.copy_items(from, to, length)
-      if @tries.get(from) is some(tries) { moved_tries[to] = tries }
-      if not @aside.is_empty() and take @aside.swap_remove(from) is some(row) {
-        moved_aside[to] = row
-      }
-
+      @side.move_one(from, to, edit moved_side)
       spec slot = Slot { ..slots[rank], position: to }
       proof move_slot(before, @log, slots[rank], to)
       proof keep_slots(before, @log, moved, 0, to)
@@ -426,17 +447,12 @@ fn Shelf.compact(edit self) {
     spec rank += 1
   }
 
-  for position, tries in @tries {
-    if position >= from { moved_tries[position - from + to] = tries }
-  }
-
-  spec left = @aside
+  @side.move_rest(from, to, edit moved_side)
+  spec left = @side.aside
   prove left.is_empty() or rank == slots.size
   prove have_cells(slots[rank..], Map())
-  @tries = moved_tries
-  @aside = moved_aside
+  @side = moved_side
   spec before = @log
-  @longest_log = max(@longest_log, @log.size)
   @log.remove_range(to, from)
   @head = 0
   spec rest = moved_back(slots[rank..], from - to)
@@ -445,11 +461,24 @@ fn Shelf.compact(edit self) {
   proof join_layouts(@log, moved, rest, 0, to, @log.size - slack)
   proof moving_keeps_rows(slots[rank..], from - to)
   proof rows_join(moved, rest)
-  prove every slot in rest { slot.position >= to and not @aside.has(slot.position) }
-  prove have_cells(rest, @aside)
+  prove every slot in rest { slot.position >= to and not @side.aside.has(slot.position) }
+  prove have_cells(rest, @side.aside)
   @slots = proof_only(moved + rest)
-  if @longest_log > 4 * (@log.size + grace) {
-    @log.shrink_to_fit()
-    @longest_log = 0
+}
+
+// Files a row's entries under its new position, in other tables so that the two can't be confused.
+inline fn SideTables.move_one(edit self, from: Size, to: Size, edit moved: SideTables) {
+  if @tries.get(from) is some(tries) { moved.tries[to] = tries }
+  if not @aside.is_empty() and take @aside.swap_remove(from) is some(row) { moved.aside[to] = row }
+}
+
+// The same for all the rows from some position on, none of which is aside.
+inline fn SideTables.move_rest(self, from: Size, to: Size, edit moved: SideTables) {
+  proved require to <= from
+  claim identical(moved.aside, old moved.aside)
+  claim never panics
+
+  for position, tries in @tries {
+    if position >= from { moved.tries[position - from + to] = tries }
   }
 }

@@ -61,7 +61,7 @@ test "a busy shelf gives a plain list's answers" (seed: u64) {
     removed = shelf.remove(pattern)
     expect removed?.tries == oldest.map(row => row.3)
     expect removed.map(row => row.without_tries()) == expected and shelf.count == model.size
-    expect shelf.tries.size == model.count(row => row.3 > 0)
+    expect shelf.side.tries.size == model.count(row => row.3 > 0)
   }
 }
 
@@ -85,7 +85,7 @@ test "each post pays for compacting a few rows, and little is wasted, whatever t
 
   expect compacted <= 4 * posts
   while shelf.pop([:any_int, :any_text]) is not none {}
-  expect shelf.aside.is_empty()
+  expect shelf.side.aside.is_empty()
 }
 
 test "an index that's built late has the rows in the order of their posts" {
