@@ -152,6 +152,7 @@ inline fn Bay.show_readers(
   claim if (old self).is_settled() { @is_settled() }
   claim never panics except [count_one]
 
+  // This lemma says why no reader is left asleep beside its row, though the prover can do without.
   proof showing_keeps_rules(before, row, last_turn)
   found = @readers.all_for(shape, row.packed())
   for done, position in found {

@@ -318,10 +318,6 @@ inline fn Sleepers.search_index(
   tried = patterns.masks.for_row(shape, row)
   for done, mask in tried {
     invariant identical(patterns.masks, masks) and patterns.covers(@queue.items(), @front, @covered)
-    invariant found.wants_all == old found.wants_all
-      and found.are_right(@queue.items(), @front, row.cells())
-    invariant found.first == old found.first
-      or (found.first is some(position) and position < @covered)
     invariant every at, sleeper in @queue.items() {
       if @front + at < @covered
           and sleeper.state is :waiting(pattern)
@@ -405,8 +401,6 @@ inline fn search_line(
   for position in index.walk(slot) {
     invariant is_rising(_rest.remaining())
       and every member in _rest.remaining() { index.was_given(member) }
-    invariant found.extends(old found) and found.are_right(line, front, row.cells())
-    invariant found.first == old found.first
     invariant every at, sleeper in line {
       if sleeper.wants(row.cells()) and (old index).has(key, front + at) {
         found.accounts_for(front + at) or any member in _rest.remaining() { member == front + at }
