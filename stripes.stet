@@ -17,9 +17,15 @@ const max_idle_bays = 64
 // A stripe is a home, the wide stripe or the quiet one (routing.stet). The providers of a port have
 // to be of one type, so the other two have a home's fields too, and leave them empty.
 locked type Stripe {
-  // A home and the wide stripe both have sleepers, whose turns count from 1.
+  // A home and the wide stripe both have bays, though only a home's have rows on their shelves.
   bays: Map<Shape, Bay> = Map(),
-  last_turn: Int = 0,
+
+  as_home: Home = Home {},
+  as_wide: Wide? = none,
+  as_quiet: Quiet = Quiet {},
+
+  // Most steps read the fields above without writing them. Those below are kept apart, since
+  // sharing cache lines with them slowed work on several threads by a quarter.
 
   // Rows that are out of sight, by their tickets' keys. Those that are held are long.
   held: Map<tasks.Notify, Frozen<Row>> = Map(),
@@ -29,9 +35,8 @@ locked type Stripe {
   // since that value may be given to several.
   id: tasks.Notify? = none,
 
-  as_home: Home = Home {},
-  as_wide: Wide? = none,
-  as_quiet: Quiet = Quiet {},
+  // Sleepers' turns count from 1.
+  last_turn: Int = 0,
 
   // Stripes lie side by side, and two that shared a cache line would slow each other's cores.
   padding: [u8; 128] = [0; 128],
@@ -308,7 +313,8 @@ inline fn Stripe.take_provisionally(edit self, ticket: Ticket, take row: Row) ->
 }
 
 inline fn Stripe.origin(edit self, stripe: Int) -> Origin {
-  id = @id else tasks.Notify.new()
+  if @id is some(id) { return Origin { stripe, id } }
+  id = tasks.Notify.new()
   @id = id
   Origin { stripe, id }
 }
