@@ -40,7 +40,7 @@ fn DraftAnswers.post(take self) {
   while next_home(fronts) is some(home) {
     posted = Space.post_staged(home, batch)
     fronts[home] = posted.1
-    finish(take posted.0, relay)
+    finish(take posted.0)
   }
 
   owner.cancel_cleanup()

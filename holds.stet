@@ -179,7 +179,7 @@ fn surrender(lease: Lease, is_try: Bool) {
 }
 
 fn surrender_at_home(lease: Lease, is_try: Bool) {
-  finish(Space.surrender(lease.home, lease, is_try), relay_from_cleanup)
+  finish_by(Space.surrender(lease.home, lease, is_try), relay_from_cleanup)
 }
 
 // Ends a wait for a lease, and puts back the row if one has come.

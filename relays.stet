@@ -13,16 +13,17 @@
 
 part of tuplespace
 
-import hint
-
 // The readers in the stripe that a row didn't go to, who were asleep when it was delivered. They're
 // shown the row only afterward, so that nobody reads a row that can't be taken yet. If the row went
 // to a taker at home under a lease, the wide sleepers also have to be told when that's `due`.
 internal data Audience { stripe: Int, last_turn: Int, due: Time = end_of_time }
 
-// Does what a post has left for its caller, who relays by `relay` or by `relay_from_cleanup`.
-fn finish(take posted: Posted, relay_it: fn(Parked)) {
-  hint.no_inline()  // This keeps `post` small enough to be inlined.
+// Does what a post has left for its caller.
+fn finish(take posted: Posted) { finish_by(posted, relay) }
+
+// A cleanup passes `relay_from_cleanup`. That's a function and not a flag, so that the claims on
+// what a cleanup never calls can be proved.
+inline fn finish_by(take posted: Posted, relay_it: fn(Parked)) {
   match take posted {
     :done => {}
     :wake(key) => discharge(MustWake { key })

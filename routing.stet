@@ -46,7 +46,7 @@ fn give_up(ticket: Ticket) {
   claim Space.recover_next never called and Space.post_owed never called
 
   if ticket.bed?.mode is some(:lease(_)) { return withdraw(ticket) }
-  finish(Space.cancel(ticket.stripe, ticket), relay_from_cleanup)
+  finish_by(Space.cancel(ticket.stripe, ticket), relay_from_cleanup)
 }
 
 // Gets a row without waiting.

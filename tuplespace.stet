@@ -34,7 +34,7 @@ pub fn new() -> EmptySpace uses nothing { EmptySpace {} }
 // goes straight to the longest-waiting taker whose pattern matches, if there is one.
 pub fn post(fields: [Field]) uses Space, tasks {
   (shape, lead) = rows.shape_and_lead(fields)
-  finish(Space.post(stripe_of(lead), shape, Row(fields)), relay)
+  finish(Space.post(stripe_of(lead), shape, Row(fields)))
 }
 
 // Why a wait ended without a row. It has then taken nothing.
